@@ -1,0 +1,21 @@
+# Notes
+
+## Open questions about the spec
+- **Does a crossing count if the sensor says nothing more during the delay?** Here it does. A value
+  holds until the next reading, so a sensor that crosses its limit and then dies raises its alarm.
+- **When does one upset end and the next begin?** Here a new sequence begins with the first crossing
+  after every alarm has cleared and been acknowledged, or when the operator asks for one. So an
+  unrelated alarm that nobody acknowledged keeps the first-fault mark, however old it is.
+- **What if a sensor's clock is ahead of the panel's?** Here a reading is refused if it's ahead by
+  more than the sensor's stale time, since one wrong date would make all later readings look old.
+  The panel says so and the tile goes stale, but that reading raises no alarm.
+- **Should the panel remember anything across a restart?** Here it doesn't. A file of readings is
+  read again from its start, so its alarms come back unacknowledged. Those from a pipe are lost.
+
+## Rules that must always hold
+1. An alarm stays visible until it has both cleared and been acknowledged.
+2. A limit that stays crossed for its whole delay raises an alarm, and a shorter blip doesn't.
+3. Only a reading at the recovery level clears an alarm.
+4. The first fault is the earliest crossing by measurement time, and a tie is shown as a tie.
+5. A silent sensor is marked stale, and is never treated as recovered.
+6. A saved sequence has every alarm in order with the readings around it, and never replaces a file.
