@@ -1,0 +1,120 @@
+// What one tile remembers: whether its limit is crossed, and each alarm that it has raised. It goes
+// by measurement time alone, so a backlog of readings gives the same alarms as a live feed.
+import ./limit { Limit, Sample }
+
+// `crossing` is the first reading beyond the limit, and not the one that ended the delay.
+pub data Alarm { crossing: Sample, recovery: Sample? = none, acknowledged: Moment? = none }
+
+pub type Condition = normal | delaying(crossing: Sample) | tripped(Alarm)
+
+pub type Lamp =
+  | dark
+  | flashing  // The trouble lasts, and hasn't been acknowledged.
+  | steady    // The trouble lasts, and has been acknowledged.
+  | passed    // The trouble is over, and hasn't been acknowledged.
+
+// A tile can trip again before anyone has looked, so `cleared` keeps each of its earlier alarms.
+pub type Latch {
+  pub readonly limit: Limit,
+  pub readonly condition: Condition = :normal,
+  pub readonly cleared: List<Alarm> = [],
+}
+  // Only the operator can acknowledge an alarm, and only a reading can clear one.
+  claim every method except [acknowledge] {
+    if (old self).needs_acknowledging() { @needs_acknowledging() }
+  }
+
+  claim every method except [read] {
+    if (old self).is_tripped() { @is_tripped() }
+  }
+
+pub fn Latch.new(limit: Limit) -> Latch { Latch { limit } }
+
+pub fn Latch.is_tripped(self) -> Bool { @condition is :tripped(_) }
+
+pub fn Latch.needs_acknowledging(self) -> Bool {
+  (@condition is :tripped(alarm) and alarm.acknowledged is none)
+    or @cleared.any(earlier => earlier.acknowledged is none)
+}
+
+pub fn Latch.lamp(self) -> Lamp {
+  // A tile is dark only when all of its alarms have both cleared and been acknowledged.
+  claim (result == :dark) == (not @is_tripped() and @cleared.all(a => a.acknowledged is not none))
+  claim (result is :flashing | :steady) == @is_tripped()
+  claim (result is :flashing | :passed) == @needs_acknowledging()
+
+  match (@is_tripped(), @needs_acknowledging()) {
+    (true, true) => :flashing
+    (true, false) => :steady
+    (false, true) => :passed
+    (false, false) => :dark
+  }
+}
+
+pub fn Latch.alarms(self) -> List<Alarm> {
+  if @condition is :tripped(alarm) { @cleared + [alarm] } else { @cleared }
+}
+
+// Takes the sensor's newest reading.
+pub fn Latch.read(edit self, sample: Sample) {
+  // An alarm clears at the recovery level, and only there.
+  claim if (old self).is_tripped() { @is_tripped() == not @limit.is_recovered_by(sample.value) }
+
+  // However a crossing that outlasts the delay ends, the operator is told of it.
+  claim if old @condition is :delaying(crossing) and sample.at - crossing.at > @limit.delay {
+    @needs_acknowledging()
+  }
+
+  // A crossing that lasts for the delay raises an alarm, which is dated from the crossing.
+  claim if old @condition is :delaying(crossing) and @limit.is_crossed_by(sample.value) {
+    @condition
+      == if sample.at - crossing.at >= @limit.delay {
+        :tripped(Alarm { crossing })
+      } else {
+        :delaying(crossing)
+      }
+  }
+
+  claim if old @condition is :normal and @limit.is_crossed_by(sample.value) {
+    @condition
+      == if @limit.delay == 0s { :tripped(Alarm { crossing: sample }) } else { :delaying(sample) }
+  }
+
+  // A shorter blip leaves no trace, and nor does a reading that's within the limit.
+  claim if not @limit.is_crossed_by(sample.value) and match old @condition {
+    :normal => true
+    :delaying(crossing) => sample.at - crossing.at <= @limit.delay
+    :tripped(_) => false
+  } {
+    @condition == :normal and @cleared == old @cleared
+  }
+
+  is_crossed = @limit.is_crossed_by(sample.value)
+  if @condition is :normal and is_crossed { @condition = :delaying(sample) }
+
+  if @condition is :delaying(crossing) {
+    // A value holds until the next reading, so the crossing has lasted until now even if this
+    // reading ends it.
+    lasted = sample.at - crossing.at
+    if lasted > @limit.delay or (is_crossed and lasted == @limit.delay) {
+      @condition = :tripped(Alarm { crossing })
+    } else if not is_crossed {
+      @condition = :normal
+    }
+  }
+
+  if @condition is :tripped(alarm) and @limit.is_recovered_by(sample.value) {
+    @cleared.push(Alarm { ..alarm, recovery: sample })
+    @condition = :normal
+  }
+}
+
+pub fn Latch.acknowledge(edit self, now: Moment) {
+  // The flashing stops, but the tile stays lit for as long as the trouble lasts.
+  claim @lamp() == if (old self).is_tripped() { :steady } else { :dark }
+
+  if edit @condition is :tripped(alarm) { alarm.acknowledge(now) }
+  for edit alarm in @cleared { alarm.acknowledge(now) }
+}
+
+fn Alarm.acknowledge(edit self, now: Moment) { @acknowledged = @acknowledged else now }
