@@ -1,0 +1,62 @@
+// Puts the alarms of all tiles in the order that their limits were crossed.
+import ./latch { Alarm }
+
+// An alarm, and the position of its tile on the panel.
+pub data Entry { tile: Size, alarm: Alarm }
+
+pub fn Entry.crossed_at(self) -> Moment { @alarm.crossing.at }
+
+pub type Sequence { pub readonly entries: List<Entry> }
+  claim every i in 0..@entries.size {
+    every j in i..@entries.size { @entries[i].crossed_at() <= @entries[j].crossed_at() }
+  }
+
+pub fn Sequence.new(take entries: List<Entry>) -> Sequence {
+  claim is_permutation(result.entries, old entries)
+
+  entries.sort_by_int(entry => entry.crossed_at().micros())
+  Sequence { entries }
+}
+
+// Returns the first fault, or all of them if there's a tie.
+pub fn Sequence.first_faults(self) -> [Entry] {
+  claim result.size <= @entries.size and result == @entries[..result.size]
+  claim every i in 0..@entries.size {
+    (i < result.size) == @entries.all(other => @entries[i].crossed_at() <= other.crossed_at())
+  }
+
+  first = @entries.first() else return @entries[..0]
+  @entries[..@entries.partition_point(entry => entry.crossed_at() <= first.crossed_at())]
+}
+
+// Tied alarms share a number, and the next one skips ahead, as in 1, 1, 3.
+pub data Rank { number: Int, is_tied: Bool }
+
+pub fn Rank.label(self) -> Text {
+  if @is_tied { "={@number}" } else { "{@number}" }
+}
+
+pub fn Sequence.rank(self, index: Size) -> Rank {
+  require index < @entries.size
+
+  // The alarms that are ranked ahead of this one are exactly those that crossed before it.
+  claim every i in 0..@entries.size {
+    (i + 1 < result.number) == (@entries[i].crossed_at() < @entries[index].crossed_at())
+  }
+
+  claim result.is_tied == any i in 0..@entries.size {
+    i != index and @entries[i].crossed_at() == @entries[index].crossed_at()
+  }
+
+  at = @entries[index].crossed_at()
+  start = @entries.partition_point(entry => entry.crossed_at() < at)
+  end = @entries.partition_point(entry => entry.crossed_at() <= at)
+  Rank { number: start + 1, is_tied: end - start > 1 }
+}
+
+// Returns how long after the first fault this alarm's limit was crossed.
+pub fn Sequence.offset(self, index: Size) -> Duration {
+  require index < @entries.size
+
+  @entries[index].crossed_at() - @entries[0].crossed_at()
+}
