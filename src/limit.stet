@@ -2,6 +2,8 @@
 
 pub type Value = F64 where it.is_finite()
 
+pub fn parse_value(text: Str) -> Value? { Value.of(try text.to_float()) }
+
 // What a sensor measured, and when it did so by its own clock.
 pub data Sample { at: Moment, value: Value }
 
