@@ -1,0 +1,56 @@
+import ./helpers { sample, second }
+
+fn new_sensor() -> Sensor {
+  Sensor.new(SensorSpec { name: "level", unit: "%", stale_after: 10s })
+}
+
+// Returns a sensor that has had one reading.
+fn sensor_with(measured: Int, received: Int) -> Sensor {
+  var sensor = new_sensor()
+  expect sensor.record(sample(measured, 1.0), second(received)) == :newest
+  sensor
+}
+
+test "a sensor is stale until it reports, and again once it has been silent for too long" {
+  expect new_sensor().is_stale(second(0))
+  sensor = sensor_with(0, 0)
+  expect not sensor.is_stale(second(10)) and sensor.silent_until(second(10)) is none
+  expect sensor.is_stale(second(11)) and sensor.silent_until(second(11)) == second(11)
+}
+
+test "an old reading that has just arrived is stale, but not silent" {
+  sensor = sensor_with(0, 100)
+  expect sensor.is_stale(second(100)) and sensor.silent_until(second(100)) is none
+  expect sensor.silent_until(second(111)) == second(11)
+}
+
+test "a fast clock doesn't keep a silent sensor fresh" {
+  expect sensor_with(10, 0).is_stale(second(11))
+}
+
+test "setting the panel's clock back doesn't keep a silent sensor fresh" {
+  sensor = sensor_with(3600, 3600)
+  expect sensor.is_stale(second(0)) and sensor.silent_until(second(0)) is not none
+}
+
+test "a sensor whose clock is stuck counts as silent" {
+  var sensor = sensor_with(0, 0)
+  expect sensor.record(sample(0, 1.0), second(11)) == :repeated
+  expect sensor.record(sample(0, 2.0), second(11)) == :newest
+  expect sensor.silent_until(second(11)) is not none
+}
+
+test "a date far in the future doesn't make later readings look old" {
+  var sensor = new_sensor()
+  expect sensor.record(sample(11, 1.0), second(0)) == :from_future
+  expect sensor.record(sample(1, 2.0), second(1)) == :newest
+}
+
+test "a late reading is put in its place, once" {
+  var sensor = sensor_with(0, 0)
+  _ = sensor.record(sample(4, 3.0), second(4))
+  expect sensor.record(sample(2, 2.0), second(5)) == :late(1)
+  expect sensor.record(sample(2, 2.0), second(5)) == :repeated
+  expect sensor.samples == [sample(0, 1.0), sample(2, 2.0), sample(4, 3.0)]
+  expect sensor.newest?.sample == sample(4, 3.0)
+}
