@@ -1,4 +1,5 @@
-// Short ways to write times and readings in tests.
+// Short ways to write times, readings and a small panel in tests.
+import ./layout { Layout }
 import ./limit { Limit, Sample, Value }
 
 // The time that is this many seconds after 2027-01-06 07:00:00 UTC.
@@ -10,3 +11,13 @@ pub fn sample(at: Int, value: Value) -> Sample { Sample { at: second(at), value 
 pub fn high_limit(delay: Duration = 0s) -> Limit {
   Limit { direction: :above, level: 10.0, recovery: 8.0, delay }
 }
+
+pub const small_layout_csv = """
+  tile,sensor,unit,trips,limit,recovery,delay,stale
+  Pressure high,pressure,bar,above,10,8,0s,10s
+  Level low,level,%,below,30,35,3s,10s
+  Level high,level,%,above,80,75,0s,10s
+  Flame out,flame,,below,1,1,0s,10s
+  """
+
+pub fn small_layout() -> Layout { Layout.parse(small_layout_csv) }

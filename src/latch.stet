@@ -109,6 +109,21 @@ pub fn Latch.read(edit self, sample: Sample) {
   }
 }
 
+// The sensor has said nothing since its last reading, which is taken to hold until this time. A
+// sensor that crosses its limit and then dies has to raise its alarm.
+pub fn Latch.hold_until(edit self, time: Moment) {
+  // Silence can raise an alarm, and changes nothing else.
+  claim @cleared == old @cleared
+  claim @condition == match old @condition {
+    :delaying(crossing) if time - crossing.at >= @limit.delay => :tripped(Alarm { crossing })
+    else => old @condition
+  }
+
+  if @condition is :delaying(crossing) and time - crossing.at >= @limit.delay {
+    @condition = :tripped(Alarm { crossing })
+  }
+}
+
 pub fn Latch.acknowledge(edit self, now: Moment) {
   // The flashing stops, but the tile stays lit for as long as the trouble lasts.
   claim @lamp() == if (old self).is_tripped() { :steady } else { :dark }

@@ -1,0 +1,75 @@
+// The whole panel, which passes each reading to its tiles. It knows nothing about the screen.
+import ./latch { Latch }
+import ./layout { Layout }
+import ./reading { Reading }
+import ./sensor { Sensor }
+import ./sequence { Entry, Sequence }
+
+// `sensor` is a position in the panel's sensors.
+pub data Tile { name: Text, sensor: Size, latch: Latch }
+
+pub type Panel { pub readonly sensors: List<Sensor>, pub readonly tiles: List<Tile> }
+
+pub type Outcome = taken | no_such_sensor | from_future
+
+pub fn Panel.new(layout: Layout) -> Panel {
+  Panel {
+    sensors: layout.sensors.map(spec => Sensor.new(spec)),
+    tiles: layout.tiles.map(spec => Tile {
+      name: spec.name,
+      sensor: spec.sensor,
+      latch: Latch.new(spec.limit),
+    }),
+  }
+}
+
+pub fn Panel.read(edit self, reading: Reading, now: Moment) -> Outcome {
+  position =
+    @sensors.find_where(known => known.spec.name == reading.sensor) else return :no_such_sensor
+
+  arrival = @sensors[position].record(reading.sample, now)
+  for edit tile in @tiles {
+    if tile.sensor != position { continue }
+    match arrival {
+      :newest => tile.latch.read(reading.sample)
+      :late(_) | :repeated | :from_future => {}
+    }
+  }
+
+  if arrival is :from_future { :from_future } else { :taken }
+}
+
+// Raises the alarms of sensors that went silent while they were beyond their limits.
+pub fn Panel.notice_silence(edit self, now: Moment) {
+  // However long a sensor is silent, its alarm doesn't clear.
+  claim @tiles.size == old @tiles.size
+  claim every i in 0..@tiles.size {
+    @tiles[i].latch.cleared == (old @tiles)[i].latch.cleared
+      and if (old @tiles)[i].latch.is_tripped() { @tiles[i].latch == (old @tiles)[i].latch }
+  }
+
+  for edit tile in @tiles {
+    if @sensors[tile.sensor].silent_until(now) is some(time) { tile.latch.hold_until(time) }
+  }
+}
+
+pub fn Panel.acknowledge(edit self, tile: Size, now: Moment) {
+  require tile < @tiles.size
+
+  @tiles[tile].latch.acknowledge(now)
+}
+
+pub fn Panel.acknowledge_all(edit self, now: Moment) {
+  for edit tile in @tiles { tile.latch.acknowledge(now) }
+}
+
+pub fn Panel.sensor_of(self, tile: Tile) -> read Sensor { @sensors[tile.sensor] }
+
+pub fn Panel.sequence(self) -> Sequence {
+  var entries = List<Entry>()
+  for position, tile in @tiles {
+    for alarm in tile.latch.alarms() { entries.push(Entry { tile: position, alarm }) }
+  }
+
+  Sequence.new(entries)
+}
