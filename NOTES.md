@@ -19,3 +19,10 @@
 4. The first fault is the earliest crossing by measurement time, and a tie is shown as a tie.
 5. A silent sensor is marked stale, and is never treated as recovered.
 6. A saved sequence has every alarm in order with the readings around it, and never replaces a file.
+
+## Other rules
+- A reading that arrives after a newer one from the same sensor can raise an alarm, move a crossing
+  earlier or restart a delay. It never clears an alarm, withdraws one or moves its crossing later.
+- A reading that repeats an earlier one's time and value is ignored. Different values with the same
+  time count in the order that they arrive.
+- Times are compared to the microsecond.

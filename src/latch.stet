@@ -5,6 +5,20 @@ import ./limit { Limit, Sample }
 // `crossing` is the first reading beyond the limit, and not the one that ended the delay.
 pub data Alarm { crossing: Sample, recovery: Sample? = none, acknowledged: Moment? = none }
 
+fn Alarm.acknowledge(edit self, now: Moment) { @acknowledged = @acknowledged else now }
+
+fn Alarm.backdate(edit self, crossing: Sample) {
+  if crossing.at < @crossing.at { @crossing = crossing }
+}
+
+fn Alarm.has_cleared_by(self, time: Moment) -> Bool {
+  @recovery is some(recovery) and recovery.at <= time
+}
+
+fn Alarm.overlaps(self, other: Alarm) -> Bool {
+  not @has_cleared_by(other.crossing.at) and not other.has_cleared_by(@crossing.at)
+}
+
 pub type Condition = normal | delaying(crossing: Sample) | tripped(Alarm)
 
 pub type Lamp =
@@ -109,6 +123,60 @@ pub fn Latch.read(edit self, sample: Sample) {
   }
 }
 
+// Takes a reading that arrived after newer ones. It's at `index` among all of the sensor's
+// readings. It may raise an alarm or show that one began earlier, but it never takes one back.
+pub fn Latch.read_late(edit self, samples: [Sample], index: Size) {
+  require index + 1 < samples.size
+
+  late = samples[index]
+  if not @limit.is_crossed_by(late.value) {
+    if @condition is :delaying(crossing) and crossing.at <= late.at {
+      @condition = :delaying(samples[index + 1])
+    }
+
+    return
+  }
+
+  // This saves replaying a long alarm, which the reading can't change.
+  if @condition is :tripped(alarm) and alarm.crossing.at <= late.at { return }
+
+  replayed = replay_excursion(@limit, samples, index)
+  match replayed.condition {
+    :normal => if replayed.cleared.first() is some(found) { @add_cleared(found) }
+    :delaying(crossing) | :tripped(Alarm { crossing, .. }) => {
+      if edit @condition is :tripped(alarm) {
+        alarm.backdate(crossing)
+      } else {
+        @condition = replayed.condition
+      }
+    }
+  }
+}
+
+// Gives a new latch the one spell beyond the limit that includes `samples[index]`.
+fn replay_excursion(limit: Limit, samples: [Sample], index: Size) -> Latch {
+  last_within = samples[..index].find_last_where(sample => not limit.is_crossed_by(sample.value))
+  start = if last_within is some(position) { position + 1 } else { 0 }
+  var latch = Latch.new(limit)
+  for sample in samples[start..] {
+    latch.read(sample)
+    if latch.condition is :normal { break }
+  }
+
+  latch
+}
+
+// If `found` overlaps an alarm that's already known, they're the same one.
+fn Latch.add_cleared(edit self, found: Alarm) {
+  if edit @condition is :tripped(alarm) and alarm.overlaps(found) {
+    alarm.backdate(found.crossing)
+  } else if @cleared.find_last_where(known => known.overlaps(found)) is some(position) {
+    @cleared[position].backdate(found.crossing)
+  } else {
+    @cleared.push(found)
+  }
+}
+
 // The sensor has said nothing since its last reading, which is taken to hold until this time. A
 // sensor that crosses its limit and then dies has to raise its alarm.
 pub fn Latch.hold_until(edit self, time: Moment) {
@@ -131,5 +199,3 @@ pub fn Latch.acknowledge(edit self, now: Moment) {
   if edit @condition is :tripped(alarm) { alarm.acknowledge(now) }
   for edit alarm in @cleared { alarm.acknowledge(now) }
 }
-
-fn Alarm.acknowledge(edit self, now: Moment) { @acknowledged = @acknowledged else now }

@@ -32,7 +32,8 @@ pub fn Panel.read(edit self, reading: Reading, now: Moment) -> Outcome {
     if tile.sensor != position { continue }
     match arrival {
       :newest => tile.latch.read(reading.sample)
-      :late(_) | :repeated | :from_future => {}
+      :late(index) => tile.latch.read_late(@sensors[position].samples, index)
+      :repeated | :from_future => {}
     }
   }
 

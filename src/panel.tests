@@ -91,3 +91,111 @@ test "readings that the panel can't use change no tile" {
 
   expect panel.lamps() == [:flashing, :dark, :dark, :dark]
 }
+
+test "a spike that arrives after newer readings still raises its alarm" {
+  var panel = new_panel()
+  panel.give("flame", 2, 0.0)
+  panel.give("pressure", 3, 5.0)
+  panel.give("pressure", 1, 11.0, lag: 3)
+  expect panel.lamps()[0] == :passed and panel.first_names() == ["Pressure high"]
+}
+
+test "a late reading can show that an alarm began earlier" {
+  var panel = new_panel()
+  panel.give("flame", 2, 0.0)
+  panel.give("pressure", 3, 11.0)
+  panel.give("pressure", 1, 11.0, lag: 3)
+  expect panel.sequence().entries.map(entry => entry.crossed_at()) == [second(1), second(2)]
+}
+
+test "an old healthy reading doesn't clear an alarm" {
+  var panel = new_panel()
+  panel.give("pressure", 3, 11.0)
+  panel.give("pressure", 2, 5.0, lag: 2)
+  expect panel.lamps()[0] == :flashing
+}
+
+test "a late healthy reading starts the delay again" {
+  var panel = new_panel()
+  panel.give("level", 0, 20.0)
+  panel.give("level", 2, 20.0)
+  panel.give("level", 1, 50.0, lag: 1)
+  panel.give("level", 3, 20.0)
+  expect panel.tiles[1].latch.condition == :delaying(sample(2, 20.0))
+}
+
+// The rest compares the panel with a plain model, which looks at all of a sensor's readings at
+// once.
+
+table Zone | value: Value {
+  healthy  | 8.0
+  between  | 10.0
+  beyond   | 10.5
+}
+
+// There's one reading each second. Returns the seconds at which each alarm crossed and recovered.
+fn model_alarms(zones: [Zone], delay: Int) -> List<(Int, Int?)> {
+  var alarms = List<(Int, Int?)>(), free_from = 0
+  for start in 0..zones.size {
+    if start < free_from or zones[start] != :beyond { continue }
+    if start + delay >= zones.size or zones[start..=start + delay].any(zone => zone != :beyond) {
+      continue
+    }
+
+    recovery = zones[start..].find(:healthy).map(offset => start + offset)
+    alarms.push((start, recovery))
+    free_from = recovery else zones.size
+  }
+
+  alarms
+}
+
+// Gives a one-tile panel the readings in this order, and returns its alarms as the model does.
+fn panel_alarms(zones: [Zone], delay: Int, order: [Int]) -> List<(Int, Int?)> {
+  rows = "tile,sensor,unit,trips,limit,recovery,delay,stale\nT,s,,above,10,8,{delay}s,10s"
+  var panel = Panel.new(Layout.parse(rows))
+  for at in order { panel.give("s", at, zones[at].value, lag: zones.size - at) }
+  panel.sequence().entries.map(
+    entry => (
+      (entry.crossed_at() - second(0)) / 1s,
+      entry.alarm.recovery.map(recovery => (recovery.at - second(0)) / 1s),
+    )
+  )
+}
+
+type Delay = Int where 0 <= it <= 3
+
+test "readings in order give exactly the model's alarms" (zones: List<Zone>, delay: Delay) {
+  expect panel_alarms(zones, delay, List.filled_by(zones.size, at => at))
+    == model_alarms(zones, delay)
+}
+
+// Every run of five readings, in every order of arrival.
+test "no order of arrival loses an alarm, dates it late or clears it early" {
+  set_time_limit(120s)
+  for code in 0..243 {
+    zones = List.filled_by(5, at => Zone.all[code / 3.pow(at) % 3])
+    for delay in 0..=2 {
+      expected = model_alarms(zones, delay)
+      for shuffle in 0..120 {
+        actual = panel_alarms(zones, delay, nth_order(5, shuffle))
+        for (crossed, recovered) in expected {
+          expect actual.any(((from, to)) => from <= crossed and (to else 9) >= (recovered else 9))
+        }
+
+        expect actual.all(((from, _)) => zones[from] == :beyond)
+        for i in 1..actual.size { expect (actual[i - 1].1 else 9) < actual[i].0 }
+      }
+    }
+  }
+}
+
+fn nth_order(count: Int, number: Int) -> List<Int> {
+  var order = List<Int>(), rest = number
+  for item in 0..count {
+    order.insert(rest % (item + 1), item)
+    rest /= item + 1
+  }
+
+  order
+}
