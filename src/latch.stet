@@ -3,7 +3,16 @@
 import ./limit { Limit, Sample }
 
 // `crossing` is the first reading beyond the limit, and not the one that ended the delay.
-pub data Alarm { crossing: Sample, recovery: Sample? = none, acknowledged: Moment? = none }
+// An alarm is set aside if it was still lit when the operator started a new sequence.
+pub data Alarm {
+  crossing: Sample,
+  recovery: Sample? = none,
+  acknowledged: Moment? = none,
+  is_set_aside: Bool = false,
+} where not is_set_aside or acknowledged is not none
+
+// Returns when the alarm had both cleared and been acknowledged, or none if it's still visible.
+pub fn Alarm.finished_at(self) -> Moment? { max((try @recovery).at, try @acknowledged) }
 
 fn Alarm.acknowledge(edit self, now: Moment) { @acknowledged = @acknowledged else now }
 
@@ -198,4 +207,22 @@ pub fn Latch.acknowledge(edit self, now: Moment) {
 
   if edit @condition is :tripped(alarm) { alarm.acknowledge(now) }
   for edit alarm in @cleared { alarm.acknowledge(now) }
+}
+
+// Leaves the acknowledged alarms out of later sequences.
+pub fn Latch.set_aside(edit self) {
+  claim @lamp() == (old self).lamp()
+
+  if edit @condition is :tripped(alarm) and alarm.acknowledged is not none {
+    alarm.is_set_aside = true
+  }
+
+  @cleared.retain(alarm => alarm.acknowledged is none)
+}
+
+// Drops the finished alarms that crossed before this time.
+pub fn Latch.forget_before(edit self, time: Moment) {
+  claim @lamp() == (old self).lamp()
+
+  @cleared.retain(alarm => alarm.acknowledged is none or alarm.crossing.at >= time)
 }

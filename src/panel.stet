@@ -58,19 +58,47 @@ pub fn Panel.acknowledge(edit self, tile: Size, now: Moment) {
   require tile < @tiles.size
 
   @tiles[tile].latch.acknowledge(now)
+  @forget_earlier_upsets()
 }
 
 pub fn Panel.acknowledge_all(edit self, now: Moment) {
   for edit tile in @tiles { tile.latch.acknowledge(now) }
+  @forget_earlier_upsets()
+}
+
+// A panel runs for months, so it can't keep every alarm.
+fn Panel.forget_earlier_upsets(edit self) {
+  // A crossing that's still in its delay may yet join an earlier upset to this one.
+  if @tiles.any(tile => tile.latch.condition is :delaying(_)) { return }
+
+  start = @sequence().entries.first().map(entry => entry.crossed_at()) else return
+  for edit tile in @tiles { tile.latch.forget_before(start) }
+}
+
+// Empties the sequence, so that an alarm that stays lit for days doesn't hide the next first fault.
+// Returns false, and does nothing, if an alarm hasn't been acknowledged.
+pub fn Panel.start_new_sequence(edit self) -> Bool {
+  if @needs_acknowledging() { return false }
+  for edit tile in @tiles { tile.latch.set_aside() }
+  true
+}
+
+pub fn Panel.needs_acknowledging(self) -> Bool {
+  @tiles.any(tile => tile.latch.needs_acknowledging())
 }
 
 pub fn Panel.sensor_of(self, tile: Tile) -> read Sensor { @sensors[tile.sensor] }
 
+// Returns the alarms of the latest upset.
 pub fn Panel.sequence(self) -> Sequence {
   var entries = List<Entry>()
   for position, tile in @tiles {
-    for alarm in tile.latch.alarms() { entries.push(Entry { tile: position, alarm }) }
+    for alarm in tile.latch.alarms() {
+      if not alarm.is_set_aside { entries.push(Entry { tile: position, alarm }) }
+    }
   }
 
-  Sequence.new(entries)
+  var sequence = Sequence.new(entries)
+  sequence.keep_latest_upset()
+  sequence
 }

@@ -124,6 +124,95 @@ test "a late healthy reading starts the delay again" {
   expect panel.tiles[1].latch.condition == :delaying(sample(2, 20.0))
 }
 
+test "the first fault keeps its place after it's over, while the alarms that it set off last" {
+  var panel = new_panel()
+  panel.give("flame", 0, 0.0)
+  panel.give("pressure", 1, 11.0)
+  panel.give("flame", 2, 1.0)
+  panel.acknowledge_all(second(3))
+  panel.give("level", 4, 90.0)
+  expect panel.first_names() == ["Flame out"] and panel.sequence().entries.size == 3
+}
+
+test "a crossing on a dark panel starts a new sequence, and the old one is then forgotten" {
+  var panel = new_panel()
+  panel.give("flame", 0, 0.0)
+  panel.give("flame", 1, 1.0)
+  panel.acknowledge_all(second(2))
+  expect panel.first_names() == ["Flame out"]
+  panel.give("pressure", 3, 11.0)
+  expect panel.first_names() == ["Pressure high"]
+  panel.acknowledge_all(second(4))
+  expect panel.tiles[3].latch.cleared.is_empty() and panel.first_names() == ["Pressure high"]
+}
+
+test "a crossing that was in its delay while the panel was dark belongs to the same upset" {
+  var panel = new_panel()
+  panel.give("flame", 0, 0.0)
+  panel.give("level", 1, 20.0)
+  panel.give("flame", 1, 1.0)
+  panel.acknowledge_all(second(2))
+  panel.give("pressure", 3, 11.0)
+  panel.acknowledge_all(second(3))
+  panel.give("level", 4, 20.0)
+  expect panel.sequence().entries.map(entry => entry.tile) == [3, 1, 0]
+}
+
+test "a new sequence leaves a lasting alarm lit, and lets the next one be first" {
+  var panel = new_panel()
+  panel.give("flame", 0, 0.0)
+  expect not panel.start_new_sequence() and panel.first_names() == ["Flame out"]
+  panel.acknowledge_all(second(1))
+  expect panel.start_new_sequence() and panel.sequence().entries.is_empty()
+  panel.give("pressure", 2, 11.0)
+  expect panel.lamps() == [:flashing, :dark, :dark, :steady]
+  expect panel.first_names() == ["Pressure high"]
+
+  // When the same tile trips afresh, that's a new alarm.
+  panel.give("flame", 3, 1.0)
+  panel.give("flame", 4, 0.0)
+  expect panel.sequence().entries.map(entry => entry.crossed_at()) == [second(2), second(4)]
+}
+
+type Step = pressure(Zone) | flame(is_lit: Bool) | pause | acknowledge(is_flame: Bool) | restart
+
+test "whatever happens, an alarm shows until it's cleared and acknowledged" (steps: List<Step>) {
+  var panel = new_panel(), now = 0, is_bad = [false; 4], unseen = List.filled(4, List<Moment>())
+  for step in steps {
+    now += if step is :pause { 60 } else { 1 }
+    var trouble: (Int, Bool)? = none
+    match step {
+      :pressure(zone) => {
+        panel.give("pressure", now, zone.value)
+        if zone != :between { trouble = (0, zone == :beyond) }
+      }
+      :flame(is_lit) => {
+        panel.give("flame", now, if is_lit { 1.0 } else { 0.0 })
+        trouble = (3, not is_lit)
+      }
+      :pause => panel.notice_silence(second(now))
+      :acknowledge(is_flame) => {
+        tile = if is_flame { 3 } else { 0 }
+        panel.acknowledge(tile, second(now))
+        unseen[tile].clear()
+      }
+      :restart => expect panel.start_new_sequence() == unseen.all(times => times.is_empty())
+    }
+
+    if trouble is some((tile, is_now_bad)) {
+      if is_now_bad and not is_bad[tile] { unseen[tile].push(second(now)) }
+      is_bad[tile] = is_now_bad
+    }
+
+    listed = panel.sequence().entries.map(entry => (entry.tile, entry.crossed_at()))
+    for tile, lamp in panel.lamps() {
+      expect (lamp is :flashing | :steady) == is_bad[tile]
+      expect (lamp is :flashing | :passed) == not unseen[tile].is_empty()
+      expect unseen[tile].all(time => listed.has((tile, time)))
+    }
+  }
+}
+
 // The rest compares the panel with a plain model, which looks at all of a sensor's readings at
 // once.
 

@@ -18,6 +18,26 @@ pub fn Sequence.new(take entries: List<Entry>) -> Sequence {
   Sequence { entries }
 }
 
+// Drops the alarms of earlier upsets. A new upset begins with a crossing that comes after every
+// earlier alarm had cleared and been acknowledged.
+pub fn Sequence.keep_latest_upset(edit self) {
+  // An alarm that's still visible is never dropped, and nor is any that came after it.
+  claim @entries.size <= old @entries.size
+  claim @entries == (old @entries)[old @entries.size - @entries.size..]
+  claim every i in 0..old @entries.size - @entries.size {
+    (old @entries)[i].alarm.finished_at() is not none
+  }
+
+  var start = 0, dark_since: Moment? = none
+  for index, entry in @entries {
+    if dark_since is some(time) and time < entry.crossed_at() { start = index }
+    finished = entry.alarm.finished_at() else break
+    dark_since = max(finished, dark_since else finished)
+  }
+
+  @entries.remove_range(0, start)
+}
+
 // Returns the first fault, or all of them if there's a tie.
 pub fn Sequence.first_faults(self) -> [Entry] {
   claim result.size <= @entries.size and result == @entries[..result.size]
