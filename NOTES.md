@@ -23,6 +23,7 @@
 ## Other rules
 - A reading that arrives after a newer one from the same sensor can raise an alarm, move a crossing
   earlier or restart a delay. It never clears an alarm, withdraws one or moves its crossing later.
+  Its alarm appears a second after it arrives, so that a run of late readings is judged as a whole.
 - A reading that repeats an earlier one's time and value is ignored. Different values with the same
   time count in the order that they arrive.
 - Times are compared to the microsecond.

@@ -24,6 +24,8 @@ fn Alarm.has_cleared_by(self, time: Moment) -> Bool {
   @recovery is some(recovery) and recovery.at <= time
 }
 
+fn Alarm.covers(self, time: Moment) -> Bool { @crossing.at <= time and not @has_cleared_by(time) }
+
 fn Alarm.overlaps(self, other: Alarm) -> Bool {
   not @has_cleared_by(other.crossing.at) and not other.has_cleared_by(@crossing.at)
 }
@@ -132,22 +134,27 @@ pub fn Latch.read(edit self, sample: Sample) {
   }
 }
 
-// Takes a reading that arrived after newer ones. It's at `index` among all of the sensor's
-// readings. It may raise an alarm or show that one began earlier, but it never takes one back.
-pub fn Latch.read_late(edit self, samples: [Sample], index: Size) {
+// Takes note of a reading that arrived after newer ones, and is at `index` among all of the
+// sensor's readings. If it shows that the crossing was broken, the delay starts again from the next
+// one.
+pub fn Latch.interrupt_delay(edit self, samples: [Sample], index: Size) {
   require index + 1 < samples.size
 
   late = samples[index]
-  if not @limit.is_crossed_by(late.value) {
-    if @condition is :delaying(crossing) and crossing.at <= late.at {
-      @condition = :delaying(samples[index + 1])
-    }
-
-    return
+  if @condition is :delaying(crossing)
+      and crossing.at <= late.at
+      and not @limit.is_crossed_by(late.value) {
+    @condition = :delaying(samples[index + 1])
   }
+}
 
-  // This saves replaying a long alarm, which the reading can't change.
-  if @condition is :tripped(alarm) and alarm.crossing.at <= late.at { return }
+// Judges such a late reading among its neighbors. It may raise an alarm or show that one began
+// earlier, but it never takes one back.
+pub fn Latch.read_late(edit self, samples: [Sample], index: Size) {
+  require index < samples.size
+
+  late = samples[index]
+  if not @limit.is_crossed_by(late.value) or @was_tripped_at(late.at) { return }
 
   replayed = replay_excursion(@limit, samples, index)
   match replayed.condition {
@@ -160,6 +167,11 @@ pub fn Latch.read_late(edit self, samples: [Sample], index: Size) {
       }
     }
   }
+}
+
+fn Latch.was_tripped_at(self, time: Moment) -> Bool {
+  (@condition is :tripped(alarm) and alarm.covers(time))
+    or @cleared.find_last_where(earlier => earlier.covers(time)) is not none
 }
 
 // Gives a new latch the one spell beyond the limit that includes `samples[index]`.

@@ -32,7 +32,7 @@ pub fn Panel.read(edit self, reading: Reading, now: Moment) -> Outcome {
     if tile.sensor != position { continue }
     match arrival {
       :newest => tile.latch.read(reading.sample)
-      :late(index) => tile.latch.read_late(@sensors[position].samples, index)
+      :late(index) => tile.latch.interrupt_delay(@sensors[position].samples, index)
       :repeated | :from_future => {}
     }
   }
@@ -40,8 +40,24 @@ pub fn Panel.read(edit self, reading: Reading, now: Moment) -> Outcome {
   if arrival is :from_future { :from_future } else { :taken }
 }
 
+// Call this often, since some alarms depend on time passing.
+pub fn Panel.advance(edit self, now: Moment) {
+  @judge_late_readings(now)
+  @notice_silence(now)
+}
+
+fn Panel.judge_late_readings(edit self, now: Moment) {
+  for position, edit sensor in @sensors {
+    settled = sensor.take_settled(now)
+    for edit tile in @tiles {
+      if tile.sensor != position { continue }
+      for index in settled { tile.latch.read_late(sensor.samples, index) }
+    }
+  }
+}
+
 // Raises the alarms of sensors that went silent while they were beyond their limits.
-pub fn Panel.notice_silence(edit self, now: Moment) {
+fn Panel.notice_silence(edit self, now: Moment) {
   // However long a sensor is silent, its alarm doesn't clear.
   claim @tiles.size == old @tiles.size
   claim every i in 0..@tiles.size {

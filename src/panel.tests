@@ -51,23 +51,23 @@ test "a silent sensor's alarm stays lit, even once it's acknowledged" {
   var panel = new_panel()
   panel.give("pressure", 0, 11.0)
   panel.acknowledge(0, second(1))
-  panel.notice_silence(second(100_000))
+  panel.advance(second(100_000))
   expect panel.lamps()[0] == :steady and panel.sensors[0].is_stale(second(100_000))
 }
 
 test "a sensor that crosses its limit and then dies raises its alarm" {
   var panel = new_panel()
   panel.give("level", 0, 20.0)
-  panel.notice_silence(second(10))
+  panel.advance(second(10))
   expect panel.lamps()[1] == :dark
-  panel.notice_silence(second(11))
+  panel.advance(second(11))
   expect panel.lamps()[1] == :flashing and panel.sequence().entries[0].crossed_at() == second(0)
 }
 
 test "a short pause in a backlog doesn't turn a blip into an alarm" {
   var panel = new_panel()
   panel.give("level", 0, 20.0, lag: 1000)
-  panel.notice_silence(second(1001))
+  panel.advance(second(1001))
   panel.give("level", 1, 50.0, lag: 1000)
   expect panel.sequence().entries.is_empty()
 }
@@ -97,6 +97,7 @@ test "a spike that arrives after newer readings still raises its alarm" {
   panel.give("flame", 2, 0.0)
   panel.give("pressure", 3, 5.0)
   panel.give("pressure", 1, 11.0, lag: 3)
+  panel.advance(second(5))
   expect panel.lamps()[0] == :passed and panel.first_names() == ["Pressure high"]
 }
 
@@ -105,13 +106,28 @@ test "a late reading can show that an alarm began earlier" {
   panel.give("flame", 2, 0.0)
   panel.give("pressure", 3, 11.0)
   panel.give("pressure", 1, 11.0, lag: 3)
+  panel.advance(second(5))
   expect panel.sequence().entries.map(entry => entry.crossed_at()) == [second(1), second(2)]
+}
+
+test "readings that fill a gap are judged together" {
+  var panel = new_panel()
+  panel.give("level", 60, 20.0)
+  panel.give("level", 63, 20.0)
+
+  // By itself, this blip would seem to last until second 60.
+  panel.give("level", 10, 20.0, lag: 54)
+  panel.advance(second(64))
+  panel.give("level", 11, 50.0, lag: 53)
+  panel.advance(second(65))
+  expect panel.sequence().entries.map(entry => entry.crossed_at()) == [second(60)]
 }
 
 test "an old healthy reading doesn't clear an alarm" {
   var panel = new_panel()
   panel.give("pressure", 3, 11.0)
   panel.give("pressure", 2, 5.0, lag: 2)
+  panel.advance(second(5))
   expect panel.lamps()[0] == :flashing
 }
 
@@ -190,7 +206,7 @@ test "whatever happens, an alarm shows until it's cleared and acknowledged" (ste
         panel.give("flame", now, if is_lit { 1.0 } else { 0.0 })
         trouble = (3, not is_lit)
       }
-      :pause => panel.notice_silence(second(now))
+      :pause => panel.advance(second(now))
       :acknowledge(is_flame) => {
         tile = if is_flame { 3 } else { 0 }
         panel.acknowledge(tile, second(now))
@@ -239,11 +255,19 @@ fn model_alarms(zones: [Zone], delay: Int) -> List<(Int, Int?)> {
   alarms
 }
 
-// Gives a one-tile panel the readings in this order, and returns its alarms as the model does.
-fn panel_alarms(zones: [Zone], delay: Int, order: [Int]) -> List<(Int, Int?)> {
+// Gives a one-tile panel the readings in this order, `pace` seconds apart, and returns its alarms
+// as the model does.
+fn panel_alarms(zones: [Zone], delay: Int, order: [Int], pace: Int = 0) -> List<(Int, Int?)> {
   rows = "tile,sensor,unit,trips,limit,recovery,delay,stale\nT,s,,above,10,8,{delay}s,10s"
   var panel = Panel.new(Layout.parse(rows))
-  for at in order { panel.give("s", at, zones[at].value, lag: zones.size - at) }
+  var now = zones.size
+  for at in order {
+    panel.give("s", at, zones[at].value, lag: now - at)
+    now += pace
+    panel.advance(second(now))
+  }
+
+  panel.advance(second(now + 1))
   panel.sequence().entries.map(
     entry => (
       (entry.crossed_at() - second(0)) / 1s,
@@ -262,12 +286,13 @@ test "readings in order give exactly the model's alarms" (zones: List<Zone>, del
 // Every run of five readings, in every order of arrival.
 test "no order of arrival loses an alarm, dates it late or clears it early" {
   set_time_limit(120s)
+  pace = each(0, 1)
   for code in 0..243 {
     zones = List.filled_by(5, at => Zone.all[code / 3.pow(at) % 3])
     for delay in 0..=2 {
       expected = model_alarms(zones, delay)
       for shuffle in 0..120 {
-        actual = panel_alarms(zones, delay, nth_order(5, shuffle))
+        actual = panel_alarms(zones, delay, nth_order(5, shuffle), pace)
         for (crossed, recovered) in expected {
           expect actual.any(((from, to)) => from <= crossed and (to else 9) >= (recovered else 9))
         }

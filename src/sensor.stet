@@ -2,13 +2,18 @@
 import ./layout { SensorSpec }
 import ./limit { Sample }
 
-// The reading that was measured last, and when the panel first got one that recent.
-pub data Newest { sample: Sample, received: Moment }
+// Late readings tend to come in runs, as when a link is restored. The first of a run would seem to
+// last across the whole gap, so each waits this long for its neighbors before it's judged.
+const settling_time = 1s
+
+pub data Delivery { sample: Sample, received: Moment }
 
 pub type Sensor {
   pub readonly spec: SensorSpec,
-  pub readonly newest: Newest? = none,
+  // The reading that was measured last, and when the panel first got one that recent.
+  pub readonly newest: Delivery? = none,
   pub readonly samples: List<Sample> = [],
+  unsettled: List<Delivery> = [],
 }
 
 pub type Arrival =
@@ -31,23 +36,42 @@ pub fn Sensor.record(edit self, sample: Sample, now: Moment) -> Arrival {
 
   var received = now
   if @newest is some(newest) {
-    if sample.at < newest.sample.at { return @record_late(sample) }
+    if sample.at < newest.sample.at { return @record_late(sample, now) }
     if sample == newest.sample { return :repeated }
     if sample.at == newest.sample.at { received = newest.received }
   }
 
-  @newest = Newest { sample, received }
+  @newest = Delivery { sample, received }
   @samples.push(sample)
   :newest
 }
 
-fn Sensor.record_late(edit self, sample: Sample) -> Arrival {
+fn Sensor.record_late(edit self, sample: Sample, now: Moment) -> Arrival {
   start = @samples.partition_point(known => known.at < sample.at)
   end = start + @samples[start..].partition_point(known => known.at == sample.at)
   if @samples[start..end].has(sample) { return :repeated }
   @samples.insert(end, sample)
+  @unsettled.push(Delivery { sample, received: now })
   :late(end)
 }
+
+// Returns the positions in `samples` of the late readings that are ready to be judged, once each.
+pub fn Sensor.take_settled(edit self, now: Moment) -> List<Size> {
+  var positions = List<Size>()
+  for late in @unsettled {
+    if late.time_since(now) < settling_time { break }
+    start = @samples.partition_point(known => known.at < late.sample.at)
+    positions.push(
+      start + (@samples[start..].find(late.sample) else panic("late readings are kept"))
+    )
+  }
+
+  @unsettled.remove_range(0, positions.size)
+  positions
+}
+
+// If the panel's clock has been set back, this counts the step as time that has passed.
+fn Delivery.time_since(self, now: Moment) -> Duration { max(now - @received, @received - now) }
 
 // Returns true unless the newest reading was both measured and received within the stale time.
 pub fn Sensor.is_stale(self, now: Moment) -> Bool {
@@ -69,6 +93,6 @@ pub fn Sensor.is_stale(self, now: Moment) -> Bool {
 // now. Old readings that are still arriving, as from a backlog, are stale but not silent.
 pub fn Sensor.silent_until(self, now: Moment) -> Moment? {
   newest = try @newest
-  silence = max(now - newest.received, newest.received - now)
+  silence = newest.time_since(now)
   if silence > @spec.stale_after { newest.sample.at + silence } else { none }
 }
