@@ -1,0 +1,116 @@
+// Follows a file or a pipe of readings in a task of its own, and passes on what it reads.
+import io
+import queue
+import tasks
+
+pub type News =
+  // Whole lines only, since the first half of 125 would read as 12.
+  | lines(List<u8>)
+  // The input stopped partway through a line, which is dropped.
+  | cut_off
+  | ended
+  | failed(Text)
+  | resumed
+
+// How many chunks may wait for the screen's next tick.
+const inbox_size = 32
+
+const poll_interval = 100ms
+
+pub shared port Inbox = queue.Queue<News> { handle }
+
+pub fn new_inbox() -> queue.Queue<News> { queue.Queue<News>.new(inbox_size) }
+
+fn inbox(take request: queue.Request<News>) -> queue.Response<News> { Inbox.handle(request) }
+
+// Returns the news that's waiting, and doesn't wait for more.
+pub fn take_news() -> List<News> { queue.drain(inbox) }
+
+// This only fails to deliver when the task has been canceled, which also ends the loops below.
+fn send(take news: News) { _ = queue.put(inbox, news) }
+
+// Holds the start of a line until the rest arrives.
+type LineBuffer { unfinished: List<u8> = [] }
+
+fn LineBuffer.add(edit self, chunk: [u8]) {
+  last = chunk.find_last('\n') else return @unfinished.extend(chunk)
+  @unfinished.extend(chunk[..=last])
+  send(:lines(replace(edit @unfinished, copy chunk[last + 1..])))
+}
+
+fn LineBuffer.finish(edit self) {
+  if not @unfinished.is_empty() { send(:cut_off) }
+  @unfinished.clear()
+}
+
+pub fn follow_stdin() {
+  var buffer = LineBuffer {}
+  loop {
+    chunk = io.read_stdin_chunk() catch e { return send(:failed("{e}")) }
+    buffer.add(chunk else break)
+  }
+
+  buffer.finish()
+  send(:ended)
+}
+
+// Reads the file from its start, and then whatever is added to it, until the task is canceled.
+pub fn follow_file(path: Path, take file: io.File) {
+  var follower = Follower { file }, is_failing = false
+  while not tasks.is_canceled() {
+    has_more = follower.step(path) catch e {
+      is_failing = true
+      send(:failed("{e}"))
+      _ = tasks.sleep(poll_interval)
+      continue
+    }
+
+    if replace(edit is_failing, false) { send(:resumed) }
+    if not has_more { _ = tasks.sleep(poll_interval) }
+  }
+}
+
+// `tail` is the bytes just before `offset`. If they change, the file has been written afresh.
+type Follower {
+  file: io.File,
+  offset: Int = 0,
+  tail: List<u8> = [],
+  buffer: LineBuffer = LineBuffer {},
+}
+
+const tail_size = 256
+
+// Reads one chunk. Returns false if there's nothing more for now.
+fn Follower.step(edit self, path: Path) -> Bool {
+  opened = @file.stat()
+  is_pipe = opened.kind is not :file
+  if not is_pipe and @file.read_exact(@offset - @tail.size, @tail.size) != @tail { @rewind() }
+
+  // This is asked before the read, so that a rotated file's last lines aren't missed. Its writer
+  // may keep to it for a while, so the new one has to have something in it.
+  is_rotated = io.stat(path) is some(named) and not named.is_same_file(opened) and named.size > 0
+
+  var chunk = List<u8>()
+  if @file.read_more(@offset, edit chunk) {
+    @offset += chunk.size
+    @tail = copy (@tail + chunk.last_items(tail_size)).last_items(tail_size)
+    @buffer.add(chunk)
+    return true
+  }
+
+  if is_rotated {
+    @file = io.open(path)
+    @rewind()
+  } else if is_pipe {
+    // Its writer has gone, and the next one mustn't finish that one's line.
+    @buffer.finish()
+  }
+
+  is_rotated
+}
+
+fn Follower.rewind(edit self) {
+  @offset = 0
+  @tail.clear()
+  @buffer.finish()
+}
