@@ -27,3 +27,6 @@
 - A reading that repeats an earlier one's time and value is ignored. Different values with the same
   time count in the order that they arrive.
 - Times are compared to the microsecond.
+- A line counts only once its newline has arrived. If a pipe ends partway through one, it's skipped.
+- If a sensor's clock is set back, its readings count as late, and its tiles go stale, until the
+  clock catches up.

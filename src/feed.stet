@@ -54,8 +54,19 @@ pub fn follow_stdin() {
   send(:ended)
 }
 
+// Fails if there's plainly nothing to follow. It doesn't open a named pipe, since closing that
+// again would stop its writer.
+pub fn check_file(path: Path) {
+  match (io.stat(path) else fail io.error(path, :missing)).kind {
+    :folder => fail io.error(path, :is_folder)
+    :file => _ = io.open(path)
+    else => {}
+  }
+}
+
 // Reads the file from its start, and then whatever is added to it, until the task is canceled.
-pub fn follow_file(path: Path, take file: io.File) {
+pub fn follow_file(path: Path) {
+  file = io.open(path) catch e { return send(:failed("{e}")) }
   var follower = Follower { file }, is_failing = false
   while not tasks.is_canceled() {
     has_more = follower.step(path) catch e {

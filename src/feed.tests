@@ -17,7 +17,7 @@ fn append(path: Path, text: Str) { io.open_to_write(path).add(text) }
 // Runs the script while a task follows a file that starts with this text.
 fn while_following(text: Str, script: fn() fails io.Error) {
   io.save("log", text)
-  tasks.cancel_when(script, () => follow_file("log", io.open("log") catch e { panic("{e}") }))
+  tasks.cancel_when(script, () => follow_file("log"))
 }
 
 test "half a line waits for the rest" {

@@ -38,6 +38,10 @@ pub fn Sequence.keep_latest_upset(edit self) {
   @entries.remove_range(0, start)
 }
 
+pub fn Sequence.is_over(self) -> Bool {
+  @entries.all(entry => entry.alarm.finished_at() is not none)
+}
+
 // Returns the first fault, or all of them if there's a tie.
 pub fn Sequence.first_faults(self) -> [Entry] {
   claim result.size <= @entries.size and result == @entries[..result.size]

@@ -1,0 +1,37 @@
+// How values, times and limits are written for the operator.
+import ./limit { Limit, Value }
+
+pub fn amount(value: Value, unit: Str) -> Text { "{value} {unit}".trim() }
+
+// Rounds to five significant digits, or to a whole number, so that it fits on a tile.
+pub fn short_amount(value: Value, unit: Str) -> Text {
+  magnitude = if value == 0.0 { 0 } else { value.abs().log10().floor().to_int_clamped(-324, 308) }
+  "{value.round_to(max(4 - magnitude, 0))} {unit}".trim()
+}
+
+// Rounds down to the largest unit.
+pub fn age(time: Duration) -> Text {
+  if time < 2m {
+    "{time / 1s}s"
+  } else if time < 2h {
+    "{time / 1m}m"
+  } else if time < 48h {
+    "{time / 1h}h"
+  } else {
+    "{time / 24h}d"
+  }
+}
+
+pub fn rule(limit: Limit, unit: Str) -> Text {
+  delay = if limit.delay > 0s { " for {limit.delay}" } else { "" }
+  "{limit.direction.name} {amount(limit.level, unit)}{delay}, clears at {limit.recovery}"
+}
+
+expect short_amount(21.333333333, "°C") == "21.333 °C"
+expect short_amount(-1234567.89, "") == "-1234568"
+expect short_amount(1.23456789e-9, "mbar") == "1.2346e-9 mbar"
+expect short_amount(0.0, "%") == "0 %"
+expect [age(119s), age(2m), age(47h), age(72h)] == ["119s", "2m", "47h", "3d"]
+
+expect rule(Limit { direction: :below, level: 30.0, recovery: 35.0, delay: 3s }, "%")
+  == "below 30 % for 3s, clears at 35"
