@@ -118,3 +118,16 @@ pub fn Panel.sequence(self) -> Sequence {
   sequence.keep_latest_upset()
   sequence
 }
+
+// Returns a tile that will share or take the first fault if its crossing outlasts its delay.
+pub fn Panel.contender(self, sequence: Sequence) -> read Tile? {
+  first = try sequence.entries.first()
+  @tiles.first_where(
+    tile => tile.latch.condition is :delaying(crossing) and crossing.at <= first.crossed_at()
+  )
+}
+
+// Returns the names of the tiles that crossed first.
+pub fn Panel.first_fault_names(self, sequence: Sequence) -> List<Text> {
+  sequence.first_faults().map(entry => @tiles[entry.tile].name)
+}

@@ -11,9 +11,7 @@ fn Panel.give(edit self, name: Str, at: Int, value: Value, lag: Int = 0) {
 
 fn Panel.lamps(self) -> List<Lamp> { @tiles.map(tile => tile.latch.lamp()) }
 
-fn Panel.first_names(self) -> List<Text> {
-  @sequence().first_faults().map(entry => @tiles[entry.tile].name)
-}
+fn Panel.first_names(self) -> List<Text> { @first_fault_names(@sequence()) }
 
 test "a reading reaches every tile of its sensor, and no other" {
   var panel = new_panel()

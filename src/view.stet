@@ -3,6 +3,7 @@ import extra/term_ui as ui
 import extra/tui { Style }
 import ./app { App }
 import ./sequence { Sequence }
+import ./sequence_view
 import ./tile_view { Look, Mark }
 import ./wording
 
@@ -11,12 +12,24 @@ pub const theme = ui.Theme { selection: Style {}, inactive_selection: Style {} }
 
 const flash_time = 500ms
 
+// With a blank row below it.
+const tile_rows = tile_view.height + 1
+
+// The tiles scroll if they would leave less than this for the sequence.
+const min_rows_below = 6
+
 // This runs again after every key or timer, so change the state only inside a handler, such as
 // `if ui.is_pressed(…)` or `if ui.every(…)`.
 pub fn show(edit app: App, now: Moment) {
   sequence = app.panel.sequence()
-  ui.with_size((columns, _) => tile_grid(edit app, sequence, columns, now))
-  selected_rule(app)
+  sequence_view.banner(app, sequence)
+  totals(app, now)
+  ui.with_size((columns, rows) => {
+    tile_grid(edit app, sequence, columns, rows, now)
+    selected_rule(app)
+    sequence_view.listing(app, sequence)
+  })
+
   for warning in app.warnings() { ui.label(warning, style: Style { color: :yellow }) }
   ui.key_help()
 
@@ -28,21 +41,32 @@ pub fn show(edit app: App, now: Moment) {
   if ui.is_pressed(:char('q'), help: "quit") { ui.quit() }
 }
 
-fn tile_grid(edit app: App, sequence: Sequence, columns: Size, now: Moment) {
+fn tile_grid(edit app: App, sequence: Sequence, columns: Size, rows: Size, now: Moment) {
   per_row = min(columns / (tile_view.min_width + 1), app.panel.tiles.size).clamp(1, 1 << 16)
+  shown_rows =
+    min(app.panel.tiles.size.ceil_div(per_row), max((rows - min_rows_below) / tile_rows, 1))
+  height: ui.Length = :fixed(shown_rows * tile_rows)
   is_flash_on = ui.elapsed() / flash_time % 2 == 0
-  app.selected = ui.grid("tiles", app.panel.tiles.size, app.selected, per_row, gap: 0, position => {
-    tile = app.panel.tiles[position]
-    look = Look {
-      mark: mark_of(sequence, position),
-      is_selected: position == app.selected,
-      is_flash_on,
-    }
+  app.selected = ui.grid(
+    "tiles",
+    app.panel.tiles.size,
+    app.selected,
+    per_row,
+    gap: 0,
+    height: height,
+    position => {
+      tile = app.panel.tiles[position]
+      look = Look {
+        mark: mark_of(sequence, position),
+        is_selected: position == app.selected,
+        is_flash_on,
+      }
 
-    ui.canvas(height: :fixed(tile_view.height + 1), (edit frame) => {
-      tile_view.draw(edit frame, tile, app.panel.sensor_of(tile), look, now)
-    })
-  })
+      ui.canvas(height: :fixed(tile_rows), (edit frame) => {
+        tile_view.draw(edit frame, tile, app.panel.sensor_of(tile), look, now)
+      })
+    },
+  )
 }
 
 // The mark stays for as long as any alarm of the sequence is visible.
@@ -57,4 +81,24 @@ fn selected_rule(app: App) {
   spec = app.panel.sensor_of(tile).spec
   rule = wording.rule(tile.latch.limit, spec.unit)
   ui.label(" {tile.name}: {rule}, stale after {spec.stale_after}", style: Style { dim: true })
+}
+
+// These count every tile, including any that have scrolled out of sight.
+fn totals(app: App, now: Moment) {
+  tiles = app.panel.tiles
+  tripped = tiles.count(tile => tile.latch.is_tripped())
+  unacknowledged = tiles.count(tile => tile.latch.needs_acknowledging())
+  stale = tiles.count(tile => app.panel.sensor_of(tile).is_stale(now))
+  ui.row(gap: 2, padding: (1, 0), () => {
+    total(tripped, "in alarm", tile_view.alarm_color)
+    total(unacknowledged, "unacknowledged", tile_view.passed_color)
+    total(stale, "stale", :yellow)
+    ui.spacer()
+    ui.label(app.zone.format("%-d %b %T %Z", now), style: Style { dim: true })
+  })
+}
+
+fn total(count: Int, what: Str, color: tui.Color) {
+  style = if count > 0 { Style { color, bold: true } } else { Style { dim: true } }
+  ui.label("{count} {what}", style: style)
 }

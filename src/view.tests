@@ -48,7 +48,8 @@ fn Screen.tile(edit self, position: Int) -> Text {
 // Returns the color of the tile with this name in each half of a flash, or none while it's unlit.
 fn Screen.lights(edit self, name: Str) -> List<tui.Color?> {
   List.filled_by(2, _ => {
-    runs = @render().runs().flat_map(row => copy row)
+    // The banner, at the top, may have the name too.
+    runs = @render().runs()[1..].flat_map(row => copy row)
     @session.advance(flash_time)
     style = (runs.first_where(run => run.text.trim() == name) else panic("no such tile")).style
     if style.reverse { some(style.color) } else { none }
@@ -108,6 +109,60 @@ test "a silent sensor is stale, and is neither normal nor cleared" {
   expect screen.tile(0) == "Pressure high / 11 bar STALE / NEW ALARM ★ FIRST"
   expect screen.tile(1) == "Level low / 50 % STALE / 42s old"
   expect screen.tile(3) == "Flame out / -- STALE / no reading yet"
+}
+
+// Returns the lines of the screen, with single spaces between their words.
+fn Screen.lines(edit self) -> List<Text> {
+  @render().text().lines().map(line => line.words().list().join(" "))
+}
+
+test "the banner names the first fault, and the sequence lists every alarm in order" {
+  var screen = Screen.new()
+  expect screen.lines()[0] == "No alarms"
+  screen.give(1, ["flame,0"])
+  screen.give(3, ["pressure,11", "level,90", "flame,1"])
+  screen.press("\r")
+  lines = screen.lines()
+  expect lines[0] == "★ FIRST FAULT 6 Jan 07:00:01.000 Flame out"
+  expect lines[1] == "2 in alarm 2 unacknowledged 0 stale 6 Jan 07:00:03 UTC"
+  expect lines[8..11] == [
+    "★ 1 07:00:01.000 Flame out 0 cleared, new",
+    "=2 07:00:03.000 +2s Pressure high 11 bar alarm",
+    "=2 07:00:03.000 +2s Level high 90 % alarm, new",
+  ]
+}
+
+test "the banner shows a tie as a tie" {
+  var screen = Screen.new()
+  screen.give(0, ["flame,0", "pressure,11"])
+  expect screen.lines()[0] == "★ 2 TIED FOR FIRST 6 Jan 07:00:00.000 Pressure high = Flame out"
+}
+
+test "the banner says when an earlier crossing is still in its delay" {
+  var screen = Screen.new()
+  screen.give(0, ["level,20"])
+  screen.give(1, ["flame,0"])
+  expect screen.lines()[0]
+    == "★ FIRST SO FAR 6 Jan 07:00:01.000 Flame out (Level low is in its delay)"
+  screen.give(3, ["level,20"])
+  expect screen.lines()[0] == "★ FIRST FAULT 6 Jan 07:00:00.000 Level low"
+}
+
+test "a sequence that's over can still be read" {
+  var screen = Screen.new()
+  screen.give(0, ["flame,0", "flame,1"])
+  screen.press("a")
+  expect screen.lines()[0] == "Last first fault 6 Jan 07:00:00.000 Flame out"
+}
+
+test "Page Down and Page Up scroll a long sequence" {
+  var screen = Screen.new()
+  for at in 0..30 { screen.give(at, ["flame,0", "flame,1"]) }
+  expect screen.shows("+1s") and not screen.shows("+20s")
+  screen.press("\x1b[6~")
+  expect screen.shows("+20s") and not screen.shows("+1s")
+  screen.press("\x1b[5~")
+  expect screen.shows("+1s")
 }
 
 test "any keys work on a screen of any size" (columns: u8, rows: u8, choices: List<u8>) {

@@ -22,6 +22,15 @@ pub fn age(time: Duration) -> Text {
   }
 }
 
+// How long after the first fault a limit was crossed. Under a minute it's exact, so that it can
+// tell apart two crossings in the same millisecond.
+pub fn offset(time: Duration) -> Text {
+  if time == 0s { return "" }
+  if time < 1m { return "+{time}" }
+  seconds = time / 1s
+  "+{seconds / 3600}:{(seconds / 60 % 60).zero_pad(2)}:{(seconds % 60).zero_pad(2)}"
+}
+
 pub fn rule(limit: Limit, unit: Str) -> Text {
   delay = if limit.delay > 0s { " for {limit.delay}" } else { "" }
   "{limit.direction.name} {amount(limit.level, unit)}{delay}, clears at {limit.recovery}"
@@ -35,3 +44,6 @@ expect [age(119s), age(2m), age(47h), age(72h)] == ["119s", "2m", "47h", "3d"]
 
 expect rule(Limit { direction: :below, level: 30.0, recovery: 35.0, delay: 3s }, "%")
   == "below 30 % for 3s, clears at 35"
+
+expect [offset(0s), offset(250us), offset(1500ms), offset(3725s)]
+  == ["", "+0.25ms", "+1.5s", "+1:02:05"]
