@@ -6,6 +6,9 @@ import ./limit { Sample }
 // last across the whole gap, so each waits this long for its neighbors before it's judged.
 const settling_time = 1s
 
+// A saved sequence has the readings from this long before each crossing until this long after it.
+pub const context_time = 1m
+
 pub data Delivery { sample: Sample, received: Moment }
 
 pub type Sensor {
@@ -95,4 +98,20 @@ pub fn Sensor.silent_until(self, now: Moment) -> Moment? {
   newest = try @newest
   silence = newest.time_since(now)
   if silence > @spec.stale_after { newest.sample.at + silence } else { none }
+}
+
+// Returns the readings within `context_time` of any of these times, which have to be in order. Each
+// stretch begins with the reading before it, so that a slow sensor's value is there too.
+pub fn Sensor.samples_around(self, times: [Moment]) -> List<Sample> { around(@samples, times) }
+
+fn around(samples: [Sample], times: [Moment]) -> List<Sample> {
+  var found = List<Sample>(), done = 0
+  for time in times {
+    start = samples.partition_point(sample => sample.at < time - context_time)
+    end = samples.partition_point(sample => sample.at <= time + context_time)
+    found.extend(samples[max(start - 1, done)..end])
+    done = end
+  }
+
+  found
 }

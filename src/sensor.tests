@@ -54,3 +54,20 @@ test "a late reading is put in its place, once" {
   expect sensor.samples == [sample(0, 1.0), sample(2, 2.0), sample(4, 3.0)]
   expect sensor.newest?.sample == sample(4, 3.0)
 }
+
+test "the surrounding readings are those within a minute, and the one before" (
+  readings: List<u8>,
+  crossings: List<u8>,
+) {
+  var sensor = new_sensor()
+  for at in readings { _ = sensor.record(sample(Int(at) * 5, 1.0), second(2000)) }
+  times = crossings.first_items(3).sorted().map(at => second(Int(at) * 5))
+  all = Set.of(readings).keys().sorted().map(at => sample(Int(at) * 5, 1.0))
+  expected = all.filter(
+    known => times.any(
+      time => time - 60s <= known.at <= time + 60s
+        or all.last_where(other => other.at < time - 60s) == known
+    )
+  )
+  expect sensor.samples_around(times) == expected
+}

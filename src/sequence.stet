@@ -38,6 +38,8 @@ pub fn Sequence.keep_latest_upset(edit self) {
   @entries.remove_range(0, start)
 }
 
+pub fn Sequence.crossing_times(self) -> List<Moment> { @entries.map(entry => entry.crossed_at()) }
+
 pub fn Sequence.is_over(self) -> Bool {
   @entries.all(entry => entry.alarm.finished_at() is not none)
 }

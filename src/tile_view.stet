@@ -1,6 +1,6 @@
 // Draws one tile. Each state has a word as well as a color, so none depends on color alone.
 import extra/tui { Frame, Style }
-import ./latch { Lamp, Latch }
+import ./latch { Lamp }
 import ./panel { Tile }
 import ./sensor { Sensor }
 import ./wording
@@ -56,29 +56,20 @@ pub fn draw(edit frame: Frame, tile: Tile, sensor: Sensor, look: Look, now: Mome
   stale_badge = if sensor.is_stale(now) { "STALE" } else { "" }
   put_row(edit frame, 0, tile.name, Style { ..style, bold: true })
   put_row(edit frame, 1, value, style, stale_badge, stale_style)
-  put_row(edit frame, 2, status(tile.latch, sensor, now), style, badge(look.mark), first_style)
+  put_row(
+    edit frame,
+    2,
+    wording.status(tile.latch, sensor, now),
+    style,
+    badge(look.mark),
+    first_style,
+  )
 }
 
 table badge(mark: Mark) -> Str {
   :unmarked => ""
   :first    => "★ FIRST"
   :tied     => "★ TIED"
-}
-
-pub fn status(latch: Latch, sensor: Sensor, now: Moment) -> Text {
-  is_delaying = latch.condition is :delaying(_)
-  match latch.lamp() {
-    :flashing => "NEW ALARM"
-    :steady => "ALARM"
-    :passed => if is_delaying { "IN DELAY" } else { "CLEARED" }
-    :dark if is_delaying => "in delay"
-    :dark if not sensor.is_stale(now) => "normal"
-    :dark => match sensor.newest {
-      some(newest) if newest.sample.at <= now => "{wording.age(now - newest.sample.at)} old"
-      some(_) => "clock moved"
-      none => "no reading yet"
-    }
-  }
 }
 
 // The badge goes at the right, and the text gives way to it.

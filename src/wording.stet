@@ -1,5 +1,7 @@
-// How values, times and limits are written for the operator.
+// How values, times, limits and states are written for the operator.
+import ./latch { Latch }
 import ./limit { Limit, Value }
+import ./sensor { Sensor }
 
 pub fn amount(value: Value, unit: Str) -> Text { "{value} {unit}".trim() }
 
@@ -10,7 +12,7 @@ pub fn short_amount(value: Value, unit: Str) -> Text {
 }
 
 // Rounds down to the largest unit.
-pub fn age(time: Duration) -> Text {
+fn age(time: Duration) -> Text {
   if time < 2m {
     "{time / 1s}s"
   } else if time < 2h {
@@ -29,6 +31,22 @@ pub fn offset(time: Duration) -> Text {
   if time < 1m { return "+{time}" }
   seconds = time / 1s
   "+{seconds / 3600}:{(seconds / 60 % 60).zero_pad(2)}:{(seconds % 60).zero_pad(2)}"
+}
+
+pub fn status(latch: Latch, sensor: Sensor, now: Moment) -> Text {
+  is_delaying = latch.condition is :delaying(_)
+  match latch.lamp() {
+    :flashing => "NEW ALARM"
+    :steady => "ALARM"
+    :passed => if is_delaying { "IN DELAY" } else { "CLEARED" }
+    :dark if is_delaying => "in delay"
+    :dark if not sensor.is_stale(now) => "normal"
+    :dark => match sensor.newest {
+      some(newest) if newest.sample.at <= now => "{age(now - newest.sample.at)} old"
+      some(_) => "clock moved"
+      none => "no reading yet"
+    }
+  }
 }
 
 pub fn rule(limit: Limit, unit: Str) -> Text {
