@@ -1,13 +1,20 @@
 // The panel, and what the screen has to remember besides.
+import io
 import zone { Zone }
 import ./feed { News }
 import ./panel { Panel }
 import ./reading
+import ./report
 
 pub type App {
   pub panel: Panel,
   pub readonly zone: Zone,
   pub selected: Size = 0,
+  // The answer to the last key, which is shown for a while.
+  pub notice: Text? = none,
+  save_folder: Path,
+  // Why the last save failed. Unlike a notice, it stays until a save succeeds.
+  save_trouble: Text? = none,
   // Why no readings are coming, if that's known.
   feed_trouble: Text? = none,
   damaged: Skipped = Skipped {},
@@ -22,7 +29,9 @@ fn Skipped.add(edit self, take latest: Text) {
   @latest = latest
 }
 
-pub fn App.new(take panel: Panel, take zone: Zone) -> App { App { panel, zone } }
+pub fn App.new(take panel: Panel, take zone: Zone, take save_folder: Path) -> App {
+  App { panel, zone, save_folder }
+}
 
 pub fn App.receive(edit self, news: News, now: Moment) {
   match news {
@@ -48,7 +57,7 @@ fn App.read_line(edit self, line: [u8], now: Moment) {
 }
 
 // Returns a line for each reason that the panel may be missing something.
-pub fn App.warnings(self) -> List<Text> {
+fn App.feed_warnings(self) -> List<Text> {
   var warnings = List<Text>()
   if @feed_trouble is some(trouble) { warnings.push(trouble) }
   if @damaged.count > 0 {
@@ -61,4 +70,36 @@ pub fn App.warnings(self) -> List<Text> {
   }
 
   warnings
+}
+
+pub fn App.warnings(self) -> List<Text> {
+  if @save_trouble is some(trouble) { [trouble] + @feed_warnings() } else { @feed_warnings() }
+}
+
+pub fn App.save(edit self, now: Moment) {
+  contents = report.text(@panel, @feed_warnings(), @zone, now)
+  stem = @zone.format("first-fault-%Y%m%d-%H%M%S", now)
+  path = save_under_new_name(@save_folder, stem, contents) catch e {
+    @notice = none
+    @save_trouble = "NOT SAVED: {e}"
+    return
+  }
+
+  @notice = "Saved {path.display()}"
+  @save_trouble = none
+}
+
+// Adds a number to the name if it's taken, as it is by another save in the same second.
+fn save_under_new_name(folder: Path, stem: Str, contents: Str) -> Path {
+  var name = "{stem}.txt", number = 1
+  loop {
+    path: Path = "{folder}/{name}"
+    io.save_new(path, contents) catch io.Error { reason: :exists, .. } {
+      number += 1
+      name = "{stem}-{number}.txt"
+      continue
+    }
+
+    return path
+  }
 }

@@ -1,7 +1,7 @@
 import ./helpers { second, small_layout }
 
 fn app_after(lines: Str) -> App {
-  var app = App.new(Panel.new(small_layout()), Zone.new_utc())
+  var app = App.new(Panel.new(small_layout()), Zone.new_utc(), ".")
   app.receive(:lines(copy lines.bytes), second(0))
   app
 }

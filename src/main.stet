@@ -1,4 +1,4 @@
-// first-fault PANEL [READINGS]
+// first-fault PANEL [READINGS] [--save-to FOLDER]
 //
 // Follows sensor readings on a panel of latching tiles, and remembers which limit was crossed
 // first.
@@ -16,13 +16,19 @@ import ./layout { Layout }
 import ./panel { Panel }
 import ./view
 
+// The panel never changes or removes a file. It only adds new ones, in the folder for saves.
+claim never uses files except [files.read, io.save_new, io.make_folders]
+
 // Shows latching alarm tiles, and marks the limit that was crossed first.
 data Options {
   panel: cli.File,  // a CSV file of tiles: tile,sensor,unit,trips,limit,recovery,delay,stale
   readings: cli.FileOrDash?,  // a file of time,sensor,value lines to follow, or else standard input
+  save_to: cli.File?,  // the folder for saved sequences, or else the current one
 }
 
-Options is cli.Cli { panel as "PANEL", readings as "READINGS" }
+Options is cli.Cli {
+  panel as "PANEL", readings as "READINGS", save_to as "--save-to FOLDER"
+}
 
 // How long the program has to finish after a signal such as SIGTERM.
 const time_to_stop = 5s
@@ -39,6 +45,13 @@ fn load_panel(file: cli.File) -> Panel {
   }
 
   Panel.new(layout)
+}
+
+// A mistake here is better found now than when there's something to save.
+fn save_folder(options: Options) -> Path {
+  folder = options.save_to?.path() else return "."
+  io.make_folders(folder) catch e { fail Failure { message: "can't save to {e}" } }
+  folder
 }
 
 // Takes over the terminal and runs the view, while `follow` reads the feed beside it.
@@ -83,7 +96,7 @@ fn run(options: Options) -> ui.Ending {
     fail Failure { message: system.unquoted_line("{e}") }
   }
 
-  var app = App.new(load_panel(options.panel), local_zone)
+  var app = App.new(load_panel(options.panel), local_zone, save_folder(options))
   with Inbox = feed.new_inbox() {
     if options.readings?.path() is some(path) {
       feed.check_file(path) catch e { fail Failure { message: "can't read {e}" } }

@@ -1,6 +1,8 @@
 // These tests run the real main on a simulated machine, so waiting takes no time.
 import extra/tui
-import server/scenarios { HostProcess, becomes_true, run_command, start_command, write_file }
+import server/scenarios {
+  HostProcess, becomes_true, read_file, run_command, start_command, write_file,
+}
 import ./helpers { small_layout_csv }
 
 fn screen(app: HostProcess) -> Text {
@@ -44,6 +46,25 @@ test "the panel stays up after its pipe ends, and a dead sensor raises its alarm
   })
 }
 
+test "two panels that save to one folder at the same moment both keep their files" with scenarios {
+  scenarios.run(main, autostart: false, () => {
+    readings = "{Clock.now()},flame,0\n"
+    apps = List.filled_by(2, _ => start_panel(readings, "--save-to saved"))
+    expect apps.all(app => shows(app, "FIRST FAULT"))
+    for app in apps { app.type_text("s") }
+    expect apps.all(app => shows(app, "Saved saved/"))
+
+    names = apps.filter_map(
+      app => screen(app)
+        .words()
+        .first_where(word => word.starts_with("saved/"))
+        .map(word => Text(word))
+    )
+    expect names[0] != names[1]
+    expect names.all(name => read_file(name) is some(text) and text.contains("<- 1 Flame out"))
+  })
+}
+
 test "SIGTERM puts the terminal back" with scenarios {
   scenarios.run(main, autostart: false, () => {
     app = start_panel("")
@@ -62,6 +83,7 @@ test "it says why it can't start" with scenarios {
       ("bad.csv log", "line 2: the recovery level can't be above the limit"),
       ("panel.csv none", "can't read \"none\""),
       ("panel.csv .", "folder"),
+      ("panel.csv log --save-to log", "can't save to"),
       ("panel.csv log", "can't use the terminal"),
     )
 

@@ -11,6 +11,7 @@ import ./wording
 pub const theme = ui.Theme { selection: Style {}, inactive_selection: Style {} }
 
 const flash_time = 500ms
+const notice_time = 10s
 
 // With a blank row below it.
 const tile_rows = tile_view.height + 1
@@ -31,6 +32,7 @@ pub fn show(edit app: App, now: Moment) {
   })
 
   for warning in app.warnings() { ui.label(warning, style: Style { color: :yellow }) }
+  notice(edit app)
   ui.key_help()
 
   if ui.is_pressed(:enter, help: "ack tile") or ui.is_pressed(:char(' ')) {
@@ -38,6 +40,7 @@ pub fn show(edit app: App, now: Moment) {
   }
 
   if ui.is_pressed(:char('a'), help: "ack all") { app.panel.acknowledge_all(now) }
+  if ui.is_pressed(:char('s'), help: "save") { app.save(now) }
   if ui.is_pressed(:char('q'), help: "quit") { ui.quit() }
 }
 
@@ -101,4 +104,12 @@ fn totals(app: App, now: Moment) {
 fn total(count: Int, what: Str, color: tui.Color) {
   style = if count > 0 { Style { color, bold: true } } else { Style { dim: true } }
   ui.label("{count} {what}", style: style)
+}
+
+fn notice(edit app: App) {
+  text = app.notice else return
+  ui.label(text, style: Style { bold: true })
+
+  // The timer is named after the notice, so a new one gets its full time.
+  if ui.after(text, notice_time) { app.notice = none }
 }

@@ -1,13 +1,16 @@
 // A Session runs the view with no terminal.
+import system { FakeDisk }
 import zone { Zone }
 import ./helpers { second, small_layout }
 import ./panel { Panel }
+
+with Fs, Disk, FileInfo, FileControl = FakeDisk.new()
 
 type Screen { app: App, session: ui.Session, now: Int = 0 }
 
 fn Screen.new(size: (Int, Int) = (80, 24)) -> Screen {
   Screen {
-    app: App.new(Panel.new(small_layout()), Zone.new_utc()),
+    app: App.new(Panel.new(small_layout()), Zone.new_utc(), "."),
     session: ui.Session.new(size, theme),
   }
 }
@@ -163,6 +166,31 @@ test "Page Down and Page Up scroll a long sequence" {
   expect screen.shows("+20s") and not screen.shows("+1s")
   screen.press("\x1b[5~")
   expect screen.shows("+1s")
+}
+
+test "s saves the sequence, and a second save in the same second gets its own file" {
+  var screen = Screen.new()
+  screen.give(0, ["flame,0"])
+  screen.press("s")
+  expect screen.shows("Saved ./first-fault-20270106-070000.txt")
+  screen.give(0, ["pressure,11"])
+  screen.press("s")
+  expect Fs.files["first-fault-20270106-070000.txt"].contains("First fault: Flame out")
+  expect Fs.files["first-fault-20270106-070000-2.txt"].contains("Tied for first fault")
+  screen.session.advance(notice_time)
+  expect not screen.shows("Saved")
+}
+
+test "a save that fails says so until one succeeds" {
+  var screen = Screen.new()
+  screen.give(0, ["flame,0"])
+  Fs.free_bytes = 0
+  screen.press("s")
+  screen.session.advance(1h)
+  expect screen.shows("NOT SAVED") and Fs.files.is_empty()
+  Fs.free_bytes = 1 << 20
+  screen.press("s")
+  expect screen.shows("Saved") and not screen.shows("NOT SAVED")
 }
 
 test "any keys work on a screen of any size" (columns: u8, rows: u8, choices: List<u8>) {
