@@ -12,6 +12,7 @@ pub type App {
   pub selected: Size = 0,
   // The answer to the last key, which is shown for a while.
   pub notice: Text? = none,
+  pub question: Question? = none,
   save_folder: Path,
   // Why the last save failed. Unlike a notice, it stays until a save succeeds.
   save_trouble: Text? = none,
@@ -20,6 +21,12 @@ pub type App {
   damaged: Skipped = Skipped {},
   // These are counted apart, so that a feed with extra sensors can't hide a damaged line.
   unwatched: Skipped = Skipped {},
+}
+
+// What the operator is asked before a key that loses something.
+pub table Question | prompt: Str {
+  quit             | "Quit, though there are alarms on the panel?"
+  new_sequence     | "Forget this sequence and start a new one?"
 }
 
 type Skipped { count: Int = 0, latest: Text = "" }
@@ -74,6 +81,14 @@ fn App.feed_warnings(self) -> List<Text> {
 
 pub fn App.warnings(self) -> List<Text> {
   if @save_trouble is some(trouble) { [trouble] + @feed_warnings() } else { @feed_warnings() }
+}
+
+pub fn App.start_new_sequence(edit self) {
+  @notice = if @panel.start_new_sequence() {
+    "Started a new sequence"
+  } else {
+    "Acknowledge every alarm first"
+  }
 }
 
 pub fn App.save(edit self, now: Moment) {

@@ -99,6 +99,8 @@ pub fn Panel.start_new_sequence(edit self) -> Bool {
   true
 }
 
+pub fn Panel.is_dark(self) -> Bool { @tiles.all(tile => tile.latch.lamp() == :dark) }
+
 pub fn Panel.needs_acknowledging(self) -> Bool {
   @tiles.any(tile => tile.latch.needs_acknowledging())
 }

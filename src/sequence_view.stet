@@ -11,10 +11,8 @@ const muted = Style { dim: true }
 
 pub fn banner(app: App, sequence: Sequence) {
   first = sequence.entries.first() else {
-    is_lit = app.panel.tiles.any(tile => tile.latch.is_tripped())
-    return ui.label(if is_lit { " No new alarms" } else { " No alarms" }, style: Style {
-      bold: true,
-    })
+    text = if app.panel.is_dark() { " No alarms" } else { " No new alarms" }
+    return ui.label(text, style: Style { bold: true })
   }
 
   names = app.panel.first_fault_names(sequence)

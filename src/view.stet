@@ -1,7 +1,7 @@
 // What the screen shows, and what each key does.
 import extra/term_ui as ui
 import extra/tui { Style }
-import ./app { App }
+import ./app { App, Question }
 import ./sequence { Sequence }
 import ./sequence_view
 import ./tile_view { Look, Mark }
@@ -33,15 +33,48 @@ pub fn show(edit app: App, now: Moment) {
 
   for warning in app.warnings() { ui.label(warning, style: Style { color: :yellow }) }
   notice(edit app)
-  ui.key_help()
+  if app.question is some(question) { ask(edit app, question) } else { shortcuts(edit app, now) }
+}
 
+fn shortcuts(edit app: App, now: Moment) {
+  ui.key_help()
   if ui.is_pressed(:enter, help: "ack tile") or ui.is_pressed(:char(' ')) {
     app.panel.acknowledge(app.selected, now)
   }
 
   if ui.is_pressed(:char('a'), help: "ack all") { app.panel.acknowledge_all(now) }
   if ui.is_pressed(:char('s'), help: "save") { app.save(now) }
-  if ui.is_pressed(:char('q'), help: "quit") { ui.quit() }
+  if ui.is_pressed(:char('n'), help: "new sequence") {
+    // While an alarm is unacknowledged there's nothing to ask, since this is refused.
+    if app.panel.needs_acknowledging() {
+      app.start_new_sequence()
+    } else {
+      app.question = :new_sequence
+    }
+  }
+
+  if ui.is_pressed(:char('q'), help: "quit") {
+    if app.panel.is_dark() { ui.quit() } else { app.question = :quit }
+  }
+}
+
+// The question takes one line, since a dialog that's left open would cover alarms.
+fn ask(edit app: App, question: Question) {
+  ui.label("{question.prompt} y: yes, any other key: no", style: Style { reverse: true })
+  ui.intercept_keys(event => {
+    // Ctrl-C, Ctrl-L and Ctrl-Z keep their usual meanings.
+    if event is :key(_, :ctrl) { return false }
+
+    app.question = none
+    if event is :key(:char('y'), :plain) {
+      match question {
+        :quit => ui.quit()
+        :new_sequence => app.start_new_sequence()
+      }
+    }
+
+    true
+  })
 }
 
 fn tile_grid(edit app: App, sequence: Sequence, columns: Size, rows: Size, now: Moment) {

@@ -193,6 +193,38 @@ test "a save that fails says so until one succeeds" {
   expect screen.shows("Saved") and not screen.shows("NOT SAVED")
 }
 
+test "q asks first if there's an alarm on the panel" {
+  var screen = Screen.new()
+  screen.give(0, ["flame,0"])
+  screen.press("q")
+  expect screen.shows("Quit, though") and screen.shows("NEW ALARM")
+
+  // The key that says no does nothing else.
+  screen.press("a")
+  expect not screen.session.has_quit() and screen.shows("NEW ALARM")
+  screen.press("qy")
+  expect screen.session.has_quit()
+}
+
+test "n starts a new sequence once every alarm is acknowledged" {
+  var screen = Screen.new()
+  screen.give(0, ["flame,0"])
+  screen.press("n")
+  expect screen.shows("Acknowledge every alarm first")
+  screen.press("any")
+  expect screen.lines()[0] == "No new alarms" and screen.tile(3) == "Flame out / 0 / ALARM"
+  screen.give(1, ["pressure,11"])
+  expect screen.tile(0).ends_with("★ FIRST")
+}
+
+test "an alarm that comes while the question is open isn't forgotten" {
+  var screen = Screen.new()
+  screen.press("n")
+  screen.give(0, ["flame,0", "flame,1"])
+  screen.press("y")
+  expect screen.tile(3) == "Flame out / 1 / CLEARED ★ FIRST"
+}
+
 test "any keys work on a screen of any size" (columns: u8, rows: u8, choices: List<u8>) {
   var screen = Screen.new((Int(columns), Int(rows % 40)))
   screen.give(0, ["pressure,11", "level,20", "nonsense"])
