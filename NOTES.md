@@ -30,3 +30,5 @@
 - A line counts only once its newline has arrived. If a pipe ends partway through one, it's skipped.
 - If a sensor's clock is set back, its readings count as late, and its tiles go stale, until the
   clock catches up.
+- Readings are kept for at least an hour, and for good around a crossing that's still remembered. An
+  alarm that arrives later than that is saved without the other sensors' readings.

@@ -44,6 +44,23 @@ pub fn Panel.read(edit self, reading: Reading, now: Moment) -> Outcome {
 pub fn Panel.advance(edit self, now: Moment) {
   @judge_late_readings(now)
   @notice_silence(now)
+  @trim_history()
+}
+
+// Keeps the readings around every crossing that's remembered, or is still in its delay.
+fn Panel.trim_history(edit self) {
+  if not @sensors.any(sensor => sensor.needs_trimming()) { return }
+
+  var times = List<Moment>()
+  for tile in @tiles {
+    for alarm in tile.latch.alarms() { times.push(alarm.crossing.at) }
+    if tile.latch.condition is :delaying(crossing) { times.push(crossing.at) }
+  }
+
+  times.sort()
+  for edit sensor in @sensors {
+    if sensor.needs_trimming() { sensor.trim(times) }
+  }
 }
 
 fn Panel.judge_late_readings(edit self, now: Moment) {

@@ -188,6 +188,39 @@ test "a new sequence leaves a lasting alarm lit, and lets the next one be first"
   expect panel.sequence().entries.map(entry => entry.crossed_at()) == [second(2), second(4)]
 }
 
+test "a day later, the readings around an alarm are still there, and the rest aren't" {
+  var panel = new_panel()
+  for at in 0..86_400 {
+    panel.give("pressure", at, 5.0)
+    if at == 5000 { panel.give("flame", at, 0.0) }
+    panel.advance(second(at))
+  }
+
+  pressure = panel.sensors[0]
+  expect pressure.samples_around([second(5000)]) == List.filled_by(122, i => sample(4939 + i, 5.0))
+  expect pressure.samples.size < 8000
+}
+
+test "the readings around a crossing are kept through a long delay" {
+  rows = "tile,sensor,unit,trips,limit,recovery,delay,stale\nT,s,,above,10,8,5h,10s"
+  var panel = Panel.new(Layout.parse(rows))
+  for at in 0..20_000 {
+    panel.give("s", at, if at < 100 { 5.0 } else { 11.0 })
+    panel.advance(second(at))
+  }
+
+  expect panel.sensors[0].samples_around(panel.sequence().crossing_times()).size == 122
+}
+
+test "a very late reading is kept until it has been judged" {
+  var panel = new_panel()
+  for at in 10_000..12_000 { panel.give("pressure", at, 5.0) }
+  panel.give("pressure", 0, 11.0, lag: 12_000)
+  panel.advance(second(12_000))
+  panel.advance(second(12_001))
+  expect panel.first_names() == ["Pressure high"]
+}
+
 type Step = pressure(Zone) | flame(is_lit: Bool) | pause | acknowledge(is_flame: Bool) | restart
 
 test "whatever happens, an alarm shows until it's cleared and acknowledged" (steps: List<Step>) {

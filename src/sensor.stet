@@ -9,6 +9,13 @@ const settling_time = 1s
 // A saved sequence has the readings from this long before each crossing until this long after it.
 pub const context_time = 1m
 
+// Readings that aren't near a crossing are kept for at least this long, in case an alarm comes
+// late.
+const history_time = 1h
+
+// Old readings are dropped in batches, when their number has doubled and is at least this.
+const min_trim_size = 1024
+
 pub data Delivery { sample: Sample, received: Moment }
 
 pub type Sensor {
@@ -17,6 +24,7 @@ pub type Sensor {
   pub readonly newest: Delivery? = none,
   pub readonly samples: List<Sample> = [],
   unsettled: List<Delivery> = [],
+  trim_at_size: Int = min_trim_size,
 }
 
 pub type Arrival =
@@ -114,4 +122,17 @@ fn around(samples: [Sample], times: [Moment]) -> List<Sample> {
   }
 
   found
+}
+
+pub fn Sensor.needs_trimming(self) -> Bool { @samples.size >= @trim_at_size }
+
+// Drops the old readings, apart from those around these times, which have to be in order.
+pub fn Sensor.trim(edit self, times: [Moment]) {
+  newest = @newest else return
+  var keep_from = newest.sample.at - history_time
+  for late in @unsettled { keep_from = min(keep_from, late.sample.at - context_time) }
+
+  recent = @samples.partition_point(sample => sample.at < keep_from)
+  @samples = around(@samples[..recent], times) + @samples[recent..]
+  @trim_at_size = max(2 * @samples.size, min_trim_size)
 }
