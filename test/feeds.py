@@ -1,0 +1,96 @@
+#!/usr/bin/env python3
+"""Runs the built program, $PROGRAM, on the feeds that a fake can't stand in for: a long backlog, a
+pipe and a named pipe. SECONDS_OF_BACKLOG sets the backlog's length, at 20 readings a second."""
+import fcntl
+import glob
+import os
+import pty
+import select
+import struct
+import subprocess
+import termios
+import time
+
+SENSORS = 20
+BACKLOG = int(os.environ.get("SECONDS_OF_BACKLOG", 86_400))
+
+
+class Panel:
+    def __init__(self, folder, *arguments, stdin=None):
+        self.folder, self.output = folder, b""
+        self.keyboard, terminal = pty.openpty()
+        fcntl.ioctl(terminal, termios.TIOCSWINSZ, struct.pack("4H", 40, 100, 0, 0))
+        self.process = subprocess.Popen(
+            [os.environ["PROGRAM"], "panel.csv", *arguments, "--save-to", folder],
+            stdin=stdin or terminal,
+            stdout=terminal,
+            start_new_session=True,
+            preexec_fn=lambda: fcntl.ioctl(1, termios.TIOCSCTTY, 0),
+        )
+        os.close(terminal)
+
+    def wait_for(self, text):
+        deadline = time.monotonic() + 120
+        while text.encode() not in self.output:
+            assert time.monotonic() < deadline, f"it didn't show {text}: {self.output[-2000:]}"
+            if select.select([self.keyboard], [], [], 1)[0]:
+                self.output += os.read(self.keyboard, 65536)
+
+    def save_and_quit(self):
+        os.write(self.keyboard, b"s")
+        self.wait_for("Saved")
+        os.write(self.keyboard, b"qy")
+        try:
+            while os.read(self.keyboard, 65536):
+                pass
+        except OSError:
+            pass  # On Linux, this is how a read says that the program has closed the terminal.
+        assert self.process.wait() == 0
+        [path] = glob.glob(f"{self.folder}/*")
+        with open(path) as file:
+            return file.read()
+
+
+with open("panel.csv", "w") as file:
+    file.write("tile,sensor,unit,trips,limit,recovery,delay,stale\n")
+    file.writelines(f"Tile {n},s{n},,above,10,8,2s,30s\n" for n in range(SENSORS))
+
+# The first fault is near the start of the backlog. Its last line is damaged, to show when it's read.
+start = int(time.time()) - BACKLOG
+with open("log", "w") as file:
+    for second in range(BACKLOG):
+        for n in range(SENSORS):
+            is_high = (n == 7 and 100 <= second < 110) or (n == 3 and second > 100)
+            file.write(f"{start + second},s{n},{11 if is_high else 5}\n")
+    file.write("the end\n")
+
+began = time.monotonic()
+from_file = Panel("from-file", "log")
+from_file.wait_for("Skipped")
+print(f"read {BACKLOG * SENSORS} lines in {time.monotonic() - began:.1f} s")
+reports = [from_file.save_and_quit()]
+
+cat = subprocess.Popen(["cat", "log"], stdout=subprocess.PIPE)
+from_pipe = Panel("from-pipe", stdin=cat.stdout)
+from_pipe.wait_for("Skipped")
+reports.append(from_pipe.save_and_quit())
+cat.wait()
+
+for report in reports:
+    assert "First fault: Tile 7\n" in report, report[:1000]
+    # From 61 seconds before the first crossing until 60 after the second, below two lines of heading.
+    assert len(report[report.index("READINGS") :].splitlines()) == 2 + 123 * SENSORS
+
+# The panel shows before a named pipe has a writer, and one writer can't finish another's line.
+os.mkfifo("fifo")
+from_fifo = Panel("from-fifo", "fifo")
+from_fifo.wait_for("no reading yet")
+now = int(time.time())
+with open("fifo", "w") as file:
+    file.write(f"{now - 9},s1,11\n{now - 6},s1,11\n{now - 5},s1,1")
+from_fifo.wait_for("cut off")
+with open("fifo", "w") as file:
+    file.write(f"{now - 9},s2,11\n{now - 6},s2,11\n")
+from_fifo.wait_for("TIED")
+report = from_fifo.save_and_quit()
+assert "Tied for first fault: Tile 1 = Tile 2\n" in report and "CLEARED" not in report, report
