@@ -1,24 +1,25 @@
 // Prints the readings of a make-believe boiler, for the tiles in boiler.csv.
 //
 // After five seconds the feed pump fails, and sets off most of the panel. Its own tile has a delay
-// and its readings arrive late, so it isn't the first to light. The bearing's sensor dies while it's
-// hot. At twenty seconds the pump starts again, but the burner stays off.
+// and its readings arrive late, so it isn't the first to light. The bearing's sensor dies while
+// it's hot. At twenty seconds the pump starts again, but the burner stays off.
 import tasks
 
 const period = 250ms
 
-// A value slides from `usual` to `faulty` over `ramp`, starting at `from`, and back again at `until`.
-table Sensor | usual: F64 | faulty: F64 | from: Duration | until: Duration | ramp: Duration {
-  feed_flow      | 9.0   | 0.2  | 5s     | 20s     | 500ms
-  feed_pressure  | 14.0  | 3.0  | 5500ms | 20s     | 2s
-  bearing_temp   | 61.0  | 97.0 | 6s     | forever | 6s
-  tank_level     | 72.0  | 79.0 | 5s     | 20s     | 15s
-  drum_level     | 55.0  | 18.0 | 6s     | 21s     | 5s
-  steam_pressure | 10.0  | 6.5  | 11s    | forever | 8s
-  flame          | 1.0   | 0.0  | 11s    | forever | 1ms
-  gas_valve      | 1.0   | 0.0  | 11s    | forever | 1ms
-  flue_oxygen    | 3.5   | 20.0 | 11s    | forever | 5s
-  flue_temp      | 190.0 | 90.0 | 11s    | forever | 12s
+// A value slides from `usual` to `faulty` over `ramp`, starting at `from`, and back again at
+// `until`.
+table Sensor     | usual: F64 | faulty: F64 | from: Duration | until: Duration | ramp: Duration {
+  feed_flow      | 9.0        | 0.2         | 5s             | 20s             | 500ms
+  feed_pressure  | 14.0       | 3.0         | 5500ms         | 20s             | 2s
+  bearing_temp   | 61.0       | 97.0        | 6s             | forever         | 6s
+  tank_level     | 72.0       | 79.0        | 5s             | 20s             | 15s
+  drum_level     | 55.0       | 18.0        | 6s             | 21s             | 5s
+  steam_pressure | 10.0       | 6.5         | 11s            | forever         | 8s
+  flame          | 1.0        | 0.0         | 11s            | forever         | 1ms
+  gas_valve      | 1.0        | 0.0         | 11s            | forever         | 1ms
+  flue_oxygen    | 3.5        | 20.0        | 11s            | forever         | 5s
+  flue_temp      | 190.0      | 90.0        | 11s            | forever         | 12s
 }
 
 fn Sensor.value(self, time: Duration) -> F64 {

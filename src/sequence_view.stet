@@ -9,10 +9,14 @@ import ./wording
 
 const muted = Style { dim: true }
 
-pub fn banner(app: App, sequence: Sequence) {
+pub fn banner(app: App, sequence: Sequence, now: Moment) {
   first = sequence.entries.first() else {
+    has_stale_tiles = app.panel.sensors.any(sensor => sensor.is_stale(now))
     text = if app.panel.is_dark() { " No alarms" } else { " No new alarms" }
-    return ui.label(text, style: Style { bold: true })
+    return ui.label(
+      if has_stale_tiles { "{text}, but some tiles are stale" } else { text },
+      style: Style { bold: true },
+    )
   }
 
   names = app.panel.first_fault_names(sequence)

@@ -23,7 +23,7 @@ const min_rows_below = 6
 // `if ui.is_pressed(…)` or `if ui.every(…)`.
 pub fn show(edit app: App, now: Moment) {
   sequence = app.panel.sequence()
-  sequence_view.banner(app, sequence)
+  sequence_view.banner(app, sequence, now)
   totals(app, now)
   ui.with_size((columns, rows) => {
     tile_grid(edit app, sequence, columns, rows, now)
@@ -37,7 +37,11 @@ pub fn show(edit app: App, now: Moment) {
 }
 
 fn shortcuts(edit app: App, now: Moment) {
-  ui.key_help()
+  ui.row(gap: 2, () => {
+    ui.key_help()
+    ui.label("pgup/pgdn scroll", style: Style { dim: true })
+  })
+
   if ui.is_pressed(:enter, help: "ack tile") or ui.is_pressed(:char(' ')) {
     app.panel.acknowledge(app.selected, now)
   }

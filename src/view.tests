@@ -121,6 +121,7 @@ fn Screen.lines(edit self) -> List<Text> {
 
 test "the banner names the first fault, and the sequence lists every alarm in order" {
   var screen = Screen.new()
+  screen.give(0, ["flame,1", "pressure,5", "level,50"])
   expect screen.lines()[0] == "No alarms"
   screen.give(1, ["flame,0"])
   screen.give(3, ["pressure,11", "level,90", "flame,1"])
@@ -133,6 +134,11 @@ test "the banner names the first fault, and the sequence lists every alarm in or
     "=2 07:00:03.000 +2s Pressure high 11 bar alarm",
     "=2 07:00:03.000 +2s Level high 90 % alarm, new",
   ]
+}
+
+test "the banner doesn't call a silent panel healthy" {
+  var screen = Screen.new()
+  expect screen.lines()[0] == "No alarms, but some tiles are stale"
 }
 
 test "the banner shows a tie as a tie" {
@@ -208,7 +214,7 @@ test "q asks first if there's an alarm on the panel" {
 
 test "n starts a new sequence once every alarm is acknowledged" {
   var screen = Screen.new()
-  screen.give(0, ["flame,0"])
+  screen.give(0, ["flame,0", "pressure,5", "level,50"])
   screen.press("n")
   expect screen.shows("Acknowledge every alarm first")
   screen.press("any")
