@@ -85,6 +85,15 @@ pub fn Latch.read(edit self, sample: Sample) {
   // An alarm clears at the recovery level, and only there.
   claim if (old self).is_tripped() { @is_tripped() == not @limit.is_recovered_by(sample.value) }
 
+  // It keeps its crossing and its acknowledgment, whether or not it clears.
+  claim if old @condition is :tripped(alarm) {
+    if @is_tripped() {
+      @condition == old @condition and @cleared == old @cleared
+    } else {
+      @cleared == old @cleared + [Alarm { ..alarm, recovery: sample }]
+    }
+  }
+
   // However a crossing that outlasts the delay ends, the operator is told of it.
   claim if old @condition is :delaying(crossing) and sample.at - crossing.at > @limit.delay {
     @needs_acknowledging()

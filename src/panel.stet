@@ -40,8 +40,17 @@ pub fn Panel.read(edit self, reading: Reading, now: Moment) -> Outcome {
   if arrival is :from_future { :from_future } else { :taken }
 }
 
+spec fn keeps_alarms(before: Latch, after: Latch) -> Bool {
+  (not before.is_tripped() or after.is_tripped())
+    and (not before.needs_acknowledging() or after.needs_acknowledging())
+}
+
 // Call this often, since some alarms depend on time passing.
 pub fn Panel.advance(edit self, now: Moment) {
+  // Time alone never clears an alarm or acknowledges one.
+  claim @tiles.size == old @tiles.size
+  claim every i in 0..@tiles.size { keeps_alarms((old @tiles)[i].latch, @tiles[i].latch) }
+
   @judge_late_readings(now)
   @notice_silence(now)
   @trim_history()
