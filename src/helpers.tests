@@ -21,3 +21,11 @@ pub const small_layout_csv = """
   """
 
 pub fn small_layout() -> Layout { Layout.parse(small_layout_csv) }
+
+pub fn drum_layout_csv(delay: Duration = 2s, stale: Duration = 60s) -> Text {
+  """
+    tile,sensor,unit,trips,limit,recovery,delay,stale
+    Drum level low,drum_level,%,below,30,40,{delay},{stale}
+    Flame out,flame,,below,1,1,0s,60s
+    """
+}

@@ -1,9 +1,9 @@
 // These tests run the real main on a simulated machine, so waiting takes no time.
 import extra/tui
 import server/scenarios {
-  HostProcess, becomes_true, read_file, run_command, start_command, write_file,
+  HostProcess, becomes_true, read_file, run_command, start_command, wait, write_file,
 }
-import ./helpers { small_layout_csv }
+import ./helpers { drum_layout_csv, small_layout_csv }
 
 fn screen(app: HostProcess) -> Text {
   var pane = tui.Pane.new(80, 24, 0)
@@ -89,5 +89,39 @@ test "it says why it can't start" with scenarios {
 
     result = run_command(arguments)
     expect result.exit_code == 1 and result.stderr.contains(message)
+  })
+}
+
+// A running panel of `drum_layout_csv`. Its times count from `start`.
+type Boiler { app: HostProcess, start: Moment, log: Text = "" }
+
+fn Boiler.new(delay: Duration = 2s, stale: Duration = 60s) -> Boiler {
+  write_file("panel.csv", drum_layout_csv(delay, stale))
+  write_file("log", "")
+  app = start_command("panel.csv log", has_terminal: true)
+  expect shows(app, "Drum level low")
+  Boiler { app, start: Clock.now() }
+}
+
+fn Boiler.wait_until(self, time: Duration) { wait(@start + time - Clock.now()) }
+
+// Adds a reading such as "flame,0" to the file at this time, which is `lag` after it was measured.
+fn Boiler.send(edit self, time: Duration, reading: Str, lag: Duration = 0s) {
+  @wait_until(time)
+  @log.add("{@start + time - lag},{reading}\n")
+  write_file("log", @log)
+}
+
+fn Boiler.screen_at(self, time: Duration) -> Text {
+  @wait_until(time)
+  screen(@app)
+}
+
+test "one low reading raises its alarm long before the stale time" with scenarios {
+  scenarios.run(main, autostart: false, () => {
+    var boiler = Boiler.new()
+    boiler.send(0s, "drum_level,20")
+    expect boiler.screen_at(2.5s).contains("in delay")
+    expect boiler.screen_at(3.2s).contains("NEW ALARM")
   })
 }
