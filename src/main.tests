@@ -125,3 +125,56 @@ test "one low reading raises its alarm long before the stale time" with scenario
     expect boiler.screen_at(3.2s).contains("NEW ALARM")
   })
 }
+
+type Seconds = Int where 1 <= it <= 6
+
+// A reading of the level, and how long it is until the next one.
+data Report { is_low: Bool, gap: Seconds }
+
+type Reports = List<Report> where it.size <= 4
+
+table Span | length: Duration {
+  long     | 1h
+  medium   | 20s
+  short    | 1s
+}
+
+// Returns the second at which the level first fell, and then stayed low for more than the delay.
+// After the reports, it's low for good.
+fn first_lasting_crossing(reports: [Report], delay: Seconds) -> Int {
+  is_low = reports.flat_map(report => List.filled(report.gap, report.is_low))
+  var start = 0
+  while is_low[start..].first_items(delay + 1).has(false) { start += 1 }
+  start
+}
+
+test "however seldom a sensor reports, its alarm is on time and its blips raise none" (
+  reports: Reports,
+  delay: Seconds,
+  stale: Span,
+  lag: Span?,
+  is_feed_busy: Bool,
+) with scenarios {
+  set_time_limit(120s)
+  scenarios.run(main, autostart: false, () => {
+    var levels = Map<Int, Int>(), next = 0
+    for report in reports {
+      levels[next] = if report.is_low { 20 } else { 50 }
+      next += report.gap
+    }
+
+    levels[next] = 20
+    due = first_lasting_crossing(reports, delay) + delay
+    var boiler = Boiler.new(delay * 1s, stale.length)
+    for now in 0..=due + 1 {
+      if is_feed_busy { boiler.send(now * 1s, "flame,1") }
+      if levels.get(now) is some(level) {
+        boiler.send(now * 1s, "drum_level,{level}", lag?.length else 0s)
+      }
+
+      // For the second after it's due, the panel may be waiting for a reading that's on its way.
+      has_alarm = boiler.screen_at(now * 1s + 300ms).contains("FIRST FAULT")
+      if now != due { expect has_alarm == (now > due) }
+    }
+  })
+}
