@@ -42,7 +42,8 @@ pub fn App.new(take panel: Panel, take zone: Zone, take save_folder: Path) -> Ap
 
 pub fn App.receive(edit self, news: News, now: Moment) {
   match news {
-    :lines(lines) => for line in lines.split('\n') { @read_line(line, now) }
+    :lines(lines, _) => for line in lines.split('\n') { @read_line(line, now) }
+    :caught_up(_) => {}
     :cut_off => @damaged.add("it was cut off")
     :ended => @feed_trouble = "The input has ended"
     :failed(reason) => @feed_trouble = "Can't read {reason}"

@@ -1,8 +1,8 @@
-import ./helpers { second, small_layout }
+import ./helpers { monotonic, second, small_layout }
 
 fn app_after(lines: Str) -> App {
   var app = App.new(Panel.new(small_layout()), Zone.new_utc(), ".")
-  app.receive(:lines(copy lines.bytes), second(0))
+  app.receive(:lines(copy lines.bytes, monotonic(0)), second(0))
   app
 }
 

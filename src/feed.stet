@@ -5,7 +5,10 @@ import tasks
 
 pub type News =
   // Whole lines only, since the first half of 125 would read as 12.
-  | lines(List<u8>)
+  | lines(List<u8>, arrived: MonotonicTime)
+  // Every line that had come by this time has been passed on. Only this shows that a sensor has
+  // been silent, since its next reading could otherwise be waiting in a backlog.
+  | caught_up(MonotonicTime)
   // The input stopped partway through a line, which is dropped.
   | cut_off
   | ended
@@ -15,7 +18,8 @@ pub type News =
 // How many chunks may wait for the screen's next tick.
 const inbox_size = 32
 
-const poll_interval = 100ms
+// How often a quiet feed is looked at. An alarm that silence raises can wait for two of these.
+const poll_interval = 50ms
 
 pub shared port Inbox = queue.Queue<News> { handle }
 
@@ -35,7 +39,7 @@ type LineBuffer { unfinished: List<u8> = [] }
 fn LineBuffer.add(edit self, chunk: [u8]) {
   last = chunk.find_last('\n') else return @unfinished.extend(chunk)
   @unfinished.extend(chunk[..=last])
-  send(:lines(replace(edit @unfinished, copy chunk[last + 1..])))
+  send(:lines(replace(edit @unfinished, copy chunk[last + 1..]), Clock.monotonic()))
 }
 
 fn LineBuffer.finish(edit self) {
@@ -43,15 +47,55 @@ fn LineBuffer.finish(edit self) {
   @unfinished.clear()
 }
 
+// A pipe holds 64 KB, less what its pages have no room for.
+const full_pipe_size = 48 * 1024
+
+// A pipe doesn't say how much its writer has left. But a writer with a backlog soon fills it again,
+// so the feed has caught up once no read has found it full for `poll_interval`.
+type PipeWatch { report_at: MonotonicTime = MonotonicTime.distant_past() }
+
+// Returns the next chunk, which is empty if nothing comes for a while, or none at the pipe's end.
+fn PipeWatch.read(
+  edit self,
+  full_size: Int,
+  read_chunk: fn() -> List<u8>? fails io.Error,
+) -> List<u8>? {
+  began = Clock.monotonic()
+  chunk = tasks.limit_waits(poll_interval, read_chunk) catch io.Error {
+    reason: :busy | :canceled,
+    ..,
+  } {
+    some(List<u8>())
+  }
+
+  now = Clock.monotonic()
+  if chunk is some(bytes) and bytes.size >= full_size {
+    @report_at = now + poll_interval
+  } else if now >= @report_at {
+    @report_at = now + poll_interval
+    send(:caught_up(began))
+  }
+
+  chunk
+}
+
 pub fn follow_stdin() {
-  var buffer = LineBuffer {}
-  loop {
-    chunk = io.read_stdin_chunk() catch e { return send(:failed("{e}")) }
+  var buffer = LineBuffer {}, pipe = PipeWatch {}
+  while not tasks.is_canceled() {
+    chunk = pipe.read(full_pipe_size, () => io.read_stdin_chunk()) catch e {
+      return send(:failed("{e}"))
+    }
+
     buffer.add(chunk else break)
   }
 
   buffer.finish()
   send(:ended)
+}
+
+// Once there's nothing left to follow, this goes on reporting the silence until it's canceled.
+pub fn report_silence() {
+  while tasks.sleep(poll_interval) is :woke { send(:caught_up(Clock.monotonic())) }
 }
 
 // Fails if there's plainly nothing to follow. It doesn't open a named pipe, since closing that
@@ -72,6 +116,7 @@ pub fn follow_file(path: Path) {
     has_more = follower.step(path) catch e {
       is_failing = true
       send(:failed("{e}"))
+      send(:caught_up(Clock.monotonic()))  // An alarm can't wait for lines that may never be read.
       _ = tasks.sleep(poll_interval)
       continue
     }
@@ -87,12 +132,22 @@ type Follower {
   offset: Int = 0,
   tail: List<u8> = [],
   buffer: LineBuffer = LineBuffer {},
+  pipe: PipeWatch = PipeWatch {},
 }
 
 const tail_size = 256
 
+// Even from a full pipe, `read_more` takes no more than this or its offset, whichever is larger.
+const first_chunk_size = 8 * 1024
+
+fn read_chunk_at(file: io.File, offset: Int) -> List<u8>? {
+  var chunk = List<u8>()
+  if file.read_more(offset, edit chunk) { chunk } else { none }
+}
+
 // Reads one chunk. Returns false if there's nothing more for now.
 fn Follower.step(edit self, path: Path) -> Bool {
+  began = Clock.monotonic()
   opened = @file.stat()
   is_pipe = opened.kind is not :file
   if not is_pipe and @file.read_exact(@offset - @tail.size, @tail.size) != @tail { @rewind() }
@@ -101,15 +156,17 @@ fn Follower.step(edit self, path: Path) -> Bool {
   // may keep to it for a while, so the new one has to have something in it.
   is_rotated = io.stat(path) is some(named) and not named.is_same_file(opened) and named.size > 0
 
-  var chunk = List<u8>()
-  if @file.read_more(@offset, edit chunk) {
+  next = if is_pipe {
+    @pipe.read(@offset.clamp(first_chunk_size, full_pipe_size), () => read_chunk_at(@file, @offset))
+  } else {
+    read_chunk_at(@file, @offset)
+  }
+
+  if next is some(chunk) {
     @offset += chunk.size
     @tail = copy (@tail + chunk.last_items(tail_size)).last_items(tail_size)
     @buffer.add(chunk)
-    return true
-  }
-
-  if is_rotated {
+  } else if is_rotated {
     @file = io.open(path)
     @rewind()
   } else if is_pipe {
@@ -117,7 +174,8 @@ fn Follower.step(edit self, path: Path) -> Bool {
     @buffer.finish()
   }
 
-  is_rotated
+  if not is_pipe and not is_rotated and @offset >= opened.size { send(:caught_up(began)) }
+  next is not none or is_rotated
 }
 
 fn Follower.rewind(edit self) {

@@ -1,16 +1,27 @@
 import system { FakeDisk, FakeStdin }
+import ./helpers { monotonic }
 
 with Fs, Disk, FileInfo, FileControl = FakeDisk.new(),
   Stdin = FakeStdin { input: [] },
   Inbox = new_inbox()
 
-fn lines(text: Str) -> News { :lines(copy text.bytes) }
+fn lines(text: Str) -> News { :lines(copy text.bytes, monotonic(0)) }
+
+fn without_times(all: [News]) -> List<News> {
+  all.filter_map(item => match item {
+    :lines(bytes, _) => some(News.lines(bytes, monotonic(0)))
+    :caught_up(_) => none
+    else => some(item)
+  })
+}
 
 // Returns the news of the next second.
-fn news() -> List<News> {
+fn timed_news() -> List<News> {
   _ = tasks.sleep(1s)
   take_news()
 }
+
+fn news() -> List<News> { without_times(timed_news()) }
 
 fn append(path: Path, text: Str) { io.open_to_write(path).add(text) }
 
@@ -55,12 +66,60 @@ test "a read that fails is reported, and tried again" {
     _ = news()
     append("log", "b\n")
     Disk.read_at.answer_next(:failed(:denied))
-    expect news() is [:failed(_), :lines(_), :resumed]
+    expect news() is [:failed(_), :lines(_, _), :resumed]
   })
 }
 
 test "a pipe that ends partway through a line drops it" {
   Stdin.input = copy "a,1\nb,12".bytes
   follow_stdin()
-  expect take_news() == [lines("a,1\n"), :cut_off, :ended]
+  expect without_times(take_news()) == [lines("a,1\n"), :cut_off, :ended]
+}
+
+fn bytes_before_catching_up() -> Int {
+  var size = 0
+  loop {
+    for item in timed_news() {
+      if item is :caught_up(_) { return size }
+      if item is :lines(bytes, _) { size += bytes.size }
+    }
+  }
+}
+
+test "a file hasn't caught up until all of its backlog is passed on" {
+  backlog = "a,1\n".repeat(each(0, 1, 250_000))
+  while_following(backlog, () => { expect bytes_before_catching_up() == backlog.size })
+}
+
+test "a pipe hasn't caught up while its writer keeps filling it" {
+  piece = "a,1\n".repeat(20_000)
+  Stdin.stays_open = true
+  for count in 0..10 { Stdin.after(count * 20ms, piece) }
+  tasks.cancel_when(
+    () => { expect bytes_before_catching_up() == 10 * piece.size },
+    () => follow_stdin(),
+  )
+}
+
+test "a live pipe keeps catching up, whether it's quiet or busy" {
+  Stdin.stays_open = true
+  for count in 0..each(0, 1000) { Stdin.after(count * 1ms, "a,1\n") }
+  tasks.cancel_when(
+    () => for _ in 0..10 {
+      _ = tasks.sleep(100ms)
+      now = Clock.monotonic()
+      expect take_news().any(item => item is :caught_up(time) and now - 110ms <= time <= now)
+    },
+    () => follow_stdin(),
+  )
+}
+
+test "a file that can't be read counts as silent" {
+  while_following("", () => {
+    _ = news()
+    Disk.read_at.answer_next(:failed(:denied))
+    all = timed_news()
+    failure = all.find_where(item => item is :failed(_)) else panic("the read fails")
+    expect all[failure + 1] is :caught_up(_)
+  })
 }

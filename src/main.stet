@@ -63,7 +63,7 @@ fn run_on_screen(edit app: App, follow: concurrent fn()) -> ui.Ending {
         follow()
 
         // The alarms have to stay on the screen after the input has ended.
-        _ = tasks.sleep(forever)
+        feed.report_silence()
       },
     )
   }) catch e {

@@ -1,7 +1,7 @@
 // A Session runs the view with no terminal.
 import system { FakeDisk }
 import zone { Zone }
-import ./helpers { second, small_layout }
+import ./helpers { monotonic, second, small_layout }
 import ./panel { Panel }
 
 with Fs, Disk, FileInfo, FileControl = FakeDisk.new()
@@ -19,7 +19,7 @@ fn Screen.new(size: (Int, Int) = (80, 24)) -> Screen {
 fn Screen.give(edit self, at: Int, readings: [Str]) {
   @now = at
   for reading in readings {
-    @app.receive(:lines(concat(["{second(at)},{reading}\n"])), second(at))
+    @app.receive(:lines(concat(["{second(at)},{reading}\n"]), monotonic(at)), second(at))
   }
 }
 
