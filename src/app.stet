@@ -42,8 +42,8 @@ pub fn App.new(take panel: Panel, take zone: Zone, take save_folder: Path) -> Ap
 
 pub fn App.receive(edit self, news: News, now: Moment) {
   match news {
-    :lines(lines, _) => for line in lines.split('\n') { @read_line(line, now) }
-    :caught_up(_) => {}
+    :lines(lines, arrived) => for line in lines.split('\n') { @read_line(line, now, arrived) }
+    :caught_up(time) => @panel.catch_up(time)
     :cut_off => @damaged.add("it was cut off")
     :ended => @feed_trouble = "The input has ended"
     :failed(reason) => @feed_trouble = "Can't read {reason}"
@@ -51,13 +51,13 @@ pub fn App.receive(edit self, news: News, now: Moment) {
   }
 }
 
-fn App.read_line(edit self, line: [u8], now: Moment) {
+fn App.read_line(edit self, line: [u8], now: Moment, arrived: MonotonicTime) {
   parsed = reading.parse(line) catch problem {
     return @damaged.add("{problem.message}: {line.utf8_lossy().trim()}")
   }
 
   found = parsed else return
-  match @panel.read(found, now) {
+  match @panel.read(found, now, arrived) {
     :taken => {}
     :no_such_sensor => @unwatched.add(found.sensor)
     :from_future => @damaged.add("it's dated in the future: {line.utf8_lossy().trim()}")

@@ -39,7 +39,7 @@ test "the panel stays up after its pipe ends, and a dead sensor raises its alarm
     write_file("panel.csv", small_layout_csv)
     app = start_command("panel.csv", piped_input: "{Clock.now()},level,20\n", has_terminal: true)
     expect shows(app, "The input has ended") and shows(app, "in delay")
-    _ = tasks.sleep(10s)
+    _ = tasks.sleep(3.5s)
     expect shows(app, "NEW ALARM")
     app.type_text("\x03")
     expect app.wait_for_exit(1s) == 130

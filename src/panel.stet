@@ -5,8 +5,16 @@ import ./reading { Reading }
 import ./sensor { Sensor }
 import ./sequence { Entry, Sequence }
 
-// `sensor` is a position in the panel's sensors.
-pub data Tile { name: Text, sensor: Size, latch: Latch }
+// How long a tile waits after its delay, for a reading that's on its way.
+const transit_time = 1s
+
+// `sensor` is a position in the panel's sensors. What's left of a delay counts from `quiet_since`.
+pub data Tile {
+  name: Text,
+  sensor: Size,
+  latch: Latch,
+  quiet_since: MonotonicTime = MonotonicTime.distant_past(),
+}
 
 pub type Panel { pub readonly sensors: List<Sensor>, pub readonly tiles: List<Tile> }
 
@@ -23,15 +31,23 @@ pub fn Panel.new(layout: Layout) -> Panel {
   }
 }
 
-pub fn Panel.read(edit self, reading: Reading, now: Moment) -> Outcome {
+pub fn Panel.read(edit self, reading: Reading, now: Moment, arrived: MonotonicTime) -> Outcome {
   position =
     @sensors.find_where(known => known.spec.name == reading.sensor) else return :no_such_sensor
 
+  is_same_time = @sensors[position].newest?.sample.at == reading.sample.at
   arrival = @sensors[position].record(reading.sample, now)
   for edit tile in @tiles {
     if tile.sensor != position { continue }
     match arrival {
-      :newest => tile.latch.read(reading.sample)
+      :newest => {
+        // A sensor whose clock is stuck can start a delay, but can't keep putting off its end.
+        if not (is_same_time and tile.latch.condition is :delaying(_)) {
+          tile.quiet_since = arrived
+        }
+
+        tile.latch.read(reading.sample)
+      }
       :late(index) => tile.latch.interrupt_delay(@sensors[position].samples, index)
       :repeated | :from_future => {}
     }
@@ -43,6 +59,15 @@ pub fn Panel.read(edit self, reading: Reading, now: Moment) -> Outcome {
 spec fn keeps_alarms(before: Latch, after: Latch) -> Bool {
   (not before.is_tripped() or after.is_tripped())
     and (not before.needs_acknowledging() or after.needs_acknowledging())
+}
+
+// Raises the alarms whose delays have run out. The panel has to have been given every reading that
+// had arrived by this time.
+pub fn Panel.catch_up(edit self, time: MonotonicTime) {
+  for edit tile in @tiles {
+    newest = @sensors[tile.sensor].newest else continue
+    tile.latch.hold_until(newest.sample.at + (time - tile.quiet_since - transit_time))
+  }
 }
 
 // Call this often, since some alarms depend on time passing.
@@ -82,7 +107,8 @@ fn Panel.judge_late_readings(edit self, now: Moment) {
   }
 }
 
-// Raises the alarms of sensors that went silent while they were beyond their limits.
+// Raises the alarms of sensors that went stale while they were beyond their limits. Unlike
+// `catch_up`, this waits neither for a reading that's on its way nor for a backlog to end.
 fn Panel.notice_silence(edit self, now: Moment) {
   // However long a sensor is silent, its alarm doesn't clear.
   claim @tiles.size == old @tiles.size

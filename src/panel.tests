@@ -1,4 +1,4 @@
-import ./helpers { sample, second, small_layout }
+import ./helpers { monotonic, sample, second, small_layout }
 import ./latch { Lamp }
 import ./limit { Value }
 
@@ -6,7 +6,8 @@ fn new_panel() -> Panel { Panel.new(small_layout()) }
 
 // Gives the panel a reading that was measured at second `at`, and arrives then or `lag` later.
 fn Panel.give(edit self, name: Str, at: Int, value: Value, lag: Int = 0) {
-  expect @read(Reading { sensor: name, sample: sample(at, value) }, second(at + lag)) == :taken
+  reading = Reading { sensor: name, sample: sample(at, value) }
+  expect @read(reading, second(at + lag), monotonic(at + lag)) == :taken
 }
 
 fn Panel.lamps(self) -> List<Lamp> { @tiles.map(tile => tile.latch.lamp()) }
@@ -56,6 +57,26 @@ test "a silent sensor's alarm stays lit, even once it's acknowledged" {
 test "a sensor that crosses its limit and then dies raises its alarm" {
   var panel = new_panel()
   panel.give("level", 0, 20.0)
+  panel.catch_up(monotonic(4) - 1us)
+  expect panel.lamps()[1] == :dark
+  panel.catch_up(monotonic(4))
+  expect panel.lamps()[1] == :flashing and panel.sequence().entries[0].crossed_at() == second(0)
+}
+
+test "a sensor whose clock is stuck gets its whole delay, and no more" {
+  var panel = new_panel()
+  panel.give("level", 0, 50.0)
+  panel.give("level", 0, 20.0, lag: 2)
+  panel.give("level", 0, 19.0, lag: 5)
+  panel.catch_up(monotonic(6) - 1us)
+  expect panel.lamps()[1] == :dark
+  panel.catch_up(monotonic(6))
+  expect panel.lamps()[1] == :flashing
+}
+
+test "a feed that never catches up holds an alarm back only until the stale time" {
+  var panel = new_panel()
+  panel.give("level", 0, 20.0)
   panel.advance(second(10))
   expect panel.lamps()[1] == :dark
   panel.advance(second(11))
@@ -65,6 +86,7 @@ test "a sensor that crosses its limit and then dies raises its alarm" {
 test "a short pause in a backlog doesn't turn a blip into an alarm" {
   var panel = new_panel()
   panel.give("level", 0, 20.0, lag: 1000)
+  panel.catch_up(monotonic(1001))
   panel.advance(second(1001))
   panel.give("level", 1, 50.0, lag: 1000)
   expect panel.sequence().entries.is_empty()
@@ -83,9 +105,13 @@ test "one tile can be acknowledged, or all of them" {
 test "readings that the panel can't use change no tile" {
   var panel = new_panel()
   panel.give("pressure", 0, 11.0)
-  expect panel.read(Reading { sensor: "oil", sample: sample(1, 0.0) }, second(1)) == :no_such_sensor
-  expect panel.read(Reading { sensor: "pressure", sample: sample(99, 0.0) }, second(1))
-    == :from_future
+  expect panel.read(Reading { sensor: "oil", sample: sample(1, 0.0) }, second(1), monotonic(1))
+    == :no_such_sensor
+  expect panel.read(
+    Reading { sensor: "pressure", sample: sample(99, 0.0) },
+    second(1),
+    monotonic(1),
+  ) == :from_future
 
   expect panel.lamps() == [:flashing, :dark, :dark, :dark]
 }

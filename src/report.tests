@@ -1,11 +1,12 @@
-import ./helpers { sample, second, small_layout }
+import ./helpers { monotonic, sample, second, small_layout }
 import ./limit { Value }
 import ./reading { Reading }
 
 fn panel_after(readings: [(Int, Str, Value)]) -> Panel {
   var panel = Panel.new(small_layout())
   for (at, name, value) in readings {
-    expect panel.read(Reading { sensor: name, sample: sample(at, value) }, second(at)) == :taken
+    reading = Reading { sensor: name, sample: sample(at, value) }
+    expect panel.read(reading, second(at), monotonic(at)) == :taken
   }
 
   panel
