@@ -1,7 +1,7 @@
 // These tests run the real main on a simulated machine, so waiting takes no time.
 import extra/tui
 import server/scenarios {
-  HostProcess, becomes_true, read_file, run_command, start_command, wait, write_file,
+  HostProcess, becomes_true, move_clock, read_file, run_command, start_command, wait, write_file,
 }
 import ./helpers { drum_layout_csv, small_layout_csv }
 
@@ -117,12 +117,130 @@ fn Boiler.screen_at(self, time: Duration) -> Text {
   screen(@app)
 }
 
+// Returns the words on the drum level's tile, below its name.
+fn Boiler.tile_at(self, time: Duration) -> Text {
+  var text = ""
+  for row in @screen_at(time).lines()[3..5] {
+    for char in row.char_list()[1..40] { text.push_char(char) }
+  }
+
+  text.words().list().join(" ")
+}
+
+fn Boiler.has_words(self, words: Str) -> Bool {
+  screen(@app).words().list().join(" ").contains(words)
+}
+
+fn Boiler.stamp(self, time: Duration) -> Text {
+  zone.Zone.new_utc().format("%T%.3f", @start + time)
+}
+
+fn Boiler.lists_crossing_at(self, time: Duration) -> Bool {
+  @has_words("★ 1 {@stamp(time)} Drum level low 20 %")
+}
+
 test "one low reading raises its alarm long before the stale time" with scenarios {
   scenarios.run(main, autostart: false, () => {
     var boiler = Boiler.new()
     boiler.send(0s, "drum_level,20")
-    expect boiler.screen_at(2.5s).contains("in delay")
-    expect boiler.screen_at(3.2s).contains("NEW ALARM")
+    expect boiler.tile_at(2.5s) == "20 % in delay"
+    expect boiler.tile_at(3.2s) == "20 % NEW ALARM ★ FIRST" and boiler.lists_crossing_at(0s)
+    expect boiler.tile_at(59.9s) == "20 % NEW ALARM ★ FIRST"
+    expect boiler.tile_at(61s) == "20 % STALE NEW ALARM ★ FIRST"
+  })
+}
+
+test "a second low reading leaves only the rest of the delay" with scenarios {
+  scenarios.run(main, autostart: false, () => {
+    var boiler = Boiler.new(10s)
+    boiler.send(0s, "drum_level,20")
+    boiler.send(4s, "drum_level,18")
+    expect boiler.tile_at(10.5s) == "18 % in delay"
+    expect boiler.tile_at(11.2s) == "18 % NEW ALARM ★ FIRST" and boiler.lists_crossing_at(0s)
+  })
+}
+
+test "a blip may last exactly the delay, and its end may be on its way" with scenarios {
+  scenarios.run(main, autostart: false, () => {
+    (measured, arrived) = each((1.8s, 2.5s), (2s, 2s), (2s, 2.95s))
+    var boiler = Boiler.new()
+    boiler.send(0s, "drum_level,20")
+    boiler.send(arrived, "drum_level,50", lag: arrived - measured)
+    expect boiler.tile_at(10s) == "50 % normal"
+  })
+}
+
+test "when every reading lags, the delay counts from its arrival" with scenarios {
+  scenarios.run(main, autostart: false, () => {
+    is_blip = each(true, false)
+    var boiler = Boiler.new()
+    boiler.send(0s, "drum_level,20", lag: 20s)
+    if is_blip {
+      boiler.send(1s, "drum_level,50", lag: 20s)
+      expect boiler.tile_at(10s) == "50 % normal"
+    } else {
+      expect boiler.tile_at(2.5s) == "20 % in delay"
+      expect boiler.tile_at(3.2s) == "20 % NEW ALARM ★ FIRST" and boiler.lists_crossing_at(-20s)
+    }
+  })
+}
+
+test "a feed that stalls in a blip raises an alarm, which has to be acknowledged" with scenarios {
+  scenarios.run(main, autostart: false, () => {
+    var boiler = Boiler.new()
+    boiler.send(0s, "drum_level,20")
+    expect boiler.tile_at(3.2s) == "20 % NEW ALARM ★ FIRST"
+    boiler.send(5s, "drum_level,50", lag: 4s)
+    expect boiler.tile_at(5.2s) == "50 % CLEARED ★ FIRST"
+    expect boiler.tile_at(10s) == "50 % CLEARED ★ FIRST"
+    boiler.app.type_text("a")
+    expect boiler.tile_at(10.2s) == "50 % normal"
+  })
+}
+
+test "a stale sensor's alarm doesn't wait the extra second" with scenarios {
+  scenarios.run(main, autostart: false, () => {
+    var boiler = Boiler.new(10s, 5s)
+    boiler.send(0s, "drum_level,20")
+    expect boiler.tile_at(6s) == "20 % STALE in delay"
+    expect boiler.tile_at(10.2s) == "20 % STALE NEW ALARM ★ FIRST"
+  })
+}
+
+test "a silent crossing takes the first fault from a later one with no delay" with scenarios {
+  scenarios.run(main, autostart: false, () => {
+    var boiler = Boiler.new()
+    boiler.send(0s, "drum_level,20")
+    boiler.send(1s, "flame,0")
+    expect boiler.screen_at(2.5s).contains("FIRST SO FAR  1 Mar {boiler.stamp(1s)}  Flame out")
+    expect boiler.screen_at(3.2s).contains("FIRST FAULT  1 Mar {boiler.stamp(0s)}  Drum level low")
+    expect boiler.has_words("2 {boiler.stamp(1s)} +1s Flame out")
+  })
+}
+
+test "a blip raises no alarm because the panel itself was held up" with scenarios {
+  scenarios.run(main, autostart: false, () => {
+    var boiler = Boiler.new()
+    boiler.send(0s, "drum_level,20")
+    expect boiler.tile_at(0.5s) == "20 % in delay"
+    boiler.app.signal(:stop)
+    boiler.send(1s, "drum_level,50")
+    boiler.wait_until(10s)
+    boiler.app.signal(:cont)
+    expect boiler.tile_at(11s) == "50 % normal"
+  })
+}
+
+test "setting the panel's clock neither hurries an alarm nor holds it back" with scenarios {
+  scenarios.run(main, autostart: false, () => {
+    var boiler = Boiler.new()
+    boiler.send(0s, "drum_level,20")
+    wait(1s)
+    move_clock(each(-30s, -3s, 30s))
+    wait(1.5s)
+    expect boiler.has_words("in delay")
+    wait(0.7s)
+    expect boiler.has_words("NEW ALARM")
   })
 }
 
