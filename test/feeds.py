@@ -1,6 +1,6 @@
 #!/usr/bin/env python3
 """Runs the built program, $PROGRAM, on the feeds that a fake can't stand in for: a long backlog, a
-pipe and a named pipe. SECONDS_OF_BACKLOG sets the backlog's length, at 20 readings a second."""
+pipe and a named pipe. SECONDS_OF_BACKLOG sets how many seconds of readings a backlog has."""
 import fcntl
 import glob
 import os
@@ -94,3 +94,57 @@ with open("fifo", "w") as file:
 from_fifo.wait_for("TIED")
 report = from_fifo.save_and_quit()
 assert "Tied for first fault: Tile 1 = Tile 2\n" in report and "CLEARED" not in report, report
+
+# The rest has a drum level with a two-second delay, among 47 other sensors.
+with open("panel.csv", "w") as file:
+    file.write("tile,sensor,unit,trips,limit,recovery,delay,stale\n")
+    file.write("Drum level low,drum_level,%,below,30,40,2s,60s\n")
+    file.writelines(f"Tile {n},s{n},,above,10,8,2s,60s\n" for n in range(47))
+
+
+def follow_log(kind, folder):
+    """Starts a panel on the log. Returns it and the writer of its pipe, which stays open."""
+    if kind == "file":
+        return Panel(folder, "log"), None
+    if kind == "pipe":
+        writer = subprocess.Popen(["cat", "log", "-"], stdin=subprocess.PIPE, stdout=subprocess.PIPE)
+        return Panel(folder, stdin=writer.stdout), writer
+    writer = subprocess.Popen("cat log - > fifo", shell=True, stdin=subprocess.PIPE)
+    return Panel(folder, "fifo"), writer
+
+
+def report_after(text, kind, name):
+    """Returns what a panel on the log saves, once it has shown this text."""
+    panel, writer = follow_log(kind, f"{name}-{kind}")
+    panel.wait_for(text)
+    report = panel.save_and_quit()
+    if writer:
+        writer.stdin.close()
+        writer.wait()
+    return report
+
+
+# A day with a blip each minute raises no alarm.
+start = int(time.time()) - BACKLOG
+with open("log", "w") as file:
+    for second in range(BACKLOG):
+        file.write(f"{start + second},drum_level,{20 if second % 60 == 30 else 50}\n")
+        file.writelines(f"{start + second},s{n},5\n" for n in range(47))
+    file.write("the end\n")
+assert "There are no alarms." in report_after("Skipped", "file", "day")
+
+# Nor does a blip whose end takes well over a second to reach, though its delay has all but run out.
+for kind, megabytes in ("file", 160), ("pipe", 50), ("fifo", 50):
+    with open("log", "w") as file:
+        file.write(f"{start},drum_level,20\n{start + 1}.999,drum_level,20\n")
+        file.writelines(["#" * 999 + "\n"] * 1000 * megabytes)
+        file.write(f"{start + 2},drum_level,50\nthe end\n")
+    assert "There are no alarms." in report_after("Skipped", kind, "split"), kind
+
+# A low reading and then silence raises the alarm, before the tile is stale.
+for kind in "file", "pipe", "fifo":
+    with open("log", "w") as file:
+        file.write(f"{int(time.time())},drum_level,20\n")
+    report = report_after("NEW ALARM", kind, "silent")
+    [tile] = [line for line in report.splitlines() if line.startswith("Drum level low")]
+    assert "NEW ALARM" in tile and "STALE" not in tile, (kind, tile)
