@@ -1,5 +1,5 @@
 // The whole panel, which passes each reading to its tiles. It knows nothing about the screen.
-import ./latch { Latch }
+import ./latch { Alarm, Latch }
 import ./layout { Layout }
 import ./reading { Reading }
 import ./sensor { Sensor }
@@ -61,9 +61,35 @@ spec fn keeps_alarms(before: Latch, after: Latch) -> Bool {
     and (not before.needs_acknowledging() or after.needs_acknowledging())
 }
 
+// A tile trips exactly when the rest of its delay and a second more have passed, whatever its stale
+// time. This leaves out the ends of a Moment's range, 18,000 years away, where sums are clamped.
+spec fn trips_on_time(before: Tile, after: Tile, sensor: Sensor, time: MonotonicTime) -> Bool {
+  :delaying(crossing) = before.latch.condition else return true
+  newest = sensor.newest else return true
+  end = crossing.at + before.latch.limit.delay
+  if end.micros().abs() >= 1 << 59 { return true }
+
+  if time - before.quiet_since - 1s >= end - newest.sample.at {
+    identical(after.latch.condition, :tripped(Alarm { crossing }))
+  } else {
+    identical(after.latch.condition, before.latch.condition)
+  }
+}
+
 // Raises the alarms whose delays have run out. The panel has to have been given every reading that
 // had arrived by this time.
 pub fn Panel.catch_up(edit self, time: MonotonicTime) {
+  claim @tiles.size == old @tiles.size
+  claim every i in 0..@tiles.size {
+    trips_on_time((old @tiles)[i], @tiles[i], @sensors[(old @tiles)[i].sensor], time)
+  }
+
+  // Silence never lights a tile that's within its limit, and never ends an alarm.
+  claim every i in 0..@tiles.size {
+    keeps_alarms((old @tiles)[i].latch, @tiles[i].latch)
+      and if (old @tiles)[i].latch.condition is :normal { @tiles[i].latch == (old @tiles)[i].latch }
+  }
+
   for edit tile in @tiles {
     newest = @sensors[tile.sensor].newest else continue
     tile.latch.hold_until(newest.sample.at + (time - tile.quiet_since - transit_time))
