@@ -160,6 +160,15 @@ test "a second low reading leaves only the rest of the delay" with scenarios {
   })
 }
 
+test "a logger that resends its last line doesn't hold the alarm back" with scenarios {
+  scenarios.run(main, autostart: false, () => {
+    var boiler = Boiler.new()
+    for time in [0s, 1s, 2s] { boiler.send(time, "drum_level,20", lag: time) }
+    expect boiler.tile_at(2.5s) == "20 % in delay"
+    expect boiler.tile_at(3.2s) == "20 % NEW ALARM ★ FIRST" and boiler.lists_crossing_at(0s)
+  })
+}
+
 test "a blip may last exactly the delay, and its end may be on its way" with scenarios {
   scenarios.run(main, autostart: false, () => {
     (measured, arrived) = each((1.8s, 2.5s), (2s, 2s), (2s, 2.95s))

@@ -74,6 +74,25 @@ test "a sensor whose clock is stuck gets its whole delay, and no more" {
   expect panel.lamps()[1] == :flashing
 }
 
+test "a repeated, late or refused reading doesn't put off a silent tile's alarm" {
+  (name, at, value, outcome) = each(
+    ("level", 0, 20.0, Outcome.taken),
+    ("level", -1, 50.0, Outcome.taken),
+    ("level", 99, 20.0, Outcome.from_future),
+    ("flame", 3, 1.0, Outcome.taken),
+    ("oil", 3, 1.0, Outcome.no_such_sensor),
+  )
+
+  var panel = new_panel()
+  panel.give("level", 0, 20.0)
+  reading = Reading { sensor: name, sample: sample(at, value) }
+  expect panel.read(reading, second(3), monotonic(3)) == outcome
+  panel.catch_up(monotonic(4) - 1us)
+  expect panel.lamps()[1] == :dark
+  panel.catch_up(monotonic(4))
+  expect panel.lamps()[1] == :flashing
+}
+
 test "a feed that never catches up holds an alarm back only until the stale time" {
   var panel = new_panel()
   panel.give("level", 0, 20.0)
