@@ -4,6 +4,10 @@
 - **Should unread input hold an alarm back past the stale time?** Here it doesn't, since a late alarm
   is worse than a false one. So a blip raises an alarm if the panel takes longer than both the stale
   time and the rest of the delay to reach its next reading, in a backlog or while it's suspended.
+- **Is a value that comes back with the newest reading's time a repeat?** 20, 50, 20 with one time may
+  be a resent line, or a swing within one tick of the sensor's clock. Ignoring a swing would leave a
+  crossed limit dark, against rule 2. So the second 20 counts, and resending such lines can raise an
+  alarm a second time.
 
 ## Rules that must always hold
 1. An alarm stays visible until it has both cleared and been acknowledged.
@@ -33,8 +37,9 @@
 - A reading that arrives after a newer one from the same sensor can raise an alarm, move a crossing
   earlier or restart a delay. It never clears an alarm, withdraws one or moves its crossing later.
   Its alarm appears a second after it arrives, so that a run of late readings is judged as a whole.
-- A reading that repeats an earlier one's time and value is ignored. Different values with the same
-  time count in the order that they arrive, but don't put off the end of a delay that's running.
+- A reading that repeats an earlier one's time and value is ignored, except as the open question
+  says, and never puts off an alarm. Different values with the same time count in the order that they
+  arrive, but don't put off the end of a delay that's running.
 - Times are compared to the microsecond.
 - A line counts only once its newline has arrived. If a pipe ends partway through one, it's skipped.
 - If a sensor's clock is set back, its readings count as late, and its tiles go stale, until the

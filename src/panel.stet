@@ -35,20 +35,24 @@ pub fn Panel.read(edit self, reading: Reading, now: Moment, arrived: MonotonicTi
   position =
     @sensors.find_where(known => known.spec.name == reading.sensor) else return :no_such_sensor
 
-  is_same_time = @sensors[position].newest?.sample.at == reading.sample.at
-  arrival = @sensors[position].record(reading.sample, now)
+  edit sensor = @sensors[position]
+  is_same_time = sensor.newest?.sample.at == reading.sample.at
+  arrival = sensor.record(reading.sample, now)
   for edit tile in @tiles {
     if tile.sensor != position { continue }
     match arrival {
       :newest => {
-        // A sensor whose clock is stuck can start a delay, but can't keep putting off its end.
-        if not (is_same_time and tile.latch.condition is :delaying(_)) {
+        was_delaying = tile.latch.condition is :delaying(_)
+        tile.latch.read(reading.sample)
+
+        // A sensor whose clock is stuck can start a delay, but can't keep putting off its end. Nor
+        // can a logger that resends the readings which started it.
+        starts_delay = not was_delaying and tile.latch.condition is :delaying(_)
+        if not is_same_time or (starts_delay and not sensor.has_newest_twice()) {
           tile.quiet_since = arrived
         }
-
-        tile.latch.read(reading.sample)
       }
-      :late(index) => tile.latch.interrupt_delay(@sensors[position].samples, index)
+      :late(index) => tile.latch.interrupt_delay(sensor.samples, index)
       :repeated | :from_future => {}
     }
   }

@@ -93,6 +93,25 @@ test "a repeated, late or refused reading doesn't put off a silent tile's alarm"
   expect panel.lamps()[1] == :flashing
 }
 
+test "nor does a logger that resends its last two lines, though they have the same time" {
+  var panel = new_panel()
+  for lag in 0..4 {
+    panel.give("level", 0, 50.0, lag: lag)
+    panel.give("level", 0, 20.0, lag: lag)
+  }
+
+  panel.catch_up(monotonic(4) - 1us)
+  expect panel.lamps()[1] == :dark
+  panel.catch_up(monotonic(4))
+  expect panel.lamps()[1] == :flashing
+}
+
+test "a flame that goes out twice within one tick of its clock is still out" {
+  var panel = new_panel()
+  for value in [0.0, 1.0, 0.0] { panel.give("flame", 0, value) }
+  expect panel.lamps()[3] == :flashing
+}
+
 test "a feed that never catches up holds an alarm back only until the stale time" {
   var panel = new_panel()
   panel.give("level", 0, 20.0)

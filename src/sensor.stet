@@ -66,6 +66,13 @@ fn Sensor.record_late(edit self, sample: Sample, now: Moment) -> Arrival {
   :late(end)
 }
 
+// Returns true if the newest reading went back to a value that had already come with its time.
+pub fn Sensor.has_newest_twice(self) -> Bool {
+  newest = @samples.last() else return false
+  start = @samples.partition_point(known => known.at < newest.at)
+  @samples[start..@samples.size - 1].has(newest)
+}
+
 // Returns the positions in `samples` of the late readings that are ready to be judged, once each.
 pub fn Sensor.take_settled(edit self, now: Moment) -> List<Size> {
   var positions = List<Size>()
