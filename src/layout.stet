@@ -9,7 +9,10 @@ pub data SensorSpec { name: Text, unit: Text, stale_after: Duration }
 pub data TileSpec { name: Text, sensor: Size, limit: Limit }
 
 pub data Layout { sensors: List<SensorSpec> = [], tiles: List<TileSpec> = [] }
-  where tiles.all(tile => tile.sensor < sensors.size)
+  where tiles.all(tile => tile.sensor < sensors.size),
+    every j in 0..sensors.size {
+      every i in 0..j { sensors[i].name != sensors[j].name }
+    }
 
 pub data LayoutError { message: Text }
 

@@ -1,6 +1,7 @@
 // The whole panel, which passes each reading to its tiles. It knows nothing about the screen.
 import ./latch { Alarm, Latch }
 import ./layout { Layout }
+import ./limit { Sample }
 import ./reading { Reading }
 import ./sensor { Sensor }
 import ./sequence { Entry, Sequence }
@@ -17,6 +18,10 @@ pub data Tile {
 }
 
 pub type Panel { pub readonly sensors: List<Sensor>, pub readonly tiles: List<Tile> }
+  claim every tile in @tiles { tile.sensor < @sensors.size }
+  claim every j in 0..@sensors.size {
+    every i in 0..j { @sensors[i].spec.name != @sensors[j].spec.name }
+  }
 
 pub type Outcome = taken | no_such_sensor | from_future
 
@@ -31,14 +36,78 @@ pub fn Panel.new(layout: Layout) -> Panel {
   }
 }
 
+// Claims use this, since they can't call a method that edits.
+fn after_reading(take latch: Latch, sample: Sample) -> Latch {
+  latch.read(sample)
+  latch
+}
+
+// Returns true if the reading is for this sensor, and is neither repeated, late nor refused.
+spec fn is_news_for(sensor: Sensor, reading: Reading, now: Moment) -> Bool {
+  sensor.spec.name == reading.sensor and sensor.takes_as_newest(reading.sample, now)
+}
+
 pub fn Panel.read(edit self, reading: Reading, now: Moment, arrived: MonotonicTime) -> Outcome {
+  claim @tiles.size == old @tiles.size and @sensors.size == old @sensors.size
+
+  // A reading changes no other sensor, and none of their tiles.
+  claim every i, sensor in old @sensors {
+    if sensor.spec.name != reading.sensor { identical(@sensors[i], sensor) }
+  }
+
+  claim every i, tile in old @tiles {
+    if (old @sensors)[tile.sensor].spec.name != reading.sensor { identical(@tiles[i], tile) }
+  }
+
+  // Each of its own tiles reads it, if it's the newest. A late one can only restart a delay, and
+  // any other changes nothing.
+  claim every i, tile in old @tiles {
+    sensor = (old @sensors)[tile.sensor]
+    if is_news_for(sensor, reading, now) {
+      identical(@tiles[i].latch, after_reading(tile.latch, reading.sample))
+    } else if sensor.is_late(reading.sample) and tile.latch.condition is :delaying(_) {
+      @tiles[i].latch.condition is :delaying(_)
+        and identical(@tiles[i].latch.cleared, tile.latch.cleared)
+    } else {
+      identical(@tiles[i].latch, tile.latch)
+    }
+  }
+
+  // Only the newest reading puts off an alarm, and it needs a later time to do so during a delay.
+  claim every i, tile in old @tiles {
+    sensor = (old @sensors)[tile.sensor]
+    if not is_news_for(sensor, reading, now) {
+      @tiles[i].quiet_since == tile.quiet_since
+    } else if sensor.newest?.sample.at != reading.sample.at {
+      @tiles[i].quiet_since == arrived
+    } else {
+      @tiles[i].quiet_since == tile.quiet_since or tile.latch.condition is not :delaying(_)
+    }
+  }
+
+  claim (result == :no_such_sensor) == @sensors.all(sensor => sensor.spec.name != reading.sensor)
+  claim (result == :from_future) == (old @sensors).any(
+    sensor => sensor.spec.name == reading.sensor and sensor.refuses(reading.sample, now)
+  )
+
   position =
     @sensors.find_where(known => known.spec.name == reading.sensor) else return :no_such_sensor
 
   edit sensor = @sensors[position]
   is_same_time = sensor.newest?.sample.at == reading.sample.at
   arrival = sensor.record(reading.sample, now)
-  for edit tile in @tiles {
+  for done, edit tile in @tiles {
+    invariant every i in 0..done {
+      before = (old @tiles)[i]
+      if before.sensor != position or arrival != :newest {
+        @tiles[i].quiet_since == before.quiet_since
+      } else if not is_same_time {
+        @tiles[i].quiet_since == arrived
+      } else {
+        @tiles[i].quiet_since == before.quiet_since or before.latch.condition is not :delaying(_)
+      }
+    }
+
     if tile.sensor != position { continue }
     match arrival {
       :newest => {

@@ -37,7 +37,31 @@ pub type Arrival =
 
 pub fn Sensor.new(take spec: SensorSpec) -> Sensor { Sensor { spec } }
 
+pub spec fn Sensor.refuses(self, sample: Sample, now: Moment) -> Bool {
+  sample.at - now > @spec.stale_after
+}
+
+pub spec fn Sensor.is_late(self, sample: Sample) -> Bool {
+  @newest is some(newest) and sample.at < newest.sample.at
+}
+
+pub spec fn Sensor.takes_as_newest(self, sample: Sample, now: Moment) -> Bool {
+  not @refuses(sample, now) and not @is_late(sample) and @newest?.sample != sample
+}
+
 pub fn Sensor.record(edit self, sample: Sample, now: Moment) -> Arrival {
+  claim (result == :from_future) == (old self).refuses(sample, now)
+  claim (result == :newest) == (old self).takes_as_newest(sample, now)
+  claim if result is :late(_) { (old self).is_late(sample) }
+  claim if result is :repeated | :from_future { identical(self, old self) }
+
+  // A sensor counts as heard from only when its clock has moved on.
+  claim identical(@newest, match old @newest {
+    some(newest) if result != :newest => some(newest)
+    some(newest) if newest.sample.at == sample.at => some(Delivery { ..newest, sample })
+    _ => if result == :newest { some(Delivery { sample, received: now }) } else { none }
+  })
+
   // Only a newer measurement can bring a stale sensor back.
   claim if (old self).is_stale(now) and not @is_stale(now) {
     result == :newest and (old @newest)?.sample.at != sample.at
