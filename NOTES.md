@@ -42,6 +42,8 @@
   arrive, but don't put off the end of a delay that's running.
 - Times are compared to the microsecond.
 - A line counts only once its newline has arrived. If a pipe ends partway through one, it's skipped.
+- A file that's written afresh is read again from its start. That goes unnoticed if the first and last
+  256 bytes that had been read are still in their places.
 - If a sensor's clock is set back, its readings count as late, and its tiles go stale, until the
   clock catches up.
 - Readings are kept for at least an hour, and for good around a crossing that's still remembered. An

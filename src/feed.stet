@@ -126,16 +126,18 @@ pub fn follow_file(path: Path) {
   }
 }
 
-// `tail` is the bytes just before `offset`. If they change, the file has been written afresh.
+// `head` and `tail` are the first and last bytes that were read. If either changes, the file has
+// been written afresh.
 type Follower {
   file: io.File,
   offset: Int = 0,
+  head: List<u8> = [],
   tail: List<u8> = [],
   buffer: LineBuffer = LineBuffer {},
   pipe: PipeWatch = PipeWatch {},
 }
 
-const tail_size = 256
+const kept_size = 256
 
 // Even from a full pipe, `read_more` takes no more than this or its offset, whichever is larger.
 const first_chunk_size = 8 * 1024
@@ -150,7 +152,7 @@ fn Follower.step(edit self, path: Path) -> Bool {
   began = Clock.monotonic()
   opened = @file.stat()
   is_pipe = opened.kind is not :file
-  if not is_pipe and @file.read_exact(@offset - @tail.size, @tail.size) != @tail { @rewind() }
+  if not is_pipe and @is_written_afresh() { @rewind() }
 
   // This is asked before the read, so that a rotated file's last lines aren't missed. Its writer
   // may keep to it for a while, so the new one has to have something in it.
@@ -164,7 +166,8 @@ fn Follower.step(edit self, path: Path) -> Bool {
 
   if next is some(chunk) {
     @offset += chunk.size
-    @tail = copy (@tail + chunk.last_items(tail_size)).last_items(tail_size)
+    @head.extend(chunk.first_items(kept_size - @head.size))
+    @tail = copy (@tail + chunk.last_items(kept_size)).last_items(kept_size)
     @buffer.add(chunk)
   } else if is_rotated {
     @file = io.open(path)
@@ -178,8 +181,14 @@ fn Follower.step(edit self, path: Path) -> Bool {
   next is not none or is_rotated
 }
 
+fn Follower.is_written_afresh(self) -> Bool {
+  @file.read_exact(0, @head.size) != @head
+    or @file.read_exact(@offset - @tail.size, @tail.size) != @tail
+}
+
 fn Follower.rewind(edit self) {
   @offset = 0
+  @head.clear()
   @tail.clear()
   @buffer.finish()
 }

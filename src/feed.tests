@@ -49,6 +49,17 @@ test "a file that's written afresh is read from its start" {
   })
 }
 
+test "so is one of the same size, which only begins or only ends as it did" {
+  comment = "{"#".repeat(300)}\n"
+  (before, after) = each(("", comment), (comment, ""))
+  while_following("{before}a,1\n{after}", () => {
+    _ = news()
+    io.open_to_write("log").resize(0)
+    append("log", "{before}a,2\n{after}")
+    expect news() == [lines("{before}a,2\n{after}")]
+  })
+}
+
 test "a rotated file is read to its end, and then the new one" {
   while_following("a\n", () => {
     _ = news()
@@ -121,5 +132,69 @@ test "a file that can't be read counts as silent" {
     all = timed_news()
     failure = all.find_where(item => item is :failed(_)) else panic("the read fails")
     expect all[failure + 1] is :caught_up(_)
+  })
+}
+
+test "a file hasn't caught up at the moment of a rotation" {
+  // The old file is shorter than the new one, longer, or empty.
+  while_following(each("a\n", "a\n".repeat(100), ""), () => {
+    _ = tasks.sleep(25ms)  // This is between two looks at the file.
+    _ = take_news()
+    io.rename("log", "log.1")
+    io.save("log", "b,2\n")
+    expect bytes_before_catching_up() == 4
+  })
+}
+
+type Write = line | backlog | rotate | rewrite | pause
+type Writes = List<Write> where it.size <= 10
+
+// Writes numbered lines to the file, and checks the feed's news against them.
+type Logger { written: Text = "", sizes: List<(MonotonicTime, Int)> = [], passed_on: List<u8> = [] }
+
+fn Logger.write(edit self, padding: Int = 0) {
+  line = "{@sizes.size}{" ".repeat(padding)}\n"
+  append("log", line)
+  @written.add(line)
+  @sizes.push((Clock.monotonic(), @written.size))
+}
+
+// Returns true if the feed said that it had caught up.
+fn Logger.listen(edit self, time: Duration) -> Bool {
+  _ = tasks.sleep(time)
+  var has_caught_up = false
+  for item in take_news() {
+    if item is :caught_up(until) {
+      expect @sizes.all(((at, size)) => at >= until or size <= @passed_on.size)
+      has_caught_up = true
+    } else {
+      :lines(bytes, _) = item else panic("nothing goes wrong")
+      @passed_on.extend(bytes)
+    }
+  }
+
+  has_caught_up
+}
+
+test "however a file is written, the feed never catches up ahead of its lines" (writes: Writes) {
+  while_following("", () => {
+    var logger = Logger {}, is_replaced = false
+    _ = logger.listen(1ms)
+    for write in writes {
+      match write {
+        :line => logger.write()
+        :backlog => logger.write(100_000)
+        :pause => _ = logger.listen(70ms)
+        :rotate | :rewrite => {
+          // Lines that are wiped before the feed has had a look at them can't be read by anyone.
+          if replace(edit is_replaced, true) or write is :rewrite { _ = logger.listen(70ms) }
+          if write is :rotate { io.rename("log", "log.1") }
+          io.open_to_write("log").resize(0)
+          logger.write()
+        }
+      }
+    }
+
+    expect logger.listen(1s) and logger.passed_on == logger.written.bytes
   })
 }
