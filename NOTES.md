@@ -29,7 +29,8 @@
   and not for the extra second or a backlog.
 - A new sequence begins with the first crossing after every alarm has cleared and been acknowledged,
   or when the operator asks for one. So an unrelated alarm that nobody acknowledged keeps the
-  first-fault mark, however old it is.
+  first-fault mark, however old it is. Acknowledging never drops an alarm from the sequence, even if
+  the sensors' clocks are ahead of the panel's.
 - A reading is refused if it's ahead of the panel's clock by more than the sensor's stale time. The
   panel says so and the tile goes stale, but that reading raises no alarm.
 - The panel remembers nothing across a restart. A file of readings is read again from its start, so

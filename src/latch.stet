@@ -8,13 +8,21 @@ pub data Alarm {
   crossing: Sample,
   recovery: Sample? = none,
   acknowledged: Moment? = none,
+  // The latest crossing on the panel when this was acknowledged. If the sensors' clocks are ahead
+  // of the panel's, only this shows that the alarm was still visible then.
+  outlasted: Moment? = none,
   is_set_aside: Bool = false,
 } where not is_set_aside or acknowledged is not none
 
 // Returns when the alarm had both cleared and been acknowledged, or none if it's still visible.
-pub fn Alarm.finished_at(self) -> Moment? { max((try @recovery).at, try @acknowledged) }
+pub fn Alarm.finished_at(self) -> Moment? {
+  finished = max((try @recovery).at, try @acknowledged)
+  max(finished, @outlasted else finished)
+}
 
-fn Alarm.acknowledge(edit self, now: Moment) { @acknowledged = @acknowledged else now }
+fn Alarm.acknowledge(edit self, now: Moment, latest_crossing: Moment?) {
+  if @acknowledged is none { (@acknowledged, @outlasted) = (now, latest_crossing) }
+}
 
 fn Alarm.backdate(edit self, crossing: Sample) {
   if crossing.at < @crossing.at { @crossing = crossing }
@@ -222,12 +230,12 @@ pub fn Latch.hold_until(edit self, time: Moment) {
   }
 }
 
-pub fn Latch.acknowledge(edit self, now: Moment) {
+pub fn Latch.acknowledge(edit self, now: Moment, latest_crossing: Moment? = none) {
   // The flashing stops, but the tile stays lit for as long as the trouble lasts.
   claim @lamp() == if (old self).is_tripped() { :steady } else { :dark }
 
-  if edit @condition is :tripped(alarm) { alarm.acknowledge(now) }
-  for edit alarm in @cleared { alarm.acknowledge(now) }
+  if edit @condition is :tripped(alarm) { alarm.acknowledge(now, latest_crossing) }
+  for edit alarm in @cleared { alarm.acknowledge(now, latest_crossing) }
 }
 
 // Leaves the acknowledged alarms out of later sequences.

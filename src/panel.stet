@@ -180,10 +180,8 @@ pub fn Panel.advance(edit self, now: Moment) {
   @trim_history()
 }
 
-// Keeps the readings around every crossing that's remembered, or is still in its delay.
-fn Panel.trim_history(edit self) {
-  if not @sensors.any(sensor => sensor.needs_trimming()) { return }
-
+// Returns the time of every crossing that's remembered, or is still in its delay, in order.
+fn Panel.crossing_times(self) -> List<Moment> {
   var times = List<Moment>()
   for tile in @tiles {
     for alarm in tile.latch.alarms() { times.push(alarm.crossing.at) }
@@ -191,6 +189,13 @@ fn Panel.trim_history(edit self) {
   }
 
   times.sort()
+  times
+}
+
+fn Panel.trim_history(edit self) {
+  if not @sensors.any(sensor => sensor.needs_trimming()) { return }
+
+  times = @crossing_times()
   for edit sensor in @sensors {
     if sensor.needs_trimming() { sensor.trim(times) }
   }
@@ -224,12 +229,14 @@ fn Panel.notice_silence(edit self, now: Moment) {
 pub fn Panel.acknowledge(edit self, tile: Size, now: Moment) {
   require tile < @tiles.size
 
-  @tiles[tile].latch.acknowledge(now)
+  latest_crossing = @crossing_times().last()
+  @tiles[tile].latch.acknowledge(now, latest_crossing)
   @forget_earlier_upsets()
 }
 
 pub fn Panel.acknowledge_all(edit self, now: Moment) {
-  for edit tile in @tiles { tile.latch.acknowledge(now) }
+  latest_crossing = @crossing_times().last()
+  for edit tile in @tiles { tile.latch.acknowledge(now, latest_crossing) }
   @forget_earlier_upsets()
 }
 

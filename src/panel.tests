@@ -236,6 +236,20 @@ test "a crossing that was in its delay while the panel was dark belongs to the s
   expect panel.sequence().entries.map(entry => entry.tile) == [3, 1, 0]
 }
 
+test "acknowledging keeps the first fault, even if the sensors' clock is ahead of the panel's" {
+  var panel = new_panel()
+  panel.give("flame", 5, 0.0, lag: -5)
+  panel.give("flame", 6, 1.0, lag: -5)
+
+  // This crosses while the flame's tile is still flashing. It trips at once, or after its delay.
+  level = each(90.0, 20.0)
+  panel.give("level", 8, level, lag: -5)
+  if each(true, false) { panel.acknowledge_all(second(4)) } else { panel.acknowledge(3, second(4)) }
+  panel.give("level", 11, level, lag: -5)
+  expect panel.first_names() == ["Flame out"]
+  expect panel.sequence().entries[0].alarm.acknowledged == second(4)
+}
+
 test "a new sequence leaves a lasting alarm lit, and lets the next one be first" {
   var panel = new_panel()
   panel.give("flame", 0, 0.0)
