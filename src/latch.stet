@@ -14,8 +14,16 @@ pub data Alarm {
   is_set_aside: Bool = false,
 } where not is_set_aside or acknowledged is not none
 
+pub spec fn Alarm.is_visible(self) -> Bool { @recovery is none or @acknowledged is none }
+
 // Returns when the alarm had both cleared and been acknowledged, or none if it's still visible.
 pub fn Alarm.finished_at(self) -> Moment? {
+  claim (result is none) == @is_visible()
+  claim if result is some(time) {
+    times = [@recovery?.at, @acknowledged, @outlasted]
+    times.has(time) and times.all(other => (other else time) <= time)
+  }
+
   finished = max((try @recovery).at, try @acknowledged)
   max(finished, @outlasted else finished)
 }

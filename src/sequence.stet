@@ -18,8 +18,15 @@ pub fn Sequence.new(take entries: List<Entry>) -> Sequence {
   Sequence { entries }
 }
 
-// Drops the alarms of earlier upsets. A new upset begins with a crossing that comes after every
-// earlier alarm had cleared and been acknowledged.
+// A new upset begins with a crossing that comes after every earlier alarm had cleared and been
+// acknowledged.
+spec fn begins_upset(entries: [Entry], index: Int) -> Bool {
+  0 <= index < entries.size and every i in 0..index {
+    entries[i].alarm.finished_at() is some(time) and time < entries[index].crossed_at()
+  }
+}
+
+// Drops the alarms of earlier upsets.
 pub fn Sequence.keep_latest_upset(edit self) {
   // An alarm that's still visible is never dropped, and nor is any that came after it.
   claim @entries.size <= old @entries.size
@@ -28,8 +35,23 @@ pub fn Sequence.keep_latest_upset(edit self) {
     (old @entries)[i].alarm.finished_at() is not none
   }
 
+  // What's left is one whole upset.
+  claim (old @entries).is_empty() or begins_upset(old @entries, old @entries.size - @entries.size)
+  claim every i in old @entries.size - @entries.size + 1..old @entries.size {
+    not begins_upset(old @entries, i)
+  }
+
   var start = 0, dark_since: Moment? = none
   for index, entry in @entries {
+    invariant index == 0 or (start < index and begins_upset(@entries, start))
+    invariant every i in start + 1..index { not begins_upset(@entries, i) }
+    invariant (dark_since is none) == (index == 0)
+    invariant if dark_since is some(latest) {
+      (every i in 0..index {
+        @entries[i].alarm.finished_at() is some(time) and time <= latest
+      }) and any i in 0..index { @entries[i].alarm.finished_at() == latest }
+    }
+
     if dark_since is some(time) and time < entry.crossed_at() { start = index }
     finished = entry.alarm.finished_at() else break
     dark_since = max(finished, dark_since else finished)
@@ -41,6 +63,8 @@ pub fn Sequence.keep_latest_upset(edit self) {
 pub fn Sequence.crossing_times(self) -> List<Moment> { @entries.map(entry => entry.crossed_at()) }
 
 pub fn Sequence.is_over(self) -> Bool {
+  claim result == not @entries.any(entry => entry.alarm.is_visible())
+
   @entries.all(entry => entry.alarm.finished_at() is not none)
 }
 
