@@ -60,6 +60,10 @@ pub type Latch {
   pub readonly condition: Condition = :normal,
   pub readonly cleared: List<Alarm> = [],
 }
+  // An alarm has a recovery exactly when it has cleared.
+  claim if @condition is :tripped(alarm) { alarm.recovery is none }
+  claim every alarm in @cleared { alarm.recovery is not none }
+
   // Only the operator can acknowledge an alarm, and only a reading can clear one.
   claim every method except [acknowledge] {
     if (old self).needs_acknowledging() { @needs_acknowledging() }
@@ -81,6 +85,7 @@ pub fn Latch.needs_acknowledging(self) -> Bool {
 pub fn Latch.lamp(self) -> Lamp {
   // A tile is dark only when all of its alarms have both cleared and been acknowledged.
   claim (result == :dark) == (not @is_tripped() and @cleared.all(a => a.acknowledged is not none))
+  claim (result == :dark) == not @remembered().any(alarm => alarm.is_visible())
   claim (result is :flashing | :steady) == @is_tripped()
   claim (result is :flashing | :passed) == @needs_acknowledging()
 
@@ -92,7 +97,14 @@ pub fn Latch.lamp(self) -> Lamp {
   }
 }
 
+// The tile's alarms, as claims name them.
+pub spec fn Latch.remembered(self) -> [Alarm] {
+  if @condition is :tripped(alarm) { @cleared + [alarm] } else { @cleared }
+}
+
 pub fn Latch.alarms(self) -> List<Alarm> {
+  claim identical(result, @remembered())
+
   if @condition is :tripped(alarm) { @cleared + [alarm] } else { @cleared }
 }
 
@@ -214,6 +226,8 @@ fn replay_excursion(limit: Limit, samples: [Sample], index: Size) -> Latch {
 
 // If `found` overlaps an alarm that's already known, they're the same one.
 fn Latch.add_cleared(edit self, found: Alarm) {
+  proved require found.recovery is not none
+
   if edit @condition is :tripped(alarm) and alarm.overlaps(found) {
     alarm.backdate(found.crossing)
   } else if @cleared.find_last_where(known => known.overlaps(found)) is some(position) {

@@ -4,7 +4,7 @@ import ./layout { Layout }
 import ./limit { Sample }
 import ./reading { Reading }
 import ./sensor { Sensor }
-import ./sequence { Entry, Sequence }
+import ./sequence { Entry, Sequence, begins_upset }
 
 // How long a tile waits after its delay, for a reading that's on its way.
 const transit_time = 1s
@@ -265,16 +265,67 @@ pub fn Panel.needs_acknowledging(self) -> Bool {
 
 pub fn Panel.sensor_of(self, tile: Tile) -> read Sensor { @sensors[tile.sensor] }
 
-// Returns the alarms of the latest upset.
-pub fn Panel.sequence(self) -> Sequence {
+// How many times a list of all the panel's alarms should have this entry.
+spec fn times_due(tiles: [Tile], entry: Entry) -> Int {
+  tile = tiles.get(entry.tile) else return 0
+  if entry.alarm.is_set_aside { 0 } else { tile.latch.remembered().count_of(entry.alarm) }
+}
+
+// Returns every alarm that's remembered and wasn't set aside.
+fn Panel.entries(self) -> List<Entry> {
+  claim every entry: Entry { result.count_of(entry) == times_due(@tiles, entry) }
+
   var entries = List<Entry>()
   for position, tile in @tiles {
-    for alarm in tile.latch.alarms() {
+    invariant every entry: Entry {
+      entries.count_of(entry) == if entry.tile < position { times_due(@tiles, entry) } else { 0 }
+    }
+
+    alarms = tile.latch.alarms()
+    for done, alarm in alarms {
+      invariant every entry: Entry {
+        entries.count_of(entry)
+          == if entry.tile < position {
+            times_due(@tiles, entry)
+          } else if entry.tile == position and not entry.alarm.is_set_aside {
+            alarms[..done].count_of(entry.alarm)
+          } else {
+            0
+          }
+      }
+
       if not alarm.is_set_aside { entries.push(Entry { tile: position, alarm }) }
     }
   }
 
-  var sequence = Sequence.new(entries)
+  entries
+}
+
+// Returns the alarms of the latest upset.
+pub fn Panel.sequence(self) -> Sequence {
+  // It has only real alarms, under their own tiles, and lists none twice.
+  claim every entry: Entry { result.entries.count_of(entry) <= times_due(@tiles, entry) }
+
+  // It has every visible alarm that wasn't set aside, so the first fault is chosen among them all.
+  claim every entry: Entry {
+    if entry.alarm.is_visible() { result.entries.count_of(entry) == times_due(@tiles, entry) }
+  }
+
+  claim every i in 1..result.entries.size { not begins_upset(result.entries, i) }
+
+  // An alarm is left out only if it was set aside, or had cleared and been acknowledged before the
+  // first fault crossed.
+  claim every position, tile in @tiles {
+    every alarm in tile.latch.remembered() {
+      alarm.is_set_aside
+        or result.entries.count_of(Entry { tile: position, alarm }) > 0
+        or (alarm.finished_at() is some(time)
+          and result.entries.first() is some(first)
+          and time < first.crossed_at())
+    }
+  }
+
+  var sequence = Sequence.new(@entries())
   sequence.keep_latest_upset()
   sequence
 }

@@ -20,7 +20,7 @@ pub fn Sequence.new(take entries: List<Entry>) -> Sequence {
 
 // A new upset begins with a crossing that comes after every earlier alarm had cleared and been
 // acknowledged.
-spec fn begins_upset(entries: [Entry], index: Int) -> Bool {
+pub spec fn begins_upset(entries: [Entry], index: Int) -> Bool {
   0 <= index < entries.size and every i in 0..index {
     entries[i].alarm.finished_at() is some(time) and time < entries[index].crossed_at()
   }
@@ -40,6 +40,8 @@ pub fn Sequence.keep_latest_upset(edit self) {
   claim every i in old @entries.size - @entries.size + 1..old @entries.size {
     not begins_upset(old @entries, i)
   }
+
+  claim every i in 1..@entries.size { not begins_upset(@entries, i) }
 
   var start = 0, dark_since: Moment? = none
   for index, entry in @entries {
