@@ -77,6 +77,14 @@ pub fn Latch.new(limit: Limit) -> Latch { Latch { limit } }
 
 pub fn Latch.is_tripped(self) -> Bool { @condition is :tripped(_) }
 
+// Returns the reading that began the delay that's running, or the alarm that lasts.
+fn Latch.crossing(self) -> Sample? {
+  match @condition {
+    :normal => none
+    :delaying(crossing) | :tripped(Alarm { crossing, .. }) => crossing
+  }
+}
+
 pub fn Latch.needs_acknowledging(self) -> Bool {
   (@condition is :tripped(alarm) and alarm.acknowledged is none)
     or @cleared.any(earlier => earlier.acknowledged is none)
@@ -177,6 +185,14 @@ pub fn Latch.read(edit self, sample: Sample) {
 pub fn Latch.interrupt_delay(edit self, samples: [Sample], index: Size) {
   require index + 1 < samples.size
 
+  claim identical(@cleared, old @cleared)
+  claim identical(@condition, match old @condition {
+    :delaying(crossing)
+      if crossing.at <= samples[index].at and not @limit.is_crossed_by(samples[index].value) =>
+        :delaying(samples[index + 1])
+    else => old @condition
+  })
+
   late = samples[index]
   if @condition is :delaying(crossing)
       and crossing.at <= late.at
@@ -185,10 +201,38 @@ pub fn Latch.interrupt_delay(edit self, samples: [Sample], index: Size) {
   }
 }
 
+// Returns true if this is the same alarm as before, though it may have begun earlier.
+spec fn Alarm.continues(self, before: Alarm) -> Bool {
+  identical(self, before)
+    or (@crossing.at < before.crossing.at
+      and identical(self, Alarm { ..before, crossing: @crossing }))
+}
+
+// Returns true if no alarm has been cleared, acknowledged or withdrawn, no delay has been dropped,
+// and no crossing has moved later.
+pub spec fn Latch.takes_nothing_back(self, before: Latch) -> Bool {
+  @cleared.size >= before.cleared.size
+    and (every i, known in before.cleared { @cleared[i].continues(known) })
+    and match before.condition {
+      :normal => true
+      :delaying(known) => @crossing() is some(crossing) and crossing.at <= known.at
+      :tripped(known) => @condition is :tripped(alarm) and alarm.continues(known)
+    }
+}
+
 // Judges such a late reading among its neighbors. It may raise an alarm or show that one began
 // earlier, but it never takes one back.
 pub fn Latch.read_late(edit self, samples: [Sample], index: Size) {
   require index < samples.size
+
+  claim @takes_nothing_back(old self)
+  claim if not @limit.is_crossed_by(samples[index].value) { identical(self, old self) }
+
+  // Any alarm that it raises has yet to be acknowledged.
+  claim every alarm in @cleared[old @cleared.size..] { alarm.acknowledged is none }
+  claim if @condition is :tripped(alarm) and not (old self).is_tripped() {
+    alarm.acknowledged is none
+  }
 
   late = samples[index]
   if not @limit.is_crossed_by(late.value) or @was_tripped_at(late.at) { return }
@@ -197,10 +241,18 @@ pub fn Latch.read_late(edit self, samples: [Sample], index: Size) {
   match replayed.condition {
     :normal => if replayed.cleared.first() is some(found) { @add_cleared(found) }
     :delaying(crossing) | :tripped(Alarm { crossing, .. }) => {
-      if edit @condition is :tripped(alarm) {
-        alarm.backdate(crossing)
+      earliest = if @crossing() is some(known) and known.at <= crossing.at {
+        known
       } else {
-        @condition = replayed.condition
+        crossing
+      }
+
+      if edit @condition is :tripped(alarm) {
+        alarm.crossing = earliest
+      } else if replayed.is_tripped() {
+        @condition = :tripped(Alarm { crossing: earliest })
+      } else {
+        @condition = :delaying(earliest)
       }
     }
   }
@@ -213,6 +265,8 @@ fn Latch.was_tripped_at(self, time: Moment) -> Bool {
 
 // Gives a new latch the one spell beyond the limit that includes `samples[index]`.
 fn replay_excursion(limit: Limit, samples: [Sample], index: Size) -> Latch {
+  claim every alarm in result.remembered() { alarm.acknowledged is none }
+
   last_within = samples[..index].find_last_where(sample => not limit.is_crossed_by(sample.value))
   start = if last_within is some(position) { position + 1 } else { 0 }
   var latch = Latch.new(limit)

@@ -175,6 +175,9 @@ pub fn Panel.advance(edit self, now: Moment) {
   claim @tiles.size == old @tiles.size
   claim every i in 0..@tiles.size { keeps_alarms((old @tiles)[i].latch, @tiles[i].latch) }
 
+  // Nor does it, or a late reading, withdraw an alarm or move its crossing later.
+  claim every i, tile in old @tiles { @tiles[i].latch.takes_nothing_back(tile.latch) }
+
   @judge_late_readings(now)
   @notice_silence(now)
   @trim_history()
@@ -202,6 +205,9 @@ fn Panel.trim_history(edit self) {
 }
 
 fn Panel.judge_late_readings(edit self, now: Moment) {
+  claim @tiles.size == old @tiles.size
+  claim every i, tile in old @tiles { @tiles[i].latch.takes_nothing_back(tile.latch) }
+
   for position, edit sensor in @sensors {
     settled = sensor.take_settled(now)
     for edit tile in @tiles {
