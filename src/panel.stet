@@ -23,6 +23,18 @@ pub type Panel { pub readonly sensors: List<Sensor>, pub readonly tiles: List<Ti
     every i in 0..j { @sensors[i].spec.name != @sensors[j].spec.name }
   }
 
+  // Only a reading can make a stale sensor fresh, or put off an alarm.
+  claim every method except [read] {
+    @sensors.size == old @sensors.size and every i, sensor in old @sensors {
+      identical(@sensors[i].newest, sensor.newest) and @sensors[i].spec == sensor.spec
+    }
+  }
+
+  claim every method except [read] {
+    @tiles.size == old @tiles.size
+      and every i, tile in old @tiles { @tiles[i].quiet_since == tile.quiet_since }
+  }
+
 pub type Outcome = taken | no_such_sensor | from_future
 
 pub fn Panel.new(layout: Layout) -> Panel {
@@ -169,6 +181,25 @@ pub fn Panel.catch_up(edit self, time: MonotonicTime) {
   }
 }
 
+// Returns true if the sensor has been silent both for more than its stale time and for the rest of
+// this crossing's delay. A clock that's set back counts the step as silence.
+spec fn is_overdue(crossing: Sample, delay: Duration, sensor: Sensor, now: Moment) -> Bool {
+  newest = sensor.newest else return false
+  silence = (now - newest.received).abs()
+  silence > sensor.spec.stale_after and newest.sample.at + silence - crossing.at >= delay
+}
+
+// A tile in its delay trips exactly when it's overdue, and silence changes no other.
+spec fn trips_when_stale(before: Latch, after: Latch, sensor: Sensor, now: Moment) -> Bool {
+  if before.condition is :delaying(crossing)
+      and is_overdue(crossing, before.limit.delay, sensor, now) {
+    identical(after.condition, :tripped(Alarm { crossing }))
+      and identical(after.cleared, before.cleared)
+  } else {
+    identical(after, before)
+  }
+}
+
 // Call this often, since some alarms depend on time passing.
 pub fn Panel.advance(edit self, now: Moment) {
   // Time alone never clears an alarm or acknowledges one.
@@ -177,6 +208,12 @@ pub fn Panel.advance(edit self, now: Moment) {
 
   // Nor does it, or a late reading, withdraw an alarm or move its crossing later.
   claim every i, tile in old @tiles { @tiles[i].latch.takes_nothing_back(tile.latch) }
+
+  // Unless there are late readings to judge, all that it does to a tile is trip one that's overdue.
+  claim every i, tile in old @tiles {
+    sensor = (old @sensors)[tile.sensor]
+    sensor.has_late_readings() or trips_when_stale(tile.latch, @tiles[i].latch, sensor, now)
+  }
 
   @judge_late_readings(now)
   @notice_silence(now)
@@ -207,6 +244,9 @@ fn Panel.trim_history(edit self) {
 fn Panel.judge_late_readings(edit self, now: Moment) {
   claim @tiles.size == old @tiles.size
   claim every i, tile in old @tiles { @tiles[i].latch.takes_nothing_back(tile.latch) }
+  claim every i, tile in old @tiles {
+    (old @sensors)[tile.sensor].has_late_readings() or identical(@tiles[i], tile)
+  }
 
   for position, edit sensor in @sensors {
     settled = sensor.take_settled(now)
@@ -225,6 +265,10 @@ fn Panel.notice_silence(edit self, now: Moment) {
   claim every i in 0..@tiles.size {
     @tiles[i].latch.cleared == (old @tiles)[i].latch.cleared
       and if (old @tiles)[i].latch.is_tripped() { @tiles[i].latch == (old @tiles)[i].latch }
+  }
+
+  claim every i, tile in old @tiles {
+    trips_when_stale(tile.latch, @tiles[i].latch, @sensors[tile.sensor], now)
   }
 
   for edit tile in @tiles {

@@ -97,8 +97,12 @@ pub fn Sensor.has_newest_twice(self) -> Bool {
   @samples[start..@samples.size - 1].has(newest)
 }
 
+pub spec fn Sensor.has_late_readings(self) -> Bool { not @unsettled.is_empty() }
+
 // Returns the positions in `samples` of the late readings that are ready to be judged, once each.
 pub fn Sensor.take_settled(edit self, now: Moment) -> List<Size> {
+  claim if not (old self).has_late_readings() { result.is_empty() }
+
   var positions = List<Size>()
   for late in @unsettled {
     if late.time_since(now) < settling_time { break }
