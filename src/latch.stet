@@ -64,6 +64,8 @@ pub type Latch {
   claim if @condition is :tripped(alarm) { alarm.recovery is none }
   claim every alarm in @cleared { alarm.recovery is not none }
 
+  claim every method { identical(@limit, old @limit) }
+
   // Only the operator can acknowledge an alarm, and only a reading can clear one.
   claim every method except [acknowledge] {
     if (old self).needs_acknowledging() { @needs_acknowledging() }
@@ -134,6 +136,16 @@ pub fn Latch.read(edit self, sample: Sample) {
   claim if old @condition is :delaying(crossing) and sample.at - crossing.at > @limit.delay {
     @needs_acknowledging()
   }
+
+  claim if old @condition is :delaying(crossing) and sample.at - crossing.at > @limit.delay {
+    if @limit.is_recovered_by(sample.value) {
+      @condition == :normal and @cleared == old @cleared + [Alarm { crossing, recovery: sample }]
+    } else {
+      @condition == :tripped(Alarm { crossing })
+    }
+  }
+
+  claim @limit.is_recovered_by(sample.value) or @cleared == old @cleared
 
   // A crossing that lasts for the delay raises an alarm, which is dated from the crossing.
   claim if old @condition is :delaying(crossing) and @limit.is_crossed_by(sample.value) {
@@ -310,13 +322,41 @@ pub fn Latch.acknowledge(edit self, now: Moment, latest_crossing: Moment? = none
   // The flashing stops, but the tile stays lit for as long as the trouble lasts.
   claim @lamp() == if (old self).is_tripped() { :steady } else { :dark }
 
+  // It ends no delay, and each alarm keeps its times.
+  claim @is_tripped() or identical(@condition, old @condition)
+  claim @remembered().size == (old self).remembered().size
+  claim every i, before in (old self).remembered() {
+    identical(
+      @remembered()[i],
+      if before.acknowledged is none {
+        Alarm { ..before, acknowledged: now, outlasted: latest_crossing }
+      } else {
+        before
+      },
+    )
+  }
+
   if edit @condition is :tripped(alarm) { alarm.acknowledge(now, latest_crossing) }
   for edit alarm in @cleared { alarm.acknowledge(now, latest_crossing) }
 }
 
+// Returns true if the tile has the same delay or lasting alarm as before, and the same alarms that
+// have cleared unseen.
+pub spec fn Latch.shows_the_same_as(self, before: Latch) -> Bool {
+  identical(@condition, before.condition) and identical(@unseen(), before.unseen())
+}
+
+spec fn Latch.unseen(self) -> [Alarm] { @cleared.filter(alarm => alarm.acknowledged is none) }
+
 // Leaves the acknowledged alarms out of later sequences.
 pub fn Latch.set_aside(edit self) {
   claim @lamp() == (old self).lamp()
+  claim identical(@cleared, (old self).unseen())
+  claim identical(@condition, match old @condition {
+    :tripped(alarm) if alarm.acknowledged is not none =>
+      :tripped(Alarm { ..alarm, is_set_aside: true })
+    else => old @condition
+  })
 
   if edit @condition is :tripped(alarm) and alarm.acknowledged is not none {
     alarm.is_set_aside = true
@@ -325,9 +365,22 @@ pub fn Latch.set_aside(edit self) {
   @cleared.retain(alarm => alarm.acknowledged is none)
 }
 
+proof fn forgetting_keeps_unseen(alarms: [Alarm], time: Moment) {
+  claim identical(
+    alarms
+      .filter(alarm => alarm.acknowledged is none or alarm.crossing.at >= time)
+      .filter(alarm => alarm.acknowledged is none),
+    alarms.filter(alarm => alarm.acknowledged is none),
+  )
+
+  if not alarms.is_empty() { forgetting_keeps_unseen(alarms[..alarms.size - 1], time) }
+}
+
 // Drops the finished alarms that crossed before this time.
 pub fn Latch.forget_before(edit self, time: Moment) {
   claim @lamp() == (old self).lamp()
+  claim @shows_the_same_as(old self)
 
+  proof forgetting_keeps_unseen(@cleared, time)
   @cleared.retain(alarm => alarm.acknowledged is none or alarm.crossing.at >= time)
 }

@@ -23,6 +23,26 @@ pub type Panel { pub readonly sensors: List<Sensor>, pub readonly tiles: List<Ti
     every i in 0..j { @sensors[i].spec.name != @sensors[j].spec.name }
   }
 
+  // Only the operator can stop a tile's flashing, and only a reading can clear its alarm.
+  claim every method except [acknowledge, acknowledge_all] {
+    @tiles.size == old @tiles.size and every i, tile in old @tiles {
+      if tile.latch.needs_acknowledging() { @tiles[i].latch.needs_acknowledging() }
+    }
+  }
+
+  claim every method except [read] {
+    @tiles.size == old @tiles.size and every i, tile in old @tiles {
+      if tile.latch.is_tripped() { @tiles[i].latch.is_tripped() }
+    }
+  }
+
+  // A tile always watches the same sensor, with the same limit.
+  claim every method {
+    @tiles.size == old @tiles.size and every i, tile in old @tiles {
+      @tiles[i].sensor == tile.sensor and identical(@tiles[i].latch.limit, tile.latch.limit)
+    }
+  }
+
   // Only a reading can make a stale sensor fresh, or put off an alarm.
   claim every method except [read] {
     @sensors.size == old @sensors.size and every i, sensor in old @sensors {
@@ -279,12 +299,20 @@ fn Panel.notice_silence(edit self, now: Moment) {
 pub fn Panel.acknowledge(edit self, tile: Size, now: Moment) {
   require tile < @tiles.size
 
+  // It acknowledges this tile, and no other.
+  claim not @tiles[tile].latch.needs_acknowledging()
+  claim every i, before in old @tiles {
+    i == tile or @tiles[i].latch.shows_the_same_as(before.latch)
+  }
+
   latest_crossing = @crossing_times().last()
   @tiles[tile].latch.acknowledge(now, latest_crossing)
   @forget_earlier_upsets()
 }
 
 pub fn Panel.acknowledge_all(edit self, now: Moment) {
+  claim every tile in @tiles { not tile.latch.needs_acknowledging() }
+
   latest_crossing = @crossing_times().last()
   for edit tile in @tiles { tile.latch.acknowledge(now, latest_crossing) }
   @forget_earlier_upsets()
@@ -292,6 +320,10 @@ pub fn Panel.acknowledge_all(edit self, now: Moment) {
 
 // A panel runs for months, so it can't keep every alarm.
 fn Panel.forget_earlier_upsets(edit self) {
+  claim every i, tile in old @tiles {
+    @tiles[i].latch.shows_the_same_as(tile.latch) and @tiles[i].latch.lamp() == tile.latch.lamp()
+  }
+
   // A crossing that's still in its delay may yet join an earlier upset to this one.
   if @tiles.any(tile => tile.latch.condition is :delaying(_)) { return }
 
@@ -302,6 +334,10 @@ fn Panel.forget_earlier_upsets(edit self) {
 // Empties the sequence, so that an alarm that stays lit for days doesn't hide the next first fault.
 // Returns false, and does nothing, if an alarm hasn't been acknowledged.
 pub fn Panel.start_new_sequence(edit self) -> Bool {
+  claim result == (old @tiles).all(tile => not tile.latch.needs_acknowledging())
+  claim result or identical(self, old self)
+  claim every i, tile in old @tiles { @tiles[i].latch.lamp() == tile.latch.lamp() }
+
   if @needs_acknowledging() { return false }
   for edit tile in @tiles { tile.latch.set_aside() }
   true
