@@ -1,0 +1,231 @@
+// Compares the panel with a plain model, which works each alarm out afresh from all of the
+// readings. Times are uneven and may be equal, and two tiles share a sensor.
+import ./helpers { monotonic, second }
+import ./latch { Lamp }
+import ./layout { Layout }
+import ./limit { Sample, Value }
+import ./panel { Panel }
+import ./reading { Reading }
+
+pub table Source | unit: Str {
+  level          | "%"
+  flow           | "t/h"
+}
+
+// A high tile trips above 10 and recovers at 8. A low one trips below 2 and recovers at 4.
+pub table Watch | title: Str | source: Source | is_high: Bool {
+  high          | "High"     | :level         | true
+  low           | "Low"      | :level         | false
+  slow          | "Slow"     | :flow          | false
+}
+
+table Level     | value: Value {
+  very_low      | 0.5
+  low           | 1.0
+  low_limit     | 2.0
+  low_recovery  | 4.0
+  high_recovery | 8.0
+  high_limit    | 10.0
+  high          | 11.0
+  very_high     | 12.0
+}
+
+fn Watch.is_beyond(self, sample: Sample) -> Bool {
+  if @is_high { sample.value > 10.0 } else { sample.value < 2.0 }
+}
+
+fn Watch.is_back(self, sample: Sample) -> Bool {
+  if @is_high { sample.value <= 8.0 } else { sample.value >= 4.0 }
+}
+
+pub table Gap | length: Duration {
+  nothing     | 0s
+  instant     | 1us
+  short       | 1s
+  medium      | 2s
+  long        | 11s
+}
+
+// The delay of each tile.
+pub type Delays = [Gap; 3]
+
+fn new_panel(delays: Delays) -> Panel {
+  var rows = "tile,sensor,unit,trips,limit,recovery,delay,stale\n"
+  for watch in Watch.all {
+    rule = if watch.is_high { "above,10,8" } else { "below,2,4" }
+    delay = delays[Int(watch)].length
+    rows.add("{watch.title},{watch.source.name},{watch.source.unit},{rule},{delay},20s\n")
+  }
+
+  Panel.new(Layout.parse(rows))
+}
+
+// One alarm of the model. `start` is its crossing's position among its sensor's readings.
+data Spell { watch: Watch, start: Int, crossing: Sample, recovery: Sample? }
+
+// The panel, and all that it has been sent. The sensors' clock says `time`, and the panel's is
+// `lag` later.
+pub type Plant {
+  pub panel: Panel,
+  delays: Delays,
+  lag: Duration,
+  time: Moment = second(0),
+  sent: List<List<Sample>> = [[], []],
+}
+
+pub fn Plant.new(delays: Delays, lag: Duration = 0s) -> Plant {
+  Plant { panel: new_panel(delays), delays, lag }
+}
+
+pub fn Plant.now(self) -> Moment { @time + @lag }
+
+fn Plant.monotonic(self) -> MonotonicTime { monotonic(0) + (@time - second(0)) }
+
+fn Plant.wait(edit self, time: Duration) {
+  @time += time
+  @panel.catch_up(@monotonic())
+  @panel.advance(@now())
+}
+
+fn Plant.send(edit self, source: Source, sample: Sample) {
+  expect @panel.read(Reading { sensor: source.name, sample }, @now(), @monotonic()) == :taken
+  @sent[Int(source)].push(sample)
+}
+
+// Returns the readings that count, in order of measurement.
+pub fn Plant.readings(self, source: Source) -> List<Sample> {
+  var kept = List<Sample>()
+  for sample in @sent[Int(source)] {
+    is_late = kept.any(known => known.at > sample.at)
+    is_repeat = if is_late { kept.has(sample) } else { kept.last() == sample }
+    if not is_repeat {
+      kept.insert(kept.count(known => known.at <= sample.at), sample)
+    }
+  }
+
+  kept
+}
+
+fn Plant.spells(self, watch: Watch) -> List<Spell> {
+  samples = @readings(watch.source)
+  delay = @delays[Int(watch)].length
+  var spells = List<Spell>(), free_from = 0
+  for start, crossing in samples {
+    if start < free_from or not watch.is_beyond(crossing) { continue }
+    rest = samples[start..]
+    beyond = rest.find_where(sample => not watch.is_beyond(sample)) else rest.size
+    has_lasted = rest[beyond - 1].at - crossing.at >= delay or match rest.get(beyond) {
+      some(end) => end.at - crossing.at > delay
+      none => @time - crossing.at >= delay + 1s
+    }
+
+    if not has_lasted { continue }
+    recovery = rest.first_where(sample => watch.is_back(sample))
+    spells.push(Spell { watch, start, crossing, recovery })
+    free_from = start + (rest.find_where(sample => watch.is_back(sample)) else rest.size)
+  }
+
+  spells
+}
+
+// What the operator has done to the model's alarms.
+type Desk { acknowledged: Map<(Watch, Int), Moment> = Map(), set_aside: Set<(Watch, Int)> = Set() }
+
+fn Desk.seen_at(self, spell: Spell) -> Moment? { @acknowledged.get((spell.watch, spell.start)) }
+
+fn Desk.acknowledge(edit self, spells: [Spell], now: Moment) {
+  for spell in spells {
+    _ = @acknowledged.get_or_insert((spell.watch, spell.start), now)
+  }
+}
+
+fn Desk.lamp(self, spells: [Spell]) -> Lamp {
+  is_new = spells.any(spell => @seen_at(spell) is none)
+  if spells.any(spell => spell.recovery is none) {
+    if is_new { :flashing } else { :steady }
+  } else {
+    if is_new { :passed } else { :dark }
+  }
+}
+
+// Returns the alarms from the last one that crossed on a dark panel.
+fn Desk.sequence(self, spells: [Spell]) -> List<Spell> {
+  var listed = spells.filter(spell => not @set_aside.has((spell.watch, spell.start)))
+  listed.sort_by(spell => spell.crossing.at)
+  for start in reverse 0..listed.size {
+    at = listed[start].crossing.at
+    was_dark = listed[..start].all(
+      spell => (spell.recovery?.at else at) < at and (@seen_at(spell) else at) < at
+    )
+
+    if was_dark { return copy listed[start..] }
+  }
+
+  []
+}
+
+type Step = measure(Gap, Source, Level) | resend(Gap, Source) | acknowledge(Watch?) | restart
+
+test "readings in order give exactly the model's lamps and sequence" (
+  steps: List<Step>,
+  delays: Delays,
+  lag: Gap,
+) {
+  var plant = Plant.new(delays, lag.length), desk = Desk {}, spells = List<Spell>()
+  for step in steps {
+    match step {
+      :measure(gap, source, level) => {
+        plant.wait(gap.length)
+        plant.send(source, Sample { at: plant.time, value: level.value })
+      }
+      :resend(gap, source) => {
+        plant.wait(gap.length)
+        if plant.sent[Int(source)].last() is some(last) { plant.send(source, last) }
+      }
+      :acknowledge(choice) => {
+        plant.acknowledge(choice)
+        desk.acknowledge(
+          spells.filter(spell => spell.watch == (choice else spell.watch)),
+          plant.now(),
+        )
+      }
+      :restart => {
+        is_allowed = spells.all(spell => desk.seen_at(spell) is not none)
+        expect plant.panel.start_new_sequence() == is_allowed
+        if is_allowed {
+          desk.set_aside.extend(spells.map(spell => (spell.watch, spell.start)))
+        }
+      }
+    }
+
+    plant.wait(0s)
+    spells = Watch.all.flat_map(watch => plant.spells(watch))
+    expect plant.panel.tiles.map(tile => tile.latch.lamp())
+      == Watch.all.map(watch => desk.lamp(plant.spells(watch)))
+
+    expected = desk.sequence(spells)
+    sequence = plant.panel.sequence()
+    expect sequence.entries.map(
+      entry => (
+        Int(entry.tile),
+        entry.alarm.crossing,
+        entry.alarm.recovery,
+        entry.alarm.acknowledged,
+      )
+    )
+      == expected.map(
+        spell => (Int(spell.watch), spell.crossing, spell.recovery, desk.seen_at(spell))
+      )
+
+    firsts = expected.filter(spell => spell.crossing.at == expected[0].crossing.at)
+    expect plant.panel.first_fault_names(sequence) == firsts.map(spell => Text(spell.watch.title))
+  }
+}
+
+// With no tile, this acknowledges them all.
+fn Plant.acknowledge(edit self, choice: Watch?) {
+  match choice {
+    some(watch) => @panel.acknowledge(Int(watch), @now())
+    none => @panel.acknowledge_all(@now())
+  }
+}
