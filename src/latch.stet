@@ -42,8 +42,11 @@ fn Alarm.has_cleared_by(self, time: Moment) -> Bool {
 
 fn Alarm.covers(self, time: Moment) -> Bool { @crossing.at <= time and not @has_cleared_by(time) }
 
+// An alarm that clears at the time of its crossing covers no time, so only its recovery can show
+// that it's the same as another.
 fn Alarm.overlaps(self, other: Alarm) -> Bool {
-  not @has_cleared_by(other.crossing.at) and not other.has_cleared_by(@crossing.at)
+  @recovery == other.recovery
+    or (not @has_cleared_by(other.crossing.at) and not other.has_cleared_by(@crossing.at))
 }
 
 pub type Condition = normal | delaying(crossing: Sample) | tripped(Alarm)

@@ -1,7 +1,7 @@
 // Compares the panel with a plain model, which works each alarm out afresh from all of the
 // readings. Times are uneven and may be equal, and two tiles share a sensor.
 import ./helpers { monotonic, second }
-import ./latch { Lamp }
+import ./latch { Alarm, Lamp }
 import ./layout { Layout }
 import ./limit { Sample, Value }
 import ./panel { Panel }
@@ -227,5 +227,129 @@ fn Plant.acknowledge(edit self, choice: Watch?) {
   match choice {
     some(watch) => @panel.acknowledge(Int(watch), @now())
     none => @panel.acknowledge_all(@now())
+  }
+}
+
+// With readings out of order the panel can't give the model's exact alarms, since it takes none
+// back. The rest checks what has to hold even so.
+
+// A reading is measured `age` before it's sent. A resend is of any earlier line.
+pub type Event =
+  | measure(Source, Level, age: Age)
+  | resend(Source, choice: u8)
+  | wait(Gap)
+  | acknowledge(Watch?)
+  | restart
+
+type Age = Int where 0 <= it <= 5
+
+pub fn Plant.apply(edit self, event: Event) {
+  match event {
+    :measure(source, level, age) =>
+      @send(source, Sample { at: @time - age * 1s, value: level.value })
+    :resend(source, choice) => {
+      lines = @sent[Int(source)]
+      if not lines.is_empty() { @send(source, lines[choice % lines.size]) }
+    }
+    :wait(gap) => @wait(gap.length)
+    :acknowledge(choice) => @acknowledge(choice)
+    :restart => _ = @panel.start_new_sequence()
+  }
+}
+
+fn Plant.alarms(self, watch: Watch) -> List<Alarm> { @panel.tiles[Int(watch)].latch.alarms() }
+
+fn Plant.listed(self) -> List<(Size, Sample)> {
+  @panel.sequence().entries.map(entry => (entry.tile, entry.alarm.crossing))
+}
+
+// Returns true if the alarm began no later than this crossing, and cleared no sooner.
+fn spans(alarm: Alarm, crossing: Sample, recovery: Sample?) -> Bool {
+  alarm.crossing.at <= crossing.at and match alarm.recovery {
+    some(cleared) => recovery is some(needed) and cleared.at >= needed.at
+    none => true
+  }
+}
+
+fn Plant.check_alarms_are_real(self, watch: Watch) {
+  readings = @readings(watch.source)
+  alarms = @alarms(watch)
+  for alarm in alarms {
+    expect readings.has(alarm.crossing) and watch.is_beyond(alarm.crossing)
+    if alarm.recovery is some(recovery) {
+      expect readings.has(recovery) and watch.is_back(recovery) and recovery.at >= alarm.crossing.at
+
+      // One spell of trouble is one alarm, or else a tile could be tied with itself.
+      expect alarms.count(other => other.recovery == recovery)
+        <= readings.count(known => known == recovery)
+    } else {
+      expect not watch.is_back(readings[readings.size - 1])
+    }
+  }
+}
+
+fn Plant.check_nothing_is_lost(self, before: Plant, event: Event, watch: Watch) {
+  is_acknowledged = event is :acknowledge(choice) and watch == (choice else watch)
+  for earlier in before.alarms(watch) {
+    is_unseen = earlier.acknowledged is none and not is_acknowledged
+    if not is_unseen and earlier.recovery is not none { continue }
+    expect @alarms(watch).any(
+      alarm => spans(alarm, earlier.crossing, earlier.recovery else earlier.crossing)
+        and (alarm.acknowledged is none or not is_unseen)
+    )
+  }
+}
+
+// `lead` is how far the sensors' clock is ahead of the panel's.
+fn check_disorder(events: [Event], delays: Delays, lead: Duration) {
+  var plant = Plant.new(delays, -lead), shown = List.filled(3, List<Alarm>())
+  for event in events + [Event.wait(:short)] {
+    before = plant
+    plant.apply(event)
+    if event is :acknowledge(_) { expect plant.listed() == before.listed() }
+    for watch in Watch.all {
+      plant.check_alarms_are_real(watch)
+      plant.check_nothing_is_lost(before, event, watch)
+
+      // An alarm is replaced here when it clears.
+      shown[Int(watch)].retain(alarm => alarm.recovery is not none)
+      shown[Int(watch)].extend(plant.alarms(watch))
+    }
+  }
+
+  // Once every delay has had time to run out, each of the model's alarms has been shown.
+  plant.wait(12s)
+  for watch in Watch.all {
+    alarms = shown[Int(watch)].filter(alarm => alarm.recovery is not none) + plant.alarms(watch)
+    for spell in plant.spells(watch) {
+      expect alarms.any(alarm => spans(alarm, spell.crossing, spell.recovery))
+    }
+  }
+}
+
+test "no mix of late readings, resends and keys loses an alarm or doubles one" (
+  events: List<Event>,
+  delays: Delays,
+  lead: Gap,
+) {
+  check_disorder(events, delays, lead.length)
+}
+
+// Each reading has one of three times and one of three values, and something may follow it.
+test "nor does any run of four readings with few times among them" {
+  set_time_limit(120s)
+  delay = each(Gap.nothing, Gap.short)
+  between = each(List<Event>(), [Event.wait(:short)], [Event.wait(:short), Event.acknowledge(none)])
+  levels = [Level.high_recovery, Level.high_limit, Level.high]
+  for code in 0..9.pow(4) {
+    var events = List<Event>()
+    for position in 0..4 {
+      digit = code / 9.pow(position) % 9
+      waited = if between.is_empty() { 0 } else { position }
+      events.push(:measure(:level, levels[digit % 3], digit / 3 + waited))
+      events.extend(between)
+    }
+
+    check_disorder(events, [delay; 3], 0s)
   }
 }

@@ -172,6 +172,19 @@ test "a late reading can show that an alarm began earlier" {
   expect panel.sequence().entries.map(entry => entry.crossed_at()) == [second(1), second(2)]
 }
 
+test "late readings with one time raise one alarm, which isn't tied with itself" {
+  var panel = new_panel()
+  panel.give("pressure", 3, 5.0)
+  for value in [12.0, 11.0, 8.0] { panel.give("pressure", 1, value, lag: 3) }
+  panel.advance(second(5))
+  expect panel.first_names() == ["Pressure high"]
+
+  // A still earlier reading shows when that alarm began.
+  panel.give("pressure", 0, 11.0, lag: 5)
+  panel.advance(second(6))
+  expect panel.sequence().crossing_times() == [second(0)]
+}
+
 test "readings that fill a gap are judged together" {
   var panel = new_panel()
   panel.give("level", 60, 20.0)
