@@ -255,7 +255,13 @@ fn Panel.crossing_times(self) -> List<Moment> {
 fn Panel.trim_history(edit self) {
   if not @sensors.any(sensor => sensor.needs_trimming()) { return }
 
-  times = @crossing_times()
+  // Without the reading that cleared an alarm, a very late crossing would seem to be part of it.
+  var times = @crossing_times()
+  for tile in @tiles {
+    times.extend(tile.latch.cleared.filter_map(alarm => alarm.recovery?.at))
+  }
+
+  times.sort()
   for edit sensor in @sensors {
     if sensor.needs_trimming() { sensor.trim(times) }
   }

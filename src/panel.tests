@@ -312,6 +312,20 @@ test "a very late reading is kept until it has been judged" {
   expect panel.first_names() == ["Pressure high"]
 }
 
+test "a very late spike isn't taken for part of an alarm that had cleared before it" {
+  var panel = new_panel()
+  for at in 0..20_000 {
+    panel.give("pressure", at, if 100 <= at < 1000 { 11.0 } else { 5.0 })
+    panel.advance(second(at))
+  }
+
+  panel.acknowledge_all(second(20_000))
+  panel.give("pressure", 2000, 12.0, lag: 18_000)
+  panel.advance(second(20_001))
+  expect panel.lamps()[0] == :passed
+  expect panel.sequence().crossing_times() == [second(100), second(2000)]
+}
+
 type Step = pressure(Zone) | flame(is_lit: Bool) | pause | acknowledge(is_flame: Bool) | restart
 
 test "whatever happens, an alarm shows until it's cleared and acknowledged" (steps: List<Step>) {
