@@ -81,7 +81,7 @@ pub fn Plant.now(self) -> Moment { @time + @lag }
 
 fn Plant.monotonic(self) -> MonotonicTime { monotonic(0) + (@time - second(0)) }
 
-fn Plant.wait(edit self, time: Duration) {
+pub fn Plant.wait(edit self, time: Duration) {
   @time += time
   @panel.catch_up(@monotonic())
   @panel.advance(@now())

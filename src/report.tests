@@ -1,5 +1,7 @@
+import time
 import ./helpers { monotonic, sample, second, small_layout }
 import ./limit { Value }
+import ./model { Delays, Event, Plant, Source }
 import ./reading { Reading }
 
 fn panel_after(readings: [(Int, Str, Value)]) -> Panel {
@@ -65,4 +67,101 @@ test "a report shows a tie, and a crossing that may yet come first" {
 
 test "a damaged line can't put escape codes in a report" {
   expect not text(panel_after([]), ["\x1b[2J"], Zone.new_utc(), second(0)).has('\x1b')
+}
+
+// Returns the cells of each row under this title, without the headings or any empty cells.
+fn rows_under(report: Str, title: Str) -> List<List<Text>> {
+  section =
+    report.split_text("\n\n").first_where(part => part.starts_with(title)) else panic("it's there")
+  section.lines()[2..].map(
+    line => line.split_text("  ").map(cell => Text(cell.trim())).filter(cell => not cell.is_empty())
+  )
+}
+
+fn read_time(cell: Str) -> Moment? {
+  if cell == "no" { none } else { some(time.parse(cell) else panic("it's a time")) }
+}
+
+// The rank that an alarm should be shown with, going by every alarm's crossing.
+fn rank_among(times: [Moment], at: Moment) -> Text {
+  mark = if times.count(other => other == at) > 1 { "=" } else { "" }
+  "{mark}{times.count(other => other < at) + 1}"
+}
+
+fn check_sequence(report: Str, panel: Panel) {
+  entries = panel.sequence().entries
+  times = entries.map(entry => entry.alarm.crossing.at)
+  rows = rows_under(report, "SEQUENCE")
+  expect rows.size == entries.size
+  for index, entry in entries {
+    alarm = entry.alarm
+    tile = panel.tiles[entry.tile]
+    [rank, crossed, ..] = rows[index] else panic("a row has its cells")
+    [name, value, cleared, acknowledged] =
+      rows[index].last_items(4) else panic("a row has its cells")
+    expect rank == rank_among(times, alarm.crossing.at) and read_time(crossed) == alarm.crossing.at
+    expect name == tile.name and value == "{alarm.crossing.value} {Source.all[tile.sensor].unit}"
+    expect read_time(cleared) == alarm.recovery?.at
+      and read_time(acknowledged) == alarm.acknowledged
+  }
+
+  firsts = entries.filter(entry => entry.alarm.crossing.at == times.min())
+  names = firsts.map(entry => panel.tiles[entry.tile].name).join(" = ")
+  expect report.lines()[1] == match firsts.size {
+    0 => "There are no alarms."
+    1 => "First fault: {names}"
+    else => "Tied for first fault: {names}"
+  }
+}
+
+fn check_readings(report: Str, plant: Plant) {
+  entries = plant.panel.sequence().entries
+  times = entries.map(entry => entry.alarm.crossing.at)
+  var expected = List<(Moment?, List<Text>)>()
+  for source in Source.all {
+    samples = plant.readings(source)
+    for index, sample in samples {
+      // It's within a minute of a crossing, or is the last one before that minute.
+      next = samples.get(index + 1)?.at
+      if not times.any(at => sample.at <= at + 60s and (next else at) >= at - 60s) { continue }
+
+      var cells: List<Text> = [source.name, "{sample.value} {source.unit}"]
+      marks = entries
+        .filter(
+          entry => plant.panel.tiles[entry.tile].sensor == Int(source)
+            and entry.alarm.crossing == sample
+        )
+        .map(entry => "{rank_among(times, sample.at)} {plant.panel.tiles[entry.tile].name}")
+
+      if not marks.is_empty() { cells.push("<- {marks.join(", ")}") }
+      expected.push((sample.at, cells))
+    }
+  }
+
+  expected.sort_by(((at, _)) => at else second(0))
+  expect rows_under(report, "READINGS").map(row => (read_time(row[0]), copy row[1..])) == expected
+}
+
+// Each round is followed by a wait of about a minute, or half of one.
+type Rounds = List<(List<Event>, Pause)> where it.size <= 6
+
+table Pause | length: Duration {
+  half      | 30s
+  minute    | 60s
+  more      | 60s + 1us
+}
+
+test "any report reads back as the sequence, with just the readings around it" (
+  rounds: Rounds,
+  delays: Delays,
+) {
+  var plant = Plant.new(delays)
+  local = zone.parse_posix("NST3:30") else panic("it's a zone")
+  for (events, pause) in rounds {
+    for event in events { plant.apply(event) }
+    report = text(plant.panel, [], local, plant.now())
+    check_sequence(report, plant.panel)
+    check_readings(report, plant)
+    plant.wait(pause.length)
+  }
 }
