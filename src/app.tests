@@ -1,4 +1,8 @@
+import sim
+import system { FakeDisk }
 import ./helpers { monotonic, second, small_layout }
+
+with Fs, Disk, FileInfo, FileControl = FakeDisk.new()
 
 fn app_after(lines: Str) -> App {
   var app = App.new(Panel.new(small_layout()), Zone.new_utc(), ".")
@@ -27,4 +31,27 @@ test "trouble with the feed is reported until it's over" {
   expect app.warnings() == ["Can't read log: denied"]
   app.receive(:resumed, second(1))
   expect app.warnings().is_empty()
+}
+
+test "a line that was cut off is reported, and so is all such trouble in what's saved" {
+  var app = app_after("")
+  app.receive(:cut_off, second(0))
+  expect app.warnings() == ["Skipped 1 line. Latest: it was cut off"]
+  app.save(second(0))
+  expect io.read_text("first-fault-20270106-070000.txt").contains(app.warnings()[0])
+}
+
+test "whatever the disk does, a save harms no file, and says Saved only of a whole report" {
+  var app = app_after("1799218800,flame,0\n")
+  whole = report.text(app.panel, [], app.zone, second(0))
+  io.save("first-fault-20270106-070000.txt", "an earlier report")
+  simulate(() => app.save(second(0)))
+  Disk.restart(Sim.below(9))
+
+  expect io.read_text("first-fault-20270106-070000.txt") == "an earlier report"
+  if app.notice is some(notice) {
+    expect Fs.files[notice.trim_prefix("Saved ./")] == whole.bytes and app.warnings().is_empty()
+  } else {
+    expect app.warnings()[0].starts_with("NOT SAVED")
+  }
 }

@@ -71,3 +71,33 @@ test "the surrounding readings are those within a minute, and the one before" (
   )
   expect sensor.samples_around(times) == expected
 }
+
+// A reading's time is in steps of five minutes, and then of twenty seconds.
+fn spread_out(code: u8) -> Int { Int(code / 8) * 300 + Int(code % 8) * 20 }
+
+test "trimming keeps the last hour, and all that would be saved with a crossing" (
+  readings: List<u8>,
+  crossings: List<u8>,
+) {
+  var sensor = new_sensor()
+  for code in readings {
+    _ = sensor.record(sample(spread_out(code), 1.0), second(10_000))
+  }
+
+  _ = sensor.take_settled(second(10_001))
+  times = crossings.first_items(3).sorted().map(code => second(spread_out(code)))
+  before = sensor
+  sensor.trim(times)
+  expect sensor.samples_around(times) == before.samples_around(times)
+  expect sensor.samples == before.samples.filter(known => sensor.samples.has(known))
+  for known in before.samples {
+    if before.samples.all(other => other.at <= known.at + 1h) { expect sensor.samples.has(known) }
+  }
+}
+
+test "a reading that's exactly an hour old is kept, and an older one isn't" {
+  var sensor = new_sensor()
+  for at in [0, 1, 3601] { _ = sensor.record(sample(at, 1.0), second(at)) }
+  sensor.trim([])
+  expect sensor.samples == [sample(1, 1.0), sample(3601, 1.0)]
+}
