@@ -2,6 +2,7 @@
 import system { FakeDisk }
 import zone { Zone }
 import ./helpers { monotonic, second, small_layout }
+import ./model { Delays, Event, Plant, Source }
 import ./panel { Panel }
 
 with Fs, Disk, FileInfo, FileControl = FakeDisk.new()
@@ -35,13 +36,13 @@ fn Screen.press(edit self, keys: Str) {
 fn Screen.shows(edit self, text: Str) -> Bool { @render().text().contains(text) }
 
 // Returns the words on a tile, with a slash between its rows.
-fn Screen.tile(edit self, position: Int) -> Text {
-  rows = @render().text().lines().map(line => line.pad_end(80).char_list())
+fn Screen.tile(edit self, position: Int, width: Int = 20) -> Text {
+  rows = @render().text().lines().map(line => line.pad_end(4 * width).char_list())
   top = rows.find_where(row => row.has('▐')) else panic("a tile is selected")
   var parts = List<Text>()
   for row in rows[top..top + 3] {
     var text = ""
-    for char in row[position * 20 + 1..position * 20 + 20] { text.push_char(char) }
+    for char in row[position * width + 1..(position + 1) * width] { text.push_char(char) }
     parts.push(text.words().list().join(" "))
   }
 
@@ -112,6 +113,14 @@ test "a silent sensor is stale, and is neither normal nor cleared" {
   expect screen.tile(0) == "Pressure high / 11 bar STALE / NEW ALARM ★ FIRST"
   expect screen.tile(1) == "Level low / 50 % STALE / 42s old"
   expect screen.tile(3) == "Flame out / -- STALE / no reading yet"
+}
+
+test "a tile that's crossed again, or whose clock has moved, says so" {
+  var screen = Screen.new()
+  for at, level in [20, 20, 20, 20, 50, 20] { screen.give(at, ["level,{level}", "pressure,5"]) }
+  expect screen.tile(1) == "Level low / 20 % / IN DELAY ★ FIRST"
+  screen.give(-60, [])
+  expect screen.tile(0) == "Pressure high / 5 bar STALE / clock moved"
 }
 
 // Returns the lines of the screen, with single spaces between their words.
@@ -240,5 +249,52 @@ test "any keys work on a screen of any size" (columns: u8, rows: u8, choices: Li
     screen.session.send_event(events[choice % events.size])
     _ = screen.render()
     expect screen.app.panel.tiles[0].latch.is_tripped()
+  }
+}
+
+test "whatever has happened, the screen shows each alarm, each stale tile and the first fault" (
+  events: List<Event>,
+  delays: Delays,
+  silence: u8,
+) {
+  var plant = Plant.new(delays)
+  for event in events { plant.apply(event) }
+
+  // There's room for a row and a name in the banner for each event, since the rest would be cut
+  // off.
+  width = 30 + 3 * events.size
+  var screen = Screen.new((3 * width, 14 + events.size))
+  screen.app.panel = plant.panel
+  screen.now = (plant.now() - second(0)) / 1s + 1 + silence % 30
+
+  entries = plant.panel.sequence().entries
+  firsts = entries.filter(entry => entry.crossed_at() == entries[0].crossed_at())
+  is_over =
+    entries.all(entry => entry.alarm.recovery is not none and entry.alarm.acknowledged is not none)
+  for position, tile in plant.panel.tiles {
+    text = screen.tile(position, width)
+    is_lasting = tile.latch.alarms().any(alarm => alarm.recovery is none)
+    is_unseen = tile.latch.alarms().any(alarm => alarm.acknowledged is none)
+    expect text.contains("ALARM") == is_lasting
+    expect ["NEW ALARM", "CLEARED", "IN DELAY"].any(words => text.contains(words)) == is_unseen
+
+    readings = plant.readings(Source.all[tile.sensor])
+    is_stale = readings.all(sample => second(screen.now) - sample.at > 20s)
+    expect text.contains("STALE") == is_stale and not (is_stale and text.contains("normal"))
+
+    is_marked = not is_over and firsts.any(entry => entry.tile == position)
+    expect text.contains("★ FIRST") == (is_marked and firsts.size == 1)
+    expect text.contains("★ TIED") == (is_marked and firsts.size > 1)
+  }
+
+  lines = screen.lines()
+  expect lines[0].contains(firsts.map(entry => plant.panel.tiles[entry.tile].name).join(" = "))
+  expect lines[0].contains("TIED FOR FIRST") == (firsts.size > 1 and not is_over)
+  for index, entry in entries {
+    line = lines[8 + index]
+    expect line.contains(" {plant.panel.tiles[entry.tile].name} {entry.alarm.crossing.value} ")
+    expect line.starts_with("★") == (index < firsts.size)
+    expect line.contains("cleared") == (entry.alarm.recovery is not none)
+    expect line.ends_with("new") == (entry.alarm.acknowledged is none)
   }
 }

@@ -34,6 +34,11 @@ pub fn offset(time: Duration) -> Text {
 }
 
 pub fn status(latch: Latch, sensor: Sensor, now: Moment) -> Text {
+  // A lasting alarm always says so, and a stale sensor's tile never says that it's normal.
+  claim (result == "NEW ALARM" or result == "ALARM") == latch.is_tripped()
+  claim (result == "normal")
+    == (latch.lamp() == :dark and latch.condition is :normal and not sensor.is_stale(now))
+
   is_delaying = latch.condition is :delaying(_)
   match latch.lamp() {
     :flashing => "NEW ALARM"
