@@ -100,6 +100,8 @@ fn check_sequence(report: Str, panel: Panel) {
     [name, value, cleared, acknowledged] =
       rows[index].last_items(4) else panic("a row has its cells")
     expect rank == rank_among(times, alarm.crossing.at) and read_time(crossed) == alarm.crossing.at
+    offset = wording.offset(alarm.crossing.at - times[0])
+    expect rows[index][2..rows[index].size - 4].join("") == offset
     expect name == tile.name and value == "{alarm.crossing.value} {Source.all[tile.sensor].unit}"
     expect read_time(cleared) == alarm.recovery?.at
       and read_time(acknowledged) == alarm.acknowledged
@@ -111,6 +113,18 @@ fn check_sequence(report: Str, panel: Panel) {
     0 => "There are no alarms."
     1 => "First fault: {names}"
     else => "Tied for first fault: {names}"
+  }
+}
+
+fn check_tiles(report: Str, plant: Plant) {
+  rows = rows_under(report, "TILES")
+  for position, tile in plant.panel.tiles {
+    source = Source.all[tile.sensor]
+    [name, state, sensor, measured, _] = rows[position] else panic("a row has its cells")
+    expect name == tile.name and sensor == source.name
+    expect state.contains("ALARM") == tile.latch.is_tripped()
+    expect measured.ends_with("STALE")
+      == plant.readings(source).all(sample => plant.now() - sample.at > 20s)
   }
 }
 
@@ -161,6 +175,7 @@ test "any report reads back as the sequence, with just the readings around it" (
     for event in events { plant.apply(event) }
     report = text(plant.panel, [], local, plant.now())
     check_sequence(report, plant.panel)
+    check_tiles(report, plant)
     check_readings(report, plant)
     plant.wait(pause.length)
   }

@@ -55,6 +55,15 @@ test "a late reading is put in its place, once" {
   expect sensor.newest?.sample == sample(4, 3.0)
 }
 
+test "a late reading waits a second for its neighbors, and is then judged once" {
+  var sensor = sensor_with(4, 4)
+  _ = sensor.record(sample(2, 2.0), second(5))
+  expect sensor.take_settled(second(6) - 1us).is_empty()
+  _ = sensor.record(sample(1, 2.0), second(6))
+  expect sensor.take_settled(second(6)) == [1]
+  expect sensor.take_settled(second(7)) == [0]
+}
+
 test "the surrounding readings are those within a minute, and the one before" (
   readings: List<u8>,
   crossings: List<u8>,

@@ -166,6 +166,20 @@ test "the banner says when an earlier crossing is still in its delay" {
   expect screen.lines()[0] == "★ FIRST FAULT 6 Jan 07:00:00.000 Level low"
 }
 
+test "it says so of a crossing that may yet tie, and not of a later one" {
+  at = each(0, 1)
+  var screen = Screen.new()
+  screen.give(0, ["flame,0"])
+  screen.give(at, ["level,20"])
+  expect screen.lines()[0].starts_with(if at == 0 { "★ FIRST SO FAR" } else { "★ FIRST FAULT" })
+}
+
+test "the totals count each stale tile, though two share a sensor" {
+  var screen = Screen.new()
+  screen.give(0, ["flame,1"])
+  expect screen.lines()[1].starts_with("0 in alarm 0 unacknowledged 3 stale")
+}
+
 test "a sequence that's over can still be read" {
   var screen = Screen.new()
   screen.give(0, ["flame,0", "flame,1"])
@@ -219,6 +233,14 @@ test "q asks first if there's an alarm on the panel" {
   expect not screen.session.has_quit() and screen.shows("NEW ALARM")
   screen.press("qy")
   expect screen.session.has_quit()
+}
+
+test "q asks too about an alarm that has only cleared, or only been acknowledged" {
+  var screen = Screen.new()
+  screen.give(0, ["flame,0"])
+  if each(true, false) { screen.give(1, ["flame,1"]) } else { screen.press("a") }
+  screen.press("q")
+  expect screen.shows("Quit, though") and not screen.session.has_quit()
 }
 
 test "n starts a new sequence once every alarm is acknowledged" {
