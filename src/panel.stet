@@ -43,7 +43,7 @@ pub type Panel { pub readonly sensors: List<Sensor>, pub readonly tiles: List<Ti
     }
   }
 
-  // Only a reading can make a stale sensor fresh, or put off an alarm.
+  // Only a reading changes when a sensor was last heard from, or puts off an alarm.
   claim every method except [read] {
     @sensors.size == old @sensors.size and every i, sensor in old @sensors {
       identical(@sensors[i].newest, sensor.newest) and @sensors[i].spec == sensor.spec
