@@ -123,6 +123,12 @@ test "a tile that's crossed again, or whose clock has moved, says so" {
   expect screen.tile(0) == "Pressure high / 5 bar STALE / clock moved"
 }
 
+test "a reading that's all but zero is drawn like any other" {
+  var screen = Screen.new()
+  screen.give(0, ["flame,5.551115123125783e-17"])
+  expect screen.tile(3) == "Flame out / 5.5511e-17 / NEW ALARM ★ FIRST"
+}
+
 // Returns the lines of the screen, with single spaces between their words.
 fn Screen.lines(edit self) -> List<Text> {
   @render().text().lines().map(line => line.words().list().join(" "))
