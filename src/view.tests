@@ -280,6 +280,17 @@ test "any keys work on a screen of any size" (columns: u8, rows: u8, choices: Li
   }
 }
 
+test "a value of any size is saved, and is drawn to five digits" (digits: i32, exponent: u16) {
+  value = F64.from_decimal(digits, exponent % 630 - 333)
+  var screen = Screen.new((160, 24))
+  screen.give(0, ["pressure,{value}", "flame,{value}"])
+  screen.press("s")
+  expect screen.shows("Saved")
+
+  drawn = screen.tile(3, 40).split_text(" / ").get(1)?.to_float() else panic("it's a number")
+  expect (drawn - value).abs() <= value.abs() * 0.000_051
+}
+
 test "whatever has happened, the screen shows each alarm, each stale tile and the first fault" (
   events: List<Event>,
   delays: Delays,

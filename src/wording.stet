@@ -1,4 +1,6 @@
 // How values, times, limits and states are written for the operator.
+must only panic explicitly
+
 import ./latch { Latch }
 import ./limit { Limit, Value }
 import ./sensor { Sensor }
