@@ -9,8 +9,15 @@ pub fn amount(value: Value, unit: Str) -> Text { "{value} {unit}".trim() }
 
 // Rounds to five significant digits, or to a whole number, so that it fits on a tile.
 pub fn short_amount(value: Value, unit: Str) -> Text {
-  magnitude = if value == 0.0 { 0 } else { value.abs().log10().floor().to_int_clamped(-324, 308) }
-  "{value.round_to(max(4 - magnitude, 0))} {unit}".trim()
+  exact = value.decimal_digits() else panic("a value is finite")
+  var digits = exact.0, exponent = exact.1, last_dropped = 0
+  while digits.abs() >= 100_000 and exponent < 0 {
+    (digits, last_dropped) = (digits / 10, digits % 10)
+    exponent += 1
+  }
+
+  // A half rounds away from zero.
+  "{F64.from_decimal(digits + last_dropped / 5, exponent)} {unit}".trim()
 }
 
 // Rounds down to the largest unit.
@@ -64,6 +71,7 @@ pub fn rule(limit: Limit, unit: Str) -> Text {
 expect short_amount(21.333333333, "°C") == "21.333 °C"
 expect short_amount(-1234567.89, "") == "-1234568"
 expect short_amount(1.23456789e-9, "mbar") == "1.2346e-9 mbar"
+expect short_amount(9.99995, "") == "10"
 expect short_amount(0.0, "%") == "0 %"
 expect [age(119s), age(2m), age(47h), age(72h)] == ["119s", "2m", "47h", "3d"]
 
