@@ -162,6 +162,16 @@ test "the banner shows a tie as a tie" {
   expect screen.lines()[0] == "★ 2 TIED FOR FIRST 6 Jan 07:00:00.000 Pressure high = Flame out"
 }
 
+test "a flame that goes out twice within one tick of its clock isn't tied with itself" {
+  var screen = Screen.new()
+  screen.give(0, ["flame,0", "flame,1", "flame,0"])
+  lines = screen.lines()
+  expect lines[0] == "★ FIRST FAULT 6 Jan 07:00:00.000 Flame out"
+  expect screen.tile(3) == "Flame out / 0 / NEW ALARM ★ FIRST"
+  expect lines[8..10]
+    == ["★ 1 07:00:00.000 Flame out 0 cleared, new", "★ 1 07:00:00.000 Flame out 0 alarm, new"]
+}
+
 test "the banner says when an earlier crossing is still in its delay" {
   var screen = Screen.new()
   screen.give(0, ["level,20"])
