@@ -218,7 +218,10 @@ test "readings in order give exactly the model's lamps and sequence" (
       )
 
     firsts = expected.filter(spell => spell.crossing.at == expected[0].crossing.at)
-    expect plant.panel.first_fault_names(sequence) == firsts.map(spell => Text(spell.watch.title))
+    expect plant.panel.first_fault_names(sequence)
+      == Watch.all
+        .filter(watch => firsts.any(spell => spell.watch == watch))
+        .map(watch => Text(watch.title))
   }
 }
 

@@ -3,6 +3,7 @@ import ./helpers { monotonic, sample, second, small_layout }
 import ./limit { Value }
 import ./model { Delays, Event, Plant, Source }
 import ./reading { Reading }
+import ./sequence { Entry }
 
 fn panel_after(readings: [(Int, Str, Value)]) -> Panel {
   var panel = Panel.new(small_layout())
@@ -83,9 +84,13 @@ fn read_time(cell: Str) -> Moment? {
 }
 
 // The rank that an alarm should be shown with, going by every alarm's crossing.
-fn rank_among(times: [Moment], at: Moment) -> Text {
-  mark = if times.count(other => other == at) > 1 { "=" } else { "" }
-  "{mark}{times.count(other => other < at) + 1}"
+fn rank_among(entries: [Entry], at: Moment) -> Text {
+  mark = if tiles_at(entries, at).size > 1 { "=" } else { "" }
+  "{mark}{entries.count(other => other.crossed_at() < at) + 1}"
+}
+
+fn tiles_at(entries: [Entry], at: Moment?) -> List<Size> {
+  Set.of(entries.filter(entry => entry.crossed_at() == at).map(entry => entry.tile)).keys()
 }
 
 fn check_sequence(report: Str, panel: Panel) {
@@ -99,7 +104,8 @@ fn check_sequence(report: Str, panel: Panel) {
     [rank, crossed, ..] = rows[index] else panic("a row has its cells")
     [name, value, cleared, acknowledged] =
       rows[index].last_items(4) else panic("a row has its cells")
-    expect rank == rank_among(times, alarm.crossing.at) and read_time(crossed) == alarm.crossing.at
+    expect rank == rank_among(entries, alarm.crossing.at)
+      and read_time(crossed) == alarm.crossing.at
     offset = wording.offset(alarm.crossing.at - times[0])
     expect rows[index][2..rows[index].size - 4].join("") == offset
     expect name == tile.name and value == "{alarm.crossing.value} {Source.all[tile.sensor].unit}"
@@ -107,8 +113,8 @@ fn check_sequence(report: Str, panel: Panel) {
       and read_time(acknowledged) == alarm.acknowledged
   }
 
-  firsts = entries.filter(entry => entry.alarm.crossing.at == times.min())
-  names = firsts.map(entry => panel.tiles[entry.tile].name).join(" = ")
+  firsts = tiles_at(entries, times.min())
+  names = firsts.map(tile => panel.tiles[tile].name).join(" = ")
   expect report.lines()[1] == match firsts.size {
     0 => "There are no alarms."
     1 => "First fault: {names}"
@@ -145,9 +151,9 @@ fn check_readings(report: Str, plant: Plant) {
           entry => plant.panel.tiles[entry.tile].sensor == Int(source)
             and entry.alarm.crossing == sample
         )
-        .map(entry => "{rank_among(times, sample.at)} {plant.panel.tiles[entry.tile].name}")
+        .map(entry => "{rank_among(entries, sample.at)} {plant.panel.tiles[entry.tile].name}")
 
-      if not marks.is_empty() { cells.push("<- {marks.join(", ")}") }
+      if not marks.is_empty() { cells.push("<- {Set.of(marks).keys().join(", ")}") }
       expected.push((sample.at, cells))
     }
   }

@@ -96,8 +96,9 @@ pub fn Sequence.rank(self, index: Size) -> Rank {
     (i + 1 < result.number) == (@entries[i].crossed_at() < @entries[index].crossed_at())
   }
 
-  claim result.is_tied == any i in 0..@entries.size {
-    i != index and @entries[i].crossed_at() == @entries[index].crossed_at()
+  // It takes another tile to make a tie, since one can trip twice within a tick of its clock.
+  claim result.is_tied == any other in @entries {
+    other.tile != @entries[index].tile and other.crossed_at() == @entries[index].crossed_at()
   }
 
   at = @entries[index].crossed_at()

@@ -318,6 +318,7 @@ test "whatever has happened, the screen shows each alarm, each stale tile and th
 
   entries = plant.panel.sequence().entries
   firsts = entries.filter(entry => entry.crossed_at() == entries[0].crossed_at())
+  first_tiles = Set.of(firsts.map(entry => entry.tile)).keys()
   is_over =
     entries.all(entry => entry.alarm.recovery is not none and entry.alarm.acknowledged is not none)
   for position, tile in plant.panel.tiles {
@@ -331,14 +332,14 @@ test "whatever has happened, the screen shows each alarm, each stale tile and th
     is_stale = readings.all(sample => second(screen.now) - sample.at > 20s)
     expect text.contains("STALE") == is_stale and not (is_stale and text.contains("normal"))
 
-    is_marked = not is_over and firsts.any(entry => entry.tile == position)
-    expect text.contains("★ FIRST") == (is_marked and firsts.size == 1)
-    expect text.contains("★ TIED") == (is_marked and firsts.size > 1)
+    is_marked = not is_over and first_tiles.has(position)
+    expect text.contains("★ FIRST") == (is_marked and first_tiles.size == 1)
+    expect text.contains("★ TIED") == (is_marked and first_tiles.size > 1)
   }
 
   lines = screen.lines()
-  expect lines[0].contains(firsts.map(entry => plant.panel.tiles[entry.tile].name).join(" = "))
-  expect lines[0].contains("TIED FOR FIRST") == (firsts.size > 1 and not is_over)
+  expect lines[0].contains(first_tiles.map(tile => plant.panel.tiles[tile].name).join(" = "))
+  expect lines[0].contains("TIED FOR FIRST") == (first_tiles.size > 1 and not is_over)
   for index, entry in entries {
     line = lines[8 + index]
     expect line.contains(" {plant.panel.tiles[entry.tile].name} {entry.alarm.crossing.value} ")
