@@ -41,7 +41,8 @@
 - A reading that repeats an earlier one's time and value is ignored, except as the open question
   says, and never puts off an alarm. Different values with the same time count in the order that they
   arrive, but don't put off the end of a delay that's running.
-- Times are compared to the microsecond.
+- Times are compared to the microsecond. A tile that trips twice with one time has two alarms with
+  one rank, but isn't tied with itself.
 - A line counts only once its newline has arrived. If a pipe ends partway through one, it's skipped.
 - A file that's written afresh is read again from its start. That goes unnoticed if the first and last
   256 bytes that had been read are still in their places.

@@ -432,5 +432,5 @@ pub fn Panel.contender(self, sequence: Sequence) -> read Tile? {
 
 // Returns the names of the tiles that crossed first.
 pub fn Panel.first_fault_names(self, sequence: Sequence) -> List<Text> {
-  sequence.first_faults().map(entry => @tiles[entry.tile].name)
+  sequence.first_tiles().map(tile => @tiles[tile].name)
 }

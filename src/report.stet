@@ -100,18 +100,16 @@ fn reading_table(panel: Panel, sequence: Sequence, local: Zone) -> Text {
   unicode.format_table(rows, [])
 }
 
-// Returns the rank and the tile of each alarm that began with this sensor's reading.
+// Returns the rank and the name of each tile whose alarm began with this sensor's reading.
 fn crossings_by(panel: Panel, sequence: Sequence, sensor: Size, sample: Sample) -> List<Text> {
-  var crossings = List<Text>()
+  var tiles = List<Size>()
   start = sequence.entries.partition_point(entry => entry.crossed_at() < sample.at)
-  for index in start..sequence.entries.size {
-    entry = sequence.entries[index]
+  for entry in sequence.entries[start..] {
     if entry.crossed_at() > sample.at { break }
-    tile = panel.tiles[entry.tile]
-    if tile.sensor == sensor and entry.alarm.crossing == sample {
-      crossings.push("{sequence.rank(index).label()} {tile.name}")
+    if panel.tiles[entry.tile].sensor == sensor and entry.alarm.crossing == sample {
+      tiles.push_unique(entry.tile)
     }
   }
 
-  crossings
+  tiles.map(tile => "{sequence.rank(start).label()} {panel.tiles[tile].name}")
 }

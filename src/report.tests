@@ -66,6 +66,12 @@ test "a report shows a tie, and a crossing that may yet come first" {
   expect report.contains("<- =1 Flame out") and report.contains("<- =1 Pressure high")
 }
 
+test "a report names a tile once, though it tripped twice at one time" {
+  panel = panel_after([(0, "flame", 0.0), (0, "flame", 1.0), (0, "flame", 0.0)])
+  report = text(panel, [], Zone.new_utc(), second(2))
+  expect report.contains("First fault: Flame out\n") and report.count("<- 1 Flame out\n") == 2
+}
+
 test "a damaged line can't put escape codes in a report" {
   expect not text(panel_after([]), ["\x1b[2J"], Zone.new_utc(), second(0)).has('\x1b')
 }

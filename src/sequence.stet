@@ -70,7 +70,7 @@ pub fn Sequence.is_over(self) -> Bool {
   @entries.all(entry => entry.alarm.finished_at() is not none)
 }
 
-// Returns the first fault, or all of them if there's a tie.
+// Returns the alarms that crossed first.
 pub fn Sequence.first_faults(self) -> [Entry] {
   claim result.size <= @entries.size and result == @entries[..result.size]
   claim every i in 0..@entries.size {
@@ -81,7 +81,18 @@ pub fn Sequence.first_faults(self) -> [Entry] {
   @entries[..@entries.partition_point(entry => entry.crossed_at() <= first.crossed_at())]
 }
 
-// Tied alarms share a number, and the next one skips ahead, as in 1, 1, 3.
+// Returns the tiles that crossed first, once each. There's a tie if there are several.
+pub fn Sequence.first_tiles(self) -> List<Size> {
+  claim every tile: Size {
+    result.count_of(tile) == if @first_faults().any(entry => entry.tile == tile) { 1 } else { 0 }
+  }
+
+  var tiles = List<Size>()
+  for entry in @first_faults() { tiles.push_unique(entry.tile) }
+  tiles
+}
+
+// Alarms with one time share a number, and the next one skips ahead, as in 1, 1, 3.
 pub data Rank { number: Int, is_tied: Bool }
 
 pub fn Rank.label(self) -> Text {
@@ -104,7 +115,8 @@ pub fn Sequence.rank(self, index: Size) -> Rank {
   at = @entries[index].crossed_at()
   start = @entries.partition_point(entry => entry.crossed_at() < at)
   end = @entries.partition_point(entry => entry.crossed_at() <= at)
-  Rank { number: start + 1, is_tied: end - start > 1 }
+  is_tied = @entries[start..end].any(other => other.tile != @entries[index].tile)
+  Rank { number: start + 1, is_tied }
 }
 
 // Returns how long after the first fault this alarm's limit was crossed.

@@ -111,9 +111,9 @@ fn tile_grid(edit app: App, sequence: Sequence, columns: Size, rows: Size, now: 
 
 // The mark stays for as long as any alarm of the sequence is visible.
 fn mark_of(sequence: Sequence, tile: Size) -> Mark {
-  first_faults = sequence.first_faults()
-  if not first_faults.any(entry => entry.tile == tile) or sequence.is_over() { return :unmarked }
-  if first_faults.size > 1 { :tied } else { :first }
+  first_tiles = sequence.first_tiles()
+  if not first_tiles.has(tile) or sequence.is_over() { return :unmarked }
+  if first_tiles.size > 1 { :tied } else { :first }
 }
 
 fn selected_rule(app: App) {
