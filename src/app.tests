@@ -25,6 +25,14 @@ test "readings from the future and from other sensors are reported apart" {
   ]
 }
 
+// A log has such a hole if it's emptied while its writer keeps its place.
+test "a warning quotes only the start of a line that begins with a megabyte of zeros" {
+  app = app_after("{"\x00".repeat(1_000_000)}1799218800,level,50\n1799218800,flame,0\n")
+  expect app.warnings()[0].size < 300
+  expect app.warnings()[0].starts_with("Skipped 1 line. Latest: its time isn't")
+  expect app.panel.tiles[3].latch.lamp() == :flashing
+}
+
 test "trouble with the feed is reported until it's over" {
   var app = app_after("")
   app.receive(:failed("log: denied"), second(0))
