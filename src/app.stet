@@ -29,7 +29,11 @@ pub table Question | prompt: Str {
   new_sequence     | "Forget this sequence and start a new one?"
 }
 
+// A warning is laid out for every frame and saved in every report, and a line may be of any length.
+const max_quote_size = 200
+
 type Skipped { count: Int = 0, latest: Text = "" }
+  claim @latest.size <= max_quote_size
 
 fn Skipped.add(edit self, take latest: Text) {
   @count += 1
