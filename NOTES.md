@@ -44,6 +44,7 @@
 - Times are compared to the microsecond. A tile that trips twice with one time has two alarms with
   one rank, but isn't tied with itself.
 - A line counts only once its newline has arrived. If a pipe ends partway through one, it's skipped.
+- A warning about skipped lines quotes no more than 200 bytes.
 - A file that's written afresh is read again from its start. That goes unnoticed if the first and last
   256 bytes that had been read are still in their places.
 - If a sensor's clock is set back, its readings count as late, and its tiles go stale, until the

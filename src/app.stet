@@ -35,9 +35,9 @@ const max_quote_size = 200
 type Skipped { count: Int = 0, latest: Text = "" }
   claim @latest.size <= max_quote_size
 
-fn Skipped.add(edit self, take latest: Text) {
+fn Skipped.add(edit self, latest: Str) {
   @count += 1
-  @latest = latest
+  @latest = latest.first_bytes(max_quote_size)
 }
 
 pub fn App.new(take panel: Panel, take zone: Zone, take save_folder: Path) -> App {
