@@ -108,7 +108,11 @@ fn Boiler.wait_until(self, time: Duration) { wait(@start + time - Clock.now()) }
 // Adds a reading such as "flame,0" to the file at this time, which is `lag` after it was measured.
 fn Boiler.send(edit self, time: Duration, reading: Str, lag: Duration = 0s) {
   @wait_until(time)
-  @log.add("{@start + time - lag},{reading}\n")
+  @add("{@start + time - lag},{reading}")
+}
+
+fn Boiler.add(edit self, line: Str) {
+  @log.add("{line}\n")
   write_file("log", @log)
 }
 
@@ -250,6 +254,30 @@ test "setting the panel's clock neither hurries an alarm nor holds it back" with
     expect boiler.has_words("in delay")
     wait(0.7s)
     expect boiler.has_words("NEW ALARM")
+  })
+}
+
+test "a stale tile isn't normal again because the panel's clock is set back" with scenarios {
+  scenarios.run(main, autostart: false, () => {
+    var boiler = Boiler.new(2s, 10s)
+    boiler.send(0s, "drum_level,50")
+    expect boiler.tile_at(30s).starts_with("50 % STALE")
+    move_clock(-25s)
+    wait(1s)
+    expect boiler.has_words("50 % STALE") and not boiler.has_words("normal")
+  })
+}
+
+test "a blip raises no alarm because the panel's clock is set forward" with scenarios {
+  scenarios.run(main, autostart: false, () => {
+    var boiler = Boiler.new()
+    boiler.send(0s, "drum_level,20")
+    wait(0.5s)
+    move_clock(1h)
+    wait(0.5s)
+    boiler.add("{boiler.start + 1s},drum_level,50")
+    wait(5s)
+    expect boiler.has_words("No alarms")
   })
 }
 
