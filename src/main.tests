@@ -281,6 +281,26 @@ test "a blip raises no alarm because the panel's clock is set forward" with scen
   })
 }
 
+type ClockStep = Int where -20 <= it <= 20
+
+test "however the panel's clock is set, silence marks a tile and trips it on time" (
+  steps: [ClockStep; 6],
+) with scenarios {
+  set_time_limit(120s)
+  scenarios.run(main, autostart: false, () => {
+    var boiler = Boiler.new(10s, 5s), silence = 0.5s
+    boiler.send(0s, "drum_level,20")
+    wait(silence)
+    for step in steps {
+      move_clock(step * 1s)
+      wait(2s)
+      silence += 2s
+      expect silence <= 5s or boiler.has_words("20 % STALE")
+      expect boiler.has_words("NEW ALARM") == (silence > 10s)
+    }
+  })
+}
+
 type Seconds = Int where 1 <= it <= 6
 
 // A reading of the level, and how long it is until the next one.
