@@ -49,7 +49,7 @@
   256 bytes that had been read are still in their places.
 - If a sensor's clock is set back, its readings count as late, and its tiles go stale, until the
   clock catches up.
-- If the panel's clock is set back, a silent sensor can seem fresh for up to one more stale time.
+- Setting the panel's clock doesn't change how long a sensor has been silent, or when its delay ends.
 - Readings are kept for at least an hour, and for good around a crossing or a recovery that's still
   remembered. A reading that arrives later than that is judged among those that are left, so a blip
   can seem to last, and its alarm is saved without the other sensors' readings.

@@ -1,6 +1,7 @@
 // The panel, and what the screen has to remember besides.
 import io
 import zone { Zone }
+import ./clocks { Now }
 import ./feed { News }
 import ./panel { Panel }
 import ./reading
@@ -44,7 +45,7 @@ pub fn App.new(take panel: Panel, take zone: Zone, take save_folder: Path) -> Ap
   App { panel, zone, save_folder }
 }
 
-pub fn App.receive(edit self, news: News, now: Moment) {
+pub fn App.receive(edit self, news: News, now: Now) {
   match news {
     :lines(lines, arrived) => for line in lines.split('\n') { @read_line(line, now, arrived) }
     :caught_up(time) => @panel.catch_up(time)
@@ -55,7 +56,7 @@ pub fn App.receive(edit self, news: News, now: Moment) {
   }
 }
 
-fn App.read_line(edit self, line: [u8], now: Moment, arrived: MonotonicTime) {
+fn App.read_line(edit self, line: [u8], now: Now, arrived: MonotonicTime) {
   parsed = reading.parse(line) catch problem {
     return @damaged.add("{problem.message}: {line.utf8_lossy().trim()}")
   }
@@ -96,9 +97,9 @@ pub fn App.start_new_sequence(edit self) {
   }
 }
 
-pub fn App.save(edit self, now: Moment) {
+pub fn App.save(edit self, now: Now) {
   contents = report.text(@panel, @feed_warnings(), @zone, now)
-  stem = @zone.format("first-fault-%Y%m%d-%H%M%S", now)
+  stem = @zone.format("first-fault-%Y%m%d-%H%M%S", now.date)
   path = save_under_new_name(@save_folder, stem, contents) catch e {
     @notice = none
     @save_trouble = "NOT SAVED: {e}"

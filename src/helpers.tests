@@ -1,4 +1,5 @@
 // Short ways to write times, readings and a small panel in tests.
+import ./clocks { Now }
 import ./layout { Layout }
 import ./limit { Limit, Sample, Value }
 
@@ -7,6 +8,9 @@ pub fn second(count: Int) -> Moment { Moment.from_seconds(1_799_218_800) + count
 
 // What the monotonic clock says at that second.
 pub fn monotonic(count: Int) -> MonotonicTime { MonotonicTime.distant_past() + count * 1s }
+
+// Both clocks at that second.
+pub fn clocks_at(count: Int) -> Now { Now { date: second(count), monotonic: monotonic(count) } }
 
 pub fn sample(at: Int, value: Value) -> Sample { Sample { at: second(at), value } }
 

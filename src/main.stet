@@ -11,6 +11,7 @@ import terminal
 import zone
 import extra/term_ui as ui
 import ./app { App }
+import ./clocks { Now }
 import ./feed { Inbox }
 import ./layout { Layout }
 import ./panel { Panel }
@@ -80,7 +81,7 @@ fn run_view(edit app: App) -> ui.Ending {
   ui.run_without_undo(
     ui.Options { theme: view.theme },
     (edit provider) => with ui.View = edit provider {
-      now = Clock.now()
+      now = Now { date: Clock.now(), monotonic: Clock.monotonic() }
       if ui.every("tick", tick) {
         for news in feed.take_news() { app.receive(news, now) }
         app.panel.advance(now)

@@ -1,5 +1,6 @@
 // Compares the panel with a plain model, which works each alarm out afresh from all of the
 // readings. Times are uneven and may be equal, and two tiles share a sensor.
+import ./clocks { Now }
 import ./helpers { monotonic, second }
 import ./latch { Alarm, Lamp }
 import ./layout { Layout }
@@ -77,7 +78,7 @@ pub fn Plant.new(delays: Delays, lag: Duration = 0s) -> Plant {
   Plant { panel: new_panel(delays), delays, lag }
 }
 
-pub fn Plant.now(self) -> Moment { @time + @lag }
+pub fn Plant.now(self) -> Now { Now { date: @time + @lag, monotonic: @monotonic() } }
 
 fn Plant.monotonic(self) -> MonotonicTime { monotonic(0) + (@time - second(0)) }
 
@@ -186,7 +187,7 @@ test "readings in order give exactly the model's lamps and sequence" (
         plant.acknowledge(choice)
         desk.acknowledge(
           spells.filter(spell => spell.watch == (choice else spell.watch)),
-          plant.now(),
+          plant.now().date,
         )
       }
       :restart => {
@@ -228,8 +229,8 @@ test "readings in order give exactly the model's lamps and sequence" (
 // With no tile, this acknowledges them all.
 fn Plant.acknowledge(edit self, choice: Watch?) {
   match choice {
-    some(watch) => @panel.acknowledge(Int(watch), @now())
-    none => @panel.acknowledge_all(@now())
+    some(watch) => @panel.acknowledge(Int(watch), @now().date)
+    none => @panel.acknowledge_all(@now().date)
   }
 }
 

@@ -1,4 +1,5 @@
 // The whole panel, which passes each reading to its tiles. It knows nothing about the screen.
+import ./clocks { Now }
 import ./latch { Alarm, Latch }
 import ./layout { Layout }
 import ./limit { Sample }
@@ -75,11 +76,11 @@ fn after_reading(take latch: Latch, sample: Sample) -> Latch {
 }
 
 // Returns true if the reading is for this sensor, and is neither repeated, late nor refused.
-spec fn is_news_for(sensor: Sensor, reading: Reading, now: Moment) -> Bool {
+spec fn is_news_for(sensor: Sensor, reading: Reading, now: Now) -> Bool {
   sensor.spec.name == reading.sensor and sensor.takes_as_newest(reading.sample, now)
 }
 
-pub fn Panel.read(edit self, reading: Reading, now: Moment, arrived: MonotonicTime) -> Outcome {
+pub fn Panel.read(edit self, reading: Reading, now: Now, arrived: MonotonicTime) -> Outcome {
   claim @tiles.size == old @tiles.size and @sensors.size == old @sensors.size
 
   // A reading changes no other sensor, and none of their tiles.
@@ -202,15 +203,15 @@ pub fn Panel.catch_up(edit self, time: MonotonicTime) {
 }
 
 // Returns true if the sensor has been silent both for more than its stale time and for the rest of
-// this crossing's delay. A clock that's set back counts the step as silence.
-spec fn is_overdue(crossing: Sample, delay: Duration, sensor: Sensor, now: Moment) -> Bool {
+// this crossing's delay.
+spec fn is_overdue(crossing: Sample, delay: Duration, sensor: Sensor, now: Now) -> Bool {
   newest = sensor.newest else return false
-  silence = (now - newest.received).abs()
+  silence = now.monotonic - newest.received
   silence > sensor.spec.stale_after and newest.sample.at + silence - crossing.at >= delay
 }
 
 // A tile in its delay trips exactly when it's overdue, and silence changes no other.
-spec fn trips_when_stale(before: Latch, after: Latch, sensor: Sensor, now: Moment) -> Bool {
+spec fn trips_when_stale(before: Latch, after: Latch, sensor: Sensor, now: Now) -> Bool {
   if before.condition is :delaying(crossing)
       and is_overdue(crossing, before.limit.delay, sensor, now) {
     identical(after.condition, :tripped(Alarm { crossing }))
@@ -221,7 +222,7 @@ spec fn trips_when_stale(before: Latch, after: Latch, sensor: Sensor, now: Momen
 }
 
 // Call this often, since some alarms depend on time passing.
-pub fn Panel.advance(edit self, now: Moment) {
+pub fn Panel.advance(edit self, now: Now) {
   // Time alone never clears an alarm or acknowledges one.
   claim @tiles.size == old @tiles.size
   claim every i in 0..@tiles.size { keeps_alarms((old @tiles)[i].latch, @tiles[i].latch) }
@@ -267,7 +268,7 @@ fn Panel.trim_history(edit self) {
   }
 }
 
-fn Panel.judge_late_readings(edit self, now: Moment) {
+fn Panel.judge_late_readings(edit self, now: Now) {
   claim @tiles.size == old @tiles.size
   claim every i, tile in old @tiles { @tiles[i].latch.takes_nothing_back(tile.latch) }
   claim every i, tile in old @tiles {
@@ -285,7 +286,7 @@ fn Panel.judge_late_readings(edit self, now: Moment) {
 
 // Raises the alarms of sensors that went stale while they were beyond their limits. Unlike
 // `catch_up`, this waits neither for a reading that's on its way nor for a backlog to end.
-fn Panel.notice_silence(edit self, now: Moment) {
+fn Panel.notice_silence(edit self, now: Now) {
   // However long a sensor is silent, its alarm doesn't clear.
   claim @tiles.size == old @tiles.size
   claim every i in 0..@tiles.size {

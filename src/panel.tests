@@ -1,4 +1,4 @@
-import ./helpers { monotonic, sample, second, small_layout }
+import ./helpers { clocks_at, monotonic, sample, second, small_layout }
 import ./latch { Lamp }
 import ./limit { Value }
 
@@ -7,7 +7,7 @@ fn new_panel() -> Panel { Panel.new(small_layout()) }
 // Gives the panel a reading that was measured at second `at`, and arrives then or `lag` later.
 fn Panel.give(edit self, name: Str, at: Int, value: Value, lag: Int = 0) {
   reading = Reading { sensor: name, sample: sample(at, value) }
-  expect @read(reading, second(at + lag), monotonic(at + lag)) == :taken
+  expect @read(reading, clocks_at(at + lag), monotonic(at + lag)) == :taken
 }
 
 fn Panel.lamps(self) -> List<Lamp> { @tiles.map(tile => tile.latch.lamp()) }
@@ -50,8 +50,8 @@ test "a silent sensor's alarm stays lit, even once it's acknowledged" {
   var panel = new_panel()
   panel.give("pressure", 0, 11.0)
   panel.acknowledge(0, second(1))
-  panel.advance(second(100_000))
-  expect panel.lamps()[0] == :steady and panel.sensors[0].is_stale(second(100_000))
+  panel.advance(clocks_at(100_000))
+  expect panel.lamps()[0] == :steady and panel.sensors[0].is_stale(clocks_at(100_000))
 }
 
 test "a sensor that crosses its limit and then dies raises its alarm" {
@@ -86,7 +86,7 @@ test "a repeated, late or refused reading doesn't put off a silent tile's alarm"
   var panel = new_panel()
   panel.give("level", 0, 20.0)
   reading = Reading { sensor: name, sample: sample(at, value) }
-  expect panel.read(reading, second(3), monotonic(3)) == outcome
+  expect panel.read(reading, clocks_at(3), monotonic(3)) == outcome
   panel.catch_up(monotonic(4) - 1us)
   expect panel.lamps()[1] == :dark
   panel.catch_up(monotonic(4))
@@ -115,9 +115,9 @@ test "a flame that goes out twice within one tick of its clock is still out" {
 test "a feed that never catches up holds an alarm back only until the stale time" {
   var panel = new_panel()
   panel.give("level", 0, 20.0)
-  panel.advance(second(10))
+  panel.advance(clocks_at(10))
   expect panel.lamps()[1] == :dark
-  panel.advance(second(11))
+  panel.advance(clocks_at(11))
   expect panel.lamps()[1] == :flashing and panel.sequence().entries[0].crossed_at() == second(0)
 }
 
@@ -125,7 +125,7 @@ test "a short pause in a backlog doesn't turn a blip into an alarm" {
   var panel = new_panel()
   panel.give("level", 0, 20.0, lag: 1000)
   panel.catch_up(monotonic(1001))
-  panel.advance(second(1001))
+  panel.advance(clocks_at(1001))
   panel.give("level", 1, 50.0, lag: 1000)
   expect panel.sequence().entries.is_empty()
 }
@@ -143,11 +143,11 @@ test "one tile can be acknowledged, or all of them" {
 test "readings that the panel can't use change no tile" {
   var panel = new_panel()
   panel.give("pressure", 0, 11.0)
-  expect panel.read(Reading { sensor: "oil", sample: sample(1, 0.0) }, second(1), monotonic(1))
+  expect panel.read(Reading { sensor: "oil", sample: sample(1, 0.0) }, clocks_at(1), monotonic(1))
     == :no_such_sensor
   expect panel.read(
     Reading { sensor: "pressure", sample: sample(99, 0.0) },
-    second(1),
+    clocks_at(1),
     monotonic(1),
   ) == :from_future
 
@@ -159,7 +159,7 @@ test "a spike that arrives after newer readings still raises its alarm" {
   panel.give("flame", 2, 0.0)
   panel.give("pressure", 3, 5.0)
   panel.give("pressure", 1, 11.0, lag: 3)
-  panel.advance(second(5))
+  panel.advance(clocks_at(5))
   expect panel.lamps()[0] == :passed and panel.first_names() == ["Pressure high"]
 }
 
@@ -168,7 +168,7 @@ test "a late reading can show that an alarm began earlier" {
   panel.give("flame", 2, 0.0)
   panel.give("pressure", 3, 11.0)
   panel.give("pressure", 1, 11.0, lag: 3)
-  panel.advance(second(5))
+  panel.advance(clocks_at(5))
   expect panel.sequence().entries.map(entry => entry.crossed_at()) == [second(1), second(2)]
 }
 
@@ -176,12 +176,12 @@ test "late readings with one time raise one alarm, which isn't tied with itself"
   var panel = new_panel()
   panel.give("pressure", 3, 5.0)
   for value in [12.0, 11.0, 8.0] { panel.give("pressure", 1, value, lag: 3) }
-  panel.advance(second(5))
+  panel.advance(clocks_at(5))
   expect panel.first_names() == ["Pressure high"]
 
   // A still earlier reading shows when that alarm began.
   panel.give("pressure", 0, 11.0, lag: 5)
-  panel.advance(second(6))
+  panel.advance(clocks_at(6))
   expect panel.sequence().crossing_times() == [second(0)]
 }
 
@@ -192,9 +192,9 @@ test "readings that fill a gap are judged together" {
 
   // By itself, this blip would seem to last until second 60.
   panel.give("level", 10, 20.0, lag: 54)
-  panel.advance(second(64))
+  panel.advance(clocks_at(64))
   panel.give("level", 11, 50.0, lag: 53)
-  panel.advance(second(65))
+  panel.advance(clocks_at(65))
   expect panel.sequence().entries.map(entry => entry.crossed_at()) == [second(60)]
 }
 
@@ -202,7 +202,7 @@ test "an old healthy reading doesn't clear an alarm" {
   var panel = new_panel()
   panel.give("pressure", 3, 11.0)
   panel.give("pressure", 2, 5.0, lag: 2)
-  panel.advance(second(5))
+  panel.advance(clocks_at(5))
   expect panel.lamps()[0] == :flashing
 }
 
@@ -284,7 +284,7 @@ test "a day later, the readings around an alarm are still there, and the rest ar
   for at in 0..86_400 {
     panel.give("pressure", at, 5.0)
     if at == 5000 { panel.give("flame", at, 0.0) }
-    panel.advance(second(at))
+    panel.advance(clocks_at(at))
   }
 
   pressure = panel.sensors[0]
@@ -297,7 +297,7 @@ test "the readings around a crossing are kept through a long delay" {
   var panel = Panel.new(Layout.parse(rows))
   for at in 0..20_000 {
     panel.give("s", at, if at < 100 { 5.0 } else { 11.0 })
-    panel.advance(second(at))
+    panel.advance(clocks_at(at))
   }
 
   expect panel.sensors[0].samples_around(panel.sequence().crossing_times()).size == 122
@@ -307,8 +307,8 @@ test "a very late reading is kept until it has been judged" {
   var panel = new_panel()
   for at in 10_000..12_000 { panel.give("pressure", at, 5.0) }
   panel.give("pressure", 0, 11.0, lag: 12_000)
-  panel.advance(second(12_000))
-  panel.advance(second(12_001))
+  panel.advance(clocks_at(12_000))
+  panel.advance(clocks_at(12_001))
   expect panel.first_names() == ["Pressure high"]
 }
 
@@ -316,12 +316,12 @@ test "a very late spike isn't taken for part of an alarm that had cleared before
   var panel = new_panel()
   for at in 0..20_000 {
     panel.give("pressure", at, if 100 <= at < 1000 { 11.0 } else { 5.0 })
-    panel.advance(second(at))
+    panel.advance(clocks_at(at))
   }
 
   panel.acknowledge_all(second(20_000))
   panel.give("pressure", 2000, 12.0, lag: 18_000)
-  panel.advance(second(20_001))
+  panel.advance(clocks_at(20_001))
   expect panel.lamps()[0] == :passed
   expect panel.sequence().crossing_times() == [second(100), second(2000)]
 }
@@ -342,7 +342,7 @@ test "whatever happens, an alarm shows until it's cleared and acknowledged" (ste
         panel.give("flame", now, if is_lit { 1.0 } else { 0.0 })
         trouble = (3, not is_lit)
       }
-      :pause => panel.advance(second(now))
+      :pause => panel.advance(clocks_at(now))
       :acknowledge(is_flame) => {
         tile = if is_flame { 3 } else { 0 }
         panel.acknowledge(tile, second(now))
@@ -400,10 +400,10 @@ fn panel_alarms(zones: [Zone], delay: Int, order: [Int], pace: Int = 0) -> List<
   for at in order {
     panel.give("s", at, zones[at].value, lag: now - at)
     now += pace
-    panel.advance(second(now))
+    panel.advance(clocks_at(now))
   }
 
-  panel.advance(second(now + 1))
+  panel.advance(clocks_at(now + 1))
   panel.sequence().entries.map(
     entry => (
       (entry.crossed_at() - second(0)) / 1s,

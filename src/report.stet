@@ -2,6 +2,7 @@
 import printf
 import unicode
 import zone { Zone }
+import ./clocks { Now }
 import ./limit { Sample }
 import ./panel { Panel }
 import ./sensor { context_time }
@@ -9,9 +10,9 @@ import ./sequence { Sequence }
 import ./wording
 
 // `warnings` are the reasons that readings may be missing.
-pub fn text(panel: Panel, warnings: [Text], local: Zone, now: Moment) -> Text {
+pub fn text(panel: Panel, warnings: [Text], local: Zone, now: Now) -> Text {
   sequence = panel.sequence()
-  var summary: List<Text> = ["Saved at {stamp(local, now)}", first_fault(panel, sequence)]
+  var summary: List<Text> = ["Saved at {stamp(local, now.date)}", first_fault(panel, sequence)]
   if panel.contender(sequence) is some(tile) {
     summary.push("{tile.name} crossed no later, but its delay hasn't run out.")
   }
@@ -58,7 +59,7 @@ fn sequence_table(panel: Panel, sequence: Sequence, local: Zone) -> Text {
   unicode.format_table(rows, [:right, :left, :right])
 }
 
-fn tile_table(panel: Panel, local: Zone, now: Moment) -> Text {
+fn tile_table(panel: Panel, local: Zone, now: Now) -> Text {
   var rows: List<List<Text>> = [["Tile", "State", "Sensor", "Last measured", "Rule"]]
   for tile in panel.tiles {
     sensor = panel.sensor_of(tile)

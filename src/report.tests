@@ -1,5 +1,5 @@
 import time
-import ./helpers { monotonic, sample, second, small_layout }
+import ./helpers { clocks_at, monotonic, sample, second, small_layout }
 import ./limit { Value }
 import ./model { Delays, Event, Plant, Source }
 import ./reading { Reading }
@@ -9,7 +9,7 @@ fn panel_after(readings: [(Int, Str, Value)]) -> Panel {
   var panel = Panel.new(small_layout())
   for (at, name, value) in readings {
     reading = Reading { sensor: name, sample: sample(at, value) }
-    expect panel.read(reading, second(at), monotonic(at)) == :taken
+    expect panel.read(reading, clocks_at(at), monotonic(at)) == :taken
   }
 
   panel
@@ -28,7 +28,7 @@ test "a report has the alarms in order, the tiles, and the readings around the c
   ])
 
   panel.acknowledge(3, second(164))
-  expect text(panel, ["The input has ended"], Zone.new_utc(), second(165)) == """
+  expect text(panel, ["The input has ended"], Zone.new_utc(), clocks_at(165)) == """
     Saved at 2027-01-06T07:02:45.000000+00:00
     First fault: Flame out
     The input has ended
@@ -59,7 +59,7 @@ test "a report has the alarms in order, the tiles, and the readings around the c
 
 test "a report shows a tie, and a crossing that may yet come first" {
   panel = panel_after([(0, "level", 20.0), (1, "flame", 0.0), (1, "pressure", 11.0)])
-  report = text(panel, [], Zone.new_utc(), second(2))
+  report = text(panel, [], Zone.new_utc(), clocks_at(2))
   expect report.contains(
     "Tied for first fault: Pressure high = Flame out\nLevel low crossed no later"
   )
@@ -68,12 +68,12 @@ test "a report shows a tie, and a crossing that may yet come first" {
 
 test "a report names a tile once, though it tripped twice at one time" {
   panel = panel_after([(0, "flame", 0.0), (0, "flame", 1.0), (0, "flame", 0.0)])
-  report = text(panel, [], Zone.new_utc(), second(2))
+  report = text(panel, [], Zone.new_utc(), clocks_at(2))
   expect report.contains("First fault: Flame out\n") and report.count("<- 1 Flame out\n") == 2
 }
 
 test "a damaged line can't put escape codes in a report" {
-  expect not text(panel_after([]), ["\x1b[2J"], Zone.new_utc(), second(0)).has('\x1b')
+  expect not text(panel_after([]), ["\x1b[2J"], Zone.new_utc(), clocks_at(0)).has('\x1b')
 }
 
 // Returns the cells of each row under this title, without the headings or any empty cells.
@@ -136,7 +136,7 @@ fn check_tiles(report: Str, plant: Plant) {
     expect name == tile.name and sensor == source.name
     expect state.contains("ALARM") == tile.latch.is_tripped()
     expect measured.ends_with("STALE")
-      == plant.readings(source).all(sample => plant.now() - sample.at > 20s)
+      == plant.readings(source).all(sample => plant.now().date - sample.at > 20s)
   }
 }
 

@@ -1,4 +1,5 @@
 // One sensor's readings in the order that they were measured, and whether it has gone silent.
+import ./clocks { Now }
 import ./layout { SensorSpec }
 import ./limit { Sample }
 
@@ -16,7 +17,7 @@ const history_time = 1h
 // Old readings are dropped in batches, when their number has doubled and is at least this.
 const min_trim_size = 1024
 
-pub data Delivery { sample: Sample, received: Moment }
+pub data Delivery { sample: Sample, received: MonotonicTime }
 
 pub type Sensor {
   pub readonly spec: SensorSpec,
@@ -37,19 +38,19 @@ pub type Arrival =
 
 pub fn Sensor.new(take spec: SensorSpec) -> Sensor { Sensor { spec } }
 
-pub spec fn Sensor.refuses(self, sample: Sample, now: Moment) -> Bool {
-  sample.at - now > @spec.stale_after
+pub spec fn Sensor.refuses(self, sample: Sample, now: Now) -> Bool {
+  sample.at - now.date > @spec.stale_after
 }
 
 pub spec fn Sensor.is_late(self, sample: Sample) -> Bool {
   @newest is some(newest) and sample.at < newest.sample.at
 }
 
-pub spec fn Sensor.takes_as_newest(self, sample: Sample, now: Moment) -> Bool {
+pub spec fn Sensor.takes_as_newest(self, sample: Sample, now: Now) -> Bool {
   not @refuses(sample, now) and not @is_late(sample) and @newest?.sample != sample
 }
 
-pub fn Sensor.record(edit self, sample: Sample, now: Moment) -> Arrival {
+pub fn Sensor.record(edit self, sample: Sample, now: Now) -> Arrival {
   claim (result == :from_future) == (old self).refuses(sample, now)
   claim (result == :newest) == (old self).takes_as_newest(sample, now)
   claim if result is :late(_) { (old self).is_late(sample) }
@@ -59,7 +60,7 @@ pub fn Sensor.record(edit self, sample: Sample, now: Moment) -> Arrival {
   claim identical(@newest, match old @newest {
     some(newest) if result != :newest => some(newest)
     some(newest) if newest.sample.at == sample.at => some(Delivery { ..newest, sample })
-    _ => if result == :newest { some(Delivery { sample, received: now }) } else { none }
+    _ => if result == :newest { some(Delivery { sample, received: now.monotonic }) } else { none }
   })
 
   // Only a newer measurement can bring a stale sensor back.
@@ -67,9 +68,9 @@ pub fn Sensor.record(edit self, sample: Sample, now: Moment) -> Arrival {
     result == :newest and (old @newest)?.sample.at != sample.at
   }
 
-  if sample.at - now > @spec.stale_after { return :from_future }
+  if sample.at - now.date > @spec.stale_after { return :from_future }
 
-  var received = now
+  var received = now.monotonic
   if @newest is some(newest) {
     if sample.at < newest.sample.at { return @record_late(sample, now) }
     if sample == newest.sample { return :repeated }
@@ -81,12 +82,12 @@ pub fn Sensor.record(edit self, sample: Sample, now: Moment) -> Arrival {
   :newest
 }
 
-fn Sensor.record_late(edit self, sample: Sample, now: Moment) -> Arrival {
+fn Sensor.record_late(edit self, sample: Sample, now: Now) -> Arrival {
   start = @samples.partition_point(known => known.at < sample.at)
   end = start + @samples[start..].partition_point(known => known.at == sample.at)
   if @samples[start..end].has(sample) { return :repeated }
   @samples.insert(end, sample)
-  @unsettled.push(Delivery { sample, received: now })
+  @unsettled.push(Delivery { sample, received: now.monotonic })
   :late(end)
 }
 
@@ -100,7 +101,7 @@ pub fn Sensor.has_newest_twice(self) -> Bool {
 pub spec fn Sensor.has_late_readings(self) -> Bool { not @unsettled.is_empty() }
 
 // Returns the positions in `samples` of the late readings that are ready to be judged, once each.
-pub fn Sensor.take_settled(edit self, now: Moment) -> List<Size> {
+pub fn Sensor.take_settled(edit self, now: Now) -> List<Size> {
   claim if not (old self).has_late_readings() { result.is_empty() }
 
   var positions = List<Size>()
@@ -116,28 +117,28 @@ pub fn Sensor.take_settled(edit self, now: Moment) -> List<Size> {
   positions
 }
 
-// If the panel's clock has been set back, this counts the step as time that has passed.
-fn Delivery.time_since(self, now: Moment) -> Duration { max(now - @received, @received - now) }
+fn Delivery.time_since(self, now: Now) -> Duration { now.monotonic - @received }
+
+// Returns how old the reading is at least, by whichever clock says more.
+pub fn Delivery.age(self, now: Now) -> Duration { max(now.date - @sample.at, @time_since(now)) }
 
 // Returns true unless the newest reading was both measured and received within the stale time.
-pub fn Sensor.is_stale(self, now: Moment) -> Bool {
+pub fn Sensor.is_stale(self, now: Now) -> Bool {
   claim result == match @newest {
     none => true
-    some(newest) => now - newest.sample.at > @spec.stale_after
-      or now - newest.received > @spec.stale_after
-      or (now < newest.sample.at and now < newest.received)
+    some(newest) => now.monotonic - newest.received > @spec.stale_after
+      or (now.date - newest.sample.at).abs() > @spec.stale_after
   }
 
   newest = @newest else return true
 
-  // A negative age means that the panel's clock was set back, so the true age is unknown.
-  age = now - min(newest.sample.at, newest.received)
-  age < 0s or age > @spec.stale_after
+  // If the reading is now too far ahead to believe, the panel's clock has been set back.
+  newest.age(now) > @spec.stale_after or newest.sample.at - now.date > @spec.stale_after
 }
 
 // If nothing new has arrived for the stale time, returns what the sensor's own clock should say by
 // now. Old readings that are still arriving, as from a backlog, are stale but not silent.
-pub fn Sensor.silent_until(self, now: Moment) -> Moment? {
+pub fn Sensor.silent_until(self, now: Now) -> Moment? {
   newest = try @newest
   silence = newest.time_since(now)
   if silence > @spec.stale_after { newest.sample.at + silence } else { none }

@@ -1,4 +1,4 @@
-import ./helpers { sample, second }
+import ./helpers { clocks_at, monotonic, sample, second }
 
 fn new_sensor() -> Sensor {
   Sensor.new(SensorSpec { name: "level", unit: "%", stale_after: 10s })
@@ -7,61 +7,65 @@ fn new_sensor() -> Sensor {
 // Returns a sensor that has had one reading.
 fn sensor_with(measured: Int, received: Int) -> Sensor {
   var sensor = new_sensor()
-  expect sensor.record(sample(measured, 1.0), second(received)) == :newest
+  expect sensor.record(sample(measured, 1.0), clocks_at(received)) == :newest
   sensor
 }
 
 test "a sensor is stale until it reports, and again once it has been silent for too long" {
-  expect new_sensor().is_stale(second(0))
+  expect new_sensor().is_stale(clocks_at(0))
   sensor = sensor_with(0, 0)
-  expect not sensor.is_stale(second(10)) and sensor.silent_until(second(10)) is none
-  expect sensor.is_stale(second(11)) and sensor.silent_until(second(11)) == second(11)
+  expect not sensor.is_stale(clocks_at(10)) and sensor.silent_until(clocks_at(10)) is none
+  expect sensor.is_stale(clocks_at(11)) and sensor.silent_until(clocks_at(11)) == second(11)
 }
 
 test "an old reading that has just arrived is stale, but not silent" {
   sensor = sensor_with(0, 100)
-  expect sensor.is_stale(second(100)) and sensor.silent_until(second(100)) is none
-  expect sensor.silent_until(second(111)) == second(11)
+  expect sensor.is_stale(clocks_at(100)) and sensor.silent_until(clocks_at(100)) is none
+  expect sensor.silent_until(clocks_at(111)) == second(11)
 }
 
 test "a fast clock doesn't keep a silent sensor fresh" {
-  expect sensor_with(10, 0).is_stale(second(11))
+  expect sensor_with(10, 0).is_stale(clocks_at(11))
 }
 
 test "setting the panel's clock back doesn't keep a silent sensor fresh" {
   sensor = sensor_with(3600, 3600)
-  expect sensor.is_stale(second(0)) and sensor.silent_until(second(0)) is not none
+  expect sensor.is_stale(Now { date: second(0), monotonic: monotonic(3600) })
+
+  now = Now { date: second(each(0, 3595, 3600, 3605)), monotonic: monotonic(3611) }
+  expect sensor.is_stale(now) and sensor.silent_until(now) == second(3611)
+  expect sensor.newest?.age(now) == 11s
 }
 
 test "a sensor whose clock is stuck counts as silent" {
   var sensor = sensor_with(0, 0)
-  expect sensor.record(sample(0, 1.0), second(11)) == :repeated
-  expect sensor.record(sample(0, 2.0), second(11)) == :newest
-  expect sensor.silent_until(second(11)) is not none
+  expect sensor.record(sample(0, 1.0), clocks_at(11)) == :repeated
+  expect sensor.record(sample(0, 2.0), clocks_at(11)) == :newest
+  expect sensor.silent_until(clocks_at(11)) is not none
 }
 
 test "a date far in the future doesn't make later readings look old" {
   var sensor = new_sensor()
-  expect sensor.record(sample(11, 1.0), second(0)) == :from_future
-  expect sensor.record(sample(1, 2.0), second(1)) == :newest
+  expect sensor.record(sample(11, 1.0), clocks_at(0)) == :from_future
+  expect sensor.record(sample(1, 2.0), clocks_at(1)) == :newest
 }
 
 test "a late reading is put in its place, once" {
   var sensor = sensor_with(0, 0)
-  _ = sensor.record(sample(4, 3.0), second(4))
-  expect sensor.record(sample(2, 2.0), second(5)) == :late(1)
-  expect sensor.record(sample(2, 2.0), second(5)) == :repeated
+  _ = sensor.record(sample(4, 3.0), clocks_at(4))
+  expect sensor.record(sample(2, 2.0), clocks_at(5)) == :late(1)
+  expect sensor.record(sample(2, 2.0), clocks_at(5)) == :repeated
   expect sensor.samples == [sample(0, 1.0), sample(2, 2.0), sample(4, 3.0)]
   expect sensor.newest?.sample == sample(4, 3.0)
 }
 
 test "a late reading waits a second for its neighbors, and is then judged once" {
   var sensor = sensor_with(4, 4)
-  _ = sensor.record(sample(2, 2.0), second(5))
-  expect sensor.take_settled(second(6) - 1us).is_empty()
-  _ = sensor.record(sample(1, 2.0), second(6))
-  expect sensor.take_settled(second(6)) == [1]
-  expect sensor.take_settled(second(7)) == [0]
+  _ = sensor.record(sample(2, 2.0), clocks_at(5))
+  expect sensor.take_settled(Now { ..clocks_at(6), monotonic: monotonic(6) - 1us }).is_empty()
+  _ = sensor.record(sample(1, 2.0), clocks_at(6))
+  expect sensor.take_settled(clocks_at(6)) == [1]
+  expect sensor.take_settled(clocks_at(7)) == [0]
 }
 
 test "the surrounding readings are those within a minute, and the one before" (
@@ -69,7 +73,7 @@ test "the surrounding readings are those within a minute, and the one before" (
   crossings: List<u8>,
 ) {
   var sensor = new_sensor()
-  for at in readings { _ = sensor.record(sample(Int(at) * 5, 1.0), second(2000)) }
+  for at in readings { _ = sensor.record(sample(Int(at) * 5, 1.0), clocks_at(2000)) }
   times = crossings.first_items(3).sorted().map(at => second(Int(at) * 5))
   all = Set.of(readings).keys().sorted().map(at => sample(Int(at) * 5, 1.0))
   expected = all.filter(
@@ -90,10 +94,10 @@ test "trimming keeps the last hour, and all that would be saved with a crossing"
 ) {
   var sensor = new_sensor()
   for code in readings {
-    _ = sensor.record(sample(spread_out(code), 1.0), second(10_000))
+    _ = sensor.record(sample(spread_out(code), 1.0), clocks_at(10_000))
   }
 
-  _ = sensor.take_settled(second(10_001))
+  _ = sensor.take_settled(clocks_at(10_001))
   times = crossings.first_items(3).sorted().map(code => second(spread_out(code)))
   before = sensor
   sensor.trim(times)
@@ -106,7 +110,7 @@ test "trimming keeps the last hour, and all that would be saved with a crossing"
 
 test "a reading that's exactly an hour old is kept, and an older one isn't" {
   var sensor = new_sensor()
-  for at in [0, 1, 3601] { _ = sensor.record(sample(at, 1.0), second(at)) }
+  for at in [0, 1, 3601] { _ = sensor.record(sample(at, 1.0), clocks_at(at)) }
   sensor.trim([])
   expect sensor.samples == [sample(1, 1.0), sample(3601, 1.0)]
 }

@@ -2,6 +2,7 @@
 import extra/term_ui as ui
 import extra/tui { Run, Style }
 import ./app { App }
+import ./clocks { Now }
 import ./latch { Alarm }
 import ./sequence { Sequence }
 import ./tile_view
@@ -9,7 +10,7 @@ import ./wording
 
 const muted = Style { dim: true }
 
-pub fn banner(app: App, sequence: Sequence, now: Moment) {
+pub fn banner(app: App, sequence: Sequence, now: Now) {
   first = sequence.entries.first() else {
     has_stale_tiles = app.panel.sensors.any(sensor => sensor.is_stale(now))
     text = if app.panel.is_dark() { " No alarms" } else { " No new alarms" }

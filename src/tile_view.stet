@@ -1,5 +1,6 @@
 // Draws one tile. Each state has a word as well as a color, so none depends on color alone.
 import extra/tui { Frame, Style }
+import ./clocks { Now }
 import ./latch { Lamp }
 import ./panel { Tile }
 import ./sensor { Sensor }
@@ -41,7 +42,7 @@ table face(lamp: Lamp, is_flash_on: Bool) -> Style {
 pub data Look { mark: Mark, is_selected: Bool, is_flash_on: Bool }
 
 // The first column is a margin, which shows the selection.
-pub fn draw(edit frame: Frame, tile: Tile, sensor: Sensor, look: Look, now: Moment) {
+pub fn draw(edit frame: Frame, tile: Tile, sensor: Sensor, look: Look, now: Now) {
   style = face(tile.latch.lamp(), look.is_flash_on)
   for row in 0..height {
     if look.is_selected { frame.put(0, row, "▐", Style { bold: true }) }

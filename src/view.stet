@@ -2,6 +2,7 @@
 import extra/term_ui as ui
 import extra/tui { Style }
 import ./app { App, Question }
+import ./clocks { Now }
 import ./sequence { Sequence }
 import ./sequence_view
 import ./tile_view { Look, Mark }
@@ -21,7 +22,7 @@ const min_rows_below = 6
 
 // This runs again after every key or timer, so change the state only inside a handler, such as
 // `if ui.is_pressed(…)` or `if ui.every(…)`.
-pub fn show(edit app: App, now: Moment) {
+pub fn show(edit app: App, now: Now) {
   sequence = app.panel.sequence()
   sequence_view.banner(app, sequence, now)
   totals(app, now)
@@ -36,17 +37,17 @@ pub fn show(edit app: App, now: Moment) {
   if app.question is some(question) { ask(edit app, question) } else { shortcuts(edit app, now) }
 }
 
-fn shortcuts(edit app: App, now: Moment) {
+fn shortcuts(edit app: App, now: Now) {
   ui.row(gap: 2, () => {
     ui.key_help()
     ui.label("pgup/pgdn scroll", style: Style { dim: true })
   })
 
   if ui.is_pressed(:enter, help: "ack tile") or ui.is_pressed(:char(' ')) {
-    app.panel.acknowledge(app.selected, now)
+    app.panel.acknowledge(app.selected, now.date)
   }
 
-  if ui.is_pressed(:char('a'), help: "ack all") { app.panel.acknowledge_all(now) }
+  if ui.is_pressed(:char('a'), help: "ack all") { app.panel.acknowledge_all(now.date) }
   if ui.is_pressed(:char('s'), help: "save") { app.save(now) }
   if ui.is_pressed(:char('n'), help: "new sequence") {
     // While an alarm is unacknowledged there's nothing to ask, since this is refused.
@@ -81,7 +82,7 @@ fn ask(edit app: App, question: Question) {
   })
 }
 
-fn tile_grid(edit app: App, sequence: Sequence, columns: Size, rows: Size, now: Moment) {
+fn tile_grid(edit app: App, sequence: Sequence, columns: Size, rows: Size, now: Now) {
   per_row = min(columns / (tile_view.min_width + 1), app.panel.tiles.size).clamp(1, 1 << 16)
   shown_rows =
     min(app.panel.tiles.size.ceil_div(per_row), max((rows - min_rows_below) / tile_rows, 1))
@@ -124,7 +125,7 @@ fn selected_rule(app: App) {
 }
 
 // These count every tile, including any that have scrolled out of sight.
-fn totals(app: App, now: Moment) {
+fn totals(app: App, now: Now) {
   tiles = app.panel.tiles
   tripped = tiles.count(tile => tile.latch.is_tripped())
   unacknowledged = tiles.count(tile => tile.latch.needs_acknowledging())
@@ -134,7 +135,7 @@ fn totals(app: App, now: Moment) {
     total(unacknowledged, "unacknowledged", tile_view.passed_color)
     total(stale, "stale", :yellow)
     ui.spacer()
-    ui.label(app.zone.format("%-d %b %T %Z", now), style: Style { dim: true })
+    ui.label(app.zone.format("%-d %b %T %Z", now.date), style: Style { dim: true })
   })
 }
 

@@ -1,7 +1,7 @@
 // A Session runs the view with no terminal.
 import system { FakeDisk }
 import zone { Zone }
-import ./helpers { monotonic, second, small_layout }
+import ./helpers { clocks_at, monotonic, second, small_layout }
 import ./model { Delays, Event, Plant, Source }
 import ./panel { Panel }
 
@@ -20,12 +20,14 @@ fn Screen.new(size: (Int, Int) = (80, 24)) -> Screen {
 fn Screen.give(edit self, at: Int, readings: [Str]) {
   @now = at
   for reading in readings {
-    @app.receive(:lines(concat(["{second(at)},{reading}\n"]), monotonic(at)), second(at))
+    @app.receive(:lines(concat(["{second(at)},{reading}\n"]), monotonic(at)), clocks_at(at))
   }
 }
 
 fn Screen.render(edit self) -> tui.Frame {
-  @session.render((edit provider) => with ui.View = edit provider { show(edit @app, second(@now)) })
+  @session.render((edit provider) => with ui.View = edit provider {
+    show(edit @app, clocks_at(@now))
+  })
 }
 
 fn Screen.press(edit self, keys: Str) {
@@ -314,7 +316,7 @@ test "whatever has happened, the screen shows each alarm, each stale tile and th
   width = 30 + 3 * events.size
   var screen = Screen.new((3 * width, 14 + events.size))
   screen.app.panel = plant.panel
-  screen.now = (plant.now() - second(0)) / 1s + 1 + silence % 30
+  screen.now = (plant.now().date - second(0)) / 1s + 1 + silence % 30
 
   entries = plant.panel.sequence().entries
   firsts = entries.filter(entry => entry.crossed_at() == entries[0].crossed_at())

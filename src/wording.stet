@@ -1,6 +1,7 @@
 // How values, times, limits and states are written for the operator.
 must only panic explicitly
 
+import ./clocks { Now }
 import ./latch { Latch }
 import ./limit { Limit, Value }
 import ./sensor { Sensor }
@@ -42,7 +43,7 @@ pub fn offset(time: Duration) -> Text {
   "+{seconds / 3600}:{(seconds / 60 % 60).zero_pad(2)}:{(seconds % 60).zero_pad(2)}"
 }
 
-pub fn status(latch: Latch, sensor: Sensor, now: Moment) -> Text {
+pub fn status(latch: Latch, sensor: Sensor, now: Now) -> Text {
   // A lasting alarm always says so, and a stale sensor's tile never says that it's normal.
   claim (result == "NEW ALARM" or result == "ALARM") == latch.is_tripped()
   claim (result == "normal")
@@ -56,7 +57,7 @@ pub fn status(latch: Latch, sensor: Sensor, now: Moment) -> Text {
     :dark if is_delaying => "in delay"
     :dark if not sensor.is_stale(now) => "normal"
     :dark => match sensor.newest {
-      some(newest) if newest.sample.at <= now => "{age(now - newest.sample.at)} old"
+      some(newest) if newest.sample.at <= now.date => "{age(newest.age(now))} old"
       some(_) => "clock moved"
       none => "no reading yet"
     }
