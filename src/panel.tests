@@ -326,6 +326,36 @@ test "a very late spike isn't taken for part of an alarm that had cleared before
   expect panel.sequence().crossing_times() == [second(100), second(2000)]
 }
 
+test "a late reading from the middle of an alarm that's been forgotten doesn't bring it back" {
+  var panel = new_panel()
+  panel.give("pressure", 0, 11.0)
+  panel.give("pressure", 4, 5.0)
+  panel.acknowledge_all(second(5))
+  if each(true, false) { expect panel.start_new_sequence() }
+  panel.give("flame", 10, 0.0)
+  panel.acknowledge_all(second(11))
+
+  panel.give("pressure", 2, 12.0, lag: 10)
+  panel.advance(clocks_at(13))
+  expect panel.lamps()[0] == :dark and panel.first_names() == ["Flame out"]
+}
+
+// That happens when a file is replaced by a copy of itself.
+test "nor does reading it all again, once its readings have been dropped" {
+  values = List.filled_by(20_000, at => if 100 <= at < 110 { 11.0 } else { 5.0 })
+  var panel = new_panel()
+  for at, value in values {
+    panel.give("pressure", at, value)
+    if at == 1000 { panel.give("flame", at, 0.0) }
+    if at % 500 == 0 { panel.acknowledge_all(second(at)) }
+    panel.advance(clocks_at(at))
+  }
+
+  for at, value in values { panel.give("pressure", at, value, lag: 20_000 - at) }
+  panel.advance(clocks_at(20_001))
+  expect panel.lamps()[0] == :dark and panel.first_names() == ["Flame out"]
+}
+
 type Step = pressure(Zone) | flame(is_lit: Bool) | pause | acknowledge(is_flame: Bool) | restart
 
 test "whatever happens, an alarm shows until it's cleared and acknowledged" (steps: List<Step>) {
