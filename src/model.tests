@@ -304,6 +304,18 @@ fn Plant.check_nothing_is_lost(self, before: Plant, event: Event, watch: Watch) 
   }
 }
 
+// The operator is never asked again about trouble that they've seen the end of.
+fn Plant.check_nothing_comes_back(self, watch: Watch, shown: [Alarm]) {
+  for earlier in shown {
+    ended = earlier.recovery?.at else continue
+    if earlier.acknowledged is none { continue }
+    expect @alarms(watch).all(
+      alarm => alarm.acknowledged is not none
+        or not (earlier.crossing.at <= alarm.crossing.at < ended)
+    )
+  }
+}
+
 // `lead` is how far the sensors' clock is ahead of the panel's.
 fn check_disorder(events: [Event], delays: Delays, lead: Duration) {
   var plant = Plant.new(delays, -lead), shown = List.filled(3, List<Alarm>())
@@ -314,6 +326,7 @@ fn check_disorder(events: [Event], delays: Delays, lead: Duration) {
     for watch in Watch.all {
       plant.check_alarms_are_real(watch)
       plant.check_nothing_is_lost(before, event, watch)
+      plant.check_nothing_comes_back(watch, shown[Int(watch)])
 
       // An alarm is replaced here when it clears.
       shown[Int(watch)].retain(alarm => alarm.recovery is not none)
@@ -343,7 +356,7 @@ test "no mix of late readings, resends and keys loses an alarm or doubles one" (
 test "nor does any run of four readings with few times among them" {
   set_time_limit(120s)
   delay = each(Gap.nothing, Gap.short)
-  between = each(List<Event>(), [Event.wait(:short)], [Event.wait(:short), Event.acknowledge(none)])
+  between = [Event.wait(:short), Event.acknowledge(none), Event.restart].first_items(each(0..=3))
   levels = [Level.high_recovery, Level.high_limit, Level.high]
   for code in 0..9.pow(4) {
     var events = List<Event>()
