@@ -1,6 +1,7 @@
 // What one tile remembers: whether its limit is crossed, and each alarm that it has raised. It goes
 // by measurement time alone, so a backlog of readings gives the same alarms as a live feed.
 import ./limit { Limit, Sample }
+import ./spans { Spans }
 
 // `crossing` is the first reading beyond the limit, and not the one that ended the delay.
 // An alarm is set aside if it was still lit when the operator started a new sequence.
@@ -40,8 +41,6 @@ fn Alarm.has_cleared_by(self, time: Moment) -> Bool {
   @recovery is some(recovery) and recovery.at <= time
 }
 
-fn Alarm.covers(self, time: Moment) -> Bool { @crossing.at <= time and not @has_cleared_by(time) }
-
 // An alarm that clears at the time of its crossing covers no time, so only its recovery can show
 // that it's the same as another.
 fn Alarm.overlaps(self, other: Alarm) -> Bool {
@@ -62,6 +61,9 @@ pub type Latch {
   pub readonly limit: Limit,
   pub readonly condition: Condition = :normal,
   pub readonly cleared: List<Alarm> = [],
+  // From the crossing to the recovery of every alarm that has cleared. This outlasts the alarms, so
+  // that a late or resent reading can't bring back one that's been forgotten.
+  past_trouble: Spans = Spans.new(),
 }
   // An alarm has a recovery exactly when it has cleared.
   claim if @condition is :tripped(alarm) { alarm.recovery is none }
@@ -189,6 +191,7 @@ pub fn Latch.read(edit self, sample: Sample) {
   }
 
   if @condition is :tripped(alarm) and @limit.is_recovered_by(sample.value) {
+    @past_trouble.add(alarm.crossing.at, sample.at)
     @cleared.push(Alarm { ..alarm, recovery: sample })
     @condition = :normal
   }
@@ -273,9 +276,10 @@ pub fn Latch.read_late(edit self, samples: [Sample], index: Size) {
   }
 }
 
+// A crossing with the same time as a recovery may have come after it, and so doesn't count.
 fn Latch.was_tripped_at(self, time: Moment) -> Bool {
-  (@condition is :tripped(alarm) and alarm.covers(time))
-    or @cleared.find_last_where(earlier => earlier.covers(time)) is not none
+  (@condition is :tripped(alarm) and alarm.crossing.at <= time)
+    or @past_trouble.includes(time, time + 1us)
 }
 
 // Gives a new latch the one spell beyond the limit that includes `samples[index]`.
@@ -296,6 +300,10 @@ fn replay_excursion(limit: Limit, samples: [Sample], index: Size) -> Latch {
 // If `found` overlaps an alarm that's already known, they're the same one.
 fn Latch.add_cleared(edit self, found: Alarm) {
   proved require found.recovery is not none
+
+  recovery = found.recovery else never
+  if @past_trouble.includes(found.crossing.at, recovery.at) { return }
+  @past_trouble.add(found.crossing.at, recovery.at)
 
   if edit @condition is :tripped(alarm) and alarm.overlaps(found) {
     alarm.backdate(found.crossing)
