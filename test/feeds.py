@@ -36,9 +36,7 @@ class Panel:
             if select.select([self.keyboard], [], [], 1)[0]:
                 self.output += os.read(self.keyboard, 65536)
 
-    def save_and_quit(self):
-        os.write(self.keyboard, b"s")
-        self.wait_for("Saved")
+    def quit(self):
         os.write(self.keyboard, b"qy")
         try:
             while os.read(self.keyboard, 65536):
@@ -46,6 +44,11 @@ class Panel:
         except OSError:
             pass  # On Linux, this is how a read says that the program has closed the terminal.
         assert self.process.wait() == 0
+
+    def save_and_quit(self):
+        os.write(self.keyboard, b"s")
+        self.wait_for("Saved")
+        self.quit()
         [path] = glob.glob(f"{self.folder}/*")
         with open(path) as file:
             return file.read()
@@ -148,3 +151,27 @@ for kind in "file", "pipe", "fifo":
     report = report_after("NEW ALARM", kind, "silent")
     [tile] = [line for line in report.splitlines() if line.startswith("Drum level low")]
     assert "NEW ALARM" in tile and "STALE" not in tile, (kind, tile)
+
+
+def check_backfill(name, delay, levels):
+    """Has a panel judge a late run of readings, ten to a second, without freezing for long."""
+    with open("panel.csv", "w") as file:
+        file.write("tile,sensor,unit,trips,limit,recovery,delay,stale\n")
+        file.write(f"Level low,level,%,below,30,40,{delay},60s\n")
+        file.write("Flame out,flame,lux,below,1,1,0s,60s\n")
+    now = int(time.time())
+    start = now - len(levels) // 10 - 10
+    with open("log", "w") as file:
+        file.write(f"{now},level,50\n{now},flame,1\n")
+        file.writelines(f"{start + n // 10}.{n % 10},level,{x}\n" for n, x in enumerate(levels))
+        # This is judged last, and is listed first once the panel has got through the rest.
+        file.write(f"{start - 1},flame,0.125\n")
+    began = time.monotonic()
+    panel = Panel(name, "log")
+    panel.wait_for("0.125")
+    took = time.monotonic() - began
+    panel.quit()
+    assert took < 30, f"{name} took {took:.0f} s"
+
+
+check_backfill("dips", "1h", ([20] * 35_000 + [50] * 1000) * 15)
