@@ -174,4 +174,8 @@ def check_backfill(name, delay, levels):
     assert took < 30, f"{name} took {took:.0f} s"
 
 
-check_backfill("dips", "1h", ([20] * 35_000 + [50] * 1000) * 15)
+# Half a million readings, in dips of any length, that end just before the delay does or just after.
+for length in 1, 100, 35_000:
+    levels = ([20] * length + [50]) * (500_000 // (length + 1))
+    check_backfill(f"blips-of-{length}", f"{length * 100}ms", levels)
+    check_backfill(f"alarms-of-{length}", f"{length * 100 - 1}ms", levels)
