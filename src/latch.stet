@@ -239,8 +239,8 @@ pub spec fn Latch.takes_nothing_back(self, before: Latch) -> Bool {
 }
 
 // Judges such a late reading among its neighbors. It may raise an alarm or show that one began
-// earlier, but it never takes one back.
-pub fn Latch.read_late(edit self, samples: [Sample], index: Size) {
+// earlier, but it never takes one back. Returns how many readings from `index` on that settles.
+pub fn Latch.read_late(edit self, samples: [Sample], index: Size) -> Size {
   require index < samples.size
 
   claim @takes_nothing_back(old self)
@@ -253,7 +253,7 @@ pub fn Latch.read_late(edit self, samples: [Sample], index: Size) {
   }
 
   late = samples[index]
-  if not @limit.is_crossed_by(late.value) or @was_tripped_at(late.at) { return }
+  if not @limit.is_crossed_by(late.value) or @was_tripped_at(late.at) { return 1 }
 
   replayed = replay_excursion(@limit, samples, index)
   match replayed.condition {
@@ -274,6 +274,9 @@ pub fn Latch.read_late(edit self, samples: [Sample], index: Size) {
       }
     }
   }
+
+  rest = samples[index..]
+  rest.find_where(sample => not @limit.is_crossed_by(sample.value)) else rest.size
 }
 
 // A crossing with the same time as a recovery may have come after it, and so doesn't count.
@@ -303,11 +306,15 @@ fn Latch.add_cleared(edit self, found: Alarm) {
 
   recovery = found.recovery else never
   if @past_trouble.includes(found.crossing.at, recovery.at) { return }
+
+  // This spares a search through every alarm, for each of a long run of late ones.
+  may_be_known = @past_trouble.touches(found.crossing.at, recovery.at)
   @past_trouble.add(found.crossing.at, recovery.at)
 
   if edit @condition is :tripped(alarm) and alarm.overlaps(found) {
     alarm.backdate(found.crossing)
-  } else if @cleared.find_last_where(known => known.overlaps(found)) is some(position) {
+  } else if may_be_known
+      and @cleared.find_last_where(known => known.overlaps(found)) is some(position) {
     @cleared[position].backdate(found.crossing)
   } else {
     @cleared.push(found)

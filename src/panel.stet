@@ -279,7 +279,10 @@ fn Panel.judge_late_readings(edit self, now: Now) {
     settled = sensor.take_settled(now)
     for edit tile in @tiles {
       if tile.sensor != position { continue }
-      for index in settled { tile.latch.read_late(sensor.samples, index) }
+      var judged = 0
+      for index in settled {
+        if index >= judged { judged = index + tile.latch.read_late(sensor.samples, index) }
+      }
     }
   }
 }

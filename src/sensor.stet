@@ -100,7 +100,8 @@ pub fn Sensor.has_newest_twice(self) -> Bool {
 
 pub spec fn Sensor.has_late_readings(self) -> Bool { not @unsettled.is_empty() }
 
-// Returns the positions in `samples` of the late readings that are ready to be judged, once each.
+// Returns the positions in `samples` of the late readings that are ready to be judged, in order.
+// Each is returned only once.
 pub fn Sensor.take_settled(edit self, now: Now) -> List<Size> {
   claim if not (old self).has_late_readings() { result.is_empty() }
 
@@ -114,6 +115,7 @@ pub fn Sensor.take_settled(edit self, now: Now) -> List<Size> {
   }
 
   @unsettled.remove_range(0, positions.size)
+  positions.sort()
   positions
 }
 

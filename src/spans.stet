@@ -27,3 +27,8 @@ pub fn Spans.add(edit self, start: Moment, end: Moment) {
 pub fn Spans.includes(self, start: Moment, end: Moment) -> Bool {
   @list.get(@first_reaching(end)) is some(span) and span.start <= start
 }
+
+// Returns true if the set has any of the time from `start` to `end`.
+pub fn Spans.touches(self, start: Moment, end: Moment) -> Bool {
+  @list.get(@first_reaching(start)) is some(span) and span.start <= end
+}
