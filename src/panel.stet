@@ -190,7 +190,8 @@ pub fn Panel.catch_up(edit self, time: MonotonicTime) {
     trips_on_time((old @tiles)[i], @tiles[i], @sensors[(old @tiles)[i].sensor], time)
   }
 
-  // Silence never lights a tile that's within its limit, and never ends an alarm.
+  // Silence never lights a tile that isn't in its delay, and never changes an alarm.
+  claim every i, tile in old @tiles { @tiles[i].latch.takes_nothing_back(tile.latch) }
   claim every i in 0..@tiles.size {
     keeps_alarms((old @tiles)[i].latch, @tiles[i].latch)
       and if (old @tiles)[i].latch.condition is :normal { @tiles[i].latch == (old @tiles)[i].latch }
