@@ -1,6 +1,20 @@
 # Notes
 
 ## Open questions about the spec
+- **Should a tile warn that its sensor's clock has gone back?** Readings dated before the newest count
+  as late, so after a 30 s correction, or one reading dated 30 s ahead, a tile can say `normal` while
+  its limit is crossed. That lasts until the clock catches up or the stale time runs out. Marking the
+  tile stale whenever late readings come would show it, but would mark every backfill too.
+- **Does a new sequence go by when a crossing was measured, or when it arrived?** Here it's when it was
+  measured. So if the sensors are 30 s behind, a fault that shows within 30 s of the last acknowledgment
+  joins the old sequence, and a dark tile keeps the first-fault mark. Going by arrival would instead
+  split one upset in two when a link is slow.
+- **Can a reading be too old to raise an alarm?** Here none is. So a line that's misdated 1970 can take
+  the first-fault mark, as does the oldest alarm in a file after a restart. A limit on age would stop
+  that, but would hide a real alarm that's very late.
+- **Should the screen make room for long tile names?** The list shows 18 characters, and a tile as few
+  as 15, however wide the terminal is. So names that differ only after that look alike there. The
+  banner and a saved sequence have them whole.
 - **Should unread input hold an alarm back past the stale time?** Here it doesn't, since a late alarm
   is worse than a false one. So a blip raises an alarm if the panel takes longer than both the stale
   time and the rest of the delay to reach its next reading, in a backlog or while it's suspended.
@@ -49,8 +63,8 @@
 - A warning about skipped lines quotes no more than 200 bytes.
 - A file that's written afresh is read again from its start. That goes unnoticed if the first and last
   256 bytes that had been read are still in their places.
-- If a sensor's clock is set back, its readings count as late, and its tiles go stale, until the
-  clock catches up.
+- If a sensor's clock is set back, its readings count as late until the clock catches up. Its tiles go
+  stale only if that takes longer than the stale time.
 - Setting the panel's clock doesn't change how long a sensor has been silent, or when its delay ends.
 - Readings are kept for at least an hour, and for good around a crossing or a recovery that's still
   remembered. A reading that arrives later than that is judged among those that are left, so a blip
