@@ -54,9 +54,9 @@
   Its alarm appears a second after it arrives, so that a run of late readings is judged as a whole.
 - A late or resent reading from the time of an earlier alarm doesn't raise that alarm again, however
   old it is. One that shows that it began earlier does, if the panel has since forgotten the alarm.
-- A reading that repeats an earlier one's time and value is ignored, except as the open question
-  says, and never puts off an alarm. Different values with the same time count in the order that they
-  arrive, but don't put off the end of a delay that's running.
+- A reading that repeats an earlier one's time and value is ignored, except as the last open
+  question says, and never puts off an alarm. Different values with the same time count in the order
+  that they arrive, but don't put off the end of a delay that's running.
 - Times are compared to the microsecond. A tile that trips twice with one time has two alarms with
   one rank, but isn't tied with itself.
 - A line counts only once its newline has arrived. If a pipe ends partway through one, it's skipped.

@@ -309,10 +309,12 @@ fn Plant.check_nothing_comes_back(self, watch: Watch, shown: [Alarm]) {
   for earlier in shown {
     ended = earlier.recovery?.at else continue
     if earlier.acknowledged is none { continue }
-    expect @alarms(watch).all(
-      alarm => alarm.acknowledged is not none
-        or not (earlier.crossing.at <= alarm.crossing.at < ended)
-    )
+    for alarm in @alarms(watch) {
+      // Another alarm can begin and end within the tick in which that one began.
+      is_over_first = alarm.recovery?.at == earlier.crossing.at
+      is_during = earlier.crossing.at <= alarm.crossing.at < ended and not is_over_first
+      expect alarm.acknowledged is not none or not is_during
+    }
   }
 }
 

@@ -185,6 +185,16 @@ test "late readings with one time raise one alarm, which isn't tied with itself"
   expect panel.sequence().crossing_times() == [second(0)]
 }
 
+test "a late spike is an alarm of its own, if it ended in the tick in which another began" {
+  var panel = new_panel()
+  for value in [11.0, 5.0] { panel.give("pressure", 1, value) }
+  panel.acknowledge_all(second(1))
+  for value in [11.0, 4.0, 12.0] { panel.give("pressure", 0, value, lag: 1) }
+  panel.advance(clocks_at(2))
+  expect panel.tiles[0].latch.alarms().map(alarm => (alarm.crossing, alarm.acknowledged is none))
+    == [(sample(0, 12.0), false), (sample(0, 11.0), true)]
+}
+
 test "readings that fill a gap are judged together" {
   var panel = new_panel()
   panel.give("level", 60, 20.0)
