@@ -1,7 +1,9 @@
 // A Session runs the view with no terminal.
+import io
 import system { FakeDisk }
 import zone { Zone }
-import ./helpers { clocks_at, monotonic, second, small_layout }
+import ./helpers { clocks_at, drum_layout_csv, monotonic, second, small_layout }
+import ./layout { Layout }
 import ./model { Delays, Event, Plant, Source }
 import ./panel { Panel }
 
@@ -9,9 +11,9 @@ with Fs, Disk, FileInfo, FileControl = FakeDisk.new()
 
 type Screen { app: App, session: ui.Session, now: Int = 0 }
 
-fn Screen.new(size: (Int, Int) = (80, 24)) -> Screen {
+fn Screen.new(size: (Int, Int) = (80, 24), layout: Layout = small_layout()) -> Screen {
   Screen {
-    app: App.new(Panel.new(small_layout()), Zone.new_utc(), "."),
+    app: App.new(Panel.new(layout), Zone.new_utc(), "."),
     session: ui.Session.new(size, theme),
   }
 }
@@ -278,6 +280,84 @@ test "an alarm that comes while the question is open isn't forgotten" {
   screen.give(0, ["flame,0", "flame,1"])
   screen.press("y")
   expect screen.tile(3) == "Flame out / 1 / CLEARED ★ FIRST"
+}
+
+// Gives the panel whole lines at this second, and lets it judge what's due by then.
+fn Screen.send(edit self, at: Int, lines: [Str]) {
+  @now = at
+  for line in lines {
+    @app.receive(:lines(concat([line, "\n"]), monotonic(at)), clocks_at(at))
+  }
+
+  @app.receive(:caught_up(monotonic(at)), clocks_at(at))
+  @app.panel.advance(clocks_at(at))
+}
+
+// A panel of `drum_layout_csv` on which nothing has been read.
+fn Screen.of_drum() -> Screen { Screen.new(layout: Layout.parse(drum_layout_csv())) }
+
+// Both sensors have been within their limits on each second before the 40th.
+fn Screen.of_healthy_drum() -> Screen {
+  var screen = Screen.of_drum()
+  for at in 0..40 { screen.give(at, ["drum_level,50", "flame,1"]) }
+  screen
+}
+
+fn Screen.level(edit self) -> Text { @tile(0, 40).trim_prefix("Drum level low / ") }
+fn Screen.flame(edit self) -> Text { @tile(1, 40).trim_prefix("Flame out / ") }
+
+// Returns the lines that are drawn in yellow, between the list and the keys.
+fn Screen.foot(edit self) -> List<Text> {
+  rows = @render().runs()[8..].filter(row => row.any(run => run.style.color == :yellow))
+  rows.map(row => Text(row.map(run => run.text).join("").trim()))
+}
+
+const why_in_doubt = "(a late or misdated reading is beyond its limit)"
+
+test "a tile doesn't say normal while its limit is crossed by a sensor whose clock went back" {
+  var screen = Screen.of_healthy_drum()
+  for at in 40..50 { screen.send(at, ["{second(at) - 29.5s},drum_level,20"]) }
+  expect screen.level() == "50 % / CLOCK?" and screen.flame() == "1 / normal"
+  expect screen.lights("Drum level low") == [none, none] and screen.lines()[0] == "No alarms"
+  word = screen.render().runs()[4].first_where(run => run.text.contains("CLOCK?"))
+  expect word?.style.color == :yellow
+
+  warning = "1 tile in doubt: Drum level low {why_in_doubt}"
+  expect screen.foot() == [warning]
+  screen.press("s")
+  saved = io.read_text("first-fault-20270106-070049.txt")
+  expect saved.contains("Drum level low  CLOCK?") and saved.contains(warning)
+
+  if each(true, false) {
+    screen.give(50, ["drum_level,50"])
+    expect screen.level() == "50 % / normal"
+  } else {
+    screen.give(50, ["drum_level,20"])
+    expect screen.level() == "20 % / in delay"
+    screen.send(53, [])
+    expect screen.level() == "20 % / NEW ALARM ★ FIRST"
+  }
+
+  expect screen.foot().is_empty()
+}
+
+test "a late reading within the limit casts no doubt, and nor does a blip that's resent" {
+  var screen = Screen.of_drum()
+  for at in 0..=40 {
+    screen.give(at, ["drum_level,{if at == 30 { 20 } else { 50 }}"])
+  }
+
+  screen.send(40, [each("{second(35) + 500ms},drum_level,45", "{second(30)},drum_level,20")])
+  screen.send(42, [])
+  expect screen.level() == "50 % / normal" and screen.foot().is_empty()
+}
+
+test "a crossing that's refused as too far ahead leaves its tile in doubt" {
+  var screen = Screen.of_healthy_drum()
+  screen.send(40, ["{second(110)},flame,0"])
+  expect screen.flame() == "1 / CLOCK?"
+  screen.send(100, [])
+  expect screen.flame() == "1 STALE / CLOCK?"
 }
 
 test "any keys work on a screen of any size" (columns: u8, rows: u8, choices: List<u8>) {
