@@ -31,7 +31,7 @@ table Level     | value: Value {
   very_high     | 12.0
 }
 
-fn Watch.is_beyond(self, sample: Sample) -> Bool {
+pub fn Watch.is_beyond(self, sample: Sample) -> Bool {
   if @is_high { sample.value > 10.0 } else { sample.value < 2.0 }
 }
 
@@ -88,24 +88,39 @@ pub fn Plant.wait(edit self, time: Duration) {
   @panel.advance(@now())
 }
 
+// No test runs for long enough to reach this.
+const far_ahead = second(0) + 1000h
+
+fn is_refused(sample: Sample) -> Bool { sample.at >= far_ahead }
+
 fn Plant.send(edit self, source: Source, sample: Sample) {
-  expect @panel.read(Reading { sensor: source.name, sample }, @now(), @monotonic()) == :taken
+  outcome = @panel.read(Reading { sensor: source.name, sample }, @now(), @monotonic())
+  expect (outcome != :taken) == is_refused(sample)
   @sent[Int(source)].push(sample)
 }
 
-// Returns the readings that count, in order of measurement.
-pub fn Plant.readings(self, source: Source) -> List<Sample> {
-  var kept = List<Sample>()
+// A line that wasn't a repeat. It's out of step if it was late or refused.
+pub data News { sample: Sample, is_out_of_step: Bool }
+
+// Returns the readings that count, in order of measurement, and the last news to arrive.
+fn Plant.sort_out(self, source: Source) -> (List<Sample>, News?) {
+  var kept = List<Sample>(), news: News? = none
   for sample in @sent[Int(source)] {
     is_late = kept.any(known => known.at > sample.at)
     is_repeat = if is_late { kept.has(sample) } else { kept.last() == sample }
-    if not is_repeat {
+    if is_repeat { continue }
+    news = News { sample, is_out_of_step: is_late or is_refused(sample) }
+    if not is_refused(sample) {
       kept.insert(kept.count(known => known.at <= sample.at), sample)
     }
   }
 
-  kept
+  (kept, news)
 }
+
+pub fn Plant.readings(self, source: Source) -> List<Sample> { @sort_out(source).0 }
+
+pub fn Plant.last_news(self, source: Source) -> News? { @sort_out(source).1 }
 
 fn Plant.spells(self, watch: Watch) -> List<Spell> {
   samples = @readings(watch.source)
@@ -240,6 +255,7 @@ fn Plant.acknowledge(edit self, choice: Watch?) {
 // A reading is measured `age` before it's sent. A resend is of any earlier line.
 pub type Event =
   | measure(Source, Level, age: Age)
+  | misdate(Source, Level)
   | resend(Source, choice: u8)
   | wait(Gap)
   | acknowledge(Watch?)
@@ -251,6 +267,7 @@ pub fn Plant.apply(edit self, event: Event) {
   match event {
     :measure(source, level, age) =>
       @send(source, Sample { at: @time - age * 1s, value: level.value })
+    :misdate(source, level) => @send(source, Sample { at: far_ahead, value: level.value })
     :resend(source, choice) => {
       lines = @sent[Int(source)]
       if not lines.is_empty() { @send(source, lines[choice % lines.size]) }

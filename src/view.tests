@@ -4,7 +4,7 @@ import system { FakeDisk }
 import zone { Zone }
 import ./helpers { clocks_at, drum_layout_csv, monotonic, second, small_layout }
 import ./layout { Layout }
-import ./model { Delays, Event, Plant, Source }
+import ./model { Delays, Event, Plant, Source, Watch }
 import ./panel { Panel }
 
 with Fs, Disk, FileInfo, FileControl = FakeDisk.new()
@@ -428,5 +428,34 @@ test "whatever has happened, the screen shows each alarm, each stale tile and th
     expect line.starts_with("★") == (index < firsts.size)
     expect line.contains("cleared") == (entry.alarm.recovery is not none)
     expect line.ends_with("new") == (entry.alarm.acknowledged is none)
+  }
+}
+
+test "whatever arrives, no tile says normal while its last reading is beyond its limit" (
+  events: List<Event>,
+  delays: Delays,
+) {
+  var plant = Plant.new(delays), screen = Screen.new((90, 24))
+  for event in events {
+    plant.apply(event)
+    screen.app.panel = plant.panel
+    screen.now = (plant.now().date - second(0)) / 1s
+
+    var to_warn_of = List<Text>()
+    for position, watch in Watch.all {
+      text = screen.tile(position, 30)
+      news = plant.last_news(watch.source)
+      is_beyond = news is some(last) and watch.is_beyond(last.sample)
+      expect not (is_beyond and text.contains("normal"))
+
+      is_in_doubt = is_beyond and news?.is_out_of_step == true
+      has_more_to_say = ["ALARM", "CLEARED", "DELAY", "delay"].any(word => text.contains(word))
+      expect text.contains("CLOCK?") == (is_in_doubt and not has_more_to_say)
+      if is_in_doubt and not text.contains("ALARM") { to_warn_of.push(watch.title) }
+    }
+
+    count = to_warn_of.size.with_noun("tile", "tiles")
+    expect screen.foot()
+      == to_warn_of.first_items(1).map(name => "{count} in doubt: {name} {why_in_doubt}")
   }
 }
