@@ -1,10 +1,9 @@
 # Notes
 
 ## Open questions about the spec
-- **Should a tile warn that its sensor's clock has gone back?** Readings dated before the newest count
-  as late, so after a 30 s correction, or one reading dated 30 s ahead, a tile can say `normal` while
-  its limit is crossed. That lasts until the clock catches up or the stale time runs out. Marking the
-  tile stale whenever late readings come would show it, but would mark every backfill too.
+- **Is a refused line that comes again a repeat?** Here it isn't, since the panel keeps no refused
+  readings, and a sensor whose clock is stuck may really send the same line twice. So it's counted
+  again, and starts or ends doubt as it did the first time.
 - **Does a new sequence go by when a crossing was measured, or when it arrived?** Here it's when it was
   measured. So if the sensors are 30 s behind, a fault that shows within 30 s of the last acknowledgment
   joins the old sequence, and a dark tile keeps the first-fault mark. Going by arrival would instead
@@ -31,6 +30,8 @@
 4. The first fault is the earliest crossing by measurement time, and a tie is shown as a tie.
 5. A silent sensor is marked stale, and is never treated as recovered.
 6. A saved sequence has every alarm in order with the readings around it, and never replaces a file.
+7. A tile never says `normal` while the last reading to arrive from its sensor, repeats aside, is
+   beyond its limit.
 
 ## Other rules
 - A value holds until the next reading, so a sensor that crosses its limit and then dies raises its
@@ -45,8 +46,8 @@
   or when the operator asks for one. So an unrelated alarm that nobody acknowledged keeps the
   first-fault mark, however old it is. Acknowledging never drops an alarm from the sequence, even if
   the sensors' clocks are ahead of the panel's.
-- A reading is refused if it's ahead of the panel's clock by more than the sensor's stale time. The
-  panel says so and the tile goes stale, but that reading raises no alarm.
+- A reading is refused if it's ahead of the panel's clock by more than the sensor's stale time. It
+  raises no alarm, and doesn't keep the tile from going stale.
 - The panel remembers nothing across a restart. A file of readings is read again from its start, so
   its alarms come back unacknowledged. Those from a pipe are lost.
 - A reading that arrives after a newer one from the same sensor can raise an alarm, move a crossing
@@ -65,7 +66,8 @@
   256 bytes that had been read are still in their places.
 - If a sensor's clock is set back, its readings count as late until the clock catches up. Its tiles go
   stale only if that takes longer than the stale time.
+- The warning of doubt names the first such tile on the panel, and is in a saved sequence too.
 - Setting the panel's clock doesn't change how long a sensor has been silent, or when its delay ends.
 - Readings are kept for at least an hour, and for good around a crossing or a recovery that's still
   remembered. A reading that arrives later than that is judged among those that are left, so a blip
-  can seem to last, and its alarm is saved without the other sensors' readings.
+  can seem to last, a repeat can cast doubt, and an alarm is saved without the other sensors' readings.

@@ -24,6 +24,14 @@ pub type Panel { pub readonly sensors: List<Sensor>, pub readonly tiles: List<Ti
     every i in 0..j { @sensors[i].spec.name != @sensors[j].spec.name }
   }
 
+  // A tile is in its delay or in alarm while its sensor's newest reading is beyond its limit.
+  claim every tile in @tiles {
+    if @sensors[tile.sensor].newest is some(newest)
+        and tile.latch.limit.is_crossed_by(newest.sample.value) {
+      tile.latch.condition is not :normal
+    }
+  }
+
   // Only the operator can stop a tile's flashing, and only a reading can clear its alarm.
   claim every method except [acknowledge, acknowledge_all] {
     @tiles.size == old @tiles.size and every i, tile in old @tiles {
@@ -44,10 +52,12 @@ pub type Panel { pub readonly sensors: List<Sensor>, pub readonly tiles: List<Ti
     }
   }
 
-  // Only a reading changes when a sensor was last heard from, or puts off an alarm.
+  // Only a reading changes when a sensor was last heard from or what it said, or puts off an alarm.
   claim every method except [read] {
     @sensors.size == old @sensors.size and every i, sensor in old @sensors {
-      identical(@sensors[i].newest, sensor.newest) and @sensors[i].spec == sensor.spec
+      identical(@sensors[i].newest, sensor.newest)
+        and identical(@sensors[i].out_of_step, sensor.out_of_step)
+        and @sensors[i].spec == sensor.spec
     }
   }
 
@@ -83,9 +93,13 @@ spec fn is_news_for(sensor: Sensor, reading: Reading, now: Now) -> Bool {
 pub fn Panel.read(edit self, reading: Reading, now: Now, arrived: MonotonicTime) -> Outcome {
   claim @tiles.size == old @tiles.size and @sensors.size == old @sensors.size
 
-  // A reading changes no other sensor, and none of their tiles.
+  // Its own sensor notes it, whatever its date. It changes no other, and none of their tiles.
   claim every i, sensor in old @sensors {
-    if sensor.spec.name != reading.sensor { identical(@sensors[i], sensor) }
+    if sensor.spec.name == reading.sensor {
+      @sensors[i].has_noted(reading.sample, sensor)
+    } else {
+      identical(@sensors[i], sensor)
+    }
   }
 
   claim every i, tile in old @tiles {
@@ -361,6 +375,18 @@ pub fn Panel.needs_acknowledging(self) -> Bool {
 }
 
 pub fn Panel.sensor_of(self, tile: Tile) -> read Sensor { @sensors[tile.sensor] }
+
+// Returns the names of the tiles that are in doubt, and have no lasting alarm.
+pub fn Panel.names_in_doubt(self) -> List<Text> {
+  var names = List<Text>()
+  for tile in @tiles {
+    if @sensor_of(tile).casts_doubt_on(tile.latch.limit) and not tile.latch.is_tripped() {
+      names.push(tile.name)
+    }
+  }
+
+  names
+}
 
 // How many times a list of all the panel's alarms should have this entry.
 spec fn times_due(tiles: [Tile], entry: Entry) -> Int {

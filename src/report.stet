@@ -17,6 +17,7 @@ pub fn text(panel: Panel, warnings: [Text], local: Zone, now: Now) -> Text {
     summary.push("{tile.name} crossed no later, but its delay hasn't run out.")
   }
 
+  if wording.doubt_warning(panel) is some(warning) { summary.push(warning) }
   summary.extend(warnings)
   sections: List<Text> = [
     summary.map(line => "{printf.replace_control_chars(line)}\n").join(""),

@@ -1,7 +1,7 @@
 // One sensor's readings in the order that they were measured, and whether it has gone silent.
 import ./clocks { Now }
 import ./layout { SensorSpec }
-import ./limit { Sample }
+import ./limit { Limit, Sample, Value }
 
 // Late readings tend to come in runs, as when a link is restored. The first of a run would seem to
 // last across the whole gap, so each waits this long for its neighbors before it's judged.
@@ -24,6 +24,8 @@ pub type Sensor {
   // The reading that was measured last, and when the panel first got one that recent.
   pub readonly newest: Delivery? = none,
   pub readonly samples: List<Sample> = [],
+  // What the last reading to arrive said, repeats aside, if it was late or refused.
+  pub readonly out_of_step: Value? = none,
   unsettled: List<Delivery> = [],
   trim_at_size: Int = min_trim_size,
 }
@@ -50,11 +52,26 @@ pub spec fn Sensor.takes_as_newest(self, sample: Sample, now: Now) -> Bool {
   not @refuses(sample, now) and not @is_late(sample) and @newest?.sample != sample
 }
 
+// What the last reading to arrive said, repeats aside.
+pub spec fn Sensor.last_value(self) -> Value? { @out_of_step else @newest?.sample.value }
+
+// Returns true if the reading is now the last to have arrived, or was a repeat and changed nothing.
+pub spec fn Sensor.has_noted(self, sample: Sample, before: Sensor) -> Bool {
+  @last_value() == sample.value
+    or (identical(self, before) and (@newest?.sample == sample or @samples.has(sample)))
+}
+
 pub fn Sensor.record(edit self, sample: Sample, now: Now) -> Arrival {
   claim (result == :from_future) == (old self).refuses(sample, now)
   claim (result == :newest) == (old self).takes_as_newest(sample, now)
   claim if result is :late(_) { (old self).is_late(sample) }
-  claim if result is :repeated | :from_future { identical(self, old self) }
+  claim if result is :repeated { identical(self, old self) }
+  claim if result is :from_future {
+    identical(self, Sensor { ..old self, out_of_step: @out_of_step })
+  }
+
+  claim @has_noted(sample, old self)
+  claim if result is :newest { @out_of_step is none }
 
   // A sensor counts as heard from only when its clock has moved on.
   claim identical(@newest, match old @newest {
@@ -68,7 +85,11 @@ pub fn Sensor.record(edit self, sample: Sample, now: Now) -> Arrival {
     result == :newest and (old @newest)?.sample.at != sample.at
   }
 
-  if sample.at - now.date > @spec.stale_after { return :from_future }
+  if sample.at - now.date > @spec.stale_after {
+    // It can be a repeat if the panel's clock has been set back.
+    if not @has(sample) { @out_of_step = sample.value }
+    return :from_future
+  }
 
   var received = now.monotonic
   if @newest is some(newest) {
@@ -79,16 +100,27 @@ pub fn Sensor.record(edit self, sample: Sample, now: Now) -> Arrival {
 
   @newest = Delivery { sample, received }
   @samples.push(sample)
+  @out_of_step = none
   :newest
 }
 
+fn Sensor.has(self, sample: Sample) -> Bool {
+  rest = @samples[@samples.partition_point(known => known.at < sample.at)..]
+  rest[..rest.partition_point(known => known.at == sample.at)].has(sample)
+}
+
 fn Sensor.record_late(edit self, sample: Sample, now: Now) -> Arrival {
-  start = @samples.partition_point(known => known.at < sample.at)
-  end = start + @samples[start..].partition_point(known => known.at == sample.at)
-  if @samples[start..end].has(sample) { return :repeated }
-  @samples.insert(end, sample)
+  if @has(sample) { return :repeated }
+  position = @samples.partition_point(known => known.at <= sample.at)
+  @samples.insert(position, sample)
   @unsettled.push(Delivery { sample, received: now.monotonic })
-  :late(end)
+  @out_of_step = sample.value
+  :late(position)
+}
+
+// Such a reading may be old news, or may be the trouble in hand from a sensor whose clock is wrong.
+pub fn Sensor.casts_doubt_on(self, limit: Limit) -> Bool {
+  @out_of_step is some(value) and limit.is_crossed_by(value)
 }
 
 // Returns true if the newest reading went back to a value that had already come with its time.

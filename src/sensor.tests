@@ -1,4 +1,4 @@
-import ./helpers { clocks_at, monotonic, sample, second }
+import ./helpers { clocks_at, high_limit, monotonic, sample, second }
 
 fn new_sensor() -> Sensor {
   Sensor.new(SensorSpec { name: "level", unit: "%", stale_after: 10s })
@@ -57,6 +57,16 @@ test "a late reading is put in its place, once" {
   expect sensor.record(sample(2, 2.0), clocks_at(5)) == :repeated
   expect sensor.samples == [sample(0, 1.0), sample(2, 2.0), sample(4, 3.0)]
   expect sensor.newest?.sample == sample(4, 3.0)
+}
+
+test "a repeat neither casts doubt nor ends it, even if it's now too far ahead" {
+  var sensor = sensor_with(0, 0)
+  _ = sensor.record(sample(4, 11.0), clocks_at(4))
+  _ = sensor.record(sample(5, 1.0), clocks_at(5))
+  is_in_doubt = each(true, false)
+  if is_in_doubt { _ = sensor.record(sample(2, 12.0), clocks_at(5)) }
+  _ = sensor.record(each(sample(0, 1.0), sample(4, 11.0), sample(5, 1.0)), clocks_at(each(6, -60)))
+  expect sensor.casts_doubt_on(high_limit()) == is_in_doubt
 }
 
 test "a late reading waits a second for its neighbors, and is then judged once" {

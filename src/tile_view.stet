@@ -57,14 +57,15 @@ pub fn draw(edit frame: Frame, tile: Tile, sensor: Sensor, look: Look, now: Now)
   stale_badge = if sensor.is_stale(now) { "STALE" } else { "" }
   put_row(edit frame, 0, tile.name, Style { ..style, bold: true })
   put_row(edit frame, 1, value, style, stale_badge, stale_style)
-  put_row(
-    edit frame,
-    2,
-    wording.status(tile.latch, sensor, now),
-    style,
-    badge(look.mark),
-    first_style,
-  )
+
+  status = wording.status(tile.latch, sensor, now)
+  status_style = if status == wording.doubt_word {
+    Style { ..style, color: :yellow }
+  } else {
+    style
+  }
+
+  put_row(edit frame, 2, status, status_style, badge(look.mark), first_style)
 }
 
 table badge(mark: Mark) -> Str {

@@ -11,6 +11,8 @@ import ./wording
 // A tile draws its own selection, since reverse video would make a dark tile look lit.
 pub const theme = ui.Theme { selection: Style {}, inactive_selection: Style {} }
 
+const warning_style = Style { color: :yellow }
+
 const flash_time = 500ms
 const notice_time = 10s
 
@@ -26,13 +28,16 @@ pub fn show(edit app: App, now: Now) {
   sequence = app.panel.sequence()
   sequence_view.banner(app, sequence, now)
   totals(app, now)
+  doubt = wording.doubt_warning(app.panel)
   ui.with_size((columns, rows) => {
-    tile_grid(edit app, sequence, columns, rows, now)
+    // That warning comes and goes with each backfill, so its row is the list's and not the tiles'.
+    tile_grid(edit app, sequence, columns, if doubt is none { rows } else { rows + 1 }, now)
     selected_rule(app)
     sequence_view.listing(app, sequence)
   })
 
-  for warning in app.warnings() { ui.label(warning, style: Style { color: :yellow }) }
+  if doubt is some(warning) { ui.label(warning, style: warning_style) }
+  for warning in app.warnings() { ui.label(warning, style: warning_style) }
   notice(edit app)
   if app.question is some(question) { ask(edit app, question) } else { shortcuts(edit app, now) }
 }

@@ -360,6 +360,14 @@ test "a crossing that's refused as too far ahead leaves its tile in doubt" {
   expect screen.flame() == "1 STALE / CLOCK?"
 }
 
+test "the warning of doubt pushes no tile off the screen" {
+  // This is just tall enough for both rows of tiles.
+  var screen = Screen.new((79, 17))
+  screen.give(5, ["flame,1"])
+  screen.send(5, ["{second(4)},flame,0"])
+  expect screen.shows("1 tile in doubt") and screen.shows("CLOCK?")
+}
+
 test "any keys work on a screen of any size" (columns: u8, rows: u8, choices: List<u8>) {
   var screen = Screen.new((Int(columns), Int(rows % 40)))
   screen.give(0, ["pressure,11", "level,20", "nonsense"])

@@ -4,6 +4,7 @@ must only panic explicitly
 import ./clocks { Now }
 import ./latch { Latch }
 import ./limit { Limit, Value }
+import ./panel { Panel }
 import ./sensor { Sensor }
 
 pub fn amount(value: Value, unit: Str) -> Text { "{value} {unit}".trim() }
@@ -43,11 +44,15 @@ pub fn offset(time: Duration) -> Text {
   "+{seconds / 3600}:{(seconds / 60 % 60).zero_pad(2)}:{(seconds % 60).zero_pad(2)}"
 }
 
+pub const doubt_word = "CLOCK?"
+
 pub fn status(latch: Latch, sensor: Sensor, now: Now) -> Text {
   // A lasting alarm always says so, and a stale sensor's tile never says that it's normal.
   claim (result == "NEW ALARM" or result == "ALARM") == latch.is_tripped()
+  spec is_idle = latch.lamp() == :dark and latch.condition is :normal
+  claim (result == doubt_word) == (is_idle and sensor.casts_doubt_on(latch.limit))
   claim (result == "normal")
-    == (latch.lamp() == :dark and latch.condition is :normal and not sensor.is_stale(now))
+    == (is_idle and not sensor.is_stale(now) and not sensor.casts_doubt_on(latch.limit))
 
   is_delaying = latch.condition is :delaying(_)
   match latch.lamp() {
@@ -55,6 +60,7 @@ pub fn status(latch: Latch, sensor: Sensor, now: Now) -> Text {
     :steady => "ALARM"
     :passed => if is_delaying { "IN DELAY" } else { "CLEARED" }
     :dark if is_delaying => "in delay"
+    :dark if sensor.casts_doubt_on(latch.limit) => doubt_word
     :dark if not sensor.is_stale(now) => "normal"
     :dark => match sensor.newest {
       some(newest) if newest.sample.at <= now.date => "{age(newest.age(now))} old"
@@ -62,6 +68,24 @@ pub fn status(latch: Latch, sensor: Sensor, now: Now) -> Text {
       none => "no reading yet"
     }
   }
+}
+
+// No tile says that it's normal while the last reading to arrive is beyond its limit.
+pub proof fn crossed_is_never_normal(panel: Panel, now: Now) {
+  claim every tile in panel.tiles {
+    sensor = panel.sensors[tile.sensor]
+    if sensor.last_value() is some(value) and tile.latch.limit.is_crossed_by(value) {
+      status(tile.latch, sensor, now) != "normal"
+    }
+  }
+}
+
+// Returns none unless a tile without a lasting alarm is in doubt.
+pub fn doubt_warning(panel: Panel) -> Text? {
+  names = panel.names_in_doubt()
+  name = try names.first()
+  count = names.size.with_noun("tile", "tiles")
+  "{count} in doubt: {name} (a late or misdated reading is beyond its limit)"
 }
 
 pub fn rule(limit: Limit, unit: Str) -> Text {
