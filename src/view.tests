@@ -360,6 +360,47 @@ test "a crossing that's refused as too far ahead leaves its tile in doubt" {
   expect screen.flame() == "1 STALE / CLOCK?"
 }
 
+// The level has tripped, at second 40.
+fn Screen.of_low_drum() -> Screen {
+  var screen = Screen.of_healthy_drum()
+  for at in 40..=42 { screen.give(at, ["drum_level,20"]) }
+  screen
+}
+
+// Returns the rows of the list, on a screen with one row of tiles.
+fn Screen.listed(edit self) -> List<Text> { @lines()[8..].filter(line => line.contains(".000 ")) }
+
+test "a line from a sensor whose clock is unset is skipped, and isn't the first fault" {
+  (time, reason) = each(
+    ("12", "before 2010"),
+    ("2009-12-31T23:59:59.999999Z", "before 2010"),
+    ("2027-01-06T07:01:52Z", "in the future"),
+  )
+
+  var screen = Screen.of_low_drum()
+  screen.send(42, ["{time},flame,0"])
+  screen.send(44, [])
+  expect screen.level() == "20 % / NEW ALARM ★ FIRST" and screen.flame() == "1 / CLOCK?"
+  expect screen.listed() == ["★ 1 07:00:40.000 Drum level low 20 % alarm, new"]
+  expect screen.app.warnings() == ["Skipped 1 line. Latest: it's dated {reason}: {time},flame,0"]
+}
+
+test "no reading from 2010 on is too old to be the first fault" {
+  var screen = Screen.of_low_drum()
+  screen.send(42, ["2010-01-01T00:00:00Z,flame,0"])
+  screen.send(44, [])
+  expect screen.flame() == "1 / CLEARED ★ FIRST"
+  expect screen.app.warnings().is_empty()
+}
+
+test "a sensor whose only reading is too old has none, but may be in doubt" {
+  (value, word) = each((0, "CLOCK?"), (1, "no reading yet"))
+  var screen = Screen.of_drum()
+  screen.send(0, ["12,flame,{value}"])
+  screen.send(2, [])
+  expect screen.flame() == "-- STALE / {word}" and screen.shows("Skipped 1 line")
+}
+
 test "the warning of doubt pushes no tile off the screen" {
   // This is just tall enough for both rows of tiles.
   var screen = Screen.new((79, 17))
