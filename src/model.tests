@@ -88,10 +88,14 @@ pub fn Plant.wait(edit self, time: Duration) {
   @panel.advance(@now())
 }
 
-// No test runs for long enough to reach this.
-const far_ahead = second(0) + 1000h
+// No test runs for long enough to reach `far_ahead`.
+table WrongDate | at: Moment {
+  unset         | Moment.epoch()
+  end_of_2009   | Moment.from_seconds(1_262_304_000) - 1us
+  far_ahead     | second(0) + 1000h
+}
 
-fn is_refused(sample: Sample) -> Bool { sample.at >= far_ahead }
+fn is_refused(sample: Sample) -> Bool { WrongDate.all.any(date => date.at == sample.at) }
 
 fn Plant.send(edit self, source: Source, sample: Sample) {
   outcome = @panel.read(Reading { sensor: source.name, sample }, @now(), @monotonic())
@@ -255,7 +259,7 @@ fn Plant.acknowledge(edit self, choice: Watch?) {
 // A reading is measured `age` before it's sent. A resend is of any earlier line.
 pub type Event =
   | measure(Source, Level, age: Age)
-  | misdate(Source, Level)
+  | misdate(Source, Level, WrongDate)
   | resend(Source, choice: u8)
   | wait(Gap)
   | acknowledge(Watch?)
@@ -267,7 +271,7 @@ pub fn Plant.apply(edit self, event: Event) {
   match event {
     :measure(source, level, age) =>
       @send(source, Sample { at: @time - age * 1s, value: level.value })
-    :misdate(source, level) => @send(source, Sample { at: far_ahead, value: level.value })
+    :misdate(source, level, date) => @send(source, Sample { at: date.at, value: level.value })
     :resend(source, choice) => {
       lines = @sent[Int(source)]
       if not lines.is_empty() { @send(source, lines[choice % lines.size]) }

@@ -17,6 +17,9 @@ const history_time = 1h
 // Old readings are dropped in batches, when their number has doubled and is at least this.
 const min_trim_size = 1024
 
+// 2010-01-01T00:00:00Z. An earlier date comes from a clock that hasn't been set.
+const earliest_date = Moment.from_seconds(1_262_304_000)
+
 pub data Delivery { sample: Sample, received: MonotonicTime }
 
 pub type Sensor {
@@ -29,6 +32,9 @@ pub type Sensor {
   unsettled: List<Delivery> = [],
   trim_at_size: Int = min_trim_size,
 }
+  // Tiles are given only these readings, so no alarm is dated by a clock that wasn't set.
+  claim if @newest is some(newest) { newest.sample.at >= earliest_date }
+  claim every sample in @samples { sample.at >= earliest_date }
 
 pub type Arrival =
   | newest
