@@ -8,9 +8,6 @@
   measured. So if the sensors are 30 s behind, a fault that shows within 30 s of the last acknowledgment
   joins the old sequence, and a dark tile keeps the first-fault mark. Going by arrival would instead
   split one upset in two when a link is slow.
-- **Can a reading be too old to raise an alarm?** Here none is. So a line that's misdated 1970 can take
-  the first-fault mark, as does the oldest alarm in a file after a restart. A limit on age would stop
-  that, but would hide a real alarm that's very late.
 - **Should the screen make room for long tile names?** The list shows 18 characters, and a tile as few
   as 15, however wide the terminal is. So names that differ only after that look alike there. The
   banner and a saved sequence have them whole.
@@ -46,8 +43,8 @@
   or when the operator asks for one. So an unrelated alarm that nobody acknowledged keeps the
   first-fault mark, however old it is. Acknowledging never drops an alarm from the sequence, even if
   the sensors' clocks are ahead of the panel's.
-- A reading is refused if it's ahead of the panel's clock by more than the sensor's stale time. It
-  raises no alarm, and doesn't keep the tile from going stale.
+- A reading is refused if it's ahead of the panel's clock by more than the sensor's stale time, or is
+  dated before 2010. It raises no alarm, and doesn't keep the tile from going stale.
 - The panel remembers nothing across a restart. A file of readings is read again from its start, so
   its alarms come back unacknowledged. Those from a pipe are lost.
 - A reading that arrives after a newer one from the same sensor can raise an alarm, move a crossing

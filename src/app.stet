@@ -65,7 +65,7 @@ fn App.read_line(edit self, line: [u8], now: Now, arrived: MonotonicTime) {
   match @panel.read(found, now, arrived) {
     :taken => {}
     :no_such_sensor => @unwatched.add(found.sensor)
-    :from_future => @damaged.add("it's dated in the future: {line.utf8_lossy().trim()}")
+    :refused(reason) => @damaged.add("it's dated {reason.words}: {line.utf8_lossy().trim()}")
   }
 }
 

@@ -89,13 +89,13 @@ pub fn Plant.wait(edit self, time: Duration) {
 }
 
 // No test runs for long enough to reach `far_ahead`.
-table WrongDate | at: Moment {
-  unset         | Moment.epoch()
-  end_of_2009   | Moment.from_seconds(1_262_304_000) - 1us
-  far_ahead     | second(0) + 1000h
+table BadClock | at: Moment {
+  unset        | Moment.epoch()
+  end_of_2009  | Moment.from_seconds(1_262_304_000) - 1us
+  far_ahead    | second(0) + 1000h
 }
 
-fn is_refused(sample: Sample) -> Bool { WrongDate.all.any(date => date.at == sample.at) }
+fn is_refused(sample: Sample) -> Bool { BadClock.all.any(date => date.at == sample.at) }
 
 fn Plant.send(edit self, source: Source, sample: Sample) {
   outcome = @panel.read(Reading { sensor: source.name, sample }, @now(), @monotonic())
@@ -259,7 +259,7 @@ fn Plant.acknowledge(edit self, choice: Watch?) {
 // A reading is measured `age` before it's sent. A resend is of any earlier line.
 pub type Event =
   | measure(Source, Level, age: Age)
-  | misdate(Source, Level, WrongDate)
+  | misdate(Source, Level, BadClock)
   | resend(Source, choice: u8)
   | wait(Gap)
   | acknowledge(Watch?)

@@ -4,7 +4,7 @@ import ./latch { Alarm, Latch }
 import ./layout { Layout }
 import ./limit { Sample }
 import ./reading { Reading }
-import ./sensor { Sensor }
+import ./sensor { Sensor, WrongDate }
 import ./sequence { Entry, Sequence, begins_upset }
 
 // How long a tile waits after its delay, for a reading that's on its way.
@@ -66,7 +66,7 @@ pub type Panel { pub readonly sensors: List<Sensor>, pub readonly tiles: List<Ti
       and every i, tile in old @tiles { @tiles[i].quiet_since == tile.quiet_since }
   }
 
-pub type Outcome = taken | no_such_sensor | from_future
+pub type Outcome = taken | no_such_sensor | refused(WrongDate)
 
 pub fn Panel.new(layout: Layout) -> Panel {
   Panel {
@@ -112,7 +112,9 @@ pub fn Panel.read(edit self, reading: Reading, now: Now, arrived: MonotonicTime)
     sensor = (old @sensors)[tile.sensor]
     if is_news_for(sensor, reading, now) {
       identical(@tiles[i].latch, after_reading(tile.latch, reading.sample))
-    } else if sensor.is_late(reading.sample) and tile.latch.condition is :delaying(_) {
+    } else if sensor.is_late(reading.sample)
+        and not sensor.refuses(reading.sample, now)
+        and tile.latch.condition is :delaying(_) {
       @tiles[i].latch.condition is :delaying(_)
         and identical(@tiles[i].latch.cleared, tile.latch.cleared)
     } else {
@@ -133,7 +135,7 @@ pub fn Panel.read(edit self, reading: Reading, now: Now, arrived: MonotonicTime)
   }
 
   claim (result == :no_such_sensor) == @sensors.all(sensor => sensor.spec.name != reading.sensor)
-  claim (result == :from_future) == (old @sensors).any(
+  claim (result is :refused(_)) == (old @sensors).any(
     sensor => sensor.spec.name == reading.sensor and sensor.refuses(reading.sample, now)
   )
 
@@ -169,11 +171,11 @@ pub fn Panel.read(edit self, reading: Reading, now: Now, arrived: MonotonicTime)
         }
       }
       :late(index) => tile.latch.interrupt_delay(sensor.samples, index)
-      :repeated | :from_future => {}
+      :repeated | :refused(_) => {}
     }
   }
 
-  if arrival is :from_future { :from_future } else { :taken }
+  if arrival is :refused(reason) { :refused(reason) } else { :taken }
 }
 
 spec fn keeps_alarms(before: Latch, after: Latch) -> Bool {

@@ -78,7 +78,8 @@ test "a repeated, late or refused reading doesn't put off a silent tile's alarm"
   (name, at, value, outcome) = each(
     ("level", 0, 20.0, Outcome.taken),
     ("level", -1, 50.0, Outcome.taken),
-    ("level", 99, 20.0, Outcome.from_future),
+    ("level", 99, 20.0, Outcome.refused(:too_far_ahead)),
+    ("level", -600_000_000, 50.0, Outcome.refused(:too_old)),
     ("flame", 3, 1.0, Outcome.taken),
     ("oil", 3, 1.0, Outcome.no_such_sensor),
   )
@@ -149,7 +150,7 @@ test "readings that the panel can't use change no tile" {
     Reading { sensor: "pressure", sample: sample(99, 0.0) },
     clocks_at(1),
     monotonic(1),
-  ) == :from_future
+  ) == :refused(:too_far_ahead)
 
   expect panel.lamps() == [:flashing, :dark, :dark, :dark]
 }

@@ -41,13 +41,18 @@ pub type Arrival =
   // It was measured before the newest, and now has this position in `samples`.
   | late(Size)
   | repeated
-  // It's dated too far ahead to believe, and was left out.
-  | from_future
+  // Its date can't be believed, and it was left out.
+  | refused(WrongDate)
+
+pub table WrongDate | words: Str {
+  too_far_ahead     | "in the future"
+  too_old           | "before 2010"
+}
 
 pub fn Sensor.new(take spec: SensorSpec) -> Sensor { Sensor { spec } }
 
 pub spec fn Sensor.refuses(self, sample: Sample, now: Now) -> Bool {
-  sample.at - now.date > @spec.stale_after
+  sample.at - now.date > @spec.stale_after or sample.at < earliest_date
 }
 
 pub spec fn Sensor.is_late(self, sample: Sample) -> Bool {
@@ -68,11 +73,11 @@ pub spec fn Sensor.has_noted(self, sample: Sample, before: Sensor) -> Bool {
 }
 
 pub fn Sensor.record(edit self, sample: Sample, now: Now) -> Arrival {
-  claim (result == :from_future) == (old self).refuses(sample, now)
+  claim (result is :refused(_)) == (old self).refuses(sample, now)
   claim (result == :newest) == (old self).takes_as_newest(sample, now)
   claim if result is :late(_) { (old self).is_late(sample) }
   claim if result is :repeated { identical(self, old self) }
-  claim if result is :from_future {
+  claim if result is :refused(_) {
     identical(self, Sensor { ..old self, out_of_step: @out_of_step })
   }
 
@@ -91,11 +96,8 @@ pub fn Sensor.record(edit self, sample: Sample, now: Now) -> Arrival {
     result == :newest and (old @newest)?.sample.at != sample.at
   }
 
-  if sample.at - now.date > @spec.stale_after {
-    // It can be a repeat if the panel's clock has been set back.
-    if not @has(sample) { @out_of_step = sample.value }
-    return :from_future
-  }
+  if sample.at - now.date > @spec.stale_after { return @refuse(sample, :too_far_ahead) }
+  if sample.at < earliest_date { return @refuse(sample, :too_old) }
 
   var received = now.monotonic
   if @newest is some(newest) {
@@ -115,7 +117,15 @@ fn Sensor.has(self, sample: Sample) -> Bool {
   rest[..rest.partition_point(known => known.at == sample.at)].has(sample)
 }
 
+fn Sensor.refuse(edit self, sample: Sample, reason: WrongDate) -> Arrival {
+  // It can be a repeat if the panel's clock has been set back.
+  if not @has(sample) { @out_of_step = sample.value }
+  :refused(reason)
+}
+
 fn Sensor.record_late(edit self, sample: Sample, now: Now) -> Arrival {
+  proved require sample.at >= earliest_date
+
   if @has(sample) { return :repeated }
   position = @samples.partition_point(known => known.at <= sample.at)
   @samples.insert(position, sample)

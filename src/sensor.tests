@@ -46,7 +46,7 @@ test "a sensor whose clock is stuck counts as silent" {
 
 test "a date far in the future doesn't make later readings look old" {
   var sensor = new_sensor()
-  expect sensor.record(sample(11, 1.0), clocks_at(0)) == :from_future
+  expect sensor.record(sample(11, 1.0), clocks_at(0)) == :refused(:too_far_ahead)
   expect sensor.record(sample(1, 2.0), clocks_at(1)) == :newest
 }
 
