@@ -401,6 +401,41 @@ test "a sensor whose only reading is too old has none, but may be in doubt" {
   expect screen.flame() == "-- STALE / {word}" and screen.shows("Skipped 1 line")
 }
 
+test "a flame that swings within one tick of its clock has one alarm" {
+  (values, tile, state) = each(
+    ("0 1 0 1", "1 / CLEARED", "cleared, new"),
+    ("0 1 0", "0 / NEW ALARM", "alarm, new"),
+    ("0 1 0.5", "0.5 / NEW ALARM", "alarm, new"),
+    ("1 0 a 1 0", "0 / ALARM", "alarm"),
+  )
+
+  var screen = Screen.of_healthy_drum()
+  for value in values.words() {
+    if value == "a" { screen.press("a") } else { screen.give(40, ["flame,{value}"]) }
+  }
+
+  expect screen.flame() == "{tile} ★ FIRST"
+  expect screen.listed() == ["★ 1 07:00:40.000 Flame out 0 {state}"]
+}
+
+test "two resent lines with one time don't raise an acknowledged alarm again" {
+  var screen = Screen.of_healthy_drum()
+  screen.give(40, ["flame,0", "flame,1"])
+  screen.press(each("a", "any"))
+  for at in 60..=62 { screen.give(at, ["drum_level,20"]) }
+
+  // This makes the panel forget the flame's alarm.
+  if each(false, true) { screen.press("a") }
+
+  screen.send(62, ["{second(40)},flame,0", "{second(40)},flame,1"])
+  screen.send(64, [])
+  expect screen.flame() == "1 / normal" and screen.level().ends_with("ALARM ★ FIRST")
+  expect screen.listed().size == 1 and screen.listed()[0].contains("Drum level low")
+
+  screen.give(65, ["flame,0"])
+  expect screen.flame() == "0 / NEW ALARM" and screen.lights("Flame out").has(red)
+}
+
 test "the warning of doubt pushes no tile off the screen" {
   // This is just tall enough for both rows of tiles.
   var screen = Screen.new((79, 17))
