@@ -61,8 +61,14 @@ fn new_panel(delays: Delays) -> Panel {
   Panel.new(Layout.parse(rows))
 }
 
-// One alarm of the model. `start` is its crossing's position among its sensor's readings.
+// One alarm of the model. `start` is the position, among its sensor's readings, of the one that
+// began it or last resumed it.
 data Spell { watch: Watch, start: Int, crossing: Sample, recovery: Sample? }
+
+// A tile has only one alarm with each crossing time.
+type SpellId = (Watch, Moment)
+
+fn Spell.id(self) -> SpellId { (@watch, @crossing.at) }
 
 // The panel, and all that it has been sent. The sensors' clock says `time`, and the panel's is
 // `lag` later.
@@ -141,7 +147,8 @@ fn Plant.spells(self, watch: Watch) -> List<Spell> {
 
     if not has_lasted { continue }
     recovery = rest.first_where(sample => watch.is_back(sample))
-    spells.push(Spell { watch, start, crossing, recovery })
+    resumed = if spells.last()?.crossing.at == crossing.at { spells.pop() } else { none }
+    spells.push(Spell { watch, start, crossing: resumed?.crossing else crossing, recovery })
     free_from = start + (rest.find_where(sample => watch.is_back(sample)) else rest.size)
   }
 
@@ -149,14 +156,17 @@ fn Plant.spells(self, watch: Watch) -> List<Spell> {
 }
 
 // What the operator has done to the model's alarms.
-type Desk { acknowledged: Map<(Watch, Int), Moment> = Map(), set_aside: Set<(Watch, Int)> = Set() }
+type Desk {
+  acknowledged: Map<SpellId, Moment> = Map(),
+  set_aside: Set<SpellId> = Set(),
+  // These go by `start`, so an alarm is remembered again when it resumes.
+  forgotten: Set<(Watch, Int)> = Set(),
+}
 
-fn Desk.seen_at(self, spell: Spell) -> Moment? { @acknowledged.get((spell.watch, spell.start)) }
+fn Desk.seen_at(self, spell: Spell) -> Moment? { @acknowledged.get(spell.id()) }
 
 fn Desk.acknowledge(edit self, spells: [Spell], now: Moment) {
-  for spell in spells {
-    _ = @acknowledged.get_or_insert((spell.watch, spell.start), now)
-  }
+  for spell in spells { _ = @acknowledged.get_or_insert(spell.id(), now) }
 }
 
 fn Desk.lamp(self, spells: [Spell]) -> Lamp {
@@ -170,7 +180,9 @@ fn Desk.lamp(self, spells: [Spell]) -> Lamp {
 
 // Returns the alarms from the last one that crossed on a dark panel.
 fn Desk.sequence(self, spells: [Spell]) -> List<Spell> {
-  var listed = spells.filter(spell => not @set_aside.has((spell.watch, spell.start)))
+  var listed = spells.filter(
+    spell => not @set_aside.has(spell.id()) and not @forgotten.has((spell.watch, spell.start))
+  )
   listed.sort_by(spell => spell.crossing.at)
   for start in reverse 0..listed.size {
     at = listed[start].crossing.at
@@ -184,7 +196,31 @@ fn Desk.sequence(self, spells: [Spell]) -> List<Spell> {
   []
 }
 
-type Step = measure(Gap, Source, Level) | resend(Gap, Source) | acknowledge(Watch?) | restart
+fn Desk.forget_earlier_upsets(edit self, spells: [Spell]) {
+  start = @sequence(spells).first()?.crossing.at else return
+  earlier = spells.filter(spell => spell.crossing.at < start and spell.recovery is not none)
+  @forgotten.extend(earlier.map(spell => (spell.watch, spell.start)))
+}
+
+fn Plant.is_delaying(self, watch: Watch) -> Bool {
+  @readings(watch.source).last() is some(last)
+    and watch.is_beyond(last)
+    and @spells(watch).all(spell => spell.recovery is not none)
+}
+
+// Sends the last line again, or the last few that have its time.
+fn Plant.resend(edit self, source: Source, is_whole_tick: Bool) {
+  lines = @sent[Int(source)]
+  last = lines.last() else return
+  tick = lines.filter(line => line.at == last.at)
+  for line in tick.last_items(if is_whole_tick { 8 } else { 1 }) { @send(source, line) }
+}
+
+type Step =
+  | measure(Gap, Source, Level)
+  | resend(Gap, Source, is_whole_tick: Bool)
+  | acknowledge(Watch?)
+  | restart
 
 test "readings in order give exactly the model's lamps and sequence" (
   steps: List<Step>,
@@ -198,9 +234,9 @@ test "readings in order give exactly the model's lamps and sequence" (
         plant.wait(gap.length)
         plant.send(source, Sample { at: plant.time, value: level.value })
       }
-      :resend(gap, source) => {
+      :resend(gap, source, is_whole_tick) => {
         plant.wait(gap.length)
-        if plant.sent[Int(source)].last() is some(last) { plant.send(source, last) }
+        plant.resend(source, is_whole_tick)
       }
       :acknowledge(choice) => {
         plant.acknowledge(choice)
@@ -208,13 +244,15 @@ test "readings in order give exactly the model's lamps and sequence" (
           spells.filter(spell => spell.watch == (choice else spell.watch)),
           plant.now().date,
         )
+
+        if not Watch.all.any(watch => plant.is_delaying(watch)) {
+          desk.forget_earlier_upsets(spells)
+        }
       }
       :restart => {
         is_allowed = spells.all(spell => desk.seen_at(spell) is not none)
         expect plant.panel.start_new_sequence() == is_allowed
-        if is_allowed {
-          desk.set_aside.extend(spells.map(spell => (spell.watch, spell.start)))
-        }
+        if is_allowed { desk.set_aside.extend(spells.map(spell => spell.id())) }
       }
     }
 
@@ -242,6 +280,44 @@ test "readings in order give exactly the model's lamps and sequence" (
       == Watch.all
         .filter(watch => firsts.any(spell => spell.watch == watch))
         .map(watch => Text(watch.title))
+  }
+}
+
+// The level's clock is stuck, while the flow's runs on and has upsets of its own.
+type StuckStep = level(Level) | flow_upset | wait(Gap) | acknowledge(Watch?) | restart
+
+test "a sensor whose clock is stuck raises each tile's alarm only once" (
+  steps: List<StuckStep>,
+  delays: Delays,
+) {
+  var plant = Plant.new(delays), shown: Alarm? = none
+  for step in steps {
+    match step {
+      :level(level) => plant.send(:level, Sample { at: second(0), value: level.value })
+      :flow_upset => for level in [Level.low, Level.high] {
+        plant.wait(12s)
+        plant.apply(:measure(:flow, level, 0))
+      }
+      :wait(gap) => plant.wait(gap.length)
+      :acknowledge(choice) => plant.acknowledge(choice)
+      :restart => plant.apply(:restart)
+    }
+
+    alarms = plant.alarms(:high)
+    expect alarms.size <= 1 and plant.alarms(:low).size <= 1
+    if shown is some(known) {
+      // It keeps its first reading and its acknowledgment, and is lit while the limit is crossed.
+      for alarm in alarms {
+        expect alarm.crossing == known.crossing
+        expect alarm.acknowledged == (known.acknowledged else alarm.acknowledged)
+      }
+
+      if plant.readings(:level).last() is some(last) and Watch.high.is_beyond(last) {
+        expect alarms.any(alarm => alarm.recovery is none)
+      }
+    }
+
+    shown = alarms.first() else shown
   }
 }
 
