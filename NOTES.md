@@ -14,10 +14,6 @@
 - **Should unread input hold an alarm back past the stale time?** Here it doesn't, since a late alarm
   is worse than a false one. So a blip raises an alarm if the panel takes longer than both the stale
   time and the rest of the delay to reach its next reading, in a backlog or while it's suspended.
-- **Is a value that comes back with the newest reading's time a repeat?** 20, 50, 20 with one time may
-  be a resent line, or a swing within one tick of the sensor's clock. Ignoring a swing would leave a
-  crossed limit dark, against rule 2. So the second 20 counts, and resending such lines can raise an
-  alarm a second time.
 
 ## Rules that must always hold
 1. An alarm stays visible until it has both cleared and been acknowledged.
@@ -29,6 +25,7 @@
 6. A saved sequence has every alarm in order with the readings around it, and never replaces a file.
 7. A tile never says `normal` while the last reading to arrive from its sensor, repeats aside, is
    beyond its limit.
+8. Readings that aren't late never give a tile two alarms with one crossing time.
 
 ## Other rules
 - A value holds until the next reading, so a sensor that crosses its limit and then dies raises its
@@ -52,11 +49,13 @@
   Its alarm appears a second after it arrives, so that a run of late readings is judged as a whole.
 - A late or resent reading from the time of an earlier alarm doesn't raise that alarm again, however
   old it is. One that shows that it began earlier does, if the panel has since forgotten the alarm.
-- A reading that repeats an earlier one's time and value is ignored, except as the last open
-  question says, and never puts off an alarm. Different values with the same time count in the order
-  that they arrive, but don't put off the end of a delay that's running.
-- Times are compared to the microsecond. A tile that trips twice with one time has two alarms with
-  one rank, but isn't tied with itself.
+- A reading that repeats an earlier one's time and value is ignored, and never puts off an alarm. But
+  a value that comes back with the newest reading's time counts, as in 20, 50, 20. Different values with
+  the same time count in the order that they arrive, but don't put off the end of a delay that's running.
+- An alarm resumes at once, without its delay. While it lasts it has its old place in the sequence, and
+  so may have the first-fault mark. If a new sequence left it out, it stays out.
+- Times are compared to the microsecond. A tile that late readings trip twice with one time has two
+  alarms with one rank, but isn't tied with itself.
 - A line counts only once its newline has arrived. If a pipe ends partway through one, it's skipped.
 - A warning about skipped lines quotes no more than 200 bytes.
 - A file that's written afresh is read again from its start. That goes unnoticed if the first and last

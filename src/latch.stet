@@ -13,6 +13,8 @@ pub data Alarm {
   // of the panel's, only this shows that the alarm was still visible then.
   outlasted: Moment? = none,
   is_set_aside: Bool = false,
+  // The reading that first cleared it, if it has since resumed.
+  first_recovery: Sample? = none,
 } where not is_set_aside or acknowledged is not none
 
 pub spec fn Alarm.is_visible(self) -> Bool { @recovery is none or @acknowledged is none }
@@ -37,6 +39,10 @@ fn Alarm.backdate(edit self, crossing: Sample) {
   if crossing.at < @crossing.at { @crossing = crossing }
 }
 
+fn Alarm.resumed(self) -> Alarm {
+  Alarm { ..self, recovery: none, first_recovery: @first_recovery else @recovery }
+}
+
 fn Alarm.has_cleared_by(self, time: Moment) -> Bool {
   @recovery is some(recovery) and recovery.at <= time
 }
@@ -45,6 +51,7 @@ fn Alarm.has_cleared_by(self, time: Moment) -> Bool {
 // that it's the same as another.
 fn Alarm.overlaps(self, other: Alarm) -> Bool {
   @recovery == other.recovery
+    or @first_recovery == other.recovery
     or (not @has_cleared_by(other.crossing.at) and not other.has_cleared_by(@crossing.at))
 }
 
@@ -64,10 +71,17 @@ pub type Latch {
   // From the crossing to the recovery of every alarm that has cleared. This outlasts the alarms, so
   // that a late or resent reading can't bring back one that's been forgotten.
   past_trouble: Spans = Spans.new(),
+  // No alarm that has cleared crossed later than this.
+  last_crossed_at: Moment? = none,
+  // The last alarm can still resume once it has been dropped from `cleared`, so it's kept here.
+  forgotten: Alarm? = none,
 }
   // An alarm has a recovery exactly when it has cleared.
   claim if @condition is :tripped(alarm) { alarm.recovery is none }
   claim every alarm in @cleared { alarm.recovery is not none }
+
+  claim every alarm in @cleared { @last_crossed_at is some(last) and alarm.crossing.at <= last }
+  claim if @forgotten is some(alarm) { alarm.acknowledged is not none }
 
   claim every method { identical(@limit, old @limit) }
 
@@ -123,8 +137,36 @@ pub fn Latch.alarms(self) -> List<Alarm> {
   if @condition is :tripped(alarm) { @cleared + [alarm] } else { @cleared }
 }
 
+spec fn Latch.has_cleared_alarm_from(self, time: Moment) -> Bool {
+  @forgotten?.crossing.at == time or any alarm in @cleared { alarm.crossing.at == time }
+}
+
+// Returns true if an alarm that crossed at this time is lasting again, with the same first reading
+// and acknowledgment, and the tile has the same alarms besides.
+spec fn Latch.has_resumed(self, time: Moment, before: Latch) -> Bool {
+  :tripped(alarm) = @condition else return false
+  is_from_cleared = any i, known in before.cleared {
+    identical(alarm, known.resumed())
+      and identical(@cleared, before.cleared[..i] + before.cleared[i + 1..])
+  }
+
+  is_from_forgotten = before.forgotten is some(known)
+    and identical(alarm, known.resumed())
+    and identical(@cleared, before.cleared)
+    and every other in @cleared { other.crossing.at != time }
+
+  alarm.crossing.at == time and (is_from_cleared or is_from_forgotten)
+}
+
 // Takes the sensor's newest reading.
 pub fn Latch.read(edit self, sample: Sample) {
+  // A crossing with the time of an earlier alarm's resumes that one, and raises no second.
+  spec resumes = old @condition is :normal
+    and (old @limit).is_crossed_by(sample.value)
+    and (old self).has_cleared_alarm_from(sample.at)
+
+  claim if resumes { @has_resumed(sample.at, old self) }
+
   // An alarm clears at the recovery level, and only there.
   claim if (old self).is_tripped() { @is_tripped() == not @limit.is_recovered_by(sample.value) }
 
@@ -150,7 +192,7 @@ pub fn Latch.read(edit self, sample: Sample) {
     }
   }
 
-  claim @limit.is_recovered_by(sample.value) or @cleared == old @cleared
+  claim @limit.is_recovered_by(sample.value) or resumes or @cleared == old @cleared
 
   // A crossing that lasts for the delay raises an alarm, which is dated from the crossing.
   claim if old @condition is :delaying(crossing) and @limit.is_crossed_by(sample.value) {
@@ -162,7 +204,7 @@ pub fn Latch.read(edit self, sample: Sample) {
       }
   }
 
-  claim if old @condition is :normal and @limit.is_crossed_by(sample.value) {
+  claim if old @condition is :normal and @limit.is_crossed_by(sample.value) and not resumes {
     @condition
       == if @limit.delay == 0s { :tripped(Alarm { crossing: sample }) } else { :delaying(sample) }
   }
@@ -177,7 +219,7 @@ pub fn Latch.read(edit self, sample: Sample) {
   }
 
   is_crossed = @limit.is_crossed_by(sample.value)
-  if @condition is :normal and is_crossed { @condition = :delaying(sample) }
+  if @condition is :normal and is_crossed { @cross(sample) }
 
   if @condition is :delaying(crossing) {
     // A value holds until the next reading, so the crossing has lasted until now even if this
@@ -192,9 +234,33 @@ pub fn Latch.read(edit self, sample: Sample) {
 
   if @condition is :tripped(alarm) and @limit.is_recovered_by(sample.value) {
     @past_trouble.add(alarm.crossing.at, sample.at)
-    @cleared.push(Alarm { ..alarm, recovery: sample })
+    @push_cleared(Alarm { ..alarm, recovery: sample })
     @condition = :normal
   }
+}
+
+// Resumes the alarm that crossed at this reading's time, or else starts the delay.
+fn Latch.cross(edit self, sample: Sample) {
+  proved require @condition is :normal
+
+  // This spares a search through every alarm at each crossing.
+  may_be_known = @last_crossed_at is some(last) and sample.at <= last
+  if may_be_known
+      and @cleared.find_last_where(known => known.crossing.at == sample.at) is some(position) {
+    @condition = :tripped(@cleared.remove(position).resumed())
+  } else if @forgotten is some(known) and known.crossing.at == sample.at {
+    @condition = :tripped(known.resumed())
+    @forgotten = none
+  } else {
+    @condition = :delaying(sample)
+  }
+}
+
+fn Latch.push_cleared(edit self, alarm: Alarm) {
+  proved require alarm.recovery is not none
+
+  @last_crossed_at = max(alarm.crossing.at, @last_crossed_at else alarm.crossing.at)
+  @cleared.push(alarm)
 }
 
 // Takes note of a reading that arrived after newer ones, and is at `index` among all of the
@@ -317,7 +383,7 @@ fn Latch.add_cleared(edit self, found: Alarm) {
       and @cleared.find_last_where(known => known.overlaps(found)) is some(position) {
     @cleared[position].backdate(found.crossing)
   } else {
-    @cleared.push(found)
+    @push_cleared(found)
   }
 }
 
@@ -366,6 +432,13 @@ pub spec fn Latch.shows_the_same_as(self, before: Latch) -> Bool {
 
 spec fn Latch.unseen(self) -> [Alarm] { @cleared.filter(alarm => alarm.acknowledged is none) }
 
+// Returns the alarm that crossed last of those that have cleared, if it has been acknowledged.
+fn Latch.finished_last_alarm(self) -> Alarm? {
+  @cleared.last_where(
+    alarm => alarm.crossing.at == @last_crossed_at and alarm.acknowledged is not none
+  )
+}
+
 // Leaves the acknowledged alarms out of later sequences.
 pub fn Latch.set_aside(edit self) {
   claim @lamp() == (old self).lamp()
@@ -380,6 +453,8 @@ pub fn Latch.set_aside(edit self) {
     alarm.is_set_aside = true
   }
 
+  last = @finished_last_alarm() else @forgotten
+  @forgotten = last.map(alarm => Alarm { ..alarm, is_set_aside: true })
   @cleared.retain(alarm => alarm.acknowledged is none)
 }
 
@@ -398,6 +473,8 @@ proof fn forgetting_keeps_unseen(alarms: [Alarm], time: Moment) {
 pub fn Latch.forget_before(edit self, time: Moment) {
   claim @lamp() == (old self).lamp()
   claim @shows_the_same_as(old self)
+
+  if @finished_last_alarm() is some(last) and last.crossing.at < time { @forgotten = last }
 
   proof forgetting_keeps_unseen(@cleared, time)
   @cleared.retain(alarm => alarm.acknowledged is none or alarm.crossing.at >= time)

@@ -113,6 +113,41 @@ test "a flame that goes out twice within one tick of its clock is still out" {
   expect panel.lamps()[3] == :flashing
 }
 
+test "a swing resumes an alarm though a late one has been raised since" {
+  var panel = new_panel()
+  for value in [0.0, 1.0] { panel.give("flame", 5, value) }
+  for at, value in [0.0, 1.0] { panel.give("flame", at, value, lag: 5 - at) }
+  panel.advance(clocks_at(6))
+  for value in [0.0, 1.0] { panel.give("flame", 5, value, lag: 1) }
+  expect panel.sequence().crossing_times() == [second(0), second(5)]
+}
+
+test "a late reading can show that an alarm which has resumed began earlier" {
+  var panel = new_panel()
+  for value in [0.0, 1.0, 0.0] { panel.give("flame", 5, value) }
+  panel.acknowledge_all(second(5))
+  has_cleared = each(true, false)
+  if has_cleared { panel.give("flame", 6, 1.0) }
+  panel.give("flame", 4, 0.0, lag: 2)
+  panel.advance(clocks_at(7))
+  expect panel.sequence().crossing_times() == [second(4)]
+  expect panel.lamps()[3] == if has_cleared { :dark } else { :steady }
+}
+
+test "an alarm that a new sequence left out is still left out when it resumes" {
+  var panel = new_panel()
+  for value in [0.0, 1.0] { panel.give("flame", 0, value) }
+  panel.acknowledge_all(second(1))
+  if each(true, false) {
+    panel.give("pressure", 2, 11.0)
+    panel.acknowledge_all(second(3))
+  }
+
+  expect panel.start_new_sequence()
+  panel.give("flame", 0, 0.0, lag: 4)
+  expect panel.lamps()[3] == :steady and panel.sequence().entries.is_empty()
+}
+
 test "a feed that never catches up holds an alarm back only until the stale time" {
   var panel = new_panel()
   panel.give("level", 0, 20.0)

@@ -66,7 +66,7 @@ test "a report shows a tie, and a crossing that may yet come first" {
   expect report.contains("<- =1 Flame out") and report.contains("<- =1 Pressure high")
 }
 
-test "a report names a tile once, though it tripped twice at one time" {
+test "a report names a tile once, though it crossed twice at one time" {
   panel = panel_after([(0, "flame", 0.0), (0, "flame", 1.0), (0, "flame", 0.0)])
   report = text(panel, [], Zone.new_utc(), clocks_at(2))
   expect report.contains("First fault: Flame out\n") and report.count("<- 1 Flame out\n") == 2

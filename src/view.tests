@@ -168,12 +168,17 @@ test "the banner shows a tie as a tie" {
 
 test "a flame that goes out twice within one tick of its clock isn't tied with itself" {
   var screen = Screen.new()
-  screen.give(0, ["flame,0", "flame,1", "flame,0"])
+  screen.give(0, ["flame,0", "flame,1"])
+  screen.give(1, ["flame,1"])
+
+  // It takes a late reading to raise a second alarm with that time.
+  screen.send(1, ["{second(0)},flame,0.5"])
+  screen.send(2, [])
   lines = screen.lines()
   expect lines[0] == "★ FIRST FAULT 6 Jan 07:00:00.000 Flame out"
-  expect screen.tile(3) == "Flame out / 0 / NEW ALARM ★ FIRST"
+  expect screen.tile(3) == "Flame out / 1 / CLEARED ★ FIRST"
   expect lines[8..10]
-    == ["★ 1 07:00:00.000 Flame out 0 cleared, new", "★ 1 07:00:00.000 Flame out 0 alarm, new"]
+    == ["★ 1 07:00:00.000 Flame out 0 cleared, new", "★ 1 07:00:00.000 Flame out 0.5 cleared, new"]
 }
 
 test "the banner says when an earlier crossing is still in its delay" {
