@@ -441,6 +441,43 @@ test "two resent lines with one time don't raise an acknowledged alarm again" {
   expect screen.flame() == "0 / NEW ALARM" and screen.lights("Flame out").has(red)
 }
 
+// Each tile has its own sensor, which is named after its position, and trips above 1.
+fn Screen.of_names(names: [Text], size: (Int, Int)) -> Screen {
+  var rows = "tile,sensor,unit,trips,limit,recovery,delay,stale\n"
+  for position, name in names { rows.add("{name},{position},,above,1,1,0s,60s\n") }
+  Screen.new(size, Layout.parse(rows))
+}
+
+// The two with long names are tied for first.
+fn Screen.of_twelve(size: (Int, Int)) -> Screen {
+  long: List<Text> = ["Boiler 1 drum level low", "Boiler 1 drum level high"]
+  var screen = Screen.of_names(long + List.filled_by(10, number => "Pump {number}"), size)
+  screen.give(0, ["0,2", "1,2"])
+  for number in 0..10 { expect screen.shows("Pump {number}") }
+  screen
+}
+
+test "long names are whole on a wide terminal" {
+  var screen = Screen.of_twelve((160, 40))
+  lines = screen.lines()
+  expect lines[2].starts_with("▐ Boiler 1 drum level low Boiler 1 drum level high Pump 0")
+  expect lines[16..18] == [
+    "★ =1 07:00:00.000 Boiler 1 drum level low 2 alarm, new",
+    "★ =1 07:00:00.000 Boiler 1 drum level high 2 alarm, new",
+  ]
+}
+
+test "on a narrow one they're cut in the middle, and every tile still shows" {
+  var screen = Screen.of_twelve((80, 24))
+  lines = screen.lines()
+  expect lines[0].ends_with("07:00:00.000 Boiler 1 …evel low = Boiler 1 …vel high")
+  expect lines[2] == "▐ Boiler 1…evel low Boiler 1…vel high Pump 0 Pump 1"
+  expect lines[16..18] == [
+    "★ =1 07:00:00.000 Boiler 1 d…level low 2 alarm, new",
+    "★ =1 07:00:00.000 Boiler 1 d…evel high 2 alarm, new",
+  ]
+}
+
 test "the warning of doubt pushes no tile off the screen" {
   // This is just tall enough for both rows of tiles.
   var screen = Screen.new((79, 17))
