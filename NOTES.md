@@ -8,9 +8,6 @@
   measured. So if the sensors are 30 s behind, a fault that shows within 30 s of the last acknowledgment
   joins the old sequence, and a dark tile keeps the first-fault mark. Going by arrival would instead
   split one upset in two when a link is slow.
-- **Should the screen make room for long tile names?** The list shows 18 characters, and a tile as few
-  as 15, however wide the terminal is. So names that differ only after that look alike there. The
-  banner and a saved sequence have them whole.
 - **Should unread input hold an alarm back past the stale time?** Here it doesn't, since a late alarm
   is worse than a false one. So a blip raises an alarm if the panel takes longer than both the stale
   time and the rest of the delay to reach its next reading, in a backlog or while it's suspended.
@@ -67,3 +64,6 @@
 - Readings are kept for at least an hour, and for good around a crossing or a recovery that's still
   remembered. A reading that arrives later than that is judged among those that are left, so a blip
   can seem to last, a repeat can cast doubt, and an alarm is saved without the other sensors' readings.
+- Tiles are widened for all of the names or for none, and only if that leaves six rows for the selected
+  tile's rule and the list. Names that differ only in the middle may look alike where they're cut.
+- Tied names share the banner, and any that there's no room for are left out of it.

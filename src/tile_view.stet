@@ -2,12 +2,16 @@
 import extra/tui { Frame, Style }
 import ./clocks { Now }
 import ./latch { Lamp }
+import ./names
 import ./panel { Tile }
 import ./sensor { Sensor }
 import ./wording
 
 pub const min_width = 19
 pub const height = 3
+
+// The columns of a tile that its text can't have.
+pub const margins = 3
 
 // What a tile's part in the first fault is.
 pub type Mark = unmarked | first | tied
@@ -55,7 +59,11 @@ pub fn draw(edit frame: Frame, tile: Tile, sensor: Sensor, look: Look, now: Now)
   }
 
   stale_badge = if sensor.is_stale(now) { "STALE" } else { "" }
-  put_row(edit frame, 0, tile.name, Style { ..style, bold: true })
+  put_row(edit frame, 0, names.shorten(tile.name, frame.columns - margins), Style {
+    ..style,
+    bold: true,
+  })
+
   put_row(edit frame, 1, value, style, stale_badge, stale_style)
 
   status = wording.status(tile.latch, sensor, now)
@@ -84,6 +92,6 @@ fn put_row(
   badge_style: Style = Style {},
 ) {
   badge_column = frame.columns - tui.display_width(badge_text)
-  frame.put(2, row, tui.truncate(text, max(badge_column - 3, 0)), style)
+  frame.put(2, row, tui.truncate(text, max(badge_column - margins, 0)), style)
   frame.put(badge_column, row, badge_text, badge_style)
 }

@@ -3,6 +3,8 @@ import extra/term_ui as ui
 import extra/tui { Style }
 import ./app { App, Question }
 import ./clocks { Now }
+import ./names
+import ./panel { Panel }
 import ./sequence { Sequence }
 import ./sequence_view
 import ./tile_view { Look, Mark }
@@ -26,17 +28,22 @@ const min_rows_below = 6
 // `if ui.is_pressed(…)` or `if ui.every(…)`.
 pub fn show(edit app: App, now: Now) {
   sequence = app.panel.sequence()
-  sequence_view.banner(app, sequence, now)
+  ui.with_size(height: :fit, (columns, _) => sequence_view.banner(app, sequence, columns, now))
   totals(app, now)
-  doubt = wording.doubt_warning(app.panel)
+  has_doubt_warning = wording.doubt_warning(app.panel) is not none
   ui.with_size((columns, rows) => {
     // That warning comes and goes with each backfill, so its row is the list's and not the tiles'.
-    tile_grid(edit app, sequence, columns, if doubt is none { rows } else { rows + 1 }, now)
-    selected_rule(app)
-    sequence_view.listing(app, sequence)
+    tile_grid(edit app, sequence, columns, if has_doubt_warning { rows + 1 } else { rows }, now)
+    selected_rule(app, columns)
+    sequence_view.listing(app, sequence, columns)
   })
 
-  if doubt is some(warning) { ui.label(warning, style: warning_style) }
+  ui.with_size(height: :fit, (columns, _) => {
+    if wording.doubt_warning(app.panel, columns) is some(warning) {
+      ui.label(warning, style: warning_style)
+    }
+  })
+
   for warning in app.warnings() { ui.label(warning, style: warning_style) }
   notice(edit app)
   if app.question is some(question) { ask(edit app, question) } else { shortcuts(edit app, now) }
@@ -87,10 +94,20 @@ fn ask(edit app: App, question: Question) {
   })
 }
 
+// The tiles are wide enough for their whole names, if they all still fit in `max_rows` rows of
+// tiles.
+fn tiles_per_row(panel: Panel, columns: Size, max_rows: Size) -> ui.GridColumns {
+  most = min(columns / (tile_view.min_width + 1), panel.tiles.size)
+
+  // The grid keeps a column for its scroll bar.
+  widened = min(most, (columns - 1) / (names.max_width(panel) + tile_view.margins))
+  (if widened * max_rows >= panel.tiles.size { widened } else { most }).clamp(1, 1 << 16)
+}
+
 fn tile_grid(edit app: App, sequence: Sequence, columns: Size, rows: Size, now: Now) {
-  per_row = min(columns / (tile_view.min_width + 1), app.panel.tiles.size).clamp(1, 1 << 16)
-  shown_rows =
-    min(app.panel.tiles.size.ceil_div(per_row), max((rows - min_rows_below) / tile_rows, 1))
+  max_rows = max((rows - min_rows_below) / tile_rows, 1)
+  per_row = tiles_per_row(app.panel, columns, max_rows)
+  shown_rows = min(app.panel.tiles.size.ceil_div(per_row), max_rows)
   height: ui.Length = :fixed(shown_rows * tile_rows)
   is_flash_on = ui.elapsed() / flash_time % 2 == 0
   app.selected = ui.grid(
@@ -122,11 +139,12 @@ fn mark_of(sequence: Sequence, tile: Size) -> Mark {
   if first_tiles.size > 1 { :tied } else { :first }
 }
 
-fn selected_rule(app: App) {
+fn selected_rule(app: App, columns: Size) {
   tile = app.panel.tiles[app.selected]
   spec = app.panel.sensor_of(tile).spec
   rule = wording.rule(tile.latch.limit, spec.unit)
-  ui.label(" {tile.name}: {rule}, stale after {spec.stale_after}", style: Style { dim: true })
+  text = names.in_line(" ", tile.name, ": {rule}, stale after {spec.stale_after}", columns)
+  ui.label(text, style: Style { dim: true })
 }
 
 // These count every tile, including any that have scrolled out of sight.

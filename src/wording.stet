@@ -4,6 +4,7 @@ must only panic explicitly
 import ./clocks { Now }
 import ./latch { Latch }
 import ./limit { Limit, Value }
+import ./names
 import ./panel { Panel }
 import ./sensor { Sensor }
 
@@ -81,11 +82,16 @@ pub proof fn crossed_is_never_normal(panel: Panel, now: Now) {
 }
 
 // Returns none unless a tile without a lasting alarm is in doubt.
-pub fn doubt_warning(panel: Panel) -> Text? {
-  names = panel.names_in_doubt()
-  name = try names.first()
-  count = names.size.with_noun("tile", "tiles")
-  "{count} in doubt: {name} (a late or misdated reading is beyond its limit)"
+pub fn doubt_warning(panel: Panel, width: Int = Int.max_value()) -> Text? {
+  in_doubt = panel.names_in_doubt()
+  name = try in_doubt.first()
+  count = in_doubt.size.with_noun("tile", "tiles")
+  names.in_line(
+    "{count} in doubt: ",
+    name,
+    " (a late or misdated reading is beyond its limit)",
+    width,
+  )
 }
 
 pub fn rule(limit: Limit, unit: Str) -> Text {
