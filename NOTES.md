@@ -4,13 +4,6 @@
 - **Is a refused line that comes again a repeat?** Here it isn't, since the panel keeps no refused
   readings, and a sensor whose clock is stuck may really send the same line twice. So it's counted
   again, and starts or ends doubt as it did the first time.
-- **Does a new sequence go by when a crossing was measured, or when it arrived?** Here it's when it was
-  measured. So if the sensors are 30 s behind, a fault that shows within 30 s of the last acknowledgment
-  joins the old sequence, and a dark tile keeps the first-fault mark. Going by arrival would instead
-  split one upset in two when a link is slow.
-- **Should unread input hold an alarm back past the stale time?** Here it doesn't, since a late alarm
-  is worse than a false one. So a blip raises an alarm if the panel takes longer than both the stale
-  time and the rest of the delay to reach its next reading, in a backlog or while it's suspended.
 
 ## Rules that must always hold
 1. An alarm stays visible until it has both cleared and been acknowledged.
@@ -33,6 +26,12 @@
   or can't be read has none.
 - Once a sensor has been silent for its stale time, its alarm waits only for the rest of the delay,
   and not for the extra second or a backlog.
+- Unread input holds no alarm back past the stale time. So a blip raises an alarm if the panel takes
+  longer than both the stale time and the rest of the delay to reach its next reading, in a backlog or
+  while it's suspended.
+- A new sequence goes by when a crossing was measured, and not when it arrived. So if the sensors are
+  30 s behind, a fault that shows within 30 s of the last acknowledgment joins the old sequence, and a
+  dark tile keeps the first-fault mark.
 - A new sequence begins with the first crossing after every alarm has cleared and been acknowledged,
   or when the operator asks for one. So an unrelated alarm that nobody acknowledged keeps the
   first-fault mark, however old it is. Acknowledging never drops an alarm from the sequence, even if
