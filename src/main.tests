@@ -1,4 +1,5 @@
 // These tests run the real main on a simulated machine, so waiting takes no time.
+import sim
 import extra/tui
 import server/scenarios {
   HostProcess, becomes_true, move_clock, read_file, run_command, start_command, wait, write_file,
@@ -323,6 +324,18 @@ fn first_lasting_crossing(reports: [Report], delay: Seconds) -> Int {
   start
 }
 
+// A stale sensor's tile trips as its delay ends, and doesn't wait for a reading that's unread. So a
+// blip that ends just then is a race, which a few milliseconds can decide.
+fn has_photo_finish(reports: [Report], delay: Seconds, stale: Span) -> Bool {
+  reports
+    .chunks_by(report => report.is_low)
+    .any(
+      run => run[0].is_low
+        and run.sum(report => report.gap) == delay
+        and run[run.size - 1].gap * 1s >= stale.length
+    )
+}
+
 test "however seldom a sensor reports, its alarm is on time and its blips raise none" (
   reports: Reports,
   delay: Seconds,
@@ -332,6 +345,8 @@ test "however seldom a sensor reports, its alarm is on time and its blips raise 
 ) with scenarios {
   set_time_limit(120s)
   scenarios.run(main, autostart: false, () => {
+    if has_photo_finish(reports, delay, stale) { sim.set_max_delay(0ms) }
+
     var levels = Map<Int, Int>(), next = 0
     for report in reports {
       levels[next] = if report.is_low { 20 } else { 50 }
