@@ -25,7 +25,7 @@
   next reading. A pipe has a backlog while its writer keeps it full or nearly so. Input that has ended
   or can't be read has none.
 - Once a sensor has been silent for its stale time, its alarm waits only for the rest of the delay,
-  and not for the extra second or a backlog.
+  and not for the extra second or a backlog. So its blip of just the delay's length may raise one.
 - Unread input holds no alarm back past the stale time. So a blip raises an alarm if the panel takes
   longer than both the stale time and the rest of the delay to reach its next reading, in a backlog or
   while it's suspended.
@@ -46,8 +46,9 @@
 - A late or resent reading from the time of an earlier alarm doesn't raise that alarm again, however
   old it is. One that shows that it began earlier does, if the panel has since forgotten the alarm.
 - A reading that repeats an earlier one's time and value is ignored, and never puts off an alarm. But
-  a value that comes back with the newest reading's time counts, as in 20, 50, 20. Different values with
-  the same time count in the order that they arrive, but don't put off the end of a delay that's running.
+  a value that comes back with the newest reading's time counts, as in 20, 50, 20. Different values
+  with the same time count in the order that they arrive, but don't put off the end of a delay that's
+  running.
 - An alarm resumes at once, without its delay. While it lasts it has its old place in the sequence, and
   so may have the first-fault mark. If a new sequence left it out, it stays out.
 - Times are compared to the microsecond. A tile that late readings trip twice with one time has two
