@@ -1,9 +1,11 @@
 # Notes
 
 ## Open questions about the spec
-- **Is a refused line that comes again a repeat?** Here it isn't, since the panel keeps no refused
-  readings, and a sensor whose clock is stuck may really send the same line twice. So it's counted
-  again, and starts or ends doubt as it did the first time.
+- **Does a sensor keep its readings when its unit is edited?** Here it does, since a sensor goes by its
+  name, and the edit may only mend a spelling. So its new tiles judge a newest reading that may have
+  been measured in the old unit.
+- **Does an edited tile judge a late reading that's dated before the edit's newest reading?** Here it
+  doesn't, since the panel can't tell one from an old line that's resent. It only casts doubt.
 
 ## Rules that must always hold
 1. An alarm stays visible until it has both cleared and been acknowledged.
@@ -16,6 +18,11 @@
 7. A tile never says `normal` while the last reading to arrive from its sensor, repeats aside, is
    beyond its limit.
 8. Readings that aren't late never give a tile two alarms with one crossing time.
+9. With a logbook, a restart with the same tiles loses no alarm or acknowledgment, and raises no alarm a
+   second time, apart from a kill's last two seconds.
+10. With a logbook, no alarm leaves the list unless its sequence has been saved, or is kept until it can
+    be.
+11. The panel changes or removes only its own logbook files, and never a saved sequence.
 
 ## Other rules
 - A value holds until the next reading, so a sensor that crosses its limit and then dies raises its
@@ -38,8 +45,10 @@
   the sensors' clocks are ahead of the panel's.
 - A reading is refused if it's ahead of the panel's clock by more than the sensor's stale time, or is
   dated before 2010. It raises no alarm, and doesn't keep the tile from going stale.
-- The panel remembers nothing across a restart. A file of readings is read again from its start, so
-  its alarms come back unacknowledged. Those from a pipe are lost.
+- A refused line that comes again isn't a repeat. It's counted again, and starts or ends doubt as it
+  did the first time.
+- Without a logbook, the panel remembers nothing across a restart. A file of readings is read again
+  from its start, so its alarms come back unacknowledged. Those from a pipe are lost.
 - A reading that arrives after a newer one from the same sensor can raise an alarm, move a crossing
   earlier or restart a delay. It never clears an alarm, withdraws one or moves its crossing later.
   Its alarm appears a second after it arrives, so that a run of late readings is judged as a whole.
@@ -67,3 +76,21 @@
 - Tiles are widened for all of the names or for none, and only if that leaves six rows for the selected
   tile's rule and the list. Names that differ only in the middle may look alike where they're cut.
 - Tied names share the banner, and any that there's no room for are left out of it.
+
+With a logbook:
+- Time spent stopped goes by the panel's date, and counts as none if that has been set back.
+- Late readings that were still waiting to be judged wait their second again after a restart.
+- The counts of skipped lines, and of readings with no tile, start again at each restart.
+- A file that's been replaced by a copy of all that had been read is read on. A run on a pipe leaves the
+  place in the file as it was.
+- A sequence also saves itself when a lagging recovery, or an edit of PANEL, shows that a new one has
+  begun. An alarm that was saved isn't saved again just because it resumed and cleared.
+- A sequence that had to wait is saved with the name and the contents that it had when it ended. The
+  panel still refuses to start while the folder for saves can't be made.
+- Editing a tile's limit, recovery or delay restarts a delay that's running, from the newest reading.
+  A sensor that no tile watched has no newest reading, and one that loses its last tile loses its
+  readings.
+- The foot also says `NOT LOGGED` while the disk is too slow to keep within two seconds.
+- The logbook's folder is made only at the start. If it goes missing, the foot says `NOT LOGGED` until
+  it's back.
+- If the last write fails as the panel quits, it says so on standard error. Its exit code is the same.
