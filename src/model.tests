@@ -469,3 +469,34 @@ test "nor does any run of four readings with few times among them" {
     check_disorder(events, [delay; 3], 0s)
   }
 }
+
+// A restart puts off the end of a delay, and the judging of late readings. With time for those
+// after each batch of events, a panel that's restarted has to match one that never stopped.
+test "restarts change no alarm, acknowledgment, doubt or reading" (
+  batches: List<(List<Event>, Bool)>,
+  delays: Delays,
+) {
+  var steady = Plant.new(delays), restarted = Plant.new(delays)
+  for (events, waits) in batches {
+    for event in events {
+      steady.apply(event)
+      restarted.apply(event)
+    }
+
+    restarted.panel = Panel.restored(restarted.panel.saved(restarted.now()), restarted.now())
+    is_idle = steady.panel.saved(steady.now()).sensors.all(sensor => sensor.unsettled.is_empty())
+      and steady.panel.tiles.all(tile => tile.latch.condition is not :delaying(_))
+
+    if waits or not is_idle {
+      for _ in 0..2 {
+        steady.wait(12s)
+        restarted.wait(12s)
+      }
+    }
+
+    expect restarted.panel.saved(restarted.now()) == steady.panel.saved(steady.now())
+    expect restarted.panel.sensors.map(
+      sensor => (sensor.newest, sensor.samples, sensor.out_of_step)
+    ) == steady.panel.sensors.map(sensor => (sensor.newest, sensor.samples, sensor.out_of_step))
+  }
+}

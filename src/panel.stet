@@ -1,10 +1,10 @@
 // The whole panel, which passes each reading to its tiles. It knows nothing about the screen.
 import ./clocks { Now }
 import ./latch { Alarm, Latch }
-import ./layout { Layout }
+import ./layout { Layout, TileSpec }
 import ./limit { Sample }
 import ./reading { Reading }
-import ./sensor { Sensor, WrongDate }
+import ./sensor { SavedSensor, Sensor, WrongDate }
 import ./sequence { Entry, Sequence, begins_upset }
 
 // How long a tile waits after its delay, for a reading that's on its way.
@@ -75,6 +75,55 @@ pub fn Panel.new(layout: Layout) -> Panel {
       name: spec.name,
       sensor: spec.sensor,
       latch: Latch.new(spec.limit),
+    }),
+  }
+}
+
+// What a restart keeps of the panel, as it was at `date`. The lists are in the layout's order.
+pub data SavedPanel {
+  date: Moment,
+  layout: Layout,
+  sensors: List<SavedSensor>,
+  latches: List<Latch>,
+} where sensors.size == layout.sensors.size, latches.size == layout.tiles.size
+
+pub fn Panel.saved(self, now: Now) -> SavedPanel {
+  SavedPanel {
+    date: now.date,
+    layout: Layout {
+      sensors: @sensors.map(sensor => sensor.spec),
+      tiles: @tiles.map(tile => TileSpec {
+        name: tile.name,
+        sensor: tile.sensor,
+        limit: tile.latch.limit,
+      }),
+    },
+    sensors: @sensors.map(sensor => sensor.saved(now)),
+    latches: @tiles.map(tile => tile.latch),
+  }
+}
+
+// Time spent stopped counts toward going stale, but runs no delay out.
+pub fn Panel.restored(saved: SavedPanel, now: Now) -> Panel {
+  require every i, spec in saved.layout.tiles {
+    if saved.sensors[spec.sensor].newest is some(newest)
+        and saved.latches[i].limit.is_crossed_by(newest.value) {
+      saved.latches[i].condition is not :normal
+    }
+  }
+
+  layout = saved.layout
+  time_stopped = max(now.date - saved.date, 0s)
+  Panel {
+    sensors: List.filled_by(
+      layout.sensors.size,
+      i => Sensor.restored(layout.sensors[i], saved.sensors[i], time_stopped, now),
+    ),
+    tiles: List.filled_by(layout.tiles.size, i => Tile {
+      name: layout.tiles[i].name,
+      sensor: layout.tiles[i].sensor,
+      latch: saved.latches[i],
+      quiet_since: now.monotonic,
     }),
   }
 }
@@ -223,7 +272,7 @@ pub fn Panel.catch_up(edit self, time: MonotonicTime) {
 // this crossing's delay.
 spec fn is_overdue(crossing: Sample, delay: Duration, sensor: Sensor, now: Now) -> Bool {
   newest = sensor.newest else return false
-  silence = now.monotonic - newest.received
+  silence = now.monotonic - max(newest.received, sensor.listening_since)
   silence > sensor.spec.stale_after and newest.sample.at + silence - crossing.at >= delay
 }
 

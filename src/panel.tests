@@ -525,3 +525,62 @@ fn nth_order(count: Int, number: Int) -> List<Int> {
 
   order
 }
+
+// Stops the panel at one second, and starts it at another, on a machine that has just booted.
+fn Panel.restart(edit self, stopped: Int, started: Int) {
+  self = Panel.restored(@saved(clocks_at(stopped)), since_boot(started, 0s))
+}
+
+fn since_boot(booted: Int, time: Duration) -> Now {
+  Now { date: second(booted) + time, monotonic: monotonic(1000) + time }
+}
+
+test "time spent stopped counts toward going stale, but runs no delay out" {
+  var panel = new_panel()
+  panel.give("level", 0, 20.0)
+  panel.restart(2, 70)
+  expect panel.sensors[1].is_stale(since_boot(70, 0s))
+  for time in [0s, 4s - 1us, 4s] {
+    now = since_boot(70, time)
+    panel.catch_up(now.monotonic)
+    panel.advance(now)
+    expect panel.tiles[1].latch.is_tripped() == (time == 4s)
+  }
+
+  expect panel.sequence().crossing_times() == [second(0)]
+}
+
+test "after a restart, a backlog holds an alarm back for the whole stale time" {
+  var panel = new_panel()
+  panel.give("level", 0, 20.0)
+  panel.restart(2, 70)
+  panel.advance(since_boot(70, 10s))
+  expect panel.is_dark()
+  panel.advance(since_boot(70, 10s + 1us))
+  expect panel.lamps()[1] == :flashing
+}
+
+test "a sensor whose clock is ahead goes stale on time across a restart" {
+  var panel = new_panel()
+  panel.give("level", 8, 50.0, lag: -8)
+  panel.restart(3, 7)
+  expect not panel.sensors[1].is_stale(since_boot(7, 3s))
+  expect panel.sensors[1].is_stale(since_boot(7, 3s + 1us))
+}
+
+test "a stale sensor isn't fresh again because the clock was set back while stopped" {
+  var panel = new_panel()
+  panel.give("level", 0, 50.0)
+  panel.restart(30, 5)
+  expect panel.sensors[1].is_stale(since_boot(5, 0s))
+}
+
+test "a late reading that was waiting to be judged is judged after a restart" {
+  var panel = new_panel()
+  panel.give("flame", 5, 1.0)
+  panel.give("flame", 3, 0.0, lag: 2)
+  panel.restart(5, 70)
+  expect panel.names_in_doubt() == ["Flame out"]
+  panel.advance(since_boot(70, 1s))
+  expect panel.lamps()[3] == :passed
+}

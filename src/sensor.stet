@@ -31,6 +31,8 @@ pub type Sensor {
   pub readonly out_of_step: Value? = none,
   unsettled: List<Delivery> = [],
   trim_at_size: Int = min_trim_size,
+  // When the panel was restarted. It can't tell that the sensor was silent before then.
+  pub readonly listening_since: MonotonicTime = MonotonicTime.distant_past(),
 }
   // Tiles are given only these readings, so no alarm is dated by a clock that wasn't set.
   claim if @newest is some(newest) { newest.sample.at >= earliest_date }
@@ -50,6 +52,50 @@ pub table WrongDate | words: Str {
 }
 
 pub fn Sensor.new(take spec: SensorSpec) -> Sensor { Sensor { spec } }
+
+// What a restart keeps of a sensor. The monotonic clock starts afresh, so in place of the time at
+// which the newest reading arrived, this has the `silence` since then.
+pub data SavedSensor {
+  samples: List<Sample> = [],
+  newest: Sample? = none,
+  silence: Duration = 0s,
+  out_of_step: Value? = none,
+  unsettled: List<Sample> = [],
+  trim_at_size: Int = min_trim_size,
+}
+
+pub fn Sensor.saved(self, now: Now) -> SavedSensor {
+  SavedSensor {
+    samples: @samples,
+    newest: @newest?.sample,
+    silence: @newest.map(newest => newest.time_since(now)) else 0s,
+    out_of_step: @out_of_step,
+    unsettled: @unsettled.map(late => late.sample),
+    trim_at_size: @trim_at_size,
+  }
+}
+
+pub fn Sensor.restored(
+  take spec: SensorSpec,
+  saved: SavedSensor,
+  time_stopped: Duration,
+  now: Now,
+) -> Sensor {
+  require if saved.newest is some(newest) { newest.at >= earliest_date }
+  require every sample in saved.samples { sample.at >= earliest_date }
+
+  received = now.monotonic - (saved.silence + time_stopped)
+  Sensor {
+    spec,
+    newest: saved.newest.map(sample => Delivery { sample, received }),
+    samples: saved.samples,
+    out_of_step: saved.out_of_step,
+    // The rest of a run of late readings may be waiting to be read.
+    unsettled: saved.unsettled.map(sample => Delivery { sample, received: now.monotonic }),
+    trim_at_size: saved.trim_at_size,
+    listening_since: now.monotonic,
+  }
+}
 
 pub spec fn Sensor.refuses(self, sample: Sample, now: Now) -> Bool {
   sample.at - now.date > @spec.stale_after or sample.at < earliest_date
@@ -190,7 +236,7 @@ pub fn Sensor.is_stale(self, now: Now) -> Bool {
 // now. Old readings that are still arriving, as from a backlog, are stale but not silent.
 pub fn Sensor.silent_until(self, now: Now) -> Moment? {
   newest = try @newest
-  silence = newest.time_since(now)
+  silence = now.monotonic - max(newest.received, @listening_since)
   if silence > @spec.stale_after { newest.sample.at + silence } else { none }
 }
 
