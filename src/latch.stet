@@ -75,6 +75,8 @@ pub type Latch {
   last_crossed_at: Moment? = none,
   // The last alarm can still resume once it has been dropped from `cleared`, so it's kept here.
   forgotten: Alarm? = none,
+  // The time of the sensor's newest reading when the tile was added or its limit was edited.
+  judged_from: Moment? = none,
 }
   // An alarm has a recovery exactly when it has cleared.
   claim if @condition is :tripped(alarm) { alarm.recovery is none }
@@ -95,6 +97,14 @@ pub type Latch {
   }
 
 pub fn Latch.new(limit: Limit) -> Latch { Latch { limit } }
+
+// Returns a latch with the same alarms, which judges by this limit from the newest reading on.
+pub fn Latch.with_limit(self, limit: Limit, newest: Sample?) -> Latch {
+  condition: Condition = if @is_tripped() { @condition } else { :normal }
+  var latch = Latch { ..self, limit, condition, judged_from: newest?.at }
+  if newest is some(sample) { latch.read(sample) }
+  latch
+}
 
 pub fn Latch.is_tripped(self) -> Bool { @condition is :tripped(_) }
 
@@ -321,7 +331,11 @@ pub fn Latch.read_late(edit self, samples: [Sample], index: Size) -> Size {
   late = samples[index]
   if not @limit.is_crossed_by(late.value) or @was_tripped_at(late.at) { return 1 }
 
-  replayed = replay_excursion(@limit, samples, index)
+  judged_from = @judged_from else samples[0].at
+  if late.at < judged_from { return 1 }
+
+  start = samples[..index].partition_point(sample => sample.at < judged_from)
+  replayed = replay_excursion(@limit, samples[start..], index - start)
   match replayed.condition {
     :normal => if replayed.cleared.first() is some(found) { @add_cleared(found) }
     :delaying(crossing) | :tripped(Alarm { crossing, .. }) => {

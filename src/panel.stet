@@ -79,6 +79,17 @@ pub fn Panel.new(layout: Layout) -> Panel {
   }
 }
 
+pub fn Panel.layout(self) -> Layout {
+  Layout {
+    sensors: @sensors.map(sensor => sensor.spec),
+    tiles: @tiles.map(tile => TileSpec {
+      name: tile.name,
+      sensor: tile.sensor,
+      limit: tile.latch.limit,
+    }),
+  }
+}
+
 // What a restart keeps of the panel, as it was at `date`. The lists are in the layout's order.
 pub data SavedPanel {
   date: Moment,
@@ -90,14 +101,7 @@ pub data SavedPanel {
 pub fn Panel.saved(self, now: Now) -> SavedPanel {
   SavedPanel {
     date: now.date,
-    layout: Layout {
-      sensors: @sensors.map(sensor => sensor.spec),
-      tiles: @tiles.map(tile => TileSpec {
-        name: tile.name,
-        sensor: tile.sensor,
-        limit: tile.latch.limit,
-      }),
-    },
+    layout: @layout(),
     sensors: @sensors.map(sensor => sensor.saved(now)),
     latches: @tiles.map(tile => tile.latch),
   }
