@@ -1,5 +1,6 @@
 // What one tile remembers: whether its limit is crossed, and each alarm that it has raised. It goes
 // by measurement time alone, so a backlog of readings gives the same alarms as a live feed.
+import bytes { Bytes }
 import ./limit { Limit, Sample }
 import ./spans { Spans }
 
@@ -95,6 +96,8 @@ pub type Latch {
   claim every method except [read] {
     if (old self).is_tripped() { @is_tripped() }
   }
+
+pub Latch is Bytes
 
 pub fn Latch.new(limit: Limit) -> Latch { Latch { limit } }
 

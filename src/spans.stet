@@ -1,9 +1,12 @@
 // A set of stretches of time, each of which includes its two ends.
+import bytes { Bytes }
 
 data Span { start: Moment, end: Moment }
 
 // They're in order, and any that touch are joined.
 pub type Spans { list: List<Span> = [] }
+
+pub Spans is Bytes
 
 pub fn Spans.new() -> Spans { Spans {} }
 

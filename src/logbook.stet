@@ -1,0 +1,113 @@
+// Keeps all that a restart needs in a journal. Its first record has all of it, and each later one
+// has what has changed, since the kept readings are too many to write every time.
+import bytes { Bytes }
+import io
+import ./journal { Damaged, Journal }
+import ./latch { Latch }
+import ./layout { Layout }
+import ./panel { SavedPanel }
+import ./sensor { SavedSensor }
+
+// The journal is rewritten once its changes outweigh its first record, and are more than this.
+const min_rewrite_size = 1 << 20
+
+pub data Contents { panel: SavedPanel }
+
+pub Contents is Bytes { is_saved = true }
+
+fn Contents.empty() -> Contents {
+  Contents {
+    panel: SavedPanel { date: Moment.epoch(), layout: Layout {}, sensors: [], latches: [] },
+  }
+}
+
+// It's between two contents with the same layout. It has only the latches that have changed.
+data Change { date: Moment, sensors: List<SensorChange>, latches: List<(Size, Latch)> }
+
+Change is Bytes { is_saved = true }
+
+// The first `kept` of the sensor's readings are as they were, and `rest` has only the others.
+data SensorChange { kept: Size, rest: SavedSensor }
+
+fn SensorChange.between(before: SavedSensor, after: SavedSensor) -> SensorChange {
+  most = min(before.samples.size, after.samples.size)
+  var kept = 0
+  while kept < most and before.samples[kept] == after.samples[kept] { kept += 1 }
+  SensorChange { kept, rest: SavedSensor { ..after, samples: copy after.samples[kept..] } }
+}
+
+fn Change.between(before: Contents, after: Contents) -> Change {
+  var latches = List<(Size, Latch)>()
+  for position, latch in after.panel.latches {
+    if latch != before.panel.latches[position] { latches.push((position, latch)) }
+  }
+
+  Change {
+    date: after.panel.date,
+    sensors: List.filled_by(
+      after.panel.sensors.size,
+      i => SensorChange.between(before.panel.sensors[i], after.panel.sensors[i]),
+    ),
+    latches,
+  }
+}
+
+fn Contents.apply(edit self, change: Change) {
+  if change.sensors.size != @panel.sensors.size { fail Damaged {} }
+  for position, SensorChange { kept, rest } in change.sensors {
+    edit sensor = @panel.sensors[position]
+    if kept > sensor.samples.size { fail Damaged {} }
+    var samples = replace(edit sensor.samples, [])
+    samples.truncate(kept)
+    samples.extend(rest.samples)
+    sensor = SavedSensor { ..rest, samples }
+  }
+
+  for (position, latch) in change.latches {
+    if position >= @panel.latches.size { fail Damaged {} }
+    @panel.latches[position] = latch
+  }
+
+  @panel.date = change.date
+}
+
+fn replay(records: [List<u8>]) -> Contents {
+  first = records.first() else return Contents.empty()
+  var contents = bytes.try_decode<Contents>(first) else fail Damaged {}
+  for record in records[1..] {
+    contents.apply(bytes.try_decode<Change>(record) else fail Damaged {})
+  }
+
+  contents
+}
+
+// `contents` is what was last read or written, and `room` is how many more bytes of changes may
+// follow it.
+pub type Logbook { journal: Journal, pub readonly contents: Contents, room: Int = 0 }
+
+// Locks the logbook and reads it. It changes nothing, except to make a folder that's missing.
+pub fn Logbook.open(folder: Path) -> Logbook {
+  io.make_folders(folder)
+  journal = Journal.open(folder)
+  contents = replay(journal.read())
+  Logbook { journal, contents }
+}
+
+// Once this has returned, a restart finds these contents.
+pub fn Logbook.write(edit self, take contents: Contents) {
+  if not @add_change_to(contents) {
+    record = bytes.encode(contents)
+    @journal.rewrite(record)
+    @room = max(record.size, min_rewrite_size)
+  }
+
+  @contents = contents
+}
+
+// Returns false if the contents have to be written whole.
+fn Logbook.add_change_to(edit self, contents: Contents) -> Bool {
+  if contents.panel.layout != @contents.panel.layout { return false }
+  record = bytes.encode(Change.between(@contents, contents))
+  @room -= record.size
+  @room >= 0 and @journal.append(record)
+}

@@ -1,0 +1,75 @@
+import system { FakeDisk }
+import ./helpers { clocks_at, monotonic, sample, small_layout }
+import ./model { Delays, Event, Plant }
+import ./panel { Panel }
+import ./reading { Reading }
+
+with Fs, Disk, FileInfo, FileControl = FakeDisk.new()
+
+const file = "book/{journal.file_name}"
+
+fn contents_of(panel: Panel, now: Int) -> Contents {
+  Contents { panel: panel.saved(clocks_at(now)) }
+}
+
+fn Logbook.read_back(self) -> Contents { replay(@journal.read()) }
+
+test "a logbook reads back as what was last written" (batches: List<List<Event>>, delays: Delays) {
+  var plant = Plant.new(delays), logbook = Logbook.open("book")
+  for events in batches {
+    for event in events { plant.apply(event) }
+    contents = Contents { panel: plant.panel.saved(plant.now()) }
+    logbook.write(contents)
+    expect logbook.read_back() == contents
+  }
+}
+
+test "opening a logbook makes its folder, and writes no file" {
+  expect Logbook.open("a/book").contents == Contents.empty()
+  expect io.list_names("a/book").is_empty()
+}
+
+test "a record that isn't the panel's is damage" {
+  var logbook = Logbook.open("book")
+  if each(true, false) {
+    logbook.journal.rewrite("something else")
+  } else {
+    logbook.write(Contents.empty())
+    expect logbook.journal.append("something else")
+  }
+
+  _ = take logbook
+  expect Logbook.open("book") fails Damaged {}
+}
+
+test "a write that follows a failed one makes up for it" {
+  var panel = Panel.new(small_layout()), logbook = Logbook.open("book")
+  logbook.write(contents_of(panel, 0))
+  _ = panel.read(Reading { sensor: "flame", sample: sample(1, 0.0) }, clocks_at(1), monotonic(1))
+  Fs.failing_changes = [each(0..3)]
+  expect logbook.write(contents_of(panel, 1)) fails io.Error { .. }
+  logbook.write(contents_of(panel, 2))
+  _ = take logbook
+  Disk.restart(each(0..4))
+  expect Logbook.open("book").contents == contents_of(panel, 2)
+}
+
+// The script test/logbook.py has the ticket's 48 sensors.
+test "over hours of readings it stays small, is seldom rewritten, and keeps up with trimming" {
+  var panel = Panel.new(small_layout()), logbook = Logbook.open("book"), size = 0, rewrites = 0
+  for now in 0..36_000 {
+    for (sensor, value) in [("pressure", 5.0), ("level", 50.0), ("flame", 1.0)] {
+      _ = panel.read(Reading { sensor, sample: sample(now, value) }, clocks_at(now), monotonic(now))
+    }
+
+    panel.advance(clocks_at(now))
+    if now % 100 != 0 { continue }
+    logbook.write(contents_of(panel, now))
+    if now % 3000 == 0 { expect logbook.read_back() == contents_of(panel, now) }
+    if Fs.files[file].size < size { rewrites += 1 }
+    size = Fs.files[file].size
+    expect size < 1_500_000
+  }
+
+  expect 1 <= rewrites <= 5
+}
