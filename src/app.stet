@@ -2,7 +2,9 @@
 import io
 import zone { Zone }
 import ./clocks { Now }
+import ./edits
 import ./feed { News }
+import ./logbook { Contents }
 import ./panel { Panel }
 import ./reading
 import ./report
@@ -14,6 +16,8 @@ pub type App {
   // The answer to the last key, which is shown for a while.
   pub notice: Text? = none,
   pub question: Question? = none,
+  // Why the logbook is behind, until it has caught up.
+  pub log_trouble: Text? = none,
   save_folder: Path,
   // Why the last save failed. Unlike a notice, it stays until a save succeeds.
   save_trouble: Text? = none,
@@ -27,6 +31,7 @@ pub type App {
 // What the operator is asked before a key that loses something.
 pub table Question | prompt: Str {
   quit             | "Quit, though there are alarms on the panel?"
+  quit_unlogged    | "Quit, though the logbook is behind?"
   new_sequence     | "Forget this sequence and start a new one?"
 }
 
@@ -43,6 +48,14 @@ fn Skipped.add(edit self, latest: Str) {
 
 pub fn App.new(take panel: Panel, take zone: Zone, take save_folder: Path) -> App {
   App { panel, zone, save_folder }
+}
+
+// Returns all that a restart needs.
+pub fn App.contents(self, now: Now) -> Contents { Contents { panel: @panel.saved(now) } }
+
+// Carries on from an earlier run, whose tiles may have been different.
+pub fn App.resume(edit self, contents: Contents, now: Now) {
+  @panel = Panel.restored(edits.carry_over(contents.panel, @panel.layout()), now)
 }
 
 pub fn App.receive(edit self, news: News, now: Now) {
@@ -86,7 +99,10 @@ fn App.feed_warnings(self) -> List<Text> {
 }
 
 pub fn App.warnings(self) -> List<Text> {
-  if @save_trouble is some(trouble) { [trouble] + @feed_warnings() } else { @feed_warnings() }
+  var warnings = List<Text>()
+  if @log_trouble is some(trouble) { warnings.push("NOT LOGGED: {trouble}") }
+  if @save_trouble is some(trouble) { warnings.push(trouble) }
+  warnings + @feed_warnings()
 }
 
 pub fn App.start_new_sequence(edit self) {

@@ -1,4 +1,4 @@
-// first-fault PANEL [READINGS] [--save-to FOLDER]
+// first-fault PANEL [READINGS] [--save-to FOLDER] [--logbook FOLDER]
 //
 // Follows sensor readings on a panel of latching tiles, and remembers which limit was crossed
 // first.
@@ -12,23 +12,38 @@ import zone
 import extra/term_ui as ui
 import ./app { App }
 import ./clocks { Now }
+import ./edits
 import ./feed { Inbox }
+import ./journal { Damaged, InUse, Journal }
 import ./layout { Layout }
+import ./logbook { Logbook }
 import ./panel { Panel }
+import ./scribe { Jobs, Link, Outcomes }
 import ./view
 
-// The panel never changes or removes a file. It only adds new ones, in the folder for saves.
-claim never uses files except [files.read, io.save_new, io.make_folders]
+// Apart from its logbook, the panel never changes or removes a file. It only adds new ones.
+claim never uses files except [
+  files.read,
+  io.save_new,
+  io.make_folders,
+  Journal.open,
+  Journal.rewrite,
+  Journal.append,
+]
 
 // Shows latching alarm tiles, and marks the limit that was crossed first.
 data Options {
   panel: cli.File,  // a CSV file of tiles: tile,sensor,unit,trips,limit,recovery,delay,stale
   readings: cli.FileOrDash?,  // a file of time,sensor,value lines to follow, or else standard input
   save_to: cli.File?,  // the folder for saved sequences, or else the current one
+  logbook: cli.File?,  // a folder in which to keep the panel's state, so that a restart carries on
 }
 
 Options is cli.Cli {
-  panel as "PANEL", readings as "READINGS", save_to as "--save-to FOLDER"
+  panel as "PANEL",
+  readings as "READINGS",
+  save_to as "--save-to FOLDER",
+  logbook as "--logbook FOLDER"
 }
 
 // How long the program has to finish after a signal such as SIGTERM.
@@ -55,36 +70,91 @@ fn save_folder(options: Options) -> Path {
   folder
 }
 
-// Takes over the terminal and runs the view, while `follow` reads the feed beside it.
-fn run_on_screen(edit app: App, follow: concurrent fn()) -> ui.Ending {
-  (ending, received) = terminal.full_screen(time_to_stop, screen => with ScreenIo = screen.io() {
-    tasks.cancel_when(
-      () => run_view(edit app),
-      () => {
-        follow()
+fn read_clocks() -> Now { Now { date: Clock.now(), monotonic: Clock.monotonic() } }
 
-        // The alarms have to stay on the screen after the input has ended.
-        feed.report_silence()
+fn open_logbook(folder: cli.File, layout: Layout) -> Logbook {
+  var logbook = Logbook.open(folder.path()) catch e {
+    fail Failure {
+      message: match e {
+        io.Error(error) => "can't open the logbook: {error}"
+        Damaged(_) => "the logbook {folder} is damaged"
+        InUse(_) => "the logbook {folder} is in use by another panel"
       },
+    }
+  }
+
+  missing = edits.missing_tiles(Panel.restored(logbook.contents.panel, read_clocks()), layout)
+  if not missing.is_empty() {
+    names = system.unquoted_line(missing.join(", "))
+    advice: LogLine = "put it back, acknowledge and press n"
+    fail Failure { message: "a tile that's gone has an alarm in the sequence: {names}; {advice}" }
+  }
+
+  // This shows that it can be written, and changes nothing that it says.
+  logbook.write(logbook.contents) catch e {
+    fail Failure {
+      message: match e {
+        io.Error(error) => "can't write the logbook: {error}"
+        InUse(_) => "the logbook {folder} is in use by another panel"
+      },
+    }
+  }
+
+  logbook
+}
+
+// Takes over the terminal and runs the panel, while any logbook is written beside it.
+fn run_on_screen(edit app: App, edit logbook: Logbook?, follow: concurrent fn()) -> ui.Ending {
+  (ending, received) = terminal.full_screen(time_to_stop, screen => with ScreenIo = screen.io() {
+    edit kept = logbook else return run_with_feed(edit app, follow, (edit _app, _now) => {})
+    var link = Link.new()
+    tasks.cancel_when_with(
+      edit kept,
+      () => {
+        ending = run_with_feed(edit app, follow, (edit ticked, now) => link.tick(edit ticked, now))
+        link.finish(edit app, read_clocks())
+        ending
+      },
+      (edit written) => scribe.work(edit written),
     )
   }) catch e {
     fail Failure { message: "can't use the terminal: {e}" }
   }
+
+  if app.log_trouble is some(trouble) { io.print_error("first-fault: NOT LOGGED: {trouble}") }
 
   // If a signal stopped the program, it exits by that signal once main has returned.
   if received is some(signal) { Signals.exit_with_signal(signal) }
   ending
 }
 
+// Runs the view, while `follow` reads the feed beside it.
+fn run_with_feed(
+  edit app: App,
+  follow: concurrent fn(),
+  after_tick: fn(edit App, Now),
+) -> ui.Ending {
+  tasks.cancel_when(
+    () => run_view(edit app, after_tick),
+    () => {
+      follow()
+
+      // The alarms have to stay on the screen after the input has ended.
+      feed.report_silence()
+    },
+  )
+}
+
 // `ui.run` would copy all of the recorded readings at each tick.
-fn run_view(edit app: App) -> ui.Ending {
+fn run_view(edit app: App, after_tick: fn(edit App, Now)) -> ui.Ending {
   ui.run_without_undo(
     ui.Options { theme: view.theme },
     (edit provider) => with ui.View = edit provider {
-      now = Now { date: Clock.now(), monotonic: Clock.monotonic() }
+      now = read_clocks()
       if ui.every("tick", tick) {
         for news in feed.take_news() { app.receive(news, now) }
         app.panel.advance(now)
+        after_tick(edit app, now)
       }
 
       view.show(edit app, now)
@@ -98,21 +168,25 @@ fn run(options: Options) -> ui.Ending {
   }
 
   var app = App.new(load_panel(options.panel), local_zone, save_folder(options))
-  with Inbox = feed.new_inbox() {
-    if options.readings?.path() is some(path) {
-      feed.check_file(path) catch e { fail Failure { message: "can't read {e}" } }
-      return run_on_screen(edit app, () => feed.follow_file(path))
-    }
+  if options.readings?.path() is some(path) {
+    feed.check_file(path) catch e { fail Failure { message: "can't read {e}" } }
+  } else if Terminal.is_terminal(:input) {
+    fail Failure { message: "name a file of readings, or pipe them in" }
+  }
 
-    if Terminal.is_terminal(:input) {
-      fail Failure { message: "name a file of readings, or pipe them in" }
+  var logbook = options.logbook.map(folder => open_logbook(folder, app.panel.layout()))
+  if logbook is some(opened) { app.resume(opened.contents, read_clocks()) }
+
+  with Inbox = feed.new_inbox(), Jobs = scribe.new_jobs(), Outcomes = scribe.new_outcomes() {
+    if options.readings?.path() is some(path) {
+      return run_on_screen(edit app, edit logbook, () => feed.follow_file(path))
     }
 
     piped = terminal.take_over_input() catch e {
       fail Failure { message: "can't use the terminal: {e}" }
     }
 
-    run_on_screen(edit app, () => with Stdin = piped { feed.follow_stdin() })
+    run_on_screen(edit app, edit logbook, () => with Stdin = piped { feed.follow_stdin() })
   }
 }
 

@@ -2,7 +2,8 @@
 import sim
 import extra/tui
 import server/scenarios {
-  HostProcess, becomes_true, move_clock, read_file, run_command, start_command, wait, write_file,
+  HostProcess, becomes_true, main_host, move_clock, power_loss, read_file, read_file_bytes,
+  set_disk_fault, run_command, start_command, wait, write_file,
 }
 import ./helpers { drum_layout_csv, small_layout_csv }
 
@@ -366,5 +367,259 @@ test "however seldom a sensor reports, its alarm is on time and its blips raise 
       has_alarm = boiler.screen_at(now * 1s + 300ms).contains("FIRST FAULT")
       if now != due { expect has_alarm == (now > due) }
     }
+  })
+}
+
+// The rest has a logbook.
+
+const level_low = "Level low, l, %, below, 30, 40, 2s, 60s"
+const flame_out = "Flame out, f,  , below, 1,  1,  0s, 60s"
+const logbook_file = "book/{journal.file_name}"
+
+fn write_tiles(rows: [Str]) {
+  write_file("panel.csv", "tile,sensor,unit,trips,limit,recovery,delay,stale\n{rows.join("\n")}")
+}
+
+// A panel that's stopped and started. The trip's times count from `start`, which is 10 s ago.
+type Room { app: HostProcess, start: Moment }
+
+const room_options = "--save-to saved --logbook book"
+
+// Both sensors begin within their limits. The lines come by a pipe, or else are in the file.
+fn Room.new(is_piped: Bool, readings: [(Duration, Str)]) -> Room {
+  write_tiles([level_low, flame_out])
+  start = Clock.now() - 10s
+  lines = dated(start, [(-2s, "l,50"), (-2s, "f,1")]) + dated(start, readings)
+  write_file("log", if is_piped { "" } else { lines })
+  Room { app: start_room(if is_piped { some(lines) } else { none }), start }
+}
+
+const trip: [(Duration, Str)] = [(0s, "l,20"), (3s, "l,20"), (4s, "f,0"), (6s, "l,50")]
+
+fn dated(start: Moment, readings: [(Duration, Str)]) -> Text {
+  readings.map(((time, reading)) => "{start + time},{reading}\n").join("")
+}
+
+fn start_room(piped: Str?) -> HostProcess {
+  app = match piped {
+    some(lines) => start_command("panel.csv {room_options}", piped_input: lines, has_terminal: true)
+    none => start_command("panel.csv log {room_options}", has_terminal: true)
+  }
+
+  expect becomes_true(10s, () => screen(app).contains("unacknowledged"))
+  wait(250ms)
+  app
+}
+
+fn Room.reopen(edit self, piped: Str? = none) { @app = start_room(piped) }
+
+fn Room.add(self, reading: Str, at: Moment? = none) {
+  line = "{at else Clock.now()},{reading}\n"
+  main_host().edit_disk(disk => disk.files["log"].extend(line))
+}
+
+fn Room.press(self, keys: Str) {
+  @app.type_text(keys)
+  wait(250ms)
+}
+
+fn Room.quit(self) {
+  @app.type_text("qy")
+  expect @app.wait_for_exit(5s) == 0
+}
+
+fn Room.kill(self) {
+  @app.signal(:kill)
+  expect @app.wait_for_exit(1s) is not none
+}
+
+fn Room.has(self, words: Str) -> Bool { screen(@app).words().list().join(" ").contains(words) }
+
+// Returns the words on a tile, below its name.
+fn Room.tile(self, position: Int, width: Int = 40) -> Text {
+  var text = ""
+  for row in screen(@app).lines()[3..5] {
+    chars = row.pad_end(80).char_list()
+    for char in chars[position * width + 1..(position + 1) * width] { text.push_char(char) }
+    text.push(' ')
+  }
+
+  text.words().list().join(" ")
+}
+
+fn saved_files() -> List<Text> {
+  main_host()
+    .edit_disk(disk => disk.files.filter_map((name, text) => if name.starts_with("saved/first") {
+      some(text.utf8_lossy())
+    } else {
+      none
+    }))
+}
+
+// Returns the line with which the panel refuses to start.
+fn refusal() -> Text {
+  before = read_file_bytes(logbook_file)
+  result = run_command("panel.csv log {room_options}", has_terminal: true)
+  expect result.exit_code == 1 and read_file_bytes(logbook_file) == before
+  [line] = (result.stdout + result.stderr).lines() else panic("it's one line")
+  line
+}
+
+test "a piped trip and its acknowledgment outlast a kill or a power cut" with scenarios {
+  scenarios.run(main, autostart: false, () => {
+    var room = Room.new(true, trip)
+    room.press("\x1b[C\r")
+    room.press("s")
+    wait(1.5s)
+    if each(true, false) { room.kill() } else { power_loss() }
+
+    // It's started on a silent pipe, then with the same lines, and then with a late one.
+    again = dated(room.start, [(-2s, "l,50"), (-2s, "f,1")]) + dated(room.start, trip)
+    for piped in ["", again, dated(room.start, [(3s, "f,1")])] {
+      room.reopen(piped)
+      wait(2s)
+      expect room.tile(0) == "50 % CLEARED ★ FIRST" and room.tile(1) == "0 ALARM"
+      expect room.has("+4s Flame out 0 alarm") and room.has("1 in alarm 1 unacknowledged")
+      if saved_files().size < 3 { room.press("s") }
+      room.quit()
+    }
+
+    reports = saved_files().map(report => report.lines()[1..].join("\n"))
+    expect reports == [reports[0], reports[0], reports[0]]
+    room.reopen("{Clock.now()},f,1\n")
+    expect room.tile(1) == "1 normal"
+  })
+}
+
+test "quitting or a signal loses nothing, however slow the disk" with scenarios {
+  scenarios.run(main, autostart: false, () => {
+    var room = Room.new(true, trip)
+    set_disk_fault(:slow(each(1ms, 900ms)))
+    wait(600ms)
+    room.app.type_text("a")
+    expect shows(room.app, "0 unacknowledged")
+    code = each(0, 129, 130, 143)
+    match code {
+      0 => room.app.type_text("qy")
+      129 => room.app.signal(:hup)
+      130 => room.app.type_text("\x03")
+      else => room.app.signal(:term)
+    }
+
+    expect room.app.wait_for_exit(5s) == code
+    set_disk_fault(:ok)
+    power_loss()
+    room.reopen("")
+    expect room.tile(0) == "50 % normal ★ FIRST" and room.tile(1) == "0 ALARM"
+  })
+}
+
+test "a tile in its delay waits for the rest of it after a restart" with scenarios {
+  scenarios.run(main, autostart: false, () => {
+    is_blip = each(true, false)
+    var room = Room.new(false, [(10s, "l,20")])
+    room.quit()
+    if is_blip { room.add("l,50", room.start + 11s) }
+    wait(room.start + 81s - Clock.now())
+    room.reopen()
+    expect room.tile(0) == if is_blip { "50 % STALE 70s old" } else { "20 % STALE in delay" }
+    wait(2s)
+    expect room.has("No alarms") and room.has("2 stale")
+    wait(1.5s)
+    crossed = zone.Zone.new_utc().format("%T%.3f", room.start + 10s)
+    expect room.has(if is_blip { "No alarms" } else { "★ 1 {crossed} Level low 20 % alarm, new" })
+  })
+}
+
+test "rows may be swapped and added between runs" with scenarios {
+  scenarios.run(main, autostart: false, () => {
+    var room = Room.new(true, trip)
+    room.quit()
+    write_tiles([flame_out, level_low, "Level high, l, %, above, 45, 40, 0s, 60s"])
+    room.reopen("")
+    expect [0, 1, 2].map(position => room.tile(position, 26))
+      == ["0 NEW ALARM", "50 % CLEARED ★ FIRST", "50 % NEW ALARM"]
+    expect room.has("+4s Flame out 0 alarm, new 3") and room.has("+6s Level high 50 % alarm, new")
+    expect not room.has("new 4")
+  })
+}
+
+test "a tile can't be renamed while it has an alarm in the sequence" with scenarios {
+  scenarios.run(main, autostart: false, () => {
+    var room = Room.new(true, trip)
+    room.quit()
+    renamed = flame_out.replace("Flame out", "No flame")
+    write_tiles([level_low, renamed])
+    expect refusal().ends_with("Flame out; put it back, acknowledge and press n")
+
+    write_tiles([level_low, flame_out])
+    room.reopen("")
+    room.press("any")
+    room.quit()
+    write_tiles([level_low, renamed])
+    room.reopen("")
+    expect room.tile(1) == "0 NEW ALARM ★ FIRST"
+  })
+}
+
+test "a logbook has one panel at a time" with scenarios {
+  scenarios.run(main, autostart: false, () => {
+    var room = Room.new(false, [])
+    second = run_command("panel.csv log {room_options}")
+    expect second.exit_code == 1 and second.stderr.contains("book is in use by another panel")
+    room.add("f,0")
+    wait(2s)
+    expect room.has("FIRST FAULT")
+    room.kill()
+    room.reopen("")
+    expect room.has("FIRST FAULT")
+  })
+}
+
+test "it refuses a logbook that's damaged, or can't be read or written" with scenarios {
+  scenarios.run(main, autostart: false, () => {
+    Room.new(true, trip).quit()
+    reason =
+      each("the logbook book is damaged", "can't open the logbook", "can't write the logbook")
+    if reason.ends_with("damaged") {
+      write_file(logbook_file, Random.bytes(2000))
+    } else if reason.contains("open") {
+      main_host().edit_disk(disk => disk.denied.push(logbook_file))
+    } else {
+      set_disk_fault(:full)
+    }
+
+    expect refusal().contains(reason)
+  })
+}
+
+test "while the logbook can't be written, the panel says so and goes on working" with scenarios {
+  scenarios.run(main, autostart: false, () => {
+    var room = Room.new(false, [])
+    set_disk_fault(each(scenarios.DiskFault.full, :error, :slow(5s)))
+    wait(2.5s)
+    expect room.has("NOT LOGGED: ")
+    room.press("q")
+    expect room.has("Quit, though the logbook is behind?")
+    room.press("n")
+    room.add("f,0")
+    wait(250ms)
+    room.press("a")
+    expect room.tile(1) == "0 ALARM ★ FIRST" and room.has("NOT LOGGED: ")
+
+    set_disk_fault(:ok)
+    expect becomes_true(15s, () => not room.has("NOT LOGGED"))
+    power_loss()
+    room.reopen("")
+    expect room.tile(1) == "0 ALARM ★ FIRST"
+  })
+}
+
+test "if the last write fails, it says so as it quits" with scenarios {
+  scenarios.run(main, autostart: false, () => {
+    room = Room.new(false, [])
+    set_disk_fault(:full)
+    room.quit()
+    expect room.app.terminal_output().contains("first-fault: NOT LOGGED: ")
   })
 }

@@ -71,7 +71,13 @@ fn shortcuts(edit app: App, now: Now) {
   }
 
   if ui.is_pressed(:char('q'), help: "quit") {
-    if app.panel.is_dark() { ui.quit() } else { app.question = :quit }
+    if app.log_trouble is not none {
+      app.question = :quit_unlogged
+    } else if app.panel.is_dark() {
+      ui.quit()
+    } else {
+      app.question = :quit
+    }
   }
 }
 
@@ -85,7 +91,7 @@ fn ask(edit app: App, question: Question) {
     app.question = none
     if event is :key(:char('y'), :plain) {
       match question {
-        :quit => ui.quit()
+        :quit | :quit_unlogged => ui.quit()
         :new_sequence => app.start_new_sequence()
       }
     }

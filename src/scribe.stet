@@ -1,0 +1,103 @@
+// Writes the logbook in a task of its own, so that a slow disk holds up no tile or key.
+import io
+import queue
+import ./app { App }
+import ./clocks { Now }
+import ./journal { InUse }
+import ./logbook { Contents, Logbook }
+
+// A kill may lose this much.
+const max_lag = 2s
+
+// It's written even if nothing has happened, so that trouble shows before there's an alarm to lose.
+const write_interval = 500ms
+
+// After a failure all of the logbook is written afresh, which is too much to try that often.
+const retry_interval = 2s
+
+data Job { contents: Contents }
+data Outcome { log_trouble: Text? }
+
+// There's one job at a time, and the next isn't sent until its outcome has been taken.
+pub shared port Jobs = queue.Queue<Job> { handle }
+pub shared port Outcomes = queue.Queue<Outcome> { handle }
+
+pub fn new_jobs() -> queue.Queue<Job> { queue.Queue<Job>.new(1) }
+pub fn new_outcomes() -> queue.Queue<Outcome> { queue.Queue<Outcome>.new(1) }
+
+fn jobs(take request: queue.Request<Job>) -> queue.Response<Job> { Jobs.handle(request) }
+
+fn outcomes(take request: queue.Request<Outcome>) -> queue.Response<Outcome> {
+  Outcomes.handle(request)
+}
+
+// Does jobs until `Link.finish` has had its last one done, even if a signal has come.
+pub fn work(edit logbook: Logbook) {
+  as_cleanup(
+    () => while queue.pop(jobs) is :ok(job) {
+      _ = queue.put(outcomes, Outcome { log_trouble: write(edit logbook, job.contents) })
+    }
+  )
+}
+
+// Returns why it failed, if it did. The path comes last, since a long line is cut off.
+fn write(edit logbook: Logbook, take contents: Contents) -> Text? {
+  logbook.write(contents) catch e {
+    return match e {
+      io.Error(error) => "{error.reason}: {error.path}"
+      InUse(_) => "another panel is using the logbook"
+    }
+  }
+
+  none
+}
+
+// The screen's end of the work. `sent_at` is none while there's no job under way.
+pub type Link {
+  sent_at: MonotonicTime? = none,
+  due_at: MonotonicTime = MonotonicTime.distant_past(),
+}
+
+pub fn Link.new() -> Link { Link {} }
+
+pub fn Link.tick(edit self, edit app: App, now: Now) {
+  if @sent_at is some(sent_at) {
+    is_behind = now.monotonic - sent_at > max_lag - write_interval
+    if queue.try_pop(outcomes) is :ok(outcome) { @take_outcome(edit app, outcome, now) }
+    if is_behind and app.log_trouble is none { app.log_trouble = "the disk is too slow" }
+  }
+
+  if @sent_at is none and now.monotonic >= @due_at { @send(app, now) }
+}
+
+// Has the panel's last state written, and waits for that.
+pub fn Link.finish(edit self, edit app: App, now: Now) {
+  as_cleanup(() => {
+    @wait(edit app, now)
+    @send(app, now)
+    @wait(edit app, now)
+  })
+
+  queue.close(jobs)
+}
+
+fn Link.wait(edit self, edit app: App, now: Now) {
+  if @sent_at is none { return }
+  if queue.pop(outcomes) is :ok(outcome) {
+    @take_outcome(edit app, outcome, now)
+  } else {
+    app.log_trouble = "the disk is too slow"
+  }
+}
+
+fn Link.send(edit self, app: App, now: Now) {
+  _ = queue.try_put(jobs, Job { contents: app.contents(now) })
+  @sent_at = now.monotonic
+  @due_at = now.monotonic + write_interval
+}
+
+fn Link.take_outcome(edit self, edit app: App, outcome: Outcome, now: Now) {
+  @sent_at = none
+  app.log_trouble = outcome.log_trouble
+  if outcome.log_trouble is not none { @due_at = now.monotonic + retry_interval }
+}
