@@ -1,6 +1,7 @@
 // The panel, and what the screen has to remember besides.
 import io
 import zone { Zone }
+import ./bookmark { Bookmark }
 import ./clocks { Now }
 import ./edits
 import ./feed { News }
@@ -18,6 +19,10 @@ pub type App {
   pub question: Question? = none,
   // Why the logbook is behind, until it has caught up.
   pub log_trouble: Text? = none,
+  has_logbook: Bool = false,
+  // It goes by the lines that the panel has taken, and not by those that the feed has read.
+  bookmark: Bookmark = Bookmark {},
+  is_moving_bookmark: Bool = false,
   save_folder: Path,
   // Why the last save failed. Unlike a notice, it stays until a save succeeds.
   save_trouble: Text? = none,
@@ -51,16 +56,23 @@ pub fn App.new(take panel: Panel, take zone: Zone, take save_folder: Path) -> Ap
 }
 
 // Returns all that a restart needs.
-pub fn App.contents(self, now: Now) -> Contents { Contents { panel: @panel.saved(now) } }
+pub fn App.contents(self, now: Now) -> Contents {
+  Contents { panel: @panel.saved(now), bookmark: @bookmark }
+}
 
 // Carries on from an earlier run, whose tiles may have been different.
 pub fn App.resume(edit self, contents: Contents, now: Now) {
   @panel = Panel.restored(edits.carry_over(contents.panel, @panel.layout()), now)
+  (@has_logbook, @bookmark) = (true, contents.bookmark)
 }
 
 pub fn App.receive(edit self, news: News, now: Now) {
   match news {
-    :lines(lines, arrived) => for line in lines.split('\n') { @read_line(line, now, arrived) }
+    :lines(lines, arrived) => {
+      for line in lines.split('\n') { @read_line(line, now, arrived) }
+      if @is_moving_bookmark { @bookmark.add(lines) }
+    }
+    :reading_from(place) => (@bookmark, @is_moving_bookmark) = (place, @has_logbook)
     :caught_up(time) => @panel.catch_up(time)
     :cut_off => @damaged.add("it was cut off")
     :ended => @feed_trouble = "The input has ended"

@@ -2,10 +2,13 @@
 import io
 import queue
 import tasks
+import ./bookmark { Bookmark, Progress }
 
 pub type News =
   // Whole lines only, since the first half of 125 would read as 12.
   | lines(List<u8>, arrived: MonotonicTime)
+  // The lines that follow are from this place in a file. A pipe has no such news.
+  | reading_from(Bookmark)
   // Every line that had come by this time has been passed on. Only this shows that a sensor has
   // been silent, since its next reading could otherwise be waiting in a backlog.
   | caught_up(MonotonicTime)
@@ -108,10 +111,10 @@ pub fn check_file(path: Path) {
   }
 }
 
-// Reads the file from its start, and then whatever is added to it, until the task is canceled.
-pub fn follow_file(path: Path) {
+// Reads the file from the bookmark, and then whatever is added to it, until the task is canceled.
+pub fn follow_file(path: Path, bookmark: Bookmark = Bookmark {}) {
   file = io.open(path) catch e { return send(:failed("{e}")) }
-  var follower = Follower { file }, is_failing = false
+  var follower = Follower { file, start_at: bookmark }, is_failing = false
   while not tasks.is_canceled() {
     has_more = follower.step(path) catch e {
       is_failing = true
@@ -126,18 +129,14 @@ pub fn follow_file(path: Path) {
   }
 }
 
-// `head` and `tail` are the first and last bytes that were read. If either changes, the file has
-// been written afresh.
+// `start_at` is none once its place in the file has been found.
 type Follower {
   file: io.File,
-  offset: Int = 0,
-  head: List<u8> = [],
-  tail: List<u8> = [],
+  start_at: Bookmark?,
+  progress: Progress = Progress {},
   buffer: LineBuffer = LineBuffer {},
   pipe: PipeWatch = PipeWatch {},
 }
-
-const kept_size = 256
 
 // Even from a full pipe, `read_more` takes no more than this or its offset, whichever is larger.
 const first_chunk_size = 8 * 1024
@@ -152,22 +151,21 @@ fn Follower.step(edit self, path: Path) -> Bool {
   began = Clock.monotonic()
   opened = @file.stat()
   is_pipe = opened.kind is not :file
-  if not is_pipe and @is_written_afresh() { @rewind() }
+  if not is_pipe { @find_place() }
 
   // This is asked before the read, so that a rotated file's last lines aren't missed. Its writer
   // may keep to it for a while, so the new one has to have something in it.
   is_rotated = io.stat(path) is some(named) and not named.is_same_file(opened) and named.size > 0
 
+  offset = @progress.offset
   next = if is_pipe {
-    @pipe.read(@offset.clamp(first_chunk_size, full_pipe_size), () => read_chunk_at(@file, @offset))
+    @pipe.read(offset.clamp(first_chunk_size, full_pipe_size), () => read_chunk_at(@file, offset))
   } else {
-    read_chunk_at(@file, @offset)
+    read_chunk_at(@file, offset)
   }
 
   if next is some(chunk) {
-    @offset += chunk.size
-    @head.extend(chunk.first_items(kept_size - @head.size))
-    @tail = copy (@tail + chunk.last_items(kept_size)).last_items(kept_size)
+    @progress.add(chunk)
     @buffer.add(chunk)
   } else if is_rotated {
     @file = io.open(path)
@@ -177,18 +175,19 @@ fn Follower.step(edit self, path: Path) -> Bool {
     @buffer.finish()
   }
 
-  if not is_pipe and not is_rotated and @offset >= opened.size { send(:caught_up(began)) }
+  if not is_pipe and not is_rotated and @progress.offset >= opened.size { send(:caught_up(began)) }
   next is not none or is_rotated
 }
 
-fn Follower.is_written_afresh(self) -> Bool {
-  @file.read_exact(0, @head.size) != @head
-    or @file.read_exact(@offset - @tail.size, @tail.size) != @tail
+fn Follower.find_place(edit self) {
+  if @progress.is_written_afresh(@file) { @rewind() }
+  place = (@start_at else return).find_in(@file)
+  (@progress, @start_at) = (place.progress, none)
+  send(:reading_from(place))
 }
 
 fn Follower.rewind(edit self) {
-  @offset = 0
-  @head.clear()
-  @tail.clear()
+  @progress = Progress {}
+  @start_at = Bookmark {}
   @buffer.finish()
 }

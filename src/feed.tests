@@ -10,7 +10,7 @@ fn lines(text: Str) -> News { :lines(copy text.bytes, monotonic(0)) }
 fn without_times(all: [News]) -> List<News> {
   all.filter_map(item => match item {
     :lines(bytes, _) => some(News.lines(bytes, monotonic(0)))
-    :caught_up(_) => none
+    :caught_up(_) | :reading_from(_) => none
     else => some(item)
   })
 }
@@ -167,7 +167,7 @@ fn Logger.listen(edit self, time: Duration) -> Bool {
     if item is :caught_up(until) {
       expect @sizes.all(((at, size)) => at >= until or size <= @passed_on.size)
       has_caught_up = true
-    } else {
+    } else if item is not :reading_from(_) {
       :lines(bytes, _) = item else panic("nothing goes wrong")
       @passed_on.extend(bytes)
     }
@@ -197,4 +197,51 @@ test "however a file is written, the feed never catches up ahead of its lines" (
 
     expect logger.listen(1s) and logger.passed_on == logger.written.bytes
   })
+}
+
+// Follows the file for a second, and moves the bookmark as the panel does. Returns the lines.
+fn read_on(edit bookmark: Bookmark) -> Text {
+  start = copy bookmark
+  var text = ""
+  for item in tasks.cancel_when(timed_news, () => follow_file("log", start)) {
+    if item is :reading_from(place) { bookmark = place }
+    if item is :lines(bytes, _) {
+      bookmark.add(bytes)
+      text.add(bytes.utf8_lossy())
+    }
+  }
+
+  _ = take_news()
+  text
+}
+
+test "a file is read on from the end of its last whole line" {
+  var bookmark = Bookmark {}
+  io.save("log", "a,1\nb,12")
+  expect read_on(edit bookmark) == "a,1\n"
+  append("log", "5\n")
+  expect read_on(edit bookmark) == "b,125\n" and read_on(edit bookmark) == ""
+}
+
+test "a file that was replaced meanwhile is read from its start, unless it's by a copy" {
+  comment = "{"#".repeat(300)}\n"
+  first = "{comment}a,1\n{comment}"
+  var bookmark = Bookmark {}
+  io.save("log", first)
+  expect read_on(edit bookmark) == first
+
+  second = each("", "b,2\n", "{comment}a,2\n{comment}b,2\n", "{first}b,2\n")
+  io.rename("log", "log.1")
+  io.save("log", second)
+  expect read_on(edit bookmark) == second.trim_prefix(first)
+  append("log", "c,3\n")
+  expect read_on(edit bookmark) == "c,3\n"
+}
+
+test "so is one that was written afresh meanwhile" {
+  var bookmark = Bookmark {}
+  io.save("log", "a,1\n")
+  _ = read_on(edit bookmark)
+  io.open_to_write("log").write_at(0, "a,2\nb,2\n")
+  expect read_on(edit bookmark) == "a,2\nb,2\n"
 }

@@ -2,6 +2,7 @@
 // has what has changed, since the kept readings are too many to write every time.
 import bytes { Bytes }
 import io
+import ./bookmark { Bookmark }
 import ./journal { Damaged, Journal }
 import ./latch { Latch }
 import ./layout { Layout }
@@ -11,7 +12,7 @@ import ./sensor { SavedSensor }
 // The journal is rewritten once its changes outweigh its first record, and are more than this.
 const min_rewrite_size = 1 << 20
 
-pub data Contents { panel: SavedPanel }
+pub data Contents { panel: SavedPanel, bookmark: Bookmark = Bookmark {} }
 
 pub Contents is Bytes { is_saved = true }
 
@@ -22,7 +23,12 @@ fn Contents.empty() -> Contents {
 }
 
 // It's between two contents with the same layout. It has only the latches that have changed.
-data Change { date: Moment, sensors: List<SensorChange>, latches: List<(Size, Latch)> }
+data Change {
+  date: Moment,
+  sensors: List<SensorChange>,
+  latches: List<(Size, Latch)>,
+  bookmark: Bookmark,
+}
 
 Change is Bytes { is_saved = true }
 
@@ -49,6 +55,7 @@ fn Change.between(before: Contents, after: Contents) -> Change {
       i => SensorChange.between(before.panel.sensors[i], after.panel.sensors[i]),
     ),
     latches,
+    bookmark: after.bookmark,
   }
 }
 
@@ -69,6 +76,7 @@ fn Contents.apply(edit self, change: Change) {
   }
 
   @panel.date = change.date
+  @bookmark = change.bookmark
 }
 
 fn replay(records: [List<u8>]) -> Contents {

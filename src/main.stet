@@ -11,6 +11,7 @@ import terminal
 import zone
 import extra/term_ui as ui
 import ./app { App }
+import ./bookmark { Bookmark }
 import ./clocks { Now }
 import ./edits
 import ./feed { Inbox }
@@ -179,7 +180,8 @@ fn run(options: Options) -> ui.Ending {
 
   with Inbox = feed.new_inbox(), Jobs = scribe.new_jobs(), Outcomes = scribe.new_outcomes() {
     if options.readings?.path() is some(path) {
-      return run_on_screen(edit app, edit logbook, () => feed.follow_file(path))
+      bookmark = logbook?.contents.bookmark else Bookmark {}
+      return run_on_screen(edit app, edit logbook, () => feed.follow_file(path, bookmark))
     }
 
     piped = terminal.take_over_input() catch e {

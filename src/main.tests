@@ -623,3 +623,21 @@ test "if the last write fails, it says so as it quits" with scenarios {
     expect room.app.terminal_output().contains("first-fault: NOT LOGGED: ")
   })
 }
+
+test "a file is read on from where it was, even after a rotation or a run on a pipe"
+    with scenarios {
+  scenarios.run(main, autostart: false, () => {
+    var room = Room.new(false, trip)
+    if each(true, false) { write_file("log", "") }
+    wait(250ms)
+    room.add("unwatched,1")
+    wait(2s)
+    expect room.has("No tile for 1 reading")
+    room.kill()
+    room.reopen("{Clock.now()},f,1\n")
+    room.quit()
+    room.add("l,ERR")
+    room.reopen()
+    expect room.has("Skipped 1 line") and not room.has("No tile for")
+  })
+}
