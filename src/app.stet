@@ -19,7 +19,7 @@ pub type App {
   pub question: Question? = none,
   // Why the logbook is behind, until it has caught up.
   pub log_trouble: Text? = none,
-  has_logbook: Bool = false,
+  pub readonly has_logbook: Bool = false,
   // It goes by the lines that the panel has taken, and not by those that the feed has read.
   bookmark: Bookmark = Bookmark {},
   is_moving_bookmark: Bool = false,

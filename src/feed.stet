@@ -24,6 +24,9 @@ const inbox_size = 32
 // How often a quiet feed is looked at. An alarm that silence raises can wait for two of these.
 const poll_interval = 50ms
 
+// As the panel stops, it has one more look at a pipe, for what has only just arrived.
+const last_look_time = 5ms
+
 pub shared port Inbox = queue.Queue<News> { handle }
 
 pub fn new_inbox() -> queue.Queue<News> { queue.Queue<News>.new(inbox_size) }
@@ -33,8 +36,12 @@ fn inbox(take request: queue.Request<News>) -> queue.Response<News> { Inbox.hand
 // Returns the news that's waiting, and doesn't wait for more.
 pub fn take_news() -> List<News> { queue.drain(inbox) }
 
-// This only fails to deliver when the task has been canceled, which also ends the loops below.
-fn send(take news: News) { _ = queue.put(inbox, news) }
+// What's been read from a pipe can't be read again, so this delivers even once the task has been
+// canceled. Whoever cancels it has to make room, by taking the news first.
+fn send(take news: News) {
+  var unsent: News? = news  // The closure would otherwise copy it.
+  as_cleanup(() => if unsent.take() is some(item) { _ = queue.put(inbox, item) })
+}
 
 // Holds the start of a line until the rest arrives.
 type LineBuffer { unfinished: List<u8> = [] }
@@ -43,6 +50,12 @@ fn LineBuffer.add(edit self, chunk: [u8]) {
   last = chunk.find_last('\n') else return @unfinished.extend(chunk)
   @unfinished.extend(chunk[..=last])
   send(:lines(replace(edit @unfinished, copy chunk[last + 1..]), Clock.monotonic()))
+}
+
+fn LineBuffer.add_last(edit self, read_chunk: fn() -> List<u8>? fails io.Error) {
+  // This fails if nothing has arrived.
+  last = tasks.uncanceled(last_look_time, read_chunk) catch _ { return }
+  if last is some(chunk) { @add(chunk) }
 }
 
 fn LineBuffer.finish(edit self) {
@@ -92,6 +105,7 @@ pub fn follow_stdin() {
     buffer.add(chunk else break)
   }
 
+  if tasks.is_canceled() { buffer.add_last(() => io.read_stdin_chunk()) }
   buffer.finish()
   send(:ended)
 }
@@ -117,6 +131,7 @@ pub fn follow_file(path: Path, bookmark: Bookmark = Bookmark {}) {
   var follower = Follower { file, start_at: bookmark }, is_failing = false
   while not tasks.is_canceled() {
     has_more = follower.step(path) catch e {
+      if tasks.is_canceled() { break }
       is_failing = true
       send(:failed("{e}"))
       send(:caught_up(Clock.monotonic()))  // An alarm can't wait for lines that may never be read.
@@ -127,6 +142,11 @@ pub fn follow_file(path: Path, bookmark: Bookmark = Bookmark {}) {
     if replace(edit is_failing, false) { send(:resumed) }
     if not has_more { _ = tasks.sleep(poll_interval) }
   }
+
+  follower.buffer.add_last(() => {
+    is_pipe = follower.file.stat().kind is not :file
+    if is_pipe { read_chunk_at(follower.file, follower.progress.offset) } else { none }
+  })
 }
 
 // `start_at` is none once its place in the file has been found.

@@ -245,3 +245,25 @@ test "so is one that was written afresh meanwhile" {
   io.open_to_write("log").write_at(0, "a,2\nb,2\n")
   expect read_on(edit bookmark) == "a,2\nb,2\n"
 }
+
+test "what a pipe had when the task was canceled is passed on, even if the inbox was full" {
+  Stdin.stays_open = true
+  for _ in 0..each(0, inbox_size) { send(:resumed) }
+  Stdin.after(1ms, "a,1\n")
+  Stdin.after(10ms, "b,2\n")
+  first = tasks.cancel_when(
+    () => {
+      _ = tasks.sleep(10ms)
+      take_news()
+    },
+    () => follow_stdin(),
+  )
+
+  sent = (first + take_news()).filter_map(item => if item is :lines(bytes, _) {
+    some(bytes)
+  } else {
+    none
+  })
+
+  expect sent.join([]) == "a,1\nb,2\n".bytes
+}

@@ -135,8 +135,12 @@ fn run_with_feed(
   follow: concurrent fn(),
   after_tick: fn(edit App, Now),
 ) -> ui.Ending {
-  tasks.cancel_when(
-    () => run_view(edit app, after_tick),
+  ending = tasks.cancel_when(
+    () => {
+      reason = run_view(edit app, after_tick)
+      take_last_news(edit app)
+      reason
+    },
     () => {
       follow()
 
@@ -144,6 +148,16 @@ fn run_with_feed(
       feed.report_silence()
     },
   )
+
+  take_last_news(edit app)
+  ending
+}
+
+// Once the screen has gone, only a logbook has any use for what the feed had read.
+fn take_last_news(edit app: App) {
+  for news in feed.take_news() {
+    if app.has_logbook { app.receive(news, read_clocks()) }
+  }
 }
 
 // `ui.run` would copy all of the recorded readings at each tick.

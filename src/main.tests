@@ -641,3 +641,15 @@ test "a file is read on from where it was, even after a rotation or a run on a p
     expect room.has("Skipped 1 line") and not room.has("No tile for")
   })
 }
+
+test "piped lines that were read just before the panel stopped aren't lost" with scenarios {
+  scenarios.run(main, autostart: false, () => {
+    write_tiles([level_low, flame_out])
+    lines = "{Clock.now()},f,0\n"
+    app = start_command("panel.csv {room_options}", piped_input: lines, has_terminal: true)
+    while not app.terminal_output().contains("No alarms") { wait(10ms) }
+    if each(true, false) { app.type_text("q") } else { app.signal(:term) }
+    expect app.wait_for_exit(1s) is not none and not app.terminal_output().contains("FIRST")
+    expect screen(start_room("")).contains("FIRST FAULT")
+  })
+}
