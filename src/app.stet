@@ -1,6 +1,7 @@
 // The panel, and what the screen has to remember besides.
 import io
 import zone { Zone }
+import ./archive { Archive, Report }
 import ./bookmark { Bookmark }
 import ./clocks { Now }
 import ./edits
@@ -23,6 +24,7 @@ pub type App {
   // It goes by the lines that the panel has taken, and not by those that the feed has read.
   bookmark: Bookmark = Bookmark {},
   is_moving_bookmark: Bool = false,
+  pub readonly archive: Archive = Archive {},
   save_folder: Path,
   // Why the last save failed. Unlike a notice, it stays until a save succeeds.
   save_trouble: Text? = none,
@@ -57,13 +59,30 @@ pub fn App.new(take panel: Panel, take zone: Zone, take save_folder: Path) -> Ap
 
 // Returns all that a restart needs.
 pub fn App.contents(self, now: Now) -> Contents {
-  Contents { panel: @panel.saved(now), bookmark: @bookmark }
+  Contents { panel: @panel.saved(now), bookmark: @bookmark, archive: @archive }
 }
 
 // Carries on from an earlier run, whose tiles may have been different.
 pub fn App.resume(edit self, contents: Contents, now: Now) {
+  before = Panel.restored(contents.panel, now)
   @panel = Panel.restored(edits.carry_over(contents.panel, @panel.layout()), now)
-  (@has_logbook, @bookmark) = (true, contents.bookmark)
+  (@has_logbook, @bookmark, @archive) = (true, contents.bookmark, contents.archive)
+  if @archive.notice_ending(before.tiles, @panel.tiles) {
+    @archive.waiting.push(@report_of(before, now))
+  }
+}
+
+pub fn App.advance(edit self, now: Now) { @pass_time(now, (edit panel) => panel.advance(now)) }
+
+// Time passing changes nothing else that's in a report, so only the tiles are kept from before.
+fn App.pass_time(edit self, now: Now, change: fn(edit Panel)) {
+  if not @has_logbook or not archive.may_be_over(@panel) { return change(edit @panel) }
+
+  before = copy @panel.tiles
+  change(edit @panel)
+  if @panel.needs_acknowledging() and @archive.notice_ending(before, @panel.tiles) {
+    @archive.waiting.push(@report_of(@panel.with_tiles(before), now))
+  }
 }
 
 pub fn App.receive(edit self, news: News, now: Now) {
@@ -73,7 +92,7 @@ pub fn App.receive(edit self, news: News, now: Now) {
       if @is_moving_bookmark { @bookmark.add(lines) }
     }
     :reading_from(place) => (@bookmark, @is_moving_bookmark) = (place, @has_logbook)
-    :caught_up(time) => @panel.catch_up(time)
+    :caught_up(time) => @pass_time(now, (edit panel) => panel.catch_up(time))
     :cut_off => @damaged.add("it was cut off")
     :ended => @feed_trouble = "The input has ended"
     :failed(reason) => @feed_trouble = "Can't read {reason}"
@@ -87,6 +106,12 @@ fn App.read_line(edit self, line: [u8], now: Now, arrived: MonotonicTime) {
   }
 
   found = parsed else return
+  if @has_logbook
+      and archive.try_reading(@panel, found, now) is some(after)
+      and @archive.notice_ending(@panel.tiles, after) {
+    @archive.waiting.push(@report_of(@panel, now))
+  }
+
   match @panel.read(found, now, arrived) {
     :taken => {}
     :no_such_sensor => @unwatched.add(found.sensor)
@@ -117,7 +142,12 @@ pub fn App.warnings(self) -> List<Text> {
   warnings + @feed_warnings()
 }
 
-pub fn App.start_new_sequence(edit self) {
+pub fn App.start_new_sequence(edit self, now: Now) {
+  if @has_logbook and not @panel.needs_acknowledging() {
+    if archive.start_of(@panel.tiles) is not none { @archive.waiting.push(@report_of(@panel, now)) }
+    @archive.saved_until = none
+  }
+
   @notice = if @panel.start_new_sequence() {
     "Started a new sequence"
   } else {
@@ -125,10 +155,15 @@ pub fn App.start_new_sequence(edit self) {
   }
 }
 
+fn App.report_of(self, panel: Panel, now: Now) -> Report {
+  Report {
+    stem: @zone.format("first-fault-%Y%m%d-%H%M%S", now.date),
+    text: report.text(panel, @feed_warnings(), @zone, now),
+  }
+}
+
 pub fn App.save(edit self, now: Now) {
-  contents = report.text(@panel, @feed_warnings(), @zone, now)
-  stem = @zone.format("first-fault-%Y%m%d-%H%M%S", now.date)
-  path = save_under_new_name(@save_folder, stem, contents) catch e {
+  path = save_under_new_name(@save_folder, @report_of(@panel, now)) catch e {
     @notice = none
     @save_trouble = "NOT SAVED: {e}"
     return
@@ -139,11 +174,12 @@ pub fn App.save(edit self, now: Now) {
 }
 
 // Adds a number to the name if it's taken, as it is by another save in the same second.
-fn save_under_new_name(folder: Path, stem: Str, contents: Str) -> Path {
+pub fn save_under_new_name(folder: Path, unsaved: Report) -> Path {
+  stem = unsaved.stem
   var name = "{stem}.txt", number = 1
   loop {
     path: Path = "{folder}/{name}"
-    io.save_new(path, contents) catch io.Error { reason: :exists, .. } {
+    io.save_new(path, unsaved.text) catch io.Error { reason: :exists, .. } {
       number += 1
       name = "{stem}-{number}.txt"
       continue

@@ -1,6 +1,9 @@
 import sim
 import system { FakeDisk }
-import ./helpers { clocks_at, monotonic, small_layout }
+import ./helpers { clocks_at, monotonic, second, small_layout }
+import ./layout { Layout }
+import ./model { Delays, Gap, Level, Source, Watch }
+import ./sequence { Entry }
 
 with Fs, Disk, FileInfo, FileControl = FakeDisk.new()
 
@@ -61,5 +64,116 @@ test "whatever the disk does, a save harms no file, and says Saved only of a who
     expect Fs.files[notice.trim_prefix("Saved ./")] == whole.bytes and app.warnings().is_empty()
   } else {
     expect app.warnings()[0].starts_with("NOT SAVED")
+  }
+}
+
+fn app_with_logbook(panel: Panel) -> App {
+  var app = App.new(panel, Zone.new_utc(), ".")
+  app.resume(app.contents(clocks_at(0)), clocks_at(0))
+  app
+}
+
+fn App.give(edit self, now: Int, readings: [(Int, Str)]) {
+  for (at, reading) in readings {
+    @receive(:lines(concat(["{second(at)},{reading}\n"]), monotonic(now)), clocks_at(now))
+  }
+}
+
+fn App.first_faults_kept(self) -> List<Text> {
+  @archive.waiting.map(kept => Text(kept.text.lines()[1].trim_prefix("First fault: ")))
+}
+
+test "a sequence is kept when a lagging recovery shows that the next had begun" {
+  var app = app_with_logbook(Panel.new(small_layout()))
+  app.give(0, [(0, "flame,0")])
+  app.panel.acknowledge_all(second(1))
+  app.give(5, [(5, "pressure,11")])
+  expect app.first_faults_kept().is_empty()
+  app.give(6, [(2, "flame,1")])
+  expect app.first_faults_kept() == ["Flame out"] and app.panel.sequence().entries.size == 1
+}
+
+test "resent lines that resume a saved alarm don't save it again" {
+  var app = app_with_logbook(Panel.new(small_layout()))
+  app.give(0, [(0, "flame,0"), (0, "flame,1")])
+  app.panel.acknowledge_all(second(1))
+  app.give(5, [(5, "pressure,11")])
+  for now in 6..9 { app.give(now, [(0, "flame,0"), (0, "flame,1")]) }
+  expect app.first_faults_kept() == ["Flame out"]
+}
+
+test "a sequence is kept when a new tile's alarm begins the next" {
+  var app = app_with_logbook(Panel.new(small_layout()))
+  app.give(1, [(0, "flame,0"), (1, "flame,1")])
+  app.panel.acknowledge_all(second(2))
+  app.give(5, [(5, "level,70")])
+
+  layout = Layout.parse(helpers.small_layout_csv + "\nLevel up,level,%,above,60,55,0s,10s")
+  var edited = App.new(Panel.new(layout), Zone.new_utc(), ".")
+  edited.resume(app.contents(clocks_at(6)), clocks_at(6))
+  expect edited.panel.first_fault_names(edited.panel.sequence()) == ["Level up"]
+  expect edited.archive.waiting == [app.report_of(app.panel, clocks_at(6))]
+}
+
+// A reading's age is negative if the sensor's clock is ahead. `calm` ends a sequence's alarms.
+type Move =
+  | measure(Source, Level, age: Age)
+  | calm(Source, age: Age)
+  | wait(Gap)
+  | catch_up
+  | advance
+  | acknowledge(Watch?)
+  | new_sequence
+  | restart
+
+type Age = Int where -2 <= it <= 4
+
+fn App.play(edit self, move: Move, now: Int) {
+  match move {
+    :measure(source, level, age) => @give(now, [(now - age, "{source.name},{level.value}")])
+    :calm(source, age) => @give(now, [(now - age, "{source.name},5")])
+    :wait(_) => {}
+    :catch_up => @receive(:caught_up(monotonic(now)), clocks_at(now))
+    :advance => @advance(clocks_at(now))
+    :acknowledge(some(watch)) => @panel.acknowledge(Int(watch), second(now))
+    :acknowledge(none) => @panel.acknowledge_all(second(now))
+    :new_sequence => @start_new_sequence(clocks_at(now))
+    :restart => @resume(@contents(clocks_at(now)), clocks_at(now))
+  }
+}
+
+// A late reading may move an alarm's crossing earlier, but it's still the same alarm.
+fn is_among(entry: Entry, entries: [Entry]) -> Bool {
+  entries.any(
+    other => other.tile == entry.tile
+      and other.crossed_at() <= entry.crossed_at()
+      and (other.alarm.recovery?.at else entry.crossed_at()) >= entry.crossed_at()
+  )
+}
+
+// Each round ends as an operator would end it, so that the next may begin a sequence.
+test "no alarm leaves the list without a report, which is what s would have saved just before" (
+  rounds: List<(List<Move>, Gap)>,
+  delays: Delays,
+) {
+  var app = app_with_logbook(model.new_panel(delays)), now = 0, reported = List<Entry>()
+  for (moves, gap) in rounds {
+    ending: List<Move> = [:acknowledge(none), :calm(:level, 0), :calm(:flow, 0), :wait(gap)]
+    for move in moves + ending {
+      if move is :wait(time) { now += time.length / 1s }
+      before = copy app
+      app.play(move, now)
+
+      listed = before.panel.sequence().entries
+      gone = listed.filter(entry => not is_among(entry, app.panel.sequence().entries))
+      if app.archive.waiting == before.archive.waiting {
+        expect gone.all(entry => is_among(entry, reported))
+      } else {
+        expect not gone.is_empty()
+        expect app.archive.waiting
+          == before.archive.waiting + [before.report_of(before.panel, clocks_at(now))]
+        reported.extend(gone)
+      }
+    }
   }
 }

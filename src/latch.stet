@@ -124,6 +124,30 @@ pub fn Latch.needs_acknowledging(self) -> Bool {
     or @cleared.any(earlier => earlier.acknowledged is none)
 }
 
+// A quick test, which may miss an alarm that needs acknowledging, but finds no other.
+pub fn Latch.has_new_alarm(self) -> Bool {
+  claim if result { @needs_acknowledging() }
+
+  (@condition is :tripped(alarm) and alarm.acknowledged is none)
+    or (@cleared.last() is some(last) and last.acknowledged is none)
+}
+
+// Returns false if this newest reading would raise no new alarm.
+pub fn Latch.may_raise_alarm(self, sample: Sample) -> Bool {
+  match @condition {
+    :normal => @limit.delay == 0s and @limit.is_crossed_by(sample.value)
+    :delaying(crossing) => sample.at - crossing.at >= @limit.delay
+    :tripped(_) => false
+  }
+}
+
+// Returns true if this newest reading would clear an alarm that has been acknowledged.
+pub fn Latch.would_finish_alarm(self, sample: Sample) -> Bool {
+  @condition is :tripped(alarm)
+    and alarm.acknowledged is not none
+    and @limit.is_recovered_by(sample.value)
+}
+
 pub fn Latch.lamp(self) -> Lamp {
   // A tile is dark only when all of its alarms have both cleared and been acknowledged.
   claim (result == :dark) == (not @is_tripped() and @cleared.all(a => a.acknowledged is not none))

@@ -2,6 +2,7 @@
 // has what has changed, since the kept readings are too many to write every time.
 import bytes { Bytes }
 import io
+import ./archive { Archive }
 import ./bookmark { Bookmark }
 import ./journal { Damaged, Journal }
 import ./latch { Latch }
@@ -12,7 +13,11 @@ import ./sensor { SavedSensor }
 // The journal is rewritten once its changes outweigh its first record, and are more than this.
 const min_rewrite_size = 1 << 20
 
-pub data Contents { panel: SavedPanel, bookmark: Bookmark = Bookmark {} }
+pub data Contents {
+  panel: SavedPanel,
+  bookmark: Bookmark = Bookmark {},
+  archive: Archive = Archive {},
+}
 
 pub Contents is Bytes { is_saved = true }
 
@@ -22,12 +27,14 @@ fn Contents.empty() -> Contents {
   }
 }
 
-// It's between two contents with the same layout. It has only the latches that have changed.
+// It's between two contents with the same layout. Latches and the archive are in it only if they've
+// changed.
 data Change {
   date: Moment,
   sensors: List<SensorChange>,
   latches: List<(Size, Latch)>,
   bookmark: Bookmark,
+  archive: Archive?,
 }
 
 Change is Bytes { is_saved = true }
@@ -56,6 +63,7 @@ fn Change.between(before: Contents, after: Contents) -> Change {
     ),
     latches,
     bookmark: after.bookmark,
+    archive: if after.archive == before.archive { none } else { after.archive },
   }
 }
 
@@ -77,6 +85,7 @@ fn Contents.apply(edit self, change: Change) {
 
   @panel.date = change.date
   @bookmark = change.bookmark
+  if change.archive is some(changed) { @archive = changed }
 }
 
 fn replay(records: [List<u8>]) -> Contents {

@@ -168,7 +168,7 @@ fn run_view(edit app: App, after_tick: fn(edit App, Now)) -> ui.Ending {
       now = read_clocks()
       if ui.every("tick", tick) {
         for news in feed.take_news() { app.receive(news, now) }
-        app.panel.advance(now)
+        app.advance(now)
         after_tick(edit app, now)
       }
 

@@ -20,7 +20,7 @@ pub table Watch | title: Str | source: Source | is_high: Bool {
   slow          | "Slow"     | :flow          | false
 }
 
-table Level     | value: Value {
+pub table Level | value: Value {
   very_low      | 0.5
   low           | 1.0
   low_limit     | 2.0
@@ -50,7 +50,7 @@ pub table Gap | length: Duration {
 // The delay of each tile.
 pub type Delays = [Gap; 3]
 
-fn new_panel(delays: Delays) -> Panel {
+pub fn new_panel(delays: Delays) -> Panel {
   var rows = "tile,sensor,unit,trips,limit,recovery,delay,stale\n"
   for watch in Watch.all {
     rule = if watch.is_high { "above,10,8" } else { "below,2,4" }

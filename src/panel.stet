@@ -423,6 +423,19 @@ pub fn Panel.start_new_sequence(edit self) -> Bool {
   true
 }
 
+// Returns the panel as it was before time passed, given the tiles that it had then.
+pub fn Panel.with_tiles(self, take tiles: List<Tile>) -> Panel {
+  require every tile in tiles { tile.sensor < @sensors.size }
+  require every tile in tiles {
+    if @sensors[tile.sensor].newest is some(newest)
+        and tile.latch.limit.is_crossed_by(newest.sample.value) {
+      tile.latch.condition is not :normal
+    }
+  }
+
+  Panel { sensors: @sensors, tiles }
+}
+
 pub fn Panel.is_dark(self) -> Bool { @tiles.all(tile => tile.latch.lamp() == :dark) }
 
 pub fn Panel.needs_acknowledging(self) -> Bool {
@@ -450,13 +463,13 @@ spec fn times_due(tiles: [Tile], entry: Entry) -> Int {
 }
 
 // Returns every alarm that's remembered and wasn't set aside.
-fn Panel.entries(self) -> List<Entry> {
-  claim every entry: Entry { result.count_of(entry) == times_due(@tiles, entry) }
+fn entries_of(tiles: [Tile]) -> List<Entry> {
+  claim every entry: Entry { result.count_of(entry) == times_due(tiles, entry) }
 
   var entries = List<Entry>()
-  for position, tile in @tiles {
+  for position, tile in tiles {
     invariant every entry: Entry {
-      entries.count_of(entry) == if entry.tile < position { times_due(@tiles, entry) } else { 0 }
+      entries.count_of(entry) == if entry.tile < position { times_due(tiles, entry) } else { 0 }
     }
 
     alarms = tile.latch.alarms()
@@ -464,7 +477,7 @@ fn Panel.entries(self) -> List<Entry> {
       invariant every entry: Entry {
         entries.count_of(entry)
           == if entry.tile < position {
-            times_due(@tiles, entry)
+            times_due(tiles, entry)
           } else if entry.tile == position and not entry.alarm.is_set_aside {
             alarms[..done].count_of(entry.alarm)
           } else {
@@ -480,20 +493,20 @@ fn Panel.entries(self) -> List<Entry> {
 }
 
 // Returns the alarms of the latest upset.
-pub fn Panel.sequence(self) -> Sequence {
+pub fn sequence_of(tiles: [Tile]) -> Sequence {
   // It has only real alarms, under their own tiles, and lists none twice.
-  claim every entry: Entry { result.entries.count_of(entry) <= times_due(@tiles, entry) }
+  claim every entry: Entry { result.entries.count_of(entry) <= times_due(tiles, entry) }
 
   // It has every visible alarm that wasn't set aside, so the first fault is chosen among them all.
   claim every entry: Entry {
-    if entry.alarm.is_visible() { result.entries.count_of(entry) == times_due(@tiles, entry) }
+    if entry.alarm.is_visible() { result.entries.count_of(entry) == times_due(tiles, entry) }
   }
 
   claim every i in 1..result.entries.size { not begins_upset(result.entries, i) }
 
   // An alarm is left out only if it was set aside, or had cleared and been acknowledged before the
   // first fault crossed.
-  claim every position, tile in @tiles {
+  claim every position, tile in tiles {
     every alarm in tile.latch.remembered() {
       alarm.is_set_aside
         or result.entries.count_of(Entry { tile: position, alarm }) > 0
@@ -503,10 +516,12 @@ pub fn Panel.sequence(self) -> Sequence {
     }
   }
 
-  var sequence = Sequence.new(@entries())
+  var sequence = Sequence.new(entries_of(tiles))
   sequence.keep_latest_upset()
   sequence
 }
+
+pub fn Panel.sequence(self) -> Sequence { sequence_of(@tiles) }
 
 // Returns a tile that will share or take the first fault if its crossing outlasts its delay.
 pub fn Panel.contender(self, sequence: Sequence) -> read Tile? {

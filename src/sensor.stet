@@ -109,6 +109,14 @@ pub spec fn Sensor.takes_as_newest(self, sample: Sample, now: Now) -> Bool {
   not @refuses(sample, now) and not @is_late(sample) and @newest?.sample != sample
 }
 
+pub fn Sensor.would_take_as_newest(self, sample: Sample, now: Now) -> Bool {
+  claim result == @takes_as_newest(sample, now)
+
+  is_believed = sample.at - now.date <= @spec.stale_after and sample.at >= earliest_date
+  newest = @newest?.sample else return is_believed
+  is_believed and sample.at >= newest.at and sample != newest
+}
+
 // What the last reading to arrive said, repeats aside.
 pub spec fn Sensor.last_value(self) -> Value? { @out_of_step else @newest?.sample.value }
 

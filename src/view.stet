@@ -46,7 +46,11 @@ pub fn show(edit app: App, now: Now) {
 
   for warning in app.warnings() { ui.label(warning, style: warning_style) }
   notice(edit app)
-  if app.question is some(question) { ask(edit app, question) } else { shortcuts(edit app, now) }
+  if app.question is some(question) {
+    ask(edit app, question, now)
+  } else {
+    shortcuts(edit app, now)
+  }
 }
 
 fn shortcuts(edit app: App, now: Now) {
@@ -64,7 +68,7 @@ fn shortcuts(edit app: App, now: Now) {
   if ui.is_pressed(:char('n'), help: "new sequence") {
     // While an alarm is unacknowledged there's nothing to ask, since this is refused.
     if app.panel.needs_acknowledging() {
-      app.start_new_sequence()
+      app.start_new_sequence(now)
     } else {
       app.question = :new_sequence
     }
@@ -82,7 +86,7 @@ fn shortcuts(edit app: App, now: Now) {
 }
 
 // The question takes one line, since a dialog that's left open would cover alarms.
-fn ask(edit app: App, question: Question) {
+fn ask(edit app: App, question: Question, now: Now) {
   ui.label("{question.prompt} y: yes, any other key: no", style: Style { reverse: true })
   ui.intercept_keys(event => {
     // Ctrl-C, Ctrl-L and Ctrl-Z keep their usual meanings.
@@ -92,7 +96,7 @@ fn ask(edit app: App, question: Question) {
     if event is :key(:char('y'), :plain) {
       match question {
         :quit | :quit_unlogged => ui.quit()
-        :new_sequence => app.start_new_sequence()
+        :new_sequence => app.start_new_sequence(now)
       }
     }
 
