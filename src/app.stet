@@ -25,7 +25,9 @@ pub type App {
   bookmark: Bookmark = Bookmark {},
   is_moving_bookmark: Bool = false,
   pub readonly archive: Archive = Archive {},
-  save_folder: Path,
+  // Why the first of its reports is still waiting. A save by `s` doesn't change this.
+  archive_trouble: Text? = none,
+  pub readonly save_folder: Path,
   // Why the last save failed. Unlike a notice, it stays until a save succeeds.
   save_trouble: Text? = none,
   // Why no readings are coming, if that's known.
@@ -138,6 +140,7 @@ fn App.feed_warnings(self) -> List<Text> {
 pub fn App.warnings(self) -> List<Text> {
   var warnings = List<Text>()
   if @log_trouble is some(trouble) { warnings.push("NOT LOGGED: {trouble}") }
+  if @archive_trouble is some(trouble) { warnings.push("NOT SAVED: {trouble}") }
   if @save_trouble is some(trouble) { warnings.push(trouble) }
   warnings + @feed_warnings()
 }
@@ -173,13 +176,30 @@ pub fn App.save(edit self, now: Now) {
   @save_trouble = none
 }
 
-// Adds a number to the name if it's taken, as it is by another save in the same second.
-pub fn save_under_new_name(folder: Path, unsaved: Report) -> Path {
+pub fn App.has_untried_report(self) -> Bool {
+  not @archive.waiting.is_empty() and @archive_trouble is none
+}
+
+// The first few of the waiting reports have been saved as these files.
+pub fn App.note_saves(edit self, saved: [Path], take trouble: Text?) {
+  @archive.waiting.remove_range(0, saved.size)
+  @archive_trouble = trouble
+  if saved.last() is some(path) { @notice = "Saved {path.display()}" }
+}
+
+// Adds a number to the name if it's taken, as it is by another save in the same second. But a try
+// that failed may still have left the whole file, so a report that's tried again settles for that.
+pub fn save_under_new_name(folder: Path, unsaved: Report, may_be_there: Bool = false) -> Path {
   stem = unsaved.stem
   var name = "{stem}.txt", number = 1
   loop {
     path: Path = "{folder}/{name}"
     io.save_new(path, unsaved.text) catch io.Error { reason: :exists, .. } {
+      if may_be_there and has_text(path, unsaved.text) {
+        io.sync(folder)
+        return path
+      }
+
       number += 1
       name = "{stem}-{number}.txt"
       continue
@@ -187,4 +207,8 @@ pub fn save_under_new_name(folder: Path, unsaved: Report) -> Path {
 
     return path
   }
+}
+
+fn has_text(path: Path, text: Str) -> Bool {
+  io.stat(path) is some(found) and found.size == text.size and io.read(path) == text.bytes
 }

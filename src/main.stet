@@ -27,6 +27,7 @@ claim never uses files except [
   files.read,
   io.save_new,
   io.make_folders,
+  io.sync,
   Journal.open,
   Journal.rewrite,
   Journal.append,
@@ -109,6 +110,7 @@ fn run_on_screen(edit app: App, edit logbook: Logbook?, follow: concurrent fn())
   (ending, received) = terminal.full_screen(time_to_stop, screen => with ScreenIo = screen.io() {
     edit kept = logbook else return run_with_feed(edit app, follow, (edit _app, _now) => {})
     var link = Link.new()
+    folder = copy app.save_folder
     tasks.cancel_when_with(
       edit kept,
       () => {
@@ -116,7 +118,7 @@ fn run_on_screen(edit app: App, edit logbook: Logbook?, follow: concurrent fn())
         link.finish(edit app, read_clocks())
         ending
       },
-      (edit written) => scribe.work(edit written),
+      (edit written) => scribe.work(edit written, folder),
     )
   }) catch e {
     fail Failure { message: "can't use the terminal: {e}" }

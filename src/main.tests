@@ -653,3 +653,137 @@ test "piped lines that were read just before the panel stopped aren't lost" with
     expect screen(start_room("")).contains("FIRST FAULT")
   })
 }
+
+fn has_row(report: Str, words: Str) -> Bool {
+  report.lines().any(line => line.words().list().join(" ").contains(words))
+}
+
+fn stamp(time: Moment) -> Text { zone.Zone.new_utc().format("%FT%T%.6f%:z", time) }
+
+test "last week's acknowledged alarm stays dark, and is saved when today's begins" with scenarios {
+  scenarios.run(main, autostart: false, () => {
+    failed = Clock.now() - 7 * 24h
+    write_tiles([level_low, flame_out])
+    write_file("log", dated(failed, [(0s, "f,0"), (30s, "f,1")]))
+    var room = Room { app: start_room(none), start: failed }
+    room.press("a")
+    room.quit()
+    room.add("l,20")
+    wait(3s)
+    room.add("l,20")
+    for _ in 0..2 {
+      room.reopen()
+      expect room.tile(0) == "20 % NEW ALARM ★ FIRST" and room.tile(1) == "1 STALE 6d old"
+      expect not room.has("cleared")
+      room.quit()
+      [report] = saved_files() else panic("one file is saved")
+      expect has_row(report, "1 {stamp(failed)} Flame out 0 {stamp(failed + 30s)} 2027")
+      expect has_row(report, "{stamp(failed)} f 0") and has_row(report, "{stamp(failed + 30s)} f 1")
+    }
+  })
+}
+
+// The trip has cleared and been acknowledged, and the flame is about to fail again.
+fn room_before_relight() -> Room {
+  room = Room.new(false, trip)
+  room.add("f,1")
+  wait(250ms)
+  room.press("a")
+  wait(2s)
+  expect saved_files().is_empty()
+  room
+}
+
+fn Room.is_trip_report(self, report: Str) -> Bool {
+  report.contains("First fault: Level low\n")
+    and has_row(report, "1 {stamp(@start)} Level low 20 % {stamp(@start + 6s)} 2027")
+    and has_row(report, "2 {stamp(@start + 4s)} +4s Flame out 0 2027")
+    and not report.contains("  no\n")
+    and has_row(report, "{stamp(@start + 3s)} l 20 %")
+    and has_row(report, "f 0 <- 2 Flame out")
+}
+
+test "a failed relight saves the trip, and so does n, unless the sequence is empty" with scenarios {
+  scenarios.run(main, autostart: false, () => {
+    room = room_before_relight()
+    room.add("f,0")
+    expect shows(room.app, "Saved saved/first-fault-")
+    expect room.tile(1) == "0 NEW ALARM ★ FIRST" and not room.has("cleared")
+    expect saved_files() is [report] and room.is_trip_report(report)
+
+    for keys in ["any", "ny"] {
+      room.press(keys)
+      wait(1s)
+      expect saved_files() is [_, second] and second.contains("First fault: Flame out\n")
+      expect not saved_files()[1].contains("Level low  20")
+    }
+  })
+}
+
+test "without a logbook, no sequence saves itself" with scenarios {
+  scenarios.run(main, autostart: false, () => {
+    write_tiles([level_low, flame_out])
+    write_file("log", dated(Clock.now() - 10s, trip))
+    app = start_command("panel.csv log --save-to saved", has_terminal: true)
+    room = Room { app, start: Clock.now() }
+    for (reading, keys) in [("f,1", "a"), ("f,0", "any")] {
+      wait(2s)
+      room.add(reading)
+      wait(250ms)
+      room.press(keys)
+    }
+
+    expect room.has("Started a new sequence")
+    room.quit()
+    expect saved_files().is_empty()
+  })
+}
+
+test "a sequence that can't be saved is kept until it can be, even across a restart"
+    with scenarios {
+  scenarios.run(main, autostart: false, () => {
+    var room = room_before_relight()
+    main_host().run_function(() => io.remove("saved") catch _ { panic("it's empty") })
+    write_file("saved", "a plain file")
+    room.add("f,0")
+    expect shows(room.app, "NOT SAVED") and room.tile(1) == "0 NEW ALARM ★ FIRST"
+
+    is_restarted = each(true, false)
+    if is_restarted { room.quit() } else { wait(5s) }
+    main_host()
+      .run_function(
+        () => {
+          io.remove("saved")
+          io.make_folders("saved")
+        } catch _ {
+          panic("the disk works")
+        }
+      )
+
+    if is_restarted { room.reopen() }
+    wait(1s)
+    expect room.has("Saved saved/first-fault-") and not room.has("NOT SAVED")
+    expect saved_files() is [report] and room.is_trip_report(report)
+  })
+}
+
+test "whatever fails as a sequence ends, it's saved, and the next isn't lost" with scenarios {
+  set_time_limit(300s)
+  scenarios.run(main, autostart: false, () => {
+    var room = room_before_relight()
+    room.add("f,0")
+    simulate(() => wait(1.2s))
+    wait(5s)
+    if room.app.exit_code() is none { room.kill() }
+    power_loss()
+
+    // The power cut may have taken that line too, and the simulation may have outlasted the stale
+    // time.
+    room.add("l,50")
+    room.add("f,0")
+    room.reopen()
+    wait(1s)
+    expect room.tile(0) == "50 % normal" and room.tile(1) == "0 NEW ALARM ★ FIRST"
+    expect 1 <= saved_files().size <= 2 and saved_files().all(report => room.is_trip_report(report))
+  })
+}

@@ -1,7 +1,8 @@
-// Writes the logbook in a task of its own, so that a slow disk holds up no tile or key.
+// Saves the sequences that have ended and writes the logbook, in a task of its own, so that a slow
+// disk holds up no tile or key.
 import io
 import queue
-import ./app { App }
+import ./app { App, save_under_new_name }
 import ./clocks { Now }
 import ./journal { InUse }
 import ./logbook { Contents, Logbook }
@@ -15,42 +16,54 @@ const write_interval = 500ms
 // After a failure all of the logbook is written afresh, which is too much to try that often.
 const retry_interval = 2s
 
-data Job { contents: Contents }
-data Outcome { log_trouble: Text? }
+// `saved` has the files of the first few reports that were waiting.
+data Outcome { saved: List<Path> = [], save_trouble: Text? = none, log_trouble: Text? = none }
 
-// There's one job at a time, and the next isn't sent until its outcome has been taken.
-pub shared port Jobs = queue.Queue<Job> { handle }
+// A job is the contents to write. The next isn't sent until the last one's outcome has been taken.
+pub shared port Jobs = queue.Queue<Contents> { handle }
 pub shared port Outcomes = queue.Queue<Outcome> { handle }
 
-pub fn new_jobs() -> queue.Queue<Job> { queue.Queue<Job>.new(1) }
+pub fn new_jobs() -> queue.Queue<Contents> { queue.Queue<Contents>.new(1) }
 pub fn new_outcomes() -> queue.Queue<Outcome> { queue.Queue<Outcome>.new(1) }
 
-fn jobs(take request: queue.Request<Job>) -> queue.Response<Job> { Jobs.handle(request) }
+fn jobs(take request: queue.Request<Contents>) -> queue.Response<Contents> { Jobs.handle(request) }
 
 fn outcomes(take request: queue.Request<Outcome>) -> queue.Response<Outcome> {
   Outcomes.handle(request)
 }
 
 // Does jobs until `Link.finish` has had its last one done, even if a signal has come.
-pub fn work(edit logbook: Logbook) {
+pub fn work(edit logbook: Logbook, save_folder: Path) {
   as_cleanup(
-    () => while queue.pop(jobs) is :ok(job) {
-      _ = queue.put(outcomes, Outcome { log_trouble: write(edit logbook, job.contents) })
+    () => while queue.pop(jobs) is :ok(contents) {
+      _ = queue.put(outcomes, do_job(edit logbook, save_folder, contents))
     }
   )
 }
 
-// Returns why it failed, if it did. The path comes last, since a long line is cut off.
-fn write(edit logbook: Logbook, take contents: Contents) -> Text? {
+// A report leaves the logbook only once it has been saved, so a kill can't lose it.
+fn do_job(edit logbook: Logbook, save_folder: Path, take contents: Contents) -> Outcome {
+  var outcome = Outcome {}
+  for report in contents.archive.waiting {
+    outcome.saved.push(save_under_new_name(save_folder, report, may_be_there: true) catch error {
+      outcome.save_trouble = describe(error)
+      break
+    })
+  }
+
+  contents.archive.waiting.remove_range(0, outcome.saved.size)
   logbook.write(contents) catch e {
-    return match e {
-      io.Error(error) => "{error.reason}: {error.path}"
+    outcome.log_trouble = match e {
+      io.Error(error) => describe(error)
       InUse(_) => "another panel is using the logbook"
     }
   }
 
-  none
+  outcome
 }
+
+// The path comes last, since a long line is cut off.
+fn describe(error: io.Error) -> Text { "{error.reason}: {error.path}" }
 
 // The screen's end of the work. `sent_at` is none while there's no job under way.
 pub type Link {
@@ -67,7 +80,7 @@ pub fn Link.tick(edit self, edit app: App, now: Now) {
     if is_behind and app.log_trouble is none { app.log_trouble = "the disk is too slow" }
   }
 
-  if @sent_at is none and now.monotonic >= @due_at { @send(app, now) }
+  if @sent_at is none and (now.monotonic >= @due_at or app.has_untried_report()) { @send(app, now) }
 }
 
 // Has the panel's last state written, and waits for that.
@@ -91,13 +104,14 @@ fn Link.wait(edit self, edit app: App, now: Now) {
 }
 
 fn Link.send(edit self, app: App, now: Now) {
-  _ = queue.try_put(jobs, Job { contents: app.contents(now) })
+  _ = queue.try_put(jobs, app.contents(now))
   @sent_at = now.monotonic
   @due_at = now.monotonic + write_interval
 }
 
 fn Link.take_outcome(edit self, edit app: App, outcome: Outcome, now: Now) {
   @sent_at = none
+  app.note_saves(outcome.saved, outcome.save_trouble)
   app.log_trouble = outcome.log_trouble
   if outcome.log_trouble is not none { @due_at = now.monotonic + retry_interval }
 }
