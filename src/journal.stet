@@ -7,6 +7,7 @@ import crc
 import io
 
 pub const file_name = "first-fault.logbook"
+const draft_name = "first-fault.logbook.new"
 
 const title = "first-fault logbook 1\n"
 
@@ -85,8 +86,28 @@ pub fn Journal.rewrite(edit self, record: [u8]) {
   size = header_size + mark_size + record.size
   checksum = record_checksum(0, record)
   header = concat([title, synced_mark(size), synced_mark(size)])
-  @folder.save(file_name, concat([header, mark_for(record.size, checksum), record]))
+  write_draft(@folder, concat([header, mark_for(record.size, checksum)]), record) catch e {
+    @folder.remove(draft_name, durable: false) catch _ {}  // `e` is the failure to report.
+    fail e
+  }
+
+  @folder.rename(draft_name, file_name)
   @end = End { header, size, checksum }
+}
+
+fn write_draft(folder: io.Folder, start: [u8], rest: [u8]) {
+  // A rename would replace even a file that can't be written.
+  if folder.exists(file_name) { _ = folder.open_to_write(file_name, create: false) }
+
+  folder.remove(draft_name, durable: false)
+  draft = folder.create_new(draft_name, replacing: file_name)
+
+  // Linux caches a large write in large pages. If the marks were in one, as they would be after
+  // `save`, then each new mark would count as a write of up to 2 MB.
+  draft.add(start)
+  draft.add(rest)
+  draft.sync()
+  draft.close()
 }
 
 // Returns false, and writes nothing, if the file has to be rewritten instead.

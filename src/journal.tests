@@ -1,3 +1,4 @@
+import file_details
 import system { FakeDisk }
 
 with Fs, Disk, FileInfo, FileControl = FakeDisk.new()
@@ -62,7 +63,7 @@ test "a kill or a power cut at any instant leaves what was written, and at most 
   var journal = journal_of(["first"])
   var before: List<Text> = ["first"], after = before
   Disk.garbles_torn_writes = true
-  Disk.power_loss_after = each(0..24)
+  Disk.power_loss_after = each(0..28)
   for step in 0..6 {
     record = "{step}".repeat(700)
     after = if step == 3 { [record] } else { before + [record] }
@@ -82,6 +83,25 @@ test "after a write fails, nothing is added until the file has been rewritten" {
   expect not journal.append("three")
   journal.rewrite("four")
   expect journal.texts() == ["four"]
+}
+
+test "a rewrite that fails leaves the old records or the new, and touches no other file" {
+  var journal = journal_of(["one"])
+  Fs.files["book/report.txt"] = copy "a saved sequence".bytes
+  Fs.failing_changes = [each(0..8)]
+  journal.rewrite("two") catch _ {}
+  expect journal.texts() is [text] and ["one", "two"].has(text)
+  Fs.failing_changes = []
+  journal.rewrite("three")
+  expect io.list_names("book") == [file_name, "report.txt"]
+  expect Fs.files["book/report.txt"] == "a saved sequence".bytes
+}
+
+test "a file that's read-only isn't rewritten" {
+  var journal = journal_of(["one"])
+  file_details.set_metadata(journal.folder, file_name, mode: 0o444)
+  expect journal.rewrite("two") fails io.Error { reason: :denied, .. }
+  expect io.list_names("book") == [file_name] and journal.texts() == ["one"]
 }
 
 test "nothing is added to a file that someone has removed, cut or overwritten" {
