@@ -6,7 +6,7 @@ import ./bookmark { Bookmark }
 import ./clocks { Now }
 import ./edits
 import ./feed { News }
-import ./logbook { Contents }
+import ./logbook { Contents, Update }
 import ./panel { Panel }
 import ./reading
 import ./report
@@ -59,9 +59,11 @@ pub fn App.new(take panel: Panel, take zone: Zone, take save_folder: Path) -> Ap
   App { panel, zone, save_folder }
 }
 
-// Returns all that a restart needs.
-pub fn App.contents(self, now: Now) -> Contents {
-  Contents { panel: @panel.saved(now), bookmark: @bookmark, archive: @archive }
+// Returns all that a restart needs. The logbook has to be given every update, in order.
+pub fn App.take_update(edit self, now: Now) -> Update {
+  skipped = @panel.take_unchanged()
+  panel = @panel.saved(now, skipped)
+  Update { contents: Contents { panel, bookmark: @bookmark, archive: @archive }, skipped }
 }
 
 // Carries on from an earlier run, whose tiles may have been different.

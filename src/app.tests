@@ -69,7 +69,7 @@ test "whatever the disk does, a save harms no file, and says Saved only of a who
 
 fn app_with_logbook(panel: Panel) -> App {
   var app = App.new(panel, Zone.new_utc(), ".")
-  app.resume(app.contents(clocks_at(0)), clocks_at(0))
+  app.resume(app.take_update(clocks_at(0)).contents, clocks_at(0))
   app
 }
 
@@ -110,7 +110,7 @@ test "a sequence is kept when a new tile's alarm begins the next" {
 
   layout = Layout.parse(helpers.small_layout_csv + "\nLevel up,level,%,above,60,55,0s,10s")
   var edited = App.new(Panel.new(layout), Zone.new_utc(), ".")
-  edited.resume(app.contents(clocks_at(6)), clocks_at(6))
+  edited.resume(app.take_update(clocks_at(6)).contents, clocks_at(6))
   expect edited.panel.first_fault_names(edited.panel.sequence()) == ["Level up"]
   expect edited.archive.waiting == [app.report_of(app.panel, clocks_at(6))]
 }
@@ -138,7 +138,7 @@ fn App.play(edit self, move: Move, now: Int) {
     :acknowledge(some(watch)) => @panel.acknowledge(Int(watch), second(now))
     :acknowledge(none) => @panel.acknowledge_all(second(now))
     :new_sequence => @start_new_sequence(clocks_at(now))
-    :restart => @resume(@contents(clocks_at(now)), clocks_at(now))
+    :restart => @resume(@take_update(clocks_at(now)).contents, clocks_at(now))
   }
 }
 

@@ -27,6 +27,10 @@ fn Contents.empty() -> Contents {
   }
 }
 
+// The panel's state, as it's handed over to be written. A long upset keeps too many readings to
+// copy each time, so it may leave out each sensor's first few, if the last update had them.
+pub data Update { contents: Contents, skipped: List<Size> = [] }
+
 // It's between two contents with the same layout. Latches and the archive are in it only if they've
 // changed.
 data Change {
@@ -42,14 +46,17 @@ Change is Bytes { is_saved = true }
 // The first `kept` of the sensor's readings are as they were, and `rest` has only the others.
 data SensorChange { kept: Size, rest: SavedSensor }
 
-fn SensorChange.between(before: SavedSensor, after: SavedSensor) -> SensorChange {
-  most = min(before.samples.size, after.samples.size)
-  var kept = 0
-  while kept < most and before.samples[kept] == after.samples[kept] { kept += 1 }
-  SensorChange { kept, rest: SavedSensor { ..after, samples: copy after.samples[kept..] } }
+fn SensorChange.between(before: SavedSensor, after: SavedSensor, skipped: Size) -> SensorChange {
+  earlier = before.samples[skipped..]
+  most = min(earlier.size, after.samples.size)
+  var same = 0
+  while same < most and earlier[same] == after.samples[same] { same += 1 }
+  rest = SavedSensor { ..after, samples: copy after.samples[same..] }
+  SensorChange { kept: skipped + same, rest }
 }
 
-fn Change.between(before: Contents, after: Contents) -> Change {
+fn Change.between(before: Contents, update: Update) -> Change {
+  after = update.contents
   var latches = List<(Size, Latch)>()
   for position, latch in after.panel.latches {
     if latch != before.panel.latches[position] { latches.push((position, latch)) }
@@ -59,7 +66,11 @@ fn Change.between(before: Contents, after: Contents) -> Change {
     date: after.panel.date,
     sensors: List.filled_by(
       after.panel.sensors.size,
-      i => SensorChange.between(before.panel.sensors[i], after.panel.sensors[i]),
+      i => SensorChange.between(
+        before.panel.sensors[i],
+        after.panel.sensors[i],
+        update.skipped.get(i) else 0,
+      ),
     ),
     latches,
     bookmark: after.bookmark,
@@ -98,8 +109,8 @@ fn replay(records: [List<u8>]) -> Contents {
   contents
 }
 
-// `contents` is what was last read or written, and `room` is how many more bytes of changes may
-// follow it.
+// `contents` is what was read, with every update since, and `room` is how many more bytes of
+// changes may follow it.
 pub type Logbook { journal: Journal, pub readonly contents: Contents, room: Int = 0 }
 
 // Locks the logbook and reads it. It changes nothing, except to make a folder that's missing.
@@ -110,21 +121,23 @@ pub fn Logbook.open(folder: Path) -> Logbook {
   Logbook { journal, contents }
 }
 
-// Once this has returned, a restart finds these contents.
-pub fn Logbook.write(edit self, take contents: Contents) {
-  if not @add_change_to(contents) {
-    record = bytes.encode(contents)
-    @journal.rewrite(record)
-    @room = max(record.size, min_rewrite_size)
+// Once this has returned, a restart finds the update. If it fails, the next makes up for it.
+pub fn Logbook.write(edit self, take update: Update) {
+  if update.contents.panel.layout != @contents.panel.layout {
+    if update.skipped.any(count => count > 0) { panic("a run's first update is whole") }
+    @contents = take update.contents
+    return @rewrite()
   }
 
-  @contents = contents
+  change = Change.between(@contents, update)
+  @contents.apply(change) catch _ { panic("it's a change from these contents") }
+  record = bytes.encode(change)
+  @room -= record.size
+  if @room < 0 or not @journal.append(record) { @rewrite() }
 }
 
-// Returns false if the contents have to be written whole.
-fn Logbook.add_change_to(edit self, contents: Contents) -> Bool {
-  if contents.panel.layout != @contents.panel.layout { return false }
-  record = bytes.encode(Change.between(@contents, contents))
-  @room -= record.size
-  @room >= 0 and @journal.append(record)
+pub fn Logbook.rewrite(edit self) {
+  record = bytes.encode(@contents)
+  @journal.rewrite(record)
+  @room = max(record.size, min_rewrite_size)
 }

@@ -1,4 +1,5 @@
 import system { FakeDisk }
+import ./clocks { Now }
 import ./helpers { clocks_at, monotonic, sample, small_layout }
 import ./model { Delays, Event, Plant }
 import ./panel { Panel }
@@ -12,15 +13,20 @@ fn contents_of(panel: Panel, now: Int) -> Contents {
   Contents { panel: panel.saved(clocks_at(now)) }
 }
 
+fn Logbook.update(edit self, edit panel: Panel, now: Now) {
+  skipped = panel.take_unchanged()
+  @write(Update { contents: Contents { panel: panel.saved(now, skipped) }, skipped })
+}
+
 fn Logbook.read_back(self) -> Contents { replay(@journal.read()) }
 
 test "a logbook reads back as what was last written" (batches: List<List<Event>>, delays: Delays) {
   var plant = Plant.new(delays), logbook = Logbook.open("book")
   for events in batches {
     for event in events { plant.apply(event) }
-    contents = Contents { panel: plant.panel.saved(plant.now()) }
-    logbook.write(contents)
-    expect logbook.read_back() == contents
+    now = plant.now()
+    logbook.update(edit plant.panel, now)
+    expect logbook.read_back() == Contents { panel: plant.panel.saved(now) }
   }
 }
 
@@ -34,7 +40,7 @@ test "a record that isn't the panel's is damage" {
   if each(true, false) {
     logbook.journal.rewrite("something else")
   } else {
-    logbook.write(Contents.empty())
+    logbook.rewrite()
     expect logbook.journal.append("something else")
   }
 
@@ -44,11 +50,11 @@ test "a record that isn't the panel's is damage" {
 
 test "a write that follows a failed one makes up for it" {
   var panel = Panel.new(small_layout()), logbook = Logbook.open("book")
-  logbook.write(contents_of(panel, 0))
+  logbook.update(edit panel, clocks_at(0))
   _ = panel.read(Reading { sensor: "flame", sample: sample(1, 0.0) }, clocks_at(1), monotonic(1))
   Fs.failing_changes = [each(0..3)]
-  expect logbook.write(contents_of(panel, 1)) fails io.Error { .. }
-  logbook.write(contents_of(panel, 2))
+  expect logbook.update(edit panel, clocks_at(1)) fails io.Error { .. }
+  logbook.update(edit panel, clocks_at(2))
   _ = take logbook
   Disk.restart(each(0..4))
   expect Logbook.open("book").contents == contents_of(panel, 2)
@@ -64,7 +70,7 @@ test "over hours of readings it stays small, is seldom rewritten, and keeps up w
 
     panel.advance(clocks_at(now))
     if now % 100 != 0 { continue }
-    logbook.write(contents_of(panel, now))
+    logbook.update(edit panel, clocks_at(now))
     if now % 3000 == 0 { expect logbook.read_back() == contents_of(panel, now) }
     if Fs.files[file].size < size { rewrites += 1 }
     size = Fs.files[file].size

@@ -93,7 +93,7 @@ fn open_logbook(folder: cli.File, layout: Layout) -> Logbook {
   }
 
   // This shows that it can be written, and changes nothing that it says.
-  logbook.write(logbook.contents) catch e {
+  logbook.rewrite() catch e {
     fail Failure {
       message: match e {
         io.Error(error) => "can't write the logbook: {error}"

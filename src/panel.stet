@@ -98,11 +98,19 @@ pub data SavedPanel {
   latches: List<Latch>,
 } where sensors.size == layout.sensors.size, latches.size == layout.tiles.size
 
-pub fn Panel.saved(self, now: Now) -> SavedPanel {
+// Returns how many of each sensor's first samples haven't changed since the last call.
+pub fn Panel.take_unchanged(edit self) -> List<Size> {
+  var counts = List<Size>()
+  for edit sensor in @sensors { counts.push(sensor.take_unchanged()) }
+  counts
+}
+
+// If `skipped` is given, it leaves out that many of each sensor's first samples.
+pub fn Panel.saved(self, now: Now, skipped: [Size] = []) -> SavedPanel {
   SavedPanel {
     date: now.date,
     layout: @layout(),
-    sensors: @sensors.map(sensor => sensor.saved(now)),
+    sensors: List.filled_by(@sensors.size, i => @sensors[i].saved(now, skipped.get(i) else 0)),
     latches: @tiles.map(tile => tile.latch),
   }
 }

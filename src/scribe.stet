@@ -5,7 +5,7 @@ import queue
 import ./app { App, save_under_new_name }
 import ./clocks { Now }
 import ./journal { InUse }
-import ./logbook { Contents, Logbook }
+import ./logbook { Logbook, Update }
 
 // A kill may lose this much.
 const max_lag = 2s
@@ -19,14 +19,14 @@ const retry_interval = 2s
 // `saved` has the files of the first few reports that were waiting.
 data Outcome { saved: List<Path> = [], save_trouble: Text? = none, log_trouble: Text? = none }
 
-// A job is the contents to write. The next isn't sent until the last one's outcome has been taken.
-pub shared port Jobs = queue.Queue<Contents> { handle }
+// A job is an update to write. The next isn't sent until the last one's outcome has been taken.
+pub shared port Jobs = queue.Queue<Update> { handle }
 pub shared port Outcomes = queue.Queue<Outcome> { handle }
 
-pub fn new_jobs() -> queue.Queue<Contents> { queue.Queue<Contents>.new(1) }
+pub fn new_jobs() -> queue.Queue<Update> { queue.Queue<Update>.new(1) }
 pub fn new_outcomes() -> queue.Queue<Outcome> { queue.Queue<Outcome>.new(1) }
 
-fn jobs(take request: queue.Request<Contents>) -> queue.Response<Contents> { Jobs.handle(request) }
+fn jobs(take request: queue.Request<Update>) -> queue.Response<Update> { Jobs.handle(request) }
 
 fn outcomes(take request: queue.Request<Outcome>) -> queue.Response<Outcome> {
   Outcomes.handle(request)
@@ -35,24 +35,24 @@ fn outcomes(take request: queue.Request<Outcome>) -> queue.Response<Outcome> {
 // Does jobs until `Link.finish` has had its last one done, even if a signal has come.
 pub fn work(edit logbook: Logbook, save_folder: Path) {
   as_cleanup(
-    () => while queue.pop(jobs) is :ok(contents) {
-      _ = queue.put(outcomes, do_job(edit logbook, save_folder, contents))
+    () => while queue.pop(jobs) is :ok(update) {
+      _ = queue.put(outcomes, do_job(edit logbook, save_folder, update))
     }
   )
 }
 
 // A report leaves the logbook only once it has been saved, so a kill can't lose it.
-fn do_job(edit logbook: Logbook, save_folder: Path, take contents: Contents) -> Outcome {
+fn do_job(edit logbook: Logbook, save_folder: Path, take update: Update) -> Outcome {
   var outcome = Outcome {}
-  for report in contents.archive.waiting {
+  for report in update.contents.archive.waiting {
     outcome.saved.push(save_under_new_name(save_folder, report, may_be_there: true) catch error {
       outcome.save_trouble = describe(error)
       break
     })
   }
 
-  contents.archive.waiting.remove_range(0, outcome.saved.size)
-  logbook.write(contents) catch e {
+  update.contents.archive.waiting.remove_range(0, outcome.saved.size)
+  logbook.write(update) catch e {
     outcome.log_trouble = match e {
       io.Error(error) => describe(error)
       InUse(_) => "another panel is using the logbook"
@@ -80,14 +80,16 @@ pub fn Link.tick(edit self, edit app: App, now: Now) {
     if is_behind and app.log_trouble is none { app.log_trouble = "the disk is too slow" }
   }
 
-  if @sent_at is none and (now.monotonic >= @due_at or app.has_untried_report()) { @send(app, now) }
+  if @sent_at is none and (now.monotonic >= @due_at or app.has_untried_report()) {
+    @send(edit app, now)
+  }
 }
 
 // Has the panel's last state written, and waits for that.
 pub fn Link.finish(edit self, edit app: App, now: Now) {
   as_cleanup(() => {
     @wait(edit app, now)
-    @send(app, now)
+    if @sent_at is none { @send(edit app, now) }
     @wait(edit app, now)
   })
 
@@ -103,8 +105,8 @@ fn Link.wait(edit self, edit app: App, now: Now) {
   }
 }
 
-fn Link.send(edit self, app: App, now: Now) {
-  _ = queue.try_put(jobs, app.contents(now))
+fn Link.send(edit self, edit app: App, now: Now) {
+  if not queue.try_put(jobs, app.take_update(now)) { panic("there's one job at a time") }
   @sent_at = now.monotonic
   @due_at = now.monotonic + write_interval
 }

@@ -31,6 +31,8 @@ pub type Sensor {
   pub readonly out_of_step: Value? = none,
   unsettled: List<Delivery> = [],
   trim_at_size: Int = min_trim_size,
+  // How many of the first samples are as they were at the last `take_unchanged`.
+  unchanged: Size = 0,
   // When the panel was restarted. It can't tell that the sensor was silent before then.
   pub readonly listening_since: MonotonicTime = MonotonicTime.distant_past(),
 }
@@ -64,9 +66,13 @@ pub data SavedSensor {
   trim_at_size: Int = min_trim_size,
 }
 
-pub fn Sensor.saved(self, now: Now) -> SavedSensor {
+// Returns how many of the first samples haven't changed since the last call.
+pub fn Sensor.take_unchanged(edit self) -> Size { replace(edit @unchanged, @samples.size) }
+
+// It leaves out the first `skipped` samples.
+pub fn Sensor.saved(self, now: Now, skipped: Size) -> SavedSensor {
   SavedSensor {
-    samples: @samples,
+    samples: copy @samples[skipped..],
     newest: @newest?.sample,
     silence: @newest.map(newest => newest.time_since(now)) else 0s,
     out_of_step: @out_of_step,
@@ -183,6 +189,7 @@ fn Sensor.record_late(edit self, sample: Sample, now: Now) -> Arrival {
   if @has(sample) { return :repeated }
   position = @samples.partition_point(known => known.at <= sample.at)
   @samples.insert(position, sample)
+  @unchanged = min(@unchanged, position)
   @unsettled.push(Delivery { sample, received: now.monotonic })
   @out_of_step = sample.value
   :late(position)
@@ -274,5 +281,6 @@ pub fn Sensor.trim(edit self, times: [Moment]) {
 
   recent = @samples.partition_point(sample => sample.at < keep_from)
   @samples = around(@samples[..recent], times) + @samples[recent..]
+  @unchanged = 0
   @trim_at_size = max(2 * @samples.size, min_trim_size)
 }
