@@ -1,58 +1,14 @@
 #!/usr/bin/env python3
 """Runs the built program, $PROGRAM, on the feeds that a fake can't stand in for: a long backlog, a
 pipe and a named pipe. SECONDS_OF_BACKLOG sets how many seconds of readings a backlog has."""
-import fcntl
-import glob
 import os
-import pty
-import select
-import struct
 import subprocess
-import termios
 import time
+
+from running import Panel
 
 SENSORS = 20
 BACKLOG = int(os.environ.get("SECONDS_OF_BACKLOG", 86_400))
-
-
-class Panel:
-    def __init__(self, folder, *arguments, stdin=None):
-        self.folder, self.output = folder, b""
-        self.keyboard, terminal = pty.openpty()
-        fcntl.ioctl(terminal, termios.TIOCSWINSZ, struct.pack("4H", 40, 100, 0, 0))
-        self.process = subprocess.Popen(
-            [os.environ["PROGRAM"], "panel.csv", *arguments, "--save-to", folder],
-            stdin=stdin or terminal,
-            stdout=terminal,
-            start_new_session=True,
-            preexec_fn=lambda: fcntl.ioctl(1, termios.TIOCSCTTY, 0),
-        )
-        os.close(terminal)
-
-    def wait_for(self, text):
-        deadline = time.monotonic() + 120
-        while text.encode() not in self.output:
-            assert time.monotonic() < deadline, f"it didn't show {text}: {self.output[-2000:]}"
-            if select.select([self.keyboard], [], [], 1)[0]:
-                self.output += os.read(self.keyboard, 65536)
-
-    def quit(self):
-        os.write(self.keyboard, b"qy")
-        try:
-            while os.read(self.keyboard, 65536):
-                pass
-        except OSError:
-            pass  # On Linux, this is how a read says that the program has closed the terminal.
-        assert self.process.wait() == 0
-
-    def save_and_quit(self):
-        os.write(self.keyboard, b"s")
-        self.wait_for("Saved")
-        self.quit()
-        [path] = glob.glob(f"{self.folder}/*")
-        with open(path) as file:
-            return file.read()
-
 
 with open("panel.csv", "w") as file:
     file.write("tile,sensor,unit,trips,limit,recovery,delay,stale\n")
