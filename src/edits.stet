@@ -35,8 +35,27 @@ pub fn missing_tiles(panel: Panel, edited: Layout) -> List<Text> {
   names
 }
 
+// `Layout.parse` gives each tile its own name.
+spec fn is_same_tile(before: Layout, known: Int, after: Layout, position: Int) -> Bool {
+  (first, second) = (before.tiles[known], after.tiles[position])
+  first.name == second.name
+    and (every i in 0..known { before.tiles[i].name != first.name })
+    and before.sensors[first.sensor].name == after.sensors[second.sensor].name
+    and before.sensors[first.sensor].unit == after.sensors[second.sensor].unit
+    and first.limit.direction == second.limit.direction
+}
+
 // A tile that's gone takes its alarms with it, so see that none is missing first.
 pub fn carry_over(saved: SavedPanel, edited: Layout) -> SavedPanel {
+  // A tile that wasn't edited keeps just what it had, wherever its row is.
+  claim every position, tile in edited.tiles {
+    every known, latch in saved.latches {
+      if is_same_tile(saved.layout, known, edited, position) and latch.limit == tile.limit {
+        identical(result.latches[position], latch)
+      }
+    }
+  }
+
   sensors = edited.sensors.map(
     spec => match saved.layout.sensors.find_where(known => known.name == spec.name) {
       some(position) => saved.sensors[position]

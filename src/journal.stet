@@ -7,7 +7,7 @@ import crc
 import io
 
 pub const file_name = "first-fault.logbook"
-const draft_name = "first-fault.logbook.new"
+pub const draft_name = "first-fault.logbook.new"
 
 const title = "first-fault logbook 1\n"
 

@@ -103,6 +103,12 @@ pub fn Latch.new(limit: Limit) -> Latch { Latch { limit } }
 
 // Returns a latch with the same alarms, which judges by this limit from the newest reading on.
 pub fn Latch.with_limit(self, limit: Limit, newest: Sample?) -> Latch {
+  claim identical(result.limit, limit)
+  claim if @needs_acknowledging() { result.needs_acknowledging() }
+  claim if @is_tripped() {
+    result.is_tripped() == not (newest is some(sample) and limit.is_recovered_by(sample.value))
+  }
+
   condition: Condition = if @is_tripped() { @condition } else { :normal }
   var latch = Latch { ..self, limit, condition, judged_from: newest?.at }
   if newest is some(sample) { latch.read(sample) }

@@ -15,7 +15,7 @@ import ./bookmark { Bookmark }
 import ./clocks { Now }
 import ./edits
 import ./feed { Inbox }
-import ./journal { Damaged, InUse, Journal }
+import ./journal { Damaged, InUse }
 import ./layout { Layout }
 import ./logbook { Logbook }
 import ./panel { Panel }
@@ -28,10 +28,26 @@ claim never uses files except [
   io.save_new,
   io.make_folders,
   io.sync,
-  Journal.open,
-  Journal.rewrite,
-  Journal.append,
+  io.Folder.open_to_edit,
+  io.Folder.lock,
+  io.Folder.open_to_write,
+  io.Folder.create_new,
+  io.Folder.remove,
+  io.Folder.rename,
+  io.File.add,
+  io.File.write_at,
+  io.File.sync,
+  io.File.close,
 ]
+
+// The journal changes and removes only its own two files.
+claim before io.Folder.open_to_write(_, name) { name == journal.file_name }
+claim before io.Folder.create_new(_, name, _) { name == journal.draft_name }
+claim before io.Folder.remove(_, name) { name == journal.draft_name }
+
+claim before io.Folder.rename(_, from, to) {
+  from == journal.draft_name and to == journal.file_name
+}
 
 // Shows latching alarm tiles, and marks the limit that was crossed first.
 data Options {

@@ -140,6 +140,26 @@ pub fn Panel.restored(saved: SavedPanel, now: Now) -> Panel {
   }
 }
 
+// Whatever the clocks say, a restart keeps each tile's alarms and delay, and each sensor's readings
+// and doubt. What's left of a delay counts from the restart.
+pub proof fn restart_changes_no_alarm(panel: Panel, stopped: Now, started: Now) {
+  claim if panel.saved(stopped) returns saved {
+    if Panel.restored(saved, started) returns after {
+      after.tiles.size == panel.tiles.size
+        and (every i, tile in panel.tiles {
+          identical(after.tiles[i], Tile { ..tile, quiet_since: started.monotonic })
+        })
+        and after.sensors.size == panel.sensors.size
+        and every i, sensor in panel.sensors {
+          identical(after.sensors[i].samples, sensor.samples)
+            and identical(after.sensors[i].newest?.sample, sensor.newest?.sample)
+            and identical(after.sensors[i].out_of_step, sensor.out_of_step)
+            and after.sensors[i].listening_since == started.monotonic
+        }
+    }
+  }
+}
+
 // Claims use this, since they can't call a method that edits.
 fn after_reading(take latch: Latch, sample: Sample) -> Latch {
   latch.read(sample)
