@@ -59,21 +59,21 @@ for kind in "pipe", "fifo":
         panel.wait_for("unacknowledged")
         assert "First fault: Flame out" in panel.save_and_quit(), name
 
-# The folder for saves, and then the logbook's, is replaced by a plain file for a while.
+# The folder for saves, and then the logbook's, is replaced by a plain file, and then a new folder.
 now = time.time()
 write("log", f"{now - 9},f,0\n{now - 8},f,1\n")
 panel = Panel("saved", "log", "--logbook", "book")
 panel.wait_for("CLEARED")
 os.write(panel.keyboard, b"a")
+eventually(lambda: panel.shows("0 unacknowledged"))
 for folder, warning, reading in ("saved", "NOT SAVED", "f,0"), ("book", "NOT LOGGED", "l,20"):
-    panel.wait(0.3)
-    os.rename(folder, "elsewhere")
+    os.rename(folder, f"old-{folder}")
     write(folder, "")
     write("log", f"{time.time()},{reading}\n", "a")
     panel.wait_for(warning)
     panel.wait(0.3)
     os.remove(folder)
-    os.rename("elsewhere", folder)
+    os.mkdir(folder)
     eventually(lambda: not panel.shows(warning))
 assert len(glob.glob("saved/*")) == 1
 
@@ -124,18 +124,21 @@ assert time.monotonic() - began < 2
 report = panel.save_and_quit()
 assert len(report[report.index("READINGS") :].splitlines()) == 2 + 61 * 48 + 1
 
-# Healthy sensors add little. A rewrite waits until they've added as much as it writes.
+# Healthy sensors add little, and a rewrite waits until they've added as much as it writes. Once an
+# hour the kept readings are trimmed and written again, which may fall in one of these two spells.
 panel = Panel("unused", "log", "--logbook", "day-1")
 panel.wait_for("NEW ALARM")
 panel.wait(1)
-before, written = os.stat("day-1/first-fault.logbook"), bytes_written(panel)
-for second in range(end + 1, end + 6):
-    write("log", healthy(second), "a")
-    panel.wait(1)
-after, written = os.stat("day-1/first-fault.logbook"), bytes_written(panel) - written
+added, written = [], []
+for start in end + 1, end + 5:
+    size, count = os.path.getsize("day-1/first-fault.logbook"), bytes_written(panel)
+    for second in range(start, start + 4):
+        write("log", healthy(second), "a")
+        panel.wait(1)
+    added.append(abs(os.path.getsize("day-1/first-fault.logbook") - size))
+    written.append(bytes_written(panel) - count)
 panel.quit()
-assert written < 5 * 100_000, written
-assert after.st_ino == before.st_ino and 0 < after.st_size - before.st_size < 5 * 20_000
+assert 0 < min(added) < 4 * 20_000 and min(written) < 4 * 100_000, (added, written)
 
 # However often it's killed in a backlog, it ends with the sequence of a panel that never was.
 with open("log", "w") as file:

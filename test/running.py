@@ -41,8 +41,7 @@ class Panel:
         """Has the whole screen drawn again, and looks for the text there."""
         self.output = b""
         os.write(self.keyboard, b"\x0c")
-        self.wait_for("unacknowledged")
-        self.wait(0.1)
+        self.wait_for("pgup/pgdn")
         return text.encode() in self.output
 
     def quit(self):
