@@ -80,6 +80,7 @@
 With a logbook:
 - Time spent stopped goes by the panel's date, and counts as none if that has been set back.
 - Late readings that were still waiting to be judged wait their second again after a restart.
+- A piped line whose newline hadn't arrived when the panel stopped is lost. A file's is read again.
 - The counts of skipped lines, and of readings with no tile, start again at each restart.
 - A file that's been replaced by a copy of all that had been read is read on. A run on a pipe leaves the
   place in the file as it was.
