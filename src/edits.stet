@@ -56,6 +56,16 @@ pub fn carry_over(saved: SavedPanel, edited: Layout) -> SavedPanel {
     }
   }
 
+  // One whose limit was edited is judged by the new one, on its sensor's newest reading.
+  claim every position, tile in edited.tiles {
+    every known, latch in saved.latches {
+      if is_same_tile(saved.layout, known, edited, position) and latch.limit != tile.limit {
+        newest = result.sensors[tile.sensor].newest
+        identical(result.latches[position], latch.with_limit(tile.limit, newest))
+      }
+    }
+  }
+
   sensors = edited.sensors.map(
     spec => match saved.layout.sensors.find_where(known => known.name == spec.name) {
       some(position) => saved.sensors[position]

@@ -549,7 +549,11 @@ pub fn sequence_of(tiles: [Tile]) -> Sequence {
   sequence
 }
 
-pub fn Panel.sequence(self) -> Sequence { sequence_of(@tiles) }
+pub fn Panel.sequence(self) -> Sequence {
+  claim identical(result, sequence_of(@tiles))
+
+  sequence_of(@tiles)
+}
 
 // Returns a tile that will share or take the first fault if its crossing outlasts its delay.
 pub fn Panel.contender(self, sequence: Sequence) -> read Tile? {
