@@ -487,7 +487,13 @@ test "restarts change no alarm, acknowledgment, doubt or reading" (
     is_idle = steady.panel.saved(steady.now()).sensors.all(sensor => sensor.unsettled.is_empty())
       and steady.panel.tiles.all(tile => tile.latch.condition is not :delaying(_))
 
-    if waits or not is_idle {
+    // Resent lines from the newest tick can start a delay that counts from when they first arrived,
+    // and a restart puts that off too.
+    has_busy_tick = steady.panel.sensors.any(
+      sensor => sensor.samples.count(sample => sample.at == sensor.newest?.sample.at) > 1
+    )
+
+    if waits or not is_idle or has_busy_tick {
       for _ in 0..2 {
         steady.wait(12s)
         restarted.wait(12s)

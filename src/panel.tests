@@ -584,3 +584,16 @@ test "a late reading that was waiting to be judged is judged after a restart" {
   panel.advance(since_boot(70, 1s))
   expect panel.lamps()[3] == :passed
 }
+
+test "a delay that resent lines start counts from the restart, and not from their first arrival" {
+  var panel = new_panel()
+  panel.give("level", 0, 20.0)
+  panel.give("level", 0, 50.0)
+  panel.restart(24, 24)
+  resent = Reading { sensor: "level", sample: sample(0, 20.0) }
+  expect panel.read(resent, since_boot(24, 1s), since_boot(24, 1s).monotonic) == :taken
+  for time in [4s - 1us, 4s] {
+    panel.catch_up(since_boot(24, time).monotonic)
+    expect panel.tiles[1].latch.is_tripped() == (time == 4s)
+  }
+}
