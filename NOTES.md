@@ -1,11 +1,7 @@
 # Notes
 
 ## Open questions about the spec
-- **Does a sensor keep its readings when its unit is edited?** Here it does, since a sensor goes by its
-  name, and the edit may only mend a spelling. So its new tiles judge a newest reading that may have
-  been measured in the old unit.
-- **Does an edited tile judge a late reading that's dated before the edit's newest reading?** Here it
-  doesn't, since the panel can't tell one from an old line that's resent. It only casts doubt.
+None.
 
 ## Rules that must always hold
 1. An alarm stays visible until it has both cleared and been acknowledged.
@@ -23,6 +19,8 @@
 10. With a logbook, no alarm leaves the list unless its sequence has been saved, or is kept until it can
     be.
 11. The panel changes or removes only its own logbook files, and never a saved sequence.
+12. Hiding changes no alarm, acknowledgment or saved sequence, and hides only tiles that say `normal`.
+13. Enter and Space acknowledge only the tile that's shown as selected.
 
 ## Other rules
 - A value holds until the next reading, so a sensor that crosses its limit and then dies raises its
@@ -77,6 +75,13 @@
   tile's rule and the list. Names that differ only in the middle may look alike where they're cut.
 - Tied names share the banner, and any that there's no room for are left out of it.
 
+While hiding is on:
+- A tile is healthy exactly when it says `normal`. So one that's stale, in doubt, or cleared but not
+  acknowledged remains. One that says `normal` is hidden even if it has the first-fault mark.
+- With no tile left, the selection waits where it was. If several then come back at once, it goes to
+  the next from there, or else to the last.
+- Tiles keep their usual width, unless the names of those that remain need more and then all fit.
+
 With a logbook:
 - Time spent stopped goes by the panel's date, and counts as none if that has been set back.
 - Late readings that were still waiting to be judged wait their second again after a restart.
@@ -91,6 +96,10 @@ With a logbook:
 - Editing a tile's limit, recovery or delay restarts a delay that's running, from the newest reading.
   A sensor that no tile watched has no newest reading, and one that loses its last tile loses its
   readings.
+- A sensor goes by its name, so it keeps its readings when its unit is edited. They're judged and saved
+  as if they were in the new unit.
+- An edited tile doesn't judge a late reading that's dated before the edit's newest reading, since the
+  panel can't tell one from an old line that's resent. It only casts doubt.
 - The foot also says `NOT LOGGED` while the disk is too slow to keep within two seconds.
 - The logbook's folder is made only at the start. If it goes missing, the foot says `NOT LOGGED` until
   it's back.
