@@ -1,8 +1,10 @@
+import zone { Zone }
 import ./helpers { clocks_at, monotonic, sample, second }
 import ./latch { Lamp }
 import ./limit { Value }
 import ./model { Delays, Event, Plant }
 import ./reading { Reading }
+import ./report
 
 const level_low = "Level low,l,%,below,30,40,2s,60s"
 const flame_out = "Flame out,f,,below,1,1,0s,60s"
@@ -98,6 +100,23 @@ test "a late reading doesn't have older ones judged again" {
   // One from after the edit is judged as usual.
   panel.give("l", [(9, 35.0), (8, 60.0)])
   expect panel.listed() == [("Level high", second(5)), ("Level high", second(8))]
+}
+
+test "a late reading from before the edit only casts doubt" {
+  var panel = Panel.new(layout_of([level_low]))
+  panel.give("l", [(0, 35.0), (5, 35.0)])
+  panel.change_to([level_low, level_high])
+  panel.give("l", [(2, 60.0)])
+  expect panel.is_dark() and panel.names_in_doubt() == ["Level high"]
+}
+
+test "after a unit is edited, earlier readings are judged and saved as if they were in it" {
+  var panel = Panel.new(layout_of([level_low]))
+  panel.give("l", [(0, 50.0), (5, 60.0)])
+  panel.change_to(["Level low,l,mm,below,300,400,0s,60s"])
+  expect panel.listed() == [("Level low", second(5))]
+  saved = report.text(panel, [], Zone.new_utc(), clocks_at(10))
+  expect saved.contains("50 mm") and saved.contains("60 mm") and not saved.contains("%")
 }
 
 test "reversing the rows and putting them back changes nothing" (
