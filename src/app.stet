@@ -6,6 +6,7 @@ import ./bookmark { Bookmark }
 import ./clocks { Now }
 import ./edits
 import ./feed { News }
+import ./hiding
 import ./logbook { Contents, Update }
 import ./panel { Panel }
 import ./reading
@@ -14,7 +15,10 @@ import ./report
 pub type App {
   pub panel: Panel,
   pub readonly zone: Zone,
+  // A position in the panel. While every tile is hidden, it's where the selection last was.
   pub selected: Size = 0,
+  // Whether the healthy tiles are hidden. The logbook doesn't keep this.
+  pub is_hiding: Bool = false,
   // The answer to the last key, which is shown for a while.
   pub notice: Text? = none,
   pub question: Question? = none,
@@ -145,6 +149,16 @@ pub fn App.warnings(self) -> List<Text> {
   if @archive_trouble is some(trouble) { warnings.push("NOT SAVED: {trouble}") }
   if @save_trouble is some(trouble) { warnings.push(trouble) }
   warnings + @feed_warnings()
+}
+
+// Returns the positions of the tiles that aren't hidden, even if they've scrolled out of sight.
+pub fn App.shown_tiles(self, now: Now) -> List<Size> {
+  if @is_hiding { return hiding.remaining_tiles(@panel, now) }
+  List.filled_by(@panel.tiles.size, position => position)
+}
+
+pub fn App.acknowledge_selected(edit self, now: Now) {
+  if @shown_tiles(now).has(@selected) { @panel.acknowledge(@selected, now.date) }
 }
 
 pub fn App.start_new_sequence(edit self, now: Now) {

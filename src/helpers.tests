@@ -36,3 +36,13 @@ pub fn drum_layout_csv(delay: Duration = 2s, stale: Duration = 60s) -> Text {
     Flame out,flame,,below,1,1,0s,60s
     """
 }
+
+// T1 to T48 watch s1 to s48, and only T40 has a delay.
+pub fn large_layout_csv() -> Text {
+  var rows = "tile,sensor,unit,trips,limit,recovery,delay,stale\n"
+  for number in 1..=48 {
+    rows.add("T{number}, s{number}, , above, 90, 80, {if number == 40 { 10s } else { 0s }}, 1h\n")
+  }
+
+  rows
+}

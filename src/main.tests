@@ -787,3 +787,25 @@ test "whatever fails as a sequence ends, it's saved, and the next isn't lost" wi
     expect 1 <= saved_files().size <= 2 and saved_files().all(report => room.is_trip_report(report))
   })
 }
+
+test "a restart turns hiding off, and an h that answers a question hides nothing" with scenarios {
+  scenarios.run(main, autostart: false, () => {
+    write_file("panel.csv", helpers.large_layout_csv())
+    write_file("log", List.filled_by(48, i => "{Clock.now()},s{i + 1},50\n").join(""))
+    var room = Room { app: start_room(none), start: Clock.now() }
+    room.add("s47,95")
+    wait(250ms)
+    room.press("h")
+    expect room.has("47 hidden")
+    room.quit()
+
+    room.reopen()
+    expect room.has("▐ T1 T2 T3 T4") and not room.has("hidden")
+    room.press("q")
+    expect room.has("Quit, though")
+    room.press("h")
+    expect room.has("▐ T1 T2 T3 T4") and not room.has("hidden") and not room.has("Quit, though")
+    room.press("h")
+    expect room.has("47 hidden") and room.has("▐ T47 ▐ 95 ▐ NEW ALARM ★ FIRST T47: above")
+  })
+}

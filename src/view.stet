@@ -3,6 +3,7 @@ import extra/term_ui as ui
 import extra/tui { Style }
 import ./app { App, Question }
 import ./clocks { Now }
+import ./hiding
 import ./names
 import ./panel { Panel }
 import ./sequence { Sequence }
@@ -28,13 +29,21 @@ const min_rows_below = 6
 // `if ui.is_pressed(…)` or `if ui.every(…)`.
 pub fn show(edit app: App, now: Now) {
   sequence = app.panel.sequence()
+  shown = app.shown_tiles(now)
   ui.with_size(height: :fit, (columns, _) => sequence_view.banner(app, sequence, columns, now))
-  totals(app, now)
+  totals(app, shown, now)
   has_doubt_warning = wording.doubt_warning(app.panel) is not none
   ui.with_size((columns, rows) => {
     // That warning comes and goes with each backfill, so its row is the list's and not the tiles'.
-    tile_grid(edit app, sequence, columns, if has_doubt_warning { rows + 1 } else { rows }, now)
-    selected_rule(app, columns)
+    room = if has_doubt_warning { rows + 1 } else { rows }
+    if hiding.place_of_selection(shown, app.selected) is some(place) {
+      app.selected = shown[tile_grid(app.panel, shown, place, sequence, columns, room, now)]
+      selected_rule(app, columns)
+    } else {
+      // It's as tall as a row of tiles and a rule, so the list stays put when one comes back.
+      ui.column(height: :fixed(tile_rows + 1), () => ui.label(" All tiles are hidden"))
+    }
+
     sequence_view.listing(app, sequence, columns)
   })
 
@@ -60,18 +69,22 @@ fn shortcuts(edit app: App, now: Now) {
   })
 
   if ui.is_pressed(:enter, help: "ack tile") or ui.is_pressed(:char(' ')) {
-    app.panel.acknowledge(app.selected, now.date)
+    app.acknowledge_selected(now)
   }
 
   if ui.is_pressed(:char('a'), help: "ack all") { app.panel.acknowledge_all(now.date) }
   if ui.is_pressed(:char('s'), help: "save") { app.save(now) }
-  if ui.is_pressed(:char('n'), help: "new sequence") {
+  if ui.is_pressed(:char('n'), help: "new seq") {
     // While an alarm is unacknowledged there's nothing to ask, since this is refused.
     if app.panel.needs_acknowledging() {
       app.start_new_sequence(now)
     } else {
       app.question = :new_sequence
     }
+  }
+
+  if ui.is_pressed(:char('h'), help: if app.is_hiding { "show" } else { "hide" }) {
+    app.is_hiding = not app.is_hiding
   }
 
   if ui.is_pressed(:char('q'), help: "quit") {
@@ -106,40 +119,39 @@ fn ask(edit app: App, question: Question, now: Now) {
 
 // The tiles are wide enough for their whole names, if they all still fit in `max_rows` rows of
 // tiles.
-fn tiles_per_row(panel: Panel, columns: Size, max_rows: Size) -> ui.GridColumns {
+fn tiles_per_row(panel: Panel, shown: [Size], columns: Size, max_rows: Size) -> ui.GridColumns {
   most = min(columns / (tile_view.min_width + 1), panel.tiles.size)
+  name_width = shown.map(position => tui.display_width(panel.tiles[position].name)).max() else 0
 
   // The grid keeps a column for its scroll bar.
-  widened = min(most, (columns - 1) / (names.max_width(panel) + tile_view.margins))
-  (if widened * max_rows >= panel.tiles.size { widened } else { most }).clamp(1, 1 << 16)
+  widened = min(most, (columns - 1) / (name_width + tile_view.margins))
+  (if widened * max_rows >= shown.size { widened } else { most }).clamp(1, 1 << 16)
 }
 
-fn tile_grid(edit app: App, sequence: Sequence, columns: Size, rows: Size, now: Now) {
+// `selected` is an index in `shown`. Returns where it is after any key or click.
+fn tile_grid(
+  panel: Panel,
+  shown: [Size],
+  selected: Size,
+  sequence: Sequence,
+  columns: Size,
+  rows: Size,
+  now: Now,
+) -> Size {
   max_rows = max((rows - min_rows_below) / tile_rows, 1)
-  per_row = tiles_per_row(app.panel, columns, max_rows)
-  shown_rows = min(app.panel.tiles.size.ceil_div(per_row), max_rows)
+  per_row = tiles_per_row(panel, shown, columns, max_rows)
+  shown_rows = min(shown.size.ceil_div(per_row), max_rows)
   height: ui.Length = :fixed(shown_rows * tile_rows)
   is_flash_on = ui.elapsed() / flash_time % 2 == 0
-  app.selected = ui.grid(
-    "tiles",
-    app.panel.tiles.size,
-    app.selected,
-    per_row,
-    gap: 0,
-    height: height,
-    position => {
-      tile = app.panel.tiles[position]
-      look = Look {
-        mark: mark_of(sequence, position),
-        is_selected: position == app.selected,
-        is_flash_on,
-      }
+  ui.grid("tiles", shown.size, selected, per_row, gap: 0, height: height, place => {
+    position = shown[place]
+    tile = panel.tiles[position]
+    look = Look { mark: mark_of(sequence, position), is_selected: place == selected, is_flash_on }
 
-      ui.canvas(height: :fixed(tile_rows), (edit frame) => {
-        tile_view.draw(edit frame, tile, app.panel.sensor_of(tile), look, now)
-      })
-    },
-  )
+    ui.canvas(height: :fixed(tile_rows), (edit frame) => {
+      tile_view.draw(edit frame, tile, panel.sensor_of(tile), look, now)
+    })
+  })
 }
 
 // The mark stays for as long as any alarm of the sequence is visible.
@@ -157,8 +169,8 @@ fn selected_rule(app: App, columns: Size) {
   ui.label(text, style: Style { dim: true })
 }
 
-// These count every tile, including any that have scrolled out of sight.
-fn totals(app: App, now: Now) {
+// These count every tile, including any that are hidden or have scrolled out of sight.
+fn totals(app: App, shown: [Size], now: Now) {
   tiles = app.panel.tiles
   tripped = tiles.count(tile => tile.latch.is_tripped())
   unacknowledged = tiles.count(tile => tile.latch.needs_acknowledging())
@@ -167,6 +179,10 @@ fn totals(app: App, now: Now) {
     total(tripped, "in alarm", tile_view.alarm_color)
     total(unacknowledged, "unacknowledged", tile_view.passed_color)
     total(stale, "stale", :yellow)
+    if app.is_hiding {
+      ui.label("{tiles.size - shown.size} hidden", style: Style { bold: true })
+    }
+
     ui.spacer()
     ui.label(app.zone.format("%-d %b %T %Z", now.date), style: Style { dim: true })
   })

@@ -624,3 +624,136 @@ test "on any screen, a name shows both its ends, and is whole if there's room" (
     expect line.contains("<") and (line.contains(name) or columns < name.size + 60)
   }
 }
+
+// The rest is about hiding the healthy tiles.
+
+// T1 to T48 watch s1 to s48, which have all just read 50.
+fn Screen.of_48() -> Screen {
+  var screen = Screen.new(layout: Layout.parse(helpers.large_layout_csv()))
+  for number in 1..=48 { screen.give(0, ["s{number},50"]) }
+  _ = screen.render()
+  screen
+}
+
+// Returns the names of the tiles on the screen, with a `>` before the selected one.
+fn Screen.names(edit self) -> Text {
+  lines = @lines()
+  heading = lines.find_where(line => line.starts_with("# Crossed")) else panic("it's there")
+  names = lines[2..heading - 1].chunks(tile_rows).map(rows => rows[0].trim_suffix(" ┃"))
+  names.join(" ").replace("▐ ", ">")
+}
+
+fn Screen.totals(edit self) -> Text { @lines()[1].cut_text(" 6 Jan").0 }
+
+const right = "\x1b[C"
+
+fn Screen.of_three_alarms() -> Screen {
+  var screen = Screen.of_48()
+  for at, sensor in ["s47", "s20", "s33"] { screen.give(1 + at, ["{sensor},95"]) }
+  screen.press("h")
+  screen
+}
+
+test "h hides the healthy tiles, and brings them back with the same one selected" {
+  var screen = Screen.of_three_alarms()
+  expect [0, 1, 2].map(place => screen.tile(place))
+    == ["T20 / 95 / NEW ALARM", "T33 / 95 / NEW ALARM", "T47 / 95 / NEW ALARM ★ FIRST"]
+  expect screen.names() == ">T20 T33 T47"
+  expect screen.totals() == "3 in alarm 3 unacknowledged 0 stale 45 hidden"
+
+  screen.press("h")
+  expect screen.totals() == "3 in alarm 3 unacknowledged 0 stale"
+  expect screen.names() == "T9 T10 T11 T12 T13 T14 T15 T16 T17 T18 T19 >T20"
+  for number in 21..=48 {
+    screen.press(right)
+    expect screen.names().contains(">T{number}")
+  }
+}
+
+test "the selection stays on its tile as others come and go, and moves on if that's hidden" {
+  var screen = Screen.of_three_alarms()
+  screen.press(right)
+  expect screen.names() == "T20 >T33 T47"
+  screen.give(4, ["s5,95"])
+  expect screen.names() == "T5 T20 >T33 T47" and screen.totals().ends_with(" 44 hidden")
+  screen.press(each("\r", " "))
+  expect screen.tile(2) == "T33 / 95 / ALARM" and screen.totals().contains(" 3 unacknowledged")
+
+  screen.give(5, ["s33,50"])
+  expect screen.names() == "T5 T20 >T47" and screen.shows("T47: above 90")
+  screen.press("\r")
+  screen.give(6, ["s47,50"])
+  expect screen.names() == "T5 >T20"
+  expect screen.lines()[0] == "★ FIRST FAULT 6 Jan 07:00:01.000 T47"
+  expect screen.listed() == [
+    "★ 1 07:00:01.000 T47 95 cleared",
+    "2 07:00:02.000 +1s T20 95 alarm, new",
+    "3 07:00:03.000 +2s T33 95 cleared",
+    "4 07:00:04.000 +3s T5 95 alarm, new",
+  ]
+}
+
+test "with every tile hidden the arrows, Enter and Space do nothing, until one comes back" {
+  var screen = Screen.of_48()
+  screen.press("{right}h")
+  before = screen.lines()
+  expect before[2] == "All tiles are hidden" and screen.totals().ends_with(" 48 hidden")
+  for key in ["\x1b[B", right, "\r", " ", "\x1b[A", "\x1b[D"] {
+    screen.press(key)
+    expect screen.lines() == before and screen.app.selected == 1
+  }
+
+  screen.give(1, ["s7,95"])
+  expect screen.names() == ">T7" and screen.tile(0) == "T7 / 95 / NEW ALARM ★ FIRST"
+  expect screen.lines()[7] == before[7]
+  screen.give(2, ["s9,95"])
+  screen.press(right)
+  expect screen.names() == "T7 >T9"
+}
+
+test "a hidden tile comes back for its delay" {
+  var screen = Screen.of_48()
+  screen.press("h")
+  screen.give(1, ["s40,95"])
+  expect screen.names() == ">T40" and screen.tile(0) == "T40 / 95 / in delay"
+  screen.give(3, ["s40,50"])
+  expect screen.shows("All tiles are hidden") and screen.listed().is_empty()
+}
+
+test "the tiles that remain scroll, and s saves them all as it does with hiding off" {
+  var screen = Screen.of_48()
+  for number in 21..=39 { screen.give(1, ["s{number},95"]) }
+  screen.press("h")
+  expect screen.totals().ends_with(" 29 hidden") and screen.names().starts_with(">T21 T22 ")
+  screen.press(right.repeat(30))
+  expect screen.names() == "T29 T30 T31 T32 T33 T34 T35 T36 T37 T38 >T39"
+
+  screen.press("shs")
+  saved = io.read_text("first-fault-20270106-070001.txt")
+  expect saved == io.read_text("first-fault-20270106-070001-2.txt")
+  expect saved.count("  normal  ") == 29 and saved.count("  NEW ALARM  ") == 19
+}
+
+test "stale tiles come back, and the totals say so when none is hidden" {
+  var screen = Screen.of_48()
+  screen.press("h")
+  screen.give(3601, [])
+  expect screen.totals() == "0 in alarm 0 unacknowledged 48 stale 0 hidden"
+  expect screen.tile(0) == "T1 / 50 STALE / 60m old"
+}
+
+test "the help shows every key in 80 columns" {
+  var screen = Screen.of_48()
+  for word in ["hide", "show"] {
+    expect screen.lines()[23]
+      == "enter ack tile a ack all s save n new seq h {word} q quit pgup/pgdn scroll"
+    screen.press("h")
+  }
+}
+
+test "the names that remain are whole if there's then room" {
+  var screen = Screen.of_twelve((80, 24))
+  for number in 2..12 { screen.give(0, ["{number},0"]) }
+  screen.press("h")
+  expect screen.lines()[2] == "▐ Boiler 1 drum level low Boiler 1 drum level high"
+}
