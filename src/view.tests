@@ -643,7 +643,11 @@ fn Screen.names(edit self) -> Text {
   names.join(" ").replace("▐ ", ">")
 }
 
-fn Screen.totals(edit self) -> Text { @lines()[1].cut_text(" 6 Jan").0 }
+// This leaves out the four words of the date.
+fn Screen.totals(edit self) -> Text {
+  words = @lines()[1].words().list().map(word => Text(word))
+  words[..words.size - 4].join(" ")
+}
 
 const right = "\x1b[C"
 
@@ -756,4 +760,99 @@ test "the names that remain are whole if there's then room" {
   for number in 2..12 { screen.give(0, ["{number},0"]) }
   screen.press("h")
   expect screen.lines()[2] == "▐ Boiler 1 drum level low Boiler 1 drum level high"
+}
+
+type TileNumber = Int where 1 <= it <= 48
+
+table Keypress | bytes: Str | step: Int {
+  left         | "\x1b[D"   | -1
+  right        | "\x1b[C"   | 1
+  enter        | "\r"       | 0
+  space        | " "        | 0
+  all          | "a"        | 0
+  hide         | "h"        | 0
+}
+
+// `measure` is for the sensors from one number to another. After two waits a sensor is stale.
+type Action =
+  | measure(TileNumber, TileNumber, is_high: Bool, is_late: Bool)
+  | wait
+  | press(Keypress)
+  | down(rows: u8)
+  | resize(is_tall: Bool)
+
+fn Screen.is_normal(self, position: Int) -> Bool {
+  tile = @app.panel.tiles[position]
+  wording.status(tile.latch, @app.panel.sensor_of(tile), clocks_at(@now)) == "normal"
+}
+
+// `plain` never hides or selects. Its tiles are acknowledged by what the screen showed as selected.
+test "whatever happens, hiding shows the right tiles, and changes no alarm or saved sequence" (
+  actions: List<Action>,
+) {
+  set_time_limit(120s)
+  var screen = Screen.of_48(), plain = Screen.of_48(), is_hiding = true, selected = 0, room = 12
+  screen.press("h")
+  var remaining = List<Int>()
+  for action in actions {
+    now = screen.now + if action is :wait { 2000 } else { 1 }
+    var lines = List<Text>()
+    if action is :measure(from, to, is_high, is_late) {
+      at = second(if is_late { now - 2 } else { now })
+      for number in from..=max(from, to) {
+        lines.push("{at},s{number},{if is_high { 95 } else { 50 }}")
+      }
+    }
+
+    if action is :measure(_, _, _, _) | :wait {
+      screen.send(now, lines.map(line => line[..]))
+      plain.send(now, lines.map(line => line[..]))
+    }
+
+    place = remaining.find(selected)
+    match action {
+      :press(key) => {
+        screen.press(key.bytes)
+        if key is :hide { is_hiding = not is_hiding }
+        if key is :all { plain.app.panel.acknowledge_all(second(plain.now)) }
+        if place is some(known) {
+          if key is :enter | :space { plain.app.panel.acknowledge(selected, second(plain.now)) }
+          selected = remaining.get(known + key.step) else selected
+        }
+      }
+      :down(rows) => if place is some(known) {
+        count = min(rows % 12, (remaining.size - 1 - known) / 4)
+        screen.press("\x1b[B".repeat(count))
+        selected = remaining[known + 4 * count]
+      }
+      :resize(is_tall) => {
+        screen.session.resize((80, if is_tall { 40 } else { 24 }))
+        room = if is_tall { 28 } else { 12 }
+      }
+      else => {}
+    }
+
+    remaining = List.filled_by(48, i => Int(i)).filter(i => not (is_hiding and plain.is_normal(i)))
+    selected = remaining.first_where(i => i >= selected) else remaining.last() else selected
+    expected = remaining.map(i => if i == selected { ">T{i + 1}" } else { "T{i + 1}" }).join(" ")
+
+    // The screen has a run of them, with the selected one, and no row that could be filled is
+    // empty.
+    names = screen.names()
+    if remaining.is_empty() {
+      expect names == "All tiles are hidden"
+    } else {
+      expect " {expected} ".contains(" {names} ") and names.contains(">")
+      expect names.count("T") >= if remaining.size <= room { remaining.size } else { room - 3 }
+    }
+
+    hidden = if is_hiding { " {48 - remaining.size} hidden" } else { "" }
+    expect screen.totals() == plain.totals() + hidden and screen.lines()[0] == plain.lines()[0]
+    expect screen.app.panel.tiles.map(tile => tile.latch.alarms())
+      == plain.app.panel.tiles.map(tile => tile.latch.alarms())
+  }
+
+  screen.press("s")
+  plain.press("s")
+  expect Fs.files.values() is [first, other] and first == other
 }
