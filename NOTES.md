@@ -80,6 +80,8 @@ While hiding is on:
   acknowledged remains. One that says `normal` is hidden even if it has the first-fault mark.
 - With no tile left, the selection waits where it was. If several then come back at once, it goes to
   the next from there, or else to the last.
+- If a reading moves the selection, an Enter or Space that's handled before the screen shows that does
+  nothing.
 - Tiles keep their usual width, unless the names of those that remain need more and then all fit.
 
 With a logbook:

@@ -17,6 +17,8 @@ pub type App {
   pub readonly zone: Zone,
   // A position in the panel. While every tile is hidden, it's where the selection last was.
   pub selected: Size = 0,
+  // The time of the last frame in which readings moved the selection, by `ui.elapsed`.
+  pub selection_moved_at: Duration? = none,
   // Whether the healthy tiles are hidden. The logbook doesn't keep this.
   pub is_hiding: Bool = false,
   // The answer to the last key, which is shown for a while.
@@ -155,6 +157,12 @@ pub fn App.warnings(self) -> List<Text> {
 pub fn App.shown_tiles(self, now: Now) -> List<Size> {
   if @is_hiding { return hiding.remaining_tiles(@panel, now) }
   List.filled_by(@panel.tiles.size, position => position)
+}
+
+// Returns none if every tile is hidden.
+pub fn App.selected_tile(self, now: Now) -> Size? {
+  shown = @shown_tiles(now)
+  shown[try hiding.place_of_selection(shown, @selected)]
 }
 
 pub fn App.acknowledge_selected(edit self, now: Now) {

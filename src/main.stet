@@ -185,8 +185,7 @@ fn run_view(edit app: App, after_tick: fn(edit App, Now)) -> ui.Ending {
     (edit provider) => with ui.View = edit provider {
       now = read_clocks()
       if ui.every("tick", tick) {
-        for news in feed.take_news() { app.receive(news, now) }
-        app.advance(now)
+        view.take_in(edit app, feed.take_news(), now)
         after_tick(edit app, now)
       }
 

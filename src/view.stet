@@ -3,6 +3,7 @@ import extra/term_ui as ui
 import extra/tui { Style }
 import ./app { App, Question }
 import ./clocks { Now }
+import ./feed { News }
 import ./hiding
 import ./names
 import ./panel { Panel }
@@ -24,6 +25,14 @@ const tile_rows = tile_view.height + 1
 
 // The tiles scroll if they would leave less than this for the sequence.
 const min_rows_below = 6
+
+// Call this at each tick.
+pub fn take_in(edit app: App, take batch: List<News>, now: Now) {
+  selected = app.selected_tile(now)
+  for news in take batch { app.receive(news, now) }
+  app.advance(now)
+  if app.selected_tile(now) != selected { app.selection_moved_at = ui.elapsed() }
+}
 
 // This runs again after every key or timer, so change the state only inside a handler, such as
 // `if ui.is_pressed(…)` or `if ui.every(…)`.
@@ -69,7 +78,9 @@ fn shortcuts(edit app: App, now: Now) {
   })
 
   if ui.is_pressed(:enter, help: "ack tile") or ui.is_pressed(:char(' ')) {
-    app.acknowledge_selected(now)
+    // A key that was waiting is handled after the tick, but before its frame is drawn. It wasn't
+    // meant for a tile that the tick selected.
+    if app.selection_moved_at != ui.elapsed() { app.acknowledge_selected(now) }
   }
 
   if ui.is_pressed(:char('a'), help: "ack all") { app.panel.acknowledge_all(now.date) }

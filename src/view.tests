@@ -762,6 +762,36 @@ test "the names that remain are whole if there's then room" {
   expect screen.lines()[2] == "▐ Boiler 1 drum level low Boiler 1 drum level high"
 }
 
+// Draws one frame, in which a tick takes in this reading while these keys are waiting.
+fn Screen.tick(edit self, reading: Str, keys: Str) {
+  @now += 1
+  @session.advance(1s)
+  @session.send_keys(keys)
+  var batch: List<News> = [:lines(concat(["{second(@now)},{reading}\n"]), monotonic(@now))]
+  _ = @session.render((edit provider) => with ui.View = edit provider {
+    take_in(edit @app, replace(edit batch, []), clocks_at(@now))
+    show(edit @app, clocks_at(@now))
+  })
+}
+
+test "a key that was waiting doesn't acknowledge a tile that has yet to be drawn as selected" {
+  key = each("\r", " ")
+  var screen = Screen.of_48()
+  screen.press("h")
+  screen.tick("s1,95", key)
+  expect screen.tile(0) == "T1 / 95 / NEW ALARM ★ FIRST"
+
+  // It does if the selection stays on its tile.
+  screen.tick("s2,95", key)
+  expect screen.tile(0) == "T1 / 95 / ALARM ★ FIRST"
+
+  screen.tick("s1,50", key)
+  expect screen.tile(0) == "T2 / 95 / NEW ALARM"
+  screen.session.advance(1us)
+  screen.press(key)
+  expect screen.tile(0) == "T2 / 95 / ALARM"
+}
+
 type TileNumber = Int where 1 <= it <= 48
 
 table Keypress | bytes: Str | step: Int {
