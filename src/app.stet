@@ -155,17 +155,37 @@ pub fn App.warnings(self) -> List<Text> {
 
 // Returns the positions of the tiles that aren't hidden, even if they've scrolled out of sight.
 pub fn App.shown_tiles(self, now: Now) -> List<Size> {
+  // No tile is hidden that has an alarm, is stale or is beyond its limit, and nor is any while
+  // hiding is off.
+  claim every position, tile in @panel.tiles {
+    result.has(position) == (not @is_hiding or hiding.needs_a_look(@panel, tile, now))
+  }
+
   if @is_hiding { return hiding.remaining_tiles(@panel, now) }
   List.filled_by(@panel.tiles.size, position => position)
 }
 
 // Returns none if every tile is hidden.
 pub fn App.selected_tile(self, now: Now) -> Size? {
+  // The selection stays on its tile for as long as that's shown.
+  claim if @shown_tiles(now).has(@selected) { result == @selected }
+
   shown = @shown_tiles(now)
   shown[try hiding.place_of_selection(shown, @selected)]
 }
 
 pub fn App.acknowledge_selected(edit self, now: Now) {
+  // It acknowledges the selected tile and no other, and does nothing if that one is hidden.
+  claim every position, tile in old @panel.tiles {
+    if position != old @selected {
+      @panel.tiles[position].latch.shows_the_same_as(tile.latch)
+    } else if old @is_hiding and not hiding.needs_a_look(old @panel, tile, now) {
+      identical(self, old self)
+    } else {
+      not @panel.tiles[position].latch.needs_acknowledging()
+    }
+  }
+
   if @shown_tiles(now).has(@selected) { @panel.acknowledge(@selected, now.date) }
 }
 

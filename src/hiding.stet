@@ -8,8 +8,26 @@ fn is_healthy(panel: Panel, tile: Tile, now: Now) -> Bool {
   wording.status(tile.latch, panel.sensor_of(tile), now) == "normal"
 }
 
+// Returns true if the operator has any reason to look at this tile.
+pub spec fn needs_a_look(panel: Panel, tile: Tile, now: Now) -> Bool {
+  sensor = panel.sensors[tile.sensor]
+  tile.latch.remembered().any(alarm => alarm.is_visible())
+    or tile.latch.condition is :delaying(_)
+    or sensor.is_stale(now)
+    or (sensor.last_value() is some(value) and tile.latch.limit.is_crossed_by(value))
+}
+
 // Returns the tiles that aren't healthy, in order.
 pub fn remaining_tiles(panel: Panel, now: Now) -> List<Size> {
+  claim every position, tile in panel.tiles {
+    result.has(position) == needs_a_look(panel, tile, now)
+  }
+
+  claim every position in result { position < panel.tiles.size }
+  claim every j in 0..result.size {
+    every i in 0..j { result[i] < result[j] }
+  }
+
   var remaining = List<Size>()
   for position, tile in panel.tiles {
     if not is_healthy(panel, tile, now) { remaining.push(position) }
@@ -20,6 +38,13 @@ pub fn remaining_tiles(panel: Panel, now: Now) -> List<Size> {
 
 // Returns the index in `shown` of the selected tile, or else of the next one, or else of the last.
 pub fn place_of_selection(shown: [Size], selected: Size) -> Size? {
+  claim (result is none) == shown.is_empty()
+  claim if result is some(place) {
+    place < shown.size
+      and (every tile in shown[..place] { tile < selected })
+      and (shown[place] >= selected or place == shown.size - 1)
+  }
+
   if shown.is_empty() { return none }
   shown.find_where(tile => tile >= selected) else shown.size - 1
 }
