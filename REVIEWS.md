@@ -93,3 +93,85 @@ The start of a sequence can be wrong, or out of sight:
 - A line that's misdated 2011 is the first fault, and the banner gives no year.
 - The list keeps its scroll when a crossing begins a new sequence. After paging down through 20 alarms,
   the next trip's 12 were listed from the 6th. The banner was right.
+
+## 2027-01-07, at aacdf41
+Four more bugs, each seen in the built program on a terminal of 80x24. The code hasn't changed since the
+review above, so its four are still open.
+
+**Also tried, with nothing wrong:** the mouse wheel, Tab and resizing with the tiles scrolled; a terminal
+that takes no output for two minutes, and signals while it takes none; time zones; a pseudo-terminal as
+READINGS; a restart in a delay, on a named pipe with no writer; delays and stale times of 10,000 years;
+control characters in names; and 2,000 tiles that tie (ten minutes of their readings loaded in 8 s).
+
+### 1. Two swapped readings in a backlog raise a false alarm, which takes the first fault
+**Input.** These two tiles, and 18 more on sensors `s1` to `s18` that always read 50:
+
+    Hot,  t, C, above, 90, 80, 0s,  1h
+    Slow, s, C, above, 90, 80, 10m, 1h
+
+`log` has the last 24 hours, with a line for each sensor at each second `k`. `t` is 95 at `k == 1000`.
+`s` is 95 in two blips of five minutes, `900 <= k < 1200` and `39800 <= k < 40100`. Otherwise both are 50.
+It's all in order, except that the lines of `s` for 40000 and 40001 change places. Run
+`first-fault panel.csv log`, once.
+
+**Right answer.** Hot is the only alarm and the first fault, as it is when nothing is swapped. Neither
+blip lasts half of the delay. README.md says that lines may arrive out of order, and NOTES.md lets a blip
+seem to last only for a reading that's over an hour late. This one is a second late.
+
+**What it did.** `★ FIRST FAULT … Slow`, with an alarm 61 s ahead of Hot's. That was in 15 of 15 tries from
+a file and 9 of 9 from a pipe, with the second blip and its swap at various times. A restart with a
+logbook, reading on from `k == 2000` with Hot acknowledged, did the same. Unlike in the first review's
+bug 1, no line is read twice.
+
+### 2. Two swapped readings in a backlog lose the other sensors' readings from the saved sequence
+**Input.** The same tiles and day, but every reading is 50 except that `t` is 95 at `k == 40000`. The lines
+of `t` for 40000 and 40001 change places. Start the panel, wait for Hot's alarm, and press `s`.
+
+**Right answer.** The file has all 20 sensors' readings from a minute before the crossing to a minute after
+(rule 6). With nothing swapped it has 2,440 readings. NOTES.md allows the loss only for a reading that's
+over an hour late.
+
+**What it did.** It saved 121 readings of `t`, and none at all of the other 19 sensors (3 of 3). Neither
+the screen nor the file says that any are missing.
+
+### 3. On a busy pipe, a blip raises an alarm if the panel is held up for a few seconds
+**Input.** 48 tiles like `T1, s1, , above, 90, 80, 2s, 1h`. A pipe brings ten readings a second from each
+sensor, evenly spread, with one write for each line. All are 50, except that `s1` is 95 for one second.
+Half a second into that, stop the panel with SIGSTOP, and continue it 3.5 s later. The writer goes on, and
+none of its writes waits for over a millisecond or so.
+
+**Right answer.** No alarm. The blip is half of the delay, and its readings arrived on time (rule 2).
+NOTES.md lets a panel that's held up raise one only after the stale time, which is an hour here.
+
+**What it did.** T1 flashed `CLEARED` with `★ FIRST`, in 5 of 10 tries on standard input and 6 of 10 on a
+named pipe. The panel can hold itself up too: with a delay of 1500ms, pressing `s` during the blip, to save
+a sequence of 32 hours (4 to 6 s), raised the alarm in 2 of 10. There was none in 10 tries each from a
+file, with 12 sensors, or with no hold-up.
+
+### 4. A named pipe that's made afresh is never read again
+**Input.** `Drum, d, %, below, 30, 40, 0s, 1h`. Run `mkfifo f; first-fault panel.csv f`, and write a reading
+of 50 to `f`. Then do as a logger's start script may: `rm f; mkfifo f; echo "$(date +%s),d,20" > f`.
+
+**Right answer.** A `NEW ALARM`, or at least a warning that the input is lost. README.md says that READINGS
+is followed when it's rotated, and the panel does follow a named pipe from one writer to the next.
+
+**What it did.** 20 s later it still said `No alarms`, `50 %` and `normal`, with no warning, and the writer
+was still blocked (3 of 3). The only sign to come is `STALE`, after an hour.
+
+### For the owner to decide
+I saw each of these. README.md and NOTES.md don't warn of them, except that a long sequence makes the
+logbook larger.
+
+A trip that has cleared can be missed, with no warning, even while the panel runs:
+- If it's written to a rotated log after the new log has anything in it, even just a heading.
+- If the panel is suspended while the log is rotated twice, or is copied and emptied.
+- If `a` is pressed while the panel is busy, even with hiding off. With the backfill of the first review's
+  bug 2, and `s7` reading 95 and then 50, I pressed `a` at `No alarms`. T7 was first drawn 5 s later, and
+  went dark at once (3 of 3). The list and the banner still had it.
+
+A tile that chatters is costly with a logbook:
+- After 64 hours of 48 sensors at 1 Hz, in which one tile tripped each minute, I pressed `a`. The next real
+  fault took 7 s to reach the screen, while the old sequence saved itself as 500 MB. Peak memory went from
+  0.6 to 2.8 GB, which a small computer may not have.
+- After a day in which one sensor at 10 Hz read 89 or 91 at random, with a limit and a recovery of 90, the
+  logbook took 30 MB of writes a second as that went on. That's over 2 TB a day.
