@@ -8,14 +8,7 @@ import signal
 import subprocess
 import time
 
-from running import Panel
-
-HEADING = "tile,sensor,unit,trips,limit,recovery,delay,stale\n"
-
-
-def write(path, text, mode="w"):
-    with open(path, mode) as file:
-        file.write(text)
+from running import HEADING, Panel, write
 
 
 def eventually(test):

@@ -1,20 +1,29 @@
 """Runs the built program, $PROGRAM, on a terminal of its own, for the scripts in this folder."""
+import atexit
 import fcntl
 import glob
 import os
 import pty
+import re
 import select
 import struct
 import subprocess
 import termios
 import time
 
+HEADING = "tile,sensor,unit,trips,limit,recovery,delay,stale\n"
+
+
+def write(path, text, mode="w"):
+    with open(path, mode) as file:
+        file.write(text)
+
 
 class Panel:
-    def __init__(self, folder, *arguments, stdin=None):
+    def __init__(self, folder, *arguments, stdin=None, size=(100, 40)):
         self.folder, self.output = folder, b""
         self.keyboard, terminal = pty.openpty()
-        fcntl.ioctl(terminal, termios.TIOCSWINSZ, struct.pack("4H", 40, 100, 0, 0))
+        fcntl.ioctl(terminal, termios.TIOCSWINSZ, struct.pack("4H", size[1], size[0], 0, 0))
         self.process = subprocess.Popen(
             [os.environ["PROGRAM"], "panel.csv", *arguments, "--save-to", folder],
             stdin=stdin or terminal,
@@ -68,3 +77,49 @@ class Panel:
         [path] = glob.glob(f"{self.folder}/*")
         with open(path) as file:
             return file.read()
+
+
+class Screen(Panel):
+    """A panel on a terminal of 80x24, which can be read without pressing a key."""
+
+    def __init__(self, folder, *arguments, stdin=None):
+        super().__init__(folder, *arguments, stdin=stdin, size=(80, 24))
+        self.cells, self.row, self.column = [[" "] * 80 for _ in range(24)], 0, 0
+        atexit.register(self.process.kill)
+
+    def lines(self):
+        """Returns the lines of the last whole frame that has been read."""
+        frames, _, self.output = self.output.rpartition(b"\x1b[?2026l")
+        for numbers, command, char in re.findall(r"\x1b\[([?\d;]*)(\w)|(.)", frames.decode()):
+            if command == "H":
+                self.row, self.column = (int(number) - 1 for number in numbers.split(";"))
+            elif command in ("J", "K"):
+                for row in range(24) if command == "J" else [self.row]:
+                    self.cells[row] = [" "] * 80
+            elif char:
+                self.cells[self.row][self.column] = char
+                self.column += 1
+        return ["".join(row) for row in self.cells]
+
+    def has(self, words):
+        return words in " ".join(" ".join(self.lines()).split())
+
+    def tile(self, name):
+        """Returns the words below a tile's name, or "" if it isn't on the screen."""
+        lines = self.lines()
+        for row in 2, 6, 10:
+            for name_found in re.finditer(f"(?<= ){name} ", lines[row]):
+                below = (line[name_found.start() :][:18] for line in lines[row + 1 : row + 3])
+                return " ".join(" ".join(below).split())
+        return ""
+
+    def until(self, test, seconds=120):
+        """Waits for the test to pass, and returns how long that took."""
+        began = time.monotonic()
+        while not test():
+            assert time.monotonic() - began < seconds, "\n".join(["it never came:", *self.lines()])
+            self.wait(0.01)
+        return time.monotonic() - began
+
+    def press(self, keys):
+        os.write(self.keyboard, keys.encode())
