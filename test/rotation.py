@@ -1,6 +1,9 @@
 #!/usr/bin/env python3
 """Replaces READINGS while the built program, $PROGRAM, follows it. A fake disk has no named pipes."""
+import contextlib
+import itertools
 import os
+import re
 import threading
 import time
 
@@ -28,3 +31,62 @@ for value, state in (20, "NEW ALARM"), (50, "CLEARED"):
     writer = send("pipe", value)
     panel.until(lambda: state in panel.tile("Drum") and not writer.is_alive(), 1)
 panel.quit()
+
+# Whatever READINGS was and whatever replaces it, the old one is read until the new one has something
+# in it, and then the new one is. Each low reading is an alarm, so the saved sequence has them all.
+OLD = "file", "unused pipe", "closed pipe", "quiet pipe", "busy pipe"
+
+
+def make(path, kind):
+    write(path, "") if kind == "file" else os.mkfifo(path)
+
+
+def dip(level):
+    return f"{time.time()},d,{level}\n{time.time() + 1e-5},d,50\n"
+
+
+def keep_busy(file, stop):
+    with contextlib.suppress(BrokenPipeError):
+        while not stop.wait(0.001):
+            file.write(b"# still here\n")
+
+
+def check_replacement(old, new, is_remade_twice):
+    name = f"{old}-{new}-{is_remade_twice}"
+    make(name, old)
+    panel, sent, stop = Screen(f"{name}-saved", name), [], threading.Event()
+    panel.until(lambda: panel.tile("Drum"))
+    panel.wait(0.2)
+    if old != "unused pipe":
+        first = open(name, "ab", buffering=0)
+        first.write(dip(1).encode())
+        sent.append(1)
+        if old == "closed pipe":
+            first.close()
+        if old == "busy pipe":
+            threading.Thread(target=keep_busy, args=(first, stop)).start()
+
+    try:
+        for kind in ["pipe"] * is_remade_twice + [new]:
+            os.remove(name)
+            make(name, kind)
+            panel.wait(0.3)
+        if sent and not first.closed:
+            first.write(dip(2).encode())
+            sent.append(2)
+        threading.Thread(target=write, args=(name, dip(3)), daemon=True).start()
+        panel.until(lambda: panel.has("Drum 3 % cleared"), 5)
+    finally:
+        stop.set()
+
+    report = panel.save_and_quit()
+    assert re.findall(r"(\d+) % +<-", report) == [str(level) for level in sent + [3]], report
+
+
+failures = []
+for case in itertools.product(OLD, ("file", "pipe"), (False, True)):
+    try:
+        check_replacement(*case)
+    except AssertionError as error:
+        failures.append((case, str(error)[:200]))
+assert not failures, failures
