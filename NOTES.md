@@ -62,6 +62,8 @@ None.
   alarms with one rank, but isn't tied with itself.
 - A line counts only once its newline has arrived. If a pipe ends partway through one, it's skipped.
 - A warning about skipped lines quotes no more than 200 bytes.
+- When a file or a named pipe takes READINGS' place, the old one is read until the new one has something
+  in it. The old one is then closed, even if it's a pipe that still has a writer.
 - A file that's written afresh is read again from its start. That goes unnoticed if the first and last
   256 bytes that had been read are still in their places.
 - If a sensor's clock is set back, its readings count as late until the clock catches up. Its tiles go

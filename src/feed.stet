@@ -24,8 +24,8 @@ const inbox_size = 32
 // How often a quiet feed is looked at. An alarm that silence raises can wait for two of these.
 const poll_interval = 50ms
 
-// As the panel stops, it has one more look at a pipe, for what has only just arrived.
-const last_look_time = 5ms
+// How long a look at a pipe waits, when it's only for what has already arrived.
+const look_time = 5ms
 
 pub shared port Inbox = queue.Queue<News> { handle }
 
@@ -52,15 +52,15 @@ fn LineBuffer.add(edit self, chunk: [u8]) {
   send(:lines(replace(edit @unfinished, copy chunk[last + 1..]), Clock.monotonic()))
 }
 
-fn LineBuffer.add_last(edit self, read_chunk: fn() -> List<u8>? fails io.Error) {
-  // This fails if nothing has arrived.
-  last = tasks.uncanceled(last_look_time, read_chunk) catch _ { return }
-  if last is some(chunk) { @add(chunk) }
-}
-
 fn LineBuffer.finish(edit self) {
   if not @unfinished.is_empty() { send(:cut_off) }
   @unfinished.clear()
+}
+
+// Returns a chunk that has already arrived. It works even as the panel stops.
+fn look(read_chunk: fn() -> List<u8>? fails io.Error) -> List<u8>? {
+  // This fails if nothing has arrived.
+  tasks.uncanceled(look_time, read_chunk) catch _ { none }
 }
 
 // A pipe holds 64 KB, less what its pages have no room for.
@@ -105,7 +105,7 @@ pub fn follow_stdin() {
     buffer.add(chunk else break)
   }
 
-  if tasks.is_canceled() { buffer.add_last(() => io.read_stdin_chunk()) }
+  if tasks.is_canceled() and look(() => io.read_stdin_chunk()) is some(last) { buffer.add(last) }
   buffer.finish()
   send(:ended)
 }
@@ -143,16 +143,21 @@ pub fn follow_file(path: Path, bookmark: Bookmark = Bookmark {}) {
     if not has_more { _ = tasks.sleep(poll_interval) }
   }
 
-  follower.buffer.add_last(() => {
+  last = look(() => {
     is_pipe = follower.file.stat().kind is not :file
     if is_pipe { read_chunk_at(follower.file, follower.progress.offset) } else { none }
   })
+
+  if last is some(chunk) { follower.pass_on(chunk) }
+  _ = follower.move_to_new_pipe()
 }
 
 // `start_at` is none once its place in the file has been found.
 type Follower {
   file: io.File,
   start_at: Bookmark?,
+  // A named pipe that has taken the file's name, and has had nothing in it yet.
+  new_pipe: io.File? = none,
   progress: Progress = Progress {},
   buffer: LineBuffer = LineBuffer {},
   pipe: PipeWatch = PipeWatch {},
@@ -172,10 +177,24 @@ fn Follower.step(edit self, path: Path) -> Bool {
   opened = @file.stat()
   is_pipe = opened.kind is not :file
   if not is_pipe { @find_place() }
+  if @move_to_new_pipe() { return true }
 
   // This is asked before the read, so that a rotated file's last lines aren't missed. Its writer
   // may keep to it for a while, so the new one has to have something in it.
-  is_rotated = io.stat(path) is some(named) and not named.is_same_file(opened) and named.size > 0
+  var is_rotated = false
+  if io.stat(path) is some(named) and not named.is_same_file(opened) {
+    is_rotated = named.size > 0
+
+    // A pipe has no size, and its writer can't begin until it has been opened.
+    is_open = @new_pipe is some(known) and named.is_same_file(known.stat())
+    if not is_rotated and named.kind is not :file and not is_open { @new_pipe = io.open(path) }
+  }
+
+  // A pipe has no end for as long as a writer keeps it open.
+  if is_rotated and is_pipe {
+    @move_to(io.open(path))
+    return true
+  }
 
   offset = @progress.offset
   next = if is_pipe {
@@ -185,11 +204,9 @@ fn Follower.step(edit self, path: Path) -> Bool {
   }
 
   if next is some(chunk) {
-    @progress.add(chunk)
-    @buffer.add(chunk)
+    @pass_on(chunk)
   } else if is_rotated {
-    @file = io.open(path)
-    @rewind()
+    @move_to(io.open(path))
   } else if is_pipe {
     // Its writer has gone, and the next one mustn't finish that one's line.
     @buffer.finish()
@@ -197,6 +214,35 @@ fn Follower.step(edit self, path: Path) -> Bool {
 
   if not is_pipe and not is_rotated and @progress.offset >= opened.size { send(:caught_up(began)) }
   next is not none or is_rotated
+}
+
+fn Follower.pass_on(edit self, chunk: [u8]) {
+  @progress.add(chunk)
+  @buffer.add(chunk)
+}
+
+// Returns false unless there's a new pipe with something in it.
+fn Follower.move_to_new_pipe(edit self) -> Bool {
+  pipe = @new_pipe.take() else return false
+  first = look(() => read_chunk_at(pipe, 0)) else {
+    @new_pipe = pipe
+    return false
+  }
+
+  @move_to(pipe)
+  @pass_on(first)
+  true
+}
+
+// Passes on what's left in the old file or pipe, and leaves it for the new one.
+fn Follower.move_to(edit self, take file: io.File) {
+  while look(() => read_chunk_at(@file, @progress.offset)) is some(chunk) {
+    @pass_on(chunk)
+    if chunk.size < first_chunk_size or tasks.is_canceled() { break }
+  }
+
+  (@file, @new_pipe) = (file, none)
+  @rewind()
 }
 
 fn Follower.find_place(edit self) {
