@@ -1,0 +1,81 @@
+#!/usr/bin/env python3
+"""Presses keys while the built program, $PROGRAM, is busy or suspended. Only a real terminal shows
+which of a reading, a key and a frame comes first."""
+import contextlib
+import signal
+import time
+
+from running import HEADING, Screen, write
+
+RIGHT, ENTER = "\x1b[C", "\r"
+
+write("panel.csv", HEADING + "".join(f"T{n}, s{n}, , above, 90, 80, 0s, 1h\n" for n in range(1, 49)))
+
+
+def report(*readings):
+    write("log", "".join(f"{time.time()},{reading}\n" for reading in readings), "a")
+
+
+def start(alarms=(), history=""):
+    write("log", history)
+    report(*(f"s{n},50" for n in range(1, 49)), *(f"s{n},95" for n in alarms))
+    panel = Screen("unused", "log")
+    panel.until(lambda: panel.has(f"{len(alarms)} unacknowledged 0 stale"))
+    return panel
+
+
+def hide(panel):
+    panel.press("h")
+    panel.until(lambda: panel.has(" hidden"))
+
+
+@contextlib.contextmanager
+def suspended(panel):
+    panel.wait(0.2)
+    panel.process.send_signal(signal.SIGSTOP)
+    panel.wait(0.1)
+    yield
+    panel.wait(0.3)
+    panel.process.send_signal(signal.SIGCONT)
+    panel.wait(1)
+
+
+# A backfill keeps the panel busy, and ends with a crossing.
+now = time.time()
+panel = start(history="".join(f"{now - 3000 + n / 100:.2f},s1,50\n" for n in range(300_000)))
+hide(panel)
+backfill = "".join(f"{now - 3300 + n / 100:.2f},s1,50\n" for n in range(20_000))
+write("log", f"{backfill}{time.time()},s7,95\n", "a")
+panel.wait(0.3)
+assert panel.has("All tiles are hidden")
+panel.press(ENTER)
+panel.until(lambda: panel.tile("T7"))
+panel.wait(2)
+assert panel.tile("T7") == "95 NEW ALARM ★ FIRST", panel.tile("T7")
+panel.press(ENTER)
+panel.until(lambda: panel.tile("T7") == "95 ALARM ★ FIRST")
+panel.quit()
+
+# `a` covers the alarms that were counted, though their tiles are out of sight, and no other.
+panel = start([20, 33])
+with suspended(panel):
+    report("s25,95", "s25,50")
+    panel.press("a")
+hide(panel)
+assert panel.has("2 in alarm 1 unacknowledged"), panel.lines()
+assert [panel.tile(name).split()[1] for name in ("T20", "T25", "T33")] == ["ALARM", "CLEARED", "ALARM"]
+panel.press("a")
+panel.until(lambda: panel.has("0 unacknowledged") and not panel.tile("T25"))
+panel.quit()
+
+# Keys that are typed ahead act in order, but not on an alarm that came in the meantime.
+for has_reading in False, True:
+    panel = start([20, 33])
+    hide(panel)
+    with suspended(panel):
+        if has_reading:
+            report("s25,95")
+        panel.press(RIGHT + ENTER)
+    assert "NEW ALARM" in panel.tile("T20"), panel.lines()
+    assert panel.tile("T25") == "95 NEW ALARM" if has_reading else panel.tile("T33") == "95 ALARM"
+    panel.quit()
