@@ -809,3 +809,67 @@ test "a restart turns hiding off, and an h that answers a question hides nothing
     expect room.has("47 hidden") and room.has("▐ T47 ▐ 95 ▐ NEW ALARM ★ FIRST T47: above")
   })
 }
+
+// The rest is about keys that wait, while readings come and the panel is held up.
+
+type TileNumber = Int where 1 <= it <= 3
+type Pause = Int where 1 <= it <= 120
+
+table Keypress | bytes: Str {
+  all          | "a"
+  enter        | "\r"
+  space        | " "
+  right        | "\x1b[C"
+  hide         | "h"
+}
+
+// A tile trips, and may clear at once. After a pause, the keys are typed.
+data Incident {
+  tile: TileNumber,
+  clears: Bool,
+  pause: Pause,
+  is_held_up: Bool,
+  keys: [Keypress; 2],
+}
+
+type Incidents = List<Incident> where it.size <= 6
+
+// Returns the readings of the alarms that are listed as new.
+fn new_alarms(app: HostProcess) -> List<Int> {
+  screen(app).lines().filter_map(line => if line.words().list() is [.., value, _, "new"] {
+    value.to_int()
+  } else {
+    none
+  })
+}
+
+test "whenever keys are handled, they acknowledge only what was shown when they were typed" (
+  incidents: Incidents,
+) with scenarios {
+  set_time_limit(120s)
+  scenarios.run(main, autostart: false, () => {
+    write_tiles(["T1,1,,above,90,80,0s,1h", "T2,2,,above,90,80,0s,1h", "T3,3,,above,90,80,0s,1h"])
+    write_file("log", "")
+    room = Room { app: start_command("panel.csv log", has_terminal: true), start: Clock.now() }
+    expect shows(room.app, "T1")
+
+    // Each alarm has its own reading.
+    for index, incident in incidents {
+      room.add("{incident.tile},50", Clock.now() - 1us)
+      room.add("{incident.tile},{100 + index}")
+      if incident.clears { room.add("{incident.tile},50") }
+      wait(incident.pause * 1ms)
+      if incident.is_held_up { room.app.signal(:stop) }
+      wait(1ms)
+      shown = new_alarms(room.app)
+      room.app.type_text(incident.keys.map(key => key.bytes).join(""))
+      wait(300ms)
+      if incident.is_held_up { room.app.signal(:cont) }
+      wait(300ms)
+
+      flashing = new_alarms(room.app)
+      expect shown.has(100 + index) or flashing.has(100 + index)
+      if incident.keys.has(:all) { expect not shown.any(value => flashing.has(value)) }
+    }
+  })
+}
