@@ -20,7 +20,8 @@ None.
     be.
 11. The panel changes or removes only its own logbook files, and never a saved sequence.
 12. Hiding changes no alarm, acknowledgment or saved sequence, and hides only tiles that say `normal`.
-13. Enter and Space acknowledge only the tile that's shown as selected.
+13. No key acknowledges an alarm that the screen hadn't shown when the key was pressed. Enter and Space
+    acknowledge only the selected tile.
 
 ## Other rules
 - A value holds until the next reading, so a sensor that crosses its limit and then dies raises its
@@ -34,6 +35,9 @@ None.
 - Unread input holds no alarm back past the stale time. So a blip raises an alarm if the panel takes
   longer than both the stale time and the rest of the delay to reach its next reading, in a backlog or
   while it's suspended.
+- For Enter and Space, an alarm has been shown once its tile or its row in the list has been in view,
+  even if that has since scrolled away. Each of a tile's alarms counts by itself, so a key may acknowledge
+  one and leave the tile flashing for the next. One whose crossing is moved earlier has to be shown again.
 - A new sequence goes by when a crossing was measured, and not when it arrived. So if the sensors are
   30 s behind, a fault that shows within 30 s of the last acknowledgment joins the old sequence, and a
   dark tile keeps the first-fault mark.
@@ -82,7 +86,7 @@ While hiding is on:
   acknowledged remains. One that says `normal` is hidden even if it has the first-fault mark.
 - With no tile left, the selection waits where it was. If several then come back at once, it goes to
   the next from there, or else to the last.
-- If a reading moves the selection, an Enter or Space that's handled before the screen shows that does
+- If a reading moves the selection, an Enter or Space that was pressed before the screen showed that does
   nothing.
 - Tiles keep their usual width, unless the names of those that remain need more and then all fit.
 

@@ -11,14 +11,15 @@ import ./logbook { Contents, Update }
 import ./panel { Panel }
 import ./reading
 import ./report
+import ./sight { Sight }
 
 pub type App {
   pub panel: Panel,
   pub readonly zone: Zone,
   // A position in the panel. While every tile is hidden, it's where the selection last was.
   pub selected: Size = 0,
-  // The time of the last frame in which readings moved the selection, by `ui.elapsed`.
-  pub selection_moved_at: Duration? = none,
+  // How many times the selection has moved without a key.
+  pub selection_moves: Int = 0,
   // Whether the healthy tiles are hidden. The logbook doesn't keep this.
   pub is_hiding: Bool = false,
   // The answer to the last key, which is shown for a while.
@@ -174,19 +175,27 @@ pub fn App.selected_tile(self, now: Now) -> Size? {
   shown[try hiding.place_of_selection(shown, @selected)]
 }
 
-pub fn App.acknowledge_selected(edit self, now: Now) {
-  // It acknowledges the selected tile and no other, and does nothing if that one is hidden.
+// `seen` is what the screen had shown when the key was pressed.
+pub fn App.acknowledge_selected(edit self, seen: Sight, now: Now) {
+  // It acknowledges the selected tile and no other. It does nothing if that one is hidden, or if
+  // the key can't have been meant for it.
   claim every position, tile in old @panel.tiles {
+    after = @panel.tiles[position].latch
     if position != old @selected {
-      @panel.tiles[position].latch.shows_the_same_as(tile.latch)
-    } else if old @is_hiding and not hiding.needs_a_look(old @panel, tile, now) {
+      after.shows_the_same_as(tile.latch)
+    } else if (old @is_hiding and not hiding.needs_a_look(old @panel, tile, now))
+        or seen.selection_moves != old @selection_moves {
       identical(self, old self)
     } else {
-      not @panel.tiles[position].latch.needs_acknowledging()
+      drawn = seen.drawn.of_tile(position)
+      after.needs_acknowledging() == not tile.latch.is_all_among(drawn)
+        and after.spares_all_but(drawn, tile.latch)
     }
   }
 
-  if @shown_tiles(now).has(@selected) { @panel.acknowledge(@selected, now.date) }
+  if @shown_tiles(now).has(@selected) and seen.selection_moves == @selection_moves {
+    @panel.acknowledge(@selected, seen.drawn, now.date)
+  }
 }
 
 pub fn App.start_new_sequence(edit self, now: Now) {

@@ -86,7 +86,7 @@ fn App.first_faults_kept(self) -> List<Text> {
 test "a sequence is kept when a lagging recovery shows that the next had begun" {
   var app = app_with_logbook(Panel.new(small_layout()))
   app.give(0, [(0, "flame,0")])
-  app.panel.acknowledge_all(second(1))
+  helpers.acknowledge_all(edit app.panel, second(1))
   app.give(5, [(5, "pressure,11")])
   expect app.first_faults_kept().is_empty()
   app.give(6, [(2, "flame,1")])
@@ -96,7 +96,7 @@ test "a sequence is kept when a lagging recovery shows that the next had begun" 
 test "resent lines that resume a saved alarm don't save it again" {
   var app = app_with_logbook(Panel.new(small_layout()))
   app.give(0, [(0, "flame,0"), (0, "flame,1")])
-  app.panel.acknowledge_all(second(1))
+  helpers.acknowledge_all(edit app.panel, second(1))
   app.give(5, [(5, "pressure,11")])
   for now in 6..9 { app.give(now, [(0, "flame,0"), (0, "flame,1")]) }
   expect app.first_faults_kept() == ["Flame out"]
@@ -105,7 +105,7 @@ test "resent lines that resume a saved alarm don't save it again" {
 test "a sequence is kept when a new tile's alarm begins the next" {
   var app = app_with_logbook(Panel.new(small_layout()))
   app.give(1, [(0, "flame,0"), (1, "flame,1")])
-  app.panel.acknowledge_all(second(2))
+  helpers.acknowledge_all(edit app.panel, second(2))
   app.give(5, [(5, "level,70")])
 
   layout = Layout.parse(helpers.small_layout_csv + "\nLevel up,level,%,above,60,55,0s,10s")
@@ -135,8 +135,8 @@ fn App.play(edit self, move: Move, now: Int) {
     :wait(_) => {}
     :catch_up => @receive(:caught_up(monotonic(now)), clocks_at(now))
     :advance => @advance(clocks_at(now))
-    :acknowledge(some(watch)) => @panel.acknowledge(Int(watch), second(now))
-    :acknowledge(none) => @panel.acknowledge_all(second(now))
+    :acknowledge(some(watch)) => helpers.acknowledge(edit @panel, Int(watch), second(now))
+    :acknowledge(none) => helpers.acknowledge_all(edit @panel, second(now))
     :new_sequence => @start_new_sequence(clocks_at(now))
     :restart => @resume(@take_update(clocks_at(now)).contents, clocks_at(now))
   }

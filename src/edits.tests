@@ -42,7 +42,7 @@ fn after_the_trip() -> Panel {
 
 test "tiles keep their alarms in any row, and a new one judges only the newest reading" {
   var panel = after_the_trip()
-  panel.acknowledge(1, second(10))
+  helpers.acknowledge(edit panel, 1, second(10))
   panel.change_to([flame_out, level_low, level_high])
   expect panel.lamps() == [:steady, :passed, :flashing]
   expect panel.listed()
@@ -62,7 +62,7 @@ test "a tile with another name, sensor, unit or direction is another tile" {
   ]
 
   expect missing_tiles(panel, layout_of(rows)) == ["Flame out"]
-  panel.acknowledge_all(second(10))
+  helpers.acknowledge_all(edit panel, second(10))
   expect missing_tiles(panel, layout_of(rows)) == ["Flame out"]
   expect panel.start_new_sequence() and missing_tiles(panel, layout_of(rows)).is_empty()
   panel.change_to(rows)

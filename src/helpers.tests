@@ -2,6 +2,9 @@
 import ./clocks { Now }
 import ./layout { Layout }
 import ./limit { Limit, Sample, Value }
+import ./panel { Panel }
+import ./sequence { Entry }
+import ./sight { Alarms }
 
 // The time that is this many seconds after 2027-01-06 07:00:00 UTC.
 pub fn second(count: Int) -> Moment { Moment.from_seconds(1_799_218_800) + count * 1s }
@@ -45,4 +48,23 @@ pub fn large_layout_csv() -> Text {
   }
 
   rows
+}
+
+// These two acknowledge as an operator would who had been shown every alarm.
+
+pub fn acknowledge(edit panel: Panel, tile: Size, now: Moment) {
+  panel.acknowledge(tile, every_alarm(panel), now)
+}
+
+pub fn acknowledge_all(edit panel: Panel, now: Moment) {
+  panel.acknowledge_all(every_alarm(panel), now)
+}
+
+fn every_alarm(panel: Panel) -> Alarms {
+  var alarms = Alarms.new()
+  for position, tile in panel.tiles {
+    for alarm in tile.latch.alarms() { alarms.add(Entry { tile: position, alarm }) }
+  }
+
+  alarms
 }

@@ -25,7 +25,7 @@ test "an alarm's tile remains until it has both cleared and been acknowledged" {
   for is_acknowledging in each([true, false], [false, true]) {
     expect remaining_tiles(panel, clocks_at(10)) == [3]
     if is_acknowledging {
-      panel.acknowledge_all(helpers.second(10))
+      helpers.acknowledge_all(edit panel, helpers.second(10))
     } else {
       panel.give("flame", [(7, 1.0)])
     }

@@ -32,8 +32,17 @@ pub fn Alarm.finished_at(self) -> Moment? {
   max(finished, @outlasted else finished)
 }
 
-fn Alarm.acknowledge(edit self, now: Moment, latest_crossing: Moment?) {
-  if @acknowledged is none { (@acknowledged, @outlasted) = (now, latest_crossing) }
+// A tile's alarms go by their first readings, so one has a new id if its crossing is moved earlier.
+pub data AlarmId { crossed_at: Moment, value_bits: u64 }
+
+pub fn Alarm.id(self) -> AlarmId {
+  AlarmId { crossed_at: @crossing.at, value_bits: @crossing.value.bits() }
+}
+
+fn Alarm.acknowledge(edit self, shown: Set<AlarmId>, now: Moment, latest_crossing: Moment?) {
+  if @acknowledged is none and shown.has(@id()) {
+    (@acknowledged, @outlasted) = (now, latest_crossing)
+  }
 }
 
 fn Alarm.backdate(edit self, crossing: Sample) {
@@ -449,9 +458,31 @@ pub fn Latch.hold_until(edit self, time: Moment) {
   }
 }
 
-pub fn Latch.acknowledge(edit self, now: Moment, latest_crossing: Moment? = none) {
-  // The flashing stops, but the tile stays lit for as long as the trouble lasts.
-  claim @lamp() == if (old self).is_tripped() { :steady } else { :dark }
+// Returns true if every alarm that needs acknowledging has one of these ids.
+pub spec fn Latch.is_all_among(self, shown: Set<AlarmId>) -> Bool {
+  every alarm in @remembered() { alarm.acknowledged is not none or shown.has(alarm.id()) }
+}
+
+// Returns true if each alarm that needed acknowledging, and hadn't been shown, is just as it was.
+pub spec fn Latch.spares_all_but(self, shown: Set<AlarmId>, before: Latch) -> Bool {
+  (if before.condition is :tripped(lasting) and not shown.has(lasting.id()) {
+    identical(@condition, before.condition)
+  } else {
+    true
+  }) and every alarm in before.unseen() { shown.has(alarm.id()) or @unseen().has(alarm) }
+}
+
+// Acknowledges the alarms that have been shown.
+pub fn Latch.acknowledge(
+  edit self,
+  shown: Set<AlarmId>,
+  now: Moment,
+  latest_crossing: Moment? = none,
+) {
+  // If that's all of them, the flashing stops. The tile stays lit for as long as the trouble lasts.
+  claim @needs_acknowledging() == not (old self).is_all_among(shown)
+  claim @is_tripped() == (old self).is_tripped()
+  claim @spares_all_but(shown, old self)
 
   // It ends no delay, and each alarm keeps its times.
   claim @is_tripped() or identical(@condition, old @condition)
@@ -459,7 +490,7 @@ pub fn Latch.acknowledge(edit self, now: Moment, latest_crossing: Moment? = none
   claim every i, before in (old self).remembered() {
     identical(
       @remembered()[i],
-      if before.acknowledged is none {
+      if before.acknowledged is none and shown.has(before.id()) {
         Alarm { ..before, acknowledged: now, outlasted: latest_crossing }
       } else {
         before
@@ -467,8 +498,22 @@ pub fn Latch.acknowledge(edit self, now: Moment, latest_crossing: Moment? = none
     )
   }
 
-  if edit @condition is :tripped(alarm) { alarm.acknowledge(now, latest_crossing) }
-  for edit alarm in @cleared { alarm.acknowledge(now, latest_crossing) }
+  if edit @condition is :tripped(alarm) { alarm.acknowledge(shown, now, latest_crossing) }
+  for done, edit alarm in @cleared {
+    invariant every i in 0..done {
+      before = (old @cleared)[i]
+      identical(
+        @cleared[i],
+        if before.acknowledged is none and shown.has(before.id()) {
+          Alarm { ..before, acknowledged: now, outlasted: latest_crossing }
+        } else {
+          before
+        },
+      )
+    }
+
+    alarm.acknowledge(shown, now, latest_crossing)
+  }
 }
 
 // Returns true if the tile has the same delay or lasting alarm as before, and the same alarms that

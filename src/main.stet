@@ -16,6 +16,7 @@ import ./clocks { Now }
 import ./edits
 import ./feed { Inbox }
 import ./journal { Damaged, InUse }
+import ./keyboard { FrameLog, Frames, Watcher }
 import ./layout { Layout }
 import ./logbook { Logbook }
 import ./panel { Panel }
@@ -180,18 +181,20 @@ fn take_last_news(edit app: App) {
 
 // `ui.run` would copy all of the recorded readings at each tick.
 fn run_view(edit app: App, after_tick: fn(edit App, Now)) -> ui.Ending {
-  ui.run_without_undo(
-    ui.Options { theme: view.theme },
-    (edit provider) => with ui.View = edit provider {
-      now = read_clocks()
-      if ui.every("tick", tick) {
-        view.take_in(edit app, feed.take_news(), now)
-        after_tick(edit app, now)
-      }
+  with Frames = FrameLog.new(), ScreenIo = Watcher {} {
+    ui.run_without_undo(
+      ui.Options { theme: view.theme },
+      (edit provider) => with ui.View = edit provider {
+        now = read_clocks()
+        if ui.every("tick", tick) {
+          view.take_in(edit app, feed.take_news(), now)
+          after_tick(edit app, now)
+        }
 
-      view.show(edit app, now)
-    },
-  )
+        Frames.compose(view.show(edit app, Frames.seen().value, now))
+      },
+    )
+  }
 }
 
 fn run(options: Options) -> ui.Ending {

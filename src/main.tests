@@ -848,6 +848,8 @@ test "whenever keys are handled, they acknowledge only what was shown when they 
 ) with scenarios {
   set_time_limit(120s)
   scenarios.run(main, autostart: false, () => {
+    // Otherwise a key that's waiting takes 2 ms to read, just like one that's typed 2 ms later.
+    sim.set_max_delay(0ms)
     write_tiles(["T1,1,,above,90,80,0s,1h", "T2,2,,above,90,80,0s,1h", "T3,3,,above,90,80,0s,1h"])
     write_file("log", "")
     room = Room { app: start_command("panel.csv log", has_terminal: true), start: Clock.now() }

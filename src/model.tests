@@ -324,8 +324,8 @@ test "a sensor whose clock is stuck raises each tile's alarm only once" (
 // With no tile, this acknowledges them all.
 fn Plant.acknowledge(edit self, choice: Watch?) {
   match choice {
-    some(watch) => @panel.acknowledge(Int(watch), @now().date)
-    none => @panel.acknowledge_all(@now().date)
+    some(watch) => helpers.acknowledge(edit @panel, Int(watch), @now().date)
+    none => helpers.acknowledge_all(edit @panel, @now().date)
   }
 }
 

@@ -6,6 +6,7 @@ import ./limit { Sample }
 import ./reading { Reading }
 import ./sensor { SavedSensor, Sensor, WrongDate }
 import ./sequence { Entry, Sequence, begins_upset }
+import ./sight { Alarms }
 
 // How long a tile waits after its delay, for a reading that's on its way.
 const transit_time = 1s
@@ -404,25 +405,39 @@ fn Panel.notice_silence(edit self, now: Now) {
   }
 }
 
-pub fn Panel.acknowledge(edit self, tile: Size, now: Moment) {
+// Acknowledges those of the tile's alarms that have been shown.
+pub fn Panel.acknowledge(edit self, tile: Size, shown: Alarms, now: Moment) {
   require tile < @tiles.size
 
-  // It acknowledges this tile, and no other.
-  claim not @tiles[tile].latch.needs_acknowledging()
+  claim @tiles[tile].latch.needs_acknowledging()
+    == not (old @tiles)[tile].latch.is_all_among(shown.of_tile(tile))
+  claim @tiles[tile].latch.spares_all_but(shown.of_tile(tile), (old @tiles)[tile].latch)
+
+  // It acknowledges no other tile.
   claim every i, before in old @tiles {
     i == tile or @tiles[i].latch.shows_the_same_as(before.latch)
   }
 
   latest_crossing = @crossing_times().last()
-  @tiles[tile].latch.acknowledge(now, latest_crossing)
+  @tiles[tile].latch.acknowledge(shown.of_tile(tile), now, latest_crossing)
   @forget_earlier_upsets()
 }
 
-pub fn Panel.acknowledge_all(edit self, now: Moment) {
-  claim every tile in @tiles { not tile.latch.needs_acknowledging() }
+// Acknowledges every alarm that has been shown.
+pub fn Panel.acknowledge_all(edit self, shown: Alarms, now: Moment) {
+  claim every i, before in old @tiles {
+    @tiles[i].latch.needs_acknowledging() == not before.latch.is_all_among(shown.of_tile(i))
+  }
+
+  claim every i, before in old @tiles {
+    @tiles[i].latch.spares_all_but(shown.of_tile(i), before.latch)
+  }
 
   latest_crossing = @crossing_times().last()
-  for edit tile in @tiles { tile.latch.acknowledge(now, latest_crossing) }
+  for position, edit tile in @tiles {
+    tile.latch.acknowledge(shown.of_tile(position), now, latest_crossing)
+  }
+
   @forget_earlier_upsets()
 }
 

@@ -49,7 +49,7 @@ test "crossings at the same time are both first" {
 test "a silent sensor's alarm stays lit, even once it's acknowledged" {
   var panel = new_panel()
   panel.give("pressure", 0, 11.0)
-  panel.acknowledge(0, second(1))
+  helpers.acknowledge(edit panel, 0, second(1))
   panel.advance(clocks_at(100_000))
   expect panel.lamps()[0] == :steady and panel.sensors[0].is_stale(clocks_at(100_000))
 }
@@ -125,7 +125,7 @@ test "a swing resumes an alarm though a late one has been raised since" {
 test "a late reading can show that an alarm which has resumed began earlier" {
   var panel = new_panel()
   for value in [0.0, 1.0, 0.0] { panel.give("flame", 5, value) }
-  panel.acknowledge_all(second(5))
+  helpers.acknowledge_all(edit panel, second(5))
   has_cleared = each(true, false)
   if has_cleared { panel.give("flame", 6, 1.0) }
   panel.give("flame", 4, 0.0, lag: 2)
@@ -137,10 +137,10 @@ test "a late reading can show that an alarm which has resumed began earlier" {
 test "an alarm that a new sequence left out is still left out when it resumes" {
   var panel = new_panel()
   for value in [0.0, 1.0] { panel.give("flame", 0, value) }
-  panel.acknowledge_all(second(1))
+  helpers.acknowledge_all(edit panel, second(1))
   if each(true, false) {
     panel.give("pressure", 2, 11.0)
-    panel.acknowledge_all(second(3))
+    helpers.acknowledge_all(edit panel, second(3))
   }
 
   expect panel.start_new_sequence()
@@ -170,9 +170,9 @@ test "one tile can be acknowledged, or all of them" {
   var panel = new_panel()
   panel.give("pressure", 0, 11.0)
   panel.give("flame", 0, 0.0)
-  panel.acknowledge(3, second(1))
+  helpers.acknowledge(edit panel, 3, second(1))
   expect panel.lamps() == [:flashing, :dark, :dark, :steady]
-  panel.acknowledge_all(second(2))
+  helpers.acknowledge_all(edit panel, second(2))
   expect panel.lamps() == [:steady, :dark, :dark, :steady]
 }
 
@@ -224,7 +224,7 @@ test "late readings with one time raise one alarm, which isn't tied with itself"
 test "a late spike is an alarm of its own, if it ended in the tick in which another began" {
   var panel = new_panel()
   for value in [11.0, 5.0] { panel.give("pressure", 1, value) }
-  panel.acknowledge_all(second(1))
+  helpers.acknowledge_all(edit panel, second(1))
   for value in [11.0, 4.0, 12.0] { panel.give("pressure", 0, value, lag: 1) }
   panel.advance(clocks_at(2))
   expect panel.tiles[0].latch.alarms().map(alarm => (alarm.crossing, alarm.acknowledged is none))
@@ -266,7 +266,7 @@ test "the first fault keeps its place after it's over, while the alarms that it 
   panel.give("flame", 0, 0.0)
   panel.give("pressure", 1, 11.0)
   panel.give("flame", 2, 1.0)
-  panel.acknowledge_all(second(3))
+  helpers.acknowledge_all(edit panel, second(3))
   panel.give("level", 4, 90.0)
   expect panel.first_names() == ["Flame out"] and panel.sequence().entries.size == 3
 }
@@ -275,11 +275,11 @@ test "a crossing on a dark panel starts a new sequence, and the old one is then 
   var panel = new_panel()
   panel.give("flame", 0, 0.0)
   panel.give("flame", 1, 1.0)
-  panel.acknowledge_all(second(2))
+  helpers.acknowledge_all(edit panel, second(2))
   expect panel.first_names() == ["Flame out"]
   panel.give("pressure", 3, 11.0)
   expect panel.first_names() == ["Pressure high"]
-  panel.acknowledge_all(second(4))
+  helpers.acknowledge_all(edit panel, second(4))
   expect panel.tiles[3].latch.cleared.is_empty() and panel.first_names() == ["Pressure high"]
 }
 
@@ -288,9 +288,9 @@ test "a crossing that was in its delay while the panel was dark belongs to the s
   panel.give("flame", 0, 0.0)
   panel.give("level", 1, 20.0)
   panel.give("flame", 1, 1.0)
-  panel.acknowledge_all(second(2))
+  helpers.acknowledge_all(edit panel, second(2))
   panel.give("pressure", 3, 11.0)
-  panel.acknowledge_all(second(3))
+  helpers.acknowledge_all(edit panel, second(3))
   panel.give("level", 4, 20.0)
   expect panel.sequence().entries.map(entry => entry.tile) == [3, 1, 0]
 }
@@ -303,7 +303,12 @@ test "acknowledging keeps the first fault, even if the sensors' clock is ahead o
   // This crosses while the flame's tile is still flashing. It trips at once, or after its delay.
   level = each(90.0, 20.0)
   panel.give("level", 8, level, lag: -5)
-  if each(true, false) { panel.acknowledge_all(second(4)) } else { panel.acknowledge(3, second(4)) }
+  if each(true, false) {
+    helpers.acknowledge_all(edit panel, second(4))
+  } else {
+    helpers.acknowledge(edit panel, 3, second(4))
+  }
+
   panel.give("level", 11, level, lag: -5)
   expect panel.first_names() == ["Flame out"]
   expect panel.sequence().entries[0].alarm.acknowledged == second(4)
@@ -313,7 +318,7 @@ test "a new sequence leaves a lasting alarm lit, and lets the next one be first"
   var panel = new_panel()
   panel.give("flame", 0, 0.0)
   expect not panel.start_new_sequence() and panel.first_names() == ["Flame out"]
-  panel.acknowledge_all(second(1))
+  helpers.acknowledge_all(edit panel, second(1))
   expect panel.start_new_sequence() and panel.sequence().entries.is_empty()
   panel.give("pressure", 2, 11.0)
   expect panel.lamps() == [:flashing, :dark, :dark, :steady]
@@ -365,7 +370,7 @@ test "a very late spike isn't taken for part of an alarm that had cleared before
     panel.advance(clocks_at(at))
   }
 
-  panel.acknowledge_all(second(20_000))
+  helpers.acknowledge_all(edit panel, second(20_000))
   panel.give("pressure", 2000, 12.0, lag: 18_000)
   panel.advance(clocks_at(20_001))
   expect panel.lamps()[0] == :passed
@@ -376,10 +381,10 @@ test "a late reading from the middle of an alarm that's been forgotten doesn't b
   var panel = new_panel()
   panel.give("pressure", 0, 11.0)
   panel.give("pressure", 4, 5.0)
-  panel.acknowledge_all(second(5))
+  helpers.acknowledge_all(edit panel, second(5))
   if each(true, false) { expect panel.start_new_sequence() }
   panel.give("flame", 10, 0.0)
-  panel.acknowledge_all(second(11))
+  helpers.acknowledge_all(edit panel, second(11))
 
   panel.give("pressure", 2, 12.0, lag: 10)
   panel.advance(clocks_at(13))
@@ -393,7 +398,7 @@ test "nor does reading it all again, once its readings have been dropped" {
   for at, value in values {
     panel.give("pressure", at, value)
     if at == 1000 { panel.give("flame", at, 0.0) }
-    if at % 500 == 0 { panel.acknowledge_all(second(at)) }
+    if at % 500 == 0 { helpers.acknowledge_all(edit panel, second(at)) }
     panel.advance(clocks_at(at))
   }
 
@@ -421,7 +426,7 @@ test "whatever happens, an alarm shows until it's cleared and acknowledged" (ste
       :pause => panel.advance(clocks_at(now))
       :acknowledge(is_flame) => {
         tile = if is_flame { 3 } else { 0 }
-        panel.acknowledge(tile, second(now))
+        helpers.acknowledge(edit panel, tile, second(now))
         unseen[tile].clear()
       }
       :restart => expect panel.start_new_sequence() == unseen.all(times => times.is_empty())

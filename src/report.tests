@@ -27,7 +27,7 @@ test "a report has the alarms in order, the tiles, and the readings around the c
     (163, "pressure", 5.0),
   ])
 
-  panel.acknowledge(3, second(164))
+  helpers.acknowledge(edit panel, 3, second(164))
   expect text(panel, ["The input has ended"], Zone.new_utc(), clocks_at(165)) == """
     Saved at 2027-01-06T07:02:45.000000+00:00
     First fault: Flame out

@@ -63,7 +63,8 @@ fn width_of_names(app: App, columns: Size) -> Size {
   max(min(wanted, left - 2), 0)
 }
 
-pub fn listing(app: App, sequence: Sequence, columns: Size) {
+// Returns the range of the sequence that's in view.
+pub fn listing(app: App, sequence: Sequence, columns: Size) -> (Size, Size) {
   name_width = width_of_names(app, columns)
   line(["#", "Crossed", "After first", "Tile", "Reading", "State"], name_width, Style {
     underline: true,
@@ -96,6 +97,8 @@ pub fn listing(app: App, sequence: Sequence, columns: Size) {
 
     true
   })
+
+  ui.visible_items("sequence")
 }
 
 fn line(cells: [Text; 6], name_width: Size, style: Style) {

@@ -9,6 +9,7 @@ import ./names
 import ./panel { Panel }
 import ./sequence { Sequence }
 import ./sequence_view
+import ./sight { Picture, Sight }
 import ./tile_view { Look, Mark }
 import ./wording
 
@@ -31,12 +32,14 @@ pub fn take_in(edit app: App, take batch: List<News>, now: Now) {
   selected = app.selected_tile(now)
   for news in take batch { app.receive(news, now) }
   app.advance(now)
-  if app.selected_tile(now) != selected { app.selection_moved_at = ui.elapsed() }
+  if app.selected_tile(now) != selected { app.selection_moves += 1 }
 }
 
 // This runs again after every key or timer, so change the state only inside a handler, such as
-// `if ui.is_pressed(…)` or `if ui.every(…)`.
-pub fn show(edit app: App, now: Now) {
+// `if ui.is_pressed(…)` or `if ui.every(…)`. `seen` is what the screen had shown when the key
+// was pressed.
+pub fn show(edit app: App, seen: Sight, now: Now) -> Picture {
+  var tiles_in_view = List<Size>(), rows_in_view: (Size, Size) = (0, 0)
   sequence = app.panel.sequence()
   shown = app.shown_tiles(now)
   ui.with_size(height: :fit, (columns, _) => sequence_view.banner(app, sequence, columns, now))
@@ -46,14 +49,15 @@ pub fn show(edit app: App, now: Now) {
     // That warning comes and goes with each backfill, so its row is the list's and not the tiles'.
     room = if has_doubt_warning { rows + 1 } else { rows }
     if hiding.place_of_selection(shown, app.selected) is some(place) {
-      app.selected = shown[tile_grid(app.panel, shown, place, sequence, columns, room, now)]
+      (chosen, in_view) = tile_grid(app.panel, shown, place, sequence, columns, room, now)
+      (app.selected, tiles_in_view) = (shown[chosen], in_view)
       selected_rule(app, columns)
     } else {
       // It's as tall as a row of tiles and a rule, so the list stays put when one comes back.
       ui.column(height: :fixed(tile_rows + 1), () => ui.label(" All tiles are hidden"))
     }
 
-    sequence_view.listing(app, sequence, columns)
+    rows_in_view = sequence_view.listing(app, sequence, columns)
   })
 
   ui.with_size(height: :fit, (columns, _) => {
@@ -67,23 +71,31 @@ pub fn show(edit app: App, now: Now) {
   if app.question is some(question) {
     ask(edit app, question, now)
   } else {
-    shortcuts(edit app, now)
+    shortcuts(edit app, seen, now)
+  }
+
+  Picture {
+    sequence,
+    tiles: tiles_in_view,
+    rows: rows_in_view,
+    selection_moves: app.selection_moves,
   }
 }
 
-fn shortcuts(edit app: App, now: Now) {
+fn shortcuts(edit app: App, seen: Sight, now: Now) {
   ui.row(gap: 2, () => {
     ui.key_help()
     ui.label("pgup/pgdn scroll", style: Style { dim: true })
   })
 
   if ui.is_pressed(:enter, help: "ack tile") or ui.is_pressed(:char(' ')) {
-    // A key that was waiting is handled after the tick, but before its frame is drawn. It wasn't
-    // meant for a tile that the tick selected.
-    if app.selection_moved_at != ui.elapsed() { app.acknowledge_selected(now) }
+    app.acknowledge_selected(seen, now)
   }
 
-  if ui.is_pressed(:char('a'), help: "ack all") { app.panel.acknowledge_all(now.date) }
+  if ui.is_pressed(:char('a'), help: "ack all") {
+    app.panel.acknowledge_all(seen.counted, now.date)
+  }
+
   if ui.is_pressed(:char('s'), help: "save") { app.save(now) }
   if ui.is_pressed(:char('n'), help: "new seq") {
     // While an alarm is unacknowledged there's nothing to ask, since this is refused.
@@ -139,7 +151,8 @@ fn tiles_per_row(panel: Panel, shown: [Size], columns: Size, max_rows: Size) -> 
   (if widened * max_rows >= shown.size { widened } else { most }).clamp(1, 1 << 16)
 }
 
-// `selected` is an index in `shown`. Returns where it is after any key or click.
+// `selected` is an index in `shown`. Returns where it is after any key or click, and the positions
+// of the tiles that are in view.
 fn tile_grid(
   panel: Panel,
   shown: [Size],
@@ -148,21 +161,25 @@ fn tile_grid(
   columns: Size,
   rows: Size,
   now: Now,
-) -> Size {
+) -> (Size, List<Size>) {
   max_rows = max((rows - min_rows_below) / tile_rows, 1)
   per_row = tiles_per_row(panel, shown, columns, max_rows)
   shown_rows = min(shown.size.ceil_div(per_row), max_rows)
   height: ui.Length = :fixed(shown_rows * tile_rows)
   is_flash_on = ui.elapsed() / flash_time % 2 == 0
-  ui.grid("tiles", shown.size, selected, per_row, gap: 0, height: height, place => {
+  var in_view = List<Size>()
+  chosen = ui.grid("tiles", shown.size, selected, per_row, gap: 0, height: height, place => {
     position = shown[place]
     tile = panel.tiles[position]
     look = Look { mark: mark_of(sequence, position), is_selected: place == selected, is_flash_on }
 
     ui.canvas(height: :fixed(tile_rows), (edit frame) => {
       tile_view.draw(edit frame, tile, panel.sensor_of(tile), look, now)
+      if frame.rows >= tile_view.height { in_view.push(position) }
     })
   })
+
+  (chosen, in_view)
 }
 
 // The mark stays for as long as any alarm of the sequence is visible.

@@ -9,7 +9,7 @@ import ./panel { Panel }
 
 with Fs, Disk, FileInfo, FileControl = FakeDisk.new()
 
-type Screen { app: App, session: ui.Session, now: Int = 0 }
+type Screen { app: App, session: ui.Session, now: Int = 0, seen: Sight = Sight {} }
 
 fn Screen.new(size: (Int, Int) = (80, 24), layout: Layout = small_layout()) -> Screen {
   Screen {
@@ -27,12 +27,22 @@ fn Screen.give(edit self, at: Int, readings: [Str]) {
 }
 
 fn Screen.render(edit self) -> tui.Frame {
-  @session.render((edit provider) => with ui.View = edit provider {
-    show(edit @app, clocks_at(@now))
+  var picture = Picture {}
+  frame = @session.render((edit provider) => with ui.View = edit provider {
+    picture = show(edit @app, @seen, clocks_at(@now))
   })
+
+  @seen = @seen.after(picture)
+  frame
 }
 
 fn Screen.press(edit self, keys: Str) {
+  _ = @render()
+  @type_ahead(keys)
+}
+
+// These keys were pressed before the screen showed anything that has happened since its last frame.
+fn Screen.type_ahead(edit self, keys: Str) {
   @session.send_keys(keys)
   _ = @render()
 }
@@ -762,16 +772,13 @@ test "the names that remain are whole if there's then room" {
   expect screen.lines()[2] == "▐ Boiler 1 drum level low Boiler 1 drum level high"
 }
 
-// Draws one frame, in which a tick takes in this reading while these keys are waiting.
+// A tick takes in this reading while these keys are waiting.
 fn Screen.tick(edit self, reading: Str, keys: Str) {
+  _ = @render()
   @now += 1
-  @session.advance(1s)
-  @session.send_keys(keys)
-  var batch: List<News> = [:lines(concat(["{second(@now)},{reading}\n"]), monotonic(@now))]
-  _ = @session.render((edit provider) => with ui.View = edit provider {
-    take_in(edit @app, replace(edit batch, []), clocks_at(@now))
-    show(edit @app, clocks_at(@now))
-  })
+  batch: List<News> = [:lines(concat(["{second(@now)},{reading}\n"]), monotonic(@now))]
+  take_in(edit @app, batch, clocks_at(@now))
+  @type_ahead(keys)
 }
 
 test "a key that was waiting doesn't acknowledge a tile that has yet to be drawn as selected" {
@@ -787,10 +794,40 @@ test "a key that was waiting doesn't acknowledge a tile that has yet to be drawn
 
   screen.tick("s1,50", key)
   expect screen.tile(0) == "T2 / 95 / NEW ALARM"
-  screen.session.advance(1us)
   screen.press(key)
   expect screen.tile(0) == "T2 / 95 / ALARM"
 }
+
+test "a key that was waiting acknowledges a tile's alarm that was shown, and not its next" {
+  var screen = Screen.of_48()
+  screen.give(0, ["s1,95", "s1,50"])
+  screen.tick("s1,96", each("\r", " ", "a"))
+  expect screen.tile(0) == "T1 / 96 / NEW ALARM ★ FIRST"
+  expect screen.listed()
+    == ["★ 1 07:00:00.000 T1 95 cleared", "2 07:00:01.000 +1s T1 96 alarm, new"]
+}
+
+// There are too many alarms for the tiles or the list to show them all.
+test "Enter needs an alarm to have been on a tile or in the list, and a only in the totals" (
+  looks: List<(TileNumber, Bool)>,
+  target: TileNumber,
+) {
+  var screen = Screen.of_48(), shown = ""
+  for number in reverse 1..=48 { screen.give(49 - number, ["s{number},95"]) }
+  screen.send(60, [])
+  for (number, pages_down) in [(1, false)] + looks.first_items(2) {
+    screen.type_ahead(keys_to_select(number) + if pages_down { "\x1b[6~" } else { "" })
+    shown.add(screen.render().text().replace("\n", " "))
+  }
+
+  was_shown = shown.contains(" T{target} ")
+  screen.type_ahead("{keys_to_select(target)}\r")
+  expect screen.app.panel.tiles[target - 1].latch.needs_acknowledging() == not was_shown
+  screen.type_ahead("a")
+  expect not screen.app.panel.needs_acknowledging()
+}
+
+fn keys_to_select(number: TileNumber) -> Text { "\x1b[D".repeat(48) + right.repeat(number - 1) }
 
 type TileNumber = Int where 1 <= it <= 48
 
@@ -844,9 +881,15 @@ test "whatever happens, hiding shows the right tiles, and changes no alarm or sa
       :press(key) => {
         screen.press(key.bytes)
         if key is :hide { is_hiding = not is_hiding }
-        if key is :all { plain.app.panel.acknowledge_all(second(plain.now)) }
+        if key is :all {
+          helpers.acknowledge_all(edit plain.app.panel, second(plain.now))
+        }
+
         if place is some(known) {
-          if key is :enter | :space { plain.app.panel.acknowledge(selected, second(plain.now)) }
+          if key is :enter | :space {
+            helpers.acknowledge(edit plain.app.panel, selected, second(plain.now))
+          }
+
           selected = remaining.get(known + key.step) else selected
         }
       }

@@ -23,7 +23,7 @@ def wait_until_shown(text):
 
 
 def make_healthy():
-    os.write(panel.keyboard, b"a")
+    panel.react(b"a")
     report(50)
     wait_until_shown("1 hidden")
     panel.wait(0.1)
@@ -45,10 +45,10 @@ for lead in 0, 0.02, 0.04, 0.06:
     panel.process.send_signal(signal.SIGCONT)
     panel.wait_for("NEW ALARM")
 
-    # A key counts once the tile has been drawn, however soon it comes.
+    # A key counts once the tile has been drawn, as soon as anyone could react.
     make_healthy()
     report(95)
     panel.wait_for("NEW ALARM")
-    os.write(panel.keyboard, b"\r")
+    panel.react(b"\r")
     wait_until_shown("0 unacknowledged")
 panel.quit()

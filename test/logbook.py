@@ -57,7 +57,7 @@ now = time.time()
 write("log", f"{now - 9},f,0\n{now - 8},f,1\n")
 panel = Panel("saved", "log", "--logbook", "book")
 panel.wait_for("CLEARED")
-os.write(panel.keyboard, b"a")
+panel.react(b"a")
 eventually(lambda: panel.shows("0 unacknowledged"))
 for folder, warning, reading in ("saved", "NOT SAVED", "f,0"), ("book", "NOT LOGGED", "l,20"):
     os.rename(folder, f"old-{folder}")

@@ -37,6 +37,7 @@ fn main() {
   wait_for(terminal, edit screen, "70 C")
   io.append_lines("log", "{Clock.now()},t,95\n{Clock.now()},t,75\n")
   wait_for(terminal, edit screen, "CLEARED")
+  _ = tasks.sleep(100ms)  // A key counts only once the panel has returned from sending that frame.
   terminal.add("a".bytes)
   wait_for(terminal, edit screen, "normal")
   terminal.add("q".bytes)

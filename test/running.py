@@ -46,6 +46,11 @@ class Panel:
             if select.select([self.keyboard], [], [], left)[0]:
                 self.output += os.read(self.keyboard, 65536)
 
+    def react(self, keys):
+        """A script could answer a frame before the panel has returned from sending it."""
+        self.wait(0.1)
+        os.write(self.keyboard, keys)
+
     def shows(self, text):
         """Has the whole screen drawn again, and looks for the text there."""
         self.output = b""
