@@ -1,0 +1,148 @@
+// Gives the panel logs that are long enough for old readings to be dropped while they're read.
+import ./clocks { Now }
+import ./helpers { monotonic, sample, second }
+import ./latch { Alarm }
+import ./layout { Layout }
+import ./limit { Sample, Value }
+import ./panel { Panel }
+import ./reading { Reading }
+
+table Level | value: Value {
+  healthy   | 50.0
+  high      | 95.0
+  between   | 85.0
+  very_high | 99.0
+}
+
+// It's in readings, which are 10 s apart.
+table Length | count: Int {
+  blip       | 30
+  one        | 1
+  delay      | 60
+  longer     | 61
+  hours      | 700
+}
+
+data Run { level: Level, length: Length }
+
+table Delay | time: Duration {
+  minutes   | 10m
+  hours     | 3h
+  nothing   | 0s
+}
+
+// `s` goes through the runs again and again, with a healthy reading after the last. `t` is high
+// once.
+data Log { runs: Runs, hot_at: Position, delay: Delay }
+
+type Runs = List<Run> where 1 <= it.size <= 5
+type Position = Int where 0 <= it < log_size
+
+const log_size = 2600
+
+data Line { sensor: Text, sample: Sample }
+
+fn Log.lines(self) -> List<Line> {
+  levels = @runs.flat_map(run => List.filled(run.length.count, run.level.value)) + [50.0]
+  var lines = List<Line>()
+  for step in 0..log_size {
+    lines.push(Line {
+      sensor: "t",
+      sample: sample(10 * step, if step == @hot_at { 95.0 } else { 50.0 }),
+    })
+
+    lines.push(Line { sensor: "s", sample: sample(10 * step, levels[step % levels.size]) })
+  }
+
+  lines
+}
+
+// A panel that's reading a log which has ended.
+type Reader { panel: Panel, ticks: Int = 0 }
+
+fn Reader.new(delay: Delay) -> Reader {
+  Reader {
+    panel: Panel.new(Layout.parse("""
+      tile,sensor,unit,trips,limit,recovery,delay,stale
+      Hot,t,,above,90,80,0s,1h
+      Slow,s,,above,90,80,{delay.time},1h
+      Very high,s,,above,97,80,5m,1h
+      """)),
+  }
+}
+
+fn Reader.now(self) -> Now {
+  Now { date: second(10 * log_size + 60), monotonic: monotonic(0) + @ticks * 100ms }
+}
+
+fn Reader.give(edit self, lines: [Line]) {
+  for line in lines {
+    reading = Reading { sensor: line.sensor, sample: line.sample }
+    expect @panel.read(reading, @now(), @now().monotonic) == :taken
+  }
+}
+
+// Lets the late readings be judged.
+fn Reader.settle(edit self) {
+  @ticks += 10
+  @panel.advance(@now())
+}
+
+table Pace | lines_per_tick: Int {
+  steady   | 100
+  slow     | 4
+  fast     | 1500
+}
+
+fn Reader.load(edit self, lines: [Line], pace: Pace) {
+  for batch in lines.chunks(pace.lines_per_tick) {
+    @ticks += 1
+    @give(batch)
+    @panel.advance(@now())
+  }
+
+  @settle()
+}
+
+fn Reader.alarms(self) -> List<List<Alarm>> {
+  @panel.tiles.map(tile => tile.latch.alarms().sorted_by(alarm => alarm.crossing.at))
+}
+
+fn Reader.readings_to_save(self) -> List<List<Sample>> {
+  times = @panel.sequence().crossing_times()
+  @panel.sensors.map(sensor => sensor.samples_around(times))
+}
+
+type Period = Int where 2 <= it <= 400
+
+// Every so often a sensor's line changes places with its next, and so does `t`'s crossing.
+fn with_swaps(log: Log, period: Period) -> List<Line> {
+  var lines = log.lines()
+  for step in 0..log_size - 1 {
+    if step == log.hot_at { lines.swap(2 * step, 2 * step + 2) }
+    if step % period == 0 { lines.swap(2 * step + 1, 2 * step + 3) }
+  }
+
+  lines
+}
+
+fn check_backlog(log: Log, period: Period, pace: Pace) {
+  lines = with_swaps(log, period)
+
+  // This one judges the late readings before it has dropped any.
+  var short = Reader.new(log.delay), long = Reader.new(log.delay)
+  short.give(lines)
+  short.settle()
+  long.load(lines, pace)
+  expect long.alarms() == short.alarms()
+  expect long.readings_to_save() == short.readings_to_save()
+}
+
+test "lines that are just out of order give one answer, however long the log takes to read" (
+  log: Log,
+  period: Period,
+  pace: Pace,
+) {
+  set_time_limit(120s)
+  check_backlog(log, period, pace)
+}
