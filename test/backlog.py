@@ -1,7 +1,9 @@
 #!/usr/bin/env python3
 """Gives the built program, $PROGRAM, a day's log from 20 sensors, which takes long enough to read that
 old readings are dropped on the way."""
+import os
 import subprocess
+import threading
 import time
 
 from running import HEADING, Screen, write
@@ -65,3 +67,57 @@ for hot_at, lines in (1000, blips), (40_000, day(lambda k: False, 40_000)):
     report = report_on(f"crossing-{hot_at}", swapped(lines, hot_at, "t"))
     assert alarms(report) == ["Hot"] and len(readings(report)) == 2440, len(readings(report))
     assert readings(report) == readings(report_on(f"in-order-{hot_at}", lines))
+
+
+def acknowledge(panel):
+    panel.react(b"a")
+    panel.until(lambda: panel.has("0 unacknowledged"))
+
+
+def check_unchanged(panel):
+    assert panel.has("0 in alarm 0 unacknowledged"), panel.lines()
+    assert [panel.tile("Hot"), panel.tile("Slow")] == ["50 C normal"] * 2, panel.lines()
+    assert alarms(panel.save_and_quit()) == ["Hot"]
+
+
+def pour(text, pipe, seconds):
+    began, size = time.monotonic(), len(text) // 1000 + 1
+    with open(pipe, "w") as file:
+        for piece in range(1000):
+            time.sleep(max(began + seconds * piece / 1000 - time.monotonic(), 0))
+            file.write(text[piece * size : (piece + 1) * size])
+
+
+# A log that's read again changes no alarm, whether it's piped in slowly after a restart, or is
+# replaced by a copy.
+text = "".join(day(lambda k: k < 84_000 and k % 600 >= 120))
+for seconds in 0, 10:
+    reader, writer = os.pipe()
+    panel = Screen("piped", "--logbook", "book", stdin=reader)
+    os.close(reader)
+    threading.Thread(target=pour, args=(text, writer, seconds), daemon=True).start()
+    settle(panel)
+    if seconds == 0:
+        acknowledge(panel)
+        panel.quit()
+check_unchanged(panel)
+
+write("log", text)
+panel = Screen("copied", "log")
+settle(panel)
+acknowledge(panel)
+write("copy", text)
+os.rename("copy", "log")
+settle(panel, times_read=2)
+check_unchanged(panel)
+
+# A real backfill still raises its alarm.
+lines = day(lambda k: 5200 <= k < 6100)
+missing = {place(k, "s") for k in range(5000, 7000)}
+write("log", "".join(line for index, line in enumerate(lines) if index not in missing))
+panel = Screen("backfilled", "log")
+settle(panel)
+write("log", "".join(lines[index] for index in sorted(missing)), "a")
+panel.until(lambda: "CLEARED" in panel.tile("Slow"))
+report = panel.save_and_quit()
+assert alarms(report) == ["Hot", "Slow"] and "+1:10:00  Slow" in report, report[:1000]
