@@ -42,16 +42,15 @@ const log_size = 2600
 
 data Line { sensor: Text, sample: Sample }
 
-fn Log.lines(self) -> List<Line> {
+// The sensors' clock moves on after every `per_time` readings.
+fn Log.lines(self, per_time: Int = 1) -> List<Line> {
   levels = @runs.flat_map(run => List.filled(run.length.count, run.level.value)) + [50.0]
   var lines = List<Line>()
   for step in 0..log_size {
-    lines.push(Line {
-      sensor: "t",
-      sample: sample(10 * step, if step == @hot_at { 95.0 } else { 50.0 }),
-    })
+    at = 10 * (step - step % per_time)
+    lines.push(Line { sensor: "t", sample: sample(at, if step == @hot_at { 95.0 } else { 50.0 }) })
 
-    lines.push(Line { sensor: "s", sample: sample(10 * step, levels[step % levels.size]) })
+    lines.push(Line { sensor: "s", sample: sample(at, levels[step % levels.size]) })
   }
 
   lines
@@ -145,4 +144,60 @@ test "lines that are just out of order give one answer, however long the log tak
 ) {
   set_time_limit(120s)
   check_backlog(log, period, pace)
+}
+
+type PerTime = Int where 1 <= it <= 3
+
+type Meanwhile = nothing | acknowledge | new_sequence | restart
+
+fn check_second_reading(lines: [Line], delay: Delay, meanwhile: Meanwhile, pace: Pace) {
+  var reader = Reader.new(delay)
+  reader.load(lines, :steady)
+  if meanwhile != :nothing {
+    helpers.acknowledge_all(edit reader.panel, reader.now().date)
+  }
+
+  if meanwhile == :new_sequence { expect reader.panel.start_new_sequence() }
+  if meanwhile == :restart {
+    reader.panel = Panel.restored(reader.panel.saved(reader.now()), reader.now())
+  }
+
+  before = copy reader
+  reader.load(lines, pace)
+  expect reader.alarms() == before.alarms()
+  expect reader.panel.tiles.map(tile => tile.latch.condition)
+    == before.panel.tiles.map(tile => tile.latch.condition)
+}
+
+test "a log that's read again changes no alarm or delay" (
+  log: Log,
+  per_time: PerTime,
+  swaps: Period?,
+  meanwhile: Meanwhile,
+  pace: Pace,
+) {
+  set_time_limit(120s)
+  lines = if swaps is some(period) { with_swaps(log, period) } else { log.lines(per_time) }
+  check_second_reading(lines, log.delay, meanwhile, pace)
+}
+
+test "however late a backfill is, it raises the alarms that it has" (
+  log: Log,
+  from: Position,
+  length: Length,
+) {
+  set_time_limit(120s)
+  lines = log.lines()
+  missing = lines[2 * from..].first_items(2 * length.count)
+  var whole = Reader.new(log.delay), filled = Reader.new(log.delay)
+  whole.load(lines, :steady)
+  filled.load(lines[..2 * from] + lines[2 * from + missing.size..], :steady)
+  filled.load(missing, :fast)
+  for position, alarms in whole.alarms() {
+    found = filled.alarms()[position]
+    for alarm in alarms {
+      at = alarm.crossing.at
+      expect found.any(other => other.crossing.at <= at <= (other.recovery?.at else at))
+    }
+  }
 }
