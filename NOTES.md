@@ -22,6 +22,8 @@ None.
 12. Hiding changes no alarm, acknowledgment or saved sequence, and hides only tiles that say `normal`.
 13. No key acknowledges an alarm that the screen hadn't shown when the key was pressed. Enter and Space
     acknowledge only the selected tile.
+14. A log's alarms and first fault don't depend on how long a backlog it's part of, and don't change when
+    the whole of it is read again. A real backfill raises its alarm, however late.
 
 ## Other rules
 - A value holds until the next reading, so a sensor that crosses its limit and then dies raises its
@@ -75,8 +77,10 @@ None.
 - The warning of doubt names the first such tile on the panel, and is in a saved sequence too.
 - Setting the panel's clock doesn't change how long a sensor has been silent, or when its delay ends.
 - Readings are kept for at least an hour, and for good around a crossing or a recovery that's still
-  remembered. A reading that arrives later than that is judged among those that are left, so a blip
-  can seem to last, a repeat can cast doubt, and an alarm is saved without the other sensors' readings.
+  remembered. So are those on both sides of a sensor's last 100,000 turns, at which it crossed a limit or
+  came back, even in a blip. A reading that arrives over an hour late is judged among those that are left,
+  so a blip that's new can seem to last, a repeat can cast doubt, and an alarm is saved without the other
+  sensors' readings.
 - Tiles are widened for all of the names or for none, and only if that leaves six rows for the selected
   tile's rule and the list. Names that differ only in the middle may look alike where they're cut.
 - Tied names share the banner, and any that there's no room for are left out of it.
@@ -95,8 +99,8 @@ With a logbook:
 - Late readings that were still waiting to be judged wait their second again after a restart.
 - A piped line whose newline hadn't arrived when the panel stopped is lost. A file's is read again.
 - The counts of skipped lines, and of readings with no tile, start again at each restart.
-- A file that's been replaced by a copy of all that had been read is read on. A run on a pipe leaves the
-  place in the file as it was.
+- At a restart, a file that's been replaced by a copy of all that had been read is read on. A run on a
+  pipe leaves the place in the file as it was.
 - A sequence also saves itself when a lagging recovery, or an edit of PANEL, shows that a new one has
   begun. An alarm that was saved isn't saved again just because it resumed and cleared.
 - A sequence that had to wait is saved with the name and the contents that it had when it ended. The

@@ -2,7 +2,7 @@
 import ./clocks { Now }
 import ./latch { Alarm, Latch }
 import ./layout { Layout, TileSpec }
-import ./limit { Sample }
+import ./limit { Limit, Sample }
 import ./reading { Reading }
 import ./sensor { SavedSensor, Sensor, WrongDate }
 import ./sequence { Entry, Sequence, begins_upset }
@@ -362,8 +362,14 @@ fn Panel.trim_history(edit self) {
   }
 
   times.sort()
-  for edit sensor in @sensors {
-    if sensor.needs_trimming() { sensor.trim(times) }
+  for position, edit sensor in @sensors {
+    if not sensor.needs_trimming() { continue }
+    var limits = List<Limit>()
+    for tile in @tiles {
+      if tile.sensor == position { limits.push(tile.latch.limit) }
+    }
+
+    sensor.trim(times, limits)
   }
 }
 

@@ -14,6 +14,10 @@ pub const context_time = 1m
 // late.
 const history_time = 1h
 
+// Of older readings, a sensor keeps those where it crossed a limit or came back, up to this many
+// times. One that hovers at its limit would otherwise fill the memory.
+const kept_turns = 100_000
+
 // Old readings are dropped in batches, when their number has doubled and is at least this.
 const min_trim_size = 1024
 
@@ -257,30 +261,88 @@ pub fn Sensor.silent_until(self, now: Now) -> Moment? {
 
 // Returns the readings within `context_time` of any of these times, which have to be in order. Each
 // stretch begins with the reading before it, so that a slow sensor's value is there too.
-pub fn Sensor.samples_around(self, times: [Moment]) -> List<Sample> { around(@samples, times) }
+pub fn Sensor.samples_around(self, times: [Moment]) -> List<Sample> {
+  var found = List<Sample>()
+  for (start, end) in stretches_around(@samples, times) { found.extend(@samples[start..end]) }
+  found
+}
 
-fn around(samples: [Sample], times: [Moment]) -> List<Sample> {
-  var found = List<Sample>(), done = 0
+fn stretches_around(samples: [Sample], times: [Moment]) -> List<(Size, Size)> {
+  var stretches = List<(Size, Size)>(), done = 0
   for time in times {
     start = samples.partition_point(sample => sample.at < time - context_time)
     end = samples.partition_point(sample => sample.at <= time + context_time)
-    found.extend(samples[max(start - 1, done)..end])
+    stretches.push((max(start - 1, done), end))
     done = end
   }
 
-  found
+  stretches
+}
+
+fn is_beyond_any(limits: [Limit], sample: Sample) -> Bool {
+  limits.any(limit => limit.is_crossed_by(sample.value))
+}
+
+// A turn is a reading that's on the other side of a limit from the one before. Returns the times of
+// the last `max_turns` of them, and of the readings before them, in order.
+fn turning_times(samples: [Sample], limits: [Limit], max_turns: Size) -> List<Moment> {
+  var turns = List<(Moment, Moment)>()
+  if samples.first() is some(first) and is_beyond_any(limits, first) {
+    turns.push((first.at, first.at))
+  }
+
+  for index in 1..samples.size {
+    (before, after) = (samples[index - 1], samples[index])
+    if limits.any(limit => limit.is_crossed_by(before.value) != limit.is_crossed_by(after.value)) {
+      turns.push((before.at, after.at))
+    }
+  }
+
+  var times = List<Moment>()
+  for (before, after) in turns.last_items(max_turns) { times.extend([before, after]) }
+  times.dedup()
+  times
 }
 
 pub fn Sensor.needs_trimming(self) -> Bool { @samples.size >= @trim_at_size }
 
-// Drops the old readings, apart from those around these times, which have to be in order.
-pub fn Sensor.trim(edit self, times: [Moment]) {
+// Drops the old readings, apart from those around these times, which have to be in order. It keeps
+// both sides of each turn too, so that what's left is beyond each limit just when the sensor was. A
+// late line is judged among those, and so can't join two blips or make one last.
+pub fn Sensor.trim(edit self, times: [Moment], limits: [Limit], max_turns: Size = kept_turns) {
   newest = @newest else return
   var keep_from = newest.sample.at - history_time
   for late in @unsettled { keep_from = min(keep_from, late.sample.at - context_time) }
 
   recent = @samples.partition_point(sample => sample.at < keep_from)
-  @samples = around(@samples[..recent], times) + @samples[recent..]
+  earlier = @samples[..recent]
+  var is_kept = List.filled(recent, false)
+  for (start, end) in stretches_around(earlier, times) {
+    for index in start..end { is_kept[index] = true }
+  }
+
+  // All of a time's readings stay together, since one that came again would be put after the rest.
+  for time in turning_times(@samples.first_items(recent + 1), limits, max_turns) {
+    start = earlier.partition_point(sample => sample.at < time)
+    for index in start..earlier.partition_point(sample => sample.at <= time) {
+      is_kept[index] = true
+    }
+  }
+
+  // If the last one to be dropped were beyond a limit, reading it again would leave a tile in
+  // doubt.
+  for index, sample in reverse earlier {
+    if sample.at < keep_from - history_time { break }
+    if not is_kept[index] and not is_beyond_any(limits, sample) { break }
+    is_kept[index] = true
+  }
+
+  var kept = List<Sample>()
+  for index, sample in earlier {
+    if is_kept[index] { kept.push(sample) }
+  }
+
+  @samples = kept + @samples[recent..]
   @unchanged = 0
   @trim_at_size = max(2 * @samples.size, min_trim_size)
 }

@@ -110,7 +110,7 @@ test "trimming keeps the last hour, and all that would be saved with a crossing"
   _ = sensor.take_settled(clocks_at(10_001))
   times = crossings.first_items(3).sorted().map(code => second(spread_out(code)))
   before = sensor
-  sensor.trim(times)
+  sensor.trim(times, [high_limit()])
   expect sensor.samples_around(times) == before.samples_around(times)
   expect sensor.samples == before.samples.filter(known => sensor.samples.has(known))
   for known in before.samples {
@@ -121,6 +121,33 @@ test "trimming keeps the last hour, and all that would be saved with a crossing"
 test "a reading that's exactly an hour old is kept, and an older one isn't" {
   var sensor = new_sensor()
   for at in [0, 1, 3601] { _ = sensor.record(sample(at, 1.0), clocks_at(at)) }
-  sensor.trim([])
+  sensor.trim([], [high_limit()])
   expect sensor.samples == [sample(1, 1.0), sample(3601, 1.0)]
+}
+
+test "of a sensor that hovers at its limit, only the last turns are kept" {
+  var sensor = new_sensor()
+  for at in 0..100 {
+    _ = sensor.record(sample(at, if at % 10 < 5 { 1.0 } else { 11.0 }), clocks_at(at))
+  }
+
+  _ = sensor.record(sample(10_000, 1.0), clocks_at(10_000))
+  sensor.trim([], [high_limit()], max_turns: 4)
+  expect sensor.samples.map(known => known.at)
+    == [84, 85, 89, 90, 94, 95, 99, 10_000].map(at => second(at))
+}
+
+test "reading a day of blips again leaves no doubt, wherever its last hour begins" {
+  readings = List.filled_by(
+    8000 + each(0..10),
+    at => sample(at, if at % 10 < 7 and at < 7000 { 11.0 } else { 1.0 }),
+  )
+
+  var sensor = new_sensor()
+  for _ in 0..2 {
+    for reading in readings { _ = sensor.record(reading, clocks_at(9000)) }
+    sensor.trim([], [high_limit()])
+  }
+
+  expect not sensor.casts_doubt_on(high_limit())
 }
