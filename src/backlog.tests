@@ -146,6 +146,11 @@ test "lines that are just out of order give one answer, however long the log tak
   check_backlog(log, period, pace)
 }
 
+test "so does a crossing that's swapped with the next line" {
+  runs: Runs = [Run { level: :between, length: :one }]
+  check_backlog(Log { runs, hot_at: 7, delay: :minutes }, 2, :fast)
+}
+
 type PerTime = Int where 1 <= it <= 3
 
 type Meanwhile = nothing | acknowledge | new_sequence | restart

@@ -359,6 +359,9 @@ fn Panel.trim_history(edit self) {
   var times = @crossing_times()
   for tile in @tiles {
     times.extend(tile.latch.cleared.filter_map(alarm => alarm.recovery?.at))
+
+    // A late reading that has yet to be judged may turn out to be a crossing.
+    times.extend(@sensor_of(tile).unsettled_beyond(tile.latch.limit))
   }
 
   times.sort()

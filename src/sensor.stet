@@ -213,6 +213,11 @@ pub fn Sensor.has_newest_twice(self) -> Bool {
 
 pub spec fn Sensor.has_late_readings(self) -> Bool { not @unsettled.is_empty() }
 
+// Returns the times of the late readings that are beyond this limit, and are waiting to be judged.
+pub fn Sensor.unsettled_beyond(self, limit: Limit) -> List<Moment> {
+  @unsettled.filter(late => limit.is_crossed_by(late.sample.value)).map(late => late.sample.at)
+}
+
 // Returns the positions in `samples` of the late readings that are ready to be judged, in order.
 // Each is returned only once.
 pub fn Sensor.take_settled(edit self, now: Now) -> List<Size> {
