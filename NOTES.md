@@ -56,6 +56,7 @@ None.
 - A reading that arrives after a newer one from the same sensor can raise an alarm, move a crossing
   earlier or restart a delay. It never clears an alarm, withdraws one or moves its crossing later.
   Its alarm appears a second after it arrives, so that a run of late readings is judged as a whole.
+  One that's under a minute late doesn't wait longer than two minutes of its sensor's readings.
 - A late or resent reading from the time of an earlier alarm doesn't raise that alarm again, however
   old it is. One that shows that it began earlier does, if the panel has since forgotten the alarm.
 - A reading that repeats an earlier one's time and value is ignored, and never puts off an alarm. But

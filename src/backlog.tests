@@ -1,11 +1,12 @@
 // Gives the panel logs that are long enough for old readings to be dropped while they're read.
+import zone { Zone }
+import ./app { App }
 import ./clocks { Now }
 import ./helpers { monotonic, sample, second }
 import ./latch { Alarm }
 import ./layout { Layout }
 import ./limit { Sample, Value }
 import ./panel { Panel }
-import ./reading { Reading }
 
 table Level | value: Value {
   healthy   | 50.0
@@ -57,17 +58,17 @@ fn Log.lines(self, per_time: Int = 1) -> List<Line> {
 }
 
 // A panel that's reading a log which has ended.
-type Reader { panel: Panel, ticks: Int = 0 }
+type Reader { app: App, ticks: Int = 0 }
 
 fn Reader.new(delay: Delay) -> Reader {
-  Reader {
-    panel: Panel.new(Layout.parse("""
-      tile,sensor,unit,trips,limit,recovery,delay,stale
-      Hot,t,,above,90,80,0s,1h
-      Slow,s,,above,90,80,{delay.time},1h
-      Very high,s,,above,97,80,5m,1h
-      """)),
-  }
+  rows = """
+    tile,sensor,unit,trips,limit,recovery,delay,stale
+    Hot,t,,above,90,80,0s,1h
+    Slow,s,,above,90,80,{delay.time},1h
+    Very high,s,,above,97,80,5m,1h
+    """
+
+  Reader { app: App.new(Panel.new(Layout.parse(rows)), Zone.new_utc(), ".") }
 }
 
 fn Reader.now(self) -> Now {
@@ -75,16 +76,15 @@ fn Reader.now(self) -> Now {
 }
 
 fn Reader.give(edit self, lines: [Line]) {
-  for line in lines {
-    reading = Reading { sensor: line.sensor, sample: line.sample }
-    expect @panel.read(reading, @now(), @now().monotonic) == :taken
-  }
+  text = lines.map(line => "{line.sample.at},{line.sensor},{line.sample.value}\n").join("")
+  @app.receive(:lines(text.into_bytes(), @now().monotonic), @now())
+  expect @app.warnings().is_empty()
 }
 
 // Lets the late readings be judged.
 fn Reader.settle(edit self) {
   @ticks += 10
-  @panel.advance(@now())
+  @app.advance(@now())
 }
 
 table Pace | lines_per_tick: Int {
@@ -97,19 +97,19 @@ fn Reader.load(edit self, lines: [Line], pace: Pace) {
   for batch in lines.chunks(pace.lines_per_tick) {
     @ticks += 1
     @give(batch)
-    @panel.advance(@now())
+    @app.advance(@now())
   }
 
   @settle()
 }
 
 fn Reader.alarms(self) -> List<List<Alarm>> {
-  @panel.tiles.map(tile => tile.latch.alarms().sorted_by(alarm => alarm.crossing.at))
+  @app.panel.tiles.map(tile => tile.latch.alarms().sorted_by(alarm => alarm.crossing.at))
 }
 
 fn Reader.readings_to_save(self) -> List<List<Sample>> {
-  times = @panel.sequence().crossing_times()
-  @panel.sensors.map(sensor => sensor.samples_around(times))
+  times = @app.panel.sequence().crossing_times()
+  @app.panel.sensors.map(sensor => sensor.samples_around(times))
 }
 
 type Period = Int where 2 <= it <= 400
@@ -151,6 +151,19 @@ test "so does a crossing that's swapped with the next line" {
   check_backlog(Log { runs, hot_at: 7, delay: :minutes }, 2, :fast)
 }
 
+test "and so do spells whose start and end are both swapped" {
+  blip: Runs = [Run { level: :very_high, length: :delay }]
+  check_backlog(Log { runs: blip, hot_at: 0, delay: :minutes }, 2, :slow)
+
+  held: Runs = [
+    Run { level: :high, length: :one },
+    Run { level: :between, length: :one },
+    Run { level: :between, length: :longer },
+  ]
+
+  check_backlog(Log { runs: held, hot_at: 0, delay: :nothing }, 3, :slow)
+}
+
 type PerTime = Int where 1 <= it <= 3
 
 type Meanwhile = nothing | acknowledge | new_sequence | restart
@@ -159,19 +172,19 @@ fn check_second_reading(lines: [Line], delay: Delay, meanwhile: Meanwhile, pace:
   var reader = Reader.new(delay)
   reader.load(lines, :steady)
   if meanwhile != :nothing {
-    helpers.acknowledge_all(edit reader.panel, reader.now().date)
+    helpers.acknowledge_all(edit reader.app.panel, reader.now().date)
   }
 
-  if meanwhile == :new_sequence { expect reader.panel.start_new_sequence() }
+  if meanwhile == :new_sequence { expect reader.app.panel.start_new_sequence() }
   if meanwhile == :restart {
-    reader.panel = Panel.restored(reader.panel.saved(reader.now()), reader.now())
+    reader.app.panel = Panel.restored(reader.app.panel.saved(reader.now()), reader.now())
   }
 
   before = copy reader
   reader.load(lines, pace)
   expect reader.alarms() == before.alarms()
-  expect reader.panel.tiles.map(tile => tile.latch.condition)
-    == before.panel.tiles.map(tile => tile.latch.condition)
+  expect reader.app.panel.tiles.map(tile => tile.latch.condition)
+    == before.app.panel.tiles.map(tile => tile.latch.condition)
 }
 
 test "a log that's read again changes no alarm or delay" (

@@ -105,7 +105,8 @@ fn is_refused(sample: Sample) -> Bool { BadClock.all.any(date => date.at == samp
 
 fn Plant.send(edit self, source: Source, sample: Sample) {
   outcome = @panel.read(Reading { sensor: source.name, sample }, @now(), @monotonic())
-  expect (outcome != :taken) == is_refused(sample)
+  expect (outcome is :taken | :overtook(_)) != is_refused(sample)
+  if outcome is :overtook(sensor) { @panel.judge_overtaken(sensor) }
   @sent[Int(source)].push(sample)
 }
 

@@ -67,7 +67,12 @@ pub type Panel { pub readonly sensors: List<Sensor>, pub readonly tiles: List<Ti
       and every i, tile in old @tiles { @tiles[i].quiet_since == tile.quiet_since }
   }
 
-pub type Outcome = taken | no_such_sensor | refused(WrongDate)
+pub type Outcome =
+  | taken
+  // It was taken, and `judge_overtaken` has to be called for this sensor before the next.
+  | overtook(sensor: Size)
+  | no_such_sensor
+  | refused(WrongDate)
 
 pub fn Panel.new(layout: Layout) -> Panel {
   Panel {
@@ -257,7 +262,15 @@ pub fn Panel.read(edit self, reading: Reading, now: Now, arrived: MonotonicTime)
     }
   }
 
-  if arrival is :refused(reason) { :refused(reason) } else { :taken }
+  if arrival is :late(_)
+      and @tiles.any(
+        tile => tile.sensor == position and tile.latch.limit.is_crossed_by(reading.sample.value)
+      ) {
+    sensor.note_late_crossing(reading.sample)
+  }
+
+  if arrival is :refused(reason) { return :refused(reason) }
+  if sensor.has_overtaken() { :overtook(position) } else { :taken }
 }
 
 spec fn keeps_alarms(before: Latch, after: Latch) -> Bool {
@@ -386,12 +399,34 @@ fn Panel.judge_late_readings(edit self, now: Now) {
   for position, edit sensor in @sensors {
     settled = sensor.take_settled(now)
     for edit tile in @tiles {
-      if tile.sensor != position { continue }
-      var judged = 0
-      for index in settled {
-        if index >= judged { judged = index + tile.latch.read_late(sensor.samples, index) }
-      }
+      if tile.sensor == position { judge(edit tile.latch, sensor.samples, settled) }
     }
+  }
+}
+
+// Judges the sensor's swapped readings at this place in the log, however fast that's being read.
+pub fn Panel.judge_overtaken(edit self, position: Size) {
+  require position < @sensors.size
+
+  claim @tiles.size == old @tiles.size
+  claim every i, tile in old @tiles { @tiles[i].latch.takes_nothing_back(tile.latch) }
+
+  overtaken = @sensors[position].take_overtaken()
+  for edit tile in @tiles {
+    if tile.sensor == position {
+      judge(edit tile.latch, @sensors[position].samples, overtaken)
+    }
+  }
+}
+
+// `late` has positions in `samples`, in order.
+fn judge(edit latch: Latch, samples: [Sample], late: [Size]) {
+  claim latch.takes_nothing_back(old latch)
+  claim if late.is_empty() { identical(latch, old latch) }
+
+  var judged = 0
+  for index in late {
+    if index >= judged { judged = index + latch.read_late(samples, index) }
   }
 }
 

@@ -7,6 +7,11 @@ import ./limit { Limit, Sample, Value }
 // last across the whole gap, so each waits this long for its neighbors before it's judged.
 const settling_time = 1s
 
+// In a backlog, hours can be read in that time, and how many depends on its length. So a reading
+// that's less late than this is also judged once its sensor's own clock has left it this far
+// behind.
+const swap_time = 1m
+
 // A saved sequence has the readings from this long before each crossing until this long after it.
 pub const context_time = 1m
 
@@ -34,6 +39,8 @@ pub type Sensor {
   // What the last reading to arrive said, repeats aside, if it was late or refused.
   pub readonly out_of_step: Value? = none,
   unsettled: List<Delivery> = [],
+  // Readings beyond a limit that were only just late, until the sensor's clock has moved on.
+  swapped: List<Sample> = [],
   trim_at_size: Int = min_trim_size,
   // How many of the first samples are as they were at the last `take_unchanged`.
   unchanged: Size = 0,
@@ -226,13 +233,40 @@ pub fn Sensor.take_settled(edit self, now: Now) -> List<Size> {
   var positions = List<Size>()
   for late in @unsettled {
     if late.time_since(now) < settling_time { break }
-    start = @samples.partition_point(known => known.at < late.sample.at)
-    positions.push(
-      start + (@samples[start..].find(late.sample) else panic("late readings are kept"))
-    )
+    positions.push(@position_of(late.sample))
   }
 
   @unsettled.remove_range(0, positions.size)
+  positions.sort()
+  positions
+}
+
+fn Sensor.position_of(self, late: Sample) -> Size {
+  start = @samples.partition_point(known => known.at < late.at)
+  start + (@samples[start..].find(late) else panic("late readings are kept"))
+}
+
+fn Sensor.lag_of(self, sample: Sample) -> Duration {
+  (@newest?.sample.at else sample.at) - sample.at
+}
+
+// Call this with a late reading that's beyond a limit.
+pub fn Sensor.note_late_crossing(edit self, late: Sample) {
+  if @lag_of(late) < swap_time { @swapped.push(late) }
+}
+
+// They wait twice as long as they have to, so that they're judged in batches.
+pub fn Sensor.has_overtaken(self) -> Bool {
+  @swapped.first() is some(late) and @lag_of(late) >= 2 * swap_time
+}
+
+// Returns the positions in `samples` of the swapped readings that have been left behind, in order.
+pub fn Sensor.take_overtaken(edit self) -> List<Size> {
+  var positions = List<Size>()
+  for late in replace(edit @swapped, []) {
+    if @lag_of(late) < swap_time { @swapped.push(late) } else { positions.push(@position_of(late)) }
+  }
+
   positions.sort()
   positions
 }
