@@ -60,7 +60,8 @@ None.
 - A late or resent reading from the time of an earlier alarm doesn't raise that alarm again, however
   old it is. One that shows that it began earlier does, if the panel has since forgotten the alarm.
 - A reading that repeats an earlier one's time and value is ignored, and never puts off an alarm. But
-  a value that comes back with the newest reading's time counts, as in 20, 50, 20. Different values
+  a value that comes back with the newest reading's time counts, as in 20, 50, 20, unless the lines
+  with that time are coming again, in order, after a repeat of an earlier one. Different values
   with the same time count in the order that they arrive, but don't put off the end of a delay that's
   running.
 - An alarm resumes at once, without its delay. While it lasts it has its old place in the sequence, and

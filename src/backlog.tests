@@ -199,6 +199,17 @@ test "a log that's read again changes no alarm or delay" (
   check_second_reading(lines, log.delay, meanwhile, pace)
 }
 
+test "nor does one whose last lines have one time, and end an alarm" {
+  values = [(0, 95.0), (1, 95.0), (1, 95.0), (1, 85.0), (1, 50.0)]
+  lines = values.map(((at, value)) => Line { sensor: "t", sample: sample(at, value) })
+  check_second_reading(lines, :minutes, each(Meanwhile.all), :slow)
+
+  // A line that's been added since still counts, though it's like one of those.
+  var reader = Reader.new(:minutes)
+  reader.load(lines + lines + [lines[1]], :slow)
+  expect reader.app.panel.tiles[0].latch.is_tripped()
+}
+
 test "however late a backfill is, it raises the alarms that it has" (
   log: Log,
   from: Position,

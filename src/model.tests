@@ -116,10 +116,22 @@ pub data News { sample: Sample, is_out_of_step: Bool }
 // Returns the readings that count, in order of measurement, and the last news to arrive.
 fn Plant.sort_out(self, source: Source) -> (List<Sample>, News?) {
   var kept = List<Sample>(), news: News? = none
+
+  // After an earlier line has come again, so may those with the newest time, in their order. This
+  // is how far they've got.
+  var reached: Int? = none
   for sample in @sent[Int(source)] {
     is_late = kept.any(known => known.at > sample.at)
+    tick = kept.filter(known => known.at == kept.last()?.at)
+    if reached is some(place) and tick[place..].first_items(2).find(sample) is some(step) {
+      reached = if place + step + 1 < tick.size { some(place + step) } else { none }
+      continue
+    }
+
     is_repeat = if is_late { kept.has(sample) } else { kept.last() == sample }
+    if is_repeat and is_late and tick.size > 1 { reached = reached else 0 }
     if is_repeat { continue }
+    if not is_late and not is_refused(sample) { reached = none }
     news = News { sample, is_out_of_step: is_late or is_refused(sample) }
     if not is_refused(sample) {
       kept.insert(kept.count(known => known.at <= sample.at), sample)

@@ -41,6 +41,9 @@ pub type Sensor {
   unsettled: List<Delivery> = [],
   // Readings beyond a limit that were only just late, until the sensor's clock has moved on.
   swapped: List<Sample> = [],
+  // Once an earlier line has come again, the readings with the newest time may be next. These are
+  // the ones still to come and any that just did, with the first at the end.
+  rereading: List<Sample> = [],
   trim_at_size: Int = min_trim_size,
   // How many of the first samples are as they were at the last `take_unchanged`.
   unchanged: Size = 0,
@@ -75,6 +78,7 @@ pub data SavedSensor {
   out_of_step: Value? = none,
   unsettled: List<Sample> = [],
   trim_at_size: Int = min_trim_size,
+  rereading: List<Sample> = [],
 }
 
 // Returns how many of the first samples haven't changed since the last call.
@@ -89,6 +93,7 @@ pub fn Sensor.saved(self, now: Now, skipped: Size) -> SavedSensor {
     out_of_step: @out_of_step,
     unsettled: @unsettled.map(late => late.sample),
     trim_at_size: @trim_at_size,
+    rereading: @rereading,
   }
 }
 
@@ -110,6 +115,7 @@ pub fn Sensor.restored(
     // The rest of a run of late readings may be waiting to be read.
     unsettled: saved.unsettled.map(sample => Delivery { sample, received: now.monotonic }),
     trim_at_size: saved.trim_at_size,
+    rereading: saved.rereading,
     listening_since: now.monotonic,
   }
 }
@@ -123,7 +129,17 @@ pub spec fn Sensor.is_late(self, sample: Sample) -> Bool {
 }
 
 pub spec fn Sensor.takes_as_newest(self, sample: Sample, now: Now) -> Bool {
-  not @refuses(sample, now) and not @is_late(sample) and @newest?.sample != sample
+  not @refuses(sample, now)
+    and not @is_late(sample)
+    and @newest?.sample != sample
+    and not @is_reread(sample)
+}
+
+// Returns true if the reading has the newest time, and is next in a log that's being read again.
+fn Sensor.is_reread(self, sample: Sample) -> Bool {
+  claim if result { @samples.has(sample) and @newest?.sample.at == sample.at }
+
+  @rereading.last_items(2).has(sample) and @newest?.sample.at == sample.at and @has(sample)
 }
 
 pub fn Sensor.would_take_as_newest(self, sample: Sample, now: Now) -> Bool {
@@ -131,7 +147,7 @@ pub fn Sensor.would_take_as_newest(self, sample: Sample, now: Now) -> Bool {
 
   is_believed = sample.at - now.date <= @spec.stale_after and sample.at >= earliest_date
   newest = @newest?.sample else return is_believed
-  is_believed and sample.at >= newest.at and sample != newest
+  is_believed and sample.at >= newest.at and sample != newest and not @is_reread(sample)
 }
 
 // What the last reading to arrive said, repeats aside.
@@ -140,14 +156,18 @@ pub spec fn Sensor.last_value(self) -> Value? { @out_of_step else @newest?.sampl
 // Returns true if the reading is now the last to have arrived, or was a repeat and changed nothing.
 pub spec fn Sensor.has_noted(self, sample: Sample, before: Sensor) -> Bool {
   @last_value() == sample.value
-    or (identical(self, before) and (@newest?.sample == sample or @samples.has(sample)))
+    or (@knows_the_same_as(before) and (@newest?.sample == sample or @samples.has(sample)))
+}
+
+spec fn Sensor.knows_the_same_as(self, before: Sensor) -> Bool {
+  identical(self, Sensor { ..before, rereading: @rereading })
 }
 
 pub fn Sensor.record(edit self, sample: Sample, now: Now) -> Arrival {
   claim (result is :refused(_)) == (old self).refuses(sample, now)
   claim (result == :newest) == (old self).takes_as_newest(sample, now)
   claim if result is :late(_) { (old self).is_late(sample) }
-  claim if result is :repeated { identical(self, old self) }
+  claim if result is :repeated { @knows_the_same_as(old self) }
   claim if result is :refused(_) {
     identical(self, Sensor { ..old self, out_of_step: @out_of_step })
   }
@@ -173,6 +193,7 @@ pub fn Sensor.record(edit self, sample: Sample, now: Now) -> Arrival {
   var received = now.monotonic
   if @newest is some(newest) {
     if sample.at < newest.sample.at { return @record_late(sample, now) }
+    if @is_reread(sample) { return @record_reread(sample) }
     if sample == newest.sample { return :repeated }
     if sample.at == newest.sample.at { received = newest.received }
   }
@@ -180,7 +201,20 @@ pub fn Sensor.record(edit self, sample: Sample, now: Now) -> Arrival {
   @newest = Delivery { sample, received }
   @samples.push(sample)
   @out_of_step = none
+  @rereading.clear()
   :newest
+}
+
+fn Sensor.record_reread(edit self, sample: Sample) -> Arrival {
+  if @rereading.last() != sample { _ = @rereading.pop() }
+  if @rereading.size == 1 { @rereading.clear() }
+  :repeated
+}
+
+// Returns the readings that have the newest time, in the order that they arrived.
+fn Sensor.newest_tick(self) -> [Sample] {
+  newest = @samples.last() else return @samples[..0]
+  @samples[@samples.partition_point(known => known.at < newest.at)..]
 }
 
 fn Sensor.has(self, sample: Sample) -> Bool {
@@ -197,7 +231,11 @@ fn Sensor.refuse(edit self, sample: Sample, reason: WrongDate) -> Arrival {
 fn Sensor.record_late(edit self, sample: Sample, now: Now) -> Arrival {
   proved require sample.at >= earliest_date
 
-  if @has(sample) { return :repeated }
+  if @has(sample) {
+    if @rereading.is_empty() and @newest_tick().size > 1 { @rereading = @newest_tick().reversed() }
+    return :repeated
+  }
+
   position = @samples.partition_point(known => known.at <= sample.at)
   @samples.insert(position, sample)
   @unchanged = min(@unchanged, position)
@@ -213,9 +251,8 @@ pub fn Sensor.casts_doubt_on(self, limit: Limit) -> Bool {
 
 // Returns true if the newest reading went back to a value that had already come with its time.
 pub fn Sensor.has_newest_twice(self) -> Bool {
-  newest = @samples.last() else return false
-  start = @samples.partition_point(known => known.at < newest.at)
-  @samples[start..@samples.size - 1].has(newest)
+  tick = @newest_tick()
+  tick.last() is some(newest) and tick[..tick.size - 1].has(newest)
 }
 
 pub spec fn Sensor.has_late_readings(self) -> Bool { not @unsettled.is_empty() }
