@@ -1,0 +1,45 @@
+#!/usr/bin/env python3
+"""Times a crossing in the built program, $PROGRAM, while a sequence with a day's readings from 48
+sensors saves itself."""
+import glob
+import shutil
+import time
+
+from running import HEADING, Screen, write
+
+write("panel.csv", HEADING + "".join(f"T{n}, s{n}, , above, 90, 80, 0s, 1h\n" for n in range(1, 49)))
+START = int(time.time()) - 60 - 86_400
+with open("day", "w") as file:
+    for k in range(86_400):
+        file.write(f"{START + k},s1,{95 if k % 120 == 60 else 50}\n")
+        file.writelines(f"{START + k},s{n},50\n" for n in range(2, 49))
+    file.write("the end\n")
+
+
+def time_to_show(panel, reading, tile, words):
+    write("log", f"{time.time()},{reading}\n", "a")
+    return panel.until(lambda: words in panel.tile(tile))
+
+
+def longest_wait():
+    shutil.copy("day", "log")
+    panel = Screen("saved", "log", "--logbook", "book")
+    panel.until(lambda: panel.has("Skipped 1 line"))
+    panel.react(b"a")
+    panel.wait(1)
+    waits = [time_to_show(panel, "s2,95", "T2", "NEW ALARM ★ FIRST")]
+    panel.until(lambda: panel.has("Saved saved/"))
+    panel.quit()
+
+    [path] = glob.glob("saved/*")
+    with open(path, "rb") as file:
+        report = file.read()
+    assert report.count(b"  <- ") == 720 and report.count(b"  s48 ") == 1 + 86_400, report[:1000]
+    for folder in "saved", "book":
+        shutil.rmtree(folder)
+    print(f"the longest of {len(waits)} waits was {max(waits):.2f} s")
+    return max(waits)
+
+
+# The other scripts share the machine, so it has three tries.
+assert any(longest_wait() < 0.5 for _ in range(3))
