@@ -200,6 +200,8 @@ pub fn App.acknowledge_selected(edit self, seen: Sight, now: Now) {
 }
 
 pub fn App.start_new_sequence(edit self, now: Now) {
+  claim report.text never called
+
   if @has_logbook and not @panel.needs_acknowledging() {
     if archive.start_of(@panel.tiles) is not none { @archive.waiting.push(@report_of(@panel, now)) }
     @archive.saved_until = none

@@ -7,6 +7,7 @@ import ./feed { News }
 import ./hiding
 import ./names
 import ./panel { Panel }
+import ./report
 import ./sequence { Sequence }
 import ./sequence_view
 import ./sight { Picture, Sight }
@@ -29,6 +30,9 @@ const min_rows_below = 6
 
 // Call this at each tick.
 pub fn take_in(edit app: App, take batch: List<News>, now: Now) {
+  // Writing a report can take seconds, and no crossing may wait for that.
+  claim report.text never called
+
   selected = app.selected_tile(now)
   for news in take batch { app.receive(news, now) }
   app.advance(now)

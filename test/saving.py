@@ -28,7 +28,15 @@ def longest_wait():
     panel.react(b"a")
     panel.wait(1)
     waits = [time_to_show(panel, "s2,95", "T2", "NEW ALARM ★ FIRST")]
-    panel.until(lambda: panel.has("Saved saved/"))
+
+    # Every stage of the save is tried, and so is the logbook's catching up after it.
+    saved_at = None
+    while not saved_at or time.monotonic() - saved_at < 2:
+        value = 100 + len(waits)
+        waits.append(time_to_show(panel, f"s3,{value}", "T3", f"{value} NEW ALARM"))
+        assert len(waits) < 1000, panel.lines()
+        if not saved_at and panel.has("Saved saved/"):
+            saved_at = time.monotonic()
     panel.quit()
 
     [path] = glob.glob("saved/*")
