@@ -60,13 +60,10 @@ pub Watcher is ScreenIo {
 const read_size = 4096
 
 // Reads until it would have to wait. A short time limit wouldn't do, since it could pass before the
-// keyboard had been looked at.
+// keyboard had been looked at. No other task runs meanwhile, or a later key could pass for these.
 fn waiting_keys() -> List<u8> {
   var keys = List<u8>()
-  tasks.uncanceled(
-    forever,
-    () => tasks.cancel_when_with(edit keys, () => { _ = tasks.sleep(0s) }, read_keys),
-  )
+  tasks.uncanceled(forever, () => tasks.cancel_when_with(edit keys, () => {}, read_keys))
   keys
 }
 
