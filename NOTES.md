@@ -24,6 +24,7 @@ None.
     acknowledge only the selected tile.
 14. A log's alarms and first fault don't depend on how long a backlog it's part of, and don't change when
     the whole of it is read again. A real backfill raises its alarm, however late.
+15. A crossing lights its tile on time, even while an old sequence is saving itself.
 
 ## Other rules
 - A value holds until the next reading, so a sensor that crosses its limit and then dies raises its
@@ -105,8 +106,10 @@ With a logbook:
   pipe leaves the place in the file as it was.
 - A sequence also saves itself when a lagging recovery, or an edit of PANEL, shows that a new one has
   begun. An alarm that was saved isn't saved again just because it resumed and cleared.
-- A sequence that had to wait is saved with the name and the contents that it had when it ended. The
-  panel still refuses to start while the folder for saves can't be made.
+- A sequence that had to wait is saved with the name and the contents that it had when it ended, though
+  its times are written in the zone of the run that saves it. The panel still refuses to start while the
+  folder for saves can't be made.
+- Quitting waits for a sequence that's saving itself. If a signal leaves no time, the next run saves it.
 - Editing a tile's limit, recovery or delay restarts a delay that's running, from the newest reading.
   A sensor that no tile watched has no newest reading, and one that loses its last tile loses its
   readings.

@@ -1,14 +1,14 @@
 // The panel, and what the screen has to remember besides.
 import io
 import zone { Zone }
-import ./archive { Archive, Report }
+import ./archive { Archive, Draft, Report }
 import ./bookmark { Bookmark }
 import ./clocks { Now }
 import ./edits
 import ./feed { News }
 import ./hiding
 import ./logbook { Contents, Update }
-import ./panel { Panel }
+import ./panel { Panel, Tile }
 import ./reading
 import ./report
 import ./sight { Sight }
@@ -33,7 +33,7 @@ pub type App {
   is_moving_bookmark: Bool = false,
   pub readonly archive: Archive = Archive {},
   // Why the first of its reports is still waiting. A save by `s` doesn't change this.
-  archive_trouble: Text? = none,
+  pub archive_trouble: Text? = none,
   pub readonly save_folder: Path,
   // Why the last save failed. Unlike a notice, it stays until a save succeeds.
   save_trouble: Text? = none,
@@ -79,7 +79,7 @@ pub fn App.resume(edit self, contents: Contents, now: Now) {
   @panel = Panel.restored(edits.carry_over(contents.panel, @panel.layout()), now)
   (@has_logbook, @bookmark, @archive) = (true, contents.bookmark, contents.archive)
   if @archive.notice_ending(before.tiles, @panel.tiles) {
-    @archive.waiting.push(@report_of(before, now))
+    @archive.waiting.push(@report_of(before, before.tiles, now))
   }
 }
 
@@ -92,7 +92,7 @@ fn App.pass_time(edit self, now: Now, change: fn(edit Panel)) {
   before = copy @panel.tiles
   change(edit @panel)
   if @panel.needs_acknowledging() and @archive.notice_ending(before, @panel.tiles) {
-    @archive.waiting.push(@report_of(@panel.with_tiles(before), now))
+    @archive.waiting.push(@report_of(@panel, before, now))
   }
 }
 
@@ -120,7 +120,7 @@ fn App.read_line(edit self, line: [u8], now: Now, arrived: MonotonicTime) {
   if @has_logbook
       and archive.try_reading(@panel, found, now) is some(after)
       and @archive.notice_ending(@panel.tiles, after) {
-    @archive.waiting.push(@report_of(@panel, now))
+    @archive.waiting.push(@report_of(@panel, @panel.tiles, now))
   }
 
   match @panel.read(found, now, arrived) {
@@ -203,7 +203,10 @@ pub fn App.start_new_sequence(edit self, now: Now) {
   claim report.text never called
 
   if @has_logbook and not @panel.needs_acknowledging() {
-    if archive.start_of(@panel.tiles) is not none { @archive.waiting.push(@report_of(@panel, now)) }
+    if archive.start_of(@panel.tiles) is not none {
+      @archive.waiting.push(@report_of(@panel, @panel.tiles, now))
+    }
+
     @archive.saved_until = none
   }
 
@@ -214,15 +217,17 @@ pub fn App.start_new_sequence(edit self, now: Now) {
   }
 }
 
-fn App.report_of(self, panel: Panel, now: Now) -> Report {
-  Report {
-    stem: @zone.format("first-fault-%Y%m%d-%H%M%S", now.date),
-    text: report.text(panel, @feed_warnings(), @zone, now),
-  }
+fn App.stem_at(self, now: Now) -> Text { @zone.format("first-fault-%Y%m%d-%H%M%S", now.date) }
+
+// It's of the panel as it was when it had these tiles.
+fn App.report_of(self, panel: Panel, tiles: [Tile], now: Now) -> Report {
+  draft = Draft { panel: panel.excerpt(tiles, now), warnings: @feed_warnings() }
+  Report { stem: @stem_at(now), draft: Frozen.of(draft) }
 }
 
 pub fn App.save(edit self, now: Now) {
-  path = save_under_new_name(@save_folder, @report_of(@panel, now)) catch e {
+  text = report.text(@panel, @feed_warnings(), @zone, now)
+  path = save_under_new_name(@save_folder, @stem_at(now), text) catch e {
     @notice = none
     @save_trouble = "NOT SAVED: {e}"
     return
@@ -232,26 +237,20 @@ pub fn App.save(edit self, now: Now) {
   @save_trouble = none
 }
 
-pub fn App.has_untried_report(self) -> Bool {
-  not @archive.waiting.is_empty() and @archive_trouble is none
-}
-
-// The first few of the waiting reports have been saved as these files.
-pub fn App.note_saves(edit self, saved: [Path], take trouble: Text?) {
-  @archive.waiting.remove_range(0, saved.size)
-  @archive_trouble = trouble
-  if saved.last() is some(path) { @notice = "Saved {path.display()}" }
+// The first of the waiting reports has been saved as this file.
+pub fn App.note_save(edit self, path: Path) {
+  _ = @archive.waiting.remove(0)
+  (@notice, @archive_trouble) = ("Saved {path.display()}", none)
 }
 
 // Adds a number to the name if it's taken, as it is by another save in the same second. But a try
 // that failed may still have left the whole file, so a report that's tried again settles for that.
-pub fn save_under_new_name(folder: Path, unsaved: Report, may_be_there: Bool = false) -> Path {
-  stem = unsaved.stem
+pub fn save_under_new_name(folder: Path, stem: Str, text: Str, may_be_there: Bool = false) -> Path {
   var name = "{stem}.txt", number = 1
   loop {
     path: Path = "{folder}/{name}"
-    io.save_new(path, unsaved.text) catch io.Error { reason: :exists, .. } {
-      if may_be_there and has_text(path, unsaved.text) {
+    io.save_new(path, text) catch io.Error { reason: :exists, .. } {
+      if may_be_there and has_text(path, text) {
         io.sync(folder)
         return path
       }

@@ -79,8 +79,17 @@ fn App.give(edit self, now: Int, readings: [(Int, Str)]) {
   }
 }
 
+fn App.reports_kept(self) -> List<(Text, Text)> {
+  @archive.waiting.map(kept => (kept.stem, kept.written_out(@zone)))
+}
+
+// Returns the name and the text that `s` would save.
+fn App.report_by_key(self, now: Int) -> (Text, Text) {
+  (@stem_at(clocks_at(now)), report.text(@panel, @feed_warnings(), @zone, clocks_at(now)))
+}
+
 fn App.first_faults_kept(self) -> List<Text> {
-  @archive.waiting.map(kept => Text(kept.text.lines()[1].trim_prefix("First fault: ")))
+  @reports_kept().map(((_, text)) => Text(text.lines()[1].trim_prefix("First fault: ")))
 }
 
 test "a sequence is kept when a lagging recovery shows that the next had begun" {
@@ -112,7 +121,11 @@ test "a sequence is kept when a new tile's alarm begins the next" {
   var edited = App.new(Panel.new(layout), Zone.new_utc(), ".")
   edited.resume(app.take_update(clocks_at(6)).contents, clocks_at(6))
   expect edited.panel.first_fault_names(edited.panel.sequence()) == ["Level up"]
-  expect edited.archive.waiting == [app.report_of(app.panel, clocks_at(6))]
+  expect edited.reports_kept() == [app.report_by_key(6)]
+}
+
+test "a report that an older logbook holds as text is saved as it is" {
+  expect Report { stem: "older", text: "its text" }.written_out(Zone.new_utc()) == "its text"
 }
 
 // A reading's age is negative if the sensor's clock is ahead. `calm` ends a sequence's alarms.
@@ -170,8 +183,7 @@ test "no alarm leaves the list without a report, which is what s would have save
         expect gone.all(entry => is_among(entry, reported))
       } else {
         expect not gone.is_empty()
-        expect app.archive.waiting
-          == before.archive.waiting + [before.report_of(before.panel, clocks_at(now))]
+        expect app.reports_kept() == before.reports_kept() + [before.report_by_key(now)]
         reported.extend(gone)
       }
     }

@@ -2,12 +2,25 @@
 //
 // Apart from `n`, alarms leave the list only when its first crossing moves later. That takes an
 // alarm that's raised while none is waiting to be acknowledged, or an acknowledged one that clears.
+import zone { Zone }
 import ./clocks { Now }
-import ./panel { Panel, Tile, sequence_of }
+import ./panel { Panel, SavedPanel, Tile, sequence_of }
 import ./reading { Reading }
+import ./report
 
-// `stem` is its file's name, without a number or an extension.
-pub data Report { stem: Text, text: Text }
+// `stem` is its file's name, without a number or an extension. A long sequence takes seconds to
+// write out, so it waits as a `draft`. Only one from an older logbook has `text` instead.
+pub data Report { stem: Text, text: Text = "", draft: Frozen<Draft>? = none }
+
+pub data Draft { panel: SavedPanel, warnings: List<Text> }
+
+pub fn Report.written_out(self, local: Zone) -> Text {
+  draft = @draft else return @text
+
+  // A saved panel has only lengths of time by the monotonic clock, so any reading of that will do.
+  now = Now { date: draft.panel.date, monotonic: MonotonicTime.distant_future() }
+  report.text(Panel.restored(draft.panel, now), draft.warnings, local, now)
+}
 
 // The alarms that crossed before `saved_until` have had their report. One of them is listed again
 // while it has resumed, and then mustn't have another for each line that's resent.

@@ -105,7 +105,7 @@ fn write_draft(folder: io.Folder, start: [u8], rest: [u8]) {
   // Linux caches a large write in large pages. If the marks were in one, as they would be after
   // `save`, then each new mark would count as a write of up to 2 MB.
   draft.add(start)
-  draft.add(rest)
+  draft.write_at_yielding(start.size, rest)
   draft.sync()
   draft.close()
 }
@@ -123,7 +123,7 @@ pub fn Journal.append(edit self, record: [u8]) -> Bool {
   if file.size() != end.size or file.read_exact(0, header_size) != end.header { return false }
 
   end.checksum = record_checksum(end.checksum, record)
-  file.write_at(end.size, concat([mark_for(record.size, end.checksum), record]))
+  file.write_at_yielding(end.size, concat([mark_for(record.size, end.checksum), record]))
   file.sync()
   end.size += mark_size + record.size
 

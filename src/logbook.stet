@@ -1,6 +1,7 @@
 // Keeps all that a restart needs in a journal. Its first record has all of it, and each later one
 // has what has changed, since the kept readings are too many to write every time.
 import bytes { Bytes }
+import cores
 import io
 import ./archive { Archive }
 import ./bookmark { Bookmark }
@@ -131,13 +132,18 @@ pub fn Logbook.write(edit self, take update: Update) {
 
   change = Change.between(@contents, update)
   @contents.apply(change) catch _ { panic("it's a change from these contents") }
-  record = bytes.encode(change)
+  record = encode(change).value
   @room -= record.size
   if @room < 0 or not @journal.append(record) { @rewrite() }
 }
 
 pub fn Logbook.rewrite(edit self) {
-  record = bytes.encode(@contents)
+  record = encode(@contents).value
   @journal.rewrite(record)
   @room = max(record.size, min_rewrite_size)
+}
+
+// A long sequence has so many readings that this would hold up the screen, unless it's about to go.
+fn encode<T: Bytes<bytes.Anywhere>>(value: T) -> Frozen<List<u8>> {
+  cores.compute(() => Frozen.of(bytes.encode(value))) else Frozen.of(bytes.encode(value))
 }

@@ -20,7 +20,7 @@ import ./keyboard { FrameLog, Frames, Watcher }
 import ./layout { Layout }
 import ./logbook { Logbook }
 import ./panel { Panel }
-import ./scribe { Jobs, Link, Outcomes }
+import ./scribe { Jobs, Link, Outcomes, Saves, Unsaved }
 import ./view
 
 // Apart from its logbook, the panel never changes or removes a file. It only adds new ones.
@@ -37,6 +37,7 @@ claim never uses files except [
   io.Folder.rename,
   io.File.add,
   io.File.write_at,
+  io.File.write_at_yielding,
   io.File.sync,
   io.File.close,
 ]
@@ -127,7 +128,7 @@ fn run_on_screen(edit app: App, edit logbook: Logbook?, follow: concurrent fn())
   (ending, received) = terminal.full_screen(time_to_stop, screen => with ScreenIo = screen.io() {
     edit kept = logbook else return run_with_feed(edit app, follow, (edit _app, _now) => {})
     var link = Link.new()
-    folder = copy app.save_folder
+    (folder, local_zone) = (copy app.save_folder, copy app.zone)
     tasks.cancel_when_with(
       edit kept,
       () => {
@@ -135,7 +136,7 @@ fn run_on_screen(edit app: App, edit logbook: Logbook?, follow: concurrent fn())
         link.finish(edit app, read_clocks())
         ending
       },
-      (edit written) => scribe.work(edit written, folder),
+      (edit written) => scribe.work(edit written, folder, local_zone),
     )
   }) catch e {
     fail Failure { message: "can't use the terminal: {e}" }
@@ -212,7 +213,11 @@ fn run(options: Options) -> ui.Ending {
   var logbook = options.logbook.map(folder => open_logbook(folder, app.panel.layout()))
   if logbook is some(opened) { app.resume(opened.contents, read_clocks()) }
 
-  with Inbox = feed.new_inbox(), Jobs = scribe.new_jobs(), Outcomes = scribe.new_outcomes() {
+  with Inbox = feed.new_inbox(),
+      Jobs = scribe.new_jobs(),
+      Outcomes = scribe.new_outcomes(),
+      Unsaved = scribe.new_reports(),
+      Saves = scribe.new_saves() {
     if options.readings?.path() is some(path) {
       bookmark = logbook?.contents.bookmark else Bookmark {}
       return run_on_screen(edit app, edit logbook, () => feed.follow_file(path, bookmark))

@@ -510,17 +510,15 @@ pub fn Panel.start_new_sequence(edit self) -> Bool {
   true
 }
 
-// Returns the panel as it was before time passed, given the tiles that it had then.
-pub fn Panel.with_tiles(self, take tiles: List<Tile>) -> Panel {
-  require every tile in tiles { tile.sensor < @sensors.size }
-  require every tile in tiles {
-    if @sensors[tile.sensor].newest is some(newest)
-        and tile.latch.limit.is_crossed_by(newest.sample.value) {
-      tile.latch.condition is not :normal
-    }
+// Returns all that a report needs of the panel, as it was when it had these tiles.
+pub fn Panel.excerpt(self, tiles: [Tile], now: Now) -> SavedPanel {
+  times = sequence_of(tiles).crossing_times()
+  SavedPanel {
+    date: now.date,
+    layout: @layout(),
+    sensors: @sensors.map(sensor => sensor.excerpt(times, now)),
+    latches: tiles.map(tile => tile.latch),
   }
-
-  Panel { sensors: @sensors, tiles }
 }
 
 pub fn Panel.is_dark(self) -> Bool { @tiles.all(tile => tile.latch.lamp() == :dark) }

@@ -97,6 +97,11 @@ pub fn Sensor.saved(self, now: Now, skipped: Size) -> SavedSensor {
   }
 }
 
+// It has only the readings around these times, which have to be in order.
+pub fn Sensor.excerpt(self, times: [Moment], now: Now) -> SavedSensor {
+  SavedSensor { ..@saved(now, @samples.size), samples: @samples_around(times), unsettled: [] }
+}
+
 pub fn Sensor.restored(
   take spec: SensorSpec,
   saved: SavedSensor,
