@@ -80,7 +80,7 @@ None.
 - The warning of doubt names the first such tile on the panel, and is in a saved sequence too.
 - Setting the panel's clock doesn't change how long a sensor has been silent, or when its delay ends.
 - Readings are kept for at least an hour, and for good around a crossing or a recovery that's still
-  remembered. So are those on both sides of a sensor's last 100,000 turns, at which it crossed a limit or
+  remembered. So are those on both sides of a sensor's last 20,000 turns, at which it crossed a limit or
   came back, even in a blip. A reading that arrives over an hour late is judged among those that are left,
   so a blip that's new can seem to last, a repeat can cast doubt, and an alarm is saved without the other
   sensors' readings.

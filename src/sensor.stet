@@ -21,7 +21,7 @@ const history_time = 1h
 
 // Of older readings, a sensor keeps those where it crossed a limit or came back, up to this many
 // times. One that hovers at its limit would otherwise fill the memory.
-const kept_turns = 100_000
+const kept_turns = 20_000
 
 // Old readings are dropped in batches, when their number has doubled and is at least this.
 const min_trim_size = 1024
