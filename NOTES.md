@@ -4,6 +4,7 @@
 None.
 
 ## Rules that must always hold
+README.md's limits say where the panel falls short of these.
 1. An alarm stays visible until it has both cleared and been acknowledged.
 2. A limit that stays crossed for its whole delay lights its tile on time, however seldom its sensor
    reports. A blip whose readings arrive on time raises no alarm.
