@@ -171,7 +171,6 @@ fn tile_grid(
   shown_rows = min(shown.size.ceil_div(per_row), max_rows)
   height: ui.Length = :fixed(shown_rows * tile_rows)
   is_flash_on = ui.elapsed() / flash_time % 2 == 0
-  var in_view = List<Size>()
   chosen = ui.grid("tiles", shown.size, selected, per_row, gap: 0, height: height, place => {
     position = shown[place]
     tile = panel.tiles[position]
@@ -179,11 +178,11 @@ fn tile_grid(
 
     ui.canvas(height: :fixed(tile_rows), (edit frame) => {
       tile_view.draw(edit frame, tile, panel.sensor_of(tile), look, now)
-      if frame.rows >= tile_view.height { in_view.push(position) }
     })
   })
 
-  (chosen, in_view)
+  (first_row, end_row) = ui.visible_items("tiles")
+  (chosen, copy shown[min(first_row * per_row, shown.size)..min(end_row * per_row, shown.size)])
 }
 
 // The mark stays for as long as any alarm of the sequence is visible.

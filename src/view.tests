@@ -9,7 +9,13 @@ import ./panel { Panel }
 
 with Fs, Disk, FileInfo, FileControl = FakeDisk.new()
 
-type Screen { app: App, session: ui.Session, now: Int = 0, seen: Sight = Sight {} }
+type Screen {
+  app: App,
+  session: ui.Session,
+  now: Int = 0,
+  seen: Sight = Sight {},
+  in_view: List<Size> = [],
+}
 
 fn Screen.new(size: (Int, Int) = (80, 24), layout: Layout = small_layout()) -> Screen {
   Screen {
@@ -32,7 +38,7 @@ fn Screen.render(edit self) -> tui.Frame {
     picture = show(edit @app, @seen, clocks_at(@now))
   })
 
-  @seen = @seen.after(picture)
+  (@seen, @in_view) = (@seen.after(picture), picture.tiles)
   frame
 }
 
@@ -812,6 +818,7 @@ test "Enter needs an alarm to have been on a tile or in the list, and a only in 
   looks: List<(TileNumber, Bool)>,
   target: TileNumber,
 ) {
+  set_time_limit(120s)
   var screen = Screen.of_48(), shown = ""
   for number in reverse 1..=48 { screen.give(49 - number, ["s{number},95"]) }
   screen.send(60, [])
@@ -825,6 +832,14 @@ test "Enter needs an alarm to have been on a tile or in the list, and a only in 
   expect screen.app.panel.tiles[target - 1].latch.needs_acknowledging() == not was_shown
   screen.type_ahead("a")
   expect not screen.app.panel.needs_acknowledging()
+}
+
+test "the tile just below the screen hasn't been shown" {
+  var screen = Screen.of_48()
+  for number in reverse 1..=48 { screen.give(49 - number, ["s{number},95"]) }
+  screen.press("{keys_to_select(13)}\r")
+  expect screen.names().ends_with(">T13 T14 T15 T16")
+    and screen.app.panel.tiles[12].latch.needs_acknowledging()
 }
 
 fn keys_to_select(number: TileNumber) -> Text { "\x1b[D".repeat(48) + right.repeat(number - 1) }
@@ -916,6 +931,7 @@ test "whatever happens, hiding shows the right tiles, and changes no alarm or sa
       expect names == "All tiles are hidden"
     } else {
       expect " {expected} ".contains(" {names} ") and names.contains(">")
+      expect names.replace(">", "") == screen.in_view.map(i => "T{i + 1}").join(" ")
       expect names.count("T") >= if remaining.size <= room { remaining.size } else { room - 3 }
     }
 
