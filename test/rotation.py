@@ -35,6 +35,7 @@ panel.quit()
 # Whatever READINGS was and whatever replaces it, the old one is read until the new one has something
 # in it, and then the new one is. Each low reading is an alarm, so the saved sequence has them all.
 OLD = "file", "unused pipe", "closed pipe", "quiet pipe", "busy pipe"
+START = int(time.time()) - 10
 
 
 def make(path, kind):
@@ -42,7 +43,8 @@ def make(path, kind):
 
 
 def dip(level):
-    return f"{time.time()},d,{level}\n{time.time() + 1e-5},d,50\n"
+    """Each level has a second of its own, so two dips can't overlap, however close their writes."""
+    return f"{START + level},d,{level}\n{START + level}.5,d,50\n"
 
 
 def keep_busy(file, stop):
