@@ -12,8 +12,13 @@ RIGHT, ENTER = "\x1b[C", "\r"
 write("panel.csv", HEADING + "".join(f"T{n}, s{n}, , above, 90, 80, 0s, 1h\n" for n in range(1, 49)))
 
 
+def stamped(reading):
+    time.sleep(1e-5)  # Two crossings in the same microsecond would be tied.
+    return f"{time.time()},{reading}\n"
+
+
 def report(*readings):
-    write("log", "".join(f"{time.time()},{reading}\n" for reading in readings), "a")
+    write("log", "".join(map(stamped, readings)), "a")
 
 
 def start(alarms=(), history=""):
