@@ -1,7 +1,6 @@
 import sim
 import system { FakeDisk }
-import ./helpers { clocks_at, monotonic, second, small_layout }
-import ./layout { Layout }
+import ./helpers { clocks_at, layout_of, monotonic, second, small_layout, small_rows }
 import ./model { Delays, Gap, Level, Source, Watch }
 import ./sequence { Entry }
 
@@ -117,7 +116,7 @@ test "a sequence is kept when a new tile's alarm begins the next" {
   helpers.acknowledge_all(edit app.panel, second(2))
   app.give(5, [(5, "level,70")])
 
-  layout = Layout.parse(helpers.small_layout_csv + "\nLevel up,level,%,above,60,55,0s,10s")
+  layout = layout_of(small_rows + ["Level up,level,%,above,60,55,0s,10s"])
   var edited = App.new(Panel.new(layout), Zone.new_utc(), ".")
   edited.resume(app.take_update(clocks_at(6)).contents, clocks_at(6))
   expect edited.panel.first_fault_names(edited.panel.sequence()) == ["Level up"]

@@ -2,9 +2,8 @@
 import zone { Zone }
 import ./app { App }
 import ./clocks { Now }
-import ./helpers { monotonic, sample, second }
+import ./helpers { layout_of, monotonic, sample, second }
 import ./latch { Alarm }
-import ./layout { Layout }
 import ./limit { Sample, Value }
 import ./panel { Panel }
 
@@ -61,14 +60,13 @@ fn Log.lines(self, per_time: Int = 1) -> List<Line> {
 type Reader { app: App, ticks: Int = 0 }
 
 fn Reader.new(delay: Delay) -> Reader {
-  rows = """
-    tile,sensor,unit,trips,limit,recovery,delay,stale
-    Hot,t,,above,90,80,0s,1h
-    Slow,s,,above,90,80,{delay.time},1h
-    Very high,s,,above,97,80,5m,1h
-    """
+  layout = layout_of([
+    "Hot,t,,above,90,80,0s,1h",
+    "Slow,s,,above,90,80,{delay.time},1h",
+    "Very high,s,,above,97,80,5m,1h",
+  ])
 
-  Reader { app: App.new(Panel.new(Layout.parse(rows)), Zone.new_utc(), ".") }
+  Reader { app: App.new(Panel.new(layout), Zone.new_utc(), ".") }
 }
 
 fn Reader.now(self) -> Now {

@@ -1,29 +1,13 @@
 import zone { Zone }
-import ./helpers { clocks_at, monotonic, sample, second }
-import ./latch { Lamp }
-import ./limit { Value }
+import ./helpers { clocks_at, give_batch, lamps, layout_of, second }
 import ./model { Delays, Event, Plant }
-import ./reading { Reading }
 import ./report
 
 const level_low = "Level low,l,%,below,30,40,2s,60s"
 const flame_out = "Flame out,f,,below,1,1,0s,60s"
 const level_high = "Level high,l,%,above,45,40,0s,60s"
 
-fn layout_of(rows: [Str]) -> Layout {
-  Layout.parse("tile,sensor,unit,trips,limit,recovery,delay,stale\n{rows.join("\n")}")
-}
-
-// All of the readings arrive at second 10, and have been judged by 11.
-fn Panel.give(edit self, name: Str, readings: [(Int, Value)]) {
-  for (at, value) in readings {
-    _ = @read(Reading { sensor: name, sample: sample(at, value) }, clocks_at(10), monotonic(10))
-  }
-
-  @advance(clocks_at(11))
-}
-
-fn Panel.change_to(edit self, rows: [Str]) {
+fn Panel.change_to(edit self, rows: [Text]) {
   self = Panel.restored(carry_over(@saved(clocks_at(10)), layout_of(rows)), clocks_at(10))
 }
 
@@ -31,12 +15,10 @@ fn Panel.listed(self) -> List<(Text, Moment)> {
   @sequence().entries.map(entry => (@tiles[entry.tile].name, entry.crossed_at()))
 }
 
-fn Panel.lamps(self) -> List<Lamp> { @tiles.map(tile => tile.latch.lamp()) }
-
 fn after_the_trip() -> Panel {
   var panel = Panel.new(layout_of([level_low, flame_out]))
-  panel.give("l", [(-5, 50.0), (0, 20.0), (3, 20.0), (6, 50.0)])
-  panel.give("f", [(-5, 1.0), (4, 0.0)])
+  give_batch(edit panel, "l", [(-5, 50.0), (0, 20.0), (3, 20.0), (6, 50.0)])
+  give_batch(edit panel, "f", [(-5, 1.0), (4, 0.0)])
   panel
 }
 
@@ -44,14 +26,14 @@ test "tiles keep their alarms in any row, and a new one judges only the newest r
   var panel = after_the_trip()
   helpers.acknowledge(edit panel, 1, second(10))
   panel.change_to([flame_out, level_low, level_high])
-  expect panel.lamps() == [:steady, :passed, :flashing]
+  expect lamps(panel) == [:steady, :passed, :flashing]
   expect panel.listed()
     == [("Level low", second(0)), ("Flame out", second(4)), ("Level high", second(6))]
 }
 
 test "a tile with another name, sensor, unit or direction is another tile" {
   var panel = after_the_trip()
-  rows = [
+  rows: List<Text> = [
     level_low,
     each(
       "No flame,f,,below,1,1,0s,60s",
@@ -71,48 +53,51 @@ test "a tile with another name, sensor, unit or direction is another tile" {
 
 test "a tile with another limit, recovery, delay or stale time keeps its alarms" {
   var panel = after_the_trip()
-  rows = ["Level low,l,%,below,10,15,9s,5s", "Flame out,f,,below,-1,0,0s,60s"]
+  rows: List<Text> = ["Level low,l,%,below,10,15,9s,5s", "Flame out,f,,below,-1,0,0s,60s"]
   expect missing_tiles(panel, layout_of(rows)).is_empty()
   panel.change_to(rows)
 
   // The flame's newest reading is at its new recovery level.
-  expect panel.lamps() == [:passed, :passed] and panel.sensors[0].spec.stale_after == 5s
+  expect lamps(panel) == [:passed, :passed] and panel.sensors[0].spec.stale_after == 5s
   expect panel.listed() == [("Level low", second(0)), ("Flame out", second(4))]
 }
 
 test "a delay starts again from the newest reading if the tile's rule has changed" {
   (row, crossed) = each((level_low, 0), ("Level low,l,%,below,30,40,1s,60s", 1))
   var panel = Panel.new(layout_of([level_low]))
-  panel.give("l", [(0, 20.0), (1, 20.0)])
+  give_batch(edit panel, "l", [(0, 20.0), (1, 20.0)])
   panel.change_to([row])
   expect panel.is_dark()
-  panel.give("l", [(2, 20.0)])
+  give_batch(edit panel, "l", [(2, 20.0)])
   expect panel.listed() == [("Level low", second(crossed))]
 }
 
 test "a late reading doesn't have older ones judged again" {
   var panel = Panel.new(layout_of([level_low]))
-  panel.give("l", [(0, 50.0), (2, 35.0), (3, 50.0), (5, 50.0)])
+  give_batch(edit panel, "l", [(0, 50.0), (2, 35.0), (3, 50.0), (5, 50.0)])
   panel.change_to([level_low, level_high])
-  panel.give("l", [(7, 35.0), (1, 60.0), (6, 60.0)])
+  give_batch(edit panel, "l", [(7, 35.0), (1, 60.0), (6, 60.0)])
+  panel.advance(clocks_at(11))
   expect panel.listed() == [("Level high", second(5))]
 
   // One from after the edit is judged as usual.
-  panel.give("l", [(9, 35.0), (8, 60.0)])
+  give_batch(edit panel, "l", [(9, 35.0), (8, 60.0)])
+  panel.advance(clocks_at(11))
   expect panel.listed() == [("Level high", second(5)), ("Level high", second(8))]
 }
 
 test "a late reading from before the edit only casts doubt" {
   var panel = Panel.new(layout_of([level_low]))
-  panel.give("l", [(0, 35.0), (5, 35.0)])
+  give_batch(edit panel, "l", [(0, 35.0), (5, 35.0)])
   panel.change_to([level_low, level_high])
-  panel.give("l", [(2, 60.0)])
+  give_batch(edit panel, "l", [(2, 60.0)])
+  panel.advance(clocks_at(11))
   expect panel.is_dark() and panel.names_in_doubt() == ["Level high"]
 }
 
 test "after a unit is edited, earlier readings are judged and saved as if they were in it" {
   var panel = Panel.new(layout_of([level_low]))
-  panel.give("l", [(0, 50.0), (5, 60.0)])
+  give_batch(edit panel, "l", [(0, 50.0), (5, 60.0)])
   panel.change_to(["Level low,l,mm,below,300,400,0s,60s"])
   expect panel.listed() == [("Level low", second(5))]
   saved = report.text(panel, [], Zone.new_utc(), clocks_at(10))

@@ -1,8 +1,10 @@
-// Short ways to write times, readings and a small panel in tests.
+// Short ways to write times, readings and panels in tests.
 import ./clocks { Now }
+import ./latch { Lamp }
 import ./layout { Layout }
 import ./limit { Limit, Sample, Value }
-import ./panel { Panel }
+import ./panel { Outcome, Panel }
+import ./reading { Reading }
 import ./sequence { Entry }
 import ./sight { Alarms }
 
@@ -22,33 +24,52 @@ pub fn high_limit(delay: Duration = 0s) -> Limit {
   Limit { direction: :above, level: 10.0, recovery: 8.0, delay }
 }
 
-pub const small_layout_csv = """
-  tile,sensor,unit,trips,limit,recovery,delay,stale
-  Pressure high,pressure,bar,above,10,8,0s,10s
-  Level low,level,%,below,30,35,3s,10s
-  Level high,level,%,above,80,75,0s,10s
-  Flame out,flame,,below,1,1,0s,10s
-  """
-
-pub fn small_layout() -> Layout { Layout.parse(small_layout_csv) }
-
-pub fn drum_layout_csv(delay: Duration = 2s, stale: Duration = 60s) -> Text {
-  """
-    tile,sensor,unit,trips,limit,recovery,delay,stale
-    Drum level low,drum_level,%,below,30,40,{delay},{stale}
-    Flame out,flame,,below,1,1,0s,60s
-    """
+// Returns a PANEL file with these rows.
+pub fn layout_csv(rows: [Text]) -> Text {
+  "tile,sensor,unit,trips,limit,recovery,delay,stale\n{rows.join("\n")}"
 }
 
-// T1 to T48 watch s1 to s48, and only T40 has a delay.
-pub fn large_layout_csv() -> Text {
-  var rows = "tile,sensor,unit,trips,limit,recovery,delay,stale\n"
-  for number in 1..=48 {
-    rows.add("T{number}, s{number}, , above, 90, 80, {if number == 40 { 10s } else { 0s }}, 1h\n")
-  }
+pub fn layout_of(rows: [Text]) -> Layout { Layout.parse(layout_csv(rows)) }
 
-  rows
+pub const small_rows: List<Text> = [
+  "Pressure high,pressure,bar,above,10,8,0s,10s",
+  "Level low,level,%,below,30,35,3s,10s",
+  "Level high,level,%,above,80,75,0s,10s",
+  "Flame out,flame,,below,1,1,0s,10s",
+]
+
+pub fn small_layout() -> Layout { layout_of(small_rows) }
+
+pub fn drum_rows(delay: Duration = 2s, stale: Duration = 60s) -> List<Text> {
+  ["Drum level low,drum_level,%,below,30,40,{delay},{stale}", "Flame out,flame,,below,1,1,0s,60s"]
 }
+
+// T1 to T48 watch s1 to s48, and only T40 may have a delay.
+pub fn large_rows(t40_delay: Duration = 0s) -> List<Text> {
+  List.filled_by(48, i => {
+    "T{i + 1}, s{i + 1}, , above, 90, 80, {if i + 1 == 40 { t40_delay } else { 0s }}, 1h"
+  })
+}
+
+// Offers the panel a reading that arrives now, and returns what became of it.
+pub fn offer(edit panel: Panel, sensor: Str, measured: Sample, now: Now) -> Outcome {
+  outcome = panel.read(Reading { sensor, sample: measured }, now, now.monotonic)
+  :overtook(position) = outcome else return outcome
+  panel.judge_overtaken(position)
+  :taken
+}
+
+// Gives the panel a reading that was measured at second `at`, and arrives then or `lag` later.
+pub fn give(edit panel: Panel, sensor: Str, at: Int, value: Value, lag: Int = 0) {
+  expect offer(edit panel, sensor, sample(at, value), clocks_at(at + lag)) == :taken
+}
+
+// Gives the panel readings that were measured at these seconds, and all arrive at second 10.
+pub fn give_batch(edit panel: Panel, sensor: Str, readings: [(Int, Value)]) {
+  for (at, value) in readings { give(edit panel, sensor, at, value, lag: 10 - at) }
+}
+
+pub fn lamps(panel: Panel) -> List<Lamp> { panel.tiles.map(tile => tile.latch.lamp()) }
 
 // These two acknowledge as an operator would who had been shown every alarm.
 

@@ -1,7 +1,7 @@
-const header = "tile,sensor,unit,trips,limit,recovery,delay,stale\n"
+import ./helpers { layout_csv }
 
 fn problem(rows: Str) -> Text {
-  _ = Layout.parse(header + rows) catch e { return e.message }
+  _ = Layout.parse(layout_csv([rows])) catch e { return e.message }
   "accepted"
 }
 

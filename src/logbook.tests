@@ -1,9 +1,8 @@
 import system { FakeDisk }
 import ./clocks { Now }
-import ./helpers { clocks_at, monotonic, sample, small_layout }
+import ./helpers { clocks_at, give, small_layout }
 import ./model { Delays, Event, Plant }
 import ./panel { Panel }
-import ./reading { Reading }
 
 with Fs, Disk, FileInfo, FileControl = FakeDisk.new()
 
@@ -51,7 +50,7 @@ test "a record that isn't the panel's is damage" {
 test "a write that follows a failed one makes up for it" {
   var panel = Panel.new(small_layout()), logbook = Logbook.open("book")
   logbook.update(edit panel, clocks_at(0))
-  _ = panel.read(Reading { sensor: "flame", sample: sample(1, 0.0) }, clocks_at(1), monotonic(1))
+  give(edit panel, "flame", 1, 0.0)
   Fs.failing_changes = [each(0..3)]
   expect logbook.update(edit panel, clocks_at(1)) fails io.Error { .. }
   logbook.update(edit panel, clocks_at(2))
@@ -65,7 +64,7 @@ test "over hours of readings it stays small, is seldom rewritten, and keeps up w
   var panel = Panel.new(small_layout()), logbook = Logbook.open("book"), size = 0, rewrites = 0
   for now in 0..36_000 {
     for (sensor, value) in [("pressure", 5.0), ("level", 50.0), ("flame", 1.0)] {
-      _ = panel.read(Reading { sensor, sample: sample(now, value) }, clocks_at(now), monotonic(now))
+      give(edit panel, sensor, now, value)
     }
 
     panel.advance(clocks_at(now))

@@ -5,7 +5,7 @@ import server/scenarios {
   HostProcess, becomes_true, main_host, move_clock, power_loss, read_file, read_file_bytes,
   set_disk_fault, run_command, start_command, wait, write_file,
 }
-import ./helpers { drum_layout_csv, small_layout_csv }
+import ./helpers { drum_rows, large_rows, layout_csv, small_rows }
 
 fn screen(app: HostProcess) -> Text {
   var pane = tui.Pane.new(80, 24, 0)
@@ -17,7 +17,7 @@ fn shows(app: HostProcess, text: Str) -> Bool { becomes_true(1s, () => screen(ap
 
 // Starts the panel on a file that holds these readings.
 fn start_panel(readings: Str, options: Str = "") -> HostProcess {
-  write_file("panel.csv", small_layout_csv)
+  write_tiles(small_rows)
   write_file("log", readings)
   app = start_command("panel.csv log {options}", has_terminal: true)
   expect shows(app, "Pressure high")
@@ -38,7 +38,7 @@ test "it follows a file, and q quits" with scenarios {
 
 test "the panel stays up after its pipe ends, and a dead sensor raises its alarm" with scenarios {
   scenarios.run(main, autostart: false, () => {
-    write_file("panel.csv", small_layout_csv)
+    write_tiles(small_rows)
     app = start_command("panel.csv", piped_input: "{Clock.now()},level,20\n", has_terminal: true)
     expect shows(app, "The input has ended") and shows(app, "in delay")
     _ = tasks.sleep(3.5s)
@@ -77,8 +77,8 @@ test "SIGTERM puts the terminal back" with scenarios {
 
 test "it says why it can't start" with scenarios {
   scenarios.run(main, autostart: false, () => {
-    write_file("panel.csv", small_layout_csv)
-    write_file("bad.csv", small_layout_csv.replace("above,10,8", "above,10,12"))
+    write_tiles(small_rows)
+    write_file("bad.csv", layout_csv(small_rows).replace("above,10,8", "above,10,12"))
     write_file("log", "")
     (arguments, message) = each(
       ("none.csv log", "can't read \"none.csv\""),
@@ -94,11 +94,11 @@ test "it says why it can't start" with scenarios {
   })
 }
 
-// A running panel of `drum_layout_csv`. Its times count from `start`.
+// A running panel of `drum_rows`. Its times count from `start`.
 type Boiler { app: HostProcess, start: Moment, log: Text = "" }
 
 fn Boiler.new(delay: Duration = 2s, stale: Duration = 60s) -> Boiler {
-  write_file("panel.csv", drum_layout_csv(delay, stale))
+  write_tiles(drum_rows(delay, stale))
   write_file("log", "")
   app = start_command("panel.csv log", has_terminal: true)
   expect shows(app, "Drum level low")
@@ -376,9 +376,7 @@ const level_low = "Level low, l, %, below, 30, 40, 2s, 60s"
 const flame_out = "Flame out, f,  , below, 1,  1,  0s, 60s"
 const logbook_file = "book/{journal.file_name}"
 
-fn write_tiles(rows: [Str]) {
-  write_file("panel.csv", "tile,sensor,unit,trips,limit,recovery,delay,stale\n{rows.join("\n")}")
-}
+fn write_tiles(rows: [Text]) { write_file("panel.csv", layout_csv(rows)) }
 
 // A panel that's stopped and started. The trip's times count from `start`, which is 10 s ago.
 type Room { app: HostProcess, start: Moment }
@@ -790,7 +788,7 @@ test "whatever fails as a sequence ends, it's saved, and the next isn't lost" wi
 
 test "a restart turns hiding off, and an h that answers a question hides nothing" with scenarios {
   scenarios.run(main, autostart: false, () => {
-    write_file("panel.csv", helpers.large_layout_csv())
+    write_tiles(large_rows())
     write_file("log", List.filled_by(48, i => "{Clock.now()},s{i + 1},50\n").join(""))
     var room = Room { app: start_room(none), start: Clock.now() }
     room.add("s47,95")

@@ -1,12 +1,10 @@
 // Compares the panel with a plain model, which works each alarm out afresh from all of the
 // readings. Times are uneven and may be equal, and two tiles share a sensor.
 import ./clocks { Now }
-import ./helpers { monotonic, second }
+import ./helpers { layout_of, monotonic, offer, second }
 import ./latch { Alarm, Lamp }
-import ./layout { Layout }
 import ./limit { Sample, Value }
 import ./panel { Panel }
-import ./reading { Reading }
 
 pub table Source | unit: Str {
   level          | "%"
@@ -51,14 +49,13 @@ pub table Gap | length: Duration {
 pub type Delays = [Gap; 3]
 
 pub fn new_panel(delays: Delays) -> Panel {
-  var rows = "tile,sensor,unit,trips,limit,recovery,delay,stale\n"
-  for watch in Watch.all {
+  rows = Watch.all.map(watch => {
     rule = if watch.is_high { "above,10,8" } else { "below,2,4" }
     delay = delays[Int(watch)].length
-    rows.add("{watch.title},{watch.source.name},{watch.source.unit},{rule},{delay},20s\n")
-  }
+    "{watch.title},{watch.source.name},{watch.source.unit},{rule},{delay},20s"
+  })
 
-  Panel.new(Layout.parse(rows))
+  Panel.new(layout_of(rows))
 }
 
 // One alarm of the model. `start` is the position, among its sensor's readings, of the one that
@@ -104,9 +101,7 @@ table BadClock | at: Moment {
 fn is_refused(sample: Sample) -> Bool { BadClock.all.any(date => date.at == sample.at) }
 
 fn Plant.send(edit self, source: Source, sample: Sample) {
-  outcome = @panel.read(Reading { sensor: source.name, sample }, @now(), @monotonic())
-  expect (outcome is :taken | :overtook(_)) != is_refused(sample)
-  if outcome is :overtook(sensor) { @panel.judge_overtaken(sensor) }
+  expect (offer(edit @panel, source.name, sample, @now()) == :taken) != is_refused(sample)
   @sent[Int(source)].push(sample)
 }
 

@@ -1,77 +1,70 @@
-import ./helpers { clocks_at, monotonic, sample, second, small_layout }
-import ./latch { Lamp }
+import ./helpers {
+  clocks_at, give, lamps, layout_of, monotonic, offer, sample, second, small_layout,
+}
 import ./limit { Value }
 
 fn new_panel() -> Panel { Panel.new(small_layout()) }
-
-// Gives the panel a reading that was measured at second `at`, and arrives then or `lag` later.
-fn Panel.give(edit self, name: Str, at: Int, value: Value, lag: Int = 0) {
-  reading = Reading { sensor: name, sample: sample(at, value) }
-  expect @read(reading, clocks_at(at + lag), monotonic(at + lag)) == :taken
-}
-
-fn Panel.lamps(self) -> List<Lamp> { @tiles.map(tile => tile.latch.lamp()) }
 
 fn Panel.first_names(self) -> List<Text> { @first_fault_names(@sequence()) }
 
 test "a reading reaches every tile of its sensor, and no other" {
   var panel = new_panel()
-  panel.give("level", 0, 90.0)
-  expect panel.lamps() == [:dark, :dark, :flashing, :dark]
-  panel.give("level", 1, 20.0)
-  panel.give("level", 4, 20.0)
-  expect panel.lamps() == [:dark, :flashing, :passed, :dark]
+  give(edit panel, "level", 0, 90.0)
+  expect lamps(panel) == [:dark, :dark, :flashing, :dark]
+  give(edit panel, "level", 1, 20.0)
+  give(edit panel, "level", 4, 20.0)
+  expect lamps(panel) == [:dark, :flashing, :passed, :dark]
 }
 
 test "the first fault goes by when it was measured, and not when it arrived" {
   var panel = new_panel()
-  panel.give("pressure", 5, 11.0)
-  panel.give("flame", 4, 0.0, lag: 3)
+  give(edit panel, "pressure", 5, 11.0)
+  give(edit panel, "flame", 4, 0.0, lag: 3)
   expect panel.first_names() == ["Flame out"]
 }
 
 test "a tile with a long delay is first if it crossed first" {
   var panel = new_panel()
-  panel.give("level", 0, 20.0)
-  panel.give("pressure", 1, 11.0)
+  give(edit panel, "level", 0, 20.0)
+  give(edit panel, "pressure", 1, 11.0)
   expect panel.first_names() == ["Pressure high"]
-  panel.give("level", 3, 20.0)
+  give(edit panel, "level", 3, 20.0)
   expect panel.first_names() == ["Level low"]
 }
 
 test "crossings at the same time are both first" {
   var panel = new_panel()
-  panel.give("flame", 1, 0.0)
-  panel.give("pressure", 1, 11.0, lag: 2)
+  give(edit panel, "flame", 1, 0.0)
+  give(edit panel, "pressure", 1, 11.0, lag: 2)
   expect panel.first_names() == ["Pressure high", "Flame out"]
 }
 
 test "a silent sensor's alarm stays lit, even once it's acknowledged" {
   var panel = new_panel()
-  panel.give("pressure", 0, 11.0)
+  give(edit panel, "pressure", 0, 11.0)
   helpers.acknowledge(edit panel, 0, second(1))
   panel.advance(clocks_at(100_000))
-  expect panel.lamps()[0] == :steady and panel.sensors[0].is_stale(clocks_at(100_000))
+  expect lamps(panel)[0] == :steady and panel.sensors[0].is_stale(clocks_at(100_000))
 }
 
 test "a sensor that crosses its limit and then dies raises its alarm" {
   var panel = new_panel()
-  panel.give("level", 0, 20.0)
+  give(edit panel, "level", 0, 20.0)
   panel.catch_up(monotonic(4) - 1us)
-  expect panel.lamps()[1] == :dark
+  expect lamps(panel)[1] == :dark
   panel.catch_up(monotonic(4))
-  expect panel.lamps()[1] == :flashing and panel.sequence().entries[0].crossed_at() == second(0)
+  expect lamps(panel)[1] == :flashing and panel.sequence().entries[0].crossed_at() == second(0)
 }
 
 test "a sensor whose clock is stuck gets its whole delay, and no more" {
   var panel = new_panel()
-  panel.give("level", 0, 50.0)
-  panel.give("level", 0, 20.0, lag: 2)
-  panel.give("level", 0, 19.0, lag: 5)
+  give(edit panel, "level", 0, 50.0)
+  give(edit panel, "level", 0, 20.0, lag: 2)
+  give(edit panel, "level", 0, 19.0, lag: 5)
   panel.catch_up(monotonic(6) - 1us)
-  expect panel.lamps()[1] == :dark
+  expect lamps(panel)[1] == :dark
   panel.catch_up(monotonic(6))
-  expect panel.lamps()[1] == :flashing
+  expect lamps(panel)[1] == :flashing
 }
 
 test "a repeated, late or refused reading doesn't put off a silent tile's alarm" {
@@ -85,147 +78,140 @@ test "a repeated, late or refused reading doesn't put off a silent tile's alarm"
   )
 
   var panel = new_panel()
-  panel.give("level", 0, 20.0)
-  reading = Reading { sensor: name, sample: sample(at, value) }
-  expect panel.read(reading, clocks_at(3), monotonic(3)) == outcome
+  give(edit panel, "level", 0, 20.0)
+  expect offer(edit panel, name, sample(at, value), clocks_at(3)) == outcome
   panel.catch_up(monotonic(4) - 1us)
-  expect panel.lamps()[1] == :dark
+  expect lamps(panel)[1] == :dark
   panel.catch_up(monotonic(4))
-  expect panel.lamps()[1] == :flashing
+  expect lamps(panel)[1] == :flashing
 }
 
 test "nor does a logger that resends its last two lines, though they have the same time" {
   var panel = new_panel()
   for lag in 0..4 {
-    panel.give("level", 0, 50.0, lag: lag)
-    panel.give("level", 0, 20.0, lag: lag)
+    give(edit panel, "level", 0, 50.0, lag: lag)
+    give(edit panel, "level", 0, 20.0, lag: lag)
   }
 
   panel.catch_up(monotonic(4) - 1us)
-  expect panel.lamps()[1] == :dark
+  expect lamps(panel)[1] == :dark
   panel.catch_up(monotonic(4))
-  expect panel.lamps()[1] == :flashing
+  expect lamps(panel)[1] == :flashing
 }
 
 test "a flame that goes out twice within one tick of its clock is still out" {
   var panel = new_panel()
-  for value in [0.0, 1.0, 0.0] { panel.give("flame", 0, value) }
-  expect panel.lamps()[3] == :flashing
+  for value in [0.0, 1.0, 0.0] { give(edit panel, "flame", 0, value) }
+  expect lamps(panel)[3] == :flashing
 }
 
 test "a swing resumes an alarm though a late one has been raised since" {
   var panel = new_panel()
-  for value in [0.0, 1.0] { panel.give("flame", 5, value) }
-  for at, value in [0.0, 1.0] { panel.give("flame", at, value, lag: 5 - at) }
+  for value in [0.0, 1.0] { give(edit panel, "flame", 5, value) }
+  for at, value in [0.0, 1.0] { give(edit panel, "flame", at, value, lag: 5 - at) }
   panel.advance(clocks_at(6))
-  for value in [0.0, 1.0] { panel.give("flame", 5, value, lag: 1) }
+  for value in [0.0, 1.0] { give(edit panel, "flame", 5, value, lag: 1) }
   expect panel.sequence().crossing_times() == [second(0), second(5)]
 }
 
 test "a late reading can show that an alarm which has resumed began earlier" {
   var panel = new_panel()
-  for value in [0.0, 1.0, 0.0] { panel.give("flame", 5, value) }
+  for value in [0.0, 1.0, 0.0] { give(edit panel, "flame", 5, value) }
   helpers.acknowledge_all(edit panel, second(5))
   has_cleared = each(true, false)
-  if has_cleared { panel.give("flame", 6, 1.0) }
-  panel.give("flame", 4, 0.0, lag: 2)
+  if has_cleared { give(edit panel, "flame", 6, 1.0) }
+  give(edit panel, "flame", 4, 0.0, lag: 2)
   panel.advance(clocks_at(7))
   expect panel.sequence().crossing_times() == [second(4)]
-  expect panel.lamps()[3] == if has_cleared { :dark } else { :steady }
+  expect lamps(panel)[3] == if has_cleared { :dark } else { :steady }
 }
 
 test "an alarm that a new sequence left out is still left out when it resumes" {
   var panel = new_panel()
-  for value in [0.0, 1.0] { panel.give("flame", 0, value) }
+  for value in [0.0, 1.0] { give(edit panel, "flame", 0, value) }
   helpers.acknowledge_all(edit panel, second(1))
   if each(true, false) {
-    panel.give("pressure", 2, 11.0)
+    give(edit panel, "pressure", 2, 11.0)
     helpers.acknowledge_all(edit panel, second(3))
   }
 
   expect panel.start_new_sequence()
-  panel.give("flame", 0, 0.0, lag: 4)
-  expect panel.lamps()[3] == :steady and panel.sequence().entries.is_empty()
+  give(edit panel, "flame", 0, 0.0, lag: 4)
+  expect lamps(panel)[3] == :steady and panel.sequence().entries.is_empty()
 }
 
 test "a feed that never catches up holds an alarm back only until the stale time" {
   var panel = new_panel()
-  panel.give("level", 0, 20.0)
+  give(edit panel, "level", 0, 20.0)
   panel.advance(clocks_at(10))
-  expect panel.lamps()[1] == :dark
+  expect lamps(panel)[1] == :dark
   panel.advance(clocks_at(11))
-  expect panel.lamps()[1] == :flashing and panel.sequence().entries[0].crossed_at() == second(0)
+  expect lamps(panel)[1] == :flashing and panel.sequence().entries[0].crossed_at() == second(0)
 }
 
 test "a short pause in a backlog doesn't turn a blip into an alarm" {
   var panel = new_panel()
-  panel.give("level", 0, 20.0, lag: 1000)
+  give(edit panel, "level", 0, 20.0, lag: 1000)
   panel.catch_up(monotonic(1001))
   panel.advance(clocks_at(1001))
-  panel.give("level", 1, 50.0, lag: 1000)
+  give(edit panel, "level", 1, 50.0, lag: 1000)
   expect panel.sequence().entries.is_empty()
 }
 
 test "one tile can be acknowledged, or all of them" {
   var panel = new_panel()
-  panel.give("pressure", 0, 11.0)
-  panel.give("flame", 0, 0.0)
+  give(edit panel, "pressure", 0, 11.0)
+  give(edit panel, "flame", 0, 0.0)
   helpers.acknowledge(edit panel, 3, second(1))
-  expect panel.lamps() == [:flashing, :dark, :dark, :steady]
+  expect lamps(panel) == [:flashing, :dark, :dark, :steady]
   helpers.acknowledge_all(edit panel, second(2))
-  expect panel.lamps() == [:steady, :dark, :dark, :steady]
+  expect lamps(panel) == [:steady, :dark, :dark, :steady]
 }
 
 test "readings that the panel can't use change no tile" {
   var panel = new_panel()
-  panel.give("pressure", 0, 11.0)
-  expect panel.read(Reading { sensor: "oil", sample: sample(1, 0.0) }, clocks_at(1), monotonic(1))
-    == :no_such_sensor
-  expect panel.read(
-    Reading { sensor: "pressure", sample: sample(99, 0.0) },
-    clocks_at(1),
-    monotonic(1),
-  ) == :refused(:too_far_ahead)
-
-  expect panel.lamps() == [:flashing, :dark, :dark, :dark]
+  give(edit panel, "pressure", 0, 11.0)
+  expect offer(edit panel, "oil", sample(1, 0.0), clocks_at(1)) == :no_such_sensor
+  expect offer(edit panel, "pressure", sample(99, 0.0), clocks_at(1)) == :refused(:too_far_ahead)
+  expect lamps(panel) == [:flashing, :dark, :dark, :dark]
 }
 
 test "a spike that arrives after newer readings still raises its alarm" {
   var panel = new_panel()
-  panel.give("flame", 2, 0.0)
-  panel.give("pressure", 3, 5.0)
-  panel.give("pressure", 1, 11.0, lag: 3)
+  give(edit panel, "flame", 2, 0.0)
+  give(edit panel, "pressure", 3, 5.0)
+  give(edit panel, "pressure", 1, 11.0, lag: 3)
   panel.advance(clocks_at(5))
-  expect panel.lamps()[0] == :passed and panel.first_names() == ["Pressure high"]
+  expect lamps(panel)[0] == :passed and panel.first_names() == ["Pressure high"]
 }
 
 test "a late reading can show that an alarm began earlier" {
   var panel = new_panel()
-  panel.give("flame", 2, 0.0)
-  panel.give("pressure", 3, 11.0)
-  panel.give("pressure", 1, 11.0, lag: 3)
+  give(edit panel, "flame", 2, 0.0)
+  give(edit panel, "pressure", 3, 11.0)
+  give(edit panel, "pressure", 1, 11.0, lag: 3)
   panel.advance(clocks_at(5))
   expect panel.sequence().entries.map(entry => entry.crossed_at()) == [second(1), second(2)]
 }
 
 test "late readings with one time raise one alarm, which isn't tied with itself" {
   var panel = new_panel()
-  panel.give("pressure", 3, 5.0)
-  for value in [12.0, 11.0, 8.0] { panel.give("pressure", 1, value, lag: 3) }
+  give(edit panel, "pressure", 3, 5.0)
+  for value in [12.0, 11.0, 8.0] { give(edit panel, "pressure", 1, value, lag: 3) }
   panel.advance(clocks_at(5))
   expect panel.first_names() == ["Pressure high"]
 
   // A still earlier reading shows when that alarm began.
-  panel.give("pressure", 0, 11.0, lag: 5)
+  give(edit panel, "pressure", 0, 11.0, lag: 5)
   panel.advance(clocks_at(6))
   expect panel.sequence().crossing_times() == [second(0)]
 }
 
 test "a late spike is an alarm of its own, if it ended in the tick in which another began" {
   var panel = new_panel()
-  for value in [11.0, 5.0] { panel.give("pressure", 1, value) }
+  for value in [11.0, 5.0] { give(edit panel, "pressure", 1, value) }
   helpers.acknowledge_all(edit panel, second(1))
-  for value in [11.0, 4.0, 12.0] { panel.give("pressure", 0, value, lag: 1) }
+  for value in [11.0, 4.0, 12.0] { give(edit panel, "pressure", 0, value, lag: 1) }
   panel.advance(clocks_at(2))
   expect panel.tiles[0].latch.alarms().map(alarm => (alarm.crossing, alarm.acknowledged is none))
     == [(sample(0, 12.0), false), (sample(0, 11.0), true)]
@@ -233,51 +219,51 @@ test "a late spike is an alarm of its own, if it ended in the tick in which anot
 
 test "readings that fill a gap are judged together" {
   var panel = new_panel()
-  panel.give("level", 60, 20.0)
-  panel.give("level", 63, 20.0)
+  give(edit panel, "level", 60, 20.0)
+  give(edit panel, "level", 63, 20.0)
 
   // By itself, this blip would seem to last until second 60.
-  panel.give("level", 10, 20.0, lag: 54)
+  give(edit panel, "level", 10, 20.0, lag: 54)
   panel.advance(clocks_at(64))
-  panel.give("level", 11, 50.0, lag: 53)
+  give(edit panel, "level", 11, 50.0, lag: 53)
   panel.advance(clocks_at(65))
   expect panel.sequence().entries.map(entry => entry.crossed_at()) == [second(60)]
 }
 
 test "an old healthy reading doesn't clear an alarm" {
   var panel = new_panel()
-  panel.give("pressure", 3, 11.0)
-  panel.give("pressure", 2, 5.0, lag: 2)
+  give(edit panel, "pressure", 3, 11.0)
+  give(edit panel, "pressure", 2, 5.0, lag: 2)
   panel.advance(clocks_at(5))
-  expect panel.lamps()[0] == :flashing
+  expect lamps(panel)[0] == :flashing
 }
 
 test "a late healthy reading starts the delay again" {
   var panel = new_panel()
-  panel.give("level", 0, 20.0)
-  panel.give("level", 2, 20.0)
-  panel.give("level", 1, 50.0, lag: 1)
-  panel.give("level", 3, 20.0)
+  give(edit panel, "level", 0, 20.0)
+  give(edit panel, "level", 2, 20.0)
+  give(edit panel, "level", 1, 50.0, lag: 1)
+  give(edit panel, "level", 3, 20.0)
   expect panel.tiles[1].latch.condition == :delaying(sample(2, 20.0))
 }
 
 test "the first fault keeps its place after it's over, while the alarms that it set off last" {
   var panel = new_panel()
-  panel.give("flame", 0, 0.0)
-  panel.give("pressure", 1, 11.0)
-  panel.give("flame", 2, 1.0)
+  give(edit panel, "flame", 0, 0.0)
+  give(edit panel, "pressure", 1, 11.0)
+  give(edit panel, "flame", 2, 1.0)
   helpers.acknowledge_all(edit panel, second(3))
-  panel.give("level", 4, 90.0)
+  give(edit panel, "level", 4, 90.0)
   expect panel.first_names() == ["Flame out"] and panel.sequence().entries.size == 3
 }
 
 test "a crossing on a dark panel starts a new sequence, and the old one is then forgotten" {
   var panel = new_panel()
-  panel.give("flame", 0, 0.0)
-  panel.give("flame", 1, 1.0)
+  give(edit panel, "flame", 0, 0.0)
+  give(edit panel, "flame", 1, 1.0)
   helpers.acknowledge_all(edit panel, second(2))
   expect panel.first_names() == ["Flame out"]
-  panel.give("pressure", 3, 11.0)
+  give(edit panel, "pressure", 3, 11.0)
   expect panel.first_names() == ["Pressure high"]
   helpers.acknowledge_all(edit panel, second(4))
   expect panel.tiles[3].latch.cleared.is_empty() and panel.first_names() == ["Pressure high"]
@@ -285,56 +271,56 @@ test "a crossing on a dark panel starts a new sequence, and the old one is then 
 
 test "a crossing that was in its delay while the panel was dark belongs to the same upset" {
   var panel = new_panel()
-  panel.give("flame", 0, 0.0)
-  panel.give("level", 1, 20.0)
-  panel.give("flame", 1, 1.0)
+  give(edit panel, "flame", 0, 0.0)
+  give(edit panel, "level", 1, 20.0)
+  give(edit panel, "flame", 1, 1.0)
   helpers.acknowledge_all(edit panel, second(2))
-  panel.give("pressure", 3, 11.0)
+  give(edit panel, "pressure", 3, 11.0)
   helpers.acknowledge_all(edit panel, second(3))
-  panel.give("level", 4, 20.0)
+  give(edit panel, "level", 4, 20.0)
   expect panel.sequence().entries.map(entry => entry.tile) == [3, 1, 0]
 }
 
 test "acknowledging keeps the first fault, even if the sensors' clock is ahead of the panel's" {
   var panel = new_panel()
-  panel.give("flame", 5, 0.0, lag: -5)
-  panel.give("flame", 6, 1.0, lag: -5)
+  give(edit panel, "flame", 5, 0.0, lag: -5)
+  give(edit panel, "flame", 6, 1.0, lag: -5)
 
   // This crosses while the flame's tile is still flashing. It trips at once, or after its delay.
   level = each(90.0, 20.0)
-  panel.give("level", 8, level, lag: -5)
+  give(edit panel, "level", 8, level, lag: -5)
   if each(true, false) {
     helpers.acknowledge_all(edit panel, second(4))
   } else {
     helpers.acknowledge(edit panel, 3, second(4))
   }
 
-  panel.give("level", 11, level, lag: -5)
+  give(edit panel, "level", 11, level, lag: -5)
   expect panel.first_names() == ["Flame out"]
   expect panel.sequence().entries[0].alarm.acknowledged == second(4)
 }
 
 test "a new sequence leaves a lasting alarm lit, and lets the next one be first" {
   var panel = new_panel()
-  panel.give("flame", 0, 0.0)
+  give(edit panel, "flame", 0, 0.0)
   expect not panel.start_new_sequence() and panel.first_names() == ["Flame out"]
   helpers.acknowledge_all(edit panel, second(1))
   expect panel.start_new_sequence() and panel.sequence().entries.is_empty()
-  panel.give("pressure", 2, 11.0)
-  expect panel.lamps() == [:flashing, :dark, :dark, :steady]
+  give(edit panel, "pressure", 2, 11.0)
+  expect lamps(panel) == [:flashing, :dark, :dark, :steady]
   expect panel.first_names() == ["Pressure high"]
 
   // When the same tile trips afresh, that's a new alarm.
-  panel.give("flame", 3, 1.0)
-  panel.give("flame", 4, 0.0)
+  give(edit panel, "flame", 3, 1.0)
+  give(edit panel, "flame", 4, 0.0)
   expect panel.sequence().entries.map(entry => entry.crossed_at()) == [second(2), second(4)]
 }
 
 test "a day later, the readings around an alarm are still there, and the rest aren't" {
   var panel = new_panel()
   for at in 0..86_400 {
-    panel.give("pressure", at, 5.0)
-    if at == 5000 { panel.give("flame", at, 0.0) }
+    give(edit panel, "pressure", at, 5.0)
+    if at == 5000 { give(edit panel, "flame", at, 0.0) }
     panel.advance(clocks_at(at))
   }
 
@@ -344,10 +330,9 @@ test "a day later, the readings around an alarm are still there, and the rest ar
 }
 
 test "the readings around a crossing are kept through a long delay" {
-  rows = "tile,sensor,unit,trips,limit,recovery,delay,stale\nT,s,,above,10,8,5h,10s"
-  var panel = Panel.new(Layout.parse(rows))
+  var panel = Panel.new(layout_of(["T,s,,above,10,8,5h,10s"]))
   for at in 0..20_000 {
-    panel.give("s", at, if at < 100 { 5.0 } else { 11.0 })
+    give(edit panel, "s", at, if at < 100 { 5.0 } else { 11.0 })
     panel.advance(clocks_at(at))
   }
 
@@ -356,8 +341,8 @@ test "the readings around a crossing are kept through a long delay" {
 
 test "a very late reading is kept until it has been judged" {
   var panel = new_panel()
-  for at in 10_000..12_000 { panel.give("pressure", at, 5.0) }
-  panel.give("pressure", 0, 11.0, lag: 12_000)
+  for at in 10_000..12_000 { give(edit panel, "pressure", at, 5.0) }
+  give(edit panel, "pressure", 0, 11.0, lag: 12_000)
   panel.advance(clocks_at(12_000))
   panel.advance(clocks_at(12_001))
   expect panel.first_names() == ["Pressure high"]
@@ -366,29 +351,29 @@ test "a very late reading is kept until it has been judged" {
 test "a very late spike isn't taken for part of an alarm that had cleared before it" {
   var panel = new_panel()
   for at in 0..20_000 {
-    panel.give("pressure", at, if 100 <= at < 1000 { 11.0 } else { 5.0 })
+    give(edit panel, "pressure", at, if 100 <= at < 1000 { 11.0 } else { 5.0 })
     panel.advance(clocks_at(at))
   }
 
   helpers.acknowledge_all(edit panel, second(20_000))
-  panel.give("pressure", 2000, 12.0, lag: 18_000)
+  give(edit panel, "pressure", 2000, 12.0, lag: 18_000)
   panel.advance(clocks_at(20_001))
-  expect panel.lamps()[0] == :passed
+  expect lamps(panel)[0] == :passed
   expect panel.sequence().crossing_times() == [second(100), second(2000)]
 }
 
 test "a late reading from the middle of an alarm that's been forgotten doesn't bring it back" {
   var panel = new_panel()
-  panel.give("pressure", 0, 11.0)
-  panel.give("pressure", 4, 5.0)
+  give(edit panel, "pressure", 0, 11.0)
+  give(edit panel, "pressure", 4, 5.0)
   helpers.acknowledge_all(edit panel, second(5))
   if each(true, false) { expect panel.start_new_sequence() }
-  panel.give("flame", 10, 0.0)
+  give(edit panel, "flame", 10, 0.0)
   helpers.acknowledge_all(edit panel, second(11))
 
-  panel.give("pressure", 2, 12.0, lag: 10)
+  give(edit panel, "pressure", 2, 12.0, lag: 10)
   panel.advance(clocks_at(13))
-  expect panel.lamps()[0] == :dark and panel.first_names() == ["Flame out"]
+  expect lamps(panel)[0] == :dark and panel.first_names() == ["Flame out"]
 }
 
 // That happens when a file is replaced by a copy of itself.
@@ -396,15 +381,15 @@ test "nor does reading it all again, once its readings have been dropped" {
   values = List.filled_by(20_000, at => if 100 <= at < 110 { 11.0 } else { 5.0 })
   var panel = new_panel()
   for at, value in values {
-    panel.give("pressure", at, value)
-    if at == 1000 { panel.give("flame", at, 0.0) }
+    give(edit panel, "pressure", at, value)
+    if at == 1000 { give(edit panel, "flame", at, 0.0) }
     if at % 500 == 0 { helpers.acknowledge_all(edit panel, second(at)) }
     panel.advance(clocks_at(at))
   }
 
-  for at, value in values { panel.give("pressure", at, value, lag: 20_000 - at) }
+  for at, value in values { give(edit panel, "pressure", at, value, lag: 20_000 - at) }
   panel.advance(clocks_at(20_001))
-  expect panel.lamps()[0] == :dark and panel.first_names() == ["Flame out"]
+  expect lamps(panel)[0] == :dark and panel.first_names() == ["Flame out"]
 }
 
 type Step = pressure(Zone) | flame(is_lit: Bool) | pause | acknowledge(is_flame: Bool) | restart
@@ -416,11 +401,11 @@ test "whatever happens, an alarm shows until it's cleared and acknowledged" (ste
     var trouble: (Int, Bool)? = none
     match step {
       :pressure(zone) => {
-        panel.give("pressure", now, zone.value)
+        give(edit panel, "pressure", now, zone.value)
         if zone != :between { trouble = (0, zone == :beyond) }
       }
       :flame(is_lit) => {
-        panel.give("flame", now, if is_lit { 1.0 } else { 0.0 })
+        give(edit panel, "flame", now, if is_lit { 1.0 } else { 0.0 })
         trouble = (3, not is_lit)
       }
       :pause => panel.advance(clocks_at(now))
@@ -438,7 +423,7 @@ test "whatever happens, an alarm shows until it's cleared and acknowledged" (ste
     }
 
     listed = panel.sequence().entries.map(entry => (entry.tile, entry.crossed_at()))
-    for tile, lamp in panel.lamps() {
+    for tile, lamp in lamps(panel) {
       expect (lamp is :flashing | :steady) == is_bad[tile]
       expect (lamp is :flashing | :passed) == not unseen[tile].is_empty()
       expect unseen[tile].all(time => listed.has((tile, time)))
@@ -475,11 +460,10 @@ fn model_alarms(zones: [Zone], delay: Int) -> List<(Int, Int?)> {
 // Gives a one-tile panel the readings in this order, `pace` seconds apart, and returns its alarms
 // as the model does.
 fn panel_alarms(zones: [Zone], delay: Int, order: [Int], pace: Int = 0) -> List<(Int, Int?)> {
-  rows = "tile,sensor,unit,trips,limit,recovery,delay,stale\nT,s,,above,10,8,{delay}s,10s"
-  var panel = Panel.new(Layout.parse(rows))
+  var panel = Panel.new(layout_of(["T,s,,above,10,8,{delay}s,10s"]))
   var now = zones.size
   for at in order {
-    panel.give("s", at, zones[at].value, lag: now - at)
+    give(edit panel, "s", at, zones[at].value, lag: now - at)
     now += pace
     panel.advance(clocks_at(now))
   }
@@ -542,7 +526,7 @@ fn since_boot(booted: Int, time: Duration) -> Now {
 
 test "time spent stopped counts toward going stale, but runs no delay out" {
   var panel = new_panel()
-  panel.give("level", 0, 20.0)
+  give(edit panel, "level", 0, 20.0)
   panel.restart(2, 70)
   expect panel.sensors[1].is_stale(since_boot(70, 0s))
   for time in [0s, 4s - 1us, 4s] {
@@ -557,17 +541,17 @@ test "time spent stopped counts toward going stale, but runs no delay out" {
 
 test "after a restart, a backlog holds an alarm back for the whole stale time" {
   var panel = new_panel()
-  panel.give("level", 0, 20.0)
+  give(edit panel, "level", 0, 20.0)
   panel.restart(2, 70)
   panel.advance(since_boot(70, 10s))
   expect panel.is_dark()
   panel.advance(since_boot(70, 10s + 1us))
-  expect panel.lamps()[1] == :flashing
+  expect lamps(panel)[1] == :flashing
 }
 
 test "a sensor whose clock is ahead goes stale on time across a restart" {
   var panel = new_panel()
-  panel.give("level", 8, 50.0, lag: -8)
+  give(edit panel, "level", 8, 50.0, lag: -8)
   panel.restart(3, 7)
   expect not panel.sensors[1].is_stale(since_boot(7, 3s))
   expect panel.sensors[1].is_stale(since_boot(7, 3s + 1us))
@@ -575,28 +559,27 @@ test "a sensor whose clock is ahead goes stale on time across a restart" {
 
 test "a stale sensor isn't fresh again because the clock was set back while stopped" {
   var panel = new_panel()
-  panel.give("level", 0, 50.0)
+  give(edit panel, "level", 0, 50.0)
   panel.restart(30, 5)
   expect panel.sensors[1].is_stale(since_boot(5, 0s))
 }
 
 test "a late reading that was waiting to be judged is judged after a restart" {
   var panel = new_panel()
-  panel.give("flame", 5, 1.0)
-  panel.give("flame", 3, 0.0, lag: 2)
+  give(edit panel, "flame", 5, 1.0)
+  give(edit panel, "flame", 3, 0.0, lag: 2)
   panel.restart(5, 70)
   expect panel.names_in_doubt() == ["Flame out"]
   panel.advance(since_boot(70, 1s))
-  expect panel.lamps()[3] == :passed
+  expect lamps(panel)[3] == :passed
 }
 
 test "a delay that resent lines start counts from the restart, and not from their first arrival" {
   var panel = new_panel()
-  panel.give("level", 0, 20.0)
-  panel.give("level", 0, 50.0)
+  give(edit panel, "level", 0, 20.0)
+  give(edit panel, "level", 0, 50.0)
   panel.restart(24, 24)
-  resent = Reading { sensor: "level", sample: sample(0, 20.0) }
-  expect panel.read(resent, since_boot(24, 1s), since_boot(24, 1s).monotonic) == :taken
+  expect offer(edit panel, "level", sample(0, 20.0), since_boot(24, 1s)) == :taken
   for time in [4s - 1us, 4s] {
     panel.catch_up(since_boot(24, time).monotonic)
     expect panel.tiles[1].latch.is_tripped() == (time == 4s)

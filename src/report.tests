@@ -1,17 +1,12 @@
 import time
-import ./helpers { clocks_at, monotonic, sample, second, small_layout }
+import ./helpers { clocks_at, give, second, small_layout }
 import ./limit { Value }
 import ./model { Delays, Event, Plant, Source }
-import ./reading { Reading }
 import ./sequence { Entry }
 
 fn panel_after(readings: [(Int, Str, Value)]) -> Panel {
   var panel = Panel.new(small_layout())
-  for (at, name, value) in readings {
-    reading = Reading { sensor: name, sample: sample(at, value) }
-    expect panel.read(reading, clocks_at(at), monotonic(at)) == :taken
-  }
-
+  for (at, name, value) in readings { give(edit panel, name, at, value) }
   panel
 }
 

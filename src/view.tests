@@ -2,7 +2,7 @@
 import io
 import system { FakeDisk }
 import zone { Zone }
-import ./helpers { clocks_at, drum_layout_csv, monotonic, second, small_layout }
+import ./helpers { clocks_at, drum_rows, large_rows, layout_of, monotonic, second, small_layout }
 import ./layout { Layout }
 import ./model { Delays, Event, Plant, Source, Watch }
 import ./panel { Panel }
@@ -314,8 +314,8 @@ fn Screen.send(edit self, at: Int, lines: [Str]) {
   @app.panel.advance(clocks_at(at))
 }
 
-// A panel of `drum_layout_csv` on which nothing has been read.
-fn Screen.of_drum() -> Screen { Screen.new(layout: Layout.parse(drum_layout_csv())) }
+// A panel of `drum_rows` on which nothing has been read.
+fn Screen.of_drum() -> Screen { Screen.new(layout: layout_of(drum_rows())) }
 
 // Both sensors have been within their limits on each second before the 40th.
 fn Screen.of_healthy_drum() -> Screen {
@@ -459,9 +459,7 @@ test "two resent lines with one time don't raise an acknowledged alarm again" {
 
 // Each tile has its own sensor, which is named after its position, and trips above 1.
 fn Screen.of_names(names: [Text], size: (Int, Int)) -> Screen {
-  var rows = "tile,sensor,unit,trips,limit,recovery,delay,stale\n"
-  for position, name in names { rows.add("{name},{position},,above,1,1,0s,60s\n") }
-  Screen.new(size, Layout.parse(rows))
+  Screen.new(size, layout_of(List.filled_by(names.size, i => "{names[i]},{i},,above,1,1,0s,60s")))
 }
 
 // The two with long names are tied for first.
@@ -645,7 +643,7 @@ test "on any screen, a name shows both its ends, and is whole if there's room" (
 
 // T1 to T48 watch s1 to s48, which have all just read 50.
 fn Screen.of_48() -> Screen {
-  var screen = Screen.new(layout: Layout.parse(helpers.large_layout_csv()))
+  var screen = Screen.new(layout: layout_of(large_rows(t40_delay: 10s)))
   for number in 1..=48 { screen.give(0, ["s{number},50"]) }
   _ = screen.render()
   screen
