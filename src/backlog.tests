@@ -144,12 +144,12 @@ test "lines that are just out of order give one answer, however long the log tak
   check_backlog(log, period, pace)
 }
 
-test "so does a crossing that's swapped with the next line" {
+test "a crossing that's swapped with the next line gives one answer, however long the log" {
   runs: Runs = [Run { level: :between, length: :one }]
   check_backlog(Log { runs, hot_at: 7, delay: :minutes }, 2, :fast)
 }
 
-test "and so do spells whose start and end are both swapped" {
+test "spells whose start and end are both swapped give one answer, however long the log" {
   blip: Runs = [Run { level: :very_high, length: :delay }]
   check_backlog(Log { runs: blip, hot_at: 0, delay: :minutes }, 2, :slow)
 
@@ -197,7 +197,7 @@ test "a log that's read again changes no alarm or delay" (
   check_second_reading(lines, log.delay, meanwhile, pace)
 }
 
-test "nor does one whose last lines have one time, and end an alarm" {
+test "a log that's read again changes no alarm, though its last lines have one time and end one" {
   values = [(0, 95.0), (1, 95.0), (1, 95.0), (1, 85.0), (1, 50.0)]
   lines = values.map(((at, value)) => Line { sensor: "t", sample: sample(at, value) })
   check_second_reading(lines, :minutes, each(Meanwhile.all), :slow)

@@ -49,7 +49,7 @@ test "a file that's written afresh is read from its start" {
   })
 }
 
-test "so is one of the same size, which only begins or only ends as it did" {
+test "a file that's written afresh is read again, though it keeps its size and one of its ends" {
   comment = "{"#".repeat(300)}\n"
   (before, after) = each(("", comment), (comment, ""))
   while_following("{before}a,1\n{after}", () => {
@@ -223,7 +223,7 @@ test "a file is read on from the end of its last whole line" {
   expect read_on(edit bookmark) == "b,125\n" and read_on(edit bookmark) == ""
 }
 
-test "a file that was replaced meanwhile is read from its start, unless it's by a copy" {
+test "a file that was replaced between runs is read from its start, unless it's by a copy" {
   comment = "{"#".repeat(300)}\n"
   first = "{comment}a,1\n{comment}"
   var bookmark = Bookmark {}
@@ -238,7 +238,7 @@ test "a file that was replaced meanwhile is read from its start, unless it's by 
   expect read_on(edit bookmark) == "c,3\n"
 }
 
-test "so is one that was written afresh meanwhile" {
+test "a file that was written afresh between runs is read from its start" {
   var bookmark = Bookmark {}
   io.save("log", "a,1\n")
   _ = read_on(edit bookmark)

@@ -116,7 +116,7 @@ test "nothing is added to a file that someone has removed, cut or overwritten" {
   expect not journal.append("two")
 }
 
-test "if its folder is replaced, it locks the new one before it writes there" {
+test "if a journal's folder is replaced, it locks the new one before it writes there" {
   var journal = journal_of(["one"])
   io.rename("book", "moved")
   expect not journal.append("two")

@@ -60,7 +60,7 @@ test "a write that follows a failed one makes up for it" {
 }
 
 // The script test/logbook.py has the ticket's 48 sensors.
-test "over hours of readings it stays small, is seldom rewritten, and keeps up with trimming" {
+test "over hours of readings a logbook stays small, is seldom rewritten, and follows trimming" {
   var panel = Panel.new(small_layout()), logbook = Logbook.open("book"), size = 0, rewrites = 0
   for now in 0..36_000 {
     for (sensor, value) in [("pressure", 5.0), ("level", 50.0), ("flame", 1.0)] {

@@ -24,7 +24,7 @@ fn start_panel(readings: Str, options: Str = "") -> HostProcess {
   app
 }
 
-test "it follows a file, and q quits" with scenarios {
+test "the panel follows a file, and q quits" with scenarios {
   scenarios.run(main, autostart: false, () => {
     first = "{Clock.now()},pressure,5\n"
     app = start_panel(first)
@@ -75,7 +75,7 @@ test "SIGTERM puts the terminal back" with scenarios {
   })
 }
 
-test "it says why it can't start" with scenarios {
+test "the panel says why it can't start" with scenarios {
   scenarios.run(main, autostart: false, () => {
     write_tiles(small_rows)
     write_file("bad.csv", layout_csv(small_rows).replace("above,10,8", "above,10,12"))
@@ -574,7 +574,7 @@ test "a logbook has one panel at a time" with scenarios {
   })
 }
 
-test "it refuses a logbook that's damaged, or can't be read or written" with scenarios {
+test "the panel refuses a logbook that's damaged, or can't be read or written" with scenarios {
   scenarios.run(main, autostart: false, () => {
     Room.new(true, trip).quit()
     reason =
@@ -613,7 +613,7 @@ test "while the logbook can't be written, the panel says so and goes on working"
   })
 }
 
-test "if the last write fails, it says so as it quits" with scenarios {
+test "if the last write fails, the panel says so as it quits" with scenarios {
   scenarios.run(main, autostart: false, () => {
     room = Room.new(false, [])
     set_disk_fault(:full)

@@ -228,7 +228,7 @@ type Step =
   | measure(Gap, Source, Level)
   | resend(Gap, Source, is_whole_tick: Bool)
   | acknowledge(Watch?)
-  | restart
+  | new_sequence
 
 test "readings in order give exactly the model's lamps and sequence" (
   steps: List<Step>,
@@ -257,7 +257,7 @@ test "readings in order give exactly the model's lamps and sequence" (
           desk.forget_earlier_upsets(spells)
         }
       }
-      :restart => {
+      :new_sequence => {
         is_allowed = spells.all(spell => desk.seen_at(spell) is not none)
         expect plant.panel.start_new_sequence() == is_allowed
         if is_allowed { desk.set_aside.extend(spells.map(spell => spell.id())) }
@@ -292,7 +292,7 @@ test "readings in order give exactly the model's lamps and sequence" (
 }
 
 // The level's clock is stuck, while the flow's runs on and has upsets of its own.
-type StuckStep = level(Level) | flow_upset | wait(Gap) | acknowledge(Watch?) | restart
+type StuckStep = level(Level) | flow_upset | wait(Gap) | acknowledge(Watch?) | new_sequence
 
 test "a sensor whose clock is stuck raises each tile's alarm only once" (
   steps: List<StuckStep>,
@@ -308,7 +308,7 @@ test "a sensor whose clock is stuck raises each tile's alarm only once" (
       }
       :wait(gap) => plant.wait(gap.length)
       :acknowledge(choice) => plant.acknowledge(choice)
-      :restart => plant.apply(:restart)
+      :new_sequence => plant.apply(:new_sequence)
     }
 
     alarms = plant.alarms(:high)
@@ -347,7 +347,7 @@ pub type Event =
   | resend(Source, choice: u8)
   | wait(Gap)
   | acknowledge(Watch?)
-  | restart
+  | new_sequence
 
 type Age = Int where 0 <= it <= 5
 
@@ -362,7 +362,7 @@ pub fn Plant.apply(edit self, event: Event) {
     }
     :wait(gap) => @wait(gap.length)
     :acknowledge(choice) => @acknowledge(choice)
-    :restart => _ = @panel.start_new_sequence()
+    :new_sequence => _ = @panel.start_new_sequence()
   }
 }
 
@@ -460,10 +460,11 @@ test "no mix of late readings, resends and keys loses an alarm or doubles one" (
 }
 
 // Each reading has one of three times and one of three values, and something may follow it.
-test "nor does any run of four readings with few times among them" {
+test "no run of four readings with few times among them loses an alarm or doubles one" {
   set_time_limit(120s)
   delay = each(Gap.nothing, Gap.short)
-  between = [Event.wait(:short), Event.acknowledge(none), Event.restart].first_items(each(0..=3))
+  between =
+    [Event.wait(:short), Event.acknowledge(none), Event.new_sequence].first_items(each(0..=3))
   levels = [Level.high_recovery, Level.high_limit, Level.high]
   for code in 0..9.pow(4) {
     var events = List<Event>()

@@ -86,7 +86,7 @@ test "a repeated, late or refused reading doesn't put off a silent tile's alarm"
   expect lamps(panel)[1] == :flashing
 }
 
-test "nor does a logger that resends its last two lines, though they have the same time" {
+test "a logger that resends two lines with one time doesn't put off a silent tile's alarm" {
   var panel = new_panel()
   for lag in 0..4 {
     give(edit panel, "level", 0, 50.0, lag: lag)
@@ -377,7 +377,7 @@ test "a late reading from the middle of an alarm that's been forgotten doesn't b
 }
 
 // That happens when a file is replaced by a copy of itself.
-test "nor does reading it all again, once its readings have been dropped" {
+test "a log that's read again doesn't bring back a forgotten alarm whose readings were dropped" {
   values = List.filled_by(20_000, at => if 100 <= at < 110 { 11.0 } else { 5.0 })
   var panel = new_panel()
   for at, value in values {
@@ -392,7 +392,12 @@ test "nor does reading it all again, once its readings have been dropped" {
   expect lamps(panel)[0] == :dark and panel.first_names() == ["Flame out"]
 }
 
-type Step = pressure(Zone) | flame(is_lit: Bool) | pause | acknowledge(is_flame: Bool) | restart
+type Step =
+  | pressure(Zone)
+  | flame(is_lit: Bool)
+  | pause
+  | acknowledge(is_flame: Bool)
+  | new_sequence
 
 test "whatever happens, an alarm shows until it's cleared and acknowledged" (steps: List<Step>) {
   var panel = new_panel(), now = 0, is_bad = [false; 4], unseen = List.filled(4, List<Moment>())
@@ -414,7 +419,7 @@ test "whatever happens, an alarm shows until it's cleared and acknowledged" (ste
         helpers.acknowledge(edit panel, tile, second(now))
         unseen[tile].clear()
       }
-      :restart => expect panel.start_new_sequence() == unseen.all(times => times.is_empty())
+      :new_sequence => expect panel.start_new_sequence() == unseen.all(times => times.is_empty())
     }
 
     if trouble is some((tile, is_now_bad)) {

@@ -207,7 +207,7 @@ test "the banner says when an earlier crossing is still in its delay" {
   expect screen.lines()[0] == "★ FIRST FAULT 6 Jan 07:00:00.000 Level low"
 }
 
-test "it says so of a crossing that may yet tie, and not of a later one" {
+test "the banner says FIRST SO FAR if a crossing in its delay may yet tie, and not if it came later" {
   at = each(0, 1)
   var screen = Screen.new()
   screen.give(0, ["flame,0"])
@@ -276,7 +276,7 @@ test "q asks first if there's an alarm on the panel" {
   expect screen.session.has_quit()
 }
 
-test "q asks too about an alarm that has only cleared, or only been acknowledged" {
+test "q asks first about an alarm that has only cleared, or only been acknowledged" {
   var screen = Screen.new()
   screen.give(0, ["flame,0"])
   if each(true, false) { screen.give(1, ["flame,1"]) } else { screen.press("a") }
@@ -481,7 +481,7 @@ test "long names are whole on a wide terminal" {
   ]
 }
 
-test "on a narrow one they're cut in the middle, and every tile still shows" {
+test "on a narrow terminal long names are cut in the middle, and every tile still shows" {
   var screen = Screen.of_twelve((80, 24))
   lines = screen.lines()
   expect lines[0].ends_with("07:00:00.000 Boiler 1 …evel low = Boiler 1 …vel high")
