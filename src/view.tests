@@ -2,6 +2,7 @@
 import io
 import system { FakeDisk }
 import zone { Zone }
+import ./console { Keypress, flame_words, level_words, tile_words, words_of }
 import ./helpers { clocks_at, drum_rows, large_rows, layout_of, monotonic, second, small_layout }
 import ./layout { Layout }
 import ./model { Delays, Event, Plant, Source, Watch }
@@ -55,18 +56,8 @@ fn Screen.type_ahead(edit self, keys: Str) {
 
 fn Screen.shows(edit self, text: Str) -> Bool { @render().text().contains(text) }
 
-// Returns the words on a tile, with a slash between its rows.
-fn Screen.tile(edit self, position: Int, width: Int = 20) -> Text {
-  rows = @render().text().lines().map(line => line.pad_end(4 * width).char_list())
-  top = rows.find_where(row => row.has('▐')) else panic("a tile is selected")
-  var parts = List<Text>()
-  for row in rows[top..top + 3] {
-    var text = ""
-    for char in row[position * width + 1..(position + 1) * width] { text.push_char(char) }
-    parts.push(text.words().list().join(" "))
-  }
-
-  parts.join(" / ")
+fn Screen.tile(edit self, place: Int, width: Int = 20) -> Text {
+  tile_words(@render().text(), place, width)
 }
 
 // Returns the color of the tile with this name in each half of a flash, or none while it's unlit.
@@ -150,9 +141,7 @@ test "a reading that's all but zero is drawn like any other" {
 }
 
 // Returns the lines of the screen, with single spaces between their words.
-fn Screen.lines(edit self) -> List<Text> {
-  @render().text().lines().map(line => line.words().list().join(" "))
-}
+fn Screen.lines(edit self) -> List<Text> { @render().text().lines().map(line => words_of(line)) }
 
 test "the banner names the first fault, and the sequence lists every alarm in order" {
   var screen = Screen.new()
@@ -324,8 +313,8 @@ fn Screen.of_healthy_drum() -> Screen {
   screen
 }
 
-fn Screen.level(edit self) -> Text { @tile(0, 40).trim_prefix("Drum level low / ") }
-fn Screen.flame(edit self) -> Text { @tile(1, 40).trim_prefix("Flame out / ") }
+fn Screen.level(edit self) -> Text { level_words(@render().text()) }
+fn Screen.flame(edit self) -> Text { flame_words(@render().text()) }
 
 // Returns the lines that are drawn in yellow, between the list and the keys.
 fn Screen.foot(edit self) -> List<Text> {
@@ -663,7 +652,7 @@ fn Screen.totals(edit self) -> Text {
   words[..words.size - 4].join(" ")
 }
 
-const right = "\x1b[C"
+const right = Keypress.right.bytes
 
 fn Screen.of_three_alarms() -> Screen {
   var screen = Screen.of_48()
@@ -843,15 +832,6 @@ test "the tile just below the screen hasn't been shown" {
 fn keys_to_select(number: TileNumber) -> Text { "\x1b[D".repeat(48) + right.repeat(number - 1) }
 
 type TileNumber = Int where 1 <= it <= 48
-
-table Keypress | bytes: Str | step: Int {
-  left         | "\x1b[D"   | -1
-  right        | "\x1b[C"   | 1
-  enter        | "\r"       | 0
-  space        | " "        | 0
-  all          | "a"        | 0
-  hide         | "h"        | 0
-}
 
 // `measure` is for the sensors from one number to another. After two waits a sensor is stale.
 type Action =
