@@ -1,4 +1,4 @@
-// Runs the real main on a simulated machine, where waiting takes no time.
+// Drives the running program, in a scene of main.tests' `run_scenario`.
 import zone { Zone }
 import extra/tui
 import server/scenarios { HostProcess, becomes_true, main_host, start_command, wait, write_file }
