@@ -1,4 +1,4 @@
-// Keys that wait in the running program, while readings come and the panel is held up.
+// What keys and clicks acknowledge in the running program, even while it's held up.
 import sim
 import server/scenarios { wait }
 import ./console { Keypress }
@@ -28,6 +28,34 @@ fn new_alarms(room: Room) -> List<Int> {
     value.to_int()
   } else {
     none
+  })
+}
+
+test "an Enter that waited acknowledges the list's last row, and not the one just below it" {
+  run_scenario(() => {
+    (presses, place, tile) = each((41, 1, "T42 / 95 / ALARM"), (40, 0, "T41 / 95 / NEW ALARM"))
+    room = Room.large(List.filled_by(48, i => 48 - i))
+    expect room.has("T9 T10 T11 T12") and not room.has("T13")
+    expect (every number in 42..=48 { room.has("T{number} 95 alarm, new") }) and not room.has("T41")
+
+    room.app.signal(:stop)
+    room.press(Keypress.right.bytes.repeat(presses) + Keypress.enter.bytes)
+    room.app.signal(:cont)
+    wait(1s)
+    expect room.tile(place) == tile
+  })
+}
+
+test "a click selects a tile, and leaves it for Enter to acknowledge" {
+  run_scenario(() => {
+    room = Room.large([6])
+    expect room.has("T1: above 90")
+
+    // The left button goes down and up in column 25 of row 8.
+    room.press("\x1b[<0;25;8M\x1b[<0;25;8m")
+    expect room.has("T6: above 90") and room.tile(1) == "T6 / 95 / NEW ALARM ★ FIRST"
+    room.press(Keypress.enter.bytes)
+    expect room.tile(1) == "T6 / 95 / ALARM ★ FIRST"
   })
 }
 

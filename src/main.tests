@@ -31,6 +31,18 @@ test "the panel stays up after its pipe ends, and a dead sensor raises its alarm
   })
 }
 
+test "Ctrl-L leaves the question of quitting on the screen, and Ctrl-C then ends the program" {
+  run_scenario(() => {
+    room = Room.large([6])
+    room.press("q")
+    expect room.has("Quit, though there are alarms on the panel?")
+    room.press("\x0c")
+    expect room.has("Quit, though there are alarms on the panel?")
+    room.app.type_text("\x03")
+    expect room.app.wait_for_exit(1s) == 130
+  })
+}
+
 test "SIGTERM puts the terminal back" {
   run_scenario(() => {
     room = Room.new(small_rows)

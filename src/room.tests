@@ -3,7 +3,7 @@ import zone { Zone }
 import extra/tui
 import server/scenarios { HostProcess, becomes_true, main_host, start_command, wait, write_file }
 import ./console { flame_words, level_words, tile_words, words_of }
-import ./helpers { drum_rows, layout_csv }
+import ./helpers { drum_rows, large_rows, layout_csv }
 
 // A running panel on a terminal of 80x24. A test's times count from `start`.
 pub data Room { app: HostProcess, start: Moment }
@@ -32,6 +32,18 @@ pub fn Room.new(rows: [Text], log: Str = "", options: Str = "") -> Room {
   room = Room.launch(options)
   expect room.shows(rows[0].cut(',').0)
   Room { ..room, start: Clock.now() }
+}
+
+// A panel of `large_rows`, whose sensors all read 50 a minute ago. Since then these have read 95, a
+// second apart.
+pub fn Room.large(high_sensors: [Int]) -> Room {
+  start = Clock.now() - 1m
+  var log = ""
+  for number in 1..=48 { log.add("{start},s{number},50\n") }
+  for index, number in high_sensors { log.add("{start + (index + 1) * 1s},s{number},95\n") }
+  room = Room.new(large_rows(), log)
+  expect room.shows("{high_sensors.size} unacknowledged 0 stale")
+  room
 }
 
 pub const logbook_options = "--save-to saved --logbook book"
