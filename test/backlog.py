@@ -6,14 +6,14 @@ import subprocess
 import threading
 import time
 
-from running import HEADING, Screen, write
+from running import Panel, write, write_tiles
 
 SENSORS = ["t", "s"] + [f"s{n}" for n in range(1, 19)]
 START = int(time.time()) - 60 - 86_400
 
 rows = ["Hot, t, C, above, 90, 80, 0s, 1h", "Slow, s, C, above, 90, 80, 10m, 1h"]
 rows += [f"T{n}, s{n}, , above, 90, 80, 0s, 1h" for n in range(1, 19)]
-write("panel.csv", HEADING + "\n".join(rows))
+write_tiles(rows)
 
 
 def day(is_slow_high, hot_at=1000):
@@ -35,7 +35,7 @@ def swapped(lines, k, sensor):
 
 
 def settle(panel, times_read=1):
-    panel.until(lambda: panel.has(f"Skipped {times_read} line"))
+    panel.until(f"Skipped {times_read} line")
     panel.wait(1.5)
 
 
@@ -48,10 +48,10 @@ def readings(report):
     return report[report.index("READINGS") :].splitlines()[2:]
 
 
-def report_on(name, lines, is_piped=False):
+def report_on(lines, is_piped=False):
     write("log", "".join(lines))
     cat = subprocess.Popen(["cat", "log"], stdout=subprocess.PIPE) if is_piped else None
-    panel = Screen(name, stdin=cat.stdout) if cat else Screen(name, "log")
+    panel = Panel(stdin=cat.stdout) if cat else Panel("log")
     settle(panel)
     return panel.save_and_quit()
 
@@ -59,24 +59,24 @@ def report_on(name, lines, is_piped=False):
 # Two swapped lines don't join two blips that are hours apart.
 blips = day(lambda k: 900 <= k < 1200 or 39_800 <= k < 40_100)
 for is_piped in False, True:
-    report = report_on(f"blips-{is_piped}", swapped(blips, 40_000, "s"), is_piped)
+    report = report_on(swapped(blips, 40_000, "s"), is_piped)
     assert alarms(report) == ["Hot"], alarms(report)
 
 # A crossing that's swapped is saved with every sensor's readings.
 for hot_at, lines in (1000, blips), (40_000, day(lambda k: False, 40_000)):
-    report = report_on(f"crossing-{hot_at}", swapped(lines, hot_at, "t"))
+    report = report_on(swapped(lines, hot_at, "t"))
     assert alarms(report) == ["Hot"] and len(readings(report)) == 2440, len(readings(report))
-    assert readings(report) == readings(report_on(f"in-order-{hot_at}", lines))
+    assert readings(report) == readings(report_on(lines))
 
 
 def acknowledge(panel):
-    panel.react(b"a")
-    panel.until(lambda: panel.has("0 unacknowledged"))
+    panel.react("a")
+    panel.until("0 unacknowledged")
 
 
 def check_unchanged(panel):
-    assert panel.has("0 in alarm 0 unacknowledged"), panel.lines()
-    assert [panel.tile("Hot"), panel.tile("Slow")] == ["50 C normal"] * 2, panel.lines()
+    assert panel.has("0 in alarm 0 unacknowledged"), panel
+    assert [panel.tile("Hot"), panel.tile("Slow")] == ["50 C normal"] * 2, panel
     assert alarms(panel.save_and_quit()) == ["Hot"]
 
 
@@ -93,7 +93,7 @@ def pour(text, pipe, seconds):
 text = "".join(day(lambda k: k < 84_000 and k % 600 >= 120))
 for seconds in 0, 10:
     reader, writer = os.pipe()
-    panel = Screen("piped", "--logbook", "book", stdin=reader)
+    panel = Panel("--logbook", "book", stdin=reader)
     os.close(reader)
     threading.Thread(target=pour, args=(text, writer, seconds), daemon=True).start()
     settle(panel)
@@ -103,7 +103,7 @@ for seconds in 0, 10:
 check_unchanged(panel)
 
 write("log", text)
-panel = Screen("copied", "log")
+panel = Panel("log")
 settle(panel)
 acknowledge(panel)
 write("copy", text)
@@ -115,7 +115,7 @@ check_unchanged(panel)
 lines = day(lambda k: 5200 <= k < 6100)
 missing = {place(k, "s") for k in range(5000, 7000)}
 write("log", "".join(line for index, line in enumerate(lines) if index not in missing))
-panel = Screen("backfilled", "log")
+panel = Panel("log")
 settle(panel)
 write("log", "".join(lines[index] for index in sorted(missing)), "a")
 panel.until(lambda: "CLEARED" in panel.tile("Slow"))

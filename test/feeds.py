@@ -5,14 +5,12 @@ import os
 import subprocess
 import time
 
-from running import Panel
+from running import Panel, write_tiles
 
 SENSORS = 20
 BACKLOG = int(os.environ.get("SECONDS_OF_BACKLOG", 86_400))
 
-with open("panel.csv", "w") as file:
-    file.write("tile,sensor,unit,trips,limit,recovery,delay,stale\n")
-    file.writelines(f"Tile {n},s{n},,above,10,8,2s,30s\n" for n in range(SENSORS))
+write_tiles(f"Tile {n},s{n},,above,10,8,2s,30s" for n in range(SENSORS))
 
 # The first fault is near the start of the backlog. Its last line is damaged, to show when it's read.
 start = int(time.time()) - BACKLOG
@@ -24,14 +22,14 @@ with open("log", "w") as file:
     file.write("the end\n")
 
 began = time.monotonic()
-from_file = Panel("from-file", "log")
-from_file.wait_for("Skipped")
+from_file = Panel("log")
+from_file.until("Skipped")
 print(f"read {BACKLOG * SENSORS} lines in {time.monotonic() - began:.1f} s")
 reports = [from_file.save_and_quit()]
 
 cat = subprocess.Popen(["cat", "log"], stdout=subprocess.PIPE)
-from_pipe = Panel("from-pipe", stdin=cat.stdout)
-from_pipe.wait_for("Skipped")
+from_pipe = Panel(stdin=cat.stdout)
+from_pipe.until("Skipped")
 reports.append(from_pipe.save_and_quit())
 cat.wait()
 
@@ -42,40 +40,38 @@ for report in reports:
 
 # The panel shows before a named pipe has a writer, and one writer can't finish another's line.
 os.mkfifo("fifo")
-from_fifo = Panel("from-fifo", "fifo")
-from_fifo.wait_for("no reading yet")
+from_fifo = Panel("fifo")
+from_fifo.until("no reading yet")
 now = int(time.time())
 with open("fifo", "w") as file:
     file.write(f"{now - 9},s1,11\n{now - 6},s1,11\n{now - 5},s1,1")
-from_fifo.wait_for("cut off")
+from_fifo.until("cut off")
 with open("fifo", "w") as file:
     file.write(f"{now - 9},s2,11\n{now - 6},s2,11\n")
-from_fifo.wait_for("TIED")
+from_fifo.until("TIED")
 report = from_fifo.save_and_quit()
 assert "Tied for first fault: Tile 1 = Tile 2\n" in report and "CLEARED" not in report, report
 
 # The rest has a drum level with a two-second delay, among 47 other sensors.
-with open("panel.csv", "w") as file:
-    file.write("tile,sensor,unit,trips,limit,recovery,delay,stale\n")
-    file.write("Drum level low,drum_level,%,below,30,40,2s,60s\n")
-    file.writelines(f"Tile {n},s{n},,above,10,8,2s,60s\n" for n in range(47))
+others = [f"Tile {n},s{n},,above,10,8,2s,60s" for n in range(47)]
+write_tiles(["Drum level low,drum_level,%,below,30,40,2s,60s", *others])
 
 
-def follow_log(kind, folder):
+def follow_log(kind):
     """Starts a panel on the log. Returns it and the writer of its pipe, which stays open."""
     if kind == "file":
-        return Panel(folder, "log"), None
+        return Panel("log"), None
     if kind == "pipe":
         writer = subprocess.Popen(["cat", "log", "-"], stdin=subprocess.PIPE, stdout=subprocess.PIPE)
-        return Panel(folder, stdin=writer.stdout), writer
+        return Panel(stdin=writer.stdout), writer
     writer = subprocess.Popen("cat log - > fifo", shell=True, stdin=subprocess.PIPE)
-    return Panel(folder, "fifo"), writer
+    return Panel("fifo"), writer
 
 
-def report_after(text, kind, name):
+def report_after(text, kind):
     """Returns what a panel on the log saves, once it has shown this text."""
-    panel, writer = follow_log(kind, f"{name}-{kind}")
-    panel.wait_for(text)
+    panel, writer = follow_log(kind)
+    panel.until(text)
     report = panel.save_and_quit()
     if writer:
         writer.stdin.close()
@@ -90,7 +86,7 @@ with open("log", "w") as file:
         file.write(f"{start + second},drum_level,{20 if second % 60 == 30 else 50}\n")
         file.writelines(f"{start + second},s{n},5\n" for n in range(47))
     file.write("the end\n")
-assert "There are no alarms." in report_after("Skipped", "file", "day")
+assert "There are no alarms." in report_after("Skipped", "file")
 
 # Nor does a blip whose end takes well over a second to reach, though its delay has all but run out.
 for kind, megabytes in ("file", 160), ("pipe", 50), ("fifo", 50):
@@ -98,23 +94,20 @@ for kind, megabytes in ("file", 160), ("pipe", 50), ("fifo", 50):
         file.write(f"{start},drum_level,20\n{start + 1}.999,drum_level,20\n")
         file.writelines(["#" * 999 + "\n"] * 1000 * megabytes)
         file.write(f"{start + 2},drum_level,50\nthe end\n")
-    assert "There are no alarms." in report_after("Skipped", kind, "split"), kind
+    assert "There are no alarms." in report_after("Skipped", kind), kind
 
 # A low reading and then silence raises the alarm, before the tile is stale.
 for kind in "file", "pipe", "fifo":
     with open("log", "w") as file:
         file.write(f"{int(time.time())},drum_level,20\n")
-    report = report_after("NEW ALARM", kind, "silent")
+    report = report_after("NEW ALARM", kind)
     [tile] = [line for line in report.splitlines() if line.startswith("Drum level low")]
     assert "NEW ALARM" in tile and "STALE" not in tile, (kind, tile)
 
 
 def check_backfill(name, delay, levels):
     """Has a panel judge a late run of readings, ten to a second, without freezing for long."""
-    with open("panel.csv", "w") as file:
-        file.write("tile,sensor,unit,trips,limit,recovery,delay,stale\n")
-        file.write(f"Level low,level,%,below,30,40,{delay},60s\n")
-        file.write("Flame out,flame,lux,below,1,1,0s,60s\n")
+    write_tiles([f"Level low,level,%,below,30,40,{delay},60s", "Flame out,flame,lux,below,1,1,0s,60s"])
     now = int(time.time())
     start = now - len(levels) // 10 - 10
     with open("log", "w") as file:
@@ -123,8 +116,8 @@ def check_backfill(name, delay, levels):
         # This is judged last, and is listed first once the panel has got through the rest.
         file.write(f"{start - 1},flame,0.125\n")
     began = time.monotonic()
-    panel = Panel(name, "log")
-    panel.wait_for("0.125")
+    panel = Panel("log")
+    panel.until("0.125")
     took = time.monotonic() - began
     panel.quit()
     assert took < 30, f"{name} took {took:.0f} s"

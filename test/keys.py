@@ -5,11 +5,11 @@ import contextlib
 import signal
 import time
 
-from running import HEADING, Screen, write
+from running import Panel, write, write_tiles
 
 RIGHT, ENTER = "\x1b[C", "\r"
 
-write("panel.csv", HEADING + "".join(f"T{n}, s{n}, , above, 90, 80, 0s, 1h\n" for n in range(1, 49)))
+write_tiles(f"T{n}, s{n}, , above, 90, 80, 0s, 1h" for n in range(1, 49))
 
 
 def stamped(reading):
@@ -24,14 +24,14 @@ def report(*readings):
 def start(alarms=(), history=""):
     write("log", history)
     report(*(f"s{n},50" for n in range(1, 49)), *(f"s{n},95" for n in alarms))
-    panel = Screen("unused", "log")
-    panel.until(lambda: panel.has(f"{len(alarms)} unacknowledged 0 stale"))
+    panel = Panel("log")
+    panel.until(f"{len(alarms)} unacknowledged 0 stale")
     return panel
 
 
 def hide(panel):
     panel.press("h")
-    panel.until(lambda: panel.has(" hidden"))
+    panel.until(" hidden")
 
 
 @contextlib.contextmanager
@@ -67,7 +67,7 @@ with suspended(panel):
     report("s25,95", "s25,50")
     panel.press("a")
 hide(panel)
-assert panel.has("2 in alarm 1 unacknowledged"), panel.lines()
+assert panel.has("2 in alarm 1 unacknowledged"), panel
 assert [panel.tile(name).split()[1] for name in ("T20", "T25", "T33")] == ["ALARM", "CLEARED", "ALARM"]
 panel.press("a")
 panel.until(lambda: panel.has("0 unacknowledged") and not panel.tile("T25"))
@@ -81,6 +81,40 @@ for has_reading in False, True:
         if has_reading:
             report("s25,95")
         panel.press(RIGHT + ENTER)
-    assert "NEW ALARM" in panel.tile("T20"), panel.lines()
+    assert "NEW ALARM" in panel.tile("T20"), panel
     assert panel.tile("T25") == "95 NEW ALARM" if has_reading else panel.tile("T33") == "95 ALARM"
     panel.quit()
+
+
+def make_healthy(panel):
+    panel.react("a")
+    report("t,50")
+    panel.until("1 hidden", 30)
+    panel.wait(0.1)
+    panel.frames.clear()
+
+
+# Enter is raced against a reading that brings a hidden tile back.
+write_tiles(["Hot,t,C,above,90,80,0s,1h"])
+write("log", stamped("t,50"))
+panel = Panel("log")
+panel.until("normal")
+panel.press("h")
+for lead in 0, 0.02, 0.04, 0.06:
+    # The panel is held up, so that the reading and the key are both waiting.
+    make_healthy(panel)
+    report("t,95")
+    panel.wait(lead)
+    panel.process.send_signal(signal.SIGSTOP)
+    panel.press(ENTER)
+    panel.wait(0.2)
+    panel.process.send_signal(signal.SIGCONT)
+    panel.until(lambda: any("NEW ALARM" in frame for frame in panel.frames))
+
+    # A key counts once the tile has been drawn, as soon as anyone could react.
+    make_healthy(panel)
+    report("t,95")
+    panel.until("NEW ALARM")
+    panel.react(ENTER)
+    panel.until("0 unacknowledged", 30)
+panel.quit()

@@ -4,17 +4,12 @@ folders that are replaced, and the speed and size of a day's readings from 48 se
 import glob
 import os
 import random
+import shutil
 import signal
 import subprocess
 import time
 
-from running import HEADING, Panel, write
-
-
-def eventually(test):
-    deadline = time.monotonic() + 10
-    while not test():
-        assert time.monotonic() < deadline
+from running import Panel, write, write_tiles
 
 
 def bytes_written(panel):
@@ -30,7 +25,7 @@ def from_sequence(report):
     return report[report.index("SEQUENCE") :]
 
 
-write("panel.csv", HEADING + "Level low,l,%,below,30,40,2s,60s\nFlame out,f,,below,1,1,0s,60s\n")
+write_tiles(["Level low,l,%,below,30,40,2s,60s", "Flame out,f,,below,1,1,0s,60s"])
 
 # A line that's written to a pipe just before SIGTERM isn't lost.
 os.mkfifo("fifo")
@@ -39,35 +34,35 @@ for kind in "pipe", "fifo":
         name = f"{kind}-{attempt}"
         if kind == "pipe":
             reader, writer = os.pipe()
-            panel = Panel(name, "--logbook", f"{name}-book", stdin=reader)
+            panel = Panel("--logbook", f"{name}-book", stdin=reader)
             os.close(reader)
         else:
-            panel = Panel(name, "fifo", "--logbook", f"{name}-book")
+            panel = Panel("fifo", "--logbook", f"{name}-book")
             writer = os.open("fifo", os.O_WRONLY)
-        panel.wait_for("no reading yet")
+        panel.until("no reading yet")
         os.write(writer, f"{time.time()},f,0\n".encode())
         panel.stop(signal.SIGTERM)
         os.close(writer)
-        panel = Panel(name, "--logbook", f"{name}-book", stdin=subprocess.DEVNULL)
-        panel.wait_for("unacknowledged")
+        panel = Panel("--logbook", f"{name}-book", stdin=subprocess.DEVNULL)
+        panel.until("unacknowledged")
         assert "First fault: Flame out" in panel.save_and_quit(), name
 
 # The folder for saves, and then the logbook's, is replaced by a plain file, and then a new folder.
 now = time.time()
 write("log", f"{now - 9},f,0\n{now - 8},f,1\n")
-panel = Panel("saved", "log", "--logbook", "book")
-panel.wait_for("CLEARED")
-panel.react(b"a")
-eventually(lambda: panel.shows("0 unacknowledged"))
+panel = Panel("log", "--logbook", "book")
+panel.until("CLEARED")
+panel.react("a")
+panel.until("0 unacknowledged", 10)
 for folder, warning, reading in ("saved", "NOT SAVED", "f,0"), ("book", "NOT LOGGED", "l,20"):
     os.rename(folder, f"old-{folder}")
     write(folder, "")
     write("log", f"{time.time()},{reading}\n", "a")
-    panel.wait_for(warning)
+    panel.until(warning)
     panel.wait(0.3)
     os.remove(folder)
     os.mkdir(folder)
-    eventually(lambda: not panel.shows(warning))
+    panel.until(lambda: not panel.has(warning), 10)
 assert len(glob.glob("saved/*")) == 1
 
 # Only a kill frees the logbook for a second panel, which has what happened in that while.
@@ -75,12 +70,13 @@ command = [os.environ["PROGRAM"], "panel.csv", "log", "--logbook", "book"]
 second = subprocess.run(command, capture_output=True, text=True)
 assert second.returncode == 1 and "in use" in second.stderr, second
 panel.stop(signal.SIGKILL)
-panel = Panel("second", "--logbook", "book", stdin=subprocess.DEVNULL)
-eventually(lambda: panel.shows("2 in alarm"))
+panel = Panel("--logbook", "book", stdin=subprocess.DEVNULL, save_to="second")
+panel.until("2 in alarm", 10)
 assert "First fault: Flame out" in panel.save_and_quit()
 
 # A day of readings. Its last line is damaged, to show when it's read.
-write("panel.csv", HEADING + "".join(f"Tile {n},s{n},,above,10,8,0s,600s\n" for n in range(48)))
+shutil.rmtree("saved")
+write_tiles(f"Tile {n},s{n},,above,10,8,0s,600s" for n in range(48))
 end = int(time.time()) - 60
 
 
@@ -95,8 +91,8 @@ with open("log", "w") as file:
 
 def time_to_load(*options):
     began = time.monotonic()
-    loading = Panel("unused", "log", *options)
-    loading.wait_for("Skipped")
+    loading = Panel("log", *options)
+    loading.until("Skipped")
     took = time.monotonic() - began
     loading.quit()
     return took
@@ -111,16 +107,16 @@ assert logged < 2 * plain and size < 50e6
 # After a restart, a crossing lights its tile at once, and is saved with the minute before it.
 write("log", f"{end},s7,11\n", "a")
 began = time.monotonic()
-panel = Panel("restarted", "log", "--logbook", "day-0")
-panel.wait_for("NEW ALARM")
+panel = Panel("log", "--logbook", "day-0")
+panel.until("NEW ALARM")
 assert time.monotonic() - began < 2
 report = panel.save_and_quit()
 assert len(report[report.index("READINGS") :].splitlines()) == 2 + 61 * 48 + 1
 
 # Healthy sensors add little, and a rewrite waits until they've added as much as it writes. Once an
 # hour the kept readings are trimmed and written again, which may fall in one of these two spells.
-panel = Panel("unused", "log", "--logbook", "day-1")
-panel.wait_for("NEW ALARM")
+panel = Panel("log", "--logbook", "day-1")
+panel.until("NEW ALARM")
 panel.wait(1)
 added, written = [], []
 for start in end + 1, end + 5:
@@ -139,12 +135,12 @@ with open("log", "w") as file:
         file.write(healthy(second) + (f"{second}.5,s{second % 48},11\n" if second % 9973 == 0 else ""))
 delays = [random.uniform(0, 0.7) for _ in range(8)]
 for delay in delays:
-    panel = Panel("killed", "log", "--logbook", "killed-book")
+    panel = Panel("log", "--logbook", "killed-book")
     panel.wait(delay)
     panel.stop(signal.SIGKILL)
 write("log", "the end\n", "a")
 reports = []
-for panel in Panel("killed", "log", "--logbook", "killed-book"), Panel("steady", "log"):
-    panel.wait_for("Skipped")
+for panel in Panel("log", "--logbook", "killed-book"), Panel("log"):
+    panel.until("Skipped")
     reports.append(from_sequence(panel.save_and_quit()))
 assert reports[0] == reports[1] and "<- 8 Tile" in reports[0], delays

@@ -7,9 +7,9 @@ import re
 import threading
 import time
 
-from running import HEADING, Screen, write
+from running import Panel, write, write_tiles
 
-write("panel.csv", HEADING + "Drum, d, %, below, 30, 40, 0s, 1h\n")
+write_tiles(["Drum, d, %, below, 30, 40, 0s, 1h"])
 
 
 def send(path, value):
@@ -21,7 +21,7 @@ def send(path, value):
 
 # A logger's start script removes its pipe, and makes it again.
 os.mkfifo("pipe")
-panel = Screen("unused", "pipe")
+panel = Panel("pipe")
 send("pipe", 50)
 panel.until(lambda: panel.tile("Drum") == "50 % normal")
 panel.wait(2)
@@ -56,7 +56,7 @@ def keep_busy(file, stop):
 def check_replacement(old, new, is_remade_twice):
     name = f"{old}-{new}-{is_remade_twice}"
     make(name, old)
-    panel, sent, stop = Screen(f"{name}-saved", name), [], threading.Event()
+    panel, sent, stop = Panel(name), [], threading.Event()
     panel.until(lambda: panel.tile("Drum"))
     panel.wait(0.2)
     if old != "unused pipe":
@@ -77,7 +77,7 @@ def check_replacement(old, new, is_remade_twice):
             first.write(dip(2).encode())
             sent.append(2)
         threading.Thread(target=write, args=(name, dip(3)), daemon=True).start()
-        panel.until(lambda: panel.has("Drum 3 % cleared"), 5)
+        panel.until("Drum 3 % cleared", 5)
     finally:
         stop.set()
 

@@ -11,7 +11,8 @@ import subprocess
 import termios
 import time
 
-HEADING = "tile,sensor,unit,trips,limit,recovery,delay,stale\n"
+COLUMNS, ROWS = 80, 24
+END_OF_FRAME = b"\x1b[?2026l"
 
 
 def write(path, text, mode="w"):
@@ -19,95 +20,77 @@ def write(path, text, mode="w"):
         file.write(text)
 
 
+def write_tiles(rows):
+    write("panel.csv", "\n".join(["tile,sensor,unit,trips,limit,recovery,delay,stale", *rows]))
+
+
 class Panel:
-    def __init__(self, folder, *arguments, stdin=None, size=(100, 40)):
-        self.folder, self.output = folder, b""
-        self.keyboard, terminal = pty.openpty()
-        fcntl.ioctl(terminal, termios.TIOCSWINSZ, struct.pack("4H", size[1], size[0], 0, 0))
+    """The program, running with the tiles of panel.csv. `frames` has the words of each frame that
+    has been read from its terminal."""
+
+    def __init__(self, *arguments, stdin=None, save_to="saved"):
+        self.save_to, self.unplayed, self.frames = save_to, b"", []
+        self.cells, self.row, self.column = [[" "] * COLUMNS for _ in range(ROWS)], 0, 0
+        self.terminal, its_end = pty.openpty()
+        fcntl.ioctl(its_end, termios.TIOCSWINSZ, struct.pack("4H", ROWS, COLUMNS, 0, 0))
         self.process = subprocess.Popen(
-            [os.environ["PROGRAM"], "panel.csv", *arguments, "--save-to", folder],
-            stdin=stdin or terminal,
-            stdout=terminal,
+            [os.environ["PROGRAM"], "panel.csv", *arguments, "--save-to", save_to],
+            stdin=stdin or its_end,
+            stdout=its_end,
             start_new_session=True,
             preexec_fn=lambda: fcntl.ioctl(1, termios.TIOCSCTTY, 0),
         )
-        os.close(terminal)
-
-    def wait_for(self, text):
-        deadline = time.monotonic() + 120
-        while text.encode() not in self.output:
-            assert time.monotonic() < deadline, f"it didn't show {text}: {self.output[-2000:]}"
-            if select.select([self.keyboard], [], [], 1)[0]:
-                self.output += os.read(self.keyboard, 65536)
-
-    def wait(self, seconds):
-        deadline = time.monotonic() + seconds
-        while (left := deadline - time.monotonic()) > 0:
-            if select.select([self.keyboard], [], [], left)[0]:
-                self.output += os.read(self.keyboard, 65536)
-
-    def react(self, keys):
-        """A script could answer a frame before the panel has returned from sending it."""
-        self.wait(0.1)
-        os.write(self.keyboard, keys)
-
-    def shows(self, text):
-        """Has the whole screen drawn again, and looks for the text there."""
-        self.output = b""
-        os.write(self.keyboard, b"\x0c")
-        self.wait_for("pgup/pgdn")
-        return text.encode() in self.output
-
-    def quit(self):
-        os.write(self.keyboard, b"qy")
-        assert self.exit_code() == 0
-
-    def stop(self, signal):
-        self.process.send_signal(signal)
-        assert self.exit_code() == -signal
-
-    def exit_code(self):
-        try:
-            while os.read(self.keyboard, 65536):
-                pass
-        except OSError:
-            pass  # On Linux, this is how a read says that the program has closed the terminal.
-        os.close(self.keyboard)
-        return self.process.wait()
-
-    def save_and_quit(self):
-        os.write(self.keyboard, b"s")
-        self.wait_for("Saved")
-        self.quit()
-        [path] = glob.glob(f"{self.folder}/*")
-        with open(path) as file:
-            return file.read()
-
-
-class Screen(Panel):
-    """A panel on a terminal of 80x24, which can be read without pressing a key."""
-
-    def __init__(self, folder, *arguments, stdin=None):
-        super().__init__(folder, *arguments, stdin=stdin, size=(80, 24))
-        self.cells, self.row, self.column = [[" "] * 80 for _ in range(24)], 0, 0
+        os.close(its_end)
         atexit.register(self.process.kill)
 
-    def lines(self):
-        """Returns the lines of the last whole frame that has been read."""
-        frames, _, self.output = self.output.rpartition(b"\x1b[?2026l")
-        for numbers, command, char in re.findall(r"\x1b\[([?\d;]*)(\w)|(.)", frames.decode()):
+    def _watch(self, test, seconds):
+        """Plays what the program draws until the test passes. Returns false if time runs out."""
+        deadline = time.monotonic() + seconds
+        while not test():
+            left = deadline - time.monotonic()
+            if left <= 0:
+                return False
+            if select.select([self.terminal], [], [], min(left, 0.01))[0]:
+                drawn = self.unplayed + os.read(self.terminal, 65536)
+                *frames, self.unplayed = drawn.split(END_OF_FRAME)
+                for frame in frames:
+                    self._play(frame.decode())
+        return True
+
+    def _play(self, frame):
+        for numbers, command, char in re.findall(r"\x1b\[([?\d;]*)(\w)|(.)", frame):
             if command == "H":
                 self.row, self.column = (int(number) - 1 for number in numbers.split(";"))
             elif command in ("J", "K"):
-                for row in range(24) if command == "J" else [self.row]:
-                    self.cells[row] = [" "] * 80
+                for row in range(ROWS) if command == "J" else [self.row]:
+                    self.cells[row] = [" "] * COLUMNS
             elif char:
                 self.cells[self.row][self.column] = char
                 self.column += 1
+        self.frames.append(self.words())
+
+    def wait(self, seconds):
+        self._watch(lambda: False, seconds)
+
+    def until(self, condition, seconds=120):
+        """Waits until the screen has these words, or this function returns true. Returns how long
+        that took."""
+        began = time.monotonic()
+        test = condition if callable(condition) else lambda: self.has(condition)
+        assert self._watch(test, seconds), f"{condition} never came:\n{self}"
+        return time.monotonic() - began
+
+    def lines(self):
         return ["".join(row) for row in self.cells]
 
+    def __str__(self):
+        return "\n".join(self.lines())
+
+    def words(self):
+        return " ".join(str(self).split())
+
     def has(self, words):
-        return words in " ".join(" ".join(self.lines()).split())
+        return words in self.words()
 
     def tile(self, name):
         """Returns the words below a tile's name, or "" if it isn't on the screen."""
@@ -118,13 +101,39 @@ class Screen(Panel):
                 return " ".join(" ".join(below).split())
         return ""
 
-    def until(self, test, seconds=120):
-        """Waits for the test to pass, and returns how long that took."""
-        began = time.monotonic()
-        while not test():
-            assert time.monotonic() - began < seconds, "\n".join(["it never came:", *self.lines()])
-            self.wait(0.01)
-        return time.monotonic() - began
-
     def press(self, keys):
-        os.write(self.keyboard, keys.encode())
+        os.write(self.terminal, keys.encode())
+
+    def react(self, keys):
+        """Presses keys as soon as a person could. A script could otherwise answer a frame before
+        the panel has returned from sending it."""
+        self.wait(0.1)
+        self.press(keys)
+
+    def quit(self):
+        self.press("qy")
+        assert self._exit_code() == 0
+
+    def stop(self, signal):
+        self.process.send_signal(signal)
+        assert self._exit_code() == -signal
+
+    def _exit_code(self):
+        try:
+            while os.read(self.terminal, 65536):
+                pass
+        except OSError:
+            pass  # On Linux, this is how a read says that the program has closed the terminal.
+        os.close(self.terminal)
+        return self.process.wait()
+
+    def save_and_quit(self):
+        """Returns the report that `s` saves, which has to be the only one, and removes its file."""
+        self.press("s")
+        self.until("Saved")
+        self.quit()
+        [path] = glob.glob(f"{self.save_to}/*")
+        with open(path) as file:
+            report = file.read()
+        os.remove(path)
+        return report

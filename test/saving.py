@@ -5,9 +5,9 @@ import glob
 import shutil
 import time
 
-from running import HEADING, Screen, write
+from running import Panel, write, write_tiles
 
-write("panel.csv", HEADING + "".join(f"T{n}, s{n}, , above, 90, 80, 0s, 1h\n" for n in range(1, 49)))
+write_tiles(f"T{n}, s{n}, , above, 90, 80, 0s, 1h" for n in range(1, 49))
 START = int(time.time()) - 60 - 86_400
 with open("day", "w") as file:
     for k in range(86_400):
@@ -23,9 +23,9 @@ def time_to_show(panel, reading, tile, words):
 
 def longest_wait():
     shutil.copy("day", "log")
-    panel = Screen("saved", "log", "--logbook", "book")
-    panel.until(lambda: panel.has("Skipped 1 line"))
-    panel.react(b"a")
+    panel = Panel("log", "--logbook", "book")
+    panel.until("Skipped 1 line")
+    panel.react("a")
     panel.wait(1)
     waits = [time_to_show(panel, "s2,95", "T2", "NEW ALARM ★ FIRST")]
 
@@ -34,7 +34,7 @@ def longest_wait():
     while not saved_at or time.monotonic() - saved_at < 2:
         value = 100 + len(waits)
         waits.append(time_to_show(panel, f"s3,{value}", "T3", f"{value} NEW ALARM"))
-        assert len(waits) < 1000, panel.lines()
+        assert len(waits) < 1000, panel
         if not saved_at and panel.has("Saved saved/"):
             saved_at = time.monotonic()
     panel.quit()
