@@ -6,22 +6,29 @@ import subprocess
 import threading
 import time
 
-from running import Panel, write, write_tiles
+import day
+from cases import case, run_cases
+from running import Panel, large_rows, readings_in, write, write_tiles
 
 SENSORS = ["t", "s"] + [f"s{n}" for n in range(1, 19)]
-START = int(time.time()) - 60 - 86_400
-
-rows = ["Hot, t, C, above, 90, 80, 0s, 1h", "Slow, s, C, above, 90, 80, 10m, 1h"]
-rows += [f"T{n}, s{n}, , above, 90, 80, 0s, 1h" for n in range(1, 19)]
-write_tiles(rows)
+ROWS = ["Hot, t, C, above, 90, 80, 0s, 1h", "Slow, s, C, above, 90, 80, 10m, 1h", *large_rows(18)]
+HEALTHY = tuple(day.lines(SENSORS, lambda k, sensor: 50))
 
 
-def day(is_slow_high, hot_at=1000):
-    """Returns the lines. The last is damaged, to show when it's read."""
-    lines = [f"{START + k},{sensor},50\n" for k in range(86_400) for sensor in SENSORS]
-    for k, sensor in [(hot_at, "t")] + [(k, "s") for k in range(86_400) if is_slow_high(k)]:
-        lines[place(k, sensor)] = f"{START + k},{sensor},95\n"
-    return lines + ["the end\n"]
+def log_of(is_slow_high=lambda k: False, hot_at=1000):
+    """Returns a day's lines, in which `t` is high at `hot_at`."""
+    lines = list(HEALTHY)
+    for k, sensor in [(hot_at, "t")] + [(k, "s") for k in range(day.SECONDS) if is_slow_high(k)]:
+        lines[place(k, sensor)] = day.line(k, sensor, 95)
+    return lines
+
+
+def is_in_a_blip(k):
+    return 900 <= k < 1200 or 39_800 <= k < 40_100
+
+
+def is_in_a_long_blip(k):
+    return k < 84_000 and k % 600 >= 120
 
 
 def place(k, sensor):
@@ -39,34 +46,21 @@ def settle(panel, times_read=1):
     panel.wait(1.5)
 
 
-def alarms(report):
+def panel_after(lines, is_piped=False):
+    """Returns a panel that has read these lines, and judged the late ones."""
+    write_tiles(ROWS)
+    day.write_log(lines)
+    if is_piped:
+        panel = Panel(stdin=subprocess.Popen(["cat", "log"], stdout=subprocess.PIPE).stdout)
+    else:
+        panel = Panel("log")
+    settle(panel)
+    return panel
+
+
+def alarms_in(report):
     rows = report.split("\n\n")[1].splitlines()[2:]
     return [next(word for word in row.split() if word in ("Hot", "Slow")) for row in rows]
-
-
-def readings(report):
-    return report[report.index("READINGS") :].splitlines()[2:]
-
-
-def report_on(lines, is_piped=False):
-    write("log", "".join(lines))
-    cat = subprocess.Popen(["cat", "log"], stdout=subprocess.PIPE) if is_piped else None
-    panel = Panel(stdin=cat.stdout) if cat else Panel("log")
-    settle(panel)
-    return panel.save_and_quit()
-
-
-# Two swapped lines don't join two blips that are hours apart.
-blips = day(lambda k: 900 <= k < 1200 or 39_800 <= k < 40_100)
-for is_piped in False, True:
-    report = report_on(swapped(blips, 40_000, "s"), is_piped)
-    assert alarms(report) == ["Hot"], alarms(report)
-
-# A crossing that's swapped is saved with every sensor's readings.
-for hot_at, lines in (1000, blips), (40_000, day(lambda k: False, 40_000)):
-    report = report_on(swapped(lines, hot_at, "t"))
-    assert alarms(report) == ["Hot"] and len(readings(report)) == 2440, len(readings(report))
-    assert readings(report) == readings(report_on(lines))
 
 
 def acknowledge(panel):
@@ -74,10 +68,10 @@ def acknowledge(panel):
     panel.until("0 unacknowledged")
 
 
-def check_unchanged(panel):
+def check_only_alarm_is_finished(panel):
     assert panel.has("0 in alarm 0 unacknowledged"), panel
     assert [panel.tile("Hot"), panel.tile("Slow")] == ["50 C normal"] * 2, panel
-    assert alarms(panel.save_and_quit()) == ["Hot"]
+    assert alarms_in(panel.save_and_quit()) == ["Hot"]
 
 
 def pour(text, pipe, seconds):
@@ -88,36 +82,60 @@ def pour(text, pipe, seconds):
             file.write(text[piece * size : (piece + 1) * size])
 
 
-# A log that's read again changes no alarm, whether it's piped in slowly after a restart, or is
-# replaced by a copy.
-text = "".join(day(lambda k: k < 84_000 and k % 600 >= 120))
-for seconds in 0, 10:
-    reader, writer = os.pipe()
-    panel = Panel("--logbook", "book", stdin=reader)
-    os.close(reader)
-    threading.Thread(target=pour, args=(text, writer, seconds), daemon=True).start()
-    settle(panel)
-    if seconds == 0:
-        acknowledge(panel)
-        panel.quit()
-check_unchanged(panel)
+@case(is_piped=[False, True])
+def two_swapped_lines_do_not_join_blips_that_are_hours_apart(is_piped):
+    report = panel_after(swapped(log_of(is_in_a_blip), 40_000, "s"), is_piped).save_and_quit()
+    assert alarms_in(report) == ["Hot"], alarms_in(report)
 
-write("log", text)
-panel = Panel("log")
-settle(panel)
-acknowledge(panel)
-write("copy", text)
-os.rename("copy", "log")
-settle(panel, times_read=2)
-check_unchanged(panel)
 
-# A real backfill still raises its alarm.
-lines = day(lambda k: 5200 <= k < 6100)
-missing = {place(k, "s") for k in range(5000, 7000)}
-write("log", "".join(line for index, line in enumerate(lines) if index not in missing))
-panel = Panel("log")
-settle(panel)
-write("log", "".join(lines[index] for index in sorted(missing)), "a")
-panel.until(lambda: "CLEARED" in panel.tile("Slow"))
-report = panel.save_and_quit()
-assert alarms(report) == ["Hot", "Slow"] and "+1:10:00  Slow" in report, report[:1000]
+@case(hot_at=[1000, 40_000])
+def a_swapped_crossing_is_saved_with_the_readings_of_every_sensor(hot_at):
+    lines = log_of(is_in_a_blip) if hot_at == 1000 else log_of(hot_at=hot_at)
+    report = panel_after(swapped(lines, hot_at, "t")).save_and_quit()
+    assert alarms_in(report) == ["Hot"], alarms_in(report)
+    assert len(readings_in(report)) == 2440, len(readings_in(report))
+    assert readings_in(report) == readings_in(panel_after(lines).save_and_quit())
+
+
+@case()
+def a_log_that_is_piped_in_again_slowly_after_a_restart_changes_no_alarm():
+    write_tiles(ROWS)
+    text = "".join(log_of(is_in_a_long_blip)) + day.LAST_LINE
+
+    def panel_after_pouring(seconds):
+        reader, writer = os.pipe()
+        panel = Panel("--logbook", "book", stdin=reader)
+        os.close(reader)
+        threading.Thread(target=pour, args=(text, writer, seconds), daemon=True).start()
+        settle(panel)
+        return panel
+
+    first = panel_after_pouring(0)
+    acknowledge(first)
+    first.quit()
+    check_only_alarm_is_finished(panel_after_pouring(10))
+
+
+@case()
+def a_log_that_is_replaced_by_a_copy_changes_no_alarm():
+    lines = log_of(is_in_a_long_blip)
+    panel = panel_after(lines)
+    acknowledge(panel)
+    day.write_log(lines, "copy")
+    os.rename("copy", "log")
+    settle(panel, times_read=2)
+    check_only_alarm_is_finished(panel)
+
+
+@case()
+def a_real_backfill_raises_its_alarm():
+    lines = log_of(lambda k: 5200 <= k < 6100)
+    missing = {place(k, "s") for k in range(5000, 7000)}
+    panel = panel_after(line for index, line in enumerate(lines) if index not in missing)
+    write("log", "".join(lines[index] for index in sorted(missing)), "a")
+    panel.until(lambda: "CLEARED" in panel.tile("Slow"))
+    report = panel.save_and_quit()
+    assert alarms_in(report) == ["Hot", "Slow"] and "+1:10:00  Slow" in report, report[:1000]
+
+
+run_cases()

@@ -24,6 +24,15 @@ def write_tiles(rows):
     write("panel.csv", "\n".join(["tile,sensor,unit,trips,limit,recovery,delay,stale", *rows]))
 
 
+def large_rows(count=48):
+    return [f"T{n}, s{n}, , above, 90, 80, 0s, 1h" for n in range(1, count + 1)]
+
+
+def readings_in(report):
+    """Returns the rows of a report's table of readings."""
+    return report[report.index("READINGS") :].splitlines()[2:]
+
+
 class Panel:
     """The program, running with the tiles of panel.csv. `frames` has the words of each frame that
     has been read from its terminal."""

@@ -5,15 +5,9 @@ import glob
 import shutil
 import time
 
-from running import Panel, write, write_tiles
-
-write_tiles(f"T{n}, s{n}, , above, 90, 80, 0s, 1h" for n in range(1, 49))
-START = int(time.time()) - 60 - 86_400
-with open("day", "w") as file:
-    for k in range(86_400):
-        file.write(f"{START + k},s1,{95 if k % 120 == 60 else 50}\n")
-        file.writelines(f"{START + k},s{n},50\n" for n in range(2, 49))
-    file.write("the end\n")
+import day
+from cases import case, run_cases
+from running import Panel, large_rows, write, write_tiles
 
 
 def time_to_show(panel, reading, tile, words):
@@ -49,5 +43,15 @@ def longest_wait():
     return max(waits)
 
 
-# The other scripts share the machine, so it has three tries.
-assert any(longest_wait() < 0.5 for _ in range(3))
+@case()
+def a_crossing_lights_on_time_while_a_long_sequence_saves_itself():
+    write_tiles(large_rows())
+    sensors = [f"s{n}" for n in range(1, 49)]
+    lines = day.lines(sensors, lambda k, sensor: 95 if sensor == "s1" and k % 120 == 60 else 50)
+    day.write_log(lines, "day")
+
+    # The other scripts share the machine, so it has three tries.
+    assert any(longest_wait() < 0.5 for _ in range(3))
+
+
+run_cases()
