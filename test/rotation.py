@@ -1,15 +1,16 @@
 #!/usr/bin/env python3
 """Replaces READINGS while the built program, $PROGRAM, follows it. A fake disk has no named pipes."""
 import contextlib
-import itertools
 import os
 import re
 import threading
 import time
 
+from cases import case, run_cases
 from running import Panel, write, write_tiles
 
-write_tiles(["Drum, d, %, below, 30, 40, 0s, 1h"])
+ROWS = ["Drum, d, %, below, 30, 40, 0s, 1h"]
+START = int(time.time()) - 10
 
 
 def send(path, value):
@@ -17,25 +18,6 @@ def send(path, value):
     writer = threading.Thread(target=write, args=(path, f"{time.time()},d,{value}\n"), daemon=True)
     writer.start()
     return writer
-
-
-# A logger's start script removes its pipe, and makes it again.
-os.mkfifo("pipe")
-panel = Panel("pipe")
-send("pipe", 50)
-panel.until(lambda: panel.tile("Drum") == "50 % normal")
-panel.wait(2)
-for value, state in (20, "NEW ALARM"), (50, "CLEARED"):
-    os.remove("pipe")
-    os.mkfifo("pipe")
-    writer = send("pipe", value)
-    panel.until(lambda: state in panel.tile("Drum") and not writer.is_alive(), 1)
-panel.quit()
-
-# Whatever READINGS was and whatever replaces it, the old one is read until the new one has something
-# in it, and then the new one is. Each low reading is an alarm, so the saved sequence has them all.
-OLD = "file", "unused pipe", "closed pipe", "quiet pipe", "busy pipe"
-START = int(time.time()) - 10
 
 
 def make(path, kind):
@@ -53,14 +35,36 @@ def keep_busy(file, stop):
             file.write(b"# still here\n")
 
 
-def check_replacement(old, new, is_remade_twice):
-    name = f"{old}-{new}-{is_remade_twice}"
-    make(name, old)
-    panel, sent, stop = Panel(name), [], threading.Event()
+@case()
+def a_named_pipe_that_a_logger_removes_and_makes_again_is_followed():
+    write_tiles(ROWS)
+    os.mkfifo("pipe")
+    panel = Panel("pipe")
+    send("pipe", 50)
+    panel.until(lambda: panel.tile("Drum") == "50 % normal")
+    panel.wait(2)
+    for value, state in (20, "NEW ALARM"), (50, "CLEARED"):
+        os.remove("pipe")
+        os.mkfifo("pipe")
+        writer = send("pipe", value)
+        panel.until(lambda: state in panel.tile("Drum") and not writer.is_alive(), 1)
+    panel.quit()
+
+
+@case(
+    old=["file", "unused pipe", "closed pipe", "quiet pipe", "busy pipe"],
+    new=["file", "pipe"],
+    is_remade_twice=[False, True],
+)
+def the_old_input_is_read_until_the_new_one_has_something_in_it(old, new, is_remade_twice):
+    """Each low reading is an alarm, so the saved sequence has them all."""
+    write_tiles(ROWS)
+    make("input", old)
+    panel, sent, stop = Panel("input"), [], threading.Event()
     panel.until(lambda: panel.tile("Drum"))
     panel.wait(0.2)
     if old != "unused pipe":
-        first = open(name, "ab", buffering=0)
+        first = open("input", "ab", buffering=0)
         first.write(dip(1).encode())
         sent.append(1)
         if old == "closed pipe":
@@ -70,13 +74,13 @@ def check_replacement(old, new, is_remade_twice):
 
     try:
         for kind in ["pipe"] * is_remade_twice + [new]:
-            os.remove(name)
-            make(name, kind)
+            os.remove("input")
+            make("input", kind)
             panel.wait(0.3)
         if sent and not first.closed:
             first.write(dip(2).encode())
             sent.append(2)
-        threading.Thread(target=write, args=(name, dip(3)), daemon=True).start()
+        threading.Thread(target=write, args=("input", dip(3)), daemon=True).start()
         panel.until("Drum 3 % cleared", 5)
     finally:
         stop.set()
@@ -85,10 +89,4 @@ def check_replacement(old, new, is_remade_twice):
     assert re.findall(r"(\d+) % +<-", report) == [str(level) for level in sent + [3]], report
 
 
-failures = []
-for case in itertools.product(OLD, ("file", "pipe"), (False, True)):
-    try:
-        check_replacement(*case)
-    except AssertionError as error:
-        failures.append((case, str(error)[:200]))
-assert not failures, failures
+run_cases()
