@@ -1,6 +1,7 @@
 #!/usr/bin/env python3
 """Gives the built program, $PROGRAM, a day's log from 20 sensors, which takes long enough to read that
 old readings are dropped on the way."""
+import collections
 import os
 import subprocess
 import threading
@@ -16,10 +17,13 @@ HEALTHY = tuple(day.lines(SENSORS, lambda k, sensor: 50))
 
 
 def log_of(is_slow_high=lambda k: False, hot_at=1000):
-    """Returns a day's lines, in which `t` is high at `hot_at`."""
+    """Returns a day's lines, in which `t` is high at `hot_at`, unless that's None."""
     lines = list(HEALTHY)
-    for k, sensor in [(hot_at, "t")] + [(k, "s") for k in range(day.SECONDS) if is_slow_high(k)]:
-        lines[place(k, sensor)] = day.line(k, sensor, 95)
+    for k in range(day.SECONDS):
+        if k == hot_at:
+            lines[place(k, "t")] = day.line(k, "t", 95)
+        if is_slow_high(k):
+            lines[place(k, "s")] = day.line(k, "s", 95)
     return lines
 
 
@@ -95,6 +99,28 @@ def a_swapped_crossing_is_saved_with_the_readings_of_every_sensor(hot_at):
     assert alarms_in(report) == ["Hot"], alarms_in(report)
     assert len(readings_in(report)) == 2440, len(readings_in(report))
     assert readings_in(report) == readings_in(panel_after(lines).save_and_quit())
+
+
+@case()
+def a_crossing_that_is_five_minutes_late_is_saved_with_the_readings_of_every_sensor():
+    lines = log_of(hot_at=40_000)
+    crossing = lines.pop(place(40_000, "t"))
+    lines.insert(lines.index(day.line(40_300, "t", 50)) + 1, crossing)
+    report = panel_after(lines).save_and_quit()
+    assert alarms_in(report) == ["Hot"], alarms_in(report)
+    counts = collections.Counter(row.split()[1] for row in readings_in(report))
+    assert counts == {sensor: 122 for sensor in SENSORS}, counts
+
+
+@case()
+def an_early_blip_of_a_day_with_19_200_turns_is_known_when_its_line_comes_again():
+    panel = panel_after(log_of(lambda k: k % 9 == 1, hot_at=None))
+    write("log", day.line(10, "s", 95), "a")
+    panel.wait(3)
+    assert panel.lines()[0].strip() == "No alarms", panel
+    assert panel.tile("Slow") == "50 C normal", panel
+    assert not panel.has("CLOCK?") and not panel.has("in doubt"), panel
+    panel.quit()
 
 
 @case()
