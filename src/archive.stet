@@ -52,7 +52,7 @@ pub fn try_reading(panel: Panel, reading: Reading, now: Now) -> List<Tile>? {
         or (tile.latch.may_raise_alarm(sample) and may_be_over(panel)))
   )
 
-  if not may_end or not panel.sensors[position].would_take_as_newest(sample, now) { return none }
+  if not may_end or panel.sensors[position].arrival_of(sample, now) != :newest { return none }
 
   var tiles = copy panel.tiles
   for edit tile in tiles {

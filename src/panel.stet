@@ -231,7 +231,8 @@ pub fn Panel.read(edit self, reading: Reading, now: Now, arrived: MonotonicTime)
 
   edit sensor = @sensors[position]
   is_same_time = sensor.newest?.sample.at == reading.sample.at
-  arrival = sensor.record(reading.sample, now)
+  arrival = sensor.arrival_of(reading.sample, now)
+  sensor.record(reading.sample, arrival, now)
   for done, edit tile in @tiles {
     invariant every i in 0..done {
       before = (old @tiles)[i]

@@ -2,6 +2,7 @@
 import ./clocks { Now }
 import ./layout { SensorSpec }
 import ./limit { Limit, Sample, Value }
+import ./rereading { Rereading }
 
 // Late readings tend to come in runs, as when a link is restored. The first of a run would seem to
 // last across the whole gap, so each waits this long for its neighbors before it's judged.
@@ -41,9 +42,7 @@ pub type Sensor {
   unsettled: List<Delivery> = [],
   // Readings beyond a limit that were only just late, until the sensor's clock has moved on.
   swapped: List<Sample> = [],
-  // Once an earlier line has come again, the readings with the newest time may be next. These are
-  // the ones still to come and any that just did, with the first at the end.
-  rereading: List<Sample> = [],
+  rereading: Rereading = Rereading.new(),
   trim_at_size: Int = min_trim_size,
   // How many of the first samples are as they were at the last `take_unchanged`.
   unchanged: Size = 0,
@@ -54,12 +53,13 @@ pub type Sensor {
   claim if @newest is some(newest) { newest.sample.at >= earliest_date }
   claim every sample in @samples { sample.at >= earliest_date }
 
+// What a reading is to its sensor.
 pub type Arrival =
   | newest
-  // It was measured before the newest, and now has this position in `samples`.
+  // It was measured before the newest, and belongs at this position in `samples`.
   | late(Size)
   | repeated
-  // Its date can't be believed, and it was left out.
+  // Its date can't be believed, so it's left out.
   | refused(WrongDate)
 
 pub table WrongDate | words: Str {
@@ -93,7 +93,7 @@ pub fn Sensor.saved(self, now: Now, skipped: Size) -> SavedSensor {
     out_of_step: @out_of_step,
     unsettled: @unsettled.map(late => late.sample),
     trim_at_size: @trim_at_size,
-    rereading: @rereading,
+    rereading: @rereading.saved(),
   }
 }
 
@@ -120,7 +120,7 @@ pub fn Sensor.restored(
     // The rest of a run of late readings may be waiting to be read.
     unsettled: saved.unsettled.map(sample => Delivery { sample, received: now.monotonic }),
     trim_at_size: saved.trim_at_size,
-    rereading: saved.rereading,
+    rereading: Rereading.restored(saved.rereading),
     listening_since: now.monotonic,
   }
 }
@@ -144,15 +144,25 @@ pub spec fn Sensor.takes_as_newest(self, sample: Sample, now: Now) -> Bool {
 fn Sensor.is_reread(self, sample: Sample) -> Bool {
   claim if result { @samples.has(sample) and @newest?.sample.at == sample.at }
 
-  @rereading.last_items(2).has(sample) and @newest?.sample.at == sample.at and @has(sample)
+  @rereading.expects(sample) and @newest?.sample.at == sample.at and @has(sample)
 }
 
-pub fn Sensor.would_take_as_newest(self, sample: Sample, now: Now) -> Bool {
-  claim result == @takes_as_newest(sample, now)
+pub fn Sensor.arrival_of(self, sample: Sample, now: Now) -> Arrival {
+  claim (result is :refused(_)) == @refuses(sample, now)
+  claim (result == :newest) == @takes_as_newest(sample, now)
+  claim if result is :late(_) { @is_late(sample) }
 
-  is_believed = sample.at - now.date <= @spec.stale_after and sample.at >= earliest_date
-  newest = @newest?.sample else return is_believed
-  is_believed and sample.at >= newest.at and sample != newest and not @is_reread(sample)
+  if sample.at - now.date > @spec.stale_after { return :refused(:too_far_ahead) }
+  if sample.at < earliest_date { return :refused(:too_old) }
+
+  newest = @newest?.sample else return :newest
+  if sample.at >= newest.at {
+    if sample == newest or @is_reread(sample) { :repeated } else { :newest }
+  } else if @has(sample) {
+    :repeated
+  } else {
+    :late(@samples.partition_point(known => known.at <= sample.at))
+  }
 }
 
 // What the last reading to arrive said, repeats aside.
@@ -168,52 +178,52 @@ spec fn Sensor.knows_the_same_as(self, before: Sensor) -> Bool {
   identical(self, Sensor { ..before, rereading: @rereading })
 }
 
-pub fn Sensor.record(edit self, sample: Sample, now: Now) -> Arrival {
-  claim (result is :refused(_)) == (old self).refuses(sample, now)
-  claim (result == :newest) == (old self).takes_as_newest(sample, now)
-  claim if result is :late(_) { (old self).is_late(sample) }
-  claim if result is :repeated { @knows_the_same_as(old self) }
-  claim if result is :refused(_) {
+pub fn Sensor.record(edit self, sample: Sample, arrival: Arrival, now: Now) {
+  proved require arrival == @arrival_of(sample, now)
+
+  claim if arrival is :repeated { @knows_the_same_as(old self) }
+  claim if arrival is :refused(_) {
     identical(self, Sensor { ..old self, out_of_step: @out_of_step })
   }
 
   claim @has_noted(sample, old self)
-  claim if result is :newest { @out_of_step is none }
+  claim if arrival is :newest { @out_of_step is none }
 
   // A sensor counts as heard from only when its clock has moved on.
   claim identical(@newest, match old @newest {
-    some(newest) if result != :newest => some(newest)
+    some(newest) if arrival != :newest => some(newest)
     some(newest) if newest.sample.at == sample.at => some(Delivery { ..newest, sample })
-    _ => if result == :newest { some(Delivery { sample, received: now.monotonic }) } else { none }
+    _ => if arrival == :newest { some(Delivery { sample, received: now.monotonic }) } else { none }
   })
 
   // Only a newer measurement can bring a stale sensor back.
   claim if (old self).is_stale(now) and not @is_stale(now) {
-    result == :newest and (old @newest)?.sample.at != sample.at
+    arrival == :newest and (old @newest)?.sample.at != sample.at
   }
 
-  if sample.at - now.date > @spec.stale_after { return @refuse(sample, :too_far_ahead) }
-  if sample.at < earliest_date { return @refuse(sample, :too_old) }
+  match arrival {
+    :newest => {
+      received = match @newest {
+        some(newest) if newest.sample.at == sample.at => newest.received
+        else => now.monotonic
+      }
 
-  var received = now.monotonic
-  if @newest is some(newest) {
-    if sample.at < newest.sample.at { return @record_late(sample, now) }
-    if @is_reread(sample) { return @record_reread(sample) }
-    if sample == newest.sample { return :repeated }
-    if sample.at == newest.sample.at { received = newest.received }
+      @newest = Delivery { sample, received }
+      @samples.push(sample)
+      @out_of_step = none
+      @rereading.end()
+    }
+    :late(position) => {
+      @samples.insert(position, sample)
+      @unchanged = min(@unchanged, position)
+      @unsettled.push(Delivery { sample, received: now.monotonic })
+      @out_of_step = sample.value
+    }
+    :repeated if @newest?.sample.at == sample.at => @rereading.follow(sample)
+    :repeated => if not @rereading.has_begun() { @rereading = Rereading.of(@newest_tick()) }
+    // It can be a repeat if the panel's clock has been set back.
+    :refused(_) => if not @has(sample) { @out_of_step = sample.value }
   }
-
-  @newest = Delivery { sample, received }
-  @samples.push(sample)
-  @out_of_step = none
-  @rereading.clear()
-  :newest
-}
-
-fn Sensor.record_reread(edit self, sample: Sample) -> Arrival {
-  if @rereading.last() != sample { _ = @rereading.pop() }
-  if @rereading.size == 1 { @rereading.clear() }
-  :repeated
 }
 
 // Returns the readings that have the newest time, in the order that they arrived.
@@ -225,28 +235,6 @@ fn Sensor.newest_tick(self) -> [Sample] {
 fn Sensor.has(self, sample: Sample) -> Bool {
   rest = @samples[@samples.partition_point(known => known.at < sample.at)..]
   rest[..rest.partition_point(known => known.at == sample.at)].has(sample)
-}
-
-fn Sensor.refuse(edit self, sample: Sample, reason: WrongDate) -> Arrival {
-  // It can be a repeat if the panel's clock has been set back.
-  if not @has(sample) { @out_of_step = sample.value }
-  :refused(reason)
-}
-
-fn Sensor.record_late(edit self, sample: Sample, now: Now) -> Arrival {
-  proved require sample.at >= earliest_date
-
-  if @has(sample) {
-    if @rereading.is_empty() and @newest_tick().size > 1 { @rereading = @newest_tick().reversed() }
-    return :repeated
-  }
-
-  position = @samples.partition_point(known => known.at <= sample.at)
-  @samples.insert(position, sample)
-  @unchanged = min(@unchanged, position)
-  @unsettled.push(Delivery { sample, received: now.monotonic })
-  @out_of_step = sample.value
-  :late(position)
 }
 
 // Such a reading may be old news, or may be the trouble in hand from a sensor whose clock is wrong.
