@@ -125,7 +125,8 @@ fn App.read_line(edit self, line: [u8], now: Now, arrived: MonotonicTime) {
 
   match @panel.read(found, now, arrived) {
     :taken => {}
-    :overtook(sensor) => @pass_time(now, (edit panel) => panel.judge_overtaken(sensor))
+    :overtook(sensor, time) =>
+      @pass_time(now, (edit panel) => panel.judge_late_readings(sensor, time))
     :no_such_sensor => @unwatched.add(found.sensor)
     :refused(reason) => @damaged.add("it's dated {reason.words}: {line.utf8_lossy().trim()}")
   }

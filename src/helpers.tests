@@ -54,8 +54,8 @@ pub fn large_rows(t40_delay: Duration = 0s) -> List<Text> {
 // Offers the panel a reading that arrives now, and returns what became of it.
 pub fn offer(edit panel: Panel, sensor: Str, measured: Sample, now: Now) -> Outcome {
   outcome = panel.read(Reading { sensor, sample: measured }, now, now.monotonic)
-  :overtook(position) = outcome else return outcome
-  panel.judge_overtaken(position)
+  :overtook(position, time) = outcome else return outcome
+  panel.judge_late_readings(position, time)
   :taken
 }
 

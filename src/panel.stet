@@ -1,6 +1,7 @@
 // The whole panel, which passes each reading to its tiles. It knows nothing about the screen.
 import ./clocks { Now }
 import ./latch { Alarm, Latch }
+import ./late { ClockTime }
 import ./layout { Layout, TileSpec }
 import ./limit { Limit, Sample }
 import ./reading { Reading }
@@ -69,8 +70,8 @@ pub type Panel { pub readonly sensors: List<Sensor>, pub readonly tiles: List<Ti
 
 pub type Outcome =
   | taken
-  // It was taken, and `judge_overtaken` has to be called for this sensor before the next.
-  | overtook(sensor: Size)
+  // It was taken, and `judge_late_readings` has to be called with these before the next.
+  | overtook(sensor: Size, ClockTime)
   | no_such_sensor
   | refused(WrongDate)
 
@@ -232,7 +233,12 @@ pub fn Panel.read(edit self, reading: Reading, now: Now, arrived: MonotonicTime)
   edit sensor = @sensors[position]
   is_same_time = sensor.newest?.sample.at == reading.sample.at
   arrival = sensor.arrival_of(reading.sample, now)
-  sensor.record(reading.sample, arrival, now)
+  is_late_crossing = arrival is :late(_)
+    and @tiles.any(
+      tile => tile.sensor == position and tile.latch.limit.is_crossed_by(reading.sample.value)
+    )
+
+  sensor.record(reading.sample, arrival, now, is_late_crossing)
   for done, edit tile in @tiles {
     invariant every i in 0..done {
       before = (old @tiles)[i]
@@ -263,15 +269,9 @@ pub fn Panel.read(edit self, reading: Reading, now: Now, arrived: MonotonicTime)
     }
   }
 
-  if arrival is :late(_)
-      and @tiles.any(
-        tile => tile.sensor == position and tile.latch.limit.is_crossed_by(reading.sample.value)
-      ) {
-    sensor.note_late_crossing(reading.sample)
-  }
-
   if arrival is :refused(reason) { return :refused(reason) }
-  if sensor.has_overtaken() { :overtook(position) } else { :taken }
+  has_swaps_due = arrival is :newest and sensor.late.has_swaps_due(reading.sample.at)
+  if has_swaps_due { :overtook(position, :sensor(reading.sample.at)) } else { :taken }
 }
 
 spec fn keeps_alarms(before: Latch, after: Latch) -> Bool {
@@ -346,10 +346,10 @@ pub fn Panel.advance(edit self, now: Now) {
   // Unless there are late readings to judge, all that it does to a tile is trip one that's overdue.
   claim every i, tile in old @tiles {
     sensor = (old @sensors)[tile.sensor]
-    sensor.has_late_readings() or trips_when_stale(tile.latch, @tiles[i].latch, sensor, now)
+    sensor.late.has_settling() or trips_when_stale(tile.latch, @tiles[i].latch, sensor, now)
   }
 
-  @judge_late_readings(now)
+  for position in 0..@sensors.size { @judge_late_readings(position, :panel(now.monotonic)) }
   @notice_silence(now)
   @trim_history()
 }
@@ -375,7 +375,9 @@ fn Panel.trim_history(edit self) {
     times.extend(tile.latch.cleared.filter_map(alarm => alarm.recovery?.at))
 
     // A late reading that has yet to be judged may turn out to be a crossing.
-    times.extend(@sensor_of(tile).unsettled_beyond(tile.latch.limit))
+    for sample in @sensor_of(tile).late.settling() {
+      if tile.latch.limit.is_crossed_by(sample.value) { times.push(sample.at) }
+    }
   }
 
   times.sort()
@@ -390,33 +392,20 @@ fn Panel.trim_history(edit self) {
   }
 }
 
-fn Panel.judge_late_readings(edit self, now: Now) {
-  claim @tiles.size == old @tiles.size
-  claim every i, tile in old @tiles { @tiles[i].latch.takes_nothing_back(tile.latch) }
-  claim every i, tile in old @tiles {
-    (old @sensors)[tile.sensor].has_late_readings() or identical(@tiles[i], tile)
-  }
-
-  for position, edit sensor in @sensors {
-    settled = sensor.take_settled(now)
-    for edit tile in @tiles {
-      if tile.sensor == position { judge(edit tile.latch, sensor.samples, settled) }
-    }
-  }
-}
-
-// Judges the sensor's swapped readings at this place in the log, however fast that's being read.
-pub fn Panel.judge_overtaken(edit self, position: Size) {
+// Judges those of this sensor's late readings that are due by this clock.
+pub fn Panel.judge_late_readings(edit self, position: Size, time: ClockTime) {
   require position < @sensors.size
 
   claim @tiles.size == old @tiles.size
   claim every i, tile in old @tiles { @tiles[i].latch.takes_nothing_back(tile.latch) }
+  claim every i, tile in old @tiles {
+    is_idle = time is :panel(_) and not (old @sensors)[position].late.has_settling()
+    if tile.sensor != position or is_idle { identical(@tiles[i], tile) }
+  }
 
-  overtaken = @sensors[position].take_overtaken()
+  due = @sensors[position].take_due(time)
   for edit tile in @tiles {
-    if tile.sensor == position {
-      judge(edit tile.latch, @sensors[position].samples, overtaken)
-    }
+    if tile.sensor == position { judge(edit tile.latch, @sensors[position].samples, due) }
   }
 }
 

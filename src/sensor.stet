@@ -1,17 +1,9 @@
 // One sensor's readings in the order that they were measured, and whether it has gone silent.
 import ./clocks { Now }
+import ./late { ClockTime, LateReadings }
 import ./layout { SensorSpec }
 import ./limit { Limit, Sample, Value }
 import ./rereading { Rereading }
-
-// Late readings tend to come in runs, as when a link is restored. The first of a run would seem to
-// last across the whole gap, so each waits this long for its neighbors before it's judged.
-const settling_time = 1s
-
-// In a backlog, hours can be read in that time, and how many depends on its length. So a reading
-// that's less late than this is also judged once its sensor's own clock has left it this far
-// behind.
-const swap_time = 1m
 
 // A saved sequence has the readings from this long before each crossing until this long after it.
 pub const context_time = 1m
@@ -39,9 +31,7 @@ pub type Sensor {
   pub readonly samples: List<Sample> = [],
   // What the last reading to arrive said, repeats aside, if it was late or refused.
   pub readonly out_of_step: Value? = none,
-  unsettled: List<Delivery> = [],
-  // Readings beyond a limit that were only just late, until the sensor's clock has moved on.
-  swapped: List<Sample> = [],
+  pub readonly late: LateReadings = LateReadings.new(),
   rereading: Rereading = Rereading.new(),
   trim_at_size: Int = min_trim_size,
   // How many of the first samples are as they were at the last `take_unchanged`.
@@ -91,7 +81,7 @@ pub fn Sensor.saved(self, now: Now, skipped: Size) -> SavedSensor {
     newest: @newest?.sample,
     silence: @newest.map(newest => newest.time_since(now)) else 0s,
     out_of_step: @out_of_step,
-    unsettled: @unsettled.map(late => late.sample),
+    unsettled: @late.settling(),
     trim_at_size: @trim_at_size,
     rereading: @rereading.saved(),
   }
@@ -117,8 +107,7 @@ pub fn Sensor.restored(
     newest: saved.newest.map(sample => Delivery { sample, received }),
     samples: saved.samples,
     out_of_step: saved.out_of_step,
-    // The rest of a run of late readings may be waiting to be read.
-    unsettled: saved.unsettled.map(sample => Delivery { sample, received: now.monotonic }),
+    late: LateReadings.restored(saved.unsettled, now.monotonic),
     trim_at_size: saved.trim_at_size,
     rereading: Rereading.restored(saved.rereading),
     listening_since: now.monotonic,
@@ -178,7 +167,14 @@ spec fn Sensor.knows_the_same_as(self, before: Sensor) -> Bool {
   identical(self, Sensor { ..before, rereading: @rereading })
 }
 
-pub fn Sensor.record(edit self, sample: Sample, arrival: Arrival, now: Now) {
+// `is_late_crossing` says that it's late, and is beyond the limit of one of the sensor's tiles.
+pub fn Sensor.record(
+  edit self,
+  sample: Sample,
+  arrival: Arrival,
+  now: Now,
+  is_late_crossing: Bool = false,
+) {
   proved require arrival == @arrival_of(sample, now)
 
   claim if arrival is :repeated { @knows_the_same_as(old self) }
@@ -216,7 +212,8 @@ pub fn Sensor.record(edit self, sample: Sample, arrival: Arrival, now: Now) {
     :late(position) => {
       @samples.insert(position, sample)
       @unchanged = min(@unchanged, position)
-      @unsettled.push(Delivery { sample, received: now.monotonic })
+      lag = (@newest?.sample.at else sample.at) - sample.at
+      @late.add(sample, now.monotonic, lag, is_late_crossing)
       @out_of_step = sample.value
     }
     :repeated if @newest?.sample.at == sample.at => @rereading.follow(sample)
@@ -248,25 +245,11 @@ pub fn Sensor.has_newest_twice(self) -> Bool {
   tick.last() is some(newest) and tick[..tick.size - 1].has(newest)
 }
 
-pub spec fn Sensor.has_late_readings(self) -> Bool { not @unsettled.is_empty() }
+// Returns the positions in `samples` of the late readings that are due by this clock, in order.
+pub fn Sensor.take_due(edit self, time: ClockTime) -> List<Size> {
+  claim if time is :panel(_) and not (old @late).has_settling() { result.is_empty() }
 
-// Returns the times of the late readings that are beyond this limit, and are waiting to be judged.
-pub fn Sensor.unsettled_beyond(self, limit: Limit) -> List<Moment> {
-  @unsettled.filter(late => limit.is_crossed_by(late.sample.value)).map(late => late.sample.at)
-}
-
-// Returns the positions in `samples` of the late readings that are ready to be judged, in order.
-// Each is returned only once.
-pub fn Sensor.take_settled(edit self, now: Now) -> List<Size> {
-  claim if not (old self).has_late_readings() { result.is_empty() }
-
-  var positions = List<Size>()
-  for late in @unsettled {
-    if late.time_since(now) < settling_time { break }
-    positions.push(@position_of(late.sample))
-  }
-
-  @unsettled.remove_range(0, positions.size)
+  var positions = @late.take_due(time).map(sample => @position_of(sample))
   positions.sort()
   positions
 }
@@ -274,31 +257,6 @@ pub fn Sensor.take_settled(edit self, now: Now) -> List<Size> {
 fn Sensor.position_of(self, late: Sample) -> Size {
   start = @samples.partition_point(known => known.at < late.at)
   start + (@samples[start..].find(late) else panic("late readings are kept"))
-}
-
-fn Sensor.lag_of(self, sample: Sample) -> Duration {
-  (@newest?.sample.at else sample.at) - sample.at
-}
-
-// Call this with a late reading that's beyond a limit.
-pub fn Sensor.note_late_crossing(edit self, late: Sample) {
-  if @lag_of(late) < swap_time { @swapped.push(late) }
-}
-
-// They wait twice as long as they have to, so that they're judged in batches.
-pub fn Sensor.has_overtaken(self) -> Bool {
-  @swapped.first() is some(late) and @lag_of(late) >= 2 * swap_time
-}
-
-// Returns the positions in `samples` of the swapped readings that have been left behind, in order.
-pub fn Sensor.take_overtaken(edit self) -> List<Size> {
-  var positions = List<Size>()
-  for late in replace(edit @swapped, []) {
-    if @lag_of(late) < swap_time { @swapped.push(late) } else { positions.push(@position_of(late)) }
-  }
-
-  positions.sort()
-  positions
 }
 
 fn Delivery.time_since(self, now: Now) -> Duration { now.monotonic - @received }
@@ -381,7 +339,7 @@ pub fn Sensor.needs_trimming(self) -> Bool { @samples.size >= @trim_at_size }
 pub fn Sensor.trim(edit self, times: [Moment], limits: [Limit], max_turns: Size = kept_turns) {
   newest = @newest else return
   var keep_from = newest.sample.at - history_time
-  for late in @unsettled { keep_from = min(keep_from, late.sample.at - context_time) }
+  for sample in @late.settling() { keep_from = min(keep_from, sample.at - context_time) }
 
   recent = @samples.partition_point(sample => sample.at < keep_from)
   earlier = @samples[..recent]

@@ -79,10 +79,10 @@ test "a repeat neither casts doubt nor ends it, even if it's now too far ahead" 
 test "a late reading waits a second for its neighbors, and is then judged once" {
   var sensor = sensor_with(4, 4)
   _ = sensor.receive(sample(2, 2.0), clocks_at(5))
-  expect sensor.take_settled(Now { ..clocks_at(6), monotonic: monotonic(6) - 1us }).is_empty()
+  expect sensor.take_due(:panel(monotonic(6) - 1us)).is_empty()
   _ = sensor.receive(sample(1, 2.0), clocks_at(6))
-  expect sensor.take_settled(clocks_at(6)) == [1]
-  expect sensor.take_settled(clocks_at(7)) == [0]
+  expect sensor.take_due(:panel(monotonic(6))) == [1]
+  expect sensor.take_due(:panel(monotonic(7))) == [0]
 }
 
 test "the surrounding readings are those within a minute, and the one before" (
@@ -117,7 +117,7 @@ test "trimming keeps the last hour, and all that would be saved with a crossing"
     _ = sensor.receive(sample(spread_out(code), 1.0), clocks_at(10_000))
   }
 
-  _ = sensor.take_settled(clocks_at(10_001))
+  _ = sensor.take_due(:panel(monotonic(10_001)))
   times = crossings.first_items(3).sorted().map(code => second(spread_out(code)))
   before = sensor
   sensor.trim(times, [high_limit()])
