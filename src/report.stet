@@ -3,9 +3,9 @@ import printf
 import unicode
 import zone { Zone }
 import ./clocks { Now }
+import ./history { context_time }
 import ./limit { Sample }
 import ./panel { Panel }
-import ./sensor { context_time }
 import ./sequence { Sequence }
 import ./wording
 

@@ -1,20 +1,12 @@
-// One sensor's readings in the order that they were measured, and whether it has gone silent.
+// One sensor's readings in the order that they were measured.
+part saved_sensor, staleness
+
 import ./clocks { Now }
+import ./history { context_time, history_time, kept_turns }
 import ./late { ClockTime, LateReadings }
 import ./layout { SensorSpec }
 import ./limit { Limit, Sample, Value }
 import ./rereading { Rereading }
-
-// A saved sequence has the readings from this long before each crossing until this long after it.
-pub const context_time = 1m
-
-// Readings that aren't near a crossing are kept for at least this long, in case an alarm comes
-// late.
-const history_time = 1h
-
-// Of older readings, a sensor keeps those where it crossed a limit or came back, up to this many
-// times. One that hovers at its limit would otherwise fill the memory.
-const kept_turns = 20_000
 
 // Old readings are dropped in batches, when their number has doubled and is at least this.
 const min_trim_size = 1024
@@ -58,61 +50,6 @@ pub table WrongDate | words: Str {
 }
 
 pub fn Sensor.new(take spec: SensorSpec) -> Sensor { Sensor { spec } }
-
-// What a restart keeps of a sensor. The monotonic clock starts afresh, so in place of the time at
-// which the newest reading arrived, this has the `silence` since then.
-pub data SavedSensor {
-  samples: List<Sample> = [],
-  newest: Sample? = none,
-  silence: Duration = 0s,
-  out_of_step: Value? = none,
-  unsettled: List<Sample> = [],
-  trim_at_size: Int = min_trim_size,
-  rereading: List<Sample> = [],
-}
-
-// Returns how many of the first samples haven't changed since the last call.
-pub fn Sensor.take_unchanged(edit self) -> Size { replace(edit @unchanged, @samples.size) }
-
-// It leaves out the first `skipped` samples.
-pub fn Sensor.saved(self, now: Now, skipped: Size) -> SavedSensor {
-  SavedSensor {
-    samples: copy @samples[skipped..],
-    newest: @newest?.sample,
-    silence: @newest.map(newest => newest.time_since(now)) else 0s,
-    out_of_step: @out_of_step,
-    unsettled: @late.settling(),
-    trim_at_size: @trim_at_size,
-    rereading: @rereading.saved(),
-  }
-}
-
-// It has only the readings around these times, which have to be in order.
-pub fn Sensor.excerpt(self, times: [Moment], now: Now) -> SavedSensor {
-  SavedSensor { ..@saved(now, @samples.size), samples: @samples_around(times), unsettled: [] }
-}
-
-pub fn Sensor.restored(
-  take spec: SensorSpec,
-  saved: SavedSensor,
-  time_stopped: Duration,
-  now: Now,
-) -> Sensor {
-  require if saved.newest is some(newest) { newest.at >= earliest_date }
-  require every sample in saved.samples { sample.at >= earliest_date }
-
-  received = now.monotonic - (saved.silence + time_stopped)
-  Sensor {
-    spec,
-    newest: saved.newest.map(sample => Delivery { sample, received }),
-    samples: saved.samples,
-    out_of_step: saved.out_of_step,
-    late: LateReadings.restored(saved.unsettled, now.monotonic),
-    trim_at_size: saved.trim_at_size,
-    rereading: Rereading.restored(saved.rereading),
-    listening_since: now.monotonic,
-  }
-}
 
 pub spec fn Sensor.refuses(self, sample: Sample, now: Now) -> Bool {
   sample.at - now.date > @spec.stale_after or sample.at < earliest_date
@@ -259,117 +196,21 @@ fn Sensor.position_of(self, late: Sample) -> Size {
   start + (@samples[start..].find(late) else panic("late readings are kept"))
 }
 
-fn Delivery.time_since(self, now: Now) -> Duration { now.monotonic - @received }
-
-// Returns how old the reading is at least, by whichever clock says more.
-pub fn Delivery.age(self, now: Now) -> Duration { max(now.date - @sample.at, @time_since(now)) }
-
-// Returns true unless the newest reading was both measured and received within the stale time.
-pub fn Sensor.is_stale(self, now: Now) -> Bool {
-  claim result == match @newest {
-    none => true
-    some(newest) => now.monotonic - newest.received > @spec.stale_after
-      or (now.date - newest.sample.at).abs() > @spec.stale_after
-  }
-
-  newest = @newest else return true
-
-  // If the reading is now too far ahead to believe, the panel's clock has been set back.
-  newest.age(now) > @spec.stale_after or newest.sample.at - now.date > @spec.stale_after
-}
-
-// If nothing new has arrived for the stale time, returns what the sensor's own clock should say by
-// now. Old readings that are still arriving, as from a backlog, are stale but not silent.
-pub fn Sensor.silent_until(self, now: Now) -> Moment? {
-  newest = try @newest
-  silence = now.monotonic - max(newest.received, @listening_since)
-  if silence > @spec.stale_after { newest.sample.at + silence } else { none }
-}
-
-// Returns the readings within `context_time` of any of these times, which have to be in order. Each
-// stretch begins with the reading before it, so that a slow sensor's value is there too.
+// Returns the readings that are saved with crossings at these times, which have to be in order.
 pub fn Sensor.samples_around(self, times: [Moment]) -> List<Sample> {
-  var found = List<Sample>()
-  for (start, end) in stretches_around(@samples, times) { found.extend(@samples[start..end]) }
-  found
-}
-
-fn stretches_around(samples: [Sample], times: [Moment]) -> List<(Size, Size)> {
-  var stretches = List<(Size, Size)>(), done = 0
-  for time in times {
-    start = samples.partition_point(sample => sample.at < time - context_time)
-    end = samples.partition_point(sample => sample.at <= time + context_time)
-    stretches.push((max(start - 1, done), end))
-    done = end
-  }
-
-  stretches
-}
-
-fn is_beyond_any(limits: [Limit], sample: Sample) -> Bool {
-  limits.any(limit => limit.is_crossed_by(sample.value))
-}
-
-// A turn is a reading that's on the other side of a limit from the one before. Returns the times of
-// the last `max_turns` of them, and of the readings before them, in order.
-fn turning_times(samples: [Sample], limits: [Limit], max_turns: Size) -> List<Moment> {
-  var turns = List<(Moment, Moment)>()
-  if samples.first() is some(first) and is_beyond_any(limits, first) {
-    turns.push((first.at, first.at))
-  }
-
-  for index in 1..samples.size {
-    (before, after) = (samples[index - 1], samples[index])
-    if limits.any(limit => limit.is_crossed_by(before.value) != limit.is_crossed_by(after.value)) {
-      turns.push((before.at, after.at))
-    }
-  }
-
-  var times = List<Moment>()
-  for (before, after) in turns.last_items(max_turns) { times.extend([before, after]) }
-  times.dedup()
-  times
+  history.around(@samples, times)
 }
 
 pub fn Sensor.needs_trimming(self) -> Bool { @samples.size >= @trim_at_size }
 
-// Drops the old readings, apart from those around these times, which have to be in order. It keeps
-// both sides of each turn too, so that what's left is beyond each limit just when the sensor was. A
-// late line is judged among those, and so can't join two blips or make one last.
+// Drops the old readings, apart from those around these times, which have to be in order, and those
+// that show when it was beyond these limits.
 pub fn Sensor.trim(edit self, times: [Moment], limits: [Limit], max_turns: Size = kept_turns) {
   newest = @newest else return
   var keep_from = newest.sample.at - history_time
   for sample in @late.settling() { keep_from = min(keep_from, sample.at - context_time) }
 
-  recent = @samples.partition_point(sample => sample.at < keep_from)
-  earlier = @samples[..recent]
-  var is_kept = List.filled(recent, false)
-  for (start, end) in stretches_around(earlier, times) {
-    for index in start..end { is_kept[index] = true }
-  }
-
-  // All of a time's readings stay together, since one that came again would be put after the rest.
-  for time in turning_times(@samples.first_items(recent + 1), limits, max_turns) {
-    start = earlier.partition_point(sample => sample.at < time)
-    for index in start..earlier.partition_point(sample => sample.at <= time) {
-      is_kept[index] = true
-    }
-  }
-
-  // If the last one to be dropped were beyond a limit, reading it again would leave a tile in
-  // doubt.
-  for index, sample in reverse earlier {
-    if sample.at < keep_from - history_time { break }
-    if not is_kept[index] and not is_beyond_any(limits, sample) { break }
-    is_kept[index] = true
-  }
-
-  var kept = List<Sample>()
-  for index, sample in earlier {
-    if is_kept[index] { kept.push(sample) }
-  }
-
-  @samples = kept + @samples[recent..]
+  @samples = history.trimmed(@samples, keep_from, times, limits, max_turns)
   @unchanged = 0
   @trim_at_size = max(2 * @samples.size, min_trim_size)
 }
