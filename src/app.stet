@@ -8,7 +8,8 @@ import ./edits
 import ./feed { News }
 import ./hiding
 import ./logbook { Contents, Update }
-import ./panel { Panel, Tile }
+import ./lookout { Lookout }
+import ./panel { Panel }
 import ./reading
 import ./report
 import ./sight { Sight }
@@ -31,8 +32,10 @@ pub type App {
   // It goes by the lines that the panel has taken, and not by those that the feed has read.
   bookmark: Bookmark = Bookmark {},
   is_moving_bookmark: Bool = false,
-  pub readonly archive: Archive = Archive {},
-  // Why the first of its reports is still waiting. A save by `s` doesn't change this.
+  lookout: Lookout = Lookout.off(),
+  // The reports of sequences that have ended, until they've been saved.
+  pub readonly waiting_reports: List<Report> = [],
+  // Why the first of those is still waiting. A save by `s` doesn't change this.
   pub archive_trouble: Text? = none,
   pub readonly save_folder: Path,
   // Why the last save failed. Unlike a notice, it stays until a save succeeds.
@@ -70,30 +73,36 @@ pub fn App.new(take panel: Panel, take zone: Zone, take save_folder: Path) -> Ap
 pub fn App.take_update(edit self, now: Now) -> Update {
   skipped = @panel.take_unchanged()
   panel = @panel.saved(now, skipped)
-  Update { contents: Contents { panel, bookmark: @bookmark, archive: @archive }, skipped }
+  archive = Archive { waiting: @waiting_reports, saved_until: @lookout.saved_until }
+  Update { contents: Contents { panel, bookmark: @bookmark, archive }, skipped }
 }
 
 // Carries on from an earlier run, whose tiles may have been different.
 pub fn App.resume(edit self, contents: Contents, now: Now) {
+  (@has_logbook, @bookmark) = (true, contents.bookmark)
+  @waiting_reports = contents.archive.waiting
+  @lookout = Lookout.new(contents.archive.saved_until)
+
   before = Panel.restored(contents.panel, now)
   @panel = Panel.restored(edits.carry_over(contents.panel, @panel.layout()), now)
-  (@has_logbook, @bookmark, @archive) = (true, contents.bookmark, contents.archive)
-  if @archive.notice_ending(before.tiles, @panel.tiles) {
-    @archive.waiting.push(@report_of(before, before.tiles, now))
+  @lookout.compare(before.tiles, @panel.tiles, before.sensors, now)
+  @queue_reports()
+}
+
+// Gives each sequence that has ended a report, with the warnings as they are now.
+fn App.queue_reports(edit self) {
+  for panel in take @lookout.take_ended() {
+    stem = @stem_at(panel.date)
+    draft = Draft { panel, warnings: @feed_warnings() }
+    @waiting_reports.push(Report { stem, draft: Frozen.of(draft) })
   }
 }
 
 pub fn App.advance(edit self, now: Now) { @pass_time(now, (edit panel) => panel.advance(now)) }
 
-// Time passing changes nothing else that's in a report, so only the tiles are kept from before.
 fn App.pass_time(edit self, now: Now, change: fn(edit Panel)) {
-  if not @has_logbook or not archive.may_be_over(@panel) { return change(edit @panel) }
-
-  before = copy @panel.tiles
-  change(edit @panel)
-  if @panel.needs_acknowledging() and @archive.notice_ending(before, @panel.tiles) {
-    @archive.waiting.push(@report_of(@panel, before, now))
-  }
+  @lookout.watch_raising(edit @panel, now, change)
+  @queue_reports()
 }
 
 pub fn App.receive(edit self, news: News, now: Now) {
@@ -117,16 +126,8 @@ fn App.read_line(edit self, line: [u8], now: Now, arrived: MonotonicTime) {
   }
 
   found = parsed else return
-  if @has_logbook
-      and archive.try_reading(@panel, found, now) is some(after)
-      and @archive.notice_ending(@panel.tiles, after) {
-    @archive.waiting.push(@report_of(@panel, @panel.tiles, now))
-  }
-
-  match @panel.read(found, now, arrived) {
-    :taken => {}
-    :overtook(sensor, time) =>
-      @pass_time(now, (edit panel) => panel.judge_late_readings(sensor, time))
+  match @panel.read(found, now, arrived, edit @lookout) {
+    :taken => @queue_reports()
     :no_such_sensor => @unwatched.add(found.sensor)
     :refused(reason) => @damaged.add("it's dated {reason.words}: {line.utf8_lossy().trim()}")
   }
@@ -203,14 +204,8 @@ pub fn App.acknowledge_selected(edit self, seen: Sight, now: Now) {
 pub fn App.start_new_sequence(edit self, now: Now) {
   claim report.text never called
 
-  if @has_logbook and not @panel.needs_acknowledging() {
-    if archive.start_of(@panel.tiles) is not none {
-      @archive.waiting.push(@report_of(@panel, @panel.tiles, now))
-    }
-
-    @archive.saved_until = none
-  }
-
+  if not @panel.needs_acknowledging() { @lookout.end_sequence(@panel, now) }
+  @queue_reports()
   @notice = if @panel.start_new_sequence() {
     "Started a new sequence"
   } else {
@@ -218,17 +213,11 @@ pub fn App.start_new_sequence(edit self, now: Now) {
   }
 }
 
-fn App.stem_at(self, now: Now) -> Text { @zone.format("first-fault-%Y%m%d-%H%M%S", now.date) }
-
-// It's of the panel as it was when it had these tiles.
-fn App.report_of(self, panel: Panel, tiles: [Tile], now: Now) -> Report {
-  draft = Draft { panel: panel.excerpt(tiles, now), warnings: @feed_warnings() }
-  Report { stem: @stem_at(now), draft: Frozen.of(draft) }
-}
+fn App.stem_at(self, date: Moment) -> Text { @zone.format("first-fault-%Y%m%d-%H%M%S", date) }
 
 pub fn App.save(edit self, now: Now) {
   text = report.text(@panel, @feed_warnings(), @zone, now)
-  path = save_under_new_name(@save_folder, @stem_at(now), text) catch e {
+  path = save_under_new_name(@save_folder, @stem_at(now.date), text) catch e {
     @notice = none
     @save_trouble = "NOT SAVED: {e}"
     return
@@ -240,7 +229,7 @@ pub fn App.save(edit self, now: Now) {
 
 // The first of the waiting reports has been saved as this file.
 pub fn App.note_save(edit self, path: Path) {
-  _ = @archive.waiting.remove(0)
+  _ = @waiting_reports.remove(0)
   (@notice, @archive_trouble) = ("Saved {path.display()}", none)
 }
 

@@ -79,12 +79,12 @@ fn App.give(edit self, now: Int, readings: [(Int, Str)]) {
 }
 
 fn App.reports_kept(self) -> List<(Text, Text)> {
-  @archive.waiting.map(kept => (kept.stem, kept.written_out(@zone)))
+  @waiting_reports.map(kept => (kept.stem, kept.written_out(@zone)))
 }
 
 // Returns the name and the text that `s` would save.
 fn App.report_by_key(self, now: Int) -> (Text, Text) {
-  (@stem_at(clocks_at(now)), report.text(@panel, @feed_warnings(), @zone, clocks_at(now)))
+  (@stem_at(second(now)), report.text(@panel, @feed_warnings(), @zone, clocks_at(now)))
 }
 
 fn App.first_faults_kept(self) -> List<Text> {
@@ -108,6 +108,20 @@ test "resent lines that resume a saved alarm don't save it again" {
   app.give(5, [(5, "pressure,11")])
   for now in 6..9 { app.give(now, [(0, "flame,0"), (0, "flame,1")]) }
   expect app.first_faults_kept() == ["Flame out"]
+}
+
+test "a sequence is kept when a swapped crossing begins the next, with no tick between the lines" {
+  var app = app_with_logbook(Panel.new(small_layout()))
+  app.give(1, [(0, "flame,0"), (1, "flame,1")])
+  helpers.acknowledge_all(edit app.panel, second(2))
+  app.give(200, [(11, "pressure,5"), (10, "pressure,11"), (129, "pressure,5")])
+  expect app.reports_kept().is_empty()
+
+  // The report has the reading that left the crossing behind, and not the crossing's alarm.
+  app.give(200, [(130, "pressure,5")])
+  expect app.panel.first_fault_names(app.panel.sequence()) == ["Pressure high"]
+  expect app.first_faults_kept() == ["Flame out"]
+  expect app.reports_kept()[0].1.contains("pressure  2027-01-06T07:02:10")
 }
 
 test "a sequence is kept when a new tile's alarm begins the next" {
@@ -178,7 +192,7 @@ test "no alarm leaves the list without a report, which is what s would have save
 
       listed = before.panel.sequence().entries
       gone = listed.filter(entry => not is_among(entry, app.panel.sequence().entries))
-      if app.archive.waiting == before.archive.waiting {
+      if app.waiting_reports == before.waiting_reports {
         expect gone.all(entry => is_among(entry, reported))
       } else {
         expect not gone.is_empty()

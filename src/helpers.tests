@@ -3,6 +3,7 @@ import ./clocks { Now }
 import ./latch { Lamp }
 import ./layout { Layout }
 import ./limit { Limit, Sample, Value }
+import ./lookout { Lookout }
 import ./panel { Outcome, Panel }
 import ./reading { Reading }
 import ./sequence { Entry }
@@ -53,10 +54,8 @@ pub fn large_rows(t40_delay: Duration = 0s) -> List<Text> {
 
 // Offers the panel a reading that arrives now, and returns what became of it.
 pub fn offer(edit panel: Panel, sensor: Str, measured: Sample, now: Now) -> Outcome {
-  outcome = panel.read(Reading { sensor, sample: measured }, now, now.monotonic)
-  :overtook(position, time) = outcome else return outcome
-  panel.judge_late_readings(position, time)
-  :taken
+  var lookout = Lookout.off()
+  panel.read(Reading { sensor, sample: measured }, now, now.monotonic, edit lookout)
 }
 
 // Gives the panel a reading that was measured at second `at`, and arrives then or `lag` later.

@@ -31,6 +31,7 @@ fn Waiting.falls_due(edit self, time: ClockTime) -> Bool {
 // `waiting` is in order of arrival. A backlog can leave a great many before the first that's
 // swapped, so its position is kept.
 pub type LateReadings { waiting: List<Waiting> = [], first_swapped: Size? = none }
+  claim if @first_swapped is some(first) { first < @waiting.size }
 
 pub fn LateReadings.new() -> LateReadings { LateReadings {} }
 

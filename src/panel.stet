@@ -4,6 +4,7 @@ import ./latch { Alarm, Latch }
 import ./late { ClockTime }
 import ./layout { Layout, TileSpec }
 import ./limit { Limit, Sample }
+import ./lookout { Lookout }
 import ./reading { Reading }
 import ./sensor { SavedSensor, Sensor, WrongDate }
 import ./sequence { Entry, Sequence, begins_upset }
@@ -68,12 +69,7 @@ pub type Panel { pub readonly sensors: List<Sensor>, pub readonly tiles: List<Ti
       and every i, tile in old @tiles { @tiles[i].quiet_since == tile.quiet_since }
   }
 
-pub type Outcome =
-  | taken
-  // It was taken, and `judge_late_readings` has to be called with these before the next.
-  | overtook(sensor: Size, ClockTime)
-  | no_such_sensor
-  | refused(WrongDate)
+pub type Outcome = taken | no_such_sensor | refused(WrongDate)
 
 pub fn Panel.new(layout: Layout) -> Panel {
   Panel {
@@ -86,10 +82,12 @@ pub fn Panel.new(layout: Layout) -> Panel {
   }
 }
 
-pub fn Panel.layout(self) -> Layout {
+pub fn Panel.layout(self) -> Layout { layout_from(@tiles, @sensors) }
+
+fn layout_from(tiles: [Tile], sensors: [Sensor]) -> Layout {
   Layout {
-    sensors: @sensors.map(sensor => sensor.spec),
-    tiles: @tiles.map(tile => TileSpec {
+    sensors: sensors.map(sensor => sensor.spec),
+    tiles: tiles.map(tile => TileSpec {
       name: tile.name,
       sensor: tile.sensor,
       limit: tile.latch.limit,
@@ -178,7 +176,15 @@ spec fn is_news_for(sensor: Sensor, reading: Reading, now: Now) -> Bool {
   sensor.spec.name == reading.sensor and sensor.takes_as_newest(reading.sample, now)
 }
 
-pub fn Panel.read(edit self, reading: Reading, now: Now, arrived: MonotonicTime) -> Outcome {
+// Gives the reading to its sensor and its tiles, and judges any swapped crossings that it leaves
+// behind. Either step can end the sequence, so `lookout` sees each.
+pub fn Panel.read(
+  edit self,
+  reading: Reading,
+  now: Now,
+  arrived: MonotonicTime,
+  edit lookout: Lookout,
+) -> Outcome {
   claim @tiles.size == old @tiles.size and @sensors.size == old @sensors.size
 
   // Its own sensor notes it, whatever its date. It changes no other, and none of their tiles.
@@ -194,12 +200,16 @@ pub fn Panel.read(edit self, reading: Reading, now: Now, arrived: MonotonicTime)
     if (old @sensors)[tile.sensor].spec.name != reading.sensor { identical(@tiles[i], tile) }
   }
 
-  // Each of its own tiles reads it, if it's the newest. A late one can only restart a delay, and
-  // any other changes nothing.
+  // Each of its own tiles reads it, if it's the newest, and swapped crossings take nothing back. A
+  // late one can only restart a delay, and any other changes nothing.
   claim every i, tile in old @tiles {
     sensor = (old @sensors)[tile.sensor]
     if is_news_for(sensor, reading, now) {
-      identical(@tiles[i].latch, after_reading(tile.latch, reading.sample))
+      if sensor.late.has_swaps_due(reading.sample.at) {
+        @tiles[i].latch.takes_nothing_back(after_reading(tile.latch, reading.sample))
+      } else {
+        identical(@tiles[i].latch, after_reading(tile.latch, reading.sample))
+      }
     } else if sensor.is_late(reading.sample)
         and not sensor.refuses(reading.sample, now)
         and tile.latch.condition is :delaying(_) {
@@ -230,48 +240,57 @@ pub fn Panel.read(edit self, reading: Reading, now: Now, arrived: MonotonicTime)
   position =
     @sensors.find_where(known => known.spec.name == reading.sensor) else return :no_such_sensor
 
-  edit sensor = @sensors[position]
-  is_same_time = sensor.newest?.sample.at == reading.sample.at
-  arrival = sensor.arrival_of(reading.sample, now)
-  is_late_crossing = arrival is :late(_)
-    and @tiles.any(
-      tile => tile.sensor == position and tile.latch.limit.is_crossed_by(reading.sample.value)
-    )
+  sample = reading.sample
+  arrival = @sensors[position].arrival_of(sample, now)
 
-  sensor.record(reading.sample, arrival, now, is_late_crossing)
-  for done, edit tile in @tiles {
-    invariant every i in 0..done {
-      before = (old @tiles)[i]
-      if before.sensor != position or arrival != :newest {
-        @tiles[i].quiet_since == before.quiet_since
-      } else if not is_same_time {
-        @tiles[i].quiet_since == arrived
-      } else {
-        @tiles[i].quiet_since == before.quiet_since or before.latch.condition is not :delaying(_)
-      }
+  // The tiles go first, since the report of a sequence that this reading ends mustn't have it.
+  if arrival is :newest {
+    before = if lookout.watches_reading(@tiles, position, sample) {
+      some(copy @tiles)
+    } else {
+      none
     }
 
-    if tile.sensor != position { continue }
-    match arrival {
-      :newest => {
-        was_delaying = tile.latch.condition is :delaying(_)
-        tile.latch.read(reading.sample)
-
-        // A sensor whose clock is stuck can start a delay, but can't keep putting off its end. Nor
-        // can a logger that resends the readings which started it.
-        starts_delay = not was_delaying and tile.latch.condition is :delaying(_)
-        if not is_same_time or (starts_delay and not sensor.has_newest_twice()) {
-          tile.quiet_since = arrived
-        }
-      }
-      :late(index) => tile.latch.interrupt_delay(sensor.samples, index)
-      :repeated | :refused(_) => {}
+    for edit tile in @tiles {
+      if tile.sensor == position { tile.read_newest(sample, @sensors[position], arrived) }
     }
+
+    if before is some(tiles) { lookout.compare(tiles, @tiles, @sensors, now) }
   }
 
-  if arrival is :refused(reason) { return :refused(reason) }
-  has_swaps_due = arrival is :newest and sensor.late.has_swaps_due(reading.sample.at)
-  if has_swaps_due { :overtook(position, :sensor(reading.sample.at)) } else { :taken }
+  is_late_crossing = arrival is :late(_)
+    and @tiles.any(tile => tile.sensor == position and tile.latch.limit.is_crossed_by(sample.value))
+
+  @sensors[position].record(sample, arrival, now, is_late_crossing)
+  match arrival {
+    :newest => if @sensors[position].late.has_swaps_due(sample.at) {
+      lookout.watch_raising(edit self, now, (edit panel) => {
+        panel.judge_late_readings(position, :sensor(sample.at))
+      })
+    }
+    :late(index) => for edit tile in @tiles {
+      if tile.sensor == position {
+        tile.latch.interrupt_delay(@sensors[position].samples, index)
+      }
+    }
+    :repeated => {}
+    :refused(reason) => return :refused(reason)
+  }
+
+  :taken
+}
+
+// `sensor` has yet to record this reading.
+fn Tile.read_newest(edit self, sample: Sample, sensor: Sensor, arrived: MonotonicTime) {
+  was_delaying = @latch.condition is :delaying(_)
+  @latch.read(sample)
+
+  // A sensor whose clock is stuck can start a delay, but can't keep putting off its end. Nor can a
+  // logger that resends the readings which started it.
+  starts_delay = not was_delaying and @latch.condition is :delaying(_)
+  if sensor.newest?.sample.at != sample.at or (starts_delay and not sensor.has(sample)) {
+    @quiet_since = arrived
+  }
 }
 
 spec fn keeps_alarms(before: Latch, after: Latch) -> Bool {
@@ -349,7 +368,16 @@ pub fn Panel.advance(edit self, now: Now) {
     sensor.late.has_settling() or trips_when_stale(tile.latch, @tiles[i].latch, sensor, now)
   }
 
-  for position in 0..@sensors.size { @judge_late_readings(position, :panel(now.monotonic)) }
+  for position in 0..@sensors.size {
+    invariant every i, tile in old @tiles {
+      (old @sensors)[tile.sensor].late.has_settling() or identical(@tiles[i], tile)
+    }
+
+    invariant every i in position..@sensors.size { identical(@sensors[i], (old @sensors)[i]) }
+
+    @judge_late_readings(position, :panel(now.monotonic))
+  }
+
   @notice_silence(now)
   @trim_history()
 }
@@ -393,7 +421,7 @@ fn Panel.trim_history(edit self) {
 }
 
 // Judges those of this sensor's late readings that are due by this clock.
-pub fn Panel.judge_late_readings(edit self, position: Size, time: ClockTime) {
+fn Panel.judge_late_readings(edit self, position: Size, time: ClockTime) {
   require position < @sensors.size
 
   claim @tiles.size == old @tiles.size
@@ -401,6 +429,10 @@ pub fn Panel.judge_late_readings(edit self, position: Size, time: ClockTime) {
   claim every i, tile in old @tiles {
     is_idle = time is :panel(_) and not (old @sensors)[position].late.has_settling()
     if tile.sensor != position or is_idle { identical(@tiles[i], tile) }
+  }
+
+  claim every i, sensor in old @sensors {
+    if i != position { identical(@sensors[i], sensor) }
   }
 
   due = @sensors[position].take_due(time)
@@ -500,13 +532,13 @@ pub fn Panel.start_new_sequence(edit self) -> Bool {
   true
 }
 
-// Returns all that a report needs of the panel, as it was when it had these tiles.
-pub fn Panel.excerpt(self, tiles: [Tile], now: Now) -> SavedPanel {
+// Returns all that a report needs of a panel with these tiles and sensors.
+pub fn excerpt(tiles: [Tile], sensors: [Sensor], now: Now) -> SavedPanel {
   times = sequence_of(tiles).crossing_times()
   SavedPanel {
     date: now.date,
-    layout: @layout(),
-    sensors: @sensors.map(sensor => sensor.excerpt(times, now)),
+    layout: layout_from(tiles, sensors),
+    sensors: sensors.map(sensor => sensor.excerpt(times, now)),
     latches: tiles.map(tile => tile.latch),
   }
 }

@@ -130,14 +130,14 @@ pub fn Link.tick(edit self, edit app: App, now: Now) {
 pub fn Link.finish(edit self, edit app: App, now: Now) {
   as_cleanup(() => {
     @write_now(edit app, now)
-    waiting = app.archive.waiting.size
+    waiting = app.waiting_reports.size
     @send_report(app)
     while @is_saving and queue.pop(saves) is :ok(outcome) {
       @take_save(edit app, outcome, now)
       if outcome is :saved(_) { @send_report(app) }
     }
 
-    if app.archive.waiting.size < waiting { @write_now(edit app, now) }
+    if app.waiting_reports.size < waiting { @write_now(edit app, now) }
   })
 
   queue.close(jobs)
@@ -173,7 +173,7 @@ fn Link.take_outcome(edit self, edit app: App, outcome: Outcome, now: Now) {
 
 fn Link.send_report(edit self, app: App) {
   if @is_saving { return }
-  report = app.archive.waiting.first() else return
+  report = app.waiting_reports.first() else return
   if not queue.try_put(reports, report) { panic("there's one report at a time") }
   @is_saving = true
 }

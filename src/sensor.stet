@@ -166,7 +166,7 @@ fn Sensor.newest_tick(self) -> [Sample] {
   @samples[@samples.partition_point(known => known.at < newest.at)..]
 }
 
-fn Sensor.has(self, sample: Sample) -> Bool {
+pub fn Sensor.has(self, sample: Sample) -> Bool {
   rest = @samples[@samples.partition_point(known => known.at < sample.at)..]
   rest[..rest.partition_point(known => known.at == sample.at)].has(sample)
 }
@@ -174,12 +174,6 @@ fn Sensor.has(self, sample: Sample) -> Bool {
 // Such a reading may be old news, or may be the trouble in hand from a sensor whose clock is wrong.
 pub fn Sensor.casts_doubt_on(self, limit: Limit) -> Bool {
   @out_of_step is some(value) and limit.is_crossed_by(value)
-}
-
-// Returns true if the newest reading went back to a value that had already come with its time.
-pub fn Sensor.has_newest_twice(self) -> Bool {
-  tick = @newest_tick()
-  tick.last() is some(newest) and tick[..tick.size - 1].has(newest)
 }
 
 // Returns the positions in `samples` of the late readings that are due by this clock, in order.
