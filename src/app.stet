@@ -1,5 +1,4 @@
 // The panel, and what the screen has to remember besides.
-import io
 import zone { Zone }
 import ./archive { Archive, Draft, Report }
 import ./bookmark { Bookmark }
@@ -12,6 +11,7 @@ import ./lookout { Lookout }
 import ./panel { Panel }
 import ./reading
 import ./report
+import ./report_file { save_under_new_name, stem_at }
 import ./sight { Sight }
 
 pub type App {
@@ -92,7 +92,7 @@ pub fn App.resume(edit self, contents: Contents, now: Now) {
 // Gives each sequence that has ended a report, with the warnings as they are now.
 fn App.queue_reports(edit self) {
   for panel in take @lookout.take_ended() {
-    stem = @stem_at(panel.date)
+    stem = stem_at(@zone, panel.date)
     draft = Draft { panel, warnings: @feed_warnings() }
     @waiting_reports.push(Report { stem, draft: Frozen.of(draft) })
   }
@@ -213,11 +213,9 @@ pub fn App.start_new_sequence(edit self, now: Now) {
   }
 }
 
-fn App.stem_at(self, date: Moment) -> Text { @zone.format("first-fault-%Y%m%d-%H%M%S", date) }
-
 pub fn App.save(edit self, now: Now) {
   text = report.text(@panel, @feed_warnings(), @zone, now)
-  path = save_under_new_name(@save_folder, @stem_at(now.date), text) catch e {
+  path = save_under_new_name(@save_folder, stem_at(@zone, now.date), text) catch e {
     @notice = none
     @save_trouble = "NOT SAVED: {e}"
     return
@@ -231,29 +229,4 @@ pub fn App.save(edit self, now: Now) {
 pub fn App.note_save(edit self, path: Path) {
   _ = @waiting_reports.remove(0)
   (@notice, @archive_trouble) = ("Saved {path.display()}", none)
-}
-
-// Adds a number to the name if it's taken, as it is by another save in the same second. But a try
-// that failed may still have left the whole file, so a report that's tried again settles for that.
-pub fn save_under_new_name(folder: Path, stem: Str, text: Str, may_be_there: Bool = false) -> Path {
-  var name = "{stem}.txt", number = 1
-  loop {
-    path: Path = "{folder}/{name}"
-    io.save_new(path, text) catch io.Error { reason: :exists, .. } {
-      if may_be_there and has_text(path, text) {
-        io.sync(folder)
-        return path
-      }
-
-      number += 1
-      name = "{stem}-{number}.txt"
-      continue
-    }
-
-    return path
-  }
-}
-
-fn has_text(path: Path, text: Str) -> Bool {
-  io.stat(path) is some(found) and found.size == text.size and io.read(path) == text.bytes
 }

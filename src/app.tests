@@ -1,3 +1,4 @@
+import io
 import sim
 import system { FakeDisk }
 import ./helpers { clocks_at, layout_of, monotonic, second, small_layout, small_rows }
@@ -84,7 +85,7 @@ fn App.reports_kept(self) -> List<(Text, Text)> {
 
 // Returns the name and the text that `s` would save.
 fn App.report_by_key(self, now: Int) -> (Text, Text) {
-  (@stem_at(second(now)), report.text(@panel, @feed_warnings(), @zone, clocks_at(now)))
+  (stem_at(@zone, second(now)), report.text(@panel, @feed_warnings(), @zone, clocks_at(now)))
 }
 
 fn App.first_faults_kept(self) -> List<Text> {

@@ -20,7 +20,7 @@ import ./keyboard { FrameLog, Frames, Watcher }
 import ./layout { Layout }
 import ./logbook { Logbook }
 import ./panel { Panel }
-import ./scribe { Jobs, Link, Outcomes, Saves, Unsaved }
+import ./scribe { Link, ReportOutcomes, Reports, UpdateOutcomes, Updates }
 import ./view
 
 // Apart from its logbook, the panel never changes or removes a file. It only adds new ones.
@@ -214,10 +214,10 @@ fn run(options: Options) -> ui.Ending {
   if logbook is some(opened) { app.resume(opened.contents, read_clocks()) }
 
   with Inbox = feed.new_inbox(),
-      Jobs = scribe.new_jobs(),
-      Outcomes = scribe.new_outcomes(),
-      Unsaved = scribe.new_reports(),
-      Saves = scribe.new_saves() {
+      Updates = scribe.new_updates(),
+      UpdateOutcomes = scribe.new_update_outcomes(),
+      Reports = scribe.new_reports(),
+      ReportOutcomes = scribe.new_report_outcomes() {
     if options.readings?.path() is some(path) {
       bookmark = logbook?.contents.bookmark else Bookmark {}
       return run_on_screen(edit app, edit logbook, () => feed.follow_file(path, bookmark))
