@@ -143,13 +143,7 @@ pub fn follow_file(path: Path, bookmark: Bookmark = Bookmark {}) {
     if not has_more { _ = tasks.sleep(poll_interval) }
   }
 
-  last = look(() => {
-    is_pipe = follower.file.stat().kind is not :file
-    if is_pipe { read_chunk_at(follower.file, follower.progress.offset) } else { none }
-  })
-
-  if last is some(chunk) { follower.pass_on(chunk) }
-  _ = follower.move_to_new_pipe()
+  follower.finish()
 }
 
 // `start_at` is none once its place in the file has been found.
@@ -171,49 +165,87 @@ fn read_chunk_at(file: io.File, offset: Int) -> List<u8>? {
   if file.read_more(offset, edit chunk) { chunk } else { none }
 }
 
-// Reads one chunk. Returns false if there's nothing more for now.
+type Kind = file | pipe
+
+fn kind_of(stat: io.Stat) -> Kind {
+  if stat.kind is :file { :file } else { :pipe }
+}
+
+// What has taken the name of the file or pipe that's being read. The old one's writer may keep to
+// it for a while, so a successor counts only once it has something in it.
+type Successor = not_yet | file | pipe(Source)
+
+// A file or a pipe to move on to, and what has been read from it already.
+type Source { file: io.File, first_chunk: List<u8> = [] }
+
+// Reads one chunk, or moves on to a successor. Returns false if there's nothing more for now.
 fn Follower.step(edit self, path: Path) -> Bool {
   began = Clock.monotonic()
   opened = @file.stat()
-  is_pipe = opened.kind is not :file
-  if not is_pipe { @find_place() }
-  if @move_to_new_pipe() { return true }
+  kind = kind_of(opened)
+  if kind is :file { @find_place() }
 
-  // This is asked before the read, so that a rotated file's last lines aren't missed. Its writer
-  // may keep to it for a while, so the new one has to have something in it.
-  var is_rotated = false
-  if io.stat(path) is some(named) and not named.is_same_file(opened) {
-    is_rotated = named.size > 0
-
-    // A pipe has no size, and its writer can't begin until it has been opened.
-    is_open = @new_pipe is some(known) and named.is_same_file(known.stat())
-    if not is_rotated and named.kind is not :file and not is_open { @new_pipe = io.open(path) }
+  // This is asked before the read, so that a rotated file's last lines aren't missed.
+  next = match (kind, @find_successor(path, opened)) {
+    (:pipe, :not_yet) => return @read_pipe()
+    (:file, :not_yet) => {
+      has_more = @read_file()
+      if @progress.offset >= opened.size { send(:caught_up(began)) }
+      return has_more
+    }
+    // A rotated file is read to its end first.
+    (:file, :file) => if @read_file() { return true } else { Source { file: io.open(path) } }
+    // A pipe has no end for as long as a writer keeps it open.
+    (:pipe, :file) => Source { file: io.open(path) }
+    (_, :pipe(source)) => source
   }
 
-  // A pipe has no end for as long as a writer keeps it open.
-  if is_rotated and is_pipe {
-    @move_to(io.open(path))
-    return true
+  @move_to(next)
+  true
+}
+
+fn Follower.find_successor(edit self, path: Path, opened: io.Stat) -> Successor {
+  if @take_new_pipe() is some(source) { return :pipe(source) }
+
+  named = io.stat(path) else return :not_yet
+  if named.is_same_file(opened) { return :not_yet }
+  if named.size > 0 { return :file }
+
+  // A pipe has no size, and its writer can't begin until it has been opened.
+  is_open = @new_pipe is some(known) and named.is_same_file(known.stat())
+  if kind_of(named) is :pipe and not is_open { @new_pipe = io.open(path) }
+  :not_yet
+}
+
+// Returns none unless there's a new pipe with something in it.
+fn Follower.take_new_pipe(edit self) -> Source? {
+  pipe = try @new_pipe.take()
+  first_chunk = look(() => read_chunk_at(pipe, 0)) else {
+    @new_pipe = pipe
+    return none
   }
 
+  Source { file: pipe, first_chunk }
+}
+
+// Returns false at the file's end.
+fn Follower.read_file(edit self) -> Bool {
+  @pass_on(read_chunk_at(@file, @progress.offset) else return false)
+  true
+}
+
+// Returns false while the pipe has no writer.
+fn Follower.read_pipe(edit self) -> Bool {
   offset = @progress.offset
-  next = if is_pipe {
-    @pipe.read(offset.clamp(first_chunk_size, full_pipe_size), () => read_chunk_at(@file, offset))
-  } else {
-    read_chunk_at(@file, offset)
-  }
-
-  if next is some(chunk) {
-    @pass_on(chunk)
-  } else if is_rotated {
-    @move_to(io.open(path))
-  } else if is_pipe {
-    // Its writer has gone, and the next one mustn't finish that one's line.
+  full_size = offset.clamp(first_chunk_size, full_pipe_size)
+  chunk = @pipe.read(full_size, () => read_chunk_at(@file, offset)) else {
+    // The next writer mustn't finish the last one's line.
     @buffer.finish()
+    return false
   }
 
-  if not is_pipe and not is_rotated and @progress.offset >= opened.size { send(:caught_up(began)) }
-  next is not none or is_rotated
+  @pass_on(chunk)
+  true
 }
 
 fn Follower.pass_on(edit self, chunk: [u8]) {
@@ -221,28 +253,27 @@ fn Follower.pass_on(edit self, chunk: [u8]) {
   @buffer.add(chunk)
 }
 
-// Returns false unless there's a new pipe with something in it.
-fn Follower.move_to_new_pipe(edit self) -> Bool {
-  pipe = @new_pipe.take() else return false
-  first = look(() => read_chunk_at(pipe, 0)) else {
-    @new_pipe = pipe
-    return false
-  }
-
-  @move_to(pipe)
-  @pass_on(first)
-  true
-}
-
 // Passes on what's left in the old file or pipe, and leaves it for the new one.
-fn Follower.move_to(edit self, take file: io.File) {
+fn Follower.move_to(edit self, take next: Source) {
   while look(() => read_chunk_at(@file, @progress.offset)) is some(chunk) {
     @pass_on(chunk)
     if chunk.size < first_chunk_size or tasks.is_canceled() { break }
   }
 
-  (@file, @new_pipe) = (file, none)
+  (@file, @new_pipe) = (take next.file, none)
   @rewind()
+  @pass_on(next.first_chunk)
+}
+
+// Passes on what has already arrived by any pipe, since a restart couldn't read that again.
+fn Follower.finish(edit self) {
+  last = look(() => match kind_of(@file.stat()) {
+    :pipe => read_chunk_at(@file, @progress.offset)
+    :file => none
+  })
+
+  if last is some(chunk) { @pass_on(chunk) }
+  if @take_new_pipe() is some(source) { @move_to(source) }
 }
 
 fn Follower.find_place(edit self) {
