@@ -158,7 +158,7 @@ pub fn App.warnings(self) -> List<Text> {
 }
 
 // Returns the positions of the tiles that aren't hidden, even if they've scrolled out of sight.
-pub fn App.shown_tiles(self, now: Now) -> List<Size> {
+pub fn App.remaining_tiles(self, now: Now) -> List<Size> {
   // No tile is hidden that has an alarm, is stale or is beyond its limit, and nor is any while
   // hiding is off.
   claim every position, tile in @panel.tiles {
@@ -171,11 +171,11 @@ pub fn App.shown_tiles(self, now: Now) -> List<Size> {
 
 // Returns none if every tile is hidden.
 pub fn App.selected_tile(self, now: Now) -> Size? {
-  // The selection stays on its tile for as long as that's shown.
-  claim if @shown_tiles(now).has(@selected) { result == @selected }
+  // The selection stays on its tile for as long as that isn't hidden.
+  claim if @remaining_tiles(now).has(@selected) { result == @selected }
 
-  shown = @shown_tiles(now)
-  shown[try hiding.place_of_selection(shown, @selected)]
+  remaining = @remaining_tiles(now)
+  remaining[try hiding.place_of_selection(remaining, @selected)]
 }
 
 // `seen` is what the screen had shown when the key was pressed.
@@ -196,7 +196,7 @@ pub fn App.acknowledge_selected(edit self, seen: Sight, now: Now) {
     }
   }
 
-  if @shown_tiles(now).has(@selected) and seen.selection_moves == @selection_moves {
+  if @remaining_tiles(now).has(@selected) and seen.selection_moves == @selection_moves {
     @panel.acknowledge(@selected, seen.drawn, now.date)
   }
 }

@@ -36,17 +36,18 @@ pub fn remaining_tiles(panel: Panel, now: Now) -> List<Size> {
   remaining
 }
 
-// Returns the index in `shown` of the selected tile, or else of the next one, or else of the last.
-pub fn place_of_selection(shown: [Size], selected: Size) -> Size? {
-  claim (result is none) == shown.is_empty()
+// Returns the index in `remaining` of the selected tile, or else of the next one, or else of the
+// last.
+pub fn place_of_selection(remaining: [Size], selected: Size) -> Size? {
+  claim (result is none) == remaining.is_empty()
   claim if result is some(place) {
-    place < shown.size
-      and (every tile in shown[..place] { tile < selected })
-      and (shown[place] >= selected or place == shown.size - 1)
+    place < remaining.size
+      and (every tile in remaining[..place] { tile < selected })
+      and (remaining[place] >= selected or place == remaining.size - 1)
   }
 
-  if shown.is_empty() { return none }
-  shown.find_where(tile => tile >= selected) else shown.size - 1
+  if remaining.is_empty() { return none }
+  remaining.find_where(tile => tile >= selected) else remaining.size - 1
 }
 
 expect [0, 4, 5, 19, 47].map(selected => place_of_selection([4, 19, 32], selected))

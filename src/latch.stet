@@ -139,8 +139,9 @@ pub fn Latch.needs_acknowledging(self) -> Bool {
     or @cleared.any(earlier => earlier.acknowledged is none)
 }
 
-// A quick test, which may miss an alarm that needs acknowledging, but finds no other.
-pub fn Latch.has_new_alarm(self) -> Bool {
+// A quick test, which looks only at the lasting alarm and the last to clear. So it may miss one
+// that needs acknowledging, but finds no other.
+pub fn Latch.plainly_needs_acknowledging(self) -> Bool {
   claim if result { @needs_acknowledging() }
 
   (@condition is :tripped(alarm) and alarm.acknowledged is none)
@@ -469,7 +470,10 @@ pub spec fn Latch.spares_all_but(self, shown: Set<AlarmId>, before: Latch) -> Bo
     identical(@condition, before.condition)
   } else {
     true
-  }) and every alarm in before.unseen() { shown.has(alarm.id()) or @unseen().has(alarm) }
+  })
+    and every alarm in before.unacknowledged_cleared() {
+      shown.has(alarm.id()) or @unacknowledged_cleared().has(alarm)
+    }
 }
 
 // Acknowledges the alarms that have been shown.
@@ -517,12 +521,15 @@ pub fn Latch.acknowledge(
 }
 
 // Returns true if the tile has the same delay or lasting alarm as before, and the same alarms that
-// have cleared unseen.
+// have cleared without being acknowledged.
 pub spec fn Latch.shows_the_same_as(self, before: Latch) -> Bool {
-  identical(@condition, before.condition) and identical(@unseen(), before.unseen())
+  identical(@condition, before.condition)
+    and identical(@unacknowledged_cleared(), before.unacknowledged_cleared())
 }
 
-spec fn Latch.unseen(self) -> [Alarm] { @cleared.filter(alarm => alarm.acknowledged is none) }
+spec fn Latch.unacknowledged_cleared(self) -> [Alarm] {
+  @cleared.filter(alarm => alarm.acknowledged is none)
+}
 
 // Returns the alarm that crossed last of those that have cleared, if it has been acknowledged.
 fn Latch.finished_last_alarm(self) -> Alarm? {
@@ -534,7 +541,7 @@ fn Latch.finished_last_alarm(self) -> Alarm? {
 // Leaves the acknowledged alarms out of later sequences.
 pub fn Latch.set_aside(edit self) {
   claim @lamp() == (old self).lamp()
-  claim identical(@cleared, (old self).unseen())
+  claim identical(@cleared, (old self).unacknowledged_cleared())
   claim identical(@condition, match old @condition {
     :tripped(alarm) if alarm.acknowledged is not none =>
       :tripped(Alarm { ..alarm, is_set_aside: true })
@@ -550,7 +557,7 @@ pub fn Latch.set_aside(edit self) {
   @cleared.retain(alarm => alarm.acknowledged is none)
 }
 
-proof fn forgetting_keeps_unseen(alarms: [Alarm], time: Moment) {
+proof fn forgetting_keeps_unacknowledged(alarms: [Alarm], time: Moment) {
   claim identical(
     alarms
       .filter(alarm => alarm.acknowledged is none or alarm.crossing.at >= time)
@@ -558,7 +565,9 @@ proof fn forgetting_keeps_unseen(alarms: [Alarm], time: Moment) {
     alarms.filter(alarm => alarm.acknowledged is none),
   )
 
-  if not alarms.is_empty() { forgetting_keeps_unseen(alarms[..alarms.size - 1], time) }
+  if not alarms.is_empty() {
+    forgetting_keeps_unacknowledged(alarms[..alarms.size - 1], time)
+  }
 }
 
 // Drops the finished alarms that crossed before this time.
@@ -568,6 +577,6 @@ pub fn Latch.forget_before(edit self, time: Moment) {
 
   if @finished_last_alarm() is some(last) and last.crossing.at < time { @forgotten = last }
 
-  proof forgetting_keeps_unseen(@cleared, time)
+  proof forgetting_keeps_unacknowledged(@cleared, time)
   @cleared.retain(alarm => alarm.acknowledged is none or alarm.crossing.at >= time)
 }

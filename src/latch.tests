@@ -7,23 +7,23 @@ fn latch_after(values: [limit.Value], delay: Duration = 0s) -> Latch {
   latch
 }
 
-fn Latch.acknowledge_seen(edit self, now: Moment) {
+fn Latch.acknowledge_all(edit self, now: Moment) {
   @acknowledge(Set.of(@alarms().map(alarm => alarm.id())), now)
 }
 
 test "an alarm flashes, is steady once acknowledged, and goes dark when it clears" {
   var latch = latch_after([5.0, 11.0])
   expect latch.lamp() == :flashing
-  latch.acknowledge_seen(second(2))
+  latch.acknowledge_all(second(2))
   expect latch.lamp() == :steady
   latch.read(sample(3, 8.0))
   expect latch.lamp() == :dark
 }
 
-test "an alarm that clears unseen stays until it's acknowledged" {
+test "an alarm that clears first stays until it's acknowledged" {
   var latch = latch_after([11.0, 5.0, 5.0])
   expect latch.lamp() == :passed
-  latch.acknowledge_seen(second(3))
+  latch.acknowledge_all(second(3))
   expect latch.lamp() == :dark
 }
 
@@ -48,17 +48,17 @@ test "a crossing lasts until the next reading" {
 
 test "a second trip flashes again, and the first keeps its own times" {
   var latch = latch_after([11.0])
-  latch.acknowledge_seen(second(1))
+  latch.acknowledge_all(second(1))
   latch.read(sample(2, 5.0))
   latch.read(sample(3, 12.0))
   expect latch.lamp() == :flashing
-  latch.acknowledge_seen(second(4))
+  latch.acknowledge_all(second(4))
   expect latch.alarms().map(alarm => alarm.acknowledged) == [second(1), second(4)]
 }
 
 test "acknowledging during the delay doesn't silence the alarm that follows" {
   var latch = latch_after([11.0], 1s)
-  latch.acknowledge_seen(second(0))
+  latch.acknowledge_all(second(0))
   latch.read(sample(1, 11.0))
   expect latch.lamp() == :flashing
 }

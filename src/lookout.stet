@@ -67,4 +67,6 @@ fn start_of(tiles: [Tile]) -> Moment? {
 }
 
 // Returns false if raising an alarm couldn't end the sequence.
-fn may_be_over(tiles: [Tile]) -> Bool { not tiles.any(tile => tile.latch.has_new_alarm()) }
+fn may_be_over(tiles: [Tile]) -> Bool {
+  not tiles.any(tile => tile.latch.plainly_needs_acknowledging())
+}

@@ -171,14 +171,14 @@ type Desk {
   forgotten: Set<(Watch, Int)> = Set(),
 }
 
-fn Desk.seen_at(self, spell: Spell) -> Moment? { @acknowledged.get(spell.id()) }
+fn Desk.acknowledged_at(self, spell: Spell) -> Moment? { @acknowledged.get(spell.id()) }
 
 fn Desk.acknowledge(edit self, spells: [Spell], now: Moment) {
   for spell in spells { _ = @acknowledged.get_or_insert(spell.id(), now) }
 }
 
 fn Desk.lamp(self, spells: [Spell]) -> Lamp {
-  is_new = spells.any(spell => @seen_at(spell) is none)
+  is_new = spells.any(spell => @acknowledged_at(spell) is none)
   if spells.any(spell => spell.recovery is none) {
     if is_new { :flashing } else { :steady }
   } else {
@@ -195,7 +195,7 @@ fn Desk.sequence(self, spells: [Spell]) -> List<Spell> {
   for start in reverse 0..listed.size {
     at = listed[start].crossing.at
     was_dark = listed[..start].all(
-      spell => (spell.recovery?.at else at) < at and (@seen_at(spell) else at) < at
+      spell => (spell.recovery?.at else at) < at and (@acknowledged_at(spell) else at) < at
     )
 
     if was_dark { return copy listed[start..] }
@@ -258,7 +258,7 @@ test "readings in order give exactly the model's lamps and sequence" (
         }
       }
       :new_sequence => {
-        is_allowed = spells.all(spell => desk.seen_at(spell) is not none)
+        is_allowed = spells.all(spell => desk.acknowledged_at(spell) is not none)
         expect plant.panel.start_new_sequence() == is_allowed
         if is_allowed { desk.set_aside.extend(spells.map(spell => spell.id())) }
       }
@@ -280,7 +280,7 @@ test "readings in order give exactly the model's lamps and sequence" (
       )
     )
       == expected.map(
-        spell => (Int(spell.watch), spell.crossing, spell.recovery, desk.seen_at(spell))
+        spell => (Int(spell.watch), spell.crossing, spell.recovery, desk.acknowledged_at(spell))
       )
 
     firsts = expected.filter(spell => spell.crossing.at == expected[0].crossing.at)
@@ -298,7 +298,7 @@ test "a sensor whose clock is stuck raises each tile's alarm only once" (
   steps: List<StuckStep>,
   delays: Delays,
 ) {
-  var plant = Plant.new(delays), shown: Alarm? = none
+  var plant = Plant.new(delays), raised: Alarm? = none
   for step in steps {
     match step {
       :level(level) => plant.send(:level, Sample { at: second(0), value: level.value })
@@ -313,7 +313,7 @@ test "a sensor whose clock is stuck raises each tile's alarm only once" (
 
     alarms = plant.alarms(:high)
     expect alarms.size <= 1 and plant.alarms(:low).size <= 1
-    if shown is some(known) {
+    if raised is some(known) {
       // It keeps its first reading and its acknowledgment, and is lit while the limit is crossed.
       for alarm in alarms {
         expect alarm.crossing == known.crossing
@@ -325,7 +325,7 @@ test "a sensor whose clock is stuck raises each tile's alarm only once" (
       }
     }
 
-    shown = alarms.first() else shown
+    raised = alarms.first() else raised
   }
 }
 
@@ -400,18 +400,18 @@ fn Plant.check_alarms_are_real(self, watch: Watch) {
 fn Plant.check_nothing_is_lost(self, before: Plant, event: Event, watch: Watch) {
   is_acknowledged = event is :acknowledge(choice) and watch == (choice else watch)
   for earlier in before.alarms(watch) {
-    is_unseen = earlier.acknowledged is none and not is_acknowledged
-    if not is_unseen and earlier.recovery is not none { continue }
+    is_unacknowledged = earlier.acknowledged is none and not is_acknowledged
+    if not is_unacknowledged and earlier.recovery is not none { continue }
     expect @alarms(watch).any(
       alarm => spans(alarm, earlier.crossing, earlier.recovery else earlier.crossing)
-        and (alarm.acknowledged is none or not is_unseen)
+        and (alarm.acknowledged is none or not is_unacknowledged)
     )
   }
 }
 
 // The operator is never asked again about trouble that they've seen the end of.
-fn Plant.check_nothing_comes_back(self, watch: Watch, shown: [Alarm]) {
-  for earlier in shown {
+fn Plant.check_nothing_comes_back(self, watch: Watch, raised: [Alarm]) {
+  for earlier in raised {
     ended = earlier.recovery?.at else continue
     if earlier.acknowledged is none { continue }
     for alarm in @alarms(watch) {
@@ -425,7 +425,7 @@ fn Plant.check_nothing_comes_back(self, watch: Watch, shown: [Alarm]) {
 
 // `lead` is how far the sensors' clock is ahead of the panel's.
 fn check_disorder(events: [Event], delays: Delays, lead: Duration) {
-  var plant = Plant.new(delays, -lead), shown = List.filled(3, List<Alarm>())
+  var plant = Plant.new(delays, -lead), raised = List.filled(3, List<Alarm>())
   for event in events + [Event.wait(:short)] {
     before = plant
     plant.apply(event)
@@ -433,18 +433,18 @@ fn check_disorder(events: [Event], delays: Delays, lead: Duration) {
     for watch in Watch.all {
       plant.check_alarms_are_real(watch)
       plant.check_nothing_is_lost(before, event, watch)
-      plant.check_nothing_comes_back(watch, shown[Int(watch)])
+      plant.check_nothing_comes_back(watch, raised[Int(watch)])
 
       // An alarm is replaced here when it clears.
-      shown[Int(watch)].retain(alarm => alarm.recovery is not none)
-      shown[Int(watch)].extend(plant.alarms(watch))
+      raised[Int(watch)].retain(alarm => alarm.recovery is not none)
+      raised[Int(watch)].extend(plant.alarms(watch))
     }
   }
 
-  // Once every delay has had time to run out, each of the model's alarms has been shown.
+  // Once every delay has had time to run out, each of the model's alarms has been raised.
   plant.wait(12s)
   for watch in Watch.all {
-    alarms = shown[Int(watch)].filter(alarm => alarm.recovery is not none) + plant.alarms(watch)
+    alarms = raised[Int(watch)].filter(alarm => alarm.recovery is not none) + plant.alarms(watch)
     for spell in plant.spells(watch) {
       expect alarms.any(alarm => spans(alarm, spell.crossing, spell.recovery))
     }

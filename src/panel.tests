@@ -400,7 +400,10 @@ type Step =
   | new_sequence
 
 test "whatever happens, an alarm shows until it's cleared and acknowledged" (steps: List<Step>) {
-  var panel = new_panel(), now = 0, is_bad = [false; 4], unseen = List.filled(4, List<Moment>())
+  var panel = new_panel()
+  var now = 0
+  var is_bad = [false; 4]
+  var unacknowledged = List.filled(4, List<Moment>())
   for step in steps {
     now += if step is :pause { 60 } else { 1 }
     var trouble: (Int, Bool)? = none
@@ -417,21 +420,22 @@ test "whatever happens, an alarm shows until it's cleared and acknowledged" (ste
       :acknowledge(is_flame) => {
         tile = if is_flame { 3 } else { 0 }
         helpers.acknowledge(edit panel, tile, second(now))
-        unseen[tile].clear()
+        unacknowledged[tile].clear()
       }
-      :new_sequence => expect panel.start_new_sequence() == unseen.all(times => times.is_empty())
+      :new_sequence =>
+        expect panel.start_new_sequence() == unacknowledged.all(times => times.is_empty())
     }
 
     if trouble is some((tile, is_now_bad)) {
-      if is_now_bad and not is_bad[tile] { unseen[tile].push(second(now)) }
+      if is_now_bad and not is_bad[tile] { unacknowledged[tile].push(second(now)) }
       is_bad[tile] = is_now_bad
     }
 
     listed = panel.sequence().entries.map(entry => (entry.tile, entry.crossed_at()))
     for tile, lamp in lamps(panel) {
       expect (lamp is :flashing | :steady) == is_bad[tile]
-      expect (lamp is :flashing | :passed) == not unseen[tile].is_empty()
-      expect unseen[tile].all(time => listed.has((tile, time)))
+      expect (lamp is :flashing | :passed) == not unacknowledged[tile].is_empty()
+      expect unacknowledged[tile].all(time => listed.has((tile, time)))
     }
   }
 }

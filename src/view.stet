@@ -45,16 +45,16 @@ pub fn take_in(edit app: App, take batch: List<News>, now: Now) {
 pub fn show(edit app: App, seen: Sight, now: Now) -> Picture {
   var tiles_in_view = List<Size>(), rows_in_view: (Size, Size) = (0, 0)
   sequence = app.panel.sequence()
-  shown = app.shown_tiles(now)
+  remaining = app.remaining_tiles(now)
   ui.with_size(height: :fit, (columns, _) => sequence_view.banner(app, sequence, columns, now))
-  totals(app, shown, now)
+  totals(app, remaining, now)
   has_doubt_warning = wording.doubt_warning(app.panel) is not none
   ui.with_size((columns, rows) => {
     // That warning comes and goes with each backfill, so its row is the list's and not the tiles'.
     room = if has_doubt_warning { rows + 1 } else { rows }
-    if hiding.place_of_selection(shown, app.selected) is some(place) {
-      (chosen, in_view) = tile_grid(app.panel, shown, place, sequence, columns, room, now)
-      (app.selected, tiles_in_view) = (shown[chosen], in_view)
+    if hiding.place_of_selection(remaining, app.selected) is some(place) {
+      (chosen, in_view) = tile_grid(app.panel, remaining, place, sequence, columns, room, now)
+      (app.selected, tiles_in_view) = (remaining[chosen], in_view)
       selected_rule(app, columns)
     } else {
       // It's as tall as a row of tiles and a rule, so the list stays put when one comes back.
@@ -146,20 +146,20 @@ fn ask(edit app: App, question: Question, now: Now) {
 
 // The tiles are wide enough for their whole names, if they all still fit in `max_rows` rows of
 // tiles.
-fn tiles_per_row(panel: Panel, shown: [Size], columns: Size, max_rows: Size) -> ui.GridColumns {
+fn tiles_per_row(panel: Panel, remaining: [Size], columns: Size, max_rows: Size) -> ui.GridColumns {
   most = min(columns / (tile_view.min_width + 1), panel.tiles.size)
-  name_width = shown.map(position => tui.display_width(panel.tiles[position].name)).max() else 0
+  name_width = remaining.map(position => tui.display_width(panel.tiles[position].name)).max() else 0
 
   // The grid keeps a column for its scroll bar.
   widened = min(most, (columns - 1) / (name_width + tile_view.margins))
-  (if widened * max_rows >= shown.size { widened } else { most }).clamp(1, 1 << 16)
+  (if widened * max_rows >= remaining.size { widened } else { most }).clamp(1, 1 << 16)
 }
 
-// `selected` is an index in `shown`. Returns where it is after any key or click, and the positions
-// of the tiles that are in view.
+// `selected` is an index in `remaining`. Returns where it is after any key or click, and the
+// positions of the tiles that are in view.
 fn tile_grid(
   panel: Panel,
-  shown: [Size],
+  remaining: [Size],
   selected: Size,
   sequence: Sequence,
   columns: Size,
@@ -167,12 +167,12 @@ fn tile_grid(
   now: Now,
 ) -> (Size, List<Size>) {
   max_rows = max((rows - min_rows_below) / tile_rows, 1)
-  per_row = tiles_per_row(panel, shown, columns, max_rows)
-  shown_rows = min(shown.size.ceil_div(per_row), max_rows)
-  height: ui.Length = :fixed(shown_rows * tile_rows)
+  per_row = tiles_per_row(panel, remaining, columns, max_rows)
+  rows_of_tiles = min(remaining.size.ceil_div(per_row), max_rows)
+  height: ui.Length = :fixed(rows_of_tiles * tile_rows)
   is_flash_on = ui.elapsed() / flash_time % 2 == 0
-  chosen = ui.grid("tiles", shown.size, selected, per_row, gap: 0, height: height, place => {
-    position = shown[place]
+  chosen = ui.grid("tiles", remaining.size, selected, per_row, gap: 0, height: height, place => {
+    position = remaining[place]
     tile = panel.tiles[position]
     look = Look { mark: mark_of(sequence, position), is_selected: place == selected, is_flash_on }
 
@@ -182,7 +182,12 @@ fn tile_grid(
   })
 
   (first_row, end_row) = ui.visible_items("tiles")
-  (chosen, copy shown[min(first_row * per_row, shown.size)..min(end_row * per_row, shown.size)])
+  (
+    chosen,
+    copy remaining[
+      min(first_row * per_row, remaining.size)..min(end_row * per_row, remaining.size)
+    ],
+  )
 }
 
 // The mark stays for as long as any alarm of the sequence is visible.
@@ -201,7 +206,7 @@ fn selected_rule(app: App, columns: Size) {
 }
 
 // These count every tile, including any that are hidden or have scrolled out of sight.
-fn totals(app: App, shown: [Size], now: Now) {
+fn totals(app: App, remaining: [Size], now: Now) {
   tiles = app.panel.tiles
   tripped = tiles.count(tile => tile.latch.is_tripped())
   unacknowledged = tiles.count(tile => tile.latch.needs_acknowledging())
@@ -211,7 +216,7 @@ fn totals(app: App, shown: [Size], now: Now) {
     total(unacknowledged, "unacknowledged", tile_view.passed_color)
     total(stale, "stale", :yellow)
     if app.is_hiding {
-      ui.label("{tiles.size - shown.size} hidden", style: Style { bold: true })
+      ui.label("{tiles.size - remaining.size} hidden", style: Style { bold: true })
     }
 
     ui.spacer()

@@ -105,9 +105,10 @@ test "whatever has happened, the screen shows each alarm, each stale tile and th
   for position, tile in plant.panel.tiles {
     text = screen.tile(position, width)
     is_lasting = tile.latch.alarms().any(alarm => alarm.recovery is none)
-    is_unseen = tile.latch.alarms().any(alarm => alarm.acknowledged is none)
+    is_unacknowledged = tile.latch.alarms().any(alarm => alarm.acknowledged is none)
     expect text.contains("ALARM") == is_lasting
-    expect ["NEW ALARM", "CLEARED", "IN DELAY"].any(words => text.contains(words)) == is_unseen
+    expect ["NEW ALARM", "CLEARED", "IN DELAY"].any(words => text.contains(words))
+      == is_unacknowledged
 
     readings = plant.readings(Source.all[tile.sensor])
     is_stale = readings.all(sample => second(screen.now) - sample.at > 20s)
