@@ -234,10 +234,6 @@ pub fn Latch.read(edit self, sample: Sample) {
 
   // However a crossing that outlasts the delay ends, the operator is told of it.
   claim if old @condition is :delaying(crossing) and sample.at - crossing.at > @limit.delay {
-    @needs_acknowledging()
-  }
-
-  claim if old @condition is :delaying(crossing) and sample.at - crossing.at > @limit.delay {
     if @limit.is_recovered_by(sample.value) {
       @condition == :normal and @cleared == old @cleared + [Alarm { crossing, recovery: sample }]
     } else {

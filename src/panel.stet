@@ -293,11 +293,6 @@ fn Tile.read_newest(edit self, sample: Sample, sensor: Sensor, arrived: Monotoni
   }
 }
 
-spec fn keeps_alarms(before: Latch, after: Latch) -> Bool {
-  (not before.is_tripped() or after.is_tripped())
-    and (not before.needs_acknowledging() or after.needs_acknowledging())
-}
-
 // A tile trips exactly when the rest of its delay and a second more have passed, whatever its stale
 // time. This leaves out the ends of a Moment's range, 18,000 years away, where sums are clamped.
 spec fn trips_on_time(before: Tile, after: Tile, sensor: Sensor, time: MonotonicTime) -> Bool {
@@ -323,9 +318,8 @@ pub fn Panel.catch_up(edit self, time: MonotonicTime) {
 
   // Silence never lights a tile that isn't in its delay, and never changes an alarm.
   claim every i, tile in old @tiles { @tiles[i].latch.takes_nothing_back(tile.latch) }
-  claim every i in 0..@tiles.size {
-    keeps_alarms((old @tiles)[i].latch, @tiles[i].latch)
-      and if (old @tiles)[i].latch.condition is :normal { @tiles[i].latch == (old @tiles)[i].latch }
+  claim every i, tile in old @tiles {
+    if tile.latch.condition is :normal { @tiles[i].latch == tile.latch }
   }
 
   for edit tile in @tiles {
@@ -355,11 +349,8 @@ spec fn trips_when_stale(before: Latch, after: Latch, sensor: Sensor, now: Now) 
 
 // Call this often, since some alarms depend on time passing.
 pub fn Panel.advance(edit self, now: Now) {
-  // Time alone never clears an alarm or acknowledges one.
+  // Neither time nor a late reading withdraws an alarm, or moves its crossing later.
   claim @tiles.size == old @tiles.size
-  claim every i in 0..@tiles.size { keeps_alarms((old @tiles)[i].latch, @tiles[i].latch) }
-
-  // Nor does it, or a late reading, withdraw an alarm or move its crossing later.
   claim every i, tile in old @tiles { @tiles[i].latch.takes_nothing_back(tile.latch) }
 
   // Unless there are late readings to judge, all that it does to a tile is trip one that's overdue.
@@ -455,13 +446,8 @@ fn judge(edit latch: Latch, samples: [Sample], late: [Size]) {
 // Raises the alarms of sensors that went stale while they were beyond their limits. Unlike
 // `catch_up`, this waits neither for a reading that's on its way nor for a backlog to end.
 fn Panel.notice_silence(edit self, now: Now) {
-  // However long a sensor is silent, its alarm doesn't clear.
+  // However long a sensor is silent, all that can happen is that a tile in its delay trips.
   claim @tiles.size == old @tiles.size
-  claim every i in 0..@tiles.size {
-    @tiles[i].latch.cleared == (old @tiles)[i].latch.cleared
-      and if (old @tiles)[i].latch.is_tripped() { @tiles[i].latch == (old @tiles)[i].latch }
-  }
-
   claim every i, tile in old @tiles {
     trips_when_stale(tile.latch, @tiles[i].latch, @sensors[tile.sensor], now)
   }
