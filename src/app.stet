@@ -127,7 +127,7 @@ fn App.read_line(edit self, line: [u8], now: Now, arrived: MonotonicTime) {
 
   found = parsed else return
   match @panel.read(found, now, arrived, edit @lookout) {
-    :taken => @queue_reports()
+    :taken => if @lookout.has_ended() { @queue_reports() }
     :no_such_sensor => @unwatched.add(found.sensor)
     :refused(reason) => @damaged.add("it's dated {reason.words}: {line.utf8_lossy().trim()}")
   }

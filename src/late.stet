@@ -20,10 +20,12 @@ pub type ClockTime = panel(MonotonicTime) | sensor(Moment)
 // `is_swapped`.
 data Waiting { sample: Sample, received: MonotonicTime, is_settling: Bool, is_swapped: Bool }
 
+fn Waiting.has_waited(self, now: MonotonicTime) -> Bool { now - @received >= settling_time }
+
 // Returns true if this ends its wait for that clock.
 fn Waiting.falls_due(edit self, time: ClockTime) -> Bool {
   match time {
-    :panel(now) => now - @received >= settling_time and replace(edit @is_settling, false)
+    :panel(now) => @has_waited(now) and replace(edit @is_settling, false)
     :sensor(newest) => newest - @sample.at >= swap_time and replace(edit @is_swapped, false)
   }
 }
@@ -76,14 +78,22 @@ pub fn LateReadings.has_swaps_due(self, newest: Moment) -> Bool {
 pub fn LateReadings.take_due(edit self, time: ClockTime) -> List<Sample> {
   claim if time is :panel(_) and not (old self).has_settling() { result.is_empty() }
 
-  start = if time is :sensor(_) { @first_swapped else @waiting.size } else { 0 }
+  // A backlog can leave a great many, so this looks only where some may be due.
+  (start, end) = match time {
+    :panel(now) => (0, @waiting.find_where(late => not late.has_waited(now)) else @waiting.size)
+    :sensor(_) => (@first_swapped else @waiting.size, @waiting.size)
+  }
+
   var due = List<Sample>()
-  for edit late in @waiting[start..] {
+  if start == end { return due }
+  for edit late in @waiting[start..end] {
     if late.falls_due(time) { due.push(late.sample) }
   }
 
-  // This goes through them all, so it's done only at the panel's ticks.
   if time is :panel(_) { @waiting.retain(late => late.is_settling or late.is_swapped) }
-  @first_swapped = @waiting[start..].find_where(late => late.is_swapped).map(at => start + at)
+  if @first_swapped is not none {
+    @first_swapped = @waiting[start..].find_where(late => late.is_swapped).map(at => start + at)
+  }
+
   due
 }

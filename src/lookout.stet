@@ -13,6 +13,8 @@ pub type Lookout {
   // The alarms that crossed before this have had their report. One of them is listed again while it
   // has resumed, and then mustn't have another for each line that's resent.
   pub readonly saved_until: Moment? = none,
+  // It's empty, except during a reading that may end the sequence.
+  tiles_before: List<Tile> = [],
   ended: List<SavedPanel> = [],
 }
 
@@ -20,6 +22,8 @@ pub fn Lookout.new(saved_until: Moment?) -> Lookout { Lookout { is_on: true, sav
 
 // Without a logbook no sequence saves itself, so this one notices nothing.
 pub fn Lookout.off() -> Lookout { Lookout { is_on: false } }
+
+pub fn Lookout.has_ended(self) -> Bool { not @ended.is_empty() }
 
 // Returns the panel as it was just before each ending since the last call.
 pub fn Lookout.take_ended(edit self) -> List<SavedPanel> { replace(edit @ended, []) }
@@ -33,15 +37,17 @@ pub fn Lookout.compare(edit self, before: [Tile], after: [Tile], sensors: [Senso
   @ended.push(excerpt(before, sensors, now))
 }
 
-// Returns true if it has to compare the tiles once they've had this sensor's newest reading. It's
-// asked of every line of a backlog, and seldom does.
-pub fn Lookout.watches_reading(self, tiles: [Tile], sensor: Size, sample: Sample) -> Bool {
-  @is_on
-    and tiles.any(
-      tile => tile.sensor == sensor
-        and (tile.latch.would_finish_alarm(sample)
-          or (tile.latch.may_raise_alarm(sample) and may_be_over(tiles)))
-    )
+// The tiles are about to have this sensor's newest reading. That happens for every line of a
+// backlog, so it seldom gets as far as copying them.
+pub fn Lookout.before_reading(edit self, tiles: [Tile], sensor: Size, sample: Sample) {
+  if @is_on and may_end_with(tiles, sensor, sample) { @tiles_before = copy tiles }
+}
+
+// The tiles have had that reading, and the sensors haven't.
+pub fn Lookout.after_reading(edit self, tiles: [Tile], sensors: [Sensor], now: Now) {
+  if not @tiles_before.is_empty() {
+    @compare(replace(edit @tiles_before, []), tiles, sensors, now)
+  }
 }
 
 // Makes a change that may raise alarms, and alters nothing else that's in a report.
@@ -69,4 +75,13 @@ fn start_of(tiles: [Tile]) -> Moment? {
 // Returns false if raising an alarm couldn't end the sequence.
 fn may_be_over(tiles: [Tile]) -> Bool {
   not tiles.any(tile => tile.latch.plainly_needs_acknowledging())
+}
+
+// Returns false if this newest reading couldn't end the sequence.
+fn may_end_with(tiles: [Tile], sensor: Size, sample: Sample) -> Bool {
+  tiles.any(
+    tile => tile.sensor == sensor
+      and (tile.latch.would_finish_alarm(sample)
+        or (tile.latch.may_raise_alarm(sample) and may_be_over(tiles)))
+  )
 }

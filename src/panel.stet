@@ -245,17 +245,12 @@ pub fn Panel.read(
 
   // The tiles go first, since the report of a sequence that this reading ends mustn't have it.
   if arrival is :newest {
-    before = if lookout.watches_reading(@tiles, position, sample) {
-      some(copy @tiles)
-    } else {
-      none
-    }
-
+    lookout.before_reading(@tiles, position, sample)
     for edit tile in @tiles {
       if tile.sensor == position { tile.read_newest(sample, @sensors[position], arrived) }
     }
 
-    if before is some(tiles) { lookout.compare(tiles, @tiles, @sensors, now) }
+    lookout.after_reading(@tiles, @sensors, now)
   }
 
   is_late_crossing = arrival is :late(_)
@@ -264,6 +259,13 @@ pub fn Panel.read(
   @sensors[position].record(sample, arrival, now, is_late_crossing)
   match arrival {
     :newest => if @sensors[position].late.has_swaps_due(sample.at) {
+      // This step makes the proof of what the judging leaves much quicker.
+      prove every i, tile in old @tiles {
+        if tile.sensor == position {
+          identical(@tiles[i].latch, after_reading(tile.latch, sample))
+        }
+      }
+
       lookout.watch_raising(edit self, now, (edit panel) => {
         panel.judge_late_readings(position, :sensor(sample.at))
       })
