@@ -106,9 +106,11 @@ With a logbook:
 - A file that was replaced while the panel was stopped is read from its start, unless it's a copy of all
   that had been read. A run on a pipe leaves the place in the file as it was.
 - A sequence that ends is saved as `s` would have saved it the moment before, unless it's empty, and the
-  foot then names the file. A lagging recovery or an edit of PANEL can end one too. An alarm that was saved
-  isn't saved again just because it resumed and cleared, but a kill may cause a second copy.
-- If that save fails, it's tried again, even after a restart. It keeps the name and the contents that it
+  foot then names the file. If a late crossing ends it, that's the moment before the crossing is judged, so
+  the file has the readings that came while it waited.
+- A lagging recovery or an edit of PANEL can end a sequence too. An alarm that was saved isn't saved again
+  just because it resumed and cleared, but a kill may cause a second copy.
+- If such a save fails, it's tried again, even after a restart. It keeps the name and the contents that it
   had, though its times are written in the zone of the run that saves it. Quitting waits for a save, and if
   a signal leaves no time, the next run makes it.
 

@@ -178,11 +178,29 @@ fn is_among(entry: Entry, entries: [Entry]) -> Bool {
   )
 }
 
+fn App.leaves_swaps_behind(self, move: Move, now: Int) -> Bool {
+  match move {
+    :measure(source, _, age) | :calm(source, age) =>
+      @panel.sensors[Int(source)].late.has_swaps_due(second(now - age))
+    else => false
+  }
+}
+
+// `reported` has the alarms that have left the list with a report.
+fn check_step(before: App, after: App, now: Int, edit reported: List<Entry>) {
+  listed = before.panel.sequence().entries
+  gone = listed.filter(entry => not is_among(entry, after.panel.sequence().entries))
+  if after.waiting_reports == before.waiting_reports {
+    expect gone.all(entry => is_among(entry, reported))
+  } else {
+    expect not gone.is_empty()
+    expect after.reports_kept() == before.reports_kept() + [before.report_by_key(now)]
+    reported.extend(gone)
+  }
+}
+
 // Each round ends as an operator would end it, so that the next may begin a sequence.
-test "no alarm leaves the list without a report, which is what s would have saved just before" (
-  rounds: List<(List<Move>, Gap)>,
-  delays: Delays,
-) {
+fn check_reports(rounds: [(List<Move>, Gap)], delays: Delays) {
   var app = app_with_logbook(model.new_panel(delays)), now = 0, reported = List<Entry>()
   for (moves, gap) in rounds {
     ending: List<Move> = [:acknowledge(none), :calm(:level, 0), :calm(:flow, 0), :wait(gap)]
@@ -191,15 +209,35 @@ test "no alarm leaves the list without a report, which is what s would have save
       before = copy app
       app.play(move, now)
 
-      listed = before.panel.sequence().entries
-      gone = listed.filter(entry => not is_among(entry, app.panel.sequence().entries))
-      if app.waiting_reports == before.waiting_reports {
-        expect gone.all(entry => is_among(entry, reported))
+      // A reading that leaves swapped crossings behind takes two steps, and either can end the
+      // sequence. A restart forgets which were swapped, so it stops after the first.
+      if before.leaves_swaps_behind(move, now) {
+        var halfway = copy before
+        halfway.play(:restart, now)
+        halfway.play(move, now)
+        check_step(before, halfway, now, edit reported)
+        check_step(halfway, app, now, edit reported)
       } else {
-        expect not gone.is_empty()
-        expect app.reports_kept() == before.reports_kept() + [before.report_by_key(now)]
-        reported.extend(gone)
+        check_step(before, app, now, edit reported)
       }
     }
   }
+}
+
+test "no alarm leaves the list without a report, which is what s would have saved just before" (
+  rounds: List<(List<Move>, Gap)>,
+  delays: Delays,
+) {
+  check_reports(rounds, delays)
+}
+
+test "a sequence that a swapped crossing ends is saved with the reading that left that behind" {
+  rounds: List<(List<Move>, Gap)> = [
+    ([:measure(:flow, :very_low, 0)], :long),
+    ([], :nothing),
+    ([:measure(:level, :very_low, 1)], :medium),
+    (List.filled(11, Move.wait(:long)), :long),
+  ]
+
+  check_reports(rounds, [:nothing; 3])
 }
